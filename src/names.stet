@@ -1,0 +1,87 @@
+// Reads a domain name, or a mark, and finds the letters that are compared.
+import unicode
+import ./punycode
+
+pub const max_letters = 63  // This is the longest label that DNS allows.
+
+// The part of a name before its ending.
+pub type Label = List<Char> where 1 <= it.size <= max_letters
+
+// A mark or a disputed name. `written` is how its file spells it.
+pub data Name { written: Text, label: Label }
+
+pub type Problem = not_utf8 | forbidden(Char) | no_label | too_long | bad_punycode | host_name
+
+pub fn Problem.message(self) -> Text {
+  match self {
+    :not_utf8 => "it isn't UTF-8"
+    :forbidden(' ') => "a domain name can't contain a space"
+    :forbidden(letter) if letter is '!'..='~' => "a domain name can't contain '{letter}'"
+    :forbidden(letter) => "a domain name can't contain {code_point(letter)}"
+    :no_label => "there's nothing before the ending"
+    :too_long => "there are more than {max_letters} letters before the ending"
+    :bad_punycode => "what follows xn-- isn't a valid international name"
+    :host_name => "give the registered name, without www."
+  }
+}
+
+// Reads a line that holds one name. Returns none for a blank line or a comment.
+pub fn parse(line: [u8]) -> Name? {
+  written = try content(line)
+  check_characters(written)
+  (first, ending) = written.cut('.')
+  if first.equals_no_case_ascii("www") and ending is some(rest) and rest.trim_suffix(".").has('.') {
+    fail Problem.host_name
+  }
+
+  if first.is_empty() { fail Problem.no_label }
+  is_punycode = first.first_bytes(4).equals_no_case_ascii("xn--")
+  letters = if is_punycode { decode_label(first[4..]) } else { fold(first) }
+  Name { written, label: Label.of(letters) else fail Problem.too_long }
+}
+
+// Returns a line without the space around it, or none for a blank line or a comment. Any line may
+// begin with a byte order mark, since lists get joined together.
+pub fn content(line: [u8]) -> Str? {
+  text = line.utf8() else fail Problem.not_utf8
+  trimmed = unicode.trim(text.trim_prefix("\u{feff}"))
+  if trimmed.is_empty() or trimmed.starts_with("#") { none } else { trimmed }
+}
+
+// Fails on what would show that this is a URL, a row of a spreadsheet or the like, and on anything
+// that could disguise the report.
+pub fn check_characters(text: Str) {
+  for letter in text.chars {
+    if not is_allowed(letter) { fail Problem.forbidden(letter) }
+  }
+}
+
+fn is_allowed(letter: Char) -> Bool {
+  match letter {
+    'a'..='z' | 'A'..='Z' | '0'..='9' | '-' | '_' | '.' => true
+    '\u{3002}' | '\u{ff0e}' | '\u{ff61}' => false  // These East Asian dots would hide the ending.
+    else => Int(letter) >= 128 and not letter.is_space() and not letter.is_unsafe_to_print()
+  }
+}
+
+// Returns the letters as a registry holds them, with no case and with their accents attached.
+pub fn fold(text: Str) -> List<Char> {
+  if text.is_ascii() { return text.bytes.map(byte => Char(byte.lower_ascii())) }
+
+  // Registries tell a final sigma from an ordinary one, though case folding doesn't.
+  folded =
+    text.char_list().map(letter => if letter == 'ς' { letter } else { unicode.fold_char(letter) })
+  unicode.nfc(Text.from_chars(folded)).char_list()
+}
+
+// The decoded letters are exactly what was registered, so they aren't folded.
+fn decode_label(encoded: Str) -> List<Char> {
+  letters = punycode.decode(encoded.lower_ascii()) else fail Problem.bad_punycode
+
+  // Otherwise xn--acme- would be taken for acme.
+  if letters.all(letter => Int(letter) < 128) { fail Problem.bad_punycode }
+  check_characters(Text.from_chars(letters))
+  letters
+}
+
+pub fn code_point(letter: Char) -> Text { "U+{Int(letter).hex(4).upper_ascii()}" }

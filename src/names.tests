@@ -1,0 +1,40 @@
+fn label_of(line: Str) -> Text {
+  name = parse(line) else panic("the line holds a name")
+  Text.from_chars(name.label)
+}
+
+test "the ending begins at the first dot" {
+  expect label_of(each("acme", "acme.com", "acme.co.uk", "acme.com.")) == "acme"
+  expect label_of(each("www.com", "www.com.")) == "www"
+}
+
+test "a name keeps its spelling, but is compared without case" {
+  expect parse("\u{feff} AcMe.COM\r") == Name { written: "AcMe.COM", label: "acme".char_list() }
+  expect label_of("ΟΔΟς.gr") == "οδος"
+}
+
+test "an international name has one label, however it's written" {
+  expect label_of(each("bücher.de", "BÜCHER.de", "bu\u{308}cher.de", "XN--BCHER-KVA.de"))
+    == "bücher"
+}
+
+test "blank lines and comments hold no name" { expect parse(each("", " \r", "# a, b")) is none }
+
+test "the limit counts letters and not bytes" {
+  letter = each("a", "я")
+  expect label_of(letter.repeat(63) + ".com") == letter.repeat(63)
+  expect parse(letter.repeat(64) + ".com") fails :too_long
+}
+
+test "what isn't a registered name is refused" {
+  expect parse([0xff]) fails :not_utf8
+  expect parse("https://acme.com") fails :forbidden(':')
+  expect parse("acme.com,2020") fails :forbidden(',')
+  expect parse("acme corp") fails :forbidden(' ')
+  expect parse("acme.\u{202e}moc") fails :forbidden('\u{202e}')
+  expect parse("acme。com") fails :forbidden('。')
+  expect parse(".com") fails :no_label
+  expect parse("www.acme.com") fails :host_name
+  expect parse(each("xn--bcher-kv.de", "xn--acme-.com", "xn--.com")) fails :bad_punycode
+  expect parse("xn--a.com") fails :forbidden('\u{80}')
+}
