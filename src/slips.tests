@@ -1,13 +1,11 @@
+import ./samples { replacing }
+
 fn gives(word: Str, at: Size, change: Change, expected: Str) -> Bool {
   Slip { at, change }.apply(word.char_list()) == expected.char_list()
 }
 
 fn is_refused(word: Str, at: Size, change: Change) -> Bool {
   Slip { at, change }.apply(word.char_list()) is none
-}
-
-fn replacing(from: Str, to: Str) -> Change {
-  :replace(Lookalike { from: from.char_list(), to: to.char_list() })
 }
 
 test "each kind of slip" {

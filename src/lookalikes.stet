@@ -1,0 +1,43 @@
+// The staff's table of similar-looking characters.
+import unicode
+import ./names
+
+// One character, or two that are read as one, such as "rn". So no slip changes a word's length by
+// more than 1.
+pub type Shape = List<Char> where 1 <= it.size <= 2
+
+// For each shape, the others that look like it, in the order of the file.
+pub type Table { pub readonly similar: Map<Shape, Set<Shape>> }
+
+pub type Problem = lone_entry | bad_entry(Text)
+
+pub fn Problem.message(self) -> Text {
+  match self {
+    :lone_entry => "expected two or more lookalikes, with spaces between them"
+    :bad_entry(entry) => "expected one or two characters other than a dot, but found \"{entry}\""
+  }
+}
+
+pub fn Table.new() -> Table { Table { similar: Map() } }
+
+// Adds a line such as "l 1 i", whose entries all look like each other.
+pub fn Table.add_line(edit self, line: [u8]) {
+  text = names.content(line) else return
+  shapes = unicode.words(text).map(parse_shape)
+  if shapes.size < 2 { fail Problem.lone_entry }
+  for from in shapes {
+    for to in shapes {
+      if from != to { @similar.get_or_insert(from, Set()).add(to) }
+    }
+  }
+}
+
+pub fn Table.allows(self, from: [Char], to: [Char]) -> Bool {
+  @similar.get(from) is some(others) and others.has(to)
+}
+
+fn parse_shape(entry: Str) -> Shape {
+  names.check_characters(entry)
+  if entry.has('.') { fail Problem.bad_entry(entry) }
+  Shape.of(names.fold(entry)) else fail Problem.bad_entry(entry)
+}

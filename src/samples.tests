@@ -1,0 +1,16 @@
+// Builds the values that several modules' tests need.
+import ./lookalikes { Table }
+import ./names { Name }
+import ./slips { Change, Lookalike }
+
+pub fn table_of(text: Str) -> Table {
+  var built = Table()
+  for line in text.lines() { built.add_line(line) }
+  built
+}
+
+pub fn name_of(text: Str) -> Name { names.parse(text) else panic("the text is a name") }
+
+pub fn replacing(from: Str, to: Str) -> Change {
+  :replace(Lookalike { from: from.char_list(), to: to.char_list() })
+}
