@@ -32,7 +32,7 @@ pub fn Table.add_line(edit self, line: [u8]) {
   }
 }
 
-pub fn Table.allows(self, from: [Char], to: [Char]) -> Bool {
+pub fn Table.allows(self, from: List<Char>, to: List<Char>) -> Bool {
   @similar.get(from) is some(others) and others.has(to)
 }
 

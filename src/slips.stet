@@ -9,17 +9,25 @@ pub type Change = swap | drop | double | replace(Lookalike)
 // `at` is the first letter that the change touches, counted from 0.
 pub data Slip { at: Size, change: Change }
 
+pub spec fn Slip.gives(self, word: [Char], slipped: [Char]) -> Bool {
+  match @change {
+    :swap =>
+      @at + 1 < word.size and slipped == word[..@at] + [word[@at + 1], word[@at]] + word[@at + 2..]
+    :drop => @at < word.size and slipped == word[..@at] + word[@at + 1..]
+    :double => @at < word.size and slipped == word[..@at + 1] + word[@at..]
+    :replace(pair) => {
+      end = @at + pair.from.size
+      end <= word.size
+        and word[@at..end] == pair.from
+        and slipped == word[..@at] + pair.to + word[end..]
+    }
+  }
+}
+
 // Returns the word after the slip, or none if the word lacks the letters that the slip needs.
 pub fn Slip.apply(self, word: [Char]) -> List<Char>? {
   claim (result is not none) == @fits(word)
-  claim if result is some(slipped) {
-    match @change {
-      :swap => slipped == word[..@at] + [word[@at + 1], word[@at]] + word[@at + 2..]
-      :drop => slipped == word[..@at] + word[@at + 1..]
-      :double => slipped == word[..@at + 1] + word[@at..]
-      :replace(pair) => slipped == word[..@at] + pair.to + word[@at + pair.from.size..]
-    }
-  }
+  claim if result is some(slipped) { @gives(word, slipped) }
 
   if not @fits(word) { return none }
   match @change {
