@@ -1,0 +1,67 @@
+import ./model { Groups, Match }
+import ./samples { name_of, table_of }
+
+fn search(marks: [Text], labels: [Text], groups: Groups) -> List<Match> {
+  searcher = Searcher(table_of(groups.map(group => group.join(" ")).join("\n")))
+  text = labels.map(label => "{label}.com\n").join("")
+  found = searcher.explain(marks.map(mark => name_of(mark)), Batch(text, lines_before: 0))
+  found
+    .map(one => Match {
+      mark: one.mark.written,
+      slip_count: one.steps.size,
+      line_number: one.disputed.line_number,
+    })
+    .sorted_by(
+      one => (marks.find(one.mark) else panic("it's a mark"), one.slip_count, one.line_number)
+    )
+}
+
+const usual: Groups = [["m", "rn"], ["l", "1"], ["1", "i"], ["6", "б"]]
+
+fn slips_between(mark: Text, label: Text) -> Int? {
+  search([mark], [label], usual).first()?.slip_count
+}
+
+test "a name gets the fewest slips that reach it" {
+  expect slips_between("mail", "mail") == 0
+  expect slips_between("mail", each("mial", "mal", "maill", "mai1", "rnail")) == 1
+  expect slips_between("mail", each("amli", "ma", "mailll", "mai11")) == 2
+  expect slips_between("mail", each("m", "lmai", "mails", "nrai1")) is none
+}
+
+test "a second slip may work on what the first made" {
+  expect slips_between("mail", each("nail", "nrail", "maii", "aiml", "imal")) == 2
+  expect slips_between(each("nr", "ran"), "m") == 2
+}
+
+test "letters that share a byte aren't confused" {
+  expect search(["a6"], ["aұ", "aб"], usual)
+    == [Match { mark: "a6", slip_count: 1, line_number: 2 }]
+  expect slips_between("бұ", "ұб") == 1
+  expect slips_between("aұ", "a6") is none
+}
+
+test "a name goes under all of its closest marks, and no others" {
+  expect search(["cart", "carts", "card"], ["car"], usual).map(one => one.mark) == ["cart", "card"]
+}
+
+test "a word may pass through 64 letters on its way to a name" {
+  middle = "x".repeat(60)
+  expect slips_between("m{middle}rn", "rn{middle}m") == 2
+}
+
+test "every name within two slips is found, at the edges of each width" {
+  set_time_limit(120s)
+  size = each(1, 2, 14, 15, 16, 30, 31, 32, 62, 63)
+  mark: Text = "abcdefghjkopqstuvwxyz".repeat(3).first_bytes(size - 1) + "m"
+  labels = model.distances(mark, usual).keys().filter(label => 1 <= label.size <= 63)
+  expect search([mark], labels, usual) == model.matches([mark], labels, usual)
+}
+
+test "agrees with the model on any marks and table" (_seed: u16) {
+  (marks, groups) = (model.any_marks(), model.any_groups())
+  labels = model.distances(marks[0], groups).keys().filter(label => not label.is_empty())
+    + List.filled_by(20, _ => model.any_label(marks, groups))
+  trace((marks, groups))
+  expect search(marks, labels, groups) == model.matches(marks, labels, groups)
+}
