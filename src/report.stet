@@ -42,7 +42,8 @@ pub fn Report.write<E>(self, add: fn([u8]) fails E) {
     add("\n")
   }
 
-  add("Checked {@checked_count.with_noun("name", "names")}, and {@matched_count} matched.\n")
+  checked = @checked_count.with_noun("name", "names")
+  add("Checked {checked}, and {@matched_count.with_commas()} matched.\n")
   if @unchecked_count > 0 {
     add("INCOMPLETE: {@unchecked_count.with_noun("line", "lines")} couldn't be checked.\n")
   }

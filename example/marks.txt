@@ -1,0 +1,4 @@
+PayPal
+Microsoft
+Visa
+Vista
