@@ -1,0 +1,104 @@
+#!/usr/bin/env python3
+"""Runs the built program on a list that takes several batches, and checks its report as a reader
+would: by making each slip that it describes. A plain search says which matches there should be."""
+import os
+import random
+import re
+import subprocess
+
+NAME_COUNT = 2_000_000
+GROUPS = [["m", "rn"], ["l", "1", "i"], ["o", "0", "о"], ["a", "а"], ["e", "é"]]
+PAIRS = [(a, b) for group in GROUPS for a in group for b in group if a != b]
+
+
+def after_one_slip(word):
+    for at, letter in enumerate(word):
+        before, after = word[:at], word[at + 1:]
+        yield before + after
+        yield before + letter + letter + after
+        yield before + after[:1] + letter + after[1:]
+        for old, new in PAIRS:
+            if word.startswith(old, at):
+                yield before + new + word[at + len(old):]
+
+
+def closest_marks(marks):
+    """Maps each word within two slips of a mark to its distance and its closest marks."""
+    closest = {}
+    reached = {(mark, mark) for mark in marks}
+    for count in range(3):
+        if count > 0:
+            reached = {(mark, new) for mark, word in reached for new in after_one_slip(word)}
+        for mark, word in reached:
+            fewest, found = closest.setdefault(word, (count, []))
+            if fewest == count:
+                found.append(mark)
+    return closest
+
+
+def make_slip(word, line):
+    """Makes the slip that a line of the report describes."""
+    parts = re.fullmatch(r"    (\S*) -> (\S*): (\w+) (.*) at position (\d+)", line)
+    verb, quoted, at = parts[3], re.findall(r'"(.+?)"', parts[4]), int(parts[5]) - 1
+    old = "".join(quoted) if verb == "swap" else quoted[0]
+    new = {"swap": old[::-1], "drop": "", "double": old * 2, "replace": quoted[-1]}[verb]
+    assert word.startswith(old, at), line
+    assert (old, new) in PAIRS if verb == "replace" else all(len(q) == 1 for q in quoted), line
+    slipped = word[:at] + new + word[at + len(old):]
+    assert (parts[1], parts[2]) == (word, slipped), line
+    return slipped
+
+
+def read_report(groups):
+    """Yields each entry's mark, line, name and count of slips, and the word that they give."""
+    for group in groups:
+        heading, *entries = re.split(r"\n  (?=\S)", group)
+        mark, total = re.fullmatch(r"(\S+): ([\d,]+) names?", heading).groups()
+        assert total == f"{len(entries):,}", heading
+        for entry in entries:
+            title, *slips = entry.split("\n")
+            name, number, summary = re.fullmatch(r"(\S+) \(line (\d+)\): (.*)", title).groups()
+            assert summary == ["the mark itself", "1 slip", "2 slips"][len(slips)], title
+            word = mark
+            for slip in slips:
+                word = make_slip(word, slip)
+            yield mark, int(number), name, len(slips), word
+
+
+def as_registered(label):
+    if not label.isascii():
+        label = "xn--" + label.encode("punycode").decode()
+    return label + random.choice([".com", ".co.uk"])
+
+
+def save(path, lines):
+    with open(path, "w", encoding="utf-8") as file:
+        file.write("\n".join(lines))
+
+
+random.seed(1)
+sizes = [random.randint(3, 9) for _ in range(200)] + [15, 31, 63]
+marks = sorted({"".join(random.choices("mrnlioaes", k=size)) for size in sizes})
+closest = closest_marks(marks)
+near = sorted(word for word in closest if 1 <= len(word) <= 63)
+labels = [f"unrelated-{number}" for number in range(NAME_COUNT)]
+for at in range(0, NAME_COUNT, 40):
+    labels[at] = random.choice(near)
+    labels[at + 1] = labels[at][:-1] + "s"  # This is usually just out of reach.
+names = [as_registered(label) for label in labels]
+
+save("marks", marks)
+save("table", (" ".join(group) for group in GROUPS))
+save("names", names)
+command = [os.environ["PROGRAM"], "--marks", "marks", "--table", "table", "names"]
+*groups, totals = subprocess.check_output(command, encoding="utf-8").split("\n\n")
+
+expected = [
+    (mark, at + 1, names[at], closest[label][0], label)
+    for at, label in enumerate(labels) if label in closest
+    for mark in closest[label][1]
+]
+matched = sum(label in closest for label in labels)
+assert len(expected) > matched, "some names should be equally close to several marks"
+assert sorted(read_report(groups)) == sorted(expected)
+assert totals == f"Checked {NAME_COUNT:,} names, and {matched:,} matched.\n", totals
