@@ -76,6 +76,8 @@ pub fn fold(text: Str) -> List<Char> {
 
 // The decoded letters are exactly what was registered, so they aren't folded.
 fn decode_label(encoded: Str) -> List<Char> {
+  // Decoding takes quadratic time, so one huge line mustn't get that far.
+  if encoded.size > max_letters * punycode.max_bytes_per_letter { fail Problem.too_long }
   letters = punycode.decode(encoded.lower_ascii()) else fail Problem.bad_punycode
 
   // Otherwise xn--acme- would be taken for acme.

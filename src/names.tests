@@ -26,6 +26,10 @@ test "the limit counts letters and not bytes" {
   expect parse(letter.repeat(64) + ".com") fails :too_long
 }
 
+test "a huge international name is refused before it's decoded" {
+  expect parse("xn--{"9".repeat(1000)}.com") fails :too_long
+}
+
 test "what isn't a registered name is refused" {
   expect parse([0xff]) fails :not_utf8
   expect parse("https://acme.com") fails :forbidden(':')

@@ -9,6 +9,9 @@ const damp = 700
 const initial_bias = 72
 const initial_code = 128
 
+// A letter's number fits in 32 bits, and each of its digits is worth at least ten of the last.
+pub const max_bytes_per_letter = 11
+
 // Decodes what follows "xn--" in a label. Returns none if it isn't valid Punycode.
 pub fn decode(encoded: Str) -> List<Char>? {
   if not encoded.is_ascii() { return none }
