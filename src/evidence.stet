@@ -40,9 +40,12 @@ pub fn Evidence.checked(
 ) -> Evidence? {
   require slips.size <= max_slips
   claim if result is some(found) { found.mark == mark and found.disputed == disputed }
-  claim if result is some(found) {
-    every step in found.steps {
-      if step.slip.change is :replace(pair) { similar.allows(pair.from, pair.to) }
+  claim if result is some(found) { are_allowed_steps(found.steps, slips, similar) }
+
+  // Sound evidence is never turned away.
+  claim every path: List<Step> {
+    if are_allowed_steps(path, slips, similar) and leads_to(mark.label, path, disputed.name.label) {
+      result is not none
     }
   }
 
@@ -52,6 +55,14 @@ pub fn Evidence.checked(
   reached: [Char] = if steps.last() is some(last) { last.word } else { mark.label }
   if reached != disputed.name.label { return none }
   Evidence { mark, disputed, steps }
+}
+
+// The steps make just these slips, and each lookalike among them is in the table.
+spec fn are_allowed_steps(steps: [Step], slips: [Slip], similar: Table) -> Bool {
+  steps.size == slips.size and every at, step in steps {
+    step.slip == slips[at]
+      and if step.slip.change is :replace(pair) { similar.allows(pair.from, pair.to) }
+  }
 }
 
 fn replay(slip: Slip, word: [Char], similar: Table) -> Step? {
