@@ -16,3 +16,19 @@
 4. No name within two slips of a mark is left out.
 5. A letter is only ever replaced by something that the staff's table says looks like it.
 6. A line that couldn't be checked is never passed over in silence.
+
+## Other rules
+- A swap is of two neighbors. Adding any other letter isn't a slip, so `paypals` isn't a match.
+- The second slip may change what the first one made, so `m` can become `rn` and then `n`.
+- Where several explanations are equally short, the report gives one whose first slip is leftmost.
+- Marks are reported in the order of their file, even with no names. A mark's names are in order of
+  their slips, and then of their lines.
+- A name on several lines is listed once for each. A mark that's repeated exactly gets one group.
+- A mark is read like a name, so `Booking.com` is compared as `booking`.
+- Likeness doesn't carry between lines of the table: with `1 l` and `l i`, `1` to `i` is two slips.
+- The table ignores case too, so `l I` means that `l` looks like `i`.
+- An accent that's typed separately is joined to its letter (NFC). What an `xn--` name decodes to is
+  compared as it is, and has to hold a letter beyond ASCII.
+- A name has 1 to 63 letters before its ending. It can't hold spaces, control or direction
+  characters, East Asian dots, or ASCII punctuation other than `-`, `_` and `.`.
+- A name such as `www.acme.com` is reported as unchecked, and isn't read as `www`.
