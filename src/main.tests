@@ -1,6 +1,9 @@
 // These tests run the real main on a simulated machine.
 import system { FakeDisk }
 import server/scenarios { CommandResult, run_command, start_command, write_file }
+import ./model
+import ./plain
+import ./samples { name_of, table_of }
 
 const command = "--marks marks --table table"
 
@@ -74,4 +77,30 @@ test "pieces never split a line, or lose one"
   each_piece(io.reader("names"), each(1..25), piece => pieces.push(piece.utf8_lossy()))
   expect pieces.join("") == text
   expect pieces[..pieces.size - 1].all(piece => piece.ends_with("\n"))
+}
+
+fn check_report(marks: Str, similar: Str, disputed: Str) {
+  for (path, text) in [("marks", marks), ("table", similar), ("names", disputed)] {
+    write_file(path, text)
+  }
+
+  expect run_command("{command} names").stdout
+    == plain.report(marks.lines().map(name_of), table_of(similar), disputed)
+}
+
+const example_marks: Str = embed "../example/marks.txt"
+const example_table: Str = embed "../example/table.txt"
+const example_names: Str = embed "../example/names.txt"
+
+test "the example's report is the plain version's" with scenarios {
+  with_tool(() => check_report(example_marks, example_table, example_names.repeat(20)))
+}
+
+test "any report is the plain version's, down to the choice of slips" (_seed: u16) with scenarios {
+  (marks, groups) = (model.any_marks(), model.any_groups())
+  labels = model.distances(marks[0], groups).keys()
+    + List.filled_by(20, _ => model.any_label(marks, groups))
+  trace((marks, groups))
+  similar = groups.map(group => group.join(" ")).join("\n")
+  with_tool(() => check_report(marks.join("\n"), similar, labels.join(".com\n")))
 }

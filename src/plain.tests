@@ -1,0 +1,91 @@
+// The whole report, worked out in the plainest way. The model only says how many slips a name
+// takes. This also says which slips are given, and in what words.
+import ./lookalikes { Table }
+import ./names { Name }
+
+// A word, and the report's line for each slip that led to it. `at` is where the last one was.
+data Trail { word: List<Char>, at: Int = 0, lines: List<Text> = [] }
+
+fn quote(letters: [Char]) -> Text {
+  text = Text.from_chars(letters)
+  if text.is_ascii() { return "\"{text}\"" }
+  "\"{text}\" ({letters.map(names.code_point).join(" ")})"
+}
+
+fn Trail.then(self, at: Size, removed: Size, inserted: [Char], action: Str) -> Trail {
+  word = @word[..at] + inserted + @word[at + removed..]
+  line = "    {Text.from_chars(@word)} -> {Text.from_chars(word)}: {action} at position {at + 1}\n"
+  Trail { word, at, lines: @lines + [line] }
+}
+
+// Returns the trails that are one slip longer, with the one that the report prefers first.
+fn Trail.longer(self, similar: Table) -> List<Trail> {
+  var trails = List<Trail>()
+  for at in max(@at - 1, 0)..@word.size {
+    letter = @word[at]
+    if @word.get(at + 1) is some(next) {
+      trails.push(@then(at, 2, [next, letter], "swap {quote([letter])} and {quote([next])}"))
+    }
+
+    trails.push(@then(at, 1, [], "drop {quote([letter])}"))
+    trails.push(@then(at, 0, [letter], "double {quote([letter])}"))
+    for from, others in similar.similar {
+      if not @word[at..].starts_with(from) { continue }
+      for to in others {
+        trails.push(@then(at, from.size, to, "replace {quote(from)} with {quote(to)}"))
+      }
+    }
+  }
+
+  trails
+}
+
+// Returns the lines that explain each word within two slips of the mark.
+fn explanations(mark: Name, similar: Table) -> Map<List<Char>, List<Text>> {
+  start = Trail { word: mark.label }
+  short = start.longer(similar)
+  var lines = Map<List<Char>, List<Text>>()
+  for trail in [start] + short + short.flat_map(first => first.longer(similar)) {
+    _ = lines.get_or_insert(trail.word, trail.lines)
+  }
+
+  lines
+}
+
+pub fn report(marks: [Name], similar: Table, text: [u8]) -> Text {
+  var disputed = List<(Int, Name)>(), unchecked_count = 0
+  for number, line in text.split('\n').list() {
+    parsed = names.parse(line) catch _ {
+      unchecked_count += 1
+      none
+    }
+
+    if parsed is some(name) { disputed.push((number + 1, name)) }
+  }
+
+  reach = marks.map(mark => explanations(mark, similar))
+  fewest = disputed.map(((_, name)) => reach.filter_map(words => words.get(name.label)?.size).min())
+  var out = ""
+  for number, mark in marks {
+    var entries = List<Text>()
+    for slip_count, summary in ["the mark itself", "1 slip", "2 slips"] {
+      for at, (line_number, name) in disputed {
+        lines = reach[number].get(name.label) else continue
+        if lines.size != slip_count or fewest[at] != slip_count { continue }
+        entries.push("  {name.written} (line {line_number}): {summary}\n{lines.join("")}")
+      }
+    }
+
+    out.add("{mark.written}: {entries.size.with_noun("name", "names")}\n{entries.join("")}\n")
+  }
+
+  matched = fewest.count(slip_count => slip_count is not none)
+  out.add(
+    "Checked {disputed.size.with_noun("name", "names")}, and {matched.with_commas()} matched.\n"
+  )
+  if unchecked_count > 0 {
+    out.add("INCOMPLETE: {unchecked_count.with_noun("line", "lines")} couldn't be checked.\n")
+  }
+
+  out
+}
