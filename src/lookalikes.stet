@@ -1,6 +1,7 @@
 // The staff's table of similar-looking characters.
 import unicode
 import ./names
+import ./slips { Lookalike }
 
 // One character, or two that are read as one, such as "rn". So no slip changes a word's length by
 // more than 1.
@@ -34,6 +35,21 @@ pub fn Table.add_line(edit self, line: [u8]) {
 
 pub fn Table.allows(self, from: List<Char>, to: List<Char>) -> Bool {
   @similar.get(from) is some(others) and others.has(to)
+}
+
+pub fn Table.pairs(self) -> List<Lookalike> {
+  var pairs = List<Lookalike>()
+  for from, others in @similar {
+    for to in others { pairs.push(Lookalike { from, to }) }
+  }
+
+  pairs
+}
+
+// Returns the single letters that look like this one.
+pub fn Table.letters_like(self, letter: Char) -> List<Char> {
+  others = @similar.get([letter]) else return []
+  others.filter_map(shape => if shape is [only] { only } else { none })
 }
 
 fn parse_shape(entry: Str) -> Shape {

@@ -101,6 +101,6 @@ test "any report is the plain version's, down to the choice of slips" (_seed: u1
   labels = model.distances(marks[0], groups).keys()
     + List.filled_by(20, _ => model.any_label(marks, groups))
   trace((marks, groups))
-  similar = groups.map(group => group.join(" ")).join("\n")
+  similar = model.table_text(groups)
   with_tool(() => check_report(marks.join("\n"), similar, labels.join(".com\n")))
 }

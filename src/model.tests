@@ -7,6 +7,8 @@ const letters = ["r", "n", "m", "б", "ұ", "1"]
 // Each inner list is a line of the table.
 pub type Groups = List<List<Text>>
 
+pub fn table_text(groups: Groups) -> Text { groups.map(group => group.join(" ")).join("\n") }
+
 pub fn after_one_slip(word: Str, groups: Groups) -> List<Text> {
   parts = word.char_list().map(letter => "{letter}")
   var words = List<Text>()

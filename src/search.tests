@@ -2,7 +2,7 @@ import ./model { Groups, Match }
 import ./samples { name_of, table_of }
 
 fn search(marks: [Text], labels: [Text], groups: Groups) -> List<Match> {
-  searcher = Searcher(table_of(groups.map(group => group.join(" ")).join("\n")))
+  searcher = Searcher(table_of(model.table_text(groups)))
   text = labels.map(label => "{label}.com\n").join("")
   found = searcher.explain(marks.map(mark => name_of(mark)), Batch(text, lines_before: 0))
   found

@@ -1,0 +1,32 @@
+import ./model
+import ./samples { name_of, table_of }
+import ./skeletons { Alphabet }
+
+fn BagIndex.marks_for(self, skeleton: [Class], slip_count: Int) -> List<u32> {
+  var probes: List<Probe> = [Probe { name: 0, key: key_of(skeleton) }], found = List<u32>()
+  if slip_count == 2 {
+    probes.clear()
+    @each_two_slip_key(skeleton, key_of(skeleton), key => probes.push(Probe { name: 0, key }))
+  }
+
+  @each_candidate(probes, (_, mark) => found.push(mark))
+  found
+}
+
+test "every word within two slips leads to its mark" (_seed: u16) {
+  (marks, groups) = (model.any_marks(), model.any_groups())
+  trace((marks, groups))
+  alphabet = Alphabet(marks.map(mark => name_of(mark)), table_of(model.table_text(groups)))
+  index = BagIndex(marks.map(mark => alphabet.skeleton(mark.char_list())), alphabet.rules)
+  for number, mark in marks {
+    for word, slip_count in model.distances(mark, groups) {
+      expect index.marks_for(alphabet.skeleton(word.char_list()), slip_count).has(u32(number))
+    }
+  }
+}
+
+test "a key may have more marks than one scan covers, and leads to no others" {
+  marks = List.filled_by(200, number => List.filled(5, Class(2 + number % 2)))
+  expect Set.of(BagIndex(marks, []).marks_for(marks[0], 0))
+    == Set.of(List.filled_by(100, half => u32(2 * half)))
+}

@@ -1,0 +1,81 @@
+// A word's skeleton has a class in place of each letter. Most lookalikes share their letter's
+// class, so they leave the skeleton as it is, and a mark has far fewer skeletons near it than
+// words.
+//
+// Any choice of classes gives the same report, since each lookalike that does change a skeleton is
+// kept as a rule. The choice only affects speed.
+import ./lookalikes { Table }
+import ./names { Name }
+import ./slips { Lookalike }
+
+pub const class_count = 64
+pub type Class = u8 where it < class_count
+
+pub const no_letter: Class = 0
+const foreign: Class = 1  // This is for the letters that are in neither the marks nor the table.
+const first_free_class = 2
+
+// Letters that are both common in the marks stay apart, or many marks would have similar skeletons.
+const rarity_to_share = 8
+
+pub type Alphabet {
+  classes: List<Class>,                 // The index is a code point.
+  pub readonly rules: List<Lookalike>,  // Each letter's code here is a class.
+}
+
+pub fn Alphabet.new(marks: [Name], similar: Table) -> Alphabet {
+  pairs = similar.pairs()
+  var alphabet = Alphabet { classes: [], rules: [] }, founded = 0
+  counts = count_letters(marks, pairs)
+  for letter in counts.keys().sorted_by(letter => -(counts.get(letter) else 0)) {
+    least = rarity_to_share * (counts.get(letter) else 0)
+    model = similar.letters_like(letter)
+      .filter(other => alphabet.class_of(other) != foreign and (counts.get(other) else 0) >= least)
+      .max_by(other => counts.get(other) else 0)
+    class = if model is some(other) {
+      alphabet.class_of(other)
+    } else {
+      founded += 1
+      Class(first_free_class + founded % (class_count - first_free_class))
+    }
+
+    alphabet.classes.grow_to(Int(letter) + 1, foreign)
+    alphabet.classes[Int(letter)] = class
+  }
+
+  rules = pairs.map(pair => Lookalike {
+    from: pair.from.map(letter => Char(alphabet.class_of(letter))),
+    to: pair.to.map(letter => Char(alphabet.class_of(letter))),
+  })
+
+  alphabet.rules = Set.of(rules).keys().filter(rule => rule.from != rule.to)
+  alphabet
+}
+
+// Returns each letter of the marks and the table, and how often the marks use it.
+fn count_letters(marks: [Name], pairs: [Lookalike]) -> Map<Char, Int> {
+  var counts = Map<Char, Int>(), ascii_counts = [0; 128]
+  for mark in marks {
+    for letter in mark.label {
+      if Int(letter) < 128 { ascii_counts[Int(letter)] += 1 } else { counts.increment(letter) }
+    }
+  }
+
+  for code, count in ascii_counts {
+    if count > 0 { counts[Char(u8(code))] = count }
+  }
+
+  for pair in pairs {
+    for letter in pair.from { _ = counts.get_or_insert(letter, 0) }
+  }
+
+  counts
+}
+
+pub inline fn Alphabet.class_of(self, letter: Char) -> Class {
+  @classes.get(Int(letter)) else foreign
+}
+
+pub fn Alphabet.skeleton(self, word: [Char]) -> List<Class> {
+  word.map(letter => @class_of(letter))
+}
