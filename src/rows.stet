@@ -1,4 +1,5 @@
 // Words as rows of bytes that fit in vector registers, and slips as shuffles of those rows.
+import masks
 import ./slips { Change }
 
 pub const max_width = 64
@@ -28,50 +29,93 @@ const strip_size = 2 * max_width
 const from_same: u8 = 0
 const from_next: u8 = 1
 const from_previous: u8 = 255
-const from_nowhere: u8 = 128
+const from_first_new: u8 = 128
+const from_second_new: u8 = 129
 
-// A slip as a byte pattern. Each strip is twice as wide as a row, with the slip in its middle, so
-// sliding a window along it gives the shuffle for any position.
-//
-//             anchor
-//                v
-//     swap  0 0 +1 -1  0  0
-//     drop  0 0 +1 +1 +1 +1
-//   double  0 0  0 -1 -1 -1
-//  m to rn  0 0  r  n -1 -1
-pub type Pattern { sources: [u8; strip_size], inserted: [u8; strip_size] }
+// Each strip is twice as wide as a row, with a slip in its middle, so sliding a window along it
+// gives the shuffle for any position.
+const strips: [[u8; strip_size]; 7] = [
+  make_strip([from_next, from_previous], from_same),             // swap
+  make_strip([], from_next),                                     // drop
+  make_strip([from_same], from_previous),                        // double
+  make_strip([from_first_new], from_same),                       // l to 1
+  make_strip([from_first_new, from_second_new], from_previous),  // m to rn
+  make_strip([from_first_new], from_next),                       // rn to m
+  make_strip([from_first_new, from_second_new], from_same),      // rn to nn
+]
+
+fn make_strip(slip: [u8], rest: u8) -> [u8; strip_size] {
+  var sources = [from_same; strip_size]
+  sources[anchor..].fill(rest)
+  sources[anchor..anchor + slip.size].copy_from(slip)
+  sources
+}
+
+// A slip as a byte pattern: its strip, and the bytes of any letters that it brings in.
+pub type Pattern { strip: u8 where it < 7, inserted: [u8; 2] = [0, 0] }
 
 pub fn Pattern.new(change: Change) -> Pattern {
-  var sources = [from_same; strip_size], inserted = [u8(0); strip_size]
   match change {
-    :swap => sources[anchor..anchor + 2].copy_from([from_next, from_previous])
-    :drop => sources[anchor..].fill(from_next)
-    :double => sources[anchor + 1..].fill(from_previous)
-    :replace(pair) => {
-      sources[anchor..].fill(u8.wrap(pair.from.size - pair.to.size))
-      for at, letter in pair.to {
-        sources[anchor + at] = from_nowhere
-        inserted[anchor + at] = byte_for(letter)
-      }
+    :swap => Pattern { strip: 0 }
+    :drop => Pattern { strip: 1 }
+    :double => Pattern { strip: 2 }
+    :replace(pair) => Pattern {
+      strip: u8(2 * pair.from.size + pair.to.size),
+      inserted: padded<2>(pair.to),
     }
   }
-
-  Pattern { sources, inserted }
 }
 
 // Returns the row with this pattern's slip made at `at`.
 pub inline fn Pattern.apply<width>(self, row: [u8; width], at: Lane) -> [u8; width] {
   require width <= max_width
 
-  window = anchor - at
-  var picks = [u8(0); width], slipped = [u8(0); width]
-  for lane in 0..width { picks[lane] = u8(lane) +% @sources[window + lane] }
+  var sources = [u8(0); width]
+  for lane in 0..width { sources[lane] = strips[@strip][anchor - at + lane] }
+  var slipped = shuffled(row, sources)
+  (first, second) = (@inserted[0], @inserted[1])
   for lane in 0..width {
-    slipped[lane] = if picks[lane] < width { row[picks[lane]] } else { 0 }
+    slipped[lane] = if sources[lane] == from_first_new { first } else { slipped[lane] }
+    slipped[lane] = if sources[lane] == from_second_new { second } else { slipped[lane] }
   }
 
-  for lane in 0..width { slipped[lane] |= @inserted[window + lane] }
   slipped
+}
+
+// A lane whose source is outside the row gets a zero.
+inline fn shuffled<width>(row: [u8; width], sources: [u8; width]) -> [u8; width] {
+  require width <= max_width
+
+  var picks = [u8(0); width], picked = [u8(0); width]
+  for lane in 0..width { picks[lane] = u8(lane) +% sources[lane] }
+  for lane in 0..width {
+    picked[lane] = if picks[lane] < width { row[picks[lane]] } else { 0 }
+  }
+
+  picked
+}
+
+// Returns a bit for each lane in which the rows differ.
+pub inline fn differences<width>(row: [u8; width], other: [u8; width]) -> u64 {
+  require width == 32 or width == 64
+
+  if width == 32 { return masks.bitmask_x32(lane => row[lane] != other[lane]) }
+  masks.bitmask_x64(lane => row[lane] != other[lane])
+}
+
+// The same, but compares each lane with the one that's `shift` further along in `other`.
+pub inline fn shifted_differences<width>(row: [u8; width], other: [u8; width], shift: Int) -> u64 {
+  require width == 32 or width == 64
+
+  differences(row, shuffled(other, [u8.wrap(shift); width]))
+}
+
+pub inline fn narrowed<width>(row: [u8; max_width]) -> [u8; width] {
+  require width <= max_width
+
+  var narrow = [u8(0); width]
+  for lane in 0..width { narrow[lane] = row[lane] }
+  narrow
 }
 
 // These are arbitrary odd numbers, one for each eight bytes of a row.
