@@ -1,50 +1,57 @@
-// A run of whole lines from the list of names, indexed by the keys of their labels.
-import parallel
-import ./evidence { Disputed }
-import ./key_index { KeyIndex }
+// The names in a run of whole lines, in the forms that the search needs.
 import ./names
-import ./scanning { Place, Scan, Unchecked, line_at }
+import ./rows { max_width }
+import ./skeletons { Alphabet, Class, no_letter }
 
-// Few names ever match, so a batch keeps just where each one is, and parses it again if it's
-// needed.
-pub type Batch {
-  text: [u8],
-  places: List<Place>,
-  pub readonly index: KeyIndex,
-  pub readonly unchecked: List<Unchecked>,
-  pub readonly line_count: Int,
+// Its letters begin at `start` among the batch's.
+pub data Entry {
+  row: [u8; max_width],
+  skeleton: [Class; max_width],
+  size: Int where 1 <= it <= names.max_letters,
+  start: Size,
+  line_number: Int,
+  written: [u8],
 }
 
-// The text is scanned on all cores, in parts of about `part_bytes`.
-pub fn Batch.new(text: [u8], lines_before: Int, part_bytes: Size = 1 << 18) -> Batch {
-  parts = cut_into_parts(text, part_bytes)
-  scans = parallel.map(parts, ((start, end)) => Scan(text[start..end]))
+pub data Unchecked { line_number: Int, problem: names.Problem }
 
-  var whole = Scan { line_count: lines_before }
-  for number, scan in scans { whole.append(scan, parts[number].0) }
-  Scan { keys, places, unchecked, line_count } = take whole
-  Batch { text, places, index: KeyIndex(keys), unchecked, line_count: line_count - lines_before }
+pub data Batch {
+  entries: List<Entry> = [],
+  letters: List<Char> = [],
+  unchecked: List<Unchecked> = [],
+  line_count: Int = 0,
+  blank_count: Int = 0,
 }
 
-// Returns where each part starts and ends. No line is split.
-fn cut_into_parts(text: [u8], part_bytes: Size) -> List<(Size, Size)> {
-  var parts = List<(Size, Size)>(), start: Size = 0
-  while start < text.size {
-    least = min(start + part_bytes, text.size)
-    end = if text[least..].find('\n') is some(distance) { least + distance + 1 } else { text.size }
-    parts.push((start, end))
-    start = end
+pub fn Batch.name_count(self) -> Size { @line_count - @blank_count - @unchecked.size }
+
+pub fn Batch.label(self, entry: Entry) -> [Char] { @letters[entry.start..entry.start + entry.size] }
+
+// Reads any line. `names.parse` defines what it means.
+pub fn Batch.add_line(edit self, line: [u8], line_number: Int, alphabet: Alphabet) {
+  from line
+
+  start = @letters.size
+  parsed = names.parse_into(line, edit @letters) catch problem {
+    @unchecked.push(Unchecked { line_number, problem })
+    return
   }
 
-  parts
+  if parsed is some(written) {
+    @add_entry(written, start, line_number, alphabet)
+  } else {
+    @blank_count += 1
+  }
 }
 
-pub fn Batch.name_count(self) -> Size { @places.size }
+// Adds the name whose letters are the last, from `start` on.
+fn Batch.add_entry(edit self, written: [u8], start: Size, line_number: Int, alphabet: Alphabet) {
+  from written
 
-// Returns the name at a position that the index gave.
-pub fn Batch.disputed(self, position: Size) -> Disputed {
-  place = @places[position]
-  parsed = names.parse(line_at(@text, place.start)) catch _ { none }
-  name = parsed else panic("only valid names are indexed")
-  Disputed { line_number: place.line_number, name }
+  var row = [u8(0); max_width], skeleton = [no_letter; max_width]
+  for at, letter in @letters[start..] {
+    (row[at], skeleton[at]) = (rows.byte_for(letter), alphabet.class_of(letter))
+  }
+
+  @entries.push(Entry { row, skeleton, size: @letters.size - start, start, line_number, written })
 }

@@ -4,14 +4,14 @@
 import cli
 import io
 import system
-import ./batch { Batch }
 import ./lookalikes { Table }
 import ./names { Name }
 import ./report { Report }
+import ./scanning
 import ./search { Searcher }
 
-// The marks are shuffled again for each batch, so a larger batch trades memory for time.
-const batch_bytes = 16 << 20
+// A batch of this size stays in a core's cache.
+const batch_bytes = 128 << 10
 
 // Explains which domain names are a mark with letters swapped, dropped, doubled or replaced by
 // lookalikes.
@@ -86,19 +86,19 @@ fn each_piece(take reader: io.Reader, size: Size, visit: fn([u8])) {
 
 fn investigate(options: Options) -> Report {
   marks = read_marks(options.marks)
-  searcher = Searcher(read_table(options.similar))
+  searcher = Searcher(marks, read_table(options.similar))
   reader = io.reader_or_stdin(options.disputed?.path())
   file_name = copy reader.name
 
   var findings = Report(marks), lines_before = 0
   each_piece(reader, batch_bytes, text => {
-    current = Batch(text, lines_before)
+    current = scanning.scan(text, lines_before, searcher.alphabet)
     lines_before += current.line_count
     for line in current.unchecked {
       complain(about_line(file_name, line.line_number, line.problem.message()))
     }
 
-    findings.add(searcher.explain(marks, current), current.name_count(), current.unchecked.size)
+    findings.add(searcher.explain(current), current.name_count(), current.unchecked.size)
   })
 
   findings

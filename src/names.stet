@@ -27,6 +27,12 @@ pub fn Problem.message(self) -> Text {
 
 // Reads a line that holds one name. Returns none for a blank line or a comment.
 pub fn parse(line: [u8]) -> Name? {
+  var label = List<Char>()
+  Name { written: try parse_into(line, edit label), label }
+}
+
+// The same, but adds the label to `out`, and returns the name as it's written.
+pub fn parse_into(line: [u8], edit out: List<Char>) -> Str? {
   written = try content(line)
   check_characters(written)
   (first, ending) = written.cut('.')
@@ -37,7 +43,9 @@ pub fn parse(line: [u8]) -> Name? {
   if first.is_empty() { fail Problem.no_label }
   is_punycode = first.first_bytes(4).equals_no_case_ascii("xn--")
   letters = if is_punycode { decode_label(first[4..]) } else { fold(first) }
-  Name { written, label: Label.of(letters) else fail Problem.too_long }
+  if letters.size > max_letters { fail Problem.too_long }
+  out.append(letters)
+  written
 }
 
 // Returns a line without the space around it, or none for a blank line or a comment. Any line may

@@ -117,24 +117,3 @@ pub inline fn narrowed<width>(row: [u8; max_width]) -> [u8; width] {
   for lane in 0..width { narrow[lane] = row[lane] }
   narrow
 }
-
-// These are arbitrary odd numbers, one for each eight bytes of a row.
-const multipliers: [u64; 8] = [
-  0x9e37_79b9_7f4a_7c15, 0xbf58_476d_1ce4_e5b9, 0x94d0_49bb_1331_11eb, 0xd6e8_feb8_6659_fd93,
-  0xa076_1d64_78bd_642f, 0xe703_7ed1_a0b4_28db, 0x8ebc_6af0_9c88_c6e3, 0xc2b2_ae3d_27d4_eb4f,
-]
-
-// Hashes a row. Padding adds nothing, so a word has the same key at every width.
-pub inline fn key<width>(row: [u8; width]) -> u64 {
-  require width <= max_width
-
-  var sum: u64 = 0
-  for part in 0..width / 8 {
-    bytes = row.load_le64(8 * part)
-    sum = sum +% ((bytes *% multipliers[part]) ^ bytes.mul_high(multipliers[part]))
-  }
-
-  sum
-}
-
-pub fn word_key(word: [Char]) -> u64 { key(padded<max_width>(word)) }

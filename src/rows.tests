@@ -26,14 +26,3 @@ test "a pattern does what its slip does, at every position of every width" {
   check_every_slip<32>(32 - spare)
   check_every_slip<64>(64 - spare)
 }
-
-test "a word's key doesn't depend on its padding" {
-  word = each("a", "bücher", "sixteen-letters-").char_list()
-  expect key(padded<16>(word)) == word_key(word)
-  expect key(padded<32>(word)) == word_key(word)
-}
-
-test "every letter counts toward the key" {
-  keys = List.filled_by(65, size => word_key(alphabet[..size].char_list()))
-  expect Set.of(keys).size == 65
-}

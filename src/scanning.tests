@@ -1,29 +1,38 @@
-fn plain_scan(text: [u8]) -> Scan {
-  var scan = Scan {}, start: Size = 0
-  for line in text.split('\n') {
-    if start == text.size { break }
-    scan.line_count += 1
+import ./batch { Unchecked }
+import ./names
+import ./rows { max_width }
+import ./samples { name_of, table_of }
+
+fn expect_plain_scan(text: [u8]) {
+  alphabet = Alphabet([name_of("acme"), name_of("az9")], table_of("e é"))
+  scanned = scan(text, lines_before: 10, alphabet)
+  var unchecked = List<Unchecked>(), name_count = 0, lines = text.split('\n').list()
+  if lines[lines.size - 1].is_empty() { lines.pop() }
+  for number, line in lines {
+    line_number = 11 + number
     parsed = names.parse(line) catch problem {
-      scan.unchecked.push(Unchecked { line_number: scan.line_count, problem })
+      unchecked.push(Unchecked { line_number, problem })
       none
     }
 
-    if parsed is some(name) {
-      scan.keys.push(rows.word_key(name.label))
-      scan.places.push(Place { line_number: scan.line_count, start })
-    }
-
-    start += line.size + 1
+    name = parsed else continue
+    entry = scanned.entries[name_count]
+    name_count += 1
+    expect entry.line_number == line_number and entry.written == name.written.bytes
+    expect scanned.label(entry) == name.label and entry.row == rows.padded<max_width>(name.label)
+    expect entry.skeleton[..]
+      == alphabet.skeleton(name.label) + List.filled(max_width - entry.size, 0)
   }
 
-  scan
+  expect scanned.unchecked == unchecked
+  expect (scanned.name_count(), scanned.line_count) == (name_count, lines.size)
 }
 
 // The comment leaves room for a whole row after each of the lines.
 fn check_scan(lines: [u8]) {
   text = concat([lines, "\n", "#".repeat(max_width)])
-  expect Scan(text) == plain_scan(text)
-  expect Scan(lines) == plain_scan(lines)
+  expect_plain_scan(text)
+  expect_plain_scan(lines)
 }
 
 table Fragment    | text: Str {
@@ -59,8 +68,6 @@ test "agrees on lines that are about as long as a row" {
   check_scan("a".repeat(each(58..=65)) + each("", "\r", ".com", ".com\r"))
 }
 
-test "ordinary lines take the quick path" {
-  line = each("Acme-1.co.uk", "acme-1.com\r")
-  expect read_simple_line("{line}\n".pad_end(max_width), 0)
-    == SimpleLine { key: rows.word_key("acme-1".char_list()), size: line.size }
+test "each line is a name, reported or blank" {
+  check_scan("acme.com\r\n\n# note\na b\nACME.net\nxn--bcher-kva.de")
 }

@@ -1,115 +1,143 @@
-// Finds the names that are within two slips of a mark. It shuffles the mark's row by every pattern
-// and every pair of patterns, and looks up each result among the names.
-import parallel
-import ./batch { Batch }
-import ./evidence { Evidence, max_slips }
-import ./key_index { KeyIndex }
-import ./lookalikes { Shape, Table }
+// Finds each name's closest marks. The index of bags narrows the marks down to a few, shuffles find
+// the slips from those, and the slips count once they've been replayed on the real letters.
+import bitset { BitSet }
+import ./bags { BagIndex, Probe }
+import ./batch { Batch, Entry }
+import ./evidence { Disputed, Evidence, max_slips }
+import ./lookalikes { Table }
+import ./moves { Move, Moves }
 import ./names { Name }
-import ./rows { Lane, Pattern }
-import ./slips { Change, Lookalike, Slip }
+import ./rows { max_width }
+import ./skeletons { Alphabet }
+import ./slips { Slip }
 
-// The changes that suit any letter. They come first among a Searcher's changes.
-const typing_changes: List<Change> = [:swap, :drop, :double]
+const narrow_width = 32
 
-// The changes numbered `first..end` are those that replace `shape`.
-data Replacements { shape: Shape, first: Size, end: Size }
+data Candidate { name: u32, mark: u32 }
 
-// A slip, with its change given by number.
-data Move { at: Lane, change: Size }
-
-// Moves that lead to a key that some name may have.
-data Proposal { key: u64, first: Move? = none, second: Move? = none }
-
-pub type Searcher {
-  similar: Table,
-  changes: List<Change>,
-  patterns: List<Pattern>,                 // There's one for each change.
-  replacements: List<List<Replacements>>,  // The index is the byte of the shape's first letter.
+// Most matches are near, and far more marks have to be tried for two slips. So that's a second
+// round.
+table Round | max_slips: Int {
+  near      | 1
+  far       | 2
 }
 
-pub fn Searcher.new(take similar: Table) -> Searcher {
-  var changes = copy typing_changes, replacements = List.filled(256, List<Replacements>())
-  for shape, others in similar.similar {
-    first = changes.size
-    for other in others { changes.push(:replace(Lookalike { from: shape, to: other })) }
-    replacements[rows.byte_for(shape[0])].push(Replacements { shape, first, end: changes.size })
-  }
+pub type Searcher {
+  marks: List<Name>,
+  mark_rows: List<[u8; max_width]>,
+  similar: Table,
+  pub readonly alphabet: Alphabet,
+  bags: BagIndex,
+  moves: Moves,
+}
 
-  patterns = changes.map(change => Pattern(change))
-  Searcher { similar, changes, patterns, replacements }
+pub fn Searcher.new(take marks: List<Name>, take similar: Table) -> Searcher {
+  alphabet = Alphabet(marks, similar)
+  skeletons = marks.map(mark => alphabet.skeleton(mark.label))
+  Searcher {
+    mark_rows: marks.map(mark => rows.padded<max_width>(mark.label)),
+    bags: BagIndex(skeletons, alphabet.rules),
+    moves: Moves(similar.pairs()),
+    marks,
+    similar,
+    alphabet,
+  }
 }
 
 // Explains each of the batch's names by its closest marks, if any is within two slips.
-pub fn Searcher.explain(self, marks: [Name], batch: Batch) -> List<Evidence> {
-  var found = List<Evidence>()
-  for near in take parallel.map(marks, mark => @names_near(mark, batch)) { found.append(near) }
+pub simd fn Searcher.explain(self, batch: Batch) -> List<Evidence> {
+  var found = List<Evidence>(), is_explained = List.filled(batch.entries.size, false)
+  keys = batch.entries.map(entry => bags.key_of(entry.skeleton[..entry.size]))
+  for round in Round.all {
+    var probes = List<Probe>()
+    for number, entry in batch.entries {
+      name = u32(number)
+      if round is :near {
+        probes.push(Probe { name, key: keys[name] })
+      } else if not is_explained[name] {
+        @bags.each_two_slip_key(entry.skeleton[..entry.size], keys[name], key => probes.push(Probe {
+          name,
+          key,
+        }))
+      }
+    }
+
+    for candidate in @candidates(probes) {
+      found.push(@evidence(candidate, batch, round) else continue)
+      is_explained[candidate.name] = true
+    }
+  }
+
   evidence.closest(found)
 }
 
-// Proposals come shortest first, so the first that holds for a name has the fewest slips.
-fn Searcher.names_near(self, mark: Name, batch: Batch) -> List<Evidence> {
-  var found = List<Evidence>(), explained = Set<Size>()
-  for proposal in @propose(mark.label, batch.index) {
-    batch.index.each_position(proposal.key, position => {
-      if explained.has(position) { return }
-      checked = Evidence.checked(mark, @slips_of(proposal), batch.disputed(position), @similar)
-      found.push(checked else return)
-      explained.add(position)
-    })
-  }
+// Returns each pair of a name and a mark that the probes lead to, just once.
+simd fn Searcher.candidates(self, probes: [Probe]) -> List<Candidate> {
+  var found = List<Candidate>(), seen = BitSet(), seen_from: Size = 0
+  @bags.each_candidate(probes, (name, mark) => {
+    while seen_from < found.size and found[seen_from].name != name {
+      seen.remove(found[seen_from].mark)
+      seen_from += 1
+    }
+
+    if seen.add(mark) {
+      @mark_rows.prefetch(mark)
+      found.push(Candidate { name, mark })
+    }
+  })
 
   found
 }
 
-fn Searcher.slips_of(self, proposal: Proposal) -> List<Slip> {
-  [proposal.first, proposal.second].filter_map(made => {
-    move = try made
-    Slip { at: move.at, change: @changes[move.change] }
-  })
-}
-
-// Uses the narrowest row that the mark can grow in. The widest has room for any first slip, and
-// only cuts a word short if that word is too long to be a name.
-fn Searcher.propose(self, mark: [Char], index: KeyIndex) -> List<Proposal> {
-  match mark.size + max_slips {
-    0..=16 => @shuffle<16>(mark, index)
-    17..=32 => @shuffle<32>(mark, index)
-    else => @shuffle<64>(mark, index)
+// Uses the narrowest row that the mark can grow in.
+simd fn Searcher.evidence(self, candidate: Candidate, batch: Batch, round: Round) -> Evidence? {
+  if @mark_rows[candidate.mark][narrow_width - max_slips] == 0 {
+    @shuffle<narrow_width>(candidate, batch, round)
+  } else {
+    @shuffle<max_width>(candidate, batch, round)
   }
 }
 
-simd fn Searcher.shuffle<width>(self, mark: [Char], index: KeyIndex) -> List<Proposal> {
-  row = rows.padded<width>(mark)
-  var shorter: List<Proposal> = [Proposal { key: rows.key(row) }], longer = List<Proposal>()
-  @each_move(mark, 0, first => {
-    word = Slip { at: first.at, change: @changes[first.change] }.apply(mark) else return
-    slipped = @patterns[first.change].apply(row, first.at)
-    if index.may_have(rows.key(slipped)) {
-      shorter.push(Proposal { key: rows.key(slipped), first })
-    }
+inline fn Searcher.shuffle<width>(
+  self,
+  candidate: Candidate,
+  batch: Batch,
+  round: Round,
+) -> Evidence? {
+  require width == 32 or width == 64
 
-    // Slips that don't overlap give the same word in either order, so only one order is tried. A
-    // slip covers at most two letters, so one that begins further left can't reach the first.
-    @each_move(word, max(first.at - 1, 0), second => {
-      key = rows.key(@patterns[second.change].apply(slipped, second.at))
-      if index.may_have(key) { longer.push(Proposal { key, first, second }) }
+  entry = batch.entries[candidate.name]
+  (mark, name) = (rows.narrowed<width>(@mark_rows[candidate.mark]), rows.narrowed<width>(entry.row))
+  growth = entry.size - rows.differences(mark, [u8(0); width]).bit_width()
+  if growth.abs() > round.max_slips { return none }
+
+  var found: Evidence? = none
+  if round is :far {
+    _ = @moves.find_two(mark, name, growth, (first, second) => {
+      found = @replay(candidate, [first, second], batch)
+      found is not none
     })
+
+    return found
+  }
+
+  if mark == name and @replay(candidate, [], batch) is some(itself) { return itself }
+  _ = @moves.find_one(mark, name, growth, 0, only => {
+    found = @replay(candidate, [only], batch)
+    found is not none
   })
 
-  shorter + longer
+  found
 }
 
-// Visits the moves that can be made at `start` or later. It includes a swap of the last letter with
-// the padding, which gives a row that no name has.
-inline fn Searcher.each_move(self, word: [Char], start: Size, visit: fn(Move)) {
-  require word.size <= rows.max_width
-
-  for at in start..word.size {
-    for change in 0..typing_changes.size { visit(Move { at, change }) }
-    for group in @replacements[rows.byte_for(word[at])] {
-      if not slips.has_at(word, at, group.shape) { continue }
-      for change in group.first..group.end { visit(Move { at, change }) }
-    }
-  }
+fn Searcher.replay(self, candidate: Candidate, made: [Move], batch: Batch) -> Evidence? {
+  entry = batch.entries[candidate.name]
+  name = Name { written: entry.written.utf8_lossy(), label: batch.label(entry).list() }
+  slips = made.map(move => Slip { at: move.at, change: @moves.changes[move.change] })
+  Evidence.checked(
+    @marks[candidate.mark],
+    slips,
+    Disputed { line_number: entry.line_number, name },
+    @similar,
+  )
 }

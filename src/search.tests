@@ -1,10 +1,11 @@
 import ./model { Groups, Match }
 import ./samples { name_of, table_of }
+import ./scanning
 
 fn search(marks: [Text], labels: [Text], groups: Groups) -> List<Match> {
-  searcher = Searcher(table_of(model.table_text(groups)))
+  searcher = Searcher(marks.map(mark => name_of(mark)), table_of(model.table_text(groups)))
   text = labels.map(label => "{label}.com\n").join("")
-  found = searcher.explain(marks.map(mark => name_of(mark)), Batch(text, lines_before: 0))
+  found = searcher.explain(scanning.scan(text, lines_before: 0, searcher.alphabet))
   found
     .map(one => Match {
       mark: one.mark.written,
