@@ -1,16 +1,23 @@
 // The names in a run of whole lines, in the forms that the search needs.
+import ./heads { head_size }
 import ./names
 import ./rows { max_width }
 import ./skeletons { Alphabet, Class, no_letter }
 
-// Its letters begin at `start` among the batch's.
+// Its letters begin at `start` among the batch's. If that's none, its row spells it in ASCII.
 pub data Entry {
   row: [u8; max_width],
   skeleton: [Class; max_width],
   size: Int where 1 <= it <= names.max_letters,
-  start: Size,
+  start: Size?,
   line_number: Int,
   written: [u8],
+}
+
+pub inline fn Entry.head_hash(self) -> u64 {
+  var head = [u8(0); head_size]
+  for lane in 0..head_size { head[lane] = @skeleton[lane] }
+  heads.hash_of(head.load_le64(0))
 }
 
 pub data Unchecked { line_number: Int, problem: names.Problem }
@@ -25,7 +32,10 @@ pub data Batch {
 
 pub fn Batch.name_count(self) -> Size { @line_count - @blank_count - @unchecked.size }
 
-pub fn Batch.label(self, entry: Entry) -> [Char] { @letters[entry.start..entry.start + entry.size] }
+pub fn Batch.label(self, entry: Entry) -> List<Char> {
+  start = entry.start else return entry.row[..entry.size].map(byte => Char(byte))
+  @letters[start..start + entry.size]
+}
 
 // Reads any line. `names.parse` defines what it means.
 pub fn Batch.add_line(edit self, line: [u8], line_number: Int, alphabet: Alphabet) {

@@ -7,7 +7,6 @@ import system
 import ./lookalikes { Table }
 import ./names { Name }
 import ./report { Report }
-import ./scanning
 import ./search { Searcher }
 
 // A batch of this size stays in a core's cache.
@@ -92,7 +91,7 @@ fn investigate(options: Options) -> Report {
 
   var findings = Report(marks), lines_before = 0
   each_piece(reader, batch_bytes, text => {
-    current = scanning.scan(text, lines_before, searcher.alphabet)
+    current = searcher.scanner.scan(text, lines_before)
     lines_before += current.line_count
     for line in current.unchecked {
       complain(about_line(file_name, line.line_number, line.problem.message()))

@@ -1,15 +1,188 @@
-// Turns lines of names into a batch.
-import ./batch { Batch }
-import ./skeletons { Alphabet }
+// Reads lines of names, and keeps the few that the filter of heads lets through. Most lines are
+// simple: short and plain ASCII, so that only their case needs folding. Those take a few vector
+// instructions each. The rest go to `names.parse`, which defines what every line means.
+import masks
+import cpu/simd
+import ./batch { Batch, Entry }
+import ./heads { HeadFilter, head_size }
+import ./rows { max_width }
+import ./skeletons { Alphabet, Class, no_letter }
 
-pub fn scan(text: [u8], lines_before: Int, alphabet: Alphabet) -> Batch {
-  var scanned = Batch {}, start: Size = 0
+const block_size = 64
+const look_ahead = 2 * block_size + head_size  // The lines in a block are read this far beyond it.
+
+// A block's first few line feeds are handled whether or not it has them, which beats a branch.
+const usual_lines_per_block = 5
+const lines_per_run = 256
+const run_capacity = lines_per_run + 2 * block_size
+
+const simple_bytes = "abcdefghijklmnopqrstuvwxyz0123456789-"
+const lower_case_bit: u8 = 0x20
+
+pub type Scanner { alphabet: Alphabet, filter: HeadFilter, classes: [Class; 64] }
+
+// Some lines in a row: where each starts, and its first bytes, or zeros if it isn't simple.
+type Run {
+  count: Size = 0,
+  starts: [Size; run_capacity] = [0; run_capacity],
+  heads: [u64; run_capacity] = [0; run_capacity],
+  hashes: [u64; run_capacity] = [0; run_capacity],
+}
+
+pub fn Scanner.new(take alphabet: Alphabet, take filter: HeadFilter) -> Scanner {
+  var classes = [no_letter; 64]
+  for byte in simple_bytes.bytes { classes[class_index(byte)] = alphabet.class_of(Char(byte)) }
+  Scanner { alphabet, filter, classes }
+}
+
+// Folds the bytes of simple lines into six bits, so that one shuffle finds their classes.
+inline fn class_index(byte: u8) -> u8 {
+  if byte >= 64 { byte % 32 } else { max(byte, 32) }
+}
+
+pub simd fn Scanner.scan(self, text: [u8], lines_before: Int) -> Batch {
+  var found = Batch {}, run = Run {}, start: Size = 0
+  while start + look_ahead <= text.size {
+    run.find_lines(text, start)
+    if run.count == 0 { break }
+    run.hash_heads(@classes)
+    @each_suspect(run, number => {
+      (line_start, line_number) = (run.starts[number], lines_before + found.line_count + number + 1)
+      if run.hashes[number] == 0 {
+        @add_line(edit found, text[line_start..run.starts[number + 1] - 1], line_number)
+      } else {
+        @add_simple_line(edit found, text[line_start..], line_number)
+      }
+    })
+
+    found.line_count += run.count
+    start = run.starts[run.count]
+  }
+
   while start < text.size {
     line = text[start..].cut('\n').0
-    scanned.line_count += 1
-    scanned.add_line(line, lines_before + scanned.line_count, alphabet)
+    found.line_count += 1
+    @add_line(edit found, line, lines_before + found.line_count)
     start += line.size + 1
   }
 
-  scanned
+  found.entries.retain(entry => @filter.may_have(entry.head_hash()))
+  found
+}
+
+// Finds about `lines_per_run` whole lines. `starts` also gets the start of the line after them.
+simd fn Run.find_lines(edit self, text: [u8], start: Size) {
+  var count: Size = 0, base = start, unfinished = 0
+  (@starts[0], @heads[0]) = (start, text.load_le64(start))
+  while count < lines_per_run and base + look_ahead <= text.size {
+    block = text[base..base + look_ahead]
+    feeds = masks.bitmask_x64(lane => block[lane] == '\n')
+    var odd = ~(feeds | masks.bitmask_x64(lane => is_simple(block[lane]))), left = feeds
+    for ahead in 1..=usual_lines_per_block { @note_line(count + ahead, block, base, edit left) }
+    for ahead in usual_lines_per_block + 1..=feeds.count_ones() {
+      @note_line(count + ahead, block, base, edit left)
+    }
+
+    if unfinished + masks.first_set_bit(feeds) >= max_width { @heads[count] = 0 }
+    if odd != 0 {
+      odd &= ~masks.bitmask_x64(lane => (block[lane] == '\r') & (block[lane + 1] == '\n'))
+      while odd != 0 {
+        @heads[count + (feeds & (odd ^ (odd - 1))).count_ones()] = 0
+        odd = masks.clear_first_set_bit(odd)
+      }
+    }
+
+    unfinished = feeds.leading_zeros()
+    count += feeds.count_ones()
+    base += block_size
+  }
+
+  @count = count
+}
+
+inline fn is_simple(byte: u8) -> Bool {
+  ((byte | lower_case_bit) is 'a'..='z') | (byte is '0'..='9') | (byte is '-'..='.')
+}
+
+// Notes the line that follows the first of the line feeds, and removes that one.
+inline fn Run.note_line(edit self, number: Size, block: [u8], base: Size, edit feeds: u64) {
+  require number < run_capacity, block.size == look_ahead, base <= (1 << 56) - look_ahead
+
+  offset = masks.first_set_bit(feeds) + 1
+  (@starts[number], @heads[number]) = (base + offset, block.load_le64(offset))
+  feeds = masks.clear_first_set_bit(feeds)
+}
+
+// The hash is 0 for a line that isn't simple, has no label, or begins with xn-- or www.
+simd fn Run.hash_heads(edit self, classes: [Class; 64]) {
+  require @count <= lines_per_run + block_size
+
+  for first in 0..@count by 8 {
+    var bytes = [u8(0); 64], skeletons = [u8(0); 64], hashes = [u64(0); 8]
+    for lane in 0..8 { bytes.store_le64(lane * head_size, @heads[first + lane]) }
+    for lane in 0..64 { skeletons[lane] = classes[class_index(bytes[lane])] }
+    for lane in 0..8 { hashes[lane] = skeletons.load_le64(lane * head_size) }
+    for lane in 0..8 {
+      prefix = (@heads[first + lane] | 0x2020_2020) & 0xffff_ffff
+      is_special = (prefix == international_prefix) | (prefix == host_prefix)
+      hashes[lane] = if is_special { 0 } else { heads.hash_of(hashes[lane]) }
+    }
+
+    for lane in 0..8 { @hashes[first + lane] = hashes[lane] }
+  }
+}
+
+const international_prefix = "xn--".bytes.load_le64_padded()
+const host_prefix = "www.".bytes.load_le64_padded()
+
+// Visits the lines that need a closer look.
+inline fn Scanner.each_suspect(self, run: Run, visit: fn(Size)) {
+  for group, suspects in @find_suspects(run) {
+    var left = suspects
+    while left != 0 {
+      number = 64 * group + masks.first_set_bit(left)
+      if number < run.count { visit(number) }
+      left = masks.clear_first_set_bit(left)
+    }
+  }
+}
+
+// This has no branch that waits for the filter, so that many of its words are fetched at once.
+simd fn Scanner.find_suspects(self, run: Run) -> [u64; run_capacity / 64] {
+  require run.count <= lines_per_run + block_size
+
+  simd.enable_gathers()
+  var suspects = [u64(0); run_capacity / 64]
+  for first in 0..run.count by 16 {
+    hashes = run.hashes[first..first + 16]
+    found = @filter.may_have_x16(hashes) | masks.bitmask_x16(lane => hashes[lane] == 0)
+    suspects[first / 64] |= u64(found) <<% (first % 64)
+  }
+
+  suspects
+}
+
+fn Scanner.add_line(self, edit found: Batch, line: [u8], line_number: Int) {
+  from line
+
+  found.add_line(line, line_number, @alphabet)
+  if found.entries.last() is some(entry) { @filter.prefetch(entry.head_hash()) }
+}
+
+// Adds the simple line that the text begins with.
+simd fn Scanner.add_simple_line(self, edit found: Batch, text: [u8], line_number: Int) {
+  from text
+  require text.size >= max_width
+
+  line_ends = masks.bitmask_x64(lane => text[lane] <= '\r')
+  size = masks.first_set_bit(line_ends | masks.bitmask_x64(lane => text[lane] == '.'))
+  var row = [u8(0); max_width], skeleton = [no_letter; max_width]
+  for lane in 0..max_width {
+    row[lane] = if u8(lane) < u8(size) { text[lane] | lower_case_bit } else { 0 }
+  }
+
+  classes = @classes
+  for lane in 0..max_width { skeleton[lane] = classes[class_index(row[lane])] }
+  written = text[..masks.first_set_bit(line_ends)]
+  found.entries.push(Entry { row, skeleton, size, start: none, line_number, written })
 }

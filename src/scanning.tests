@@ -1,12 +1,16 @@
 import ./batch { Unchecked }
 import ./names
-import ./rows { max_width }
 import ./samples { name_of, table_of }
 
-fn expect_plain_scan(text: [u8]) {
-  alphabet = Alphabet([name_of("acme"), name_of("az9")], table_of("e é"))
-  scanned = scan(text, lines_before: 10, alphabet)
-  var unchecked = List<Unchecked>(), name_count = 0, lines = text.split('\n').list()
+fn make_scanner() -> Scanner {
+  marks = ["acme", "az9", "bücher", "a".repeat(60), "abcdefghijklm"].map(mark => name_of(mark))
+  alphabet = Alphabet(marks, table_of("e é"))
+  Scanner(alphabet, HeadFilter(marks.map(mark => alphabet.skeleton(mark.label)), alphabet.rules))
+}
+
+fn Scanner.expect_plain_scan(self, text: [u8]) {
+  scanned = @scan(text, lines_before: 10)
+  var unchecked = List<Unchecked>(), name_count = 0, kept_count = 0, lines = text.split('\n').list()
   if lines[lines.size - 1].is_empty() { lines.pop() }
   for number, line in lines {
     line_number = 11 + number
@@ -16,23 +20,26 @@ fn expect_plain_scan(text: [u8]) {
     }
 
     name = parsed else continue
-    entry = scanned.entries[name_count]
     name_count += 1
+    head = @alphabet.skeleton(name.label.first_items(head_size)).map(class => u8(class))
+    if not @filter.may_have(heads.hash_of(head.load_le64_padded())) { continue }
+
+    entry = scanned.entries[kept_count]
+    kept_count += 1
     expect entry.line_number == line_number and entry.written == name.written.bytes
     expect scanned.label(entry) == name.label and entry.row == rows.padded<max_width>(name.label)
     expect entry.skeleton[..]
-      == alphabet.skeleton(name.label) + List.filled(max_width - entry.size, 0)
+      == @alphabet.skeleton(name.label) + List.filled(max_width - entry.size, 0)
   }
 
-  expect scanned.unchecked == unchecked
+  expect scanned.unchecked == unchecked and scanned.entries.size == kept_count
   expect (scanned.name_count(), scanned.line_count) == (name_count, lines.size)
 }
 
-// The comment leaves room for a whole row after each of the lines.
-fn check_scan(lines: [u8]) {
-  text = concat([lines, "\n", "#".repeat(max_width)])
-  expect_plain_scan(text)
-  expect_plain_scan(lines)
+// The comment leaves room for the vector code to read each of the lines.
+fn check_scan(lines: [u8], scanner: Scanner = make_scanner()) {
+  scanner.expect_plain_scan(concat([lines, "\n", "#".repeat(look_ahead)]))
+  scanner.expect_plain_scan(lines)
 }
 
 table Fragment    | text: Str {
@@ -57,10 +64,10 @@ test "agrees on any bytes" (text: List<u8>) { check_scan(text) }
 
 test "agrees for every byte, in each part of a name" {
   var line = copy "acme.com\r".bytes
-  at = each(0, 2, 4, 7, 8)
+  (at, scanner) = (each(0, 2, 4, 7, 8), make_scanner())
   for byte in 0..256 {
     line[at] = u8(byte)
-    check_scan(line)
+    check_scan(line, scanner)
   }
 }
 
@@ -70,4 +77,18 @@ test "agrees on lines that are about as long as a row" {
 
 test "each line is a name, reported or blank" {
   check_scan("acme.com\r\n\n# note\na b\nACME.net\nxn--bcher-kva.de")
+}
+
+test "agrees wherever a line falls in a block, and at the end of a run" {
+  line = each("acme.com\r", "acme.co/m", "acme\r.com", "a".repeat(63), "a".repeat(64))
+  scanner = make_scanner()
+  for size in 0..=block_size {
+    check_scan("{"\n".repeat(lines_per_run - 1 + size)}{line}\nacme", scanner)
+    check_scan("{"\n".repeat(lines_per_run - 2)}{"b".repeat(size)}\n\n{line}\nacme", scanner)
+  }
+}
+
+test "ordinary lines take the quick path" {
+  text = "{each("AcMe.co.uk", "acme.com\r")}\n".pad_end(look_ahead)
+  expect make_scanner().scan(text, 0).entries.map(entry => entry.start) == [none]
 }

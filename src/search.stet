@@ -1,13 +1,16 @@
 // Finds each name's closest marks. The index of bags narrows the marks down to a few, shuffles find
 // the slips from those, and the slips count once they've been replayed on the real letters.
 import bitset { BitSet }
+import parallel
 import ./bags { BagIndex, Probe }
 import ./batch { Batch, Entry }
 import ./evidence { Disputed, Evidence, max_slips }
+import ./heads { HeadFilter }
 import ./lookalikes { Table }
 import ./moves { Move, Moves }
 import ./names { Name }
 import ./rows { max_width }
+import ./scanning { Scanner }
 import ./skeletons { Alphabet }
 import ./slips { Slip }
 
@@ -26,7 +29,7 @@ pub type Searcher {
   marks: List<Name>,
   mark_rows: List<[u8; max_width]>,
   similar: Table,
-  pub readonly alphabet: Alphabet,
+  pub readonly scanner: Scanner,
   bags: BagIndex,
   moves: Moves,
 }
@@ -34,13 +37,18 @@ pub type Searcher {
 pub fn Searcher.new(take marks: List<Name>, take similar: Table) -> Searcher {
   alphabet = Alphabet(marks, similar)
   skeletons = marks.map(mark => alphabet.skeleton(mark.label))
+  (filter, index) = parallel.both_complete(
+    () => HeadFilter(skeletons, alphabet.rules),
+    () => BagIndex(skeletons, alphabet.rules),
+  )
+
   Searcher {
     mark_rows: marks.map(mark => rows.padded<max_width>(mark.label)),
-    bags: BagIndex(skeletons, alphabet.rules),
+    bags: index,
     moves: Moves(similar.pairs()),
     marks,
     similar,
-    alphabet,
+    scanner: Scanner(alphabet, filter),
   }
 }
 
@@ -132,7 +140,7 @@ inline fn Searcher.shuffle<width>(
 
 fn Searcher.replay(self, candidate: Candidate, made: [Move], batch: Batch) -> Evidence? {
   entry = batch.entries[candidate.name]
-  name = Name { written: entry.written.utf8_lossy(), label: batch.label(entry).list() }
+  name = Name { written: entry.written.utf8_lossy(), label: batch.label(entry) }
   slips = made.map(move => Slip { at: move.at, change: @moves.changes[move.change] })
   Evidence.checked(
     @marks[candidate.mark],

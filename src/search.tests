@@ -1,11 +1,10 @@
 import ./model { Groups, Match }
 import ./samples { name_of, table_of }
-import ./scanning
 
 fn search(marks: [Text], labels: [Text], groups: Groups) -> List<Match> {
   searcher = Searcher(marks.map(mark => name_of(mark)), table_of(model.table_text(groups)))
   text = labels.map(label => "{label}.com\n").join("")
-  found = searcher.explain(scanning.scan(text, lines_before: 0, searcher.alphabet))
+  found = searcher.explain(searcher.scanner.scan(text, lines_before: 0))
   found
     .map(one => Match {
       mark: one.mark.written,
