@@ -4,12 +4,12 @@ import ./names
 import ./rows { max_width }
 import ./skeletons { Alphabet, Class, no_letter }
 
-// Its letters begin at `start` among the batch's. If that's none, its row spells it in ASCII.
+// Its letters begin at `start` among the batch's.
 pub data Entry {
   row: [u8; max_width],
   skeleton: [Class; max_width],
   size: Int where 1 <= it <= names.max_letters,
-  start: Size?,
+  start: Size,
   line_number: Int,
   written: [u8],
 }
@@ -32,9 +32,8 @@ pub data Batch {
 
 pub fn Batch.name_count(self) -> Size { @line_count - @blank_count - @unchecked.size }
 
-pub fn Batch.label(self, entry: Entry) -> List<Char> {
-  start = entry.start else return entry.row[..entry.size].map(byte => Char(byte))
-  @letters[start..start + entry.size]
+pub inline fn Batch.label(self, entry: Entry) -> [Char] {
+  @letters[entry.start..entry.start + entry.size]
 }
 
 // Reads any line. `names.parse` defines what it means.

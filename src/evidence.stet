@@ -1,95 +1,91 @@
 // Decides what goes in the report. The search may propose any slips: only those that really lead
 // from the mark to the name become Evidence, and only a name's closest marks are kept.
-import ./lookalikes { Table }
-import ./names { Name }
-import ./slips { Slip }
+import ./lookalikes { Changes }
+import ./slips { Change, Route, Slip }
 
-pub const max_slips = 2
+// `number` is its place among the marks.
+pub data Mark { number: u32, label: [Char] }
 
 // A name, and its line in the list of names, which identifies it.
-pub data Disputed { line_number: Int, name: Name }
-
-// A slip, and the word that it leaves.
-pub data Step { slip: Slip, word: List<Char> }
+pub data Disputed { line_number: Int, written: [u8], label: [Char] }
 
 pub type Evidence {
-  pub readonly mark: Name,
+  pub readonly mark: Mark,
   pub readonly disputed: Disputed,
-  pub readonly steps: List<Step>,
+  pub readonly route: Route,
+  pub readonly changes: read Changes,
 }
   // Applying the slips to the mark gives exactly the disputed name, apart from its ending.
-  claim leads_to(@mark.label, @steps, @disputed.name.label)
+  tested claim leads_to(@mark.label, @route, @disputed.label, @changes.all)
 
-spec fn leads_to(mark: [Char], steps: [Step], name: [Char]) -> Bool {
-  match steps {
-    [] => mark == name
-    [only] => follows(only, mark) and only.word == name
-    [first, second] => follows(first, mark) and follows(second, first.word) and second.word == name
-    else => false
-  }
-}
-
-spec fn follows(step: Step, word: [Char]) -> Bool { step.slip.gives(word, step.word) }
-
-// Replays the slips on the mark. Returns none unless the table allows them, and they give the name.
-pub fn Evidence.checked(
-  mark: Name,
-  slips: [Slip],
-  disputed: Disputed,
-  similar: Table,
-) -> Evidence? {
-  require slips.size <= max_slips
-  claim if result is some(found) { found.mark == mark and found.disputed == disputed }
-  claim if result is some(found) { are_allowed_steps(found.steps, slips, similar) }
-
-  // Sound evidence is never turned away.
-  claim every path: List<Step> {
-    if are_allowed_steps(path, slips, similar) and leads_to(mark.label, path, disputed.name.label) {
-      result is not none
+spec fn leads_to(mark: [Char], route: Route, name: [Char], changes: [Change]) -> Bool {
+  match route {
+    :itself => mark == name
+    :one(only) => gives(only, mark, name, changes)
+    :two(first, second) => any between: List<Char> {
+      gives(first, mark, between, changes) and gives(second, between, name, changes)
     }
   }
-
-  var steps = List<Step>()
-  if slips.size > 0 { steps.push(try replay(slips[0], mark.label, similar)) }
-  if slips.size > 1 { steps.push(try replay(slips[1], steps[0].word, similar)) }
-  reached: [Char] = if steps.last() is some(last) { last.word } else { mark.label }
-  if reached != disputed.name.label { return none }
-  Evidence { mark, disputed, steps }
 }
 
-// The steps make just these slips, and each lookalike among them is in the table.
-spec fn are_allowed_steps(steps: [Step], slips: [Slip], similar: Table) -> Bool {
-  steps.size == slips.size and every at, step in steps {
-    step.slip == slips[at]
-      and if step.slip.change is :replace(pair) { similar.allows(pair.from, pair.to) }
+spec fn gives(slip: Slip, word: [Char], slipped: [Char], changes: [Change]) -> Bool {
+  slip.change < changes.size and changes[slip.change].gives(slip.at, word, slipped)
+}
+
+// Room for the words that a replay makes, so that it needn't allocate.
+pub data Scratch { between: List<Char> = [], reached: List<Char> = [] }
+
+// Replays the slips on the mark. Returns none unless they give the name.
+pub inline fn Evidence.checked(
+  mark: Mark,
+  route: Route,
+  disputed: Disputed,
+  changes: Changes,
+  edit scratch: Scratch,
+) -> Evidence? {
+  from mark, disputed, changes
+
+  tested claim if result is some(found) {
+    found.mark == mark
+      and found.disputed == disputed
+      and found.route == route
+      and found.changes == changes
+  }
+
+  // Sound evidence is never turned away.
+  tested claim if leads_to(mark.label, route, disputed.label, changes.all) { result is not none }
+
+  if not scratch.replay(mark.label, route, disputed.label, changes.all) { return none }
+  Evidence { mark, disputed, route, changes }
+}
+
+fn Scratch.replay(edit self, mark: [Char], route: Route, name: [Char], changes: [Change]) -> Bool {
+  tested claim result == leads_to(mark, route, name, changes)
+
+  match route {
+    :itself => mark == name
+    :one(only) => changes[only.change].apply(only.at, mark, edit @reached) and @reached == name
+    :two(first, second) => changes[first.change].apply(first.at, mark, edit @between)
+      and changes[second.change].apply(second.at, @between, edit @reached)
+      and @reached == name
   }
 }
 
-fn replay(slip: Slip, word: [Char], similar: Table) -> Step? {
-  if slip.change is :replace(pair) and not similar.allows(pair.from, pair.to) { return none }
-  Step { slip, word: try slip.apply(word) }
-}
-
-// Keeps, for each name, all of the evidence that has the fewest slips.
-pub fn closest(found: [Evidence]) -> List<Evidence> {
+// Keeps, of the evidence about one name, all that has the fewest slips.
+pub fn keep_closest(edit found: List<Evidence>) {
   // A name reachable in one slip is never explained with two.
-  claim every kept in result { found.has(kept) and not is_beaten(kept, found) }
+  tested claim every kept in found { (old found).has(kept) and not is_beaten(kept, old found) }
 
   // A name equally close to several marks is listed under all of them.
-  claim every one in found {
-    if not is_beaten(one, found) { result.has(one) }
+  tested claim every one in old found {
+    if not is_beaten(one, old found) { found.has(one) }
   }
 
-  reached = Set.of(found.map(one => (one.disputed.line_number, one.steps.size)))
-  found.filter(one => {
-    line_number = one.disputed.line_number
-    not reached.has((line_number, one.steps.size - 1))
-      and not reached.has((line_number, one.steps.size - 2))
-  })
+  var fewest = Int.max_value()
+  for one in found { fewest = min(fewest, one.route.slip_count()) }
+  found.retain(one => one.route.slip_count() == fewest)
 }
 
 spec fn is_beaten(one: Evidence, found: [Evidence]) -> Bool {
-  any other in found {
-    other.disputed.line_number == one.disputed.line_number and other.steps.size < one.steps.size
-  }
+  any other in found { other.route.slip_count() < one.route.slip_count() }
 }

@@ -1,39 +1,54 @@
-import ./samples { name_of, replacing, table_of }
+import ./samples { name_of, replacing, slip_of, table_of }
 
-fn check(mark: Str, slips: [Slip], name: Str, line_number: Int = 1) -> Evidence? {
-  disputed = Disputed { line_number, name: name_of(name) }
-  Evidence.checked(name_of(mark), slips, disputed, table_of("m rn"))
+const changes = table_of("m rn").changes()
+
+fn slip(at: u8, change: Change) -> Slip { slip_of(changes, at, change) }
+
+fn check(mark: [Char], route: Route, name: [Char]) -> Evidence? {
+  var scratch = Scratch {}
+  disputed = Disputed { line_number: 1, written: "", label: name }
+  Evidence.checked(Mark { number: 0, label: mark }, route, disputed, changes, edit scratch)
+}
+
+fn holds(mark: Str, route: Route, name: Str) -> Bool {
+  check(name_of(mark).label, route, name_of(name).label) is not none
 }
 
 test "the second slip applies to what the first left" {
-  slips = [Slip { at: 2, change: replacing("m", "rn") }, Slip { at: 3, change: :swap }]
-  found = check("acme", slips, "acren.com") else panic("those slips give that name")
-  expect found.steps.map(step => Text.from_chars(step.word)) == ["acrne", "acren"]
+  expect holds("acme", :two(slip(2, replacing("m", "rn")), slip(3, :swap)), "acren.com")
 }
 
-test "the mark itself needs no slips" { expect check("Acme", [], "acme.net") is not none }
+test "the mark itself needs no slips" { expect holds("Acme", :itself, "acme.net") }
 
 test "wrong slips aren't evidence" {
-  expect check("acme", [], "acne.com") is none
-  expect check("acme", [Slip { at: 1, change: :drop }], "cme.com") is none
-  expect check("acme", [Slip { at: 4, change: :drop }], "acme.com") is none
-  expect check("acme", [Slip { at: 2, change: replacing("m", "n") }], "acne.com") is none
+  expect not holds("acme", :itself, "acne.com")
+  expect not holds("acme", :one(slip(1, :drop)), "cme.com")
+  expect not holds("acme", :one(slip(4, :drop)), "acme.com")
+  expect not holds("acme", :one(slip(1, replacing("m", "rn"))), "arnme.com")
+  expect not changes.all.has(replacing("m", "n"))
 }
 
-// Returns evidence that the name "a" on this line is the mark with its other letters dropped.
-fn shortened(mark: Str, line_number: Int) -> Evidence {
-  slips = List.filled(mark.size - 1, Slip { at: 1, change: :drop })
-  check(mark, slips, "a.com", line_number) else panic("the mark begins with a")
+const letters = ['a', 'b', 'c']
+
+// Returns evidence that the name "a" is a mark with this many more letters dropped.
+fn shortened(count: Size) -> Evidence {
+  routes: [Route; 3] = [:itself, :one(slip(1, :drop)), :two(slip(1, :drop), slip(1, :drop))]
+  check(letters[..count + 1], routes[count], letters[..1]) else panic("the mark begins with a")
+}
+
+fn closest(counts: [Size]) -> List<Size> {
+  var found = counts.map(count => shortened(count))
+  keep_closest(edit found)
+  found.map(one => one.route.slip_count())
 }
 
 test "a closer mark wins, in either order" {
-  (near, far) = each(("a", "ab"), ("a", "abc"), ("ab", "abc"))
-  expect closest([shortened(near, 1), shortened(far, 1)]) == [shortened(near, 1)]
-  expect closest([shortened(far, 1), shortened(near, 1)]) == [shortened(near, 1)]
+  (near, far) = each((0, 1), (0, 2), (1, 2))
+  expect closest([near, far]) == [near]
+  expect closest([far, near]) == [near]
 }
 
-test "ties are kept, and one name doesn't affect another" {
-  found = [shortened("ab", 2), shortened("abc", 1), shortened("ac", 2)]
-  expect closest(found) == found
+test "ties are kept" {
+  expect closest([1, 2, 1]) == [1, 1]
   expect closest([]).is_empty()
 }

@@ -3,10 +3,10 @@
 // Each mark's skeleton is shuffled by every pattern and every pair of patterns, and the heads of
 // the results go in a Bloom filter. A head is a u64, with its first letter in the lowest byte.
 import masks
-import ./moves { Moves, typing_changes }
+import ./moves { Moves }
 import ./rows { Pattern }
 import ./skeletons { Class, class_count }
-import ./slips { Lookalike }
+import ./slips { Lookalike, typing_changes }
 
 pub const head_size = 8
 
@@ -124,7 +124,7 @@ type Shuffler { moves: Moves, has_rules: [u8; class_count] }
 fn Shuffler.new(rules: [Lookalike]) -> Shuffler {
   var has_rules = [u8(0); class_count]
   for rule in rules { has_rules[Int(rule.from[0])] = 1 }
-  Shuffler { moves: Moves(rules), has_rules }
+  Shuffler { moves: Moves(slips.changes_for(rules)), has_rules }
 }
 
 fn Shuffler.estimate_heads(self, mark: [Class]) -> Int {

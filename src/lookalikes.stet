@@ -1,7 +1,7 @@
 // The staff's table of similar-looking characters.
 import unicode
 import ./names
-import ./slips { Lookalike }
+import ./slips { Change, Lookalike }
 
 // One character, or two that are read as one, such as "rn". So no slip changes a word's length by
 // more than 1.
@@ -9,6 +9,9 @@ pub type Shape = List<Char> where 1 <= it.size <= 2
 
 // For each shape, the others that look like it, in the order of the file.
 pub type Table { pub readonly similar: Map<Shape, Set<Shape>> }
+
+// Every change that a slip may make. Only a table can make this list.
+pub type Changes { pub readonly all: List<Change> }
 
 pub type Problem = lone_entry | bad_entry(Text)
 
@@ -35,6 +38,15 @@ pub fn Table.add_line(edit self, line: [u8]) {
 
 pub fn Table.allows(self, from: List<Char>, to: List<Char>) -> Bool {
   @similar.get(from) is some(others) and others.has(to)
+}
+
+pub fn Table.changes(self) -> Changes {
+  // A letter is only ever replaced by something that the table says looks like it.
+  tested claim every change in result.all {
+    if change is :replace(pair) { @allows(pair.from, pair.to) }
+  }
+
+  Changes { all: slips.changes_for(@pairs()) }
 }
 
 pub fn Table.pairs(self) -> List<Lookalike> {

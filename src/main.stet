@@ -4,6 +4,7 @@
 import cli
 import io
 import system
+import ./findings { Collector }
 import ./lookalikes { Table }
 import ./names { Name }
 import ./report { Report }
@@ -85,28 +86,25 @@ fn each_piece(take reader: io.Reader, size: Size, visit: fn([u8])) {
 
 fn investigate(options: Options) -> Report {
   marks = read_marks(options.marks)
-  searcher = Searcher(marks, read_table(options.similar))
+  similar = read_table(options.similar)
+  searcher = Searcher(marks, similar)
   reader = io.reader_or_stdin(options.disputed?.path())
   file_name = copy reader.name
 
-  var findings = Report(marks), lines_before = 0
-  each_piece(reader, batch_bytes, text => {
-    current = searcher.scanner.scan(text, lines_before)
-    lines_before += current.line_count
-    for line in current.unchecked {
-      complain(about_line(file_name, line.line_number, line.problem.message()))
-    }
+  var collector = Collector(marks.size)
+  each_piece(reader, batch_bytes, text => searcher.search(text, edit collector))
+  found = collector.finish()
+  for line in found.unchecked {
+    complain(about_line(file_name, line.line_number, line.problem.message()))
+  }
 
-    findings.add(searcher.explain(current), current.name_count(), current.unchecked.size)
-  })
-
-  findings
+  Report(marks, similar.changes(), [found])
 }
 
 fn complain(message: Str) { io.print_error("lookalike: {message}") }
 
 fn run(options: Options) -> Outcome {
-  findings = investigate(options) catch failure {
+  finished = investigate(options) catch failure {
     match failure {
       BadLine(bad) => complain(bad.message)
       io.Error(error) => complain("{error}")
@@ -115,12 +113,15 @@ fn run(options: Options) -> Outcome {
     return :bad_input
   }
 
-  io.with_stdout(add => findings.write(add)) catch error {
+  io.with_stdout(add => {
+    for number in 0..finished.chapter_count() { add(finished.chapter(number)) }
+    add(finished.totals())
+  }) catch error {
     complain("the report was cut short: {error}")
     return :output_lost
   }
 
-  if findings.unchecked_count > 0 { :lines_unchecked } else { :complete }
+  if finished.tally.unchecked > 0 { :lines_unchecked } else { :complete }
 }
 
 fn main() -> u8 {

@@ -6,25 +6,16 @@
 import masks
 import ./grouping { Grouped }
 import ./rows { Lane, Pattern }
-import ./slips { Change, Lookalike }
-
-// The changes that suit any letter. They come first among the changes.
-pub const typing_changes: List<Change> = [:swap, :drop, :double]
-
-// A slip, with its change given by number.
-pub data Move { at: Lane = 0, change: u32 = 0 }
+import ./slips { Change, Slip }
 
 // A change that may be made where some letter is. `next` is the byte that has to follow, or 0 for
 // any.
 pub data Choice { change: u32, pattern: Pattern, growth: i8, next: u8 = 0 }
 
-pub type Moves {
-  pub readonly changes: List<Change>,
-  pub readonly choices: Grouped<Choice>,  // There's a group for each byte.
-}
+// There's a group of choices for each byte.
+pub type Moves { pub readonly choices: Grouped<Choice> }
 
-pub fn Moves.new(pairs: [Lookalike]) -> Moves {
-  changes = typing_changes + pairs.map(pair => Change.replace(pair))
+pub fn Moves.new(changes: [Change]) -> Moves {
   choices = Grouped.new(
     256,
     Choice(0, :swap),
@@ -39,7 +30,7 @@ pub fn Moves.new(pairs: [Lookalike]) -> Moves {
     },
   )
 
-  Moves { changes, choices }
+  Moves { choices }
 }
 
 fn Choice.new(number: u32, change: Change) -> Choice {
@@ -58,7 +49,7 @@ fn Choice.new(number: u32, change: Change) -> Choice {
 
 pub inline fn Choice.suits(self, next: u8) -> Bool { (@next == 0) | (@next == next) }
 
-// Offers each move, at `start` or later, that turns the word's row into the name's, which is
+// Offers each slip, at `start` or later, that turns the word's row into the name's, which is
 // `growth` letters longer. Returns true as soon as one is accepted.
 pub inline fn Moves.find_one<width>(
   self,
@@ -66,7 +57,7 @@ pub inline fn Moves.find_one<width>(
   name: [u8; width],
   growth: Int,
   start: Int,
-  accept: fn(Move) -> Bool,
+  accept: fn(Slip) -> Bool,
 ) -> Bool {
   require width == 32 or width == 64
 
@@ -76,7 +67,7 @@ pub inline fn Moves.find_one<width>(
     next = word.get(at + 1) else 0
     for choice in @choices.group(word[at]) {
       is_same = rows.differences(choice.pattern.apply(word, at), name) == 0
-      if (is_same & choice.suits(next)) and accept(Move { at, change: choice.change }) {
+      if (is_same & choice.suits(next)) and accept(Slip { at: u8(at), change: choice.change }) {
         return true
       }
     }
@@ -85,13 +76,13 @@ pub inline fn Moves.find_one<width>(
   false
 }
 
-// The same, for each pair of moves.
+// The same, for each pair of slips.
 pub inline fn Moves.find_two<width>(
   self,
   mark: [u8; width],
   name: [u8; width],
   growth: Int,
-  accept: fn(Move, Move) -> Bool,
+  accept: fn(Slip, Slip) -> Bool,
 ) -> Bool {
   require width == 32 or width == 64, -2 <= growth <= 2
 
@@ -106,7 +97,7 @@ pub inline fn Moves.find_two<width>(
 
       // Slips that don't overlap give the same word in either order, so only one order is tried. A
       // slip that begins further left than this can't reach the first.
-      first = Move { at, change: choice.change }
+      first = Slip { at: u8(at), change: choice.change }
       if @find_one(word, name, rest, at - 1, second => accept(first, second)) { return true }
     }
   }

@@ -1,80 +1,183 @@
 // Writes the evidence out for the panel, grouped by mark.
-import ./evidence { Evidence, max_slips }
+import ./findings { Findings, Match, Tally }
+import ./grouping { Grouped }
+import ./lookalikes { Changes }
 import ./names { Name }
-import ./slips { Slip }
+import ./slips { Change, Slip, max_slips }
 
-// `entries[n]` is the text for the names that take n slips.
-data Group { name_count: Int = 0, entries: List<Text> = List.filled(max_slips + 1, Text()) }
+data Section { lines_before: Int, findings: Findings }
+
+// A change as it's made in UTF-8. `action` is what the report calls it.
+type Edit = swap | drop | double | replace(Replacement)
+data Replacement { removed: Size, inserted: Text, action: Text }
 
 pub type Report {
-  groups: Map<Text, Group>,
-  checked_count: Int = 0,
-  matched_count: Int = 0,
-  pub readonly unchecked_count: Int = 0,
+  marks: List<Name>,
+  edits: List<Edit>,
+  sections: List<Section> = [],
+  pub readonly tally: Tally = Tally {},
 }
 
-pub fn Report.new(marks: [Name]) -> Report {
-  Report { groups: Map.of(marks, mark => (mark.written, Group {})) }
+pub fn Report.new(take marks: List<Name>, changes: Changes, take found: List<Findings>) -> Report {
+  var report = Report { marks, edits: changes.all.map(edit_for) }
+  for section in take found {
+    lines_before = report.tally.lines
+    report.tally.add(section.tally)
+    if section.tally.matched > 0 {
+      report.sections.push(Section { lines_before, findings: section })
+    }
+  }
+
+  report
 }
 
-// Adds all that was found in one batch of names.
-pub fn Report.add(edit self, found: [Evidence], checked_count: Size, unchecked_count: Size) {
-  @checked_count += checked_count
-  @unchecked_count += unchecked_count
-
-  var order = List.filled_by(found.size, at => at), previous_line: Int? = none
-  order.sort_by_int(at => found[at].disputed.line_number)
-  for at in order {
-    one = found[at]
-    if previous_line != one.disputed.line_number { @matched_count += 1 }
-    previous_line = one.disputed.line_number
-
-    edit group = @groups.get(one.mark.written) else panic("evidence is about the report's marks")
-    group.name_count += 1
-    add_entry(edit group.entries[one.steps.size], one)
+fn edit_for(change: Change) -> Edit {
+  match change {
+    :swap => :swap
+    :drop => :drop
+    :double => :double
+    :replace(pair) => {
+      (from, to) = (Text.from_chars(pair.from), Text.from_chars(pair.to))
+      var action = copy "replace ".bytes
+      add_quoted(edit action, from)
+      action.extend(" with ")
+      add_quoted(edit action, to)
+      :replace(Replacement { removed: from.size, inserted: to, action: action.into_text_lossy() })
+    }
   }
 }
 
-pub fn Report.write<E>(self, add: fn([u8]) fails E) {
-  for mark, group in @groups {
-    add("{mark}: {group.name_count.with_noun("name", "names")}\n")
-    for text in group.entries { add(text) }
-    add("\n")
+// The report is each of its chapters in turn, and then its totals.
+pub fn Report.chapter_count(self) -> Size {
+  @marks.size.ceil_div(findings.marks_per_chapter(@marks.size))
+}
+
+pub fn Report.chapter(self, number: Size) -> List<u8> {
+  var matches = List<Match>()
+  for section in @sections {
+    section.findings.unpack(number, section.lines_before, edit matches)
   }
 
-  checked = @checked_count.with_noun("name", "names")
-  add("Checked {checked}, and {@matched_count.with_commas()} matched.\n")
-  if @unchecked_count > 0 {
-    add("INCOMPLETE: {@unchecked_count.with_noun("line", "lines")} couldn't be checked.\n")
+  marks = @marks.chunk_up_to(number, findings.marks_per_chapter(@marks.size))
+  ranks = max_slips + 1
+  order = Grouped.new(
+    marks.size * ranks,
+    0,
+    0,
+    add => for at, one in matches { add(one.mark * ranks + one.route.slip_count(), at) },
+  )
+
+  var page = Page { edits: @edits }
+  for at, mark in marks {
+    listed = order.items[order.starts[at * ranks]..order.starts[(at + 1) * ranks]]
+    page.text.extend("{mark.written}: {listed.size.with_noun("name", "names")}\n")
+    label = Text.from_chars(mark.label)
+    for position in listed { page.add_entry(label, matches[position]) }
+    page.text.push('\n')
+  }
+
+  page.text
+}
+
+pub fn Report.totals(self) -> Text {
+  var text = "Checked {@tally.checked.with_noun("name", "names")}, "
+  text.add("and {@tally.matched.with_commas()} matched.\n")
+  if @tally.unchecked > 0 {
+    text.add("INCOMPLETE: {@tally.unchecked.with_noun("line", "lines")} couldn't be checked.\n")
+  }
+
+  text
+}
+
+// A chapter's text so far, and room for the words that an entry's slips make.
+type Page { edits: [Edit], text: List<u8> = [], between: List<u8> = [], reached: List<u8> = [] }
+
+fn Page.add_entry(edit self, mark: [u8], one: Match) {
+  match one.route {
+    :itself => add_title(edit @text, one, mark, "): the mark itself\n")
+    :one(only) => {
+      start = make_slip(@edits[only.change], only.at, mark, edit @reached)
+      add_title(edit @text, one, @reached, "): 1 slip\n")
+      add_step(edit @text, @edits[only.change], only, start, mark, @reached)
+    }
+    :two(first, second) => {
+      first_start = make_slip(@edits[first.change], first.at, mark, edit @between)
+      second_start = make_slip(@edits[second.change], second.at, @between, edit @reached)
+      add_title(edit @text, one, @reached, "): 2 slips\n")
+      add_step(edit @text, @edits[first.change], first, first_start, mark, @between)
+      add_step(edit @text, @edits[second.change], second, second_start, @between, @reached)
+    }
   }
 }
 
-fn add_entry(edit out: Text, one: Evidence) {
-  count = one.steps.size
-  summary: Text = if count == 0 { "the mark itself" } else { count.with_noun("slip", "slips") }
-  out.add("  {one.disputed.name.written} (line {one.disputed.line_number}): {summary}\n")
-
-  var word: [Char] = one.mark.label
-  for step in one.steps {
-    out.add("    {Text.from_chars(word)} -> {Text.from_chars(step.word)}: ")
-    out.add("{describe(step.slip, word)} at position {step.slip.at + 1}\n")
-    word = step.word
-  }
+inline fn add_title(edit out: List<u8>, one: Match, label: [u8], summary: Str) {
+  out.extend("  ")
+  if one.is_ending { out.extend(label) }
+  out.extend(one.written)
+  out.extend(" (line ")
+  out.extend_number(one.line_number, 10)
+  out.extend(summary)
 }
 
-fn describe(slip: Slip, word: [Char]) -> Text {
-  letter = quote([word[slip.at]])
-  match slip.change {
-    :swap => "swap {letter} and {quote([word[slip.at + 1]])}"
-    :drop => "drop {letter}"
-    :double => "double {letter}"
-    :replace(pair) => "replace {quote(pair.from)} with {quote(pair.to)}"
+// Sets `slipped` to the word after the slip, and returns the byte at which the slip starts.
+fn make_slip(change: Edit, at: Size, word: [u8], edit slipped: List<u8>) -> Size {
+  var start: Size = 0
+  for _ in 0..at { start += letter_at(word, start).size }
+  letter = letter_at(word, start)
+  match change {
+    :swap => {
+      next = letter_at(word, start + letter.size)
+      slips.splice(word, start, next.size, next, edit slipped)
+      slipped[start + next.size..][..letter.size].copy_from(letter)
+    }
+    :drop => slips.splice(word, start, letter.size, [], edit slipped)
+    :double => slips.splice(word, start, 0, letter, edit slipped)
+    :replace(pair) => slips.splice(word, start, pair.removed, pair.inserted.bytes, edit slipped)
   }
+
+  start
+}
+
+inline fn letter_at(word: [u8], start: Size) -> [u8] {
+  word[start..start + max((~word[start]).leading_zeros(), 1)]
+}
+
+fn add_step(edit out: List<u8>, change: Edit, slip: Slip, start: Size, word: [u8], slipped: [u8]) {
+  out.extend("    ")
+  out.extend(word)
+  out.extend(" -> ")
+  out.extend(slipped)
+  out.extend(": ")
+  letter = letter_at(word, start)
+  match change {
+    :swap => {
+      out.extend("swap ")
+      add_quoted(edit out, letter)
+      out.extend(" and ")
+      add_quoted(edit out, letter_at(word, start + letter.size))
+    }
+    :drop => {
+      out.extend("drop ")
+      add_quoted(edit out, letter)
+    }
+    :double => {
+      out.extend("double ")
+      add_quoted(edit out, letter)
+    }
+    :replace(pair) => out.extend(pair.action)
+  }
+
+  out.extend(" at position ")
+  out.extend_number(slip.at + 1, 10)
+  out.push('\n')
 }
 
 // A lookalike can't be told from the real letter on paper, so beyond ASCII it gets its code points.
-fn quote(letters: [Char]) -> Text {
-  text = Text.from_chars(letters)
-  if text.is_ascii() { return "\"{text}\"" }
-  "\"{text}\" ({letters.map(names.code_point).join(" ")})"
+inline fn add_quoted(edit out: List<u8>, letters: [u8]) {
+  if letters is [only] { return out.extend(['"', only, '"']) }
+  text = letters.utf8() else panic("letters are quoted whole")
+  out.extend("\"{text}\"")
+  if not text.is_ascii() {
+    out.extend(" ({text.char_list().map(names.code_point).join(" ")})")
+  }
 }

@@ -1,30 +1,45 @@
-import ./evidence { Disputed }
-import ./samples { name_of, replacing, table_of }
+import ./batch { Batch, Unchecked }
+import ./evidence { Disputed, Evidence, Mark, Scratch }
+import ./findings { Collector }
+import ./samples { name_of, replacing, slip_of, table_of }
+import ./slips { Route }
 
-fn found(mark: Str, slips: [Slip], name: Str, line_number: Int) -> Evidence {
-  disputed = Disputed { line_number, name: name_of(name) }
-  Evidence.checked(name_of(mark), slips, disputed, table_of("a а")) else panic("the slips hold")
+const marks = [name_of("Cart"), name_of("none"), name_of("card")]
+const changes = table_of("a а").changes()
+
+fn add(edit section: Collector, numbers: [u32], route: Route, written: Str, line_number: Int) {
+  name = name_of(written)
+  disputed = Disputed { line_number, written, label: name.label }
+  var scratch = Scratch {}, closest = List<Evidence>()
+  for number in numbers {
+    mark = Mark { number, label: marks[number].label }
+    checked = Evidence.checked(mark, route, disputed, changes, edit scratch)
+    closest.push(checked else panic("the slips hold"))
+  }
+
+  section.add_name(closest)
 }
 
 fn Report.text(self) -> Text {
-  var out = List<u8>()
-  @write(piece => out.extend(piece))
-  out.into_text() else panic("a report is UTF-8")
+  chapters = List.filled_by(@chapter_count(), number => @chapter(number)).flatten()
+  (chapters.into_text() else panic("a report is UTF-8")) + @totals()
 }
 
-test "groups by mark, then by slips, then by line, across batches" {
-  var report = Report([name_of("Cart"), name_of("none"), name_of("card")])
-  dropped = [Slip { at: 3, change: :drop }]
-  two = [Slip { at: 1, change: replacing("a", "а") }, Slip { at: 0, change: :swap }]
-  report.add([found("Cart", two, "аcrt.com", 1)], checked_count: 1, unchecked_count: 1)
-  later = [
-    found("Cart", dropped, "car.com", 4),
-    found("Cart", [Slip { at: 2, change: :double }], "carrt.com", 3),
-    found("Cart", [], "cart.org", 5),
-    found("card", dropped, "car.com", 4),
-  ]
+test "groups by mark, then by slips, then by line, across sections" {
+  var first = Collector(marks.size), second = Collector(marks.size)
+  two = Route.two(slip_of(changes, 1, replacing("a", "а")), slip_of(changes, 0, :swap))
+  add(edit first, [0], two, "аcrt.com", 1)
+  first.add_lines(Batch {
+    line_count: 2,
+    unchecked: [Unchecked { line_number: 2, problem: :no_label }],
+  })
 
-  report.add(later, checked_count: 4, unchecked_count: 0)
+  add(edit second, [0], :one(slip_of(changes, 2, :double)), "carrt.com", 1)
+  add(edit second, [0, 2], :one(slip_of(changes, 3, :drop)), "car.com", 2)
+  add(edit second, [0], :itself, "cart.org", 3)
+  second.add_lines(Batch { line_count: 4 })
+
+  report = Report(marks.list(), changes, [first.finish(), second.finish()])
   expect report.text() == """
     Cart: 4 names
       cart.org (line 5): the mark itself

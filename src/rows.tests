@@ -1,5 +1,4 @@
 import ./samples { replacing }
-import ./slips { Slip }
 
 // Its letters all have different bytes, so any lane that's picked wrongly shows.
 const alphabet = "abcdefghijklmnopqrstuvwxyzABCDEFGHIJKLMNOPQRSTUVWXYZ0123456789-_"
@@ -13,7 +12,8 @@ fn check_every_slip<width>(size: Size) {
     }
 
     for change in changes {
-      slipped = Slip { at, change }.apply(word) else continue
+      var slipped = List<Char>()
+      if not change.apply(at, word, edit slipped) { continue }
       expected = padded<width>(slipped.first_items(width))
       expect Pattern(change).apply(padded<width>(word), at) == expected
     }

@@ -1,7 +1,7 @@
 // Builds the values that several modules' tests need.
-import ./lookalikes { Table }
+import ./lookalikes { Changes, Table }
 import ./names { Name }
-import ./slips { Change, Lookalike }
+import ./slips { Change, Lookalike, Slip }
 
 pub fn table_of(text: Str) -> Table {
   var built = Table()
@@ -13,4 +13,8 @@ pub fn name_of(text: Str) -> Name { names.parse(text) else panic("the text is a 
 
 pub fn replacing(from: Str, to: Str) -> Change {
   :replace(Lookalike { from: from.char_list(), to: to.char_list() })
+}
+
+pub fn slip_of(changes: Changes, at: u8, change: Change) -> Slip {
+  Slip { at, change: u32(changes.all.find(change) else panic("the table allows it")) }
 }

@@ -1,6 +1,7 @@
 // Reads lines of names, and keeps the few that the filter of heads lets through. Most lines are
 // simple: short and plain ASCII, so that only their case needs folding. Those take a few vector
 // instructions each. The rest go to `names.parse`, which defines what every line means.
+import arrays
 import masks
 import cpu/simd
 import ./batch { Batch, Entry }
@@ -184,5 +185,8 @@ simd fn Scanner.add_simple_line(self, edit found: Batch, text: [u8], line_number
   classes = @classes
   for lane in 0..max_width { skeleton[lane] = classes[class_index(row[lane])] }
   written = text[..masks.first_set_bit(line_ends)]
-  found.entries.push(Entry { row, skeleton, size, start: none, line_number, written })
+  start = found.letters.size
+  found.letters.extend(arrays.map(row, byte => Char(byte)))
+  found.letters.truncate(start + size)
+  found.entries.push(Entry { row, skeleton, size, start, line_number, written })
 }

@@ -90,5 +90,8 @@ test "agrees wherever a line falls in a block, and at the end of a run" {
 
 test "ordinary lines take the quick path" {
   text = "{each("AcMe.co.uk", "acme.com\r")}\n".pad_end(look_ahead)
-  expect make_scanner().scan(text, 0).entries.map(entry => entry.start) == [none]
+  var run = Run {}
+  run.find_lines(text, 0)
+  run.hash_heads(make_scanner().classes)
+  expect run.count == 1 and run.hashes[0] != 0
 }

@@ -4,15 +4,17 @@ import bitset { BitSet }
 import parallel
 import ./bags { BagIndex, Probe }
 import ./batch { Batch, Entry }
-import ./evidence { Disputed, Evidence, max_slips }
+import ./evidence { Disputed, Evidence, Mark, Scratch }
+import ./findings { Collector }
+import ./grouping { Grouped }
 import ./heads { HeadFilter }
-import ./lookalikes { Table }
-import ./moves { Move, Moves }
+import ./lookalikes { Changes, Table }
+import ./moves { Moves }
 import ./names { Name }
 import ./rows { max_width }
 import ./scanning { Scanner }
 import ./skeletons { Alphabet }
-import ./slips { Slip }
+import ./slips { Route, max_slips }
 
 const narrow_width = 32
 
@@ -26,15 +28,16 @@ table Round | max_slips: Int {
 }
 
 pub type Searcher {
-  marks: List<Name>,
+  mark_labels: Grouped<Char>,
   mark_rows: List<[u8; max_width]>,
-  similar: Table,
-  pub readonly scanner: Scanner,
+  changes: Changes,
+  scanner: Scanner,
   bags: BagIndex,
   moves: Moves,
 }
 
-pub fn Searcher.new(take marks: List<Name>, take similar: Table) -> Searcher {
+pub fn Searcher.new(marks: [Name], similar: Table) -> Searcher {
+  changes = similar.changes()
   alphabet = Alphabet(marks, similar)
   skeletons = marks.map(mark => alphabet.skeleton(mark.label))
   (filter, index) = parallel.both_complete(
@@ -45,16 +48,31 @@ pub fn Searcher.new(take marks: List<Name>, take similar: Table) -> Searcher {
   Searcher {
     mark_rows: marks.map(mark => rows.padded<max_width>(mark.label)),
     bags: index,
-    moves: Moves(similar.pairs()),
-    marks,
-    similar,
+    moves: Moves(changes.all),
+    mark_labels: Grouped.new(
+      marks.size,
+      ' ',
+      0,
+      add => for number, mark in marks {
+        for letter in mark.label { add(number, letter) }
+      },
+    ),
+    changes,
     scanner: Scanner(alphabet, filter),
   }
 }
 
+// Searches some whole lines, which follow those that `out` already has.
+pub fn Searcher.search(self, text: [u8], edit out: Collector) {
+  batch = @scanner.scan(text, out.tally.lines)
+  out.add_lines(batch)
+  @explain(batch, edit out)
+}
+
 // Explains each of the batch's names by its closest marks, if any is within two slips.
-pub simd fn Searcher.explain(self, batch: Batch) -> List<Evidence> {
-  var found = List<Evidence>(), is_explained = List.filled(batch.entries.size, false)
+simd fn Searcher.explain(self, batch: Batch, edit out: Collector) {
+  var found = List<Evidence>(), scratch = Scratch {}
+  var is_explained = List.filled(batch.entries.size, false)
   keys = batch.entries.map(entry => bags.key_of(entry.skeleton[..entry.size]))
   for round in Round.all {
     var probes = List<Probe>()
@@ -70,13 +88,17 @@ pub simd fn Searcher.explain(self, batch: Batch) -> List<Evidence> {
       }
     }
 
-    for candidate in @candidates(probes) {
-      found.push(@evidence(candidate, batch, round) else continue)
+    candidates = @candidates(probes)
+    for at, candidate in candidates {
+      if @evidence(candidate, batch, round, edit scratch) is some(one) { found.push(one) }
+      if found.is_empty() or candidates.get(at + 1)?.name == candidate.name { continue }
+
+      evidence.keep_closest(edit found)
+      out.add_name(found)
+      found.clear()
       is_explained[candidate.name] = true
     }
   }
-
-  evidence.closest(found)
 }
 
 // Returns each pair of a name and a mark that the probes lead to, just once.
@@ -97,55 +119,63 @@ simd fn Searcher.candidates(self, probes: [Probe]) -> List<Candidate> {
   found
 }
 
-// Uses the narrowest row that the mark can grow in.
-simd fn Searcher.evidence(self, candidate: Candidate, batch: Batch, round: Round) -> Evidence? {
-  if @mark_rows[candidate.mark][narrow_width - max_slips] == 0 {
-    @shuffle<narrow_width>(candidate, batch, round)
-  } else {
-    @shuffle<max_width>(candidate, batch, round)
-  }
-}
-
-inline fn Searcher.shuffle<width>(
+inline fn Searcher.evidence(
   self,
   candidate: Candidate,
   batch: Batch,
   round: Round,
+  edit scratch: Scratch,
 ) -> Evidence? {
-  require width == 32 or width == 64
+  from self, batch
 
   entry = batch.entries[candidate.name]
-  (mark, name) = (rows.narrowed<width>(@mark_rows[candidate.mark]), rows.narrowed<width>(entry.row))
-  growth = entry.size - rows.differences(mark, [u8(0); width]).bit_width()
-  if growth.abs() > round.max_slips { return none }
-
   var found: Evidence? = none
-  if round is :far {
-    _ = @moves.find_two(mark, name, growth, (first, second) => {
-      found = @replay(candidate, [first, second], batch)
-      found is not none
-    })
+  @propose(@mark_rows[candidate.mark], entry, round, route => {
+    mark = Mark { number: candidate.mark, label: @mark_labels.group(candidate.mark) }
+    disputed = Disputed {
+      line_number: entry.line_number,
+      written: entry.written,
+      label: batch.label(entry),
+    }
 
-    return found
-  }
-
-  if mark == name and @replay(candidate, [], batch) is some(itself) { return itself }
-  _ = @moves.find_one(mark, name, growth, 0, only => {
-    found = @replay(candidate, [only], batch)
+    found = Evidence.checked(mark, route, disputed, @changes, edit scratch)
     found is not none
   })
 
   found
 }
 
-fn Searcher.replay(self, candidate: Candidate, made: [Move], batch: Batch) -> Evidence? {
-  entry = batch.entries[candidate.name]
-  name = Name { written: entry.written.utf8_lossy(), label: batch.label(entry) }
-  slips = made.map(move => Slip { at: move.at, change: @moves.changes[move.change] })
-  Evidence.checked(
-    @marks[candidate.mark],
-    slips,
-    Disputed { line_number: entry.line_number, name },
-    @similar,
-  )
+// Offers routes, best first, until one is accepted. It uses the narrowest row that the mark can
+// grow in.
+inline fn Searcher.propose(
+  self,
+  mark: [u8; max_width],
+  entry: Entry,
+  round: Round,
+  accept: fn(Route) -> Bool,
+) {
+  if mark[narrow_width - max_slips] == 0 {
+    @shuffle(rows.narrowed<narrow_width>(mark), entry, round, accept)
+  } else {
+    @shuffle(mark, entry, round, accept)
+  }
+}
+
+inline fn Searcher.shuffle<width>(
+  self,
+  mark: [u8; width],
+  entry: Entry,
+  round: Round,
+  accept: fn(Route) -> Bool,
+) {
+  require width == 32 or width == 64
+
+  name = rows.narrowed<width>(entry.row)
+  growth = entry.size - rows.differences(mark, [u8(0); width]).bit_width()
+  if growth.abs() > round.max_slips { return }
+  _ = match round {
+    :near => (rows.differences(mark, name) == 0 and accept(:itself))
+      or @moves.find_one(mark, name, growth, 0, only => accept(:one(only)))
+    :far => @moves.find_two(mark, name, growth, (first, second) => accept(:two(first, second)))
+  }
 }

@@ -4,16 +4,18 @@ import ./samples { name_of, table_of }
 fn search(marks: [Text], labels: [Text], groups: Groups) -> List<Match> {
   searcher = Searcher(marks.map(mark => name_of(mark)), table_of(model.table_text(groups)))
   text = labels.map(label => "{label}.com\n").join("")
-  found = searcher.explain(searcher.scanner.scan(text, lines_before: 0))
+  var collector = Collector(marks.size), found = List<Match>()
+  searcher.search(text, edit collector)
+  section = collector.finish()
+  for chapter, mark in marks {
+    var matches = List<findings.Match>()
+    section.unpack(chapter, lines_before: 0, edit matches)
+    found += matches
+      .map(one => Match { mark, slip_count: one.route.slip_count(), line_number: one.line_number })
+      .sorted_by(one => one.slip_count)
+  }
+
   found
-    .map(one => Match {
-      mark: one.mark.written,
-      slip_count: one.steps.size,
-      line_number: one.disputed.line_number,
-    })
-    .sorted_by(
-      one => (marks.find(one.mark) else panic("it's a mark"), one.slip_count, one.line_number)
-    )
 }
 
 const usual: Groups = [["m", "rn"], ["l", "1"], ["1", "i"], ["6", "б"]]
@@ -64,4 +66,8 @@ test "agrees with the model on any marks and table" (_seed: u16) {
     + List.filled_by(20, _ => model.any_label(marks, groups))
   trace((marks, groups))
   expect search(marks, labels, groups) == model.matches(marks, labels, groups)
+}
+
+test "one name doesn't affect another" {
+  expect search(["abc", "xy"], ["x", "a", "xy"], usual).map(one => one.slip_count) == [2, 0, 1]
 }

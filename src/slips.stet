@@ -6,57 +6,81 @@ pub data Lookalike { from: List<Char>, to: List<Char> }
 
 pub type Change = swap | drop | double | replace(Lookalike)
 
-// `at` is the first letter that the change touches, counted from 0.
-pub data Slip { at: Size, change: Change }
+// The changes that suit any letter. They come first in a list of changes.
+pub const typing_changes: List<Change> = [:swap, :drop, :double]
 
-pub spec fn Slip.gives(self, word: [Char], slipped: [Char]) -> Bool {
-  match @change {
+// `at` is the first letter that the change touches, counted from 0, and `change` is its number in a
+// list of changes.
+pub data Slip { at: u8, change: u32 }
+
+pub const max_slips = 2
+
+// The slips that lead from a mark to a name.
+pub type Route = itself | one(Slip) | two(Slip, Slip)
+
+pub fn Route.slip_count(self) -> Size {
+  match self {
+    :itself => 0
+    :one(_) => 1
+    :two(_, _) => 2
+  }
+}
+
+pub fn changes_for(pairs: [Lookalike]) -> List<Change> {
+  typing_changes + pairs.map(pair => Change.replace(pair))
+}
+
+pub spec fn Change.gives(self, at: Size, word: [Char], slipped: [Char]) -> Bool {
+  match self {
     :swap =>
-      @at + 1 < word.size and slipped == word[..@at] + [word[@at + 1], word[@at]] + word[@at + 2..]
-    :drop => @at < word.size and slipped == word[..@at] + word[@at + 1..]
-    :double => @at < word.size and slipped == word[..@at + 1] + word[@at..]
+      at + 1 < word.size and slipped == word[..at] + [word[at + 1], word[at]] + word[at + 2..]
+    :drop => at < word.size and slipped == word[..at] + word[at + 1..]
+    :double => at < word.size and slipped == word[..at + 1] + word[at..]
     :replace(pair) => {
-      end = @at + pair.from.size
+      end = at + pair.from.size
       end <= word.size
-        and word[@at..end] == pair.from
-        and slipped == word[..@at] + pair.to + word[end..]
+        and word[at..end] == pair.from
+        and slipped == word[..at] + pair.to + word[end..]
     }
   }
 }
 
-// Returns the word after the slip, or none if the word lacks the letters that the slip needs.
-pub fn Slip.apply(self, word: [Char]) -> List<Char>? {
-  claim (result is not none) == @fits(word)
-  claim if result is some(slipped) { @gives(word, slipped) }
+// Sets `slipped` to the word after this change. Returns false if the word lacks the letters for it.
+pub inline fn Change.apply(self, at: Size, word: [Char], edit slipped: List<Char>) -> Bool {
+  tested claim result == @fits(at, word)
+  tested claim if result { @gives(at, word, slipped) }
 
-  if not @fits(word) { return none }
-  match @change {
-    :swap => splice(word, @at, 2, [word[@at + 1], word[@at]])
-    :drop => splice(word, @at, 1, [])
-    :double => splice(word, @at, 0, [word[@at]])
-    :replace(pair) => splice(word, @at, pair.from.size, pair.to)
+  if not @fits(at, word) { return false }
+  match self {
+    :swap => splice(word, at, 2, [word[at + 1], word[at]], edit slipped)
+    :drop => splice(word, at, 1, [], edit slipped)
+    :double => splice(word, at, 0, [word[at]], edit slipped)
+    :replace(pair) => splice(word, at, pair.from.size, pair.to, edit slipped)
+  }
+
+  true
+}
+
+fn Change.fits(self, at: Size, word: [Char]) -> Bool {
+  match self {
+    :swap => at + 1 < word.size
+    :drop | :double => at < word.size
+    :replace(pair) =>
+      at + pair.from.size <= word.size and word[at..at + pair.from.size] == pair.from
   }
 }
 
-fn Slip.fits(self, word: [Char]) -> Bool {
-  match @change {
-    :swap => @at + 1 < word.size
-    :drop | :double => @at < word.size
-    :replace(pair) => has_at(word, @at, pair.from)
-  }
-}
-
-pub fn has_at(word: [Char], at: Size, letters: [Char]) -> Bool {
-  at + letters.size <= word.size and word[at..at + letters.size] == letters
-}
-
-fn splice(word: [Char], at: Size, removed: Size, inserted: [Char]) -> List<Char> {
+pub inline fn splice<T: Plain>(
+  word: [T],
+  at: Size,
+  removed: Size,
+  inserted: [T],
+  edit out: List<T>,
+) {
   require at + removed <= word.size
 
-  var spliced = List<Char>()
-  spliced.reserve(word.size - removed + inserted.size)
-  spliced.extend(word[..at])
-  spliced.extend(inserted)
-  spliced.extend(word[at + removed..])
-  spliced
+  out.clear()
+  out.extend(word[..at])
+  out.extend(inserted)
+  out.extend(word[at + removed..])
 }

@@ -1,11 +1,13 @@
 import ./samples { replacing }
 
 fn gives(word: Str, at: Size, change: Change, expected: Str) -> Bool {
-  Slip { at, change }.apply(word.char_list()) == expected.char_list()
+  var slipped = List<Char>()
+  change.apply(at, word.char_list(), edit slipped) and slipped == expected.char_list()
 }
 
 fn is_refused(word: Str, at: Size, change: Change) -> Bool {
-  Slip { at, change }.apply(word.char_list()) is none
+  var slipped = List<Char>()
+  not change.apply(at, word.char_list(), edit slipped)
 }
 
 test "each kind of slip" {
