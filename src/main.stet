@@ -1,17 +1,21 @@
 // lookalike --marks FILE --table FILE [NAMES]
 //
-// Reads the staff's files, searches the names a batch at a time, and prints the report.
+// Reads the staff's files, searches the names on all cores, and prints the report.
 import cli
+import cores
 import io
 import system
-import ./findings { Collector }
+import ./findings { Collector, Findings }
 import ./lookalikes { Table }
 import ./names { Name }
 import ./report { Report }
 import ./search { Searcher }
+import ./sections
 
-// A batch of this size stays in a core's cache.
+// A core takes a section at a time, and reads it in batches that stay in its cache.
+const section_bytes = 2 << 20
 const batch_bytes = 128 << 10
+const stream_section_bytes = 512 << 10
 
 // Explains which domain names are a mark with letters swapped, dropped, doubled or replaced by
 // lookalikes.
@@ -68,37 +72,81 @@ fn read_table(file: cli.File) -> Table {
   similar
 }
 
-// Passes on the input in pieces of about `size` bytes, each of which ends where a line does.
-fn each_piece(take reader: io.Reader, size: Size, visit: fn([u8])) {
-  var wanted = size
-  while reader.fill(wanted) >= wanted {
-    if reader.buffered()[..wanted].find_last('\n') is some(last) {
-      visit(reader.buffered()[..last + 1])
-      reader.skip(last + 1)
-      wanted = size
-    } else {
-      wanted *= 2
-    }
+// The findings of the sections so far, in order.
+data Progress { file_name: Text, line_count: Int = 0, found: List<Findings> = [] }
+
+fn Progress.add(edit self, take section: Findings) {
+  for line in section.unchecked.take() {
+    complain(about_line(@file_name, @line_count + line.line_number, line.problem.message()))
   }
 
-  visit(reader.buffered())
+  @line_count += section.tally.lines
+  @found.push(section)
+}
+
+fn search_file(file: io.File, size: Size, searcher: Searcher) -> List<Findings> {
+  progress = cores.fold(
+    sections.of_file(size, section_bytes),
+    :in_order,
+    Progress { file_name: file.name },
+    section => {
+      var collector = searcher.collector()
+      section.each_piece(file, batch_bytes, text => searcher.search(text, edit collector))
+      collector.finish()
+    },
+    Progress.add,
+  )
+
+  progress.found
+}
+
+fn search_stream(take reader: io.Reader, searcher: Searcher) -> List<Findings> {
+  start = Progress { file_name: reader.name }
+  (progress, _) = cores.fold_stream(
+    reader,
+    (edit source) => sections.next_of_stream(edit source, stream_section_bytes),
+    :in_order,
+    start,
+    text => {
+      var collector = searcher.collector()
+      searcher.search(text, edit collector)
+      collector.finish()
+    },
+    Progress.add,
+  )
+
+  progress.found
+}
+
+// With no path, the names come from standard input.
+fn search_names(path: Path?, searcher: Searcher) -> List<Findings> {
+  opened: io.File? = if path is some(given) { io.open(given) } else { io.open_stdin() }
+  file = take opened else return search_stream(io.stdin(), searcher)
+  stat = file.stat()
+  if stat.kind is :file and stat.size > 0 { return search_file(file, stat.size, searcher) }
+  search_stream(file.into_reader(), searcher)
 }
 
 fn investigate(options: Options) -> Report {
   marks = read_marks(options.marks)
   similar = read_table(options.similar)
-  searcher = Searcher(marks, similar)
-  reader = io.reader_or_stdin(options.disputed?.path())
-  file_name = copy reader.name
+  found = search_names(options.disputed?.path(), Searcher(marks, similar))
+  Report(marks, similar.changes(), found)
+}
 
-  var collector = Collector(marks.size)
-  each_piece(reader, batch_bytes, text => searcher.search(text, edit collector))
-  found = collector.finish()
-  for line in found.unchecked {
-    complain(about_line(file_name, line.line_number, line.problem.message()))
-  }
-
-  Report(marks, similar.changes(), [found])
+// Chapters are made on all cores, while the earlier ones are written.
+fn print_report(finished: Report) {
+  io.with_stdout(add => {
+    chapters = List.filled_by(finished.chapter_count(), number => number)
+    _ = cores.fold(
+      chapters,
+      :in_order,
+      0,
+      number => finished.chapter(number),
+      (edit _, take text) => Stdout.write(text),
+    )
+    add(finished.totals())
+  })
 }
 
 fn complain(message: Str) { io.print_error("lookalike: {message}") }
@@ -113,10 +161,7 @@ fn run(options: Options) -> Outcome {
     return :bad_input
   }
 
-  io.with_stdout(add => {
-    for number in 0..finished.chapter_count() { add(finished.chapter(number)) }
-    add(finished.totals())
-  }) catch error {
+  print_report(finished) catch error {
     complain("the report was cut short: {error}")
     return :output_lost
   }

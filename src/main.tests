@@ -1,5 +1,4 @@
 // These tests run the real main on a simulated machine.
-import system { FakeDisk }
 import server/scenarios { CommandResult, run_command, start_command, write_file }
 import ./model
 import ./plain
@@ -67,16 +66,6 @@ test "a reader that goes away ends the tool with 141" with scenarios {
     process.close_output()
     expect process.wait_for_exit(1m) == 141
   })
-}
-
-test "pieces never split a line, or lose one"
-    with Fs, Disk, FileInfo, FileControl = FakeDisk.new() {
-  text = "a\n\nlong-line.com\nbb\ncc" + each("", "\n")
-  io.save("names", text)
-  var pieces = List<Text>()
-  each_piece(io.reader("names"), each(1..25), piece => pieces.push(piece.utf8_lossy()))
-  expect pieces.join("") == text
-  expect pieces[..pieces.size - 1].all(piece => piece.ends_with("\n"))
 }
 
 fn check_report(marks: Str, similar: Str, disputed: Str) {

@@ -62,6 +62,8 @@ pub fn Searcher.new(marks: [Name], similar: Table) -> Searcher {
   }
 }
 
+pub fn Searcher.collector(self) -> Collector { Collector(@mark_rows.size) }
+
 // Searches some whole lines, which follow those that `out` already has.
 pub fn Searcher.search(self, text: [u8], edit out: Collector) {
   batch = @scanner.scan(text, out.tally.lines)
