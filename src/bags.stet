@@ -33,13 +33,13 @@ fn make_weights() -> [u32; class_count] {
   made
 }
 
-pub inline fn key_of(skeleton: [Class]) -> u32 {
+pub inline fn key_of(skeleton: [u8]) -> u32 {
   var sum: u32 = 0
   for class in skeleton { sum = sum +% weights[class] }
   sum
 }
 
-fn weigh(letters: [Char]) -> u32 { key_of(letters.map(letter => Class(Int(letter)))) }
+fn weigh(letters: [Char]) -> u32 { key_of(letters.map(letter => u8(Int(letter)))) }
 
 fn turning(from: [Char], to: [Char], extra: u32 = 0) -> Effect {
   Effect { needs: from, addend: weigh(to) -% weigh(from) +% extra }
@@ -68,7 +68,7 @@ fn Effects.new(effects: [Effect]) -> Effects {
 }
 
 // Visits the keys that the slips lead to from this skeleton.
-inline fn Effects.each_key(self, skeleton: [Class], key: u32, visit: fn(u32)) {
+inline fn Effects.each_key(self, skeleton: [u8], key: u32, visit: fn(u32)) {
   var present: u64 = 0, previous = no_letter
   for class in skeleton {
     present |= u64(1) << class
@@ -87,7 +87,7 @@ inline fn Effects.each_key(self, skeleton: [Class], key: u32, visit: fn(u32)) {
 }
 
 // Visits the key after each way to drop two letters.
-inline fn each_key_less_two(skeleton: [Class], key: u32, visit: fn(u32)) {
+inline fn each_key_less_two(skeleton: [u8], key: u32, visit: fn(u32)) {
   var distinct = [u32(0); class_count], count: Size = 0, once: u64 = 0, twice: u64 = 0
   for class in skeleton {
     (bit, weight) = (u64(1) << class, weights[class])
@@ -104,7 +104,7 @@ inline fn each_key_less_two(skeleton: [Class], key: u32, visit: fn(u32)) {
   }
 }
 
-pub fn BagIndex.new(marks: [List<Class>], rules: [Lookalike]) -> BagIndex {
+pub fn BagIndex.new(marks: [List<u8>], rules: [Lookalike]) -> BagIndex {
   var making = List<Effect>(), making_and_dropping = List<Effect>(), undoing = List<Effect>()
   for class in 1..class_count {
     letter = Char(u8(class))
@@ -150,7 +150,7 @@ inline fn bucket_of(key: u32, bucket_count: Int) -> Int { (Int(key) * bucket_cou
 
 // Visits the keys that lead to every mark that's two slips from the name. The name's own key leads
 // to all that are closer.
-pub inline fn BagIndex.each_two_slip_key(self, skeleton: [Class], key: u32, visit: fn(u32)) {
+pub inline fn BagIndex.each_two_slip_key(self, skeleton: [u8], key: u32, visit: fn(u32)) {
   visit(key)
   visit(key +% after_second_drop)
   @undoing.each_key(skeleton, key, visit)

@@ -2,7 +2,7 @@ import ./model
 import ./samples { name_of, table_of }
 import ./skeletons { Alphabet }
 
-fn BagIndex.marks_for(self, skeleton: [Class], slip_count: Int) -> List<u32> {
+fn BagIndex.marks_for(self, skeleton: [u8], slip_count: Int) -> List<u32> {
   var probes: List<Probe> = [Probe { name: 0, key: key_of(skeleton) }], found = List<u32>()
   if slip_count == 2 {
     probes.clear()
@@ -26,7 +26,7 @@ test "every word within two slips leads to its mark" (_seed: u16) {
 }
 
 test "a key may have more marks than one scan covers, and leads to no others" {
-  marks = List.filled_by(200, number => List.filled(5, Class(2 + number % 2)))
+  marks = List.filled_by(200, number => List.filled(5, u8(2 + number % 2)))
   expect Set.of(BagIndex(marks, []).marks_for(marks[0], 0))
     == Set.of(List.filled_by(100, half => u32(2 * half)))
 }

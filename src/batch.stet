@@ -1,4 +1,5 @@
 // The names in a run of whole lines, in the forms that the search needs.
+import cpu/simd512
 import ./heads { head_size }
 import ./names
 import ./rows { max_width }
@@ -7,18 +8,15 @@ import ./skeletons { Alphabet, Class, no_letter }
 // Its letters begin at `start` among the batch's.
 pub data Entry {
   row: [u8; max_width],
-  skeleton: [Class; max_width],
-  size: Int where 1 <= it <= names.max_letters,
+  skeleton: [u8; max_width],
+  size: Int where 0 <= it <= names.max_letters,
   start: Size,
   line_number: Int,
   written: [u8],
+  is_ruled_out: Bool = false,
 }
 
-pub inline fn Entry.head_hash(self) -> u64 {
-  var head = [u8(0); head_size]
-  for lane in 0..head_size { head[lane] = @skeleton[lane] }
-  heads.hash_of(head.load_le64(0))
-}
+pub inline fn Entry.head_hash(self) -> u64 { heads.hash_of(@skeleton.load_le64(0)) }
 
 pub data Unchecked { line_number: Int, problem: names.Problem }
 
@@ -34,6 +32,25 @@ pub fn Batch.name_count(self) -> Size { @line_count - @blank_count - @unchecked.
 
 pub inline fn Batch.label(self, entry: Entry) -> [Char] {
   @letters[entry.start..entry.start + entry.size]
+}
+
+// Adds the first letters of a row to `letters`.
+pub inline fn Batch.add_ascii(edit self, row: [u8; max_width], size: Size) {
+  end = @letters.size + size
+  var wide = [' '; max_width]
+  for lane in 0..max_width { wide[lane] = Char(row[lane]) }
+  @letters.extend(wide)
+  @letters.truncate(end)
+}
+
+// Inserts a letter in the last name.
+pub simd fn Batch.insert_letter(edit self, at: Size, letter: Char, class: Class) {
+  simd512.enable()
+  edit entry = @entries[@entries.size - 1]
+  entry.row = rows.inserted(entry.row, u8(at), rows.byte_for(letter))
+  entry.skeleton = rows.inserted(entry.skeleton, u8(at), class)
+  entry.size += 1
+  @letters.insert(entry.start + at, letter)
 }
 
 // Reads any line. `names.parse` defines what it means.
@@ -57,7 +74,7 @@ pub fn Batch.add_line(edit self, line: [u8], line_number: Int, alphabet: Alphabe
 fn Batch.add_entry(edit self, written: [u8], start: Size, line_number: Int, alphabet: Alphabet) {
   from written
 
-  var row = [u8(0); max_width], skeleton = [no_letter; max_width]
+  var row = [u8(0); max_width], skeleton = [u8(no_letter); max_width]
   for at, letter in @letters[start..] {
     (row[at], skeleton[at]) = (rows.byte_for(letter), alphabet.class_of(letter))
   }

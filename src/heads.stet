@@ -3,6 +3,7 @@
 // Each mark's skeleton is shuffled by every pattern and every pair of patterns, and the heads of
 // the results go in a Bloom filter. A head is a u64, with its first letter in the lowest byte.
 import masks
+import cpu/simd512
 import ./moves { Moves }
 import ./rows { Pattern }
 import ./skeletons { Class, class_count }
@@ -63,7 +64,7 @@ pub inline fn HeadFilter.may_have_x16(self, hashes: [u64]) -> u16 {
 
 pub inline fn HeadFilter.prefetch(self, hash: u64) { @words.prefetch(slot(hash, @words.size)) }
 
-pub fn HeadFilter.new(marks: [List<Class>], rules: [Lookalike]) -> HeadFilter {
+pub fn HeadFilter.new(marks: [List<u8>], rules: [Lookalike]) -> HeadFilter {
   shuffler = Shuffler(rules)
   head_count = marks.sum(mark => shuffler.estimate_heads(mark))
   part_size = min(head_count / heads_per_word, max_words) / part_count + 1
@@ -127,15 +128,16 @@ fn Shuffler.new(rules: [Lookalike]) -> Shuffler {
   Shuffler { moves: Moves(slips.changes_for(rules)), has_rules }
 }
 
-fn Shuffler.estimate_heads(self, mark: [Class]) -> Int {
+fn Shuffler.estimate_heads(self, mark: [u8]) -> Int {
   slip_count = mark.first_items(head_size)
     .sum(class => @moves.choices.group(class).count(choice => choice.next == 0))
   slip_count * slip_count / 2
 }
 
-simd fn Shuffler.sort_hashes(self, marks: [List<Class>], edit parts: [List<u64>]) {
+simd fn Shuffler.sort_hashes(self, marks: [List<u8>], edit parts: [List<u64>]) {
   require parts.size == part_count
 
+  simd512.enable()
   var heads = List<u64>()
   for mark in marks {
     heads.clear()
@@ -146,7 +148,7 @@ simd fn Shuffler.sort_hashes(self, marks: [List<Class>], edit parts: [List<u64>]
 }
 
 // A first slip just beyond the head counts too, since a second can bring its letters in.
-inline fn Shuffler.add_heads_near(self, mark: [Class], edit heads: List<u64>) {
+inline fn Shuffler.add_heads_near(self, mark: [u8], edit heads: List<u64>) {
   var row = [u8(0); row_width]
   for at, class in mark.first_items(row_width) { row[at] = class }
   heads.push(row.load_le64(0))

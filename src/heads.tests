@@ -3,9 +3,7 @@ import ./model
 import ./samples { name_of, table_of }
 import ./skeletons { Alphabet }
 
-fn head_of(skeleton: [Class]) -> u64 {
-  skeleton.first_items(head_size).map(class => u8(class)).load_le64_padded()
-}
+fn head_of(skeleton: [u8]) -> u64 { skeleton.first_items(head_size).load_le64_padded() }
 
 test "every word within two slips gets through" (_seed: u16) {
   (mark, groups) = (model.any_word(13), model.any_groups())
@@ -19,7 +17,7 @@ test "every word within two slips gets through" (_seed: u16) {
 
 test "a filter that takes several rounds has every mark, and turns away nearly all other words" {
   var rng = random.new(1)
-  words = List.filled_by(4000, _ => List.filled_by(10, _ => Class(2 + rng.below(26))))
+  words = List.filled_by(4000, _ => List.filled_by(10, _ => u8(2 + rng.below(26))))
   filter = HeadFilter(words[..2000], [])
   hashes = words.map(word => hash_of(head_of(word)))
   expect hashes[..2000].all(hash => filter.may_have(hash))

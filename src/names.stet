@@ -64,7 +64,7 @@ pub fn check_characters(text: Str) {
   }
 }
 
-fn is_allowed(letter: Char) -> Bool {
+pub fn is_allowed(letter: Char) -> Bool {
   match letter {
     'a'..='z' | 'A'..='Z' | '0'..='9' | '-' | '_' | '.' => true
     '\u{3002}' | '\u{ff0e}' | '\u{ff61}' => false  // These East Asian dots would hide the ending.

@@ -15,32 +15,35 @@ pub const max_bytes_per_letter = 11
 // Decodes what follows "xn--" in a label. Returns none if it isn't valid Punycode.
 pub fn decode(encoded: Str) -> List<Char>? {
   if not encoded.is_ascii() { return none }
-  (literal, digits) = match encoded.find_last('-') {
-    some(hyphen) if hyphen > 0 => (encoded[..hyphen], encoded[hyphen + 1..])
-    else => ("", encoded)
-  }
-
-  var letters = literal.char_list(), cursor: Size = 0
-  var code = initial_code, position = 0, bias = initial_bias
-  while cursor < digits.size {
-    is_first = cursor == 0
-    delta = try read_delta(digits, edit cursor, bias)
-    places = letters.size + 1
-    bias = adapt_bias(delta, places, is_first)
-    code += (position + delta) / places
-    position = (position + delta) % places
-    letters.insert(position, try Char.of(try u32.of(code)))
-    position += 1
-  }
-
+  literal_size = encoded.find_last('-') else 0
+  var letters = encoded[..literal_size].char_list()
+  _ = try each_insertion(encoded, literal_size, (at, letter) => letters.insert(at, letter))
   letters
 }
 
+// A label begins as the bytes before its last hyphen. This visits each letter that's then inserted,
+// with its position. Returns how many there were, or none if that isn't valid Punycode.
+pub inline fn each_insertion(encoded: [u8], literal_size: Size, insert: fn(Size, Char)) -> Size? {
+  var cursor: Size = if literal_size > 0 { literal_size + 1 } else { 0 }, places = literal_size + 1
+  var code = initial_code, position: Size = 0, bias = initial_bias
+  while cursor < encoded.size {
+    delta = try read_delta(encoded, edit cursor, bias)
+    code += (position + delta) / places
+    position = (position + delta) % places
+    insert(position, try Char.of(try u32.of(code)))
+    if cursor < encoded.size { bias = adapt_bias(delta, places, places == literal_size + 1) }
+    position += 1
+    places += 1
+  }
+
+  places - literal_size - 1
+}
+
 // Reads one variable-length number. Returns none if it's cut short, or overflows the RFC's 32 bits.
-fn read_delta(digits: [u8], edit cursor: Size, bias: Int) -> u32? {
+inline fn read_delta(digits: [u8], edit cursor: Size, bias: Int) -> u32? {
   var delta: u32 = 0, weight = 1, level = base
   loop {
-    digit = try digit_value(try digits.get(cursor))
+    digit = Int(try digit_values[try digits.get(cursor)])
     cursor += 1
     delta = try u32.of(Int(delta) + digit * weight)
     threshold = (level - bias).clamp(min_threshold, max_threshold)
@@ -50,11 +53,13 @@ fn read_delta(digits: [u8], edit cursor: Size, bias: Int) -> u32? {
   }
 }
 
-fn digit_value(byte: u8) -> Int? {
+const digit_values = List.filled_by(256, byte => digit_value(u8(byte)))
+
+fn digit_value(byte: u8) -> u8? {
   match byte {
-    'a'..='z' => Int(byte - 'a')
-    'A'..='Z' => Int(byte - 'A')
-    '0'..='9' => Int(byte - '0') + 26
+    'a'..='z' => byte - 'a'
+    'A'..='Z' => byte - 'A'
+    '0'..='9' => byte - '0' + 26
     else => none
   }
 }

@@ -34,7 +34,7 @@ const from_second_new: u8 = 129
 
 // Each strip is twice as wide as a row, with a slip in its middle, so sliding a window along it
 // gives the shuffle for any position.
-const strips: [[u8; strip_size]; 7] = [
+const strips = [
   make_strip([from_next, from_previous], from_same),             // swap
   make_strip([], from_next),                                     // drop
   make_strip([from_same], from_previous),                        // double
@@ -42,10 +42,10 @@ const strips: [[u8; strip_size]; 7] = [
   make_strip([from_first_new, from_second_new], from_previous),  // m to rn
   make_strip([from_first_new], from_next),                       // rn to m
   make_strip([from_first_new, from_second_new], from_same),      // rn to nn
-]
+].flatten()
 
-fn make_strip(slip: [u8], rest: u8) -> [u8; strip_size] {
-  var sources = [from_same; strip_size]
+fn make_strip(slip: [u8], rest: u8) -> List<u8> {
+  var sources = List.filled(strip_size, from_same)
   sources[anchor..].fill(rest)
   sources[anchor..anchor + slip.size].copy_from(slip)
   sources
@@ -70,8 +70,7 @@ pub fn Pattern.new(change: Change) -> Pattern {
 pub inline fn Pattern.apply<width>(self, row: [u8; width], at: Lane) -> [u8; width] {
   require width <= max_width
 
-  var sources = [u8(0); width]
-  for lane in 0..width { sources[lane] = strips[@strip][anchor - at + lane] }
+  sources = load<width>(strips[Int(@strip) * strip_size + anchor - at..])
   var slipped = shuffled(row, sources)
   (first, second) = (@inserted[0], @inserted[1])
   for lane in 0..width {
@@ -110,10 +109,26 @@ pub inline fn shifted_differences<width>(row: [u8; width], other: [u8; width], s
   differences(row, shuffled(other, [u8.wrap(shift); width]))
 }
 
-pub inline fn narrowed<width>(row: [u8; max_width]) -> [u8; width] {
+// Returns the first bytes as a row.
+pub inline fn load<width>(bytes: [u8]) -> [u8; width] {
+  require width <= bytes.size
+
+  var row = [u8(0); width]
+  for lane in 0..width { row[lane] = bytes[lane] }
+  row
+}
+
+pub inline fn inserted<width>(row: [u8; width], at: u8, byte: u8) -> [u8; width] {
   require width <= max_width
 
-  var narrow = [u8(0); width]
-  for lane in 0..width { narrow[lane] = row[lane] }
-  narrow
+  var longer = shuffled(row, [from_previous; width])
+  for lane in 0..width {
+    longer[lane] = if u8(lane) < at { row[lane] } else { longer[lane] }
+  }
+
+  for lane in 0..width {
+    longer[lane] = if u8(lane) == at { byte } else { longer[lane] }
+  }
+
+  longer
 }

@@ -1,11 +1,13 @@
 // Reads lines of names, and keeps the few that the filter of heads lets through. Most lines are
 // simple: short and plain ASCII, so that only their case needs folding. Those take a few vector
 // instructions each. The rest go to `names.parse`, which defines what every line means.
-import arrays
 import masks
 import cpu/simd
+import cpu/simd512
 import ./batch { Batch, Entry }
 import ./heads { HeadFilter, head_size }
+import ./names
+import ./punycode
 import ./rows { max_width }
 import ./skeletons { Alphabet, Class, no_letter }
 
@@ -41,7 +43,7 @@ inline fn class_index(byte: u8) -> u8 {
   if byte >= 64 { byte % 32 } else { max(byte, 32) }
 }
 
-pub simd fn Scanner.scan(self, text: [u8], lines_before: Int) -> Batch {
+pub fn Scanner.scan(self, text: [u8], lines_before: Int) -> Batch {
   var found = Batch {}, run = Run {}, start: Size = 0
   while start + look_ahead <= text.size {
     run.find_lines(text, start)
@@ -49,10 +51,12 @@ pub simd fn Scanner.scan(self, text: [u8], lines_before: Int) -> Batch {
     run.hash_heads(@classes)
     @each_suspect(run, number => {
       (line_start, line_number) = (run.starts[number], lines_before + found.line_count + number + 1)
-      if run.hashes[number] == 0 {
+      rest = text[line_start..]
+      if run.hashes[number] != 0 {
+        @add_simple_line(edit found, rest, line_number)
+      } else if prefix_of(run.heads[number]) != encoded_prefix
+          or not @add_encoded_line(edit found, rest, line_number) {
         @add_line(edit found, text[line_start..run.starts[number + 1] - 1], line_number)
-      } else {
-        @add_simple_line(edit found, text[line_start..], line_number)
       }
     })
 
@@ -67,12 +71,13 @@ pub simd fn Scanner.scan(self, text: [u8], lines_before: Int) -> Batch {
     start += line.size + 1
   }
 
-  found.entries.retain(entry => @filter.may_have(entry.head_hash()))
+  for edit entry in found.entries { entry.is_ruled_out = not @filter.may_have(entry.head_hash()) }
   found
 }
 
 // Finds about `lines_per_run` whole lines. `starts` also gets the start of the line after them.
 simd fn Run.find_lines(edit self, text: [u8], start: Size) {
+  simd512.enable()
   var count: Size = 0, base = start, unfinished = 0
   (@starts[0], @heads[0]) = (start, text.load_le64(start))
   while count < lines_per_run and base + look_ahead <= text.size {
@@ -118,14 +123,15 @@ inline fn Run.note_line(edit self, number: Size, block: [u8], base: Size, edit f
 simd fn Run.hash_heads(edit self, classes: [Class; 64]) {
   require @count <= lines_per_run + block_size
 
+  simd512.enable()
   for first in 0..@count by 8 {
-    var bytes = [u8(0); 64], skeletons = [u8(0); 64], hashes = [u64(0); 8]
+    var bytes = [u8(0); 64], hashes = [u64(0); 8]
     for lane in 0..8 { bytes.store_le64(lane * head_size, @heads[first + lane]) }
-    for lane in 0..64 { skeletons[lane] = classes[class_index(bytes[lane])] }
+    skeletons = classes_of(bytes, classes)
     for lane in 0..8 { hashes[lane] = skeletons.load_le64(lane * head_size) }
     for lane in 0..8 {
-      prefix = (@heads[first + lane] | 0x2020_2020) & 0xffff_ffff
-      is_special = (prefix == international_prefix) | (prefix == host_prefix)
+      prefix = prefix_of(@heads[first + lane])
+      is_special = (prefix == encoded_prefix) | (prefix == host_prefix)
       hashes[lane] = if is_special { 0 } else { heads.hash_of(hashes[lane]) }
     }
 
@@ -133,7 +139,11 @@ simd fn Run.hash_heads(edit self, classes: [Class; 64]) {
   }
 }
 
-const international_prefix = "xn--".bytes.load_le64_padded()
+// Returns the first four bytes of a simple line, with any letters in lower case.
+inline fn prefix_of(head: u64) -> u64 { (head | ((head & 0x4040_4040) >> 1)) & 0xffff_ffff }
+
+const prefix_size = 4
+const encoded_prefix = "xn--".bytes.load_le64_padded()
 const host_prefix = "www.".bytes.load_le64_padded()
 
 // Visits the lines that need a closer look.
@@ -152,6 +162,7 @@ inline fn Scanner.each_suspect(self, run: Run, visit: fn(Size)) {
 simd fn Scanner.find_suspects(self, run: Run) -> [u64; run_capacity / 64] {
   require run.count <= lines_per_run + block_size
 
+  simd512.enable()
   simd.enable_gathers()
   var suspects = [u64(0); run_capacity / 64]
   for first in 0..run.count by 16 {
@@ -167,26 +178,93 @@ fn Scanner.add_line(self, edit found: Batch, line: [u8], line_number: Int) {
   from line
 
   found.add_line(line, line_number, @alphabet)
+  @prefetch_last(found)
+}
+
+inline fn Scanner.prefetch_last(self, found: Batch) {
   if found.entries.last() is some(entry) { @filter.prefetch(entry.head_hash()) }
+}
+
+// The part of a simple line before its ending, in lower case, and the whole of it as it's written.
+data SimpleLine { row: [u8; max_width], size: Size, written: [u8] }
+
+inline fn read_simple_line(text: [u8]) -> SimpleLine {
+  var row = rows.load<max_width>(text)
+  line_ends = masks.bitmask_x64(lane => row[lane] <= '\r')
+  size = masks.first_set_bit(line_ends | masks.bitmask_x64(lane => row[lane] == '.'))
+  for lane in 0..max_width { row[lane] |= lower_case_bit }
+  SimpleLine { row: cut_to(row, size), size, written: text[..masks.first_set_bit(line_ends)] }
+}
+
+inline fn cut_to(row: [u8; max_width], size: Size) -> [u8; max_width] {
+  var kept = row
+  end = u8(size)
+  for lane in 0..max_width {
+    kept[lane] = if u8(lane) < end { kept[lane] } else { 0 }
+  }
+
+  kept
+}
+
+inline fn classes_of(row: [u8; max_width], classes: [Class; 64]) -> [u8; max_width] {
+  var skeleton = [u8(0); max_width]
+  for lane in 0..max_width { skeleton[lane] = classes[class_index(row[lane])] }
+  skeleton
+}
+
+inline fn Scanner.add_row(self, edit found: Batch, take line: SimpleLine, line_number: Int) {
+  from line
+
+  (row, size, start) = (line.row, line.size, found.letters.size)
+  found.add_ascii(row, size)
+  skeleton = classes_of(row, @classes)
+  found.entries.push(Entry { row, skeleton, size, start, line_number, written: line.written })
 }
 
 // Adds the simple line that the text begins with.
 simd fn Scanner.add_simple_line(self, edit found: Batch, text: [u8], line_number: Int) {
   from text
-  require text.size >= max_width
 
-  line_ends = masks.bitmask_x64(lane => text[lane] <= '\r')
-  size = masks.first_set_bit(line_ends | masks.bitmask_x64(lane => text[lane] == '.'))
-  var row = [u8(0); max_width], skeleton = [no_letter; max_width]
-  for lane in 0..max_width {
-    row[lane] = if u8(lane) < u8(size) { text[lane] | lower_case_bit } else { 0 }
+  simd512.enable()
+  @add_row(edit found, read_simple_line(text), line_number)
+}
+
+// The same, for one that begins with xn--. Returns false, and
+// adds nothing, if it isn't a name.
+fn Scanner.add_encoded_line(self, edit found: Batch, text: [u8], line_number: Int) -> Bool {
+  from text
+
+  (encoded_size, literal_size) = @add_literal_part(edit found, text, line_number)
+  encoded = text[prefix_size..prefix_size + encoded_size]
+  var allowed_count = 0
+  inserted_count = punycode.each_insertion(encoded, literal_size, (at, letter) => {
+    allowed_count += Int(names.is_allowed(letter))
+    found.insert_letter(at, letter, @alphabet.class_of(letter))
+  })
+
+  if allowed_count == 0 or inserted_count != allowed_count {
+    found.entries.pop()
+    return false
   }
 
-  classes = @classes
-  for lane in 0..max_width { skeleton[lane] = classes[class_index(row[lane])] }
-  written = text[..masks.first_set_bit(line_ends)]
-  start = found.letters.size
-  found.letters.extend(arrays.map(row, byte => Char(byte)))
-  found.letters.truncate(start + size)
-  found.entries.push(Entry { row, skeleton, size, start, line_number, written })
+  @prefetch_last(found)
+  true
+}
+
+// Adds a name of just the bytes between xn-- and the last hyphen. Returns how many bytes of the
+// label follow xn--, and how many of those were used.
+simd fn Scanner.add_literal_part(
+  self,
+  edit found: Batch,
+  text: [u8],
+  line_number: Int,
+) -> (Size, Size) {
+  from text
+
+  simd512.enable()
+  encoded = read_simple_line(text[prefix_size..])
+  size = max(masks.bitmask_x64(lane => encoded.row[lane] == '-').bit_width() - 1, 0)
+  written = text[..prefix_size + encoded.written.size]
+  @add_row(edit found, SimpleLine { row: cut_to(encoded.row, size), size, written }, line_number)
+  (encoded.size, size)
 }

@@ -1,15 +1,17 @@
 import ./batch { Unchecked }
-import ./names
 import ./samples { name_of, table_of }
 
 fn make_scanner() -> Scanner {
-  marks = ["acme", "az9", "bücher", "a".repeat(60), "abcdefghijklm"].map(mark => name_of(mark))
+  marks = ["acme", "az9", "bücher", "аррӏе", "3年b組金八先生", "a".repeat(60), "abcdefghijklm"].map(
+    mark => name_of(mark)
+  )
   alphabet = Alphabet(marks, table_of("e é"))
   Scanner(alphabet, HeadFilter(marks.map(mark => alphabet.skeleton(mark.label)), alphabet.rules))
 }
 
 fn Scanner.expect_plain_scan(self, text: [u8]) {
   scanned = @scan(text, lines_before: 10)
+  kept = scanned.entries.filter(entry => not entry.is_ruled_out)
   var unchecked = List<Unchecked>(), name_count = 0, kept_count = 0, lines = text.split('\n').list()
   if lines[lines.size - 1].is_empty() { lines.pop() }
   for number, line in lines {
@@ -21,10 +23,10 @@ fn Scanner.expect_plain_scan(self, text: [u8]) {
 
     name = parsed else continue
     name_count += 1
-    head = @alphabet.skeleton(name.label.first_items(head_size)).map(class => u8(class))
+    head = @alphabet.skeleton(name.label.first_items(head_size))
     if not @filter.may_have(heads.hash_of(head.load_le64_padded())) { continue }
 
-    entry = scanned.entries[kept_count]
+    entry = kept[kept_count]
     kept_count += 1
     expect entry.line_number == line_number and entry.written == name.written.bytes
     expect scanned.label(entry) == name.label and entry.row == rows.padded<max_width>(name.label)
@@ -32,7 +34,7 @@ fn Scanner.expect_plain_scan(self, text: [u8]) {
       == @alphabet.skeleton(name.label) + List.filled(max_width - entry.size, 0)
   }
 
-  expect scanned.unchecked == unchecked and scanned.entries.size == kept_count
+  expect scanned.unchecked == unchecked and kept.size == kept_count
   expect (scanned.name_count(), scanned.line_count) == (name_count, lines.size)
 }
 
@@ -94,4 +96,14 @@ test "ordinary lines take the quick path" {
   run.find_lines(text, 0)
   run.hash_heads(make_scanner().classes)
   expect run.count == 1 and run.hashes[0] != 0
+}
+
+test "agrees on international names, and on any one byte of damage to them" {
+  scanner = make_scanner()
+  name = each("xn--bcher-kva.de", "XN--80AK6AA92E\r", "xn--3b-ww4c5e180e575a65lsy2b", "xn--acme-")
+  for at in 0..name.size {
+    for byte in ["", name[at..at + 1], "a", "Z", "9", "-", ".", "\r\n"] {
+      check_scan("{name[..at]}{byte}{name[at + 1..]}", scanner)
+    }
+  }
 }

@@ -2,6 +2,7 @@
 // the slips from those, and the slips count once they've been replayed on the real letters.
 import bitset { BitSet }
 import parallel
+import cpu/simd512
 import ./bags { BagIndex, Probe }
 import ./batch { Batch, Entry }
 import ./evidence { Disputed, Evidence, Mark, Scratch }
@@ -73,20 +74,20 @@ pub fn Searcher.search(self, text: [u8], edit out: Collector) {
 
 // Explains each of the batch's names by its closest marks, if any is within two slips.
 simd fn Searcher.explain(self, batch: Batch, edit out: Collector) {
+  simd512.enable()
   var found = List<Evidence>(), scratch = Scratch {}
-  var is_explained = List.filled(batch.entries.size, false)
-  keys = batch.entries.map(entry => bags.key_of(entry.skeleton[..entry.size]))
+  var is_settled = batch.entries.map(entry => entry.is_ruled_out)
+  var keys = List.filled(batch.entries.size, u32(0))
   for round in Round.all {
     var probes = List<Probe>()
     for number, entry in batch.entries {
-      name = u32(number)
+      if is_settled[number] { continue }
+      (name, skeleton) = (u32(number), entry.skeleton[..entry.size])
       if round is :near {
+        keys[name] = bags.key_of(skeleton)
         probes.push(Probe { name, key: keys[name] })
-      } else if not is_explained[name] {
-        @bags.each_two_slip_key(entry.skeleton[..entry.size], keys[name], key => probes.push(Probe {
-          name,
-          key,
-        }))
+      } else {
+        @bags.each_two_slip_key(skeleton, keys[name], key => probes.push(Probe { name, key }))
       }
     }
 
@@ -98,13 +99,14 @@ simd fn Searcher.explain(self, batch: Batch, edit out: Collector) {
       evidence.keep_closest(edit found)
       out.add_name(found)
       found.clear()
-      is_explained[candidate.name] = true
+      is_settled[candidate.name] = true
     }
   }
 }
 
 // Returns each pair of a name and a mark that the probes lead to, just once.
 simd fn Searcher.candidates(self, probes: [Probe]) -> List<Candidate> {
+  simd512.enable()
   var found = List<Candidate>(), seen = BitSet(), seen_from: Size = 0
   @bags.each_candidate(probes, (name, mark) => {
     while seen_from < found.size and found[seen_from].name != name {
@@ -157,7 +159,7 @@ inline fn Searcher.propose(
   accept: fn(Route) -> Bool,
 ) {
   if mark[narrow_width - max_slips] == 0 {
-    @shuffle(rows.narrowed<narrow_width>(mark), entry, round, accept)
+    @shuffle(rows.load<narrow_width>(mark), entry, round, accept)
   } else {
     @shuffle(mark, entry, round, accept)
   }
@@ -172,7 +174,7 @@ inline fn Searcher.shuffle<width>(
 ) {
   require width == 32 or width == 64
 
-  name = rows.narrowed<width>(entry.row)
+  name = rows.load<width>(entry.row)
   growth = entry.size - rows.differences(mark, [u8(0); width]).bit_width()
   if growth.abs() > round.max_slips { return }
   _ = match round {

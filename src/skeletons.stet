@@ -76,6 +76,6 @@ pub inline fn Alphabet.class_of(self, letter: Char) -> Class {
   @classes.get(Int(letter)) else foreign
 }
 
-pub fn Alphabet.skeleton(self, word: [Char]) -> List<Class> {
-  word.map(letter => @class_of(letter))
+pub fn Alphabet.skeleton(self, word: [Char]) -> List<u8> {
+  word.map(letter => u8(@class_of(letter)))
 }
