@@ -1,6 +1,5 @@
 // The names in a run of whole lines, in the forms that the search needs.
 import cpu/simd512
-import ./heads { head_size }
 import ./names
 import ./rows { max_width }
 import ./skeletons { Alphabet, Class, no_letter }
@@ -16,7 +15,7 @@ pub data Entry {
   is_ruled_out: Bool = false,
 }
 
-pub inline fn Entry.head_hash(self) -> u64 { heads.hash_of(@skeleton.load_le64(0)) }
+pub inline fn Entry.head(self) -> u64 { @skeleton.load_le64(0) }
 
 pub data Unchecked { line_number: Int, problem: names.Problem }
 

@@ -3,10 +3,12 @@
 // Each mark's skeleton is shuffled by every pattern and every pair of patterns, and the heads of
 // the results go in a Bloom filter. A head is a u64, with its first letter in the lowest byte.
 import masks
+import parallel
 import cpu/simd512
+import ./bloom { Region, Spot }
 import ./moves { Moves }
 import ./rows { Pattern }
-import ./skeletons { Class, class_count }
+import ./skeletons { Class, class_count, no_letter }
 import ./slips { Lookalike, typing_changes }
 
 pub const head_size = 8
@@ -19,84 +21,80 @@ const high_bits: u64 = 0x8080_8080_8080_8080
 const heads_per_word = 6
 const max_words = 1 << 22
 
-// The filter is built on all cores. Jobs sort their hashes by part, and then each part is filled.
-const part_bits = 3
-const part_count = 1 << part_bits
-const heads_per_job = 1 << 15
-const jobs_per_round = 16
-const prefetch_distance = 32
+const heads_per_flush = 512
 
-pub type HeadFilter { words: List<u64> where 0 < it.size <= 2 * max_words }
+// The heads that begin with each class have a region of their own. So one core can fill it, with no
+// lock and within its cache.
+pub type HeadFilter { pub readonly words: List<u64>, regions: [u64; class_count] }
 
 // The head ends at its first zero byte, whatever follows that.
-pub inline fn hash_of(head: u64) -> u64 {
-  ends = (head -% low_bits) & high_bits
-  (head & (ends -% 1)) *% 0x9e37_79b9_7f4a_7c15
+inline fn trimmed(head: u64) -> u64 { head & (((head -% low_bits) & high_bits) -% 1) }
+
+inline fn first_class(head: u64) -> Int { Int(head % class_count) }
+
+pub inline fn HeadFilter.spot(self, head: u64) -> Spot {
+  region = @regions[first_class(head)]
+  Region { start: u32(region >> 32), size: u32.wrap(region) }.spot(trimmed(head))
 }
 
-inline fn slot(hash: u64, word_count: Int) -> Size {
-  require 0 < word_count <= 2 * max_words
+// Returns the slots and the bits of eight heads' spots.
+pub inline fn HeadFilter.spots(self, heads: [u64; 8]) -> ([u64; 8], [u64; 8]) {
+  var hashes = [u64(0); 8], regions = [u64(0); 8], slots = [u64(0); 8], bits = [u64(0); 8]
+  for lane in 0..8 { regions[lane] = @regions[first_class(heads[lane])] }
+  for lane in 0..8 { hashes[lane] = bloom.hash_of(trimmed(heads[lane])) }
+  for lane in 0..8 {
+    slots[lane] = bloom.slot_of(hashes[lane], regions[lane] >> 32, regions[lane] & 0xffff_ffff)
+    bits[lane] = bloom.bits_of(hashes[lane])
+  }
 
-  Int(((hash >> 32) * u64(word_count)) >> 32)
-}
-
-inline fn filter_bits(hash: u64) -> u64 {
-  u64(0x21).rotate_left(Int((hash >> 36) & 63))
-    | u64(0x801).rotate_left(Int((hash >> 30) & 63))
-    | u64(1).rotate_left(Int((hash >> 24) & 63))
+  (slots, bits)
 }
 
 // Returns true for every name that's within two slips of a mark, and for about 1 in 100 others.
-pub inline fn HeadFilter.may_have(self, hash: u64) -> Bool {
-  (filter_bits(hash) & ~@words[slot(hash, @words.size)]) == 0
-}
-
-// Returns a bit for each of the first 16 hashes, as `may_have` would.
-pub inline fn HeadFilter.may_have_x16(self, hashes: [u64]) -> u16 {
-  require hashes.size >= 16
-
-  var slots = [0; 16], words = [u64(0); 16]
-  for lane in 0..16 { slots[lane] = slot(hashes[lane], @words.size) }
-  for lane in 0..16 { words[lane] = @words[slots[lane]] }
-  for lane in 0..16 { words[lane] = filter_bits(hashes[lane]) & ~words[lane] }
-  masks.bitmask_x16(lane => words[lane] == 0)
-}
-
-pub inline fn HeadFilter.prefetch(self, hash: u64) { @words.prefetch(slot(hash, @words.size)) }
+pub inline fn HeadFilter.may_have(self, head: u64) -> Bool { @spot(head).is_in(@words) }
 
 pub fn HeadFilter.new(marks: [List<u8>], rules: [Lookalike]) -> HeadFilter {
   shuffler = Shuffler(rules)
-  head_count = marks.sum(mark => shuffler.estimate_heads(mark))
-  part_size = min(head_count / heads_per_word, max_words) / part_count + 1
-  var words = List.filled(part_size * part_count, u64(0))
+  seeds = parallel.map(marks, mark => shuffler.seed(mark))
+  var counts = [0; class_count]
+  for seed in seeds { seed.add_estimates(edit counts) }
 
-  job_size = marks.size * heads_per_job / (head_count + 1) + 1
-  var jobs = List.filled(jobs_per_round, List.filled(part_count, List<u64>()))
-  for round in marks.chunks(job_size * jobs_per_round) {
-    jobs.parallel_each((number, edit parts) => {
-      for edit hashes in parts { hashes.clear() }
-      shuffler.sort_hashes(
-        round[min(number * job_size, round.size)..].first_items(job_size),
-        edit parts,
-      )
-    })
-
-    words.parallel_chunks(part_size, (start, edit part) => {
-      for parts in jobs { insert(parts[start / part_size], edit part, start) }
-    })
+  heads_in_word = max(heads_per_word, counts.sum().ceil_div(max_words))
+  var regions = [u64(0); class_count], bounds: List<Int> = [0]
+  for class, count in counts {
+    size = count / heads_in_word + 1
+    regions[class] = (u64(bounds[class]) << 32) | u64(size)
+    bounds.push(bounds[class] + size)
   }
 
-  HeadFilter { words }
+  var words = List.filled(bounds[class_count], u64(0))
+  parallel.parts(
+    edit words,
+    bounds,
+    (class, edit region) => shuffler.fill(seeds, u8(class), edit region),
+  )
+  HeadFilter { words, regions }
 }
 
-simd fn insert(hashes: [u64], edit part: [u64], start: Int) {
-  word_count = part.size * part_count
-  for at, hash in hashes {
-    if hashes.get(at + prefetch_distance) is some(later) {
-      part.prefetch(slot(later, word_count) - start)
-    }
+// The start of a mark's skeleton. `firsts` has a bit for each class that a word near it begins
+// with.
+data Seed {
+  row: [u8; row_width],
+  size: Size,
+  firsts: u64 = 0,
+  slips_at_start: Int,
+  slips_later: Int,
+}
 
-    part[slot(hash, word_count) - start] |= filter_bits(hash)
+// Adds about how many heads the mark gives each class.
+fn Seed.add_estimates(self, edit counts: [Int; class_count]) {
+  counts[@row[0]] += @slips_later * @slips_later / 2
+  counts[@row[1]] += 2 * @slips_later  // A swap or a drop brings the second letter to the front.
+  share = (@slips_at_start - 2) * (@slips_at_start + @slips_later) / @firsts.count_ones()
+  var left = @firsts
+  while left != 0 {
+    counts[masks.first_set_bit(left)] += share
+    left = masks.clear_first_set_bit(left)
   }
 }
 
@@ -119,45 +117,83 @@ fn make_typing_picks() -> [u8; 2 * picks_per_head] {
   picks
 }
 
-// `has_rules` is 1 for each class that begins a rule.
-type Shuffler { moves: Moves, has_rules: [u8; class_count] }
+// A rule can only apply at a letter whose `openers` share a bit with the next letter's `closers`.
+type Shuffler {
+  moves: Moves,
+  openers: [u8; class_count],
+  closers: [u8; class_count],
+  slip_counts: [Int; class_count],
+}
 
 fn Shuffler.new(rules: [Lookalike]) -> Shuffler {
-  var has_rules = [u8(0); class_count]
-  for rule in rules { has_rules[Int(rule.from[0])] = 1 }
-  Shuffler { moves: Moves(slips.changes_for(rules)), has_rules }
+  var openers = [u8(0); class_count], closers = [u8(1); class_count]
+  var slip_counts = [Int(typing_changes.size); class_count]
+  slip_counts[no_letter] = 0
+  for rule in rules {
+    first = Int(rule.from[0])
+    if rule.from is [_, second] {
+      bit = u8(2) << (Int(second) % 7)
+      openers[first] |= bit
+      closers[Int(second)] |= bit
+    } else {
+      openers[first] |= 1
+      slip_counts[first] += 1
+    }
+  }
+
+  Shuffler { moves: Moves(slips.changes_for(rules)), openers, closers, slip_counts }
 }
 
-fn Shuffler.estimate_heads(self, mark: [u8]) -> Int {
-  slip_count = mark.first_items(head_size)
-    .sum(class => @moves.choices.group(class).count(choice => choice.next == 0))
-  slip_count * slip_count / 2
+simd fn Shuffler.seed(self, mark: [u8]) -> Seed {
+  var row = [u8(0); row_width], slips_later = 0, heads = List<u64>()
+  for at, class in mark.first_items(row_width) { row[at] = class }
+  for class in row[1..head_size] { slips_later += @slip_counts[class] }
+  seed = Seed { row, size: mark.size, slips_at_start: @slip_counts[row[0]], slips_later }
+
+  var firsts: u64 = 0
+  heads.reserve(128)
+  @add_heads(seed, no_letter, edit heads)
+  for head in heads { firsts |= u64(1) << first_class(head) }
+  Seed { ..seed, firsts }
 }
 
-simd fn Shuffler.sort_hashes(self, marks: [List<u8>], edit parts: [List<u64>]) {
-  require parts.size == part_count
+simd fn Shuffler.fill(self, seeds: [Seed], class: u8, edit region: [u64]) {
+  require region.size < 1 << 32
 
   simd512.enable()
-  var heads = List<u64>()
-  for mark in marks {
+  var heads = List<u64>(), bits = List<u64>()
+  for number, seed in seeds {
+    if ((seed.firsts >> class) & 1) != 0 { @add_heads(seed, class, edit heads) }
+    if heads.size < heads_per_flush and number + 1 < seeds.size { continue }
+
+    bits.grow_to(heads.size, 0)
+    for at in 0..heads.size {
+      hash = bloom.hash_of(trimmed(heads[at]))
+      bits[at] = if first_class(heads[at]) == class { bloom.bits_of(hash) } else { 0 }
+      heads[at] = bloom.slot_of(hash, 0, u64(region.size))
+    }
+
+    for at, slot in heads { region[Int(slot)] |= bits[at] }
     heads.clear()
-    @add_heads_near(mark, edit heads)
-    for edit head in heads { head = hash_of(head) }
-    for hash in heads { parts[Int(hash >> (64 - part_bits))].push(hash) }
   }
 }
 
-// A first slip just beyond the head counts too, since a second can bring its letters in.
-inline fn Shuffler.add_heads_near(self, mark: [u8], edit heads: List<u64>) {
-  var row = [u8(0); row_width]
-  for at, class in mark.first_items(row_width) { row[at] = class }
+// Adds all the heads near the mark that begin with `class`, and at least one for each other class
+// that any begins with. Only a slip at 0 changes the first letter, and that can't follow a slip
+// beyond 1.
+simd fn Shuffler.add_heads(self, seed: Seed, class: u8, edit heads: List<u64>) {
+  simd512.enable()
+  row = seed.row
   heads.push(row.load_le64(0))
-  for at in 0..min(mark.size, head_size + 1) {
+
+  // A first slip just beyond the head counts too, since a second can bring its letters in.
+  for at in 0..min(seed.size, if row[0] == class { head_size + 1 } else { 2 }) {
     for choice in @moves.choices.group(row[at]) {
       if not choice.suits(row[at + 1]) { continue }
       word = choice.pattern.apply(row, at)
       heads.push(word.load_le64(0))
-      @add_second_slips(word, max(at - 1, 0), min(mark.size + choice.growth, head_size), edit heads)
+      end = min(seed.size + choice.growth, if word[0] == class { head_size } else { 1 })
+      @add_second_slips(word, max(at - 1, 0), end, edit heads)
     }
   }
 }
@@ -184,8 +220,11 @@ inline fn Shuffler.add_second_slips(
   }
 
   heads.truncate(kept)
-  has_rules = @has_rules
-  var ruled = u64(masks.bitmask_x16(lane => has_rules[word[lane] % class_count] != 0))
+  var opening = [u8(0); row_width], closing = [u8(0); row_width]
+  (openers, closers, next) = (@openers, @closers, rows.shifted(word, 1))
+  for lane in 0..row_width { opening[lane] = openers[word[lane] % class_count] }
+  for lane in 0..row_width { closing[lane] = closers[next[lane] % class_count] }
+  var ruled = u64(masks.bitmask_x16(lane => (opening[lane] & closing[lane]) != 0))
   ruled &= (u64(1) << end) - (u64(1) << start)
   while ruled != 0 {
     at = masks.first_set_bit(ruled)

@@ -94,6 +94,13 @@ inline fn shuffled<width>(row: [u8; width], sources: [u8; width]) -> [u8; width]
   picked
 }
 
+// Each lane gets the byte that's `shift` further along.
+pub inline fn shifted<width>(row: [u8; width], shift: Int) -> [u8; width] {
+  require width <= max_width
+
+  shuffled(row, [u8.wrap(shift); width])
+}
+
 // Returns a bit for each lane in which the rows differ.
 pub inline fn differences<width>(row: [u8; width], other: [u8; width]) -> u64 {
   require width == 32 or width == 64
@@ -106,7 +113,7 @@ pub inline fn differences<width>(row: [u8; width], other: [u8; width]) -> u64 {
 pub inline fn shifted_differences<width>(row: [u8; width], other: [u8; width], shift: Int) -> u64 {
   require width == 32 or width == 64
 
-  differences(row, shuffled(other, [u8.wrap(shift); width]))
+  differences(row, shifted(other, shift))
 }
 
 // Returns the first bytes as a row.
@@ -121,7 +128,7 @@ pub inline fn load<width>(bytes: [u8]) -> [u8; width] {
 pub inline fn inserted<width>(row: [u8; width], at: u8, byte: u8) -> [u8; width] {
   require width <= max_width
 
-  var longer = shuffled(row, [from_previous; width])
+  var longer = shifted(row, -1)
   for lane in 0..width {
     longer[lane] = if u8(lane) < at { row[lane] } else { longer[lane] }
   }

@@ -29,7 +29,13 @@ type Run {
   count: Size = 0,
   starts: [Size; run_capacity] = [0; run_capacity],
   heads: [u64; run_capacity] = [0; run_capacity],
-  hashes: [u64; run_capacity] = [0; run_capacity],
+}
+
+// Where a run's heads are in the filter. A line has no bits, and so always gets through, if it
+// isn't simple, has no label, or begins with xn-- or www.
+type Spots {
+  slots: [u64; run_capacity] = [0; run_capacity],
+  bits: [u64; run_capacity] = [0; run_capacity],
 }
 
 pub fn Scanner.new(take alphabet: Alphabet, take filter: HeadFilter) -> Scanner {
@@ -44,26 +50,8 @@ inline fn class_index(byte: u8) -> u8 {
 }
 
 pub fn Scanner.scan(self, text: [u8], lines_before: Int) -> Batch {
-  var found = Batch {}, run = Run {}, start: Size = 0
-  while start + look_ahead <= text.size {
-    run.find_lines(text, start)
-    if run.count == 0 { break }
-    run.hash_heads(@classes)
-    @each_suspect(run, number => {
-      (line_start, line_number) = (run.starts[number], lines_before + found.line_count + number + 1)
-      rest = text[line_start..]
-      if run.hashes[number] != 0 {
-        @add_simple_line(edit found, rest, line_number)
-      } else if prefix_of(run.heads[number]) != encoded_prefix
-          or not @add_encoded_line(edit found, rest, line_number) {
-        @add_line(edit found, text[line_start..run.starts[number + 1] - 1], line_number)
-      }
-    })
-
-    found.line_count += run.count
-    start = run.starts[run.count]
-  }
-
+  var found = Batch {}
+  var start = @scan_runs(text, lines_before, edit found)
   while start < text.size {
     line = text[start..].cut('\n').0
     found.line_count += 1
@@ -71,29 +59,61 @@ pub fn Scanner.scan(self, text: [u8], lines_before: Int) -> Batch {
     start += line.size + 1
   }
 
-  for edit entry in found.entries { entry.is_ruled_out = not @filter.may_have(entry.head_hash()) }
+  for edit entry in found.entries { entry.is_ruled_out = not @filter.may_have(entry.head()) }
   found
 }
 
+// Reads all but the last few lines, and returns where those begin. It finds each run's lines while
+// the filter's words for the run before are on their way from memory.
+fn Scanner.scan_runs(self, text: [u8], lines_before: Int, edit found: Batch) -> Size {
+  from text
+
+  var runs = [Run {}, Run {}], spots = Spots {}, turn = 0
+  @find_lines(text, 0, spots, edit runs[0])
+  while runs[turn].count > 0 {
+    @find_spots(runs[turn], edit spots)
+    @find_lines(text, runs[turn].starts[runs[turn].count], spots, edit runs[1 - turn])
+    run = runs[turn]
+    @each_suspect(spots, run.count, number => {
+      (start, line_number) = (run.starts[number], lines_before + found.line_count + number + 1)
+      if spots.bits[number] != 0 {
+        return @add_simple_line(edit found, text[start..], line_number)
+      }
+
+      is_encoded = prefix_of(run.heads[number]) == encoded_prefix
+      if is_encoded and @add_encoded_line(edit found, text[start..], line_number) { return }
+      @add_line(edit found, text[start..run.starts[number + 1] - 1], line_number)
+    })
+
+    found.line_count += run.count
+    turn = 1 - turn
+  }
+
+  runs[turn].starts[0]
+}
+
 // Finds about `lines_per_run` whole lines. `starts` also gets the start of the line after them.
-simd fn Run.find_lines(edit self, text: [u8], start: Size) {
+simd fn Scanner.find_lines(self, text: [u8], start: Size, wanted: Spots, edit run: Run) {
   simd512.enable()
   var count: Size = 0, base = start, unfinished = 0
-  (@starts[0], @heads[0]) = (start, text.load_le64(start))
+  (run.starts[0], run.heads[0]) = (start, text[start..].first_items(head_size).load_le64_padded())
+  words = @filter.words[..]
   while count < lines_per_run and base + look_ahead <= text.size {
+    for ahead in 0..4 { words.prefetch(Int.wrap(wanted.slots[count + ahead])) }
     block = text[base..base + look_ahead]
-    feeds = masks.bitmask_x64(lane => block[lane] == '\n')
-    var odd = ~(feeds | masks.bitmask_x64(lane => is_simple(block[lane]))), left = feeds
-    for ahead in 1..=usual_lines_per_block { @note_line(count + ahead, block, base, edit left) }
+    row = rows.load<block_size>(block)
+    feeds = masks.bitmask_x64(lane => row[lane] == '\n')
+    var odd = ~(feeds | masks.bitmask_x64(lane => is_simple(row[lane]))), left = feeds
+    for ahead in 1..=usual_lines_per_block { run.note_line(count + ahead, block, base, edit left) }
     for ahead in usual_lines_per_block + 1..=feeds.count_ones() {
-      @note_line(count + ahead, block, base, edit left)
+      run.note_line(count + ahead, block, base, edit left)
     }
 
-    if unfinished + masks.first_set_bit(feeds) >= max_width { @heads[count] = 0 }
+    if unfinished + masks.first_set_bit(feeds) >= max_width { run.heads[count] = 0 }
     if odd != 0 {
-      odd &= ~masks.bitmask_x64(lane => (block[lane] == '\r') & (block[lane + 1] == '\n'))
+      odd &= ~masks.bitmask_x64(lane => (row[lane] == '\r') & (block[lane + 1] == '\n'))
       while odd != 0 {
-        @heads[count + (feeds & (odd ^ (odd - 1))).count_ones()] = 0
+        run.heads[count + (feeds & (odd ^ (odd - 1))).count_ones()] = 0
         odd = masks.clear_first_set_bit(odd)
       }
     }
@@ -103,7 +123,7 @@ simd fn Run.find_lines(edit self, text: [u8], start: Size) {
     base += block_size
   }
 
-  @count = count
+  run.count = count
 }
 
 inline fn is_simple(byte: u8) -> Bool {
@@ -119,23 +139,24 @@ inline fn Run.note_line(edit self, number: Size, block: [u8], base: Size, edit f
   feeds = masks.clear_first_set_bit(feeds)
 }
 
-// The hash is 0 for a line that isn't simple, has no label, or begins with xn-- or www.
-simd fn Run.hash_heads(edit self, classes: [Class; 64]) {
-  require @count <= lines_per_run + block_size
+simd fn Scanner.find_spots(self, run: Run, edit spots: Spots) {
+  require run.count <= lines_per_run + block_size
 
   simd512.enable()
-  for first in 0..@count by 8 {
-    var bytes = [u8(0); 64], hashes = [u64(0); 8]
-    for lane in 0..8 { bytes.store_le64(lane * head_size, @heads[first + lane]) }
-    skeletons = classes_of(bytes, classes)
-    for lane in 0..8 { hashes[lane] = skeletons.load_le64(lane * head_size) }
+  simd.enable_gathers()
+  for first in 0..run.count by 8 {
+    var bytes = [u8(0); 64], eight = [u64(0); 8]
+    for lane in 0..8 { bytes.store_le64(lane * head_size, run.heads[first + lane]) }
+    skeletons = classes_of(bytes, @classes)
+    for lane in 0..8 { eight[lane] = skeletons.load_le64(lane * head_size) }
+    (slots, bits) = @filter.spots(eight)
+    for lane in 0..8 { spots.slots[first + lane] = slots[lane] }
     for lane in 0..8 {
-      prefix = prefix_of(@heads[first + lane])
-      is_special = (prefix == encoded_prefix) | (prefix == host_prefix)
-      hashes[lane] = if is_special { 0 } else { heads.hash_of(hashes[lane]) }
+      prefix = prefix_of(run.heads[first + lane])
+      is_special =
+        (prefix == encoded_prefix) | (prefix == host_prefix) | ((eight[lane] & 0xff) == no_letter)
+      spots.bits[first + lane] = if is_special { 0 } else { bits[lane] }
     }
-
-    for lane in 0..8 { @hashes[first + lane] = hashes[lane] }
   }
 }
 
@@ -146,28 +167,30 @@ const prefix_size = 4
 const encoded_prefix = "xn--".bytes.load_le64_padded()
 const host_prefix = "www.".bytes.load_le64_padded()
 
-// Visits the lines that need a closer look.
-inline fn Scanner.each_suspect(self, run: Run, visit: fn(Size)) {
-  for group, suspects in @find_suspects(run) {
+// Visits the lines that the filter lets through.
+inline fn Scanner.each_suspect(self, spots: Spots, count: Size, visit: fn(Size)) {
+  for group, suspects in @find_suspects(spots, count)[..count.ceil_div(64)] {
     var left = suspects
     while left != 0 {
       number = 64 * group + masks.first_set_bit(left)
-      if number < run.count { visit(number) }
+      if number < count { visit(number) }
       left = masks.clear_first_set_bit(left)
     }
   }
 }
 
 // This has no branch that waits for the filter, so that many of its words are fetched at once.
-simd fn Scanner.find_suspects(self, run: Run) -> [u64; run_capacity / 64] {
-  require run.count <= lines_per_run + block_size
+simd fn Scanner.find_suspects(self, spots: Spots, count: Size) -> [u64; run_capacity / 64] {
+  require count <= lines_per_run + block_size
 
   simd512.enable()
   simd.enable_gathers()
   var suspects = [u64(0); run_capacity / 64]
-  for first in 0..run.count by 16 {
-    hashes = run.hashes[first..first + 16]
-    found = @filter.may_have_x16(hashes) | masks.bitmask_x16(lane => hashes[lane] == 0)
+  for first in 0..count by 16 {
+    var slots = [0; 16], words = [u64(0); 16]
+    for lane in 0..16 { slots[lane] = Int.wrap(spots.slots[first + lane]) }
+    for lane in 0..16 { words[lane] = @filter.words[slots[lane]] }
+    found = masks.bitmask_x16(lane => (spots.bits[first + lane] & ~words[lane]) == 0)
     suspects[first / 64] |= u64(found) <<% (first % 64)
   }
 
@@ -182,7 +205,7 @@ fn Scanner.add_line(self, edit found: Batch, line: [u8], line_number: Int) {
 }
 
 inline fn Scanner.prefetch_last(self, found: Batch) {
-  if found.entries.last() is some(entry) { @filter.prefetch(entry.head_hash()) }
+  if found.entries.last() is some(entry) { @filter.words.prefetch(@filter.spot(entry.head()).slot) }
 }
 
 // The part of a simple line before its ending, in lower case, and the whole of it as it's written.

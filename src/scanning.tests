@@ -24,7 +24,7 @@ fn Scanner.expect_plain_scan(self, text: [u8]) {
     name = parsed else continue
     name_count += 1
     head = @alphabet.skeleton(name.label.first_items(head_size))
-    if not @filter.may_have(heads.hash_of(head.load_le64_padded())) { continue }
+    if not @filter.may_have(head.load_le64_padded()) { continue }
 
     entry = kept[kept_count]
     kept_count += 1
@@ -92,10 +92,11 @@ test "agrees wherever a line falls in a block, and at the end of a run" {
 
 test "ordinary lines take the quick path" {
   text = "{each("AcMe.co.uk", "acme.com\r")}\n".pad_end(look_ahead)
-  var run = Run {}
-  run.find_lines(text, 0)
-  run.hash_heads(make_scanner().classes)
-  expect run.count == 1 and run.hashes[0] != 0
+  var run = Run {}, spots = Spots {}
+  scanner = make_scanner()
+  scanner.find_lines(text, 0, spots, edit run)
+  scanner.find_spots(run, edit spots)
+  expect run.count == 1 and spots.bits[0] != 0
 }
 
 test "agrees on international names, and on any one byte of damage to them" {

@@ -1,0 +1,29 @@
+// A Bloom filter that keeps all of a key's bits in one word, so that a lookup waits for memory
+// once.
+
+// Where a key is in a filter: the number of its word, and its bits there.
+pub data Spot { slot: u32 = 0, bits: u64 = 0 }
+
+// The `size` words from `start` on, among which some keys are spread.
+pub data Region { start: u32 = 0, size: u32 = 0 }
+
+pub inline fn Region.spot(self, key: u64) -> Spot {
+  hash = hash_of(key)
+  Spot { slot: u32(slot_of(hash, @start, @size)), bits: bits_of(hash) }
+}
+
+pub inline fn hash_of(key: u64) -> u64 { key *% 0x9e37_79b9_7f4a_7c15 }
+
+pub inline fn slot_of(hash: u64, start: u64, size: u64) -> u64 {
+  require start < 1 << 32, size < 1 << 32
+
+  start + (((hash >> 32) * size) >> 32)
+}
+
+pub inline fn bits_of(hash: u64) -> u64 {
+  u64(0x21).rotate_left(Int((hash >> 36) & 63))
+    | u64(0x801).rotate_left(Int((hash >> 30) & 63))
+    | u64(1).rotate_left(Int((hash >> 24) & 63))
+}
+
+pub inline fn Spot.is_in(self, words: [u64]) -> Bool { (@bits & ~words[@slot]) == 0 }
