@@ -6,6 +6,8 @@
 // the keys after a slip and then a drop.
 import masks
 import random
+import cpu/simd512
+import ./bloom { Region }
 import ./grouping { Grouped }
 import ./skeletons { Class, class_count, no_letter }
 import ./slips { Lookalike }
@@ -14,16 +16,28 @@ const weights = make_weights()
 const after_second_drop: u32 = 0x9e37_79b9  // This is added to keep those keys apart from the rest.
 
 const entries_per_bucket = 12
-const scan_width = 32
+const entries_per_filter_word = 8
+const scan_width = 16
 
-// A key to look up for the name with this number.
-pub data Probe { name: u32, key: u32 }
+// A key, and the number of the name or the mark that it's for.
+pub data Keyed { owner: u32 = 0, key: u32 = 0 }
+
+pub data Candidate { name: u32, mark: u32 }
 
 // An entry has a mark's number in its low `mark_bits`, and as much of the key as fits above them.
-pub type BagIndex { entries: Grouped<u32>, mark_bits: Int where 0 <= it < 32, undoing: Effects }
+// Most keys that are asked for are absent, so a smaller Bloom filter answers first.
+pub type BagIndex {
+  filter: List<u64>,
+  entries: Grouped<u32>,
+  mark_bits: Int where 0 <= it < 32,
+  undoing: Effects,
+}
 
-// What some slips add to a key, by the one or two letters that they need.
-type Effects { addends: Grouped<u32>, singles: u64, followers: [u64; class_count] }
+// What some slips add to a key. Those that need two letters are grouped by both, and `followers`
+// has a bit for each group that has any.
+type Effects { singles: List<Single>, pairs: Grouped<u32>, followers: [u64; class_count] }
+
+data Single { needs: Class, addend: u32 }
 
 data Effect { needs: List<Char>, addend: u32 }
 
@@ -46,45 +60,50 @@ fn turning(from: [Char], to: [Char], extra: u32 = 0) -> Effect {
 }
 
 fn Effects.new(effects: [Effect]) -> Effects {
-  var singles: u64 = 0, followers = [u64(0); class_count]
-  for effect in effects {
-    match effect.needs {
-      [first, second] => followers[Int(first)] |= u64(1) << Int(second)
-      else => singles |= u64(1) << Int(effect.needs[0])
+  var singles = List<Single>(), followers = [u64(0); class_count], pairs = List<(Int, u32)>()
+  for effect in Set.of(effects) {
+    first = Int(effect.needs[0])
+    if effect.needs is [_, second] {
+      followers[first] |= u64(1) << Int(second)
+      pairs.push((first * class_count + Int(second), effect.addend))
+    } else {
+      singles.push(Single { needs: Class(first), addend: effect.addend })
     }
   }
 
-  addends = Grouped.new(
-    class_count * class_count,
-    u32(0),
-    0,
-    add => for effect in Set.of(effects) {
-      second = Int(effect.needs.get(1) else Char(no_letter))
-      add(second * class_count + Int(effect.needs[0]), effect.addend)
-    },
-  )
+  grouped = Grouped.new(class_count * class_count, u32(0), 0, add => {
+    for (group, addend) in pairs { add(group, addend) }
+  })
 
-  Effects { addends, singles, followers }
+  Effects { singles, pairs: grouped, followers }
 }
 
-// Visits the keys that the slips lead to from this skeleton.
-inline fn Effects.each_key(self, skeleton: [u8], key: u32, visit: fn(u32)) {
+// Adds the keys that the slips lead to from this skeleton.
+fn Effects.add_keys(self, skeleton: [u8], from: Keyed, edit out: List<Keyed>) {
   var present: u64 = 0, previous = no_letter
   for class in skeleton {
     present |= u64(1) << class
     if ((@followers[previous] >> class) & 1) != 0 {
-      for addend in @addends.group(Int(class) * class_count + previous) { visit(key +% addend) }
+      for addend in @pairs.group(Int(previous) * class_count + class) {
+        out.push(from.plus(addend))
+      }
     }
 
     previous = class
   }
 
-  present &= @singles
-  while present != 0 {
-    for addend in @addends.group(masks.first_set_bit(present)) { visit(key +% addend) }
-    present = masks.clear_first_set_bit(present)
+  // Every key is stored and only some are counted, since a branch here would be a coin toss.
+  var count = out.size
+  out.grow_by(@singles.size, Keyed {})
+  for single in @singles {
+    out[count] = from.plus(single.addend)
+    count += Int((present >> single.needs) & 1)
   }
+
+  out.truncate(count)
 }
+
+inline fn Keyed.plus(self, addend: u32) -> Keyed { Keyed { owner: @owner, key: @key +% addend } }
 
 // Visits the key after each way to drop two letters.
 inline fn each_key_less_two(skeleton: [u8], key: u32, visit: fn(u32)) {
@@ -106,9 +125,17 @@ inline fn each_key_less_two(skeleton: [u8], key: u32, visit: fn(u32)) {
 
 pub fn BagIndex.new(marks: [List<u8>], rules: [Lookalike]) -> BagIndex {
   var making = List<Effect>(), making_and_dropping = List<Effect>(), undoing = List<Effect>()
+  var is_used = [false; class_count]
+  for skeleton in marks {
+    for class in skeleton { is_used[class] = true }
+  }
+
   for class in 1..class_count {
     letter = Char(u8(class))
-    making += [turning([letter], []), turning([letter], [letter, letter])]
+    if is_used[class] {
+      making += [turning([letter], []), turning([letter], [letter, letter])]
+    }
+
     undoing.push(turning([letter, letter], [letter]))
   }
 
@@ -123,14 +150,23 @@ pub fn BagIndex.new(marks: [List<u8>], rules: [Lookalike]) -> BagIndex {
   }
 
   (near, far) = (Effects(making), Effects(making_and_dropping))
-  var keys = List<u32>(), ends = List<Size>()
+  var keys = List<u32>(), ends = List<Size>(), made = List<Keyed>()
   for skeleton in marks {
-    key = key_of(skeleton)
-    keys.push(key)
-    near.each_key(skeleton, key, slipped => keys.push(slipped))
-    far.each_key(skeleton, key, slipped => keys.push(slipped))
-    each_key_less_two(skeleton, key +% after_second_drop, slipped => keys.push(slipped))
+    own = Keyed { key: key_of(skeleton) }
+    made.push(own)
+    near.add_keys(skeleton, own, edit made)
+    far.add_keys(skeleton, own, edit made)
+    for one in made { keys.push(one.key) }
+    made.clear()
+    each_key_less_two(skeleton, own.key +% after_second_drop, key => keys.push(key))
     ends.push(keys.size)
+  }
+
+  var filter = List.filled(keys.size / entries_per_filter_word + 1, u64(0))
+  region = Region { size: u32(filter.size) }
+  for key in keys {
+    spot = region.spot(key)
+    filter[spot.slot] |= spot.bits
   }
 
   (bucket_count, mark_bits) = (keys.size / entries_per_bucket + 1, marks.size.bit_width())
@@ -143,39 +179,58 @@ pub fn BagIndex.new(marks: [List<u8>], rules: [Lookalike]) -> BagIndex {
     }
   })
 
-  BagIndex { entries, mark_bits, undoing: Effects(undoing) }
+  BagIndex { filter, entries, mark_bits, undoing: Effects(undoing) }
 }
 
 inline fn bucket_of(key: u32, bucket_count: Int) -> Int { (Int(key) * bucket_count) >> 32 }
 
-// Visits the keys that lead to every mark that's two slips from the name. The name's own key leads
-// to all that are closer.
-pub inline fn BagIndex.each_two_slip_key(self, skeleton: [u8], key: u32, visit: fn(u32)) {
-  visit(key)
-  visit(key +% after_second_drop)
-  @undoing.each_key(skeleton, key, visit)
+// Adds the keys that lead to every mark that's two slips from a name. Its own key leads to all that
+// are closer.
+pub inline fn BagIndex.add_two_slip_keys(self, skeleton: [u8], own: Keyed, edit out: List<Keyed>) {
+  out.push(own)
+  out.push(own.plus(after_second_drop))
+  @undoing.add_keys(skeleton, own, edit out)
 }
 
-// Visits each probe's name with every mark that has its key, and now and then with another. Taking
-// many probes at once lets their waits for memory overlap.
-pub inline fn BagIndex.each_candidate(self, probes: [Probe], visit: fn(u32, u32)) {
+// Pairs each key's name with every mark that has the key, and now and then with another. Taking
+// many keys at once lets their waits for memory overlap.
+pub simd fn BagIndex.candidates(self, take wanted: List<Keyed>) -> List<Candidate> {
+  simd512.enable()
+  @drop_absent(edit wanted)
   (starts, entries) = (@entries.starts[..], @entries.items[..])
-  for probe in probes { starts.prefetch(bucket_of(probe.key, starts.size - 1)) }
-  for probe in probes {
-    start = starts[bucket_of(probe.key, starts.size - 1)]
-    for offset in [0, scan_width / 2, scan_width - 1] { entries.prefetch(start + offset) }
+  for one in wanted { starts.prefetch(bucket_of(one.key, starts.size - 1)) }
+  for one in wanted {
+    start = starts[bucket_of(one.key, starts.size - 1)]
+    for offset in [0, scan_width, 2 * scan_width - 1] { entries.prefetch(start + offset) }
   }
 
+  var found = List<Candidate>()
   mark_mask = (u32(1) << @mark_bits) - 1
-  for probe in probes {
-    (bucket, wanted) = (bucket_of(probe.key, starts.size - 1), probe.key <<% @mark_bits)
+  for one in wanted {
+    (bucket, high_bits) = (bucket_of(one.key, starts.size - 1), one.key <<% @mark_bits)
     for start in starts[bucket]..starts[bucket + 1] by scan_width {
       row = entries[start..start + scan_width]
-      var hits = u64(masks.bitmask_x32(lane => (row[lane] & ~mark_mask) == wanted))
+      var hits = u64(masks.bitmask_x16(lane => (row[lane] & ~mark_mask) == high_bits))
       while hits != 0 {
-        visit(probe.name, row[masks.first_set_bit(hits)] & mark_mask)
+        found.push(Candidate { name: one.owner, mark: row[masks.first_set_bit(hits)] & mark_mask })
         hits = masks.clear_first_set_bit(hits)
       }
     }
   }
+
+  found
+}
+
+simd fn BagIndex.drop_absent(self, edit wanted: List<Keyed>) {
+  region = Region { size: u32(@filter.size) }
+  for one in wanted { @filter.prefetch(region.spot(one.key).slot) }
+
+  var count: Size = 0
+  for at in 0..wanted.size {
+    one = copy wanted[at]
+    wanted[count] = one
+    count += Int(region.spot(one.key).is_in(@filter))
+  }
+
+  wanted.truncate(count)
 }

@@ -3,14 +3,10 @@ import ./samples { name_of, table_of }
 import ./skeletons { Alphabet }
 
 fn BagIndex.marks_for(self, skeleton: [u8], slip_count: Int) -> List<u32> {
-  var probes: List<Probe> = [Probe { name: 0, key: key_of(skeleton) }], found = List<u32>()
-  if slip_count == 2 {
-    probes.clear()
-    @each_two_slip_key(skeleton, key_of(skeleton), key => probes.push(Probe { name: 0, key }))
-  }
-
-  @each_candidate(probes, (_, mark) => found.push(mark))
-  found
+  own = Keyed { key: key_of(skeleton) }
+  var wanted = List<Keyed>()
+  if slip_count == 2 { @add_two_slip_keys(skeleton, own, edit wanted) } else { wanted.push(own) }
+  @candidates(wanted).map(candidate => candidate.mark)
 }
 
 test "every word within two slips leads to its mark" (_seed: u16) {

@@ -6,7 +6,8 @@ import masks
 import parallel
 import cpu/simd512
 import ./bloom { Region, Spot }
-import ./moves { Moves }
+import ./grouping { Grouped }
+import ./moves { Choice }
 import ./rows { Pattern }
 import ./skeletons { Class, class_count, no_letter }
 import ./slips { Lookalike, typing_changes }
@@ -119,7 +120,7 @@ fn make_typing_picks() -> [u8; 2 * picks_per_head] {
 
 // A rule can only apply at a letter whose `openers` share a bit with the next letter's `closers`.
 type Shuffler {
-  moves: Moves,
+  choices: Grouped<Choice>,
   openers: [u8; class_count],
   closers: [u8; class_count],
   slip_counts: [Int; class_count],
@@ -141,7 +142,12 @@ fn Shuffler.new(rules: [Lookalike]) -> Shuffler {
     }
   }
 
-  Shuffler { moves: Moves(slips.changes_for(rules)), openers, closers, slip_counts }
+  Shuffler {
+    choices: moves.choices_by_byte(slips.changes_for(rules)),
+    openers,
+    closers,
+    slip_counts,
+  }
 }
 
 simd fn Shuffler.seed(self, mark: [u8]) -> Seed {
@@ -188,7 +194,7 @@ simd fn Shuffler.add_heads(self, seed: Seed, class: u8, edit heads: List<u64>) {
 
   // A first slip just beyond the head counts too, since a second can bring its letters in.
   for at in 0..min(seed.size, if row[0] == class { head_size + 1 } else { 2 }) {
-    for choice in @moves.choices.group(row[at]) {
+    for choice in @choices.group(row[at]) {
       if not choice.suits(row[at + 1]) { continue }
       word = choice.pattern.apply(row, at)
       heads.push(word.load_le64(0))
@@ -228,7 +234,7 @@ inline fn Shuffler.add_second_slips(
   ruled &= (u64(1) << end) - (u64(1) << start)
   while ruled != 0 {
     at = masks.first_set_bit(ruled)
-    for choice in @moves.choices.group(word[at])[typing_changes.size..] {
+    for choice in @choices.group(word[at])[typing_changes.size..] {
       if choice.suits(word[at + 1]) { heads.push(choice.pattern.apply(word, at).load_le64(0)) }
     }
 

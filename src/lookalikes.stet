@@ -8,7 +8,8 @@ import ./slips { Change, Lookalike }
 pub type Shape = List<Char> where 1 <= it.size <= 2
 
 // For each shape, the others that look like it, in the order of the file.
-pub type Table { pub readonly similar: Map<Shape, Set<Shape>> }
+// `mentions` counts how often the file has each letter.
+pub type Table { pub readonly similar: Map<Shape, Set<Shape>>, mentions: Map<Char, Int> }
 
 // Every change that a slip may make. Only a table can make this list.
 pub type Changes { pub readonly all: List<Change> }
@@ -22,7 +23,7 @@ pub fn Problem.message(self) -> Text {
   }
 }
 
-pub fn Table.new() -> Table { Table { similar: Map() } }
+pub fn Table.new() -> Table { Table { similar: Map(), mentions: Map() } }
 
 // Adds a line such as "l 1 i", whose entries all look like each other.
 pub fn Table.add_line(edit self, line: [u8]) {
@@ -30,6 +31,7 @@ pub fn Table.add_line(edit self, line: [u8]) {
   shapes = unicode.words(text).map(parse_shape)
   if shapes.size < 2 { fail Problem.lone_entry }
   for from in shapes {
+    for letter in from { @mentions.increment(letter) }
     for to in shapes {
       if from != to { @similar.get_or_insert(from, Set()).add(to) }
     }
@@ -56,6 +58,12 @@ pub fn Table.pairs(self) -> List<Lookalike> {
   }
 
   pairs
+}
+
+// Returns true if this replaces one letter by another that the table mentions just once. To drop or
+// replace that one in turn would do no more than a single slip could.
+pub fn Table.is_dead_end(self, pair: Lookalike) -> Bool {
+  pair.from.size == 1 and pair.to is [only] and @mentions.get(only) == 1
 }
 
 // Returns the single letters that look like this one.

@@ -6,31 +6,47 @@
 import masks
 import ./grouping { Grouped }
 import ./rows { Lane, Pattern }
-import ./slips { Change, Slip }
+import ./slips { Change, Lookalike, Slip }
 
 // A change that may be made where some letter is. `next` is the byte that has to follow, or 0 for
 // any.
 pub data Choice { change: u32, pattern: Pattern, growth: i8, next: u8 = 0 }
 
-// There's a group of choices for each byte.
-pub type Moves { pub readonly choices: Grouped<Choice> }
+// A clue is a byte that the name must have, at or beside the slip, for a choice to be worth trying.
+// Typing slips bring in no letter, so their clues are these, which no name has.
+const same_size_clue: u8 = 2  // A slip's growth is added to this.
+const no_clue: u8 = 4
+const clue_width = 32
 
-pub fn Moves.new(changes: [Change]) -> Moves {
-  choices = Grouped.new(
-    256,
-    Choice(0, :swap),
-    0,
-    add => for number, change in changes {
+// There's a group of choices for each byte. Each choice has a clue for when it's the first of two
+// slips, and one for when it's the last slip.
+pub type Moves { choices: Grouped<Choice>, first_clues: List<u8>, last_clues: List<u8> }
+
+pub fn Moves.new(changes: [Change], is_dead_end: fn(Lookalike) -> Bool) -> Moves {
+  choices = choices_by_byte(changes)
+  var first_clues = List.filled(choices.items.size + clue_width, no_clue)
+  var last_clues = copy first_clues
+  for number, choice in choices.items {
+    last_clues[number] = u8(Int(same_size_clue) + choice.growth)
+    :replace(pair) = changes[choice.change] else continue
+    last_clues[number] = rows.byte_for(pair.to[0])
+    if is_dead_end(pair) { first_clues[number] = last_clues[number] }
+  }
+
+  Moves { choices, first_clues, last_clues }
+}
+
+pub fn choices_by_byte(changes: [Change]) -> Grouped<Choice> {
+  Grouped.new(256, Choice(0, :swap), 0, add => {
+    for number, change in changes {
       choice = Choice(u32(number), change)
       if change is :replace(pair) {
         add(rows.byte_for(pair.from[0]), choice)
       } else {
         for byte in 1..256 { add(byte, choice) }
       }
-    },
-  )
-
-  Moves { choices }
+    }
+  })
 }
 
 fn Choice.new(number: u32, change: Change) -> Choice {
@@ -49,6 +65,28 @@ fn Choice.new(number: u32, change: Change) -> Choice {
 
 pub inline fn Choice.suits(self, next: u8) -> Bool { (@next == 0) | (@next == next) }
 
+// Tests the choices for a byte whose clues are wanted, until one passes.
+inline fn Moves.any_choice(
+  self,
+  byte: u8,
+  clues: [u8],
+  is_wanted: fn(u8) -> Bool,
+  passes: fn(Choice) -> Bool,
+) -> Bool {
+  end = @choices.starts[Int(byte) + 1]
+  for start in @choices.starts[byte]..end by clue_width {
+    row = rows.load<clue_width>(clues[start..])
+    var wanted = u64(masks.bitmask_x32(lane => is_wanted(row[lane])))
+    wanted &= (u64(1) << min(end - start, clue_width)) - 1
+    while wanted != 0 {
+      if passes(@choices.items[start + masks.first_set_bit(wanted)]) { return true }
+      wanted = masks.clear_first_set_bit(wanted)
+    }
+  }
+
+  false
+}
+
 // Offers each slip, at `start` or later, that turns the word's row into the name's, which is
 // `growth` letters longer. Returns true as soon as one is accepted.
 pub inline fn Moves.find_one<width>(
@@ -64,19 +102,24 @@ pub inline fn Moves.find_one<width>(
   last = min(masks.first_set_bit(rows.differences(word, name)), width - 1)
   end_of_damage = rows.shifted_differences(word, name, growth).bit_width()
   for at in max(max(start, end_of_damage - 2), 0)..=last {
-    next = word.get(at + 1) else 0
-    for choice in @choices.group(word[at]) {
-      is_same = rows.differences(choice.pattern.apply(word, at), name) == 0
-      if (is_same & choice.suits(next)) and accept(Slip { at: u8(at), change: choice.change }) {
-        return true
-      }
-    }
+    (next, made, typing_clue) = (word.get(at + 1) else 0, name[at], u8(same_size_clue + growth))
+    is_found = @any_choice(
+      word[at],
+      @last_clues,
+      clue => (clue == made) | (clue == typing_clue),
+      choice => {
+        is_same = rows.differences(choice.pattern.apply(word, at), name) == 0
+        (is_same & choice.suits(next)) and accept(Slip { at: u8(at), change: choice.change })
+      },
+    )
+
+    if is_found { return true }
   }
 
   false
 }
 
-// The same, for each pair of slips.
+// The same, for each pair of slips, if fewer can't reach the name.
 pub inline fn Moves.find_two<width>(
   self,
   mark: [u8; width],
@@ -89,17 +132,25 @@ pub inline fn Moves.find_two<width>(
   last = min(masks.first_set_bit(rows.differences(mark, name)) + 1, width - 1)
   for at in earliest_first_slip(mark, name, growth)..=last {
     next = mark.get(at + 1) else 0
-    for choice in @choices.group(mark[at]) {
-      (word, rest) = (choice.pattern.apply(mark, at), growth - choice.growth)
-      damage = rows.shifted_differences(word, name, rest).bit_width()
-        - masks.first_set_bit(rows.differences(word, name))
-      if not ((damage <= 2) & (rest.abs() <= 1) & choice.suits(next)) { continue }
+    (before, made, after) = (name[max(at - 1, 0)], name[at], name[min(at + 1, width - 1)])
+    is_found = @any_choice(
+      mark[at],
+      @first_clues,
+      clue => (clue == no_clue) | (clue == before) | (clue == made) | (clue == after),
+      choice => {
+        (word, rest) = (choice.pattern.apply(mark, at), growth - choice.growth)
+        damage = rows.shifted_differences(word, name, rest).bit_width()
+          - masks.first_set_bit(rows.differences(word, name))
+        if not ((damage <= 2) & (rest.abs() <= 1) & choice.suits(next)) { return false }
 
-      // Slips that don't overlap give the same word in either order, so only one order is tried. A
-      // slip that begins further left than this can't reach the first.
-      first = Slip { at: u8(at), change: choice.change }
-      if @find_one(word, name, rest, at - 1, second => accept(first, second)) { return true }
-    }
+        // Slips that don't overlap give the same word in either order, so only one order is tried.
+        // A slip that begins further left than this can't reach the first.
+        first = Slip { at: u8(at), change: choice.change }
+        @find_one(word, name, rest, at - 1, second => accept(first, second))
+      },
+    )
+
+    if is_found { return true }
   }
 
   false

@@ -17,8 +17,10 @@ fn all_slips(changes: [Change], word: [Char], start: Int) -> List<(Slip, List<Ch
 test "no way to reach a word is ruled out, or offered out of turn" (_seed: u16) {
   (mark, groups) = (model.any_word(7).char_list(), model.any_groups())
   trace((mark, groups))
-  changes = table_of(model.table_text(groups)).changes()
-  moves = Moves(changes.all)
+  similar = table_of(model.table_text(groups))
+  changes = similar.changes()
+  moves = Moves(changes.all, pair => similar.is_dead_end(pair))
+  distances = model.distances(Text.from_chars(mark), groups)
   var ways = Map<List<Char>, List<(Slip, Slip)>>()
   for (first, word) in all_slips(changes.all, mark, 0) {
     (from, to) = (rows.padded<32>(mark), rows.padded<32>(word))
@@ -29,6 +31,7 @@ test "no way to reach a word is ruled out, or offered out of turn" (_seed: u16) 
   }
 
   for name, expected in ways {
+    if distances.get(Text.from_chars(name)) != 2 { continue }
     (from, to) = (rows.padded<32>(mark), rows.padded<32>(name))
     var seen = 0
     expect moves.find_two(from, to, name.size - mark.size, (first, second) => {

@@ -139,3 +139,16 @@ pub inline fn inserted<width>(row: [u8; width], at: u8, byte: u8) -> [u8; width]
 
   longer
 }
+
+// Returns the row with zeros after its first `size` bytes.
+pub inline fn cut_to<width>(row: [u8; width], size: Size) -> [u8; width] {
+  require size <= width <= max_width
+
+  var kept = row
+  end = u8(size)
+  for lane in 0..width {
+    kept[lane] = if u8(lane) < end { kept[lane] } else { 0 }
+  }
+
+  kept
+}

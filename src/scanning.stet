@@ -51,6 +51,8 @@ inline fn class_index(byte: u8) -> u8 {
 
 pub fn Scanner.scan(self, text: [u8], lines_before: Int) -> Batch {
   var found = Batch {}
+  found.entries.reserve(text.size / 256)
+  found.letters.reserve(text.size / 16)
   var start = @scan_runs(text, lines_before, edit found)
   while start < text.size {
     line = text[start..].cut('\n').0
@@ -216,17 +218,7 @@ inline fn read_simple_line(text: [u8]) -> SimpleLine {
   line_ends = masks.bitmask_x64(lane => row[lane] <= '\r')
   size = masks.first_set_bit(line_ends | masks.bitmask_x64(lane => row[lane] == '.'))
   for lane in 0..max_width { row[lane] |= lower_case_bit }
-  SimpleLine { row: cut_to(row, size), size, written: text[..masks.first_set_bit(line_ends)] }
-}
-
-inline fn cut_to(row: [u8; max_width], size: Size) -> [u8; max_width] {
-  var kept = row
-  end = u8(size)
-  for lane in 0..max_width {
-    kept[lane] = if u8(lane) < end { kept[lane] } else { 0 }
-  }
-
-  kept
+  SimpleLine { row: rows.cut_to(row, size), size, written: text[..masks.first_set_bit(line_ends)] }
 }
 
 inline fn classes_of(row: [u8; max_width], classes: [Class; 64]) -> [u8; max_width] {
@@ -288,6 +280,10 @@ simd fn Scanner.add_literal_part(
   encoded = read_simple_line(text[prefix_size..])
   size = max(masks.bitmask_x64(lane => encoded.row[lane] == '-').bit_width() - 1, 0)
   written = text[..prefix_size + encoded.written.size]
-  @add_row(edit found, SimpleLine { row: cut_to(encoded.row, size), size, written }, line_number)
+  @add_row(
+    edit found,
+    SimpleLine { row: rows.cut_to(encoded.row, size), size, written },
+    line_number,
+  )
   (encoded.size, size)
 }

@@ -3,7 +3,7 @@
 import bitset { BitSet }
 import parallel
 import cpu/simd512
-import ./bags { BagIndex, Probe }
+import ./bags { BagIndex, Candidate, Keyed }
 import ./batch { Batch, Entry }
 import ./evidence { Disputed, Evidence, Mark, Scratch }
 import ./findings { Collector }
@@ -19,8 +19,6 @@ import ./slips { Route, max_slips }
 
 const narrow_width = 32
 
-data Candidate { name: u32, mark: u32 }
-
 // Most matches are near, and far more marks have to be tried for two slips. So that's a second
 // round.
 table Round | max_slips: Int {
@@ -30,7 +28,7 @@ table Round | max_slips: Int {
 
 pub type Searcher {
   mark_labels: Grouped<Char>,
-  mark_rows: List<[u8; max_width]>,
+  mark_bytes: List<u8>,  // This has a row's byte for each of those letters.
   changes: Changes,
   scanner: Scanner,
   bags: BagIndex,
@@ -46,24 +44,23 @@ pub fn Searcher.new(marks: [Name], similar: Table) -> Searcher {
     () => BagIndex(skeletons, alphabet.rules),
   )
 
+  mark_labels = Grouped.new(marks.size, ' ', max_width, add => {
+    for number, mark in marks {
+      for letter in mark.label { add(number, letter) }
+    }
+  })
+
   Searcher {
-    mark_rows: marks.map(mark => rows.padded<max_width>(mark.label)),
+    mark_bytes: mark_labels.items.map(rows.byte_for),
+    mark_labels,
     bags: index,
-    moves: Moves(changes.all),
-    mark_labels: Grouped.new(
-      marks.size,
-      ' ',
-      0,
-      add => for number, mark in marks {
-        for letter in mark.label { add(number, letter) }
-      },
-    ),
+    moves: Moves(changes.all, pair => similar.is_dead_end(pair)),
     changes,
     scanner: Scanner(alphabet, filter),
   }
 }
 
-pub fn Searcher.collector(self) -> Collector { Collector(@mark_rows.size) }
+pub fn Searcher.collector(self) -> Collector { Collector(@mark_labels.starts.size - 1) }
 
 // Searches some whole lines, which follow those that `out` already has.
 pub fn Searcher.search(self, text: [u8], edit out: Collector) {
@@ -73,110 +70,123 @@ pub fn Searcher.search(self, text: [u8], edit out: Collector) {
 }
 
 // Explains each of the batch's names by its closest marks, if any is within two slips.
-simd fn Searcher.explain(self, batch: Batch, edit out: Collector) {
-  simd512.enable()
-  var found = List<Evidence>(), scratch = Scratch {}
-  var is_settled = batch.entries.map(entry => entry.is_ruled_out)
-  var keys = List.filled(batch.entries.size, u32(0))
+fn Searcher.explain(self, batch: Batch, edit out: Collector) {
+  var found = List<Evidence>(), scratch = Scratch {}, open = List<Keyed>()
+  var is_explained = List.filled(batch.entries.size, false)
+  for number, entry in batch.entries {
+    if not entry.is_ruled_out {
+      open.push(Keyed { owner: u32(number), key: bags.key_of(entry.classes()) })
+    }
+  }
+
   for round in Round.all {
-    var probes = List<Probe>()
-    for number, entry in batch.entries {
-      if is_settled[number] { continue }
-      (name, skeleton) = (u32(number), entry.skeleton[..entry.size])
-      if round is :near {
-        keys[name] = bags.key_of(skeleton)
-        probes.push(Probe { name, key: keys[name] })
-      } else {
-        @bags.each_two_slip_key(skeleton, keys[name], key => probes.push(Probe { name, key }))
+    var wanted = if round is :near { copy open } else { List<Keyed>() }
+    if round is :far {
+      wanted.reserve(open.size * 12)
+      for own in open {
+        if not is_explained[own.owner] {
+          @bags.add_two_slip_keys(batch.entries[own.owner].classes(), own, edit wanted)
+        }
       }
     }
 
-    candidates = @candidates(probes)
+    candidates = @candidates(wanted)
     for at, candidate in candidates {
-      if @evidence(candidate, batch, round, edit scratch) is some(one) { found.push(one) }
+      @add_evidence(candidate, batch, round, edit scratch, edit found)
       if found.is_empty() or candidates.get(at + 1)?.name == candidate.name { continue }
 
       evidence.keep_closest(edit found)
       out.add_name(found)
       found.clear()
-      is_settled[candidate.name] = true
+      is_explained[candidate.name] = true
     }
   }
 }
 
-// Returns each pair of a name and a mark that the probes lead to, just once.
-simd fn Searcher.candidates(self, probes: [Probe]) -> List<Candidate> {
-  simd512.enable()
-  var found = List<Candidate>(), seen = BitSet(), seen_from: Size = 0
-  @bags.each_candidate(probes, (name, mark) => {
-    while seen_from < found.size and found[seen_from].name != name {
-      seen.remove(found[seen_from].mark)
+// Returns each pair of a name and a mark that the keys lead to, just once, and starts fetching the
+// marks.
+fn Searcher.candidates(self, take wanted: List<Keyed>) -> List<Candidate> {
+  var distinct = List<Candidate>(), seen = BitSet(), seen_from: Size = 0
+  for candidate in @bags.candidates(wanted) {
+    while seen_from < distinct.size and distinct[seen_from].name != candidate.name {
+      seen.remove(distinct[seen_from].mark)
       seen_from += 1
     }
 
-    if seen.add(mark) {
-      @mark_rows.prefetch(mark)
-      found.push(Candidate { name, mark })
-    }
-  })
+    @mark_labels.starts.prefetch(candidate.mark)
+    if seen.add(candidate.mark) { distinct.push(candidate) }
+  }
 
-  found
+  for candidate in distinct {
+    start = @mark_labels.starts[candidate.mark]
+    for offset in [0, narrow_width - 1] { @mark_bytes.prefetch(start + offset) }
+    for offset in [0, 15] { @mark_labels.items.prefetch(start + offset) }
+  }
+
+  distinct
 }
 
-inline fn Searcher.evidence(
+// Uses the narrowest row that the mark can grow in.
+inline fn Searcher.add_evidence(
   self,
   candidate: Candidate,
   batch: Batch,
   round: Round,
   edit scratch: Scratch,
-) -> Evidence? {
+  edit found: List<Evidence>,
+) {
   from self, batch
 
+  if @mark_labels.group(candidate.mark).size + max_slips <= narrow_width {
+    @shuffle<narrow_width>(candidate, batch, round, edit scratch, edit found)
+  } else {
+    @shuffle<max_width>(candidate, batch, round, edit scratch, edit found)
+  }
+}
+
+// Adds the first route from the mark to the name that holds when it's replayed, if any does.
+simd fn Searcher.shuffle<width>(
+  self,
+  candidate: Candidate,
+  batch: Batch,
+  round: Round,
+  edit scratch: Scratch,
+  edit found: List<Evidence>,
+) {
+  from self, batch
+  require width == 32 or width == 64
+
+  simd512.enable()
   entry = batch.entries[candidate.name]
-  var found: Evidence? = none
-  @propose(@mark_rows[candidate.mark], entry, round, route => {
-    mark = Mark { number: candidate.mark, label: @mark_labels.group(candidate.mark) }
+  mark = Mark { number: candidate.mark, label: @mark_labels.group(candidate.mark) }
+  growth = entry.size - mark.label.size
+  if growth.abs() > round.max_slips { return }
+
+  start = @mark_labels.starts[candidate.mark]
+  mark_row = rows.cut_to(rows.load<width>(@mark_bytes[start..]), mark.label.size)
+  @propose(mark_row, rows.load<width>(entry.row), growth, round, route => {
     disputed = Disputed {
       line_number: entry.line_number,
       written: entry.written,
       label: batch.label(entry),
     }
 
-    found = Evidence.checked(mark, route, disputed, @changes, edit scratch)
-    found is not none
+    found.push(Evidence.checked(mark, route, disputed, @changes, edit scratch) else return false)
+    true
   })
-
-  found
 }
 
-// Offers routes, best first, until one is accepted. It uses the narrowest row that the mark can
-// grow in.
-inline fn Searcher.propose(
-  self,
-  mark: [u8; max_width],
-  entry: Entry,
-  round: Round,
-  accept: fn(Route) -> Bool,
-) {
-  if mark[narrow_width - max_slips] == 0 {
-    @shuffle(rows.load<narrow_width>(mark), entry, round, accept)
-  } else {
-    @shuffle(mark, entry, round, accept)
-  }
-}
-
-inline fn Searcher.shuffle<width>(
+// Offers the round's routes, best first, until one is accepted.
+inline fn Searcher.propose<width>(
   self,
   mark: [u8; width],
-  entry: Entry,
+  name: [u8; width],
+  growth: Int,
   round: Round,
   accept: fn(Route) -> Bool,
 ) {
   require width == 32 or width == 64
 
-  name = rows.load<width>(entry.row)
-  growth = entry.size - rows.differences(mark, [u8(0); width]).bit_width()
-  if growth.abs() > round.max_slips { return }
   _ = match round {
     :near => (rows.differences(mark, name) == 0 and accept(:itself))
       or @moves.find_one(mark, name, growth, 0, only => accept(:one(only)))
