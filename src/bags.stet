@@ -6,10 +6,12 @@
 // the keys after a slip and then a drop.
 import masks
 import random
+import cpu/simd
 import cpu/simd512
 import ./bloom { Region }
 import ./grouping { Grouped }
-import ./skeletons { Class, class_count, no_letter }
+import ./rows { max_width }
+import ./skeletons { Class, ShapeFinder, class_count, no_letter }
 import ./slips { Lookalike }
 
 const weights = make_weights()
@@ -33,9 +35,9 @@ pub type BagIndex {
   undoing: Effects,
 }
 
-// What some slips add to a key. Those that need two letters are grouped by both, and `followers`
-// has a bit for each group that has any.
-type Effects { singles: List<Single>, pairs: Grouped<u32>, followers: [u64; class_count] }
+// What some slips add to a key. Those that need two letters are grouped by both. `unlike_pairs`
+// finds those whose two letters differ.
+type Effects { singles: List<Single>, pairs: Grouped<u32>, unlike_pairs: ShapeFinder }
 
 data Single { needs: Class, addend: u32 }
 
@@ -43,28 +45,49 @@ data Effect { needs: List<Char>, addend: u32 }
 
 fn make_weights() -> [u32; class_count] {
   var made = [u32(0); class_count], rng = random.new(1)
-  for edit weight in made { weight = u32.wrap(rng.next()) }
+  for edit weight in made[no_letter + 1..] { weight = u32.wrap(rng.next()) }
   made
 }
 
-pub inline fn key_of(skeleton: [u8]) -> u32 {
+// Here and below, a skeleton is padded to a row.
+pub simd fn key_of(skeleton: [u8; max_width]) -> u32 {
+  simd512.enable()
+  simd.enable_gathers()
   var sum: u32 = 0
-  for class in skeleton { sum = sum +% weights[class] }
+  for start in 0..max_width by 16 {
+    if skeleton[start] == no_letter { break }
+    var parts = [u32(0); 16]
+    for lane in 0..16 { parts[lane] = skeleton[start + lane] % class_count }
+    for lane in 0..16 { parts[lane] = weights[parts[lane]] }
+    for lane in 0..16 { sum = sum +% parts[lane] }
+  }
+
   sum
 }
 
-fn weigh(letters: [Char]) -> u32 { key_of(letters.map(letter => u8(Int(letter)))) }
+// Returns a bit for each class in the skeleton.
+inline fn classes_in(skeleton: [u8; max_width]) -> u64 {
+  var present: u64 = 0
+  for start in 0..max_width by 32 {
+    if skeleton[start] == no_letter { break }
+    for lane in 0..32 { present |= u64(1) << (skeleton[start + lane] % class_count) }
+  }
+
+  present
+}
+
+fn weigh(letters: [Char]) -> u32 { key_of(rows.padded<max_width>(letters)) }
 
 fn turning(from: [Char], to: [Char], extra: u32 = 0) -> Effect {
   Effect { needs: from, addend: weigh(to) -% weigh(from) +% extra }
 }
 
 fn Effects.new(effects: [Effect]) -> Effects {
-  var singles = List<Single>(), followers = [u64(0); class_count], pairs = List<(Int, u32)>()
+  var singles = List<Single>(), unlike_pairs = List<List<Char>>(), pairs = List<(Int, u32)>()
   for effect in Set.of(effects) {
     first = Int(effect.needs[0])
     if effect.needs is [_, second] {
-      followers[first] |= u64(1) << Int(second)
+      if first != Int(second) { unlike_pairs.push(effect.needs) }
       pairs.push((first * class_count + Int(second), effect.addend))
     } else {
       singles.push(Single { needs: Class(first), addend: effect.addend })
@@ -75,21 +98,23 @@ fn Effects.new(effects: [Effect]) -> Effects {
     for (group, addend) in pairs { add(group, addend) }
   })
 
-  Effects { singles, pairs: grouped, followers }
+  Effects { singles, pairs: grouped, unlike_pairs: ShapeFinder(unlike_pairs) }
 }
 
 // Adds the keys that the slips lead to from this skeleton.
-fn Effects.add_keys(self, skeleton: [u8], from: Keyed, edit out: List<Keyed>) {
-  var present: u64 = 0, previous = no_letter
-  for class in skeleton {
-    present |= u64(1) << class
-    if ((@followers[previous] >> class) & 1) != 0 {
-      for addend in @pairs.group(Int(previous) * class_count + class) {
-        out.push(from.plus(addend))
-      }
+simd fn Effects.add_keys(self, skeleton: [u8; max_width], from: Keyed, edit out: List<Keyed>) {
+  simd512.enable()
+  doubled = ~rows.shifted_differences(skeleton, skeleton, 1)
+    & masks.bitmask_x64(lane => skeleton[lane] != no_letter)
+  var lanes = doubled | @unlike_pairs.find(skeleton)
+  present = classes_in(skeleton)
+  while lanes != 0 {
+    at = masks.first_set_bit(lanes)
+    for addend in @pairs.group(Int(skeleton[at]) * class_count + skeleton[at + 1]) {
+      out.push(from.plus(addend))
     }
 
-    previous = class
+    lanes = masks.clear_first_set_bit(lanes)
   }
 
   // Every key is stored and only some are counted, since a branch here would be a coin toss.
@@ -152,10 +177,12 @@ pub fn BagIndex.new(marks: [List<u8>], rules: [Lookalike]) -> BagIndex {
   (near, far) = (Effects(making), Effects(making_and_dropping))
   var keys = List<u32>(), ends = List<Size>(), made = List<Keyed>()
   for skeleton in marks {
-    own = Keyed { key: key_of(skeleton) }
+    var row = [u8(no_letter); max_width]
+    row[..skeleton.size].copy_from(skeleton)
+    own = Keyed { key: key_of(row) }
     made.push(own)
-    near.add_keys(skeleton, own, edit made)
-    far.add_keys(skeleton, own, edit made)
+    near.add_keys(row, own, edit made)
+    far.add_keys(row, own, edit made)
     for one in made { keys.push(one.key) }
     made.clear()
     each_key_less_two(skeleton, own.key +% after_second_drop, key => keys.push(key))
@@ -186,7 +213,12 @@ inline fn bucket_of(key: u32, bucket_count: Int) -> Int { (Int(key) * bucket_cou
 
 // Adds the keys that lead to every mark that's two slips from a name. Its own key leads to all that
 // are closer.
-pub inline fn BagIndex.add_two_slip_keys(self, skeleton: [u8], own: Keyed, edit out: List<Keyed>) {
+pub inline fn BagIndex.add_two_slip_keys(
+  self,
+  skeleton: [u8; max_width],
+  own: Keyed,
+  edit out: List<Keyed>,
+) {
   out.push(own)
   out.push(own.plus(after_second_drop))
   @undoing.add_keys(skeleton, own, edit out)
@@ -200,7 +232,7 @@ pub simd fn BagIndex.candidates(self, take wanted: List<Keyed>) -> List<Candidat
   (starts, entries) = (@entries.starts[..], @entries.items[..])
   for one in wanted { starts.prefetch(bucket_of(one.key, starts.size - 1)) }
   for one in wanted {
-    start = starts[bucket_of(one.key, starts.size - 1)]
+    start: Int = starts[bucket_of(one.key, starts.size - 1)]
     for offset in [0, scan_width, 2 * scan_width - 1] { entries.prefetch(start + offset) }
   }
 
@@ -222,14 +254,27 @@ pub simd fn BagIndex.candidates(self, take wanted: List<Keyed>) -> List<Candidat
 }
 
 simd fn BagIndex.drop_absent(self, edit wanted: List<Keyed>) {
-  region = Region { size: u32(@filter.size) }
-  for one in wanted { @filter.prefetch(region.spot(one.key).slot) }
+  simd512.enable()
+  simd.enable_gathers()
+  (size, word_count) = (wanted.size, u64(u32(@filter.size)))
+  wanted.grow_by(8, Keyed {})
+
+  var missing_bits = List<u64>()
+  missing_bits.reserve(wanted.size)
+  for start in 0..size by 8 {
+    var hashes = [u64(0); 8], words = [u64(0); 8]
+    eight = wanted[start..start + 8]
+    for lane in 0..8 { hashes[lane] = bloom.hash_of(eight[lane].key) }
+    for lane in 0..8 { words[lane] = bloom.slot_of(hashes[lane], 0, word_count) }
+    for lane in 0..8 { words[lane] = @filter[Int(words[lane])] }
+    for lane in 0..8 { words[lane] = bloom.bits_of(hashes[lane]) & ~words[lane] }
+    missing_bits.extend(words)
+  }
 
   var count: Size = 0
-  for at in 0..wanted.size {
-    one = copy wanted[at]
-    wanted[count] = one
-    count += Int(region.spot(one.key).is_in(@filter))
+  for at in 0..size {
+    wanted[count] = wanted[at]
+    count += Int(missing_bits[at] == 0)
   }
 
   wanted.truncate(count)

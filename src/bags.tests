@@ -2,7 +2,8 @@ import ./model
 import ./samples { name_of, table_of }
 import ./skeletons { Alphabet }
 
-fn BagIndex.marks_for(self, skeleton: [u8], slip_count: Int) -> List<u32> {
+fn BagIndex.marks_for(self, classes: [u8], slip_count: Int) -> List<u32> {
+  skeleton = rows.padded<max_width>(classes.map(class => Char(class)))
   own = Keyed { key: key_of(skeleton) }
   var wanted = List<Keyed>()
   if slip_count == 2 { @add_two_slip_keys(skeleton, own, edit wanted) } else { wanted.push(own) }

@@ -15,8 +15,6 @@ pub data Entry {
   is_ruled_out: Bool = false,
 }
 
-pub inline fn Entry.classes(self) -> [u8] { @skeleton[..@size] }
-
 pub inline fn Entry.head(self) -> u64 { @skeleton.load_le64(0) }
 
 pub data Unchecked { line_number: Int, problem: names.Problem }

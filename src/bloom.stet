@@ -21,9 +21,13 @@ pub inline fn slot_of(hash: u64, start: u64, size: u64) -> u64 {
 }
 
 pub inline fn bits_of(hash: u64) -> u64 {
-  u64(0x21).rotate_left(Int((hash >> 36) & 63))
-    | u64(0x801).rotate_left(Int((hash >> 30) & 63))
-    | u64(1).rotate_left(Int((hash >> 24) & 63))
+  bit_at(hash >> 40)
+    | bit_at(hash >> 34)
+    | bit_at(hash >> 28)
+    | bit_at(hash >> 22)
+    | bit_at(hash >> 16)
 }
+
+inline fn bit_at(position: u64) -> u64 { u64(1).rotate_left(Int(position % 64)) }
 
 pub inline fn Spot.is_in(self, words: [u64]) -> Bool { (@bits & ~words[@slot]) == 0 }

@@ -9,7 +9,7 @@ import ./bloom { Region, Spot }
 import ./grouping { Grouped }
 import ./moves { Choice }
 import ./rows { Pattern }
-import ./skeletons { Class, class_count, no_letter }
+import ./skeletons { ShapeFinder, class_count, no_letter }
 import ./slips { Lookalike, typing_changes }
 
 pub const head_size = 8
@@ -99,8 +99,8 @@ fn Seed.add_estimates(self, edit counts: [Int; class_count]) {
   }
 }
 
-// The patterns of all the typing slips in a head, end to end and in order of position. So one wide
-// shuffle makes eight slips. The second half lets a window start at any position.
+// The patterns of all the typing slips in a head, end to end, so that one wide shuffle makes eight
+// slips. They're in order of position, with each position's swap last. The second half is padding.
 const picks_per_position = 3 * head_size
 const picks_per_head = head_size * picks_per_position
 const typing_picks = make_typing_picks()
@@ -109,7 +109,7 @@ fn make_typing_picks() -> [u8; 2 * picks_per_head] {
   var lanes = [u8(0); row_width], picks = [u8(0); 2 * picks_per_head]
   for lane in 0..row_width { lanes[lane] = u8(lane) }
   for at in 0..head_size {
-    for number, change in typing_changes {
+    for number, change in typing_changes.reversed() {
       start = at * picks_per_position + number * head_size
       picks[start..start + head_size].copy_from(Pattern(change).apply(lanes, at)[..head_size])
     }
@@ -118,34 +118,26 @@ fn make_typing_picks() -> [u8; 2 * picks_per_head] {
   picks
 }
 
-// A rule can only apply at a letter whose `openers` share a bit with the next letter's `closers`.
+// `slip_counts` says how many slips suit a class, whatever follows it.
 type Shuffler {
   choices: Grouped<Choice>,
-  openers: [u8; class_count],
-  closers: [u8; class_count],
+  replaced: ShapeFinder,
+  replaced_pairs: ShapeFinder,
   slip_counts: [Int; class_count],
 }
 
 fn Shuffler.new(rules: [Lookalike]) -> Shuffler {
-  var openers = [u8(0); class_count], closers = [u8(1); class_count]
-  var slip_counts = [Int(typing_changes.size); class_count]
-  slip_counts[no_letter] = 0
-  for rule in rules {
-    first = Int(rule.from[0])
-    if rule.from is [_, second] {
-      bit = u8(2) << (Int(second) % 7)
-      openers[first] |= bit
-      closers[Int(second)] |= bit
-    } else {
-      openers[first] |= 1
-      slip_counts[first] += 1
-    }
+  choices = moves.choices_by_byte(slips.changes_for(rules))
+  var slip_counts = [0; class_count]
+  for class in 0..class_count {
+    slip_counts[class] = choices.group(class).count(choice => choice.next == 0)
   }
 
+  shapes = rules.map(rule => rule.from)
   Shuffler {
-    choices: moves.choices_by_byte(slips.changes_for(rules)),
-    openers,
-    closers,
+    choices,
+    replaced: ShapeFinder(shapes),
+    replaced_pairs: ShapeFinder(shapes.filter(shape => shape.size == 2)),
     slip_counts,
   }
 }
@@ -199,45 +191,43 @@ simd fn Shuffler.add_heads(self, seed: Seed, class: u8, edit heads: List<u64>) {
       word = choice.pattern.apply(row, at)
       heads.push(word.load_le64(0))
       end = min(seed.size + choice.growth, if word[0] == class { head_size } else { 1 })
-      @add_second_slips(word, max(at - 1, 0), end, edit heads)
+      @add_second_slips(word, at, end, edit heads)
     }
   }
 }
 
+// Adds the heads after a second slip that begins before `end`. One that begins left of the first
+// slip could have come first, unless it covers two letters and so overlaps that.
 inline fn Shuffler.add_second_slips(
   self,
   word: [u8; row_width],
-  start: Int,
+  first_at: Int,
   end: Int,
   edit heads: List<u64>,
 ) {
-  require 0 <= start <= end <= head_size
+  require 0 <= first_at <= head_size, 0 <= end <= head_size
 
-  kept = heads.size + (end - start) * typing_changes.size
-  for third in 0..3 {
-    var picks = [u8(0); 64], slipped = [u8(0); 64], eight = [u64(0); 8]
-    for lane in 0..64 {
-      picks[lane] = typing_picks[start * picks_per_position + third * 64 + lane]
-    }
-
+  (from, to) = (max(first_at * typing_changes.size - 1, 0), end * typing_changes.size)
+  kept = heads.size + max(to - from, 0)
+  for start in from..to by 8 {
+    picks = rows.load<64>(typing_picks[start * head_size..])
+    var slipped = [u8(0); 64], eight = [u64(0); 8]
     for lane in 0..64 { slipped[lane] = word[picks[lane] % row_width] }
     for number in 0..8 { eight[number] = slipped.load_le64(number * head_size) }
     heads.extend(eight)
   }
 
   heads.truncate(kept)
-  var opening = [u8(0); row_width], closing = [u8(0); row_width]
-  (openers, closers, next) = (@openers, @closers, rows.shifted(word, 1))
-  for lane in 0..row_width { opening[lane] = openers[word[lane] % class_count] }
-  for lane in 0..row_width { closing[lane] = closers[next[lane] % class_count] }
-  var ruled = u64(masks.bitmask_x16(lane => (opening[lane] & closing[lane]) != 0))
-  ruled &= (u64(1) << end) - (u64(1) << start)
-  while ruled != 0 {
-    at = masks.first_set_bit(ruled)
+  first_lane = u64(1) << first_at
+  var lanes =
+    (@replaced.find(word) & ~(first_lane - 1)) | (@replaced_pairs.find(word) & (first_lane >> 1))
+  lanes &= (u64(1) << end) - 1
+  while lanes != 0 {
+    at = masks.first_set_bit(lanes)
     for choice in @choices.group(word[at])[typing_changes.size..] {
       if choice.suits(word[at + 1]) { heads.push(choice.pattern.apply(word, at).load_le64(0)) }
     }
 
-    ruled = masks.clear_first_set_bit(ruled)
+    lanes = masks.clear_first_set_bit(lanes)
   }
 }

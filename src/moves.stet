@@ -73,7 +73,7 @@ inline fn Moves.any_choice(
   is_wanted: fn(u8) -> Bool,
   passes: fn(Choice) -> Bool,
 ) -> Bool {
-  end = @choices.starts[Int(byte) + 1]
+  end: Int = @choices.starts[Int(byte) + 1]
   for start in @choices.starts[byte]..end by clue_width {
     row = rows.load<clue_width>(clues[start..])
     var wanted = u64(masks.bitmask_x32(lane => is_wanted(row[lane])))

@@ -75,7 +75,7 @@ fn Searcher.explain(self, batch: Batch, edit out: Collector) {
   var is_explained = List.filled(batch.entries.size, false)
   for number, entry in batch.entries {
     if not entry.is_ruled_out {
-      open.push(Keyed { owner: u32(number), key: bags.key_of(entry.classes()) })
+      open.push(Keyed { owner: u32(number), key: bags.key_of(entry.skeleton) })
     }
   }
 
@@ -85,7 +85,7 @@ fn Searcher.explain(self, batch: Batch, edit out: Collector) {
       wanted.reserve(open.size * 12)
       for own in open {
         if not is_explained[own.owner] {
-          @bags.add_two_slip_keys(batch.entries[own.owner].classes(), own, edit wanted)
+          @bags.add_two_slip_keys(batch.entries[own.owner].skeleton, own, edit wanted)
         }
       }
     }
@@ -118,7 +118,7 @@ fn Searcher.candidates(self, take wanted: List<Keyed>) -> List<Candidate> {
   }
 
   for candidate in distinct {
-    start = @mark_labels.starts[candidate.mark]
+    start: Int = @mark_labels.starts[candidate.mark]
     for offset in [0, narrow_width - 1] { @mark_bytes.prefetch(start + offset) }
     for offset in [0, 15] { @mark_labels.items.prefetch(start + offset) }
   }

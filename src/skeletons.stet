@@ -4,8 +4,10 @@
 //
 // Any choice of classes gives the same report, since each lookalike that does change a skeleton is
 // kept as a rule. The choice only affects speed.
+import masks
 import ./lookalikes { Table }
 import ./names { Name }
+import ./rows
 import ./slips { Lookalike }
 
 pub const class_count = 64
@@ -78,4 +80,38 @@ pub inline fn Alphabet.class_of(self, letter: Char) -> Class {
 
 pub fn Alphabet.skeleton(self, word: [Char]) -> List<u8> {
   word.map(letter => u8(@class_of(letter)))
+}
+
+// Finds where any of some shapes may begin in a skeleton, with two shuffles. One can only begin at
+// a letter whose `openers` share a bit with the next letter's `closers`.
+pub type ShapeFinder { openers: [u8; class_count], closers: [u8; class_count] }
+
+// Each shape is one or two letters, whose codes are classes.
+pub fn ShapeFinder.new(shapes: [List<Char>]) -> ShapeFinder {
+  var openers = [u8(0); class_count], closers = [u8(1); class_count]
+  for shape in shapes {
+    if shape is [first, second] {
+      bit = u8(2) << (Int(second) % 7)
+      openers[Int(first)] |= bit
+      closers[Int(second)] |= bit
+    } else {
+      openers[Int(shape[0])] |= 1
+    }
+  }
+
+  ShapeFinder { openers, closers }
+}
+
+// Returns a bit for each such lane.
+pub inline fn ShapeFinder.find<width>(self, skeleton: [u8; width]) -> u64 {
+  require width == 16 or width == 64
+
+  var shared_bits = [u8(0); width]
+  (openers, closers, next) = (@openers, @closers, rows.shifted(skeleton, 1))
+  for lane in 0..width {
+    shared_bits[lane] = openers[skeleton[lane] % class_count] & closers[next[lane] % class_count]
+  }
+
+  if width == 16 { return masks.bitmask_x16(lane => shared_bits[lane] != 0) }
+  masks.bitmask_x64(lane => shared_bits[lane] != 0)
 }
