@@ -56,27 +56,29 @@ pub simd fn Batch.insert_letter(edit self, at: Size, letter: Char, class: Class)
 pub fn Batch.add_line(edit self, line: [u8], line_number: Int, alphabet: Alphabet) {
   from line
 
-  start = @letters.size
-  parsed = names.parse_into(line, edit @letters) catch problem {
+  parsed = names.parse_in_place(line) catch problem {
     @unchecked.push(Unchecked { line_number, problem })
     return
   }
 
-  if parsed is some(written) {
-    @add_entry(written, start, line_number, alphabet)
-  } else {
+  (written, label) = parsed else {
     @blank_count += 1
+    return
   }
-}
-
-// Adds the name whose letters are the last, from `start` on.
-fn Batch.add_entry(edit self, written: [u8], start: Size, line_number: Int, alphabet: Alphabet) {
-  from written
 
   var row = [u8(0); max_width], skeleton = [u8(no_letter); max_width]
-  for at, letter in @letters[start..] {
+  for at, letter in label {
     (row[at], skeleton[at]) = (rows.byte_for(letter), alphabet.class_of(letter))
   }
 
-  @entries.push(Entry { row, skeleton, size: @letters.size - start, start, line_number, written })
+  @entries.push(Entry {
+    row,
+    skeleton,
+    size: label.size,
+    start: @letters.size,
+    line_number,
+    written,
+  })
+
+  @letters.extend(label)
 }

@@ -60,10 +60,10 @@ pub fn Collector.add_lines(edit self, batch: Batch) {
 // Adds one name, under each of its closest marks.
 pub fn Collector.add_name(edit self, closest: [Evidence]) {
   @tally.matched += 1
+  (label, written) = (closest[0].disputed.label, closest[0].disputed.written)
+  is_ending = begins_with(written, label)
   for one in closest {
     start = @packed.size
-    (label, written) = (one.disputed.label, one.disputed.written)
-    is_ending = begins_with(written, label)
     pack(
       Match {
         mark: one.mark.number % @chapter_size,
@@ -99,6 +99,10 @@ pub fn Collector.finish(take self) -> Findings {
   }
 
   Findings { packed, chapter_starts, unchecked: take @unchecked, tally: @tally }
+}
+
+pub fn Findings.prefetch(self, chapter: Size) {
+  for at in @chapter_starts[chapter]..@chapter_starts[chapter + 1] by 64 { @packed.prefetch(at) }
 }
 
 // Adds the chapter's matches to `out`, in the order that they were found.

@@ -4,6 +4,7 @@
 import cli
 import cores
 import io
+import parallel
 import system
 import ./findings { Collector, Findings }
 import ./lookalikes { Table }
@@ -42,17 +43,22 @@ fn about_line(file_name: Str, line_number: Int, message: Str) -> Text {
 }
 
 fn read_marks(file: cli.File) -> List<Name> {
-  var marks = Map<Text, Name>(), line_number = 0
-  for line in io.read(file.path()).split('\n') {
-    line_number += 1
-    parsed = names.parse(line) catch problem {
-      fail BadLine { message: about_line(file.text(), line_number, problem.message()) }
-    }
+  text = io.read(file.path())
+  (lines, file_name) = (text.split('\n').list(), file.text())
+  parsed = parallel.filled_by(lines.size, at => names.parse(lines[at]) catch problem {
+    fail BadLine { message: about_line(file_name, at + 1, problem.message()) }
+  })
 
-    if parsed is some(mark) { marks[mark.written] = mark }
+  var spellings = Set<Str>(), is_first = List<Bool>(), marks = List<Name>()
+  for name in parsed {
+    is_first.push(name is some(mark) and spellings.add(mark.written))
   }
 
-  marks.values()
+  for at, name in take parsed {
+    if is_first[at] { marks.push(take name else continue) }
+  }
+
+  marks
 }
 
 fn read_table(file: cli.File) -> Table {

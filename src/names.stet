@@ -27,12 +27,12 @@ pub fn Problem.message(self) -> Text {
 
 // Reads a line that holds one name. Returns none for a blank line or a comment.
 pub fn parse(line: [u8]) -> Name? {
-  var label = List<Char>()
-  Name { written: try parse_into(line, edit label), label }
+  (written, label) = try parse_in_place(line)
+  Name { written, label }
 }
 
-// The same, but adds the label to `out`, and returns the name as it's written.
-pub fn parse_into(line: [u8], edit out: List<Char>) -> Str? {
+// The same, but the name as it's written is borrowed from the line.
+pub fn parse_in_place(line: [u8]) -> (Str, Label)? {
   written = try content(line)
   check_characters(written)
   (first, ending) = written.cut('.')
@@ -43,9 +43,7 @@ pub fn parse_into(line: [u8], edit out: List<Char>) -> Str? {
   if first.is_empty() { fail Problem.no_label }
   is_punycode = first.first_bytes(4).equals_no_case_ascii("xn--")
   letters = if is_punycode { decode_label(first[4..]) } else { fold(first) }
-  if letters.size > max_letters { fail Problem.too_long }
-  out.append(letters)
-  written
+  (written, Label.of(letters) else fail Problem.too_long)
 }
 
 // Returns a line without the space around it, or none for a blank line or a comment. Any line may
@@ -59,10 +57,13 @@ pub fn content(line: [u8]) -> Str? {
 // Fails on what would show that this is a URL, a row of a spreadsheet or the like, and on anything
 // that could disguise the report.
 pub fn check_characters(text: Str) {
+  if text.skip(0, allowed_ascii) == text.size { return }
   for letter in text.chars {
     if not is_allowed(letter) { fail Problem.forbidden(letter) }
   }
 }
+
+const allowed_ascii = ascii_set_where(byte => is_allowed(Char(byte)))
 
 pub fn is_allowed(letter: Char) -> Bool {
   match letter {

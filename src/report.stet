@@ -5,11 +5,13 @@ import ./lookalikes { Changes }
 import ./names { Name }
 import ./slips { Change, Slip, max_slips }
 
+const usual_entry_bytes = 160
+
 data Section { lines_before: Int, findings: Findings }
 
 // A change as it's made in UTF-8. `action` is what the report calls it.
 type Edit = swap | drop | double | replace(Replacement)
-data Replacement { removed: Size, inserted: Text, action: Text }
+data Replacement { removed: Size, inserted: Text, is_ascii: Bool, action: Text }
 
 pub type Report {
   marks: List<Name>,
@@ -42,7 +44,12 @@ fn edit_for(change: Change) -> Edit {
       add_quoted(edit action, from)
       action.extend(" with ")
       add_quoted(edit action, to)
-      :replace(Replacement { removed: from.size, inserted: to, action: action.into_text_lossy() })
+      :replace(Replacement {
+        removed: from.size,
+        is_ascii: to.is_ascii(),
+        inserted: to,
+        action: action.into_text_lossy(),
+      })
     }
   }
 }
@@ -54,6 +61,7 @@ pub fn Report.chapter_count(self) -> Size {
 
 pub fn Report.chapter(self, number: Size) -> List<u8> {
   var matches = List<Match>()
+  for section in @sections { section.findings.prefetch(number) }
   for section in @sections {
     section.findings.unpack(number, section.lines_before, edit matches)
   }
@@ -68,11 +76,15 @@ pub fn Report.chapter(self, number: Size) -> List<u8> {
   )
 
   var page = Page { edits: @edits }
+  page.text.reserve(matches.size * usual_entry_bytes)
   for at, mark in marks {
     listed = order.items[order.starts[at * ranks]..order.starts[(at + 1) * ranks]]
     page.text.extend("{mark.written}: {listed.size.with_noun("name", "names")}\n")
     label = Text.from_chars(mark.label)
-    for position in listed { page.add_entry(label, matches[position]) }
+    for position in listed {
+      page.add_entry(label, label.size == mark.label.size, matches[position])
+    }
+
     page.text.push('\n')
   }
 
@@ -92,17 +104,20 @@ pub fn Report.totals(self) -> Text {
 // A chapter's text so far, and room for the words that an entry's slips make.
 type Page { edits: [Edit], text: List<u8> = [], between: List<u8> = [], reached: List<u8> = [] }
 
-fn Page.add_entry(edit self, mark: [u8], one: Match) {
+fn Page.add_entry(edit self, mark: [u8], is_ascii: Bool, one: Match) {
   match one.route {
     :itself => add_title(edit @text, one, mark, "): the mark itself\n")
     :one(only) => {
-      start = make_slip(@edits[only.change], only.at, mark, edit @reached)
+      start = make_slip(@edits[only.change], only.at, mark, is_ascii, edit @reached)
       add_title(edit @text, one, @reached, "): 1 slip\n")
       add_step(edit @text, @edits[only.change], only, start, mark, @reached)
     }
     :two(first, second) => {
-      first_start = make_slip(@edits[first.change], first.at, mark, edit @between)
-      second_start = make_slip(@edits[second.change], second.at, @between, edit @reached)
+      first_start = make_slip(@edits[first.change], first.at, mark, is_ascii, edit @between)
+      stays_ascii =
+        is_ascii and @edits[first.change] is not :replace(Replacement { is_ascii: false, .. })
+      second_start =
+        make_slip(@edits[second.change], second.at, @between, stays_ascii, edit @reached)
       add_title(edit @text, one, @reached, "): 2 slips\n")
       add_step(edit @text, @edits[first.change], first, first_start, mark, @between)
       add_step(edit @text, @edits[second.change], second, second_start, @between, @reached)
@@ -120,9 +135,13 @@ inline fn add_title(edit out: List<u8>, one: Match, label: [u8], summary: Str) {
 }
 
 // Sets `slipped` to the word after the slip, and returns the byte at which the slip starts.
-fn make_slip(change: Edit, at: Size, word: [u8], edit slipped: List<u8>) -> Size {
-  var start: Size = 0
-  for _ in 0..at { start += letter_at(word, start).size }
+fn make_slip(change: Edit, at: Size, word: [u8], is_ascii: Bool, edit slipped: List<u8>) -> Size {
+  var start = at
+  if not is_ascii {
+    start = 0
+    for _ in 0..at { start += letter_at(word, start).size }
+  }
+
   letter = letter_at(word, start)
   match change {
     :swap => {

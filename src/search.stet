@@ -38,7 +38,7 @@ pub type Searcher {
 pub fn Searcher.new(marks: [Name], similar: Table) -> Searcher {
   changes = similar.changes()
   alphabet = Alphabet(marks, similar)
-  skeletons = marks.map(mark => alphabet.skeleton(mark.label))
+  skeletons = parallel.map(marks, mark => alphabet.skeleton(mark.label))
   (filter, index) = parallel.both_complete(
     () => HeadFilter(skeletons, alphabet.rules),
     () => BagIndex(skeletons, alphabet.rules),
