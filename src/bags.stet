@@ -20,6 +20,7 @@ const after_second_drop: u32 = 0x9e37_79b9  // This is added to keep those keys 
 const entries_per_bucket = 12
 const entries_per_filter_word = 8
 const scan_width = 16
+const lot_size = 512
 
 // A key, and the number of the name or the mark that it's for.
 pub data Keyed { owner: u32 = 0, key: u32 = 0 }
@@ -225,8 +226,9 @@ pub inline fn BagIndex.add_two_slip_keys(
 }
 
 // Pairs each key's name with every mark that has the key, and now and then with another. Taking
-// many keys at once lets their waits for memory overlap.
-pub simd fn BagIndex.candidates(self, take wanted: List<Keyed>) -> List<Candidate> {
+// many keys at once lets their waits for memory overlap. The pairs are visited in lots that never
+// split a name, since a name may have thousands if the marks are anagrams of each other.
+pub simd fn BagIndex.each_lot(self, take wanted: List<Keyed>, visit: fn([Candidate])) {
   simd512.enable()
   @drop_absent(edit wanted)
   (starts, entries) = (@entries.starts[..], @entries.items[..])
@@ -239,6 +241,11 @@ pub simd fn BagIndex.candidates(self, take wanted: List<Keyed>) -> List<Candidat
   var found = List<Candidate>()
   mark_mask = (u32(1) << @mark_bits) - 1
   for one in wanted {
+    if found.size >= lot_size and found[found.size - 1].name != one.owner {
+      visit(found)
+      found.clear()
+    }
+
     (bucket, high_bits) = (bucket_of(one.key, starts.size - 1), one.key <<% @mark_bits)
     for start in starts[bucket]..starts[bucket + 1] by scan_width {
       row = entries[start..start + scan_width]
@@ -250,7 +257,7 @@ pub simd fn BagIndex.candidates(self, take wanted: List<Keyed>) -> List<Candidat
     }
   }
 
-  found
+  visit(found)
 }
 
 simd fn BagIndex.drop_absent(self, edit wanted: List<Keyed>) {

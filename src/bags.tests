@@ -7,7 +7,9 @@ fn BagIndex.marks_for(self, classes: [u8], slip_count: Int) -> List<u32> {
   own = Keyed { key: key_of(skeleton) }
   var wanted = List<Keyed>()
   if slip_count == 2 { @add_two_slip_keys(skeleton, own, edit wanted) } else { wanted.push(own) }
-  @candidates(wanted).map(candidate => candidate.mark)
+  var found = List<u32>()
+  @each_lot(wanted, lot => found.append(lot.map(candidate => candidate.mark)))
+  found
 }
 
 test "every word within two slips leads to its mark" (_seed: u16) {
@@ -26,4 +28,15 @@ test "a key may have more marks than one scan covers, and leads to no others" {
   marks = List.filled_by(200, number => List.filled(5, u8(2 + number % 2)))
   expect Set.of(BagIndex(marks, []).marks_for(marks[0], 0))
     == Set.of(List.filled_by(100, half => u32(2 * half)))
+}
+
+test "a name's candidates all come in one lot" {
+  marks = List.filled(lot_size / 2 + 1, List.filled(1, u8(2)))
+  key = weigh([Char(u8(2))])
+  var lots = List<List<u32>>()
+  BagIndex(marks, []).each_lot(List.filled_by(6, at => Keyed { owner: u32(at / 3), key }), lot => {
+    lots.push(Set.of(lot.map(candidate => candidate.name)).keys())
+  })
+
+  expect lots == [[0], [1]]
 }

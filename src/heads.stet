@@ -20,7 +20,7 @@ const high_bits: u64 = 0x8080_8080_8080_8080
 
 // A filter that's capped only lets more names through to the search.
 const heads_per_word = 6
-const max_words = 1 << 22
+const max_words = 1 << 24
 
 const heads_per_flush = 512
 

@@ -1,6 +1,7 @@
 // Finds each name's closest marks. The index of bags narrows the marks down to a few, shuffles find
 // the slips from those, and the slips count once they've been replayed on the real letters.
 import bitset { BitSet }
+import hint
 import parallel
 import cpu/simd512
 import ./bags { BagIndex, Candidate, Keyed }
@@ -18,6 +19,7 @@ import ./skeletons { Alphabet }
 import ./slips { Route, max_slips }
 
 const narrow_width = 32
+const usual_far_keys = 12
 
 // Most matches are near, and far more marks have to be tried for two slips. So that's a second
 // round.
@@ -71,59 +73,71 @@ pub fn Searcher.search(self, text: [u8], edit out: Collector) {
 
 // Explains each of the batch's names by its closest marks, if any is within two slips.
 fn Searcher.explain(self, batch: Batch, edit out: Collector) {
-  var found = List<Evidence>(), scratch = Scratch {}, open = List<Keyed>()
-  var is_explained = List.filled(batch.entries.size, false)
+  var own_keys = List<Keyed>(), is_explained = List.filled(batch.entries.size, false)
   for number, entry in batch.entries {
     if not entry.is_ruled_out {
-      open.push(Keyed { owner: u32(number), key: bags.key_of(entry.skeleton) })
+      own_keys.push(Keyed { owner: u32(number), key: bags.key_of(entry.skeleton) })
     }
   }
 
-  for round in Round.all {
-    var wanted = if round is :near { copy open } else { List<Keyed>() }
-    if round is :far {
-      wanted.reserve(open.size * 12)
-      for own in open {
-        if not is_explained[own.owner] {
-          @bags.add_two_slip_keys(batch.entries[own.owner].skeleton, own, edit wanted)
-        }
-      }
-    }
+  @bags.each_lot(own_keys, lot => @judge(lot, batch, :near, edit is_explained, edit out))
 
-    candidates = @candidates(wanted)
-    for at, candidate in candidates {
-      @add_evidence(candidate, batch, round, edit scratch, edit found)
-      if found.is_empty() or candidates.get(at + 1)?.name == candidate.name { continue }
-
-      evidence.keep_closest(edit found)
-      out.add_name(found)
-      found.clear()
-      is_explained[candidate.name] = true
+  var far_keys = List<Keyed>()
+  far_keys.reserve(own_keys.size * usual_far_keys)
+  for own in own_keys {
+    if not is_explained[own.owner] {
+      @bags.add_two_slip_keys(batch.entries[own.owner].skeleton, own, edit far_keys)
     }
+  }
+
+  @bags.each_lot(far_keys, lot => @judge(lot, batch, :far, edit is_explained, edit out))
+}
+
+// Reports each name under the closest of its candidates that the round's slips reach, if any.
+fn Searcher.judge(
+  self,
+  lot: [Candidate],
+  batch: Batch,
+  round: Round,
+  edit is_explained: [Bool],
+  edit out: Collector,
+) {
+  hint.no_inline()
+  var found = List<Evidence>(), scratch = Scratch {}
+  candidates = @distinct(lot)
+  for candidate in candidates { @prefetch_mark(candidate.mark) }
+  for at, candidate in candidates {
+    @add_evidence(candidate, batch, round, edit scratch, edit found)
+    if found.is_empty() or candidates.get(at + 1)?.name == candidate.name { continue }
+
+    evidence.keep_closest(edit found)
+    out.add_name(found)
+    found.clear()
+    is_explained[candidate.name] = true
   }
 }
 
-// Returns each pair of a name and a mark that the keys lead to, just once, and starts fetching the
-// marks.
-fn Searcher.candidates(self, take wanted: List<Keyed>) -> List<Candidate> {
-  var distinct = List<Candidate>(), seen = BitSet(), seen_from: Size = 0
-  for candidate in @bags.candidates(wanted) {
-    while seen_from < distinct.size and distinct[seen_from].name != candidate.name {
-      seen.remove(distinct[seen_from].mark)
+// Several of a name's keys may lead to the same mark.
+fn Searcher.distinct(self, lot: [Candidate]) -> List<Candidate> {
+  var kept = List<Candidate>(), seen = BitSet(), seen_from: Size = 0
+  kept.reserve(lot.size)
+  for candidate in lot {
+    while seen_from < kept.size and kept[seen_from].name != candidate.name {
+      seen.remove(kept[seen_from].mark)
       seen_from += 1
     }
 
     @mark_labels.starts.prefetch(candidate.mark)
-    if seen.add(candidate.mark) { distinct.push(candidate) }
+    if seen.add(candidate.mark) { kept.push(candidate) }
   }
 
-  for candidate in distinct {
-    start: Int = @mark_labels.starts[candidate.mark]
-    for offset in [0, narrow_width - 1] { @mark_bytes.prefetch(start + offset) }
-    for offset in [0, 15] { @mark_labels.items.prefetch(start + offset) }
-  }
+  kept
+}
 
-  distinct
+inline fn Searcher.prefetch_mark(self, mark: u32) {
+  start: Int = @mark_labels.starts[mark]
+  for offset in [0, narrow_width - 1] { @mark_bytes.prefetch(start + offset) }
+  for offset in [0, narrow_width / 2 - 1] { @mark_labels.items.prefetch(start + offset) }
 }
 
 // Uses the narrowest row that the mark can grow in.

@@ -14,8 +14,9 @@ pub const class_count = 64
 pub type Class = u8 where it < class_count
 
 pub const no_letter: Class = 0
-const foreign: Class = 1  // This is for the letters that are in neither the marks nor the table.
-const first_free_class = 2
+const foreign: Class = 1    // This is for the letters that are in neither the marks nor the table.
+const ambiguous: Class = 2  // This is for rare letters that look like several unrelated ones.
+const first_free_class = 3
 
 // Letters that are both common in the marks stay apart, or many marks would have similar skeletons.
 const rarity_to_share = 8
@@ -27,18 +28,20 @@ pub type Alphabet {
 
 pub fn Alphabet.new(marks: [Name], similar: Table) -> Alphabet {
   pairs = similar.pairs()
+  counts = Counts(marks, pairs)
   var alphabet = Alphabet { classes: [], rules: [] }, founded = 0
-  counts = count_letters(marks, pairs)
-  for letter in counts.keys().sorted_by(letter => -(counts.get(letter) else 0)) {
-    least = rarity_to_share * (counts.get(letter) else 0)
-    model = similar.letters_like(letter)
-      .filter(other => alphabet.class_of(other) != foreign and (counts.get(other) else 0) >= least)
-      .max_by(other => counts.get(other) else 0)
-    class = if model is some(other) {
-      alphabet.class_of(other)
-    } else {
-      founded += 1
-      Class(first_free_class + founded % (class_count - first_free_class))
+  for letter in counts.by_letter.keys().sorted_by(letter => -counts.of(letter)) {
+    original = similar.letters_like(letter)
+      .filter(other => alphabet.class_of(other) != foreign)
+      .filter(other => counts.of(other) >= rarity_to_share * counts.of(letter))
+      .max_by(other => counts.of(other))
+    class: Class = match original {
+      some(other) if rules_brought(letter, other, similar, counts) <= 1 => alphabet.class_of(other)
+      some(_) => ambiguous
+      none => {
+        founded += 1
+        Class(first_free_class + founded % (class_count - first_free_class))
+      }
     }
 
     alphabet.classes.grow_to(Int(letter) + 1, foreign)
@@ -54,8 +57,21 @@ pub fn Alphabet.new(marks: [Name], similar: Table) -> Alphabet {
   alphabet
 }
 
-// Returns each letter of the marks and the table, and how often the marks use it.
-fn count_letters(marks: [Name], pairs: [Lookalike]) -> Map<Char, Int> {
+// Estimates how many rules the original's class would gain if the letter joined it.
+fn rules_brought(letter: Char, original: Char, similar: Table, counts: Counts) -> Int {
+  others = similar.similar.get([letter]) else return 0
+  others.count(to => {
+    follows_letter = similar.is_dead_end(Lookalike { from: [letter], to }) and counts.of(to[0]) == 0
+    not follows_letter and to != [original] and not similar.allows([original], to)
+  })
+}
+
+// Each letter of the marks and the table, and how often the marks use it.
+type Counts { by_letter: Map<Char, Int> }
+
+fn Counts.of(self, letter: Char) -> Int { @by_letter.get(letter) else 0 }
+
+fn Counts.new(marks: [Name], pairs: [Lookalike]) -> Counts {
   var counts = Map<Char, Int>(), ascii_counts = [0; 128]
   for mark in marks {
     for letter in mark.label {
@@ -71,7 +87,7 @@ fn count_letters(marks: [Name], pairs: [Lookalike]) -> Map<Char, Int> {
     for letter in pair.from { _ = counts.get_or_insert(letter, 0) }
   }
 
-  counts
+  Counts { by_letter: counts }
 }
 
 pub inline fn Alphabet.class_of(self, letter: Char) -> Class {

@@ -26,3 +26,9 @@ test "there may be more letters than classes" {
   alphabet = alphabet_of(letters.map(letter => "{letter}").join(" "), "")
   expect not alphabet.skeleton(letters).has(each(no_letter, foreign))
 }
+
+test "lookalikes that many letters share go in one class of their own" {
+  alphabet = alphabet_of("abc", "a 1 2\nb 1 2\nc 1 2")
+  expect alphabet.confuses("1", "2") and not alphabet.confuses("1", each("a", "b", "c"))
+  expect alphabet.rules.size == 6
+}
