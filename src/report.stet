@@ -4,6 +4,7 @@ import ./grouping { Grouped }
 import ./lookalikes { Changes }
 import ./names { Name }
 import ./slips { Change, Slip, max_slips }
+import ./spellings { Letters, Spelling }
 
 const usual_entry_bytes = 160
 
@@ -11,7 +12,7 @@ data Section { lines_before: Int, findings: Findings }
 
 // A change as it's made in UTF-8. `action` is what the report calls it.
 type Edit = swap | drop | double | replace(Replacement)
-data Replacement { removed: Size, inserted: Text, is_ascii: Bool, action: Text }
+data Replacement { removed: Size, inserted: Letters, action: Text }
 
 pub type Report {
   marks: List<Name>,
@@ -40,16 +41,8 @@ fn edit_for(change: Change) -> Edit {
     :double => :double
     :replace(pair) => {
       (from, to) = (Text.from_chars(pair.from), Text.from_chars(pair.to))
-      var action = copy "replace ".bytes
-      add_quoted(edit action, from)
-      action.extend(" with ")
-      add_quoted(edit action, to)
-      :replace(Replacement {
-        removed: from.size,
-        is_ascii: to.is_ascii(),
-        inserted: to,
-        action: action.into_text_lossy(),
-      })
+      action = "replace {quote(from)} with {quote(to)}"
+      :replace(Replacement { removed: from.size, inserted: Letters.of(to), action })
     }
   }
 }
@@ -80,11 +73,8 @@ pub fn Report.chapter(self, number: Size) -> List<u8> {
   for at, mark in marks {
     listed = order.items[order.starts[at * ranks]..order.starts[(at + 1) * ranks]]
     page.text.extend("{mark.written}: {listed.size.with_noun("name", "names")}\n")
-    label = Text.from_chars(mark.label)
-    for position in listed {
-      page.add_entry(label, label.size == mark.label.size, matches[position])
-    }
-
+    label = Spelling(Text.from_chars(mark.label))
+    for position in listed { page.add_entry(label, matches[position]) }
     page.text.push('\n')
   }
 
@@ -102,22 +92,24 @@ pub fn Report.totals(self) -> Text {
 }
 
 // A chapter's text so far, and room for the words that an entry's slips make.
-type Page { edits: [Edit], text: List<u8> = [], between: List<u8> = [], reached: List<u8> = [] }
+type Page {
+  edits: [Edit],
+  text: List<u8> = [],
+  between: Spelling = Spelling(),
+  reached: Spelling = Spelling(),
+}
 
-fn Page.add_entry(edit self, mark: [u8], is_ascii: Bool, one: Match) {
+simd fn Page.add_entry(edit self, mark: Spelling, one: Match) {
   match one.route {
     :itself => add_title(edit @text, one, mark, "): the mark itself\n")
     :one(only) => {
-      start = make_slip(@edits[only.change], only.at, mark, is_ascii, edit @reached)
+      start = make_slip(@edits[only.change], only.at, mark, edit @reached)
       add_title(edit @text, one, @reached, "): 1 slip\n")
       add_step(edit @text, @edits[only.change], only, start, mark, @reached)
     }
     :two(first, second) => {
-      first_start = make_slip(@edits[first.change], first.at, mark, is_ascii, edit @between)
-      stays_ascii =
-        is_ascii and @edits[first.change] is not :replace(Replacement { is_ascii: false, .. })
-      second_start =
-        make_slip(@edits[second.change], second.at, @between, stays_ascii, edit @reached)
+      first_start = make_slip(@edits[first.change], first.at, mark, edit @between)
+      second_start = make_slip(@edits[second.change], second.at, @between, edit @reached)
       add_title(edit @text, one, @reached, "): 2 slips\n")
       add_step(edit @text, @edits[first.change], first, first_start, mark, @between)
       add_step(edit @text, @edits[second.change], second, second_start, @between, @reached)
@@ -125,9 +117,9 @@ fn Page.add_entry(edit self, mark: [u8], is_ascii: Bool, one: Match) {
   }
 }
 
-inline fn add_title(edit out: List<u8>, one: Match, label: [u8], summary: Str) {
+inline fn add_title(edit out: List<u8>, one: Match, label: Spelling, summary: Str) {
   out.extend("  ")
-  if one.is_ending { out.extend(label) }
+  if one.is_ending { label.add_to(edit out) }
   out.extend(one.written)
   out.extend(" (line ")
   out.extend_number(one.line_number, 10)
@@ -135,54 +127,44 @@ inline fn add_title(edit out: List<u8>, one: Match, label: [u8], summary: Str) {
 }
 
 // Sets `slipped` to the word after the slip, and returns the byte at which the slip starts.
-fn make_slip(change: Edit, at: Size, word: [u8], is_ascii: Bool, edit slipped: List<u8>) -> Size {
-  var start = at
-  if not is_ascii {
-    start = 0
-    for _ in 0..at { start += letter_at(word, start).size }
-  }
-
-  letter = letter_at(word, start)
-  match change {
+simd fn make_slip(change: Edit, at: Size, word: Spelling, edit slipped: Spelling) -> Size {
+  start = word.start_of(at)
+  letter = word.letter_from(start)
+  (removed, inserted) = match change {
     :swap => {
-      next = letter_at(word, start + letter.size)
-      slips.splice(word, start, next.size, next, edit slipped)
-      slipped[start + next.size..][..letter.size].copy_from(letter)
+      swapped = word.letter_from(start + letter.size).then(letter)
+      (Size(swapped.size), swapped)
     }
-    :drop => slips.splice(word, start, letter.size, [], edit slipped)
-    :double => slips.splice(word, start, 0, letter, edit slipped)
-    :replace(pair) => slips.splice(word, start, pair.removed, pair.inserted.bytes, edit slipped)
+    :drop => (Size(letter.size), Letters {})
+    :double => (Size(0), letter)
+    :replace(pair) => (pair.removed, pair.inserted)
   }
 
+  slipped.splice(word, start, removed, inserted)
   start
 }
 
-inline fn letter_at(word: [u8], start: Size) -> [u8] {
-  word[start..start + max((~word[start]).leading_zeros(), 1)]
-}
-
-fn add_step(edit out: List<u8>, change: Edit, slip: Slip, start: Size, word: [u8], slipped: [u8]) {
+simd fn add_step(
+  edit out: List<u8>,
+  change: Edit,
+  slip: Slip,
+  start: Size,
+  word: Spelling,
+  slipped: Spelling,
+) {
   out.extend("    ")
-  out.extend(word)
+  word.add_to(edit out)
   out.extend(" -> ")
-  out.extend(slipped)
+  slipped.add_to(edit out)
   out.extend(": ")
-  letter = letter_at(word, start)
+  letter = word.letter_from(start)
   match change {
     :swap => {
-      out.extend("swap ")
-      add_quoted(edit out, letter)
-      out.extend(" and ")
-      add_quoted(edit out, letter_at(word, start + letter.size))
+      add_quoted(edit out, "swap ", letter)
+      add_quoted(edit out, " and ", word.letter_from(start + letter.size))
     }
-    :drop => {
-      out.extend("drop ")
-      add_quoted(edit out, letter)
-    }
-    :double => {
-      out.extend("double ")
-      add_quoted(edit out, letter)
-    }
+    :drop => add_quoted(edit out, "drop ", letter)
+    :double => add_quoted(edit out, "double ", letter)
     :replace(pair) => out.extend(pair.action)
   }
 
@@ -191,12 +173,14 @@ fn add_step(edit out: List<u8>, change: Edit, slip: Slip, start: Size, word: [u8
   out.push('\n')
 }
 
+inline fn add_quoted(edit out: List<u8>, before: Str, letter: Letters) {
+  out.extend(before)
+  if letter.size == 1 { return out.extend(['"', u8(letter.bytes), '"']) }
+  out.extend(quote(letter.bytes.le_bytes()[..letter.size].utf8_lossy()))
+}
+
 // A lookalike can't be told from the real letter on paper, so beyond ASCII it gets its code points.
-inline fn add_quoted(edit out: List<u8>, letters: [u8]) {
-  if letters is [only] { return out.extend(['"', only, '"']) }
-  text = letters.utf8() else panic("letters are quoted whole")
-  out.extend("\"{text}\"")
-  if not text.is_ascii() {
-    out.extend(" ({text.char_list().map(names.code_point).join(" ")})")
-  }
+fn quote(text: Str) -> Text {
+  if text.is_ascii() { return "\"{text}\"" }
+  "\"{text}\" ({text.char_list().map(names.code_point).join(" ")})"
 }

@@ -70,13 +70,7 @@ fn Change.fits(self, at: Size, word: [Char]) -> Bool {
   }
 }
 
-pub inline fn splice<T: Plain>(
-  word: [T],
-  at: Size,
-  removed: Size,
-  inserted: [T],
-  edit out: List<T>,
-) {
+inline fn splice(word: [Char], at: Size, removed: Size, inserted: [Char], edit out: List<Char>) {
   require at + removed <= word.size
 
   out.clear()
