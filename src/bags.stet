@@ -105,8 +105,7 @@ fn Effects.new(effects: [Effect]) -> Effects {
 // Adds the keys that the slips lead to from this skeleton.
 simd fn Effects.add_keys(self, skeleton: [u8; max_width], from: Keyed, edit out: List<Keyed>) {
   simd512.enable()
-  doubled = ~rows.shifted_differences(skeleton, skeleton, 1)
-    & masks.bitmask_x64(lane => skeleton[lane] != no_letter)
+  doubled = ~rows.shifted_differences(skeleton, skeleton, 1) & ~lanes_with(skeleton, no_letter)
   var lanes = doubled | @unlike_pairs.find(skeleton)
   present = classes_in(skeleton)
   while lanes != 0 {
@@ -115,7 +114,8 @@ simd fn Effects.add_keys(self, skeleton: [u8; max_width], from: Keyed, edit out:
       out.push(from.plus(addend))
     }
 
-    lanes = masks.clear_first_set_bit(lanes)
+    // The same two letters further on would give the same keys.
+    lanes &= ~(lanes_with(skeleton, skeleton[at]) & (lanes_with(skeleton, skeleton[at + 1]) >> 1))
   }
 
   // Every key is stored and only some are counted, since a branch here would be a coin toss.
@@ -127,6 +127,10 @@ simd fn Effects.add_keys(self, skeleton: [u8; max_width], from: Keyed, edit out:
   }
 
   out.truncate(count)
+}
+
+inline fn lanes_with(skeleton: [u8; max_width], class: u8) -> u64 {
+  masks.bitmask_x64(lane => skeleton[lane] == class)
 }
 
 inline fn Keyed.plus(self, addend: u32) -> Keyed { Keyed { owner: @owner, key: @key +% addend } }
@@ -150,8 +154,18 @@ inline fn each_key_less_two(skeleton: [u8], key: u32, visit: fn(u32)) {
 }
 
 pub fn BagIndex.new(marks: [List<u8>], rules: [Lookalike]) -> BagIndex {
-  var making = List<Effect>(), making_and_dropping = List<Effect>(), undoing = List<Effect>()
-  var is_used = [false; class_count]
+  all = MarkKeys(marks, Effects(effects_on_marks(marks, rules)))
+  mark_bits = marks.size.bit_width()
+  BagIndex {
+    filter: make_filter(all.keys),
+    entries: make_entries(all, mark_bits),
+    mark_bits,
+    undoing: Effects(effects_on_names(rules)),
+  }
+}
+
+fn effects_on_marks(marks: [List<u8>], rules: [Lookalike]) -> List<Effect> {
+  var effects = List<Effect>(), is_used = [false; class_count]
   for skeleton in marks {
     for class in skeleton { is_used[class] = true }
   }
@@ -159,55 +173,71 @@ pub fn BagIndex.new(marks: [List<u8>], rules: [Lookalike]) -> BagIndex {
   for class in 1..class_count {
     letter = Char(u8(class))
     if is_used[class] {
-      making += [turning([letter], []), turning([letter], [letter, letter])]
+      effects += [turning([letter], []), turning([letter], [letter, letter])]
     }
-
-    undoing.push(turning([letter, letter], [letter]))
   }
 
   for rule in rules {
-    making.push(turning(rule.from, rule.to))
-    undoing.push(turning(rule.to, rule.from))
+    effects.push(turning(rule.from, rule.to))
 
     // A drop of any other letter could have come first, and then the name's side undoes the rule.
     for left in [rule.to[1..], rule.to[..rule.to.size - 1]] {
-      making_and_dropping.push(turning(rule.from, left, after_second_drop))
+      effects.push(turning(rule.from, left, after_second_drop))
     }
   }
 
-  (near, far) = (Effects(making), Effects(making_and_dropping))
-  var keys = List<u32>(), ends = List<Size>(), made = List<Keyed>()
+  effects
+}
+
+fn effects_on_names(rules: [Lookalike]) -> List<Effect> {
+  letters = List.filled_by(class_count, class => Char(u8(class)))
+  letters.map(letter => turning([letter, letter], [letter]))
+    + rules.map(rule => turning(rule.to, rule.from))
+}
+
+// The keys of the marks, end to end, and how many each mark has.
+type MarkKeys { keys: List<u32> = [], counts: List<Size> = [] }
+
+fn MarkKeys.new(marks: [List<u8>], making: Effects) -> MarkKeys {
+  var all = MarkKeys {}, made = List<Keyed>()
   for skeleton in marks {
     var row = [u8(no_letter); max_width]
     row[..skeleton.size].copy_from(skeleton)
-    own = Keyed { key: key_of(row) }
-    made.push(own)
-    near.add_keys(row, own, edit made)
-    far.add_keys(row, own, edit made)
-    for one in made { keys.push(one.key) }
+    (own, start) = (Keyed { key: key_of(row) }, all.keys.size)
     made.clear()
-    each_key_less_two(skeleton, own.key +% after_second_drop, key => keys.push(key))
-    ends.push(keys.size)
+    made.push(own)
+    making.add_keys(row, own, edit made)
+    for one in made { all.keys.push(one.key) }
+    each_key_less_two(skeleton, own.key +% after_second_drop, key => all.keys.push(key))
+    all.counts.push(all.keys.size - start)
   }
 
-  var filter = List.filled(keys.size / entries_per_filter_word + 1, u64(0))
-  region = Region { size: u32(filter.size) }
-  for key in keys {
-    spot = region.spot(key)
-    filter[spot.slot] |= spot.bits
-  }
+  all
+}
 
-  (bucket_count, mark_bits) = (keys.size / entries_per_bucket + 1, marks.size.bit_width())
-  entries = Grouped.new(bucket_count, u32(0), scan_width, add => {
+fn make_entries(all: MarkKeys, mark_bits: Int) -> Grouped<u32> {
+  bucket_count = all.keys.size / entries_per_bucket + 1
+  Grouped.new(bucket_count, u32(0), scan_width, add => {
     var start: Size = 0
-    for mark, end in ends {
-      for key in keys[replace(edit start, end)..end] {
+    for mark, count in all.counts {
+      for key in all.keys[start..start + count] {
         add(bucket_of(key, bucket_count), (key <<% mark_bits) | u32(mark))
       }
+
+      start += count
     }
   })
+}
 
-  BagIndex { filter, entries, mark_bits, undoing: Effects(undoing) }
+fn make_filter(keys: [u32]) -> List<u64> {
+  var words = List.filled(keys.size / entries_per_filter_word + 1, u64(0))
+  region = Region { size: u32(words.size) }
+  for key in keys {
+    spot = region.spot(key)
+    words[spot.slot] |= spot.bits
+  }
+
+  words
 }
 
 inline fn bucket_of(key: u32, bucket_count: Int) -> Int { (Int(key) * bucket_count) >> 32 }

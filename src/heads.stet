@@ -19,7 +19,7 @@ const low_bits: u64 = 0x0101_0101_0101_0101
 const high_bits: u64 = 0x8080_8080_8080_8080
 
 // A filter that's capped only lets more names through to the search.
-const heads_per_word = 6
+const heads_per_word = 4
 const max_words = 1 << 24
 
 const heads_per_flush = 512
@@ -51,7 +51,8 @@ pub inline fn HeadFilter.spots(self, heads: [u64; 8]) -> ([u64; 8], [u64; 8]) {
   (slots, bits)
 }
 
-// Returns true for every name that's within two slips of a mark, and for about 1 in 100 others.
+// Returns true for every name that's within two slips of a mark, and for fewer than 1 in 100
+// others.
 pub inline fn HeadFilter.may_have(self, head: u64) -> Bool { @spot(head).is_in(@words) }
 
 pub fn HeadFilter.new(marks: [List<u8>], rules: [Lookalike]) -> HeadFilter {
