@@ -16,7 +16,7 @@ pub type Evidence {
   pub readonly changes: read Changes,
 }
   // Applying the slips to the mark gives exactly the disputed name, apart from its ending.
-  tested claim leads_to(@mark.label, @route, @disputed.label, @changes.all)
+  claim leads_to(@mark.label, @route, @disputed.label, @changes.all)
 
 spec fn leads_to(mark: [Char], route: Route, name: [Char], changes: [Change]) -> Bool {
   match route {
@@ -45,7 +45,7 @@ pub inline fn Evidence.checked(
 ) -> Evidence? {
   from mark, disputed, changes
 
-  tested claim if result is some(found) {
+  claim if result is some(found) {
     found.mark == mark
       and found.disputed == disputed
       and found.route == route
@@ -53,14 +53,14 @@ pub inline fn Evidence.checked(
   }
 
   // Sound evidence is never turned away.
-  tested claim if leads_to(mark.label, route, disputed.label, changes.all) { result is not none }
+  claim if leads_to(mark.label, route, disputed.label, changes.all) { result is not none }
 
   if not scratch.replay(mark.label, route, disputed.label, changes.all) { return none }
   Evidence { mark, disputed, route, changes }
 }
 
 fn Scratch.replay(edit self, mark: [Char], route: Route, name: [Char], changes: [Change]) -> Bool {
-  tested claim result == leads_to(mark, route, name, changes)
+  claim result == leads_to(mark, route, name, changes)
 
   match route {
     :itself => mark == name
@@ -74,15 +74,25 @@ fn Scratch.replay(edit self, mark: [Char], route: Route, name: [Char], changes: 
 // Keeps, of the evidence about one name, all that has the fewest slips.
 pub fn keep_closest(edit found: List<Evidence>) {
   // A name reachable in one slip is never explained with two.
-  tested claim every kept in found { (old found).has(kept) and not is_beaten(kept, old found) }
+  claim every kept in found { (old found).has(kept) and not is_beaten(kept, old found) }
 
   // A name equally close to several marks is listed under all of them.
-  tested claim every one in old found {
+  claim every one in old found {
     if not is_beaten(one, old found) { found.has(one) }
   }
 
   var fewest = Int.max_value()
-  for one in found { fewest = min(fewest, one.route.slip_count()) }
+  for at, one in found {
+    invariant every earlier in 0..at { fewest <= found[earlier].route.slip_count() }
+    invariant if at == 0 {
+      fewest > slips.max_slips
+    } else {
+      any other in found { other.route.slip_count() == fewest }
+    }
+
+    fewest = min(fewest, one.route.slip_count())
+  }
+
   found.retain(one => one.route.slip_count() == fewest)
 }
 

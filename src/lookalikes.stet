@@ -44,7 +44,7 @@ pub fn Table.allows(self, from: List<Char>, to: List<Char>) -> Bool {
 
 pub fn Table.changes(self) -> Changes {
   // A letter is only ever replaced by something that the table says looks like it.
-  tested claim every change in result.all {
+  claim every change in result.all {
     if change is :replace(pair) { @allows(pair.from, pair.to) }
   }
 

@@ -47,8 +47,8 @@ pub spec fn Change.gives(self, at: Size, word: [Char], slipped: [Char]) -> Bool 
 
 // Sets `slipped` to the word after this change. Returns false if the word lacks the letters for it.
 pub inline fn Change.apply(self, at: Size, word: [Char], edit slipped: List<Char>) -> Bool {
-  tested claim result == @fits(at, word)
-  tested claim if result { @gives(at, word, slipped) }
+  claim result == @fits(at, word)
+  claim if result { @gives(at, word, slipped) }
 
   if not @fits(at, word) { return false }
   match self {
