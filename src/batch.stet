@@ -4,7 +4,8 @@ import ./names
 import ./rows { max_width }
 import ./skeletons { Alphabet, Class, no_letter }
 
-// Its letters begin at `start` among the batch's.
+// A name. Its letters begin at `start` among the batch's. One that has to be decoded or parsed is
+// added before the filter of heads has seen it, and so may be ruled out afterward.
 pub data Entry {
   row: [u8; max_width],
   skeleton: [u8; max_width],

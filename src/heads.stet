@@ -25,7 +25,7 @@ const max_words = 1 << 24
 const heads_per_flush = 512
 
 // The heads that begin with each class have a region of their own. So one core can fill it, with no
-// lock and within its cache.
+// lock and within its cache. A region's start and size are the halves of a u64, for one gather.
 pub type HeadFilter { pub readonly words: List<u64>, regions: [u64; class_count] }
 
 // The head ends at its first zero byte, whatever follows that.
@@ -39,20 +39,19 @@ pub inline fn HeadFilter.spot(self, head: u64) -> Spot {
 }
 
 // Returns the slots and the bits of eight heads' spots.
-pub inline fn HeadFilter.spots(self, heads: [u64; 8]) -> ([u64; 8], [u64; 8]) {
-  var hashes = [u64(0); 8], regions = [u64(0); 8], slots = [u64(0); 8], bits = [u64(0); 8]
+pub inline fn HeadFilter.spots(self, heads: [u64; 8]) -> ([Int; 8], [u64; 8]) {
+  var hashes = [u64(0); 8], regions = [u64(0); 8], slots = [0; 8], bits = [u64(0); 8]
   for lane in 0..8 { regions[lane] = @regions[first_class(heads[lane])] }
   for lane in 0..8 { hashes[lane] = bloom.hash_of(trimmed(heads[lane])) }
   for lane in 0..8 {
-    slots[lane] = bloom.slot_of(hashes[lane], regions[lane] >> 32, regions[lane] & 0xffff_ffff)
+    slots[lane] = Int(bloom.slot_of(hashes[lane], regions[lane] >> 32, regions[lane] & 0xffff_ffff))
     bits[lane] = bloom.bits_of(hashes[lane])
   }
 
   (slots, bits)
 }
 
-// Returns true for every name that's within two slips of a mark, and for fewer than 1 in 100
-// others.
+// Returns true for every name that's within two slips of a mark, and for under 1 in 100 others.
 pub inline fn HeadFilter.may_have(self, head: u64) -> Bool { @spot(head).is_in(@words) }
 
 pub fn HeadFilter.new(marks: [List<u8>], rules: [Lookalike]) -> HeadFilter {

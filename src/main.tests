@@ -93,3 +93,9 @@ test "any report is the plain version's, down to the choice of slips" (_seed: u1
   similar = model.table_text(groups)
   with_tool(() => check_report(marks.join("\n"), similar, labels.join(".com\n")))
 }
+
+test "the report is the plain version's when a chapter has several marks" with scenarios {
+  set_time_limit(120s)
+  marks = List.filled_by(300, number => number.to_radix(36))
+  with_tool(() => check_report(marks.join("\n"), "m rn", "8b.com\n88b.net\nRN.org\n1rn\n0\nb8\n"))
+}

@@ -12,12 +12,18 @@ import ./rows { max_width }
 import ./skeletons { Alphabet, Class, no_letter }
 
 const block_size = 64
-const look_ahead = 2 * block_size + head_size  // The lines in a block are read this far beyond it.
+const look_ahead = 2 * block_size + head_size  // The lines in a block are read this far from it.
 
 // A block's first few line feeds are handled whether or not it has them, which beats a branch.
 const usual_lines_per_block = 5
+const fetches_per_block = 4
+
 const lines_per_run = 256
 const run_capacity = lines_per_run + 2 * block_size
+
+// A batch starts with room for this much.
+const usual_entries = 512
+const usual_letters = 16
 
 const simple_bytes = "abcdefghijklmnopqrstuvwxyz0123456789-"
 const lower_case_bit: u8 = 0x20
@@ -34,7 +40,7 @@ type Run {
 // Where a run's heads are in the filter. A line has no bits, and so always gets through, if it
 // isn't simple, has no label, or begins with xn-- or www.
 type Spots {
-  slots: [u64; run_capacity] = [0; run_capacity],
+  slots: [Int; run_capacity] = [0; run_capacity],
   bits: [u64; run_capacity] = [0; run_capacity],
 }
 
@@ -51,8 +57,8 @@ inline fn class_index(byte: u8) -> u8 {
 
 pub fn Scanner.scan(self, text: [u8], lines_before: Int) -> Batch {
   var found = Batch {}
-  found.entries.reserve(text.size / 256)
-  found.letters.reserve(text.size / 16)
+  found.entries.reserve(usual_entries)
+  found.letters.reserve(usual_entries * usual_letters)
   var start = @scan_runs(text, lines_before, edit found)
   while start < text.size {
     line = text[start..].cut('\n').0
@@ -95,13 +101,14 @@ fn Scanner.scan_runs(self, text: [u8], lines_before: Int, edit found: Batch) -> 
 }
 
 // Finds about `lines_per_run` whole lines. `starts` also gets the start of the line after them.
+// Meanwhile it starts fetching the filter's words for `wanted`, a few with each block.
 simd fn Scanner.find_lines(self, text: [u8], start: Size, wanted: Spots, edit run: Run) {
   simd512.enable()
   var count: Size = 0, base = start, unfinished = 0
   (run.starts[0], run.heads[0]) = (start, text[start..].first_items(head_size).load_le64_padded())
   words = @filter.words[..]
   while count < lines_per_run and base + look_ahead <= text.size {
-    for ahead in 0..4 { words.prefetch(Int.wrap(wanted.slots[count + ahead])) }
+    for ahead in 0..fetches_per_block { words.prefetch(wanted.slots[count + ahead]) }
     block = text[base..base + look_ahead]
     row = rows.load<block_size>(block)
     feeds = masks.bitmask_x64(lane => row[lane] == '\n')
@@ -111,6 +118,7 @@ simd fn Scanner.find_lines(self, text: [u8], start: Size, wanted: Spots, edit ru
       run.note_line(count + ahead, block, base, edit left)
     }
 
+    // A line isn't simple if it overflows a row, or has an odd byte other than the CR of a CR LF.
     if unfinished + masks.first_set_bit(feeds) >= max_width { run.heads[count] = 0 }
     if odd != 0 {
       odd &= ~masks.bitmask_x64(lane => (row[lane] == '\r') & (block[lane + 1] == '\n'))
@@ -190,10 +198,10 @@ simd fn Scanner.find_suspects(self, spots: Spots, count: Size) -> [u64; run_capa
   var suspects = [u64(0); run_capacity / 64]
   for first in 0..count by 16 {
     var slots = [0; 16], words = [u64(0); 16]
-    for lane in 0..16 { slots[lane] = Int.wrap(spots.slots[first + lane]) }
+    for lane in 0..16 { slots[lane] = spots.slots[first + lane] }
     for lane in 0..16 { words[lane] = @filter.words[slots[lane]] }
     found = masks.bitmask_x16(lane => (spots.bits[first + lane] & ~words[lane]) == 0)
-    suspects[first / 64] |= u64(found) <<% (first % 64)
+    suspects[first / 64] |= u64(found) << (first % 64)
   }
 
   suspects
@@ -244,8 +252,7 @@ simd fn Scanner.add_simple_line(self, edit found: Batch, text: [u8], line_number
   @add_row(edit found, read_simple_line(text), line_number)
 }
 
-// The same, for one that begins with xn--. Returns false, and
-// adds nothing, if it isn't a name.
+// The same, for one that begins with xn--. Returns false, and adds nothing, if it isn't a name.
 fn Scanner.add_encoded_line(self, edit found: Batch, text: [u8], line_number: Int) -> Bool {
   from text
 

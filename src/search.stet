@@ -1,7 +1,6 @@
 // Finds each name's closest marks. The index of bags narrows the marks down to a few, shuffles find
 // the slips from those, and the slips count once they've been replayed on the real letters.
 import bitset { BitSet }
-import hint
 import parallel
 import cpu/simd512
 import ./bags { BagIndex, Candidate, Keyed }
@@ -21,8 +20,7 @@ import ./slips { Route, max_slips }
 const narrow_width = 32
 const usual_far_keys = 12
 
-// Most matches are near, and far more marks have to be tried for two slips. So that's a second
-// round.
+// Two slips take many more lookups, so they're a second round, for names that fewer don't explain.
 table Round | max_slips: Int {
   near      | 1
   far       | 2
@@ -30,7 +28,7 @@ table Round | max_slips: Int {
 
 pub type Searcher {
   mark_labels: Grouped<Char>,
-  mark_bytes: List<u8>,  // This has a row's byte for each of those letters.
+  mark_bytes: List<u8>,  // This has a row's byte for each of those letters, and then padding.
   changes: Changes,
   scanner: Scanner,
   bags: BagIndex,
@@ -102,7 +100,6 @@ fn Searcher.judge(
   edit is_explained: [Bool],
   edit out: Collector,
 ) {
-  hint.no_inline()
   var found = List<Evidence>(), scratch = Scratch {}
   candidates = @distinct(lot)
   for candidate in candidates { @prefetch_mark(candidate.mark) }

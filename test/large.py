@@ -1,5 +1,5 @@
 #!/usr/bin/env python3
-"""Runs the built program on a list that takes several batches, and checks its report as a reader
+"""Runs the built program on a list that takes several sections, and checks its report as a reader
 would: by making each slip that it describes. A plain search says which matches there should be."""
 import os
 import random
@@ -102,3 +102,13 @@ matched = sum(label in closest for label in labels)
 assert len(expected) > matched, "some names should be equally close to several marks"
 assert sorted(read_report(groups)) == sorted(expected)
 assert totals == f"Checked {NAME_COUNT:,} names, and {matched:,} matched.\n", totals
+
+# A pipe is cut into sections in another way. Bad lines are listed in order, whichever core met them.
+bad_lines = range(10, NAME_COUNT, 40_000)
+for number in bad_lines:
+    names[number - 1] = "not a name"
+save("names", names)
+for path, piped in [("names", None), ("-", "\n".join(names))]:
+    run = subprocess.run(command[:-1] + [path], input=piped, capture_output=True, encoding="utf-8")
+    assert run.returncode == 1 and run.stdout.split("\n\n")[:-1] == groups, path
+    assert re.findall(r"line (\d+):", run.stderr) == [str(number) for number in bad_lines], path
