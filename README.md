@@ -51,26 +51,49 @@ All three files are UTF-8. Blank lines, and lines that begin with `#`, are ignor
 
 ## How it works
 A word is padded to a row of 16, 32 or 64 bytes, and each slip is a byte pattern that shuffles that
-row (src/rows.stet). The names are hashed and indexed, 16 MB at a time (src/batch.stet). Each mark's
-row is shuffled by every pattern and pair of patterns, and looked up among them (src/search.stet).
-A hit only counts once its slips have been replayed on the real letters (src/evidence.stet).
+row (src/rows.stet). The list is read on all cores, and each name goes through these steps.
 
-These times are from four cores of a Xeon, with the example's table unless they say otherwise.
+1. **Is it near any mark?** At the start, each mark is shuffled by every pattern and pair of
+   patterns, and the first eight letters of each result go in a Bloom filter (src/heads.stet). Most
+   lookalikes count as their letter there (src/skeletons.stet). The scan drops about 98 names in 100
+   by that filter (src/scanning.stet).
+2. **Which marks?** An index finds the few whose letters, in any order, are nearly the name's
+   (src/bags.stet).
+3. **By which slips?** Those marks are shuffled where they differ from the name (src/moves.stet).
+4. **Is that right?** The slips only count once they've been replayed on the real letters
+   (src/evidence.stet).
 
-| Names | Marks | Time |
+Matches wait in about 20 bytes each until the list ends (src/findings.stet), and the report is then
+made as it's written.
+
+## Speed
+bench/make_load.py writes 30 million names (570 MB), 20,000 marks and a table with five lookalikes
+for each letter. About 1 name in 100 matches, for a report of 48 MB. These times are from four shared
+cores of a Xeon with AVX-512, with the list in the page cache, and vary by a quarter.
+
+| Load | Time | Memory |
 |-|-|-|
-| 10 million | 1,000 | 0.6 s, in 93 MB |
-| 10 million | 100,000 | 8 s |
-| 10 million, with 50 lookalikes for every letter | 1,000 | 13 s |
-| 2 million that all match, for a report of 318 MB | 1,000 | 9 s, in 1.3 GB |
+| That one | 0.27 s | 43 MB |
+| The same, without AVX-512 | 0.35 s | |
+| The same, through a pipe | 0.7 s | 47 MB |
+| Just its first 100 names | 0.05 s | 36 MB |
+| A million names and 300,000 marks | 1.6 s | 410 MB |
+| 500,000 names that all match | 0.13 s | 44 MB |
+
+A name is tried against every mark that has nearly its letters. So the search is slow if thousands
+of marks are anagrams of each other: 100,000 names and 20,000 marks, each 20 random a's and b's, take
+30 s.
 
 ## What's proved and what's tested
-- **Checked on every match:** its slips turn the mark into exactly the name, apart from its ending,
-  and the table allows each of its lookalikes. That check is proved to accept all such slips and no
-  others, and a match can't be made whose slips don't give its name.
-- **Proved:** of the matches that the search finds for a name, all of those with the fewest slips
-  are kept, and no others.
+- **Checked on every match:** its slips turn the mark into exactly the name, apart from its ending.
+  That check is proved to accept all such slips and no others, and a match can't be made whose slips
+  don't give its name.
+- **Proved:** each lookalike that a slip can use is one that the table allows.
+- **Proved:** of the matches that a round of the search finds for a name, all of those with the
+  fewest slips are kept, and no others. One round tries up to one slip, and the next tries two. That
+  a name which the first round explains is left out of the second is only tested.
 - **Only tested:** that the search finds every name within two slips of each mark, by the fewest
-  slips. It's compared with a plain model, as the shuffles and the vector scan are with plain
-  versions. Reading the files, looking up the table, Punycode and the report's text are only tested
-  too. One test makes every slip in the printed report for two million names.
+  slips, and with all of the table's lookalikes. It's compared with a plain model, as the shuffles,
+  the vector scan and the whole report are with plain versions. Reading the files, Punycode, storing
+  the matches and the report's text are only tested too. One test makes every slip in the printed
+  report for two million names.
