@@ -1,4 +1,5 @@
 import random
+import ./loads
 import ./model
 import ./samples { name_of, table_of }
 import ./skeletons { Alphabet }
@@ -12,6 +13,27 @@ test "every word within two slips gets through" (_seed: u16) {
   filter = HeadFilter([alphabet.skeleton(mark.char_list())], alphabet.rules)
   for word, _ in model.distances(mark, groups) {
     expect filter.may_have(head_of(alphabet.skeleton(word.char_list())))
+  }
+}
+
+// The filter lets some other heads through, and so could hide one that was left out.
+test "the shuffles make the head of every word within two slips" (_seed: u16) {
+  set_time_limit(120s)
+  load = loads.any_load()
+  trace((load.marks, load.groups))
+  alphabet =
+    Alphabet(load.marks.map(mark => name_of(mark)), table_of(model.table_text(load.groups)))
+  shuffler = Shuffler(alphabet.rules)
+  seed = shuffler.seed(alphabet.skeleton(load.marks[0].char_list()))
+  var made = Set<u64>()
+  for class in 0..class_count {
+    var heads = List<u64>()
+    if ((seed.firsts >> class) & 1) != 0 { shuffler.add_heads(seed, u8(class), edit heads) }
+    made.extend(heads.filter(head => first_class(head) == class).map(head => trimmed(head)))
+  }
+
+  for word, _ in model.distances(load.marks[0], load.groups) {
+    expect made.has(head_of(alphabet.skeleton(word.char_list())))
   }
 }
 

@@ -1,5 +1,7 @@
 // These tests run the real main on a simulated machine.
+import sim
 import server/scenarios { CommandResult, run_command, start_command, write_file }
+import ./loads
 import ./model
 import ./plain
 import ./samples { name_of, table_of }
@@ -92,6 +94,15 @@ test "any report is the plain version's, down to the choice of slips" (_seed: u1
   trace((marks, groups))
   similar = model.table_text(groups)
   with_tool(() => check_report(marks.join("\n"), similar, labels.join(".com\n")))
+}
+
+test "so is one with long marks, and letters of every width" (_seed: u16) with scenarios {
+  set_time_limit(120s)
+  load = loads.any_load()
+  trace((load.marks, load.groups))
+  labels = List.filled_by(200, _ => model.any_label(load.marks.first_items(3), load.groups))
+  (marks, similar) = (load.marks.join("\n"), model.table_text(load.groups))
+  with_tool(() => check_report(marks, similar, labels.join(sim.one_of([".com\n", "\r\n"]))))
 }
 
 test "the report is the plain version's when a chapter has several marks" with scenarios {

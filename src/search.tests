@@ -1,3 +1,4 @@
+import ./loads
 import ./model { Groups, Match }
 import ./samples { name_of, table_of }
 
@@ -66,6 +67,23 @@ test "agrees with the model on any marks and table" (_seed: u16) {
     + List.filled_by(20, _ => model.any_label(marks, groups))
   trace((marks, groups))
   expect search(marks, labels, groups) == model.matches(marks, labels, groups)
+}
+
+test "agrees with the model on long marks, many letters and a large table" (_seed: u16) {
+  set_time_limit(120s)
+  load = loads.any_load()
+  trace((load.marks, load.groups))
+  labels = load.labels()
+  expect search(load.marks, labels, load.groups) == model.matches(load.marks, labels, load.groups)
+}
+
+test "a letter may have more lookalikes than a row has clues" {
+  set_time_limit(120s)
+  lookalikes = loads.exotic.first_items(each(27, 28, 29, 62))
+  var groups = Groups()
+  for other in lookalikes + ["b", "rn"] { groups.push(["a", other]) }
+  labels = model.distances("xaba", groups).keys()
+  expect search(["xaba"], labels, groups) == model.matches(["xaba"], labels, groups)
 }
 
 test "one name doesn't affect another" {
