@@ -1,11 +1,7 @@
 // The staff's table of similar-looking characters.
 import unicode
 import ./names
-import ./slips { Change, Lookalike }
-
-// One character, or two that are read as one, such as "rn". So no slip changes a word's length by
-// more than 1.
-pub type Shape = List<Char> where 1 <= it.size <= 2
+import ./slips { Change, Lookalike, Shape }
 
 // For each shape, the others that look like it, in the order of the file.
 // `mentions` counts how often the file has each letter.
@@ -25,36 +21,93 @@ pub fn Problem.message(self) -> Text {
 
 pub fn Table.new() -> Table { Table { similar: Map(), mentions: Map() } }
 
-// Adds a line such as "l 1 i", whose entries all look like each other.
-pub fn Table.add_line(edit self, line: [u8]) {
-  text = names.content(line) else return
+// Returns the entries of a line such as "l 1 i". A blank line or a comment has none.
+pub fn parse_group(line: [u8]) -> List<Shape> {
+  text = names.content(line) else return []
   shapes = unicode.words(text).map(parse_shape)
   if shapes.size < 2 { fail Problem.lone_entry }
+  shapes
+}
+
+// True if these are two different entries of the line.
+pub spec fn pairs_up(line: [u8], pair: Lookalike) -> Bool {
+  parse_group(line) returns shapes and joins(shapes, shapes, pair)
+}
+
+// Adds a line, whose entries all look like each other.
+pub fn Table.add_line(edit self, line: [u8]) {
+  claim if succeeds {
+    every pair: Lookalike {
+      @allows(pair) == ((old self).allows(pair) or pairs_up(line, pair))
+    }
+  }
+
+  shapes = parse_group(line)
   for from in shapes {
     for letter in from { @mentions.increment(letter) }
-    for to in shapes {
-      if from != to { @similar.get_or_insert(from, Set()).add(to) }
+  }
+
+  link(shapes, edit @similar)
+}
+
+spec fn links(similar: Map<Shape, Set<Shape>>, pair: Lookalike) -> Bool {
+  similar.get(pair.from) is some(others) and others.has(pair.to)
+}
+
+fn link(shapes: [Shape], edit similar: Map<Shape, Set<Shape>>) {
+  claim every pair: Lookalike {
+    links(similar, pair) == (links(old similar, pair) or joins(shapes, shapes, pair))
+  }
+
+  for done, from in shapes {
+    invariant every pair: Lookalike {
+      links(similar, pair) == (links(old similar, pair) or joins(shapes[..done], shapes, pair))
+    }
+
+    spec before = similar
+    for at, to in shapes {
+      invariant every pair: Lookalike {
+        links(similar, pair) == (links(before, pair) or joins([from], shapes[..at], pair))
+      }
+
+      if from != to { similar.get_or_insert(from, Set()).add(to) }
     }
   }
 }
 
-pub fn Table.allows(self, from: List<Char>, to: List<Char>) -> Bool {
-  @similar.get(from) is some(others) and others.has(to)
+spec fn joins(froms: [Shape], tos: [Shape], pair: Lookalike) -> Bool {
+  froms.has(pair.from) and tos.has(pair.to) and pair.from != pair.to
+}
+
+pub fn Table.allows(self, pair: Lookalike) -> Bool {
+  @similar.get(pair.from) is some(others) and others.has(pair.to)
 }
 
 pub fn Table.changes(self) -> Changes {
   // A letter is only ever replaced by something that the table says looks like it.
   claim every change in result.all {
-    if change is :replace(pair) { @allows(pair.from, pair.to) }
+    if change is :replace(pair) { @allows(pair) }
+  }
+
+  // No kind of slip is left out, and nor is any lookalike.
+  claim result.all.has(:swap) and result.all.has(:drop) and result.all.has(:double)
+  claim every pair: Lookalike {
+    if @allows(pair) { result.all.has(:replace(pair)) }
   }
 
   Changes { all: slips.changes_for(@pairs()) }
 }
 
 pub fn Table.pairs(self) -> List<Lookalike> {
+  claim every pair: Lookalike { result.has(pair) == @allows(pair) }
+
   var pairs = List<Lookalike>()
   for from, others in @similar {
-    for to in others { pairs.push(Lookalike { from, to }) }
+    invariant every pair: Lookalike {
+      pairs.has(pair) == (@allows(pair) and not _rest.has(pair.from))
+    }
+
+    pairs.extend(others.keys().map(to => Lookalike { from, to }))
   }
 
   pairs

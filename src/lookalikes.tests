@@ -1,7 +1,7 @@
 import ./samples { table_of }
 
 fn allows(text: Str, from: Str, to: Str) -> Bool {
-  table_of(text).allows(from.char_list(), to.char_list())
+  table_of(text).allows(Lookalike { from: from.char_list(), to: to.char_list() })
 }
 
 test "the entries of a line stand for each other, both ways" {

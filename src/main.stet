@@ -12,6 +12,7 @@ import ./names { Name }
 import ./report { Report }
 import ./search { Searcher }
 import ./sections
+import ./slips { Lookalike }
 
 // A core takes a section at a time, and reads it in batches that stay in its cache.
 const section_bytes = 2 << 20
@@ -61,9 +62,16 @@ fn read_marks(file: cli.File) -> List<Name> {
   marks
 }
 
-fn read_table(file: cli.File) -> Table {
+fn parse_table(text: [u8], file_name: Str) -> Table {
+  // The table allows what one of the file's lines pairs up, and nothing else.
+  claim if succeeds {
+    every pair: Lookalike {
+      result.allows(pair) == any line in text.parts('\n') { lookalikes.pairs_up(line, pair) }
+    }
+  }
+
   var similar = Table(), line_number = 0
-  for line in io.read(file.path()).split('\n') {
+  for line in text.split('\n') {
     line_number += 1
     similar.add_line(line) catch failure {
       message = match failure {
@@ -71,7 +79,7 @@ fn read_table(file: cli.File) -> Table {
         lookalikes.Problem(problem) => problem.message()
       }
 
-      fail BadLine { message: about_line(file.text(), line_number, message) }
+      fail BadLine { message: about_line(file_name, line_number, message) }
     }
   }
 
@@ -135,7 +143,7 @@ fn search_names(path: Path?, searcher: Searcher) -> List<Findings> {
 
 fn investigate(options: Options) -> Report {
   marks = read_marks(options.marks)
-  similar = read_table(options.similar)
+  similar = parse_table(io.read(options.similar.path()), options.similar.text())
   found = search_names(options.disputed?.path(), Searcher(marks, similar))
   Report(marks, similar.changes(), found)
 }

@@ -62,7 +62,9 @@ fn rules_brought(letter: Char, original: Char, similar: Table, counts: Counts) -
   others = similar.similar.get([letter]) else return 0
   others.count(to => {
     follows_letter = similar.is_dead_end(Lookalike { from: [letter], to }) and counts.of(to[0]) == 0
-    not follows_letter and to != [original] and not similar.allows([original], to)
+    not follows_letter
+      and to != [original]
+      and not similar.allows(Lookalike { from: [original], to })
   })
 }
 

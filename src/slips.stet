@@ -1,8 +1,12 @@
 // What each typing slip does to a word. This is the definition that the report answers to: the
 // vector code only proposes slips, and they are replayed here before they count as evidence.
 
+// One character, or two that are read as one, such as "rn". So no slip changes a word's length by
+// more than 1.
+pub type Shape = List<Char> where 1 <= it.size <= 2
+
 // Letters that can be mistaken for others, as "l" can for "1", or "m" for "rn".
-pub data Lookalike { from: List<Char>, to: List<Char> }
+pub data Lookalike { from: Shape, to: Shape }
 
 pub type Change = swap | drop | double | replace(Lookalike)
 
