@@ -18,6 +18,12 @@ pub data Entry {
 
 pub inline fn Entry.head(self) -> u64 { @skeleton.load_le64(0) }
 
+pub inline fn Entry.label(self, letters: [Char]) -> [Char] {
+  from letters
+
+  letters[@start..@start + @size]
+}
+
 pub data Unchecked { line_number: Int, problem: names.Problem }
 
 pub data Batch {
@@ -29,10 +35,6 @@ pub data Batch {
 }
 
 pub fn Batch.name_count(self) -> Size { @line_count - @blank_count - @unchecked.size }
-
-pub inline fn Batch.label(self, entry: Entry) -> [Char] {
-  @letters[entry.start..entry.start + entry.size]
-}
 
 // Adds the first letters of a row to `letters`.
 pub inline fn Batch.add_ascii(edit self, row: [u8; max_width], size: Size) {

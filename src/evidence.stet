@@ -6,8 +6,8 @@ import ./slips { Change, Route, Slip }
 // `number` is its place among the marks.
 pub data Mark { number: u32, label: [Char] }
 
-// A name, and its line in the list of names, which identifies it.
-pub data Disputed { line_number: Int, written: [u8], label: [Char] }
+// A name, and its line in the list of names. `number` is its place among those being judged.
+pub data Disputed { number: u32, line_number: Int, written: [u8], label: [Char] }
 
 pub type Evidence {
   pub readonly mark: Mark,
@@ -71,31 +71,62 @@ fn Scratch.replay(edit self, mark: [Char], route: Route, name: [Char], changes: 
   }
 }
 
-// Keeps, of the evidence about one name, all that has the fewest slips.
-pub fn keep_closest(edit found: List<Evidence>) {
+// All that goes in the report about some names. `matched` is how many of them have evidence.
+pub type Closest { pub readonly kept: List<Evidence>, pub readonly matched: Size }
+  // A name is never explained with two slips in one place, and with fewer in another.
+  claim every one in @kept { not is_beaten(one, @kept) }
+
+// Keeps the evidence that has the fewest slips for its name, whatever order it was found in.
+pub fn Closest.new(take found: List<Evidence>, name_count: Size) -> Closest {
   // A name reachable in one slip is never explained with two.
-  claim every kept in found { (old found).has(kept) and not is_beaten(kept, old found) }
+  claim every one in result.kept { found.has(one) and not is_beaten(one, found) }
 
   // A name equally close to several marks is listed under all of them.
-  claim every one in old found {
-    if not is_beaten(one, old found) { found.has(one) }
+  claim every one in found {
+    if not is_beaten(one, found) { result.kept.has(one) }
   }
 
-  var fewest = Int.max_value()
-  for at, one in found {
-    invariant every earlier in 0..at { fewest <= found[earlier].route.slip_count() }
-    invariant if at == 0 {
-      fewest > slips.max_slips
-    } else {
-      any other in found { other.route.slip_count() == fewest }
-    }
+  claim result.matched == range_list(0, name_count).count(number => is_about(found, number))
 
-    fewest = min(fewest, one.route.slip_count())
-  }
-
-  found.retain(one => one.route.slip_count() == fewest)
+  fewest = fewest_slips(found, name_count)
+  found.retain(one => fewest[one.disputed.number] == one.route.slip_count())
+  Closest { kept: found, matched: fewest.count(slip_count => slip_count != unexplained) }
 }
 
 spec fn is_beaten(one: Evidence, found: [Evidence]) -> Bool {
-  any other in found { other.route.slip_count() < one.route.slip_count() }
+  any other in found {
+    other.disputed.number == one.disputed.number
+      and other.route.slip_count() < one.route.slip_count()
+  }
+}
+
+pub spec fn is_about(found: [Evidence], number: Int) -> Bool {
+  any one in found { one.disputed.number == number }
+}
+
+pub const unexplained = slips.max_slips + 1
+
+// Returns the fewest slips in the evidence about each name.
+pub fn fewest_slips(found: [Evidence], name_count: Size) -> List<Int> {
+  claim result.size == name_count and are_fewest(result, found)
+
+  var fewest = List.filled(name_count, unexplained)
+  for at, one in found {
+    invariant fewest.size == name_count and are_fewest(fewest, found[..at])
+
+    fewest[one.disputed.number] = min(fewest[one.disputed.number], one.route.slip_count())
+  }
+
+  fewest
+}
+
+spec fn are_fewest(fewest: [Int], found: [Evidence]) -> Bool {
+  (every one in found {
+    one.disputed.number < fewest.size and fewest[one.disputed.number] <= one.route.slip_count()
+  })
+    and every number, slip_count in fewest {
+      slip_count == unexplained or any one in found {
+        one.disputed.number == number and one.route.slip_count() == slip_count
+      }
+    }
 }

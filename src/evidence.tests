@@ -4,9 +4,9 @@ const changes = table_of("m rn").changes()
 
 fn slip(at: u8, change: Change) -> Slip { slip_of(changes, at, change) }
 
-fn check(mark: [Char], route: Route, name: [Char]) -> Evidence? {
+fn check(mark: [Char], route: Route, name: [Char], number: u32 = 0) -> Evidence? {
   var scratch = Scratch {}
-  disputed = Disputed { line_number: 1, written: "", label: name }
+  disputed = Disputed { number, line_number: 1, written: "", label: name }
   Evidence.checked(Mark { number: 0, label: mark }, route, disputed, changes, edit scratch)
 }
 
@@ -31,15 +31,14 @@ test "wrong slips aren't evidence" {
 const letters = ['a', 'b', 'c']
 
 // Returns evidence that the name "a" is a mark with this many more letters dropped.
-fn shortened(count: Size) -> Evidence {
+fn shortened(count: Size, number: u32 = 0) -> Evidence {
   routes: [Route; 3] = [:itself, :one(slip(1, :drop)), :two(slip(1, :drop), slip(1, :drop))]
-  check(letters[..count + 1], routes[count], letters[..1]) else panic("the mark begins with a")
+  check(letters[..count + 1], routes[count], letters[..1], number)
+    else panic("the mark begins with a")
 }
 
 fn closest(counts: [Size]) -> List<Size> {
-  var found = counts.map(count => shortened(count))
-  keep_closest(edit found)
-  found.map(one => one.route.slip_count())
+  Closest(counts.map(count => shortened(count)), 1).kept.map(one => one.route.slip_count())
 }
 
 test "a closer mark wins, in either order" {
@@ -51,4 +50,11 @@ test "a closer mark wins, in either order" {
 test "ties are kept" {
   expect closest([1, 2, 1]) == [1, 1]
   expect closest([]).is_empty()
+}
+
+test "each name has its own closest marks, wherever its evidence is among the rest" {
+  found = Closest([shortened(2, 0), shortened(2, 2), shortened(1, 0), shortened(2, 2)], 4)
+  expect found.kept.map(one => (Int(one.disputed.number), one.route.slip_count()))
+    == [(2, 2), (0, 1), (2, 2)]
+  expect found.matched == 2
 }

@@ -2,7 +2,7 @@
 // read, so its matches wait here, packed into a tenth of the size of their text.
 import leb128
 import ./batch { Batch, Unchecked }
-import ./evidence { Evidence }
+import ./evidence { Closest, Evidence }
 import ./grouping { Grouped }
 import ./rows { max_width }
 import ./slips { Route, Slip, max_slips }
@@ -57,26 +57,26 @@ pub fn Collector.add_lines(edit self, batch: Batch) {
   })
 }
 
-// Adds one name, under each of its closest marks.
-pub fn Collector.add_name(edit self, closest: [Evidence]) {
-  @tally.matched += 1
-  (label, written) = (closest[0].disputed.label, closest[0].disputed.written)
-  is_ending = begins_with(written, label)
-  for one in closest {
-    start = @packed.size
-    pack(
-      Match {
-        mark: one.mark.number % @chapter_size,
-        route: one.route,
-        line_number: one.disputed.line_number,
-        is_ending,
-        written: written[if is_ending { label.size } else { 0 }..],
-      },
-      edit @packed,
-    )
+pub fn Collector.add_matches(edit self, closest: Closest) {
+  @tally.matched += closest.matched
+  for one in closest.kept { @add_match(one) }
+}
 
-    @spans.push(Span { chapter: one.mark.number / @chapter_size, start, end: @packed.size })
-  }
+fn Collector.add_match(edit self, one: Evidence) {
+  (label, written, start) = (one.disputed.label, one.disputed.written, @packed.size)
+  is_ending = begins_with(written, label)
+  pack(
+    Match {
+      mark: one.mark.number % @chapter_size,
+      route: one.route,
+      line_number: one.disputed.line_number,
+      is_ending,
+      written: written[if is_ending { label.size } else { 0 }..],
+    },
+    edit @packed,
+  )
+
+  @spans.push(Span { chapter: one.mark.number / @chapter_size, start, end: @packed.size })
 }
 
 fn begins_with(written: [u8], label: [Char]) -> Bool {

@@ -1,5 +1,5 @@
 import ./batch { Batch, Unchecked }
-import ./evidence { Disputed, Evidence, Mark, Scratch }
+import ./evidence { Closest, Disputed, Evidence, Mark, Scratch }
 import ./findings { Collector }
 import ./samples { name_of, replacing, slip_of, table_of }
 import ./slips { Route }
@@ -9,7 +9,7 @@ const changes = table_of("a а").changes()
 
 fn add(edit section: Collector, numbers: [u32], route: Route, written: Str, line_number: Int) {
   name = name_of(written)
-  disputed = Disputed { line_number, written, label: name.label }
+  disputed = Disputed { number: 0, line_number, written, label: name.label }
   var scratch = Scratch {}, closest = List<Evidence>()
   for number in numbers {
     mark = Mark { number, label: marks[number].label }
@@ -17,7 +17,7 @@ fn add(edit section: Collector, numbers: [u32], route: Route, written: Str, line
     closest.push(checked else panic("the slips hold"))
   }
 
-  section.add_name(closest)
+  section.add_matches(Closest(closest, name_count: 1))
 }
 
 fn Report.text(self) -> Text {

@@ -29,7 +29,8 @@ fn Scanner.expect_plain_scan(self, text: [u8]) {
     entry = kept[kept_count]
     kept_count += 1
     expect entry.line_number == line_number and entry.written == name.written.bytes
-    expect scanned.label(entry) == name.label and entry.row == rows.padded<max_width>(name.label)
+    expect entry.label(scanned.letters) == name.label
+      and entry.row == rows.padded<max_width>(name.label)
     expect entry.skeleton[..]
       == @alphabet.skeleton(name.label) + List.filled(max_width - entry.size, 0)
   }

@@ -4,8 +4,8 @@ import bitset { BitSet }
 import parallel
 import cpu/simd512
 import ./bags { BagIndex, Candidate, Keyed }
-import ./batch { Batch, Entry }
-import ./evidence { Disputed, Evidence, Mark, Scratch }
+import ./batch { Entry }
+import ./evidence { Closest, Disputed, Evidence, Mark, Scratch }
 import ./findings { Collector }
 import ./grouping { Grouped }
 import ./heads { HeadFilter }
@@ -19,6 +19,12 @@ import ./slips { Route, max_slips }
 
 const narrow_width = 32
 const usual_far_keys = 12
+
+// Some of a batch's names, which are judged together. Their evidence is held until then, so there
+// mustn't be too many.
+data Suspects { entries: [Entry], letters: [Char] }
+
+const max_suspects = 512
 
 // Two slips take many more lookups, so they're a second round, for names that fewer don't explain.
 table Round | max_slips: Int {
@@ -66,51 +72,56 @@ pub fn Searcher.collector(self) -> Collector { Collector(@mark_labels.starts.siz
 pub fn Searcher.search(self, text: [u8], edit out: Collector) {
   batch = @scanner.scan(text, out.tally.lines)
   out.add_lines(batch)
-  @explain(batch, edit out)
+  for entries in batch.entries.chunks(max_suspects) {
+    out.add_matches(Closest(@gather(Suspects { entries, letters: batch.letters }), entries.size))
+  }
 }
 
-// Explains each of the batch's names by its closest marks, if any is within two slips.
-fn Searcher.explain(self, batch: Batch, edit out: Collector) {
-  var own_keys = List<Keyed>(), is_explained = List.filled(batch.entries.size, false)
-  for number, entry in batch.entries {
+// Returns evidence about each of the suspects, which includes all of its closest marks.
+fn Searcher.gather(self, suspects: Suspects) -> List<Evidence> {
+  var own_keys = List<Keyed>(), found = List<Evidence>()
+  for number, entry in suspects.entries {
     if not entry.is_ruled_out {
       own_keys.push(Keyed { owner: u32(number), key: bags.key_of(entry.skeleton) })
     }
   }
 
-  @bags.each_lot(own_keys, lot => @judge(lot, batch, :near, edit is_explained, edit out))
+  @bags.each_lot(own_keys, lot => @judge(lot, suspects, :near, edit found))
 
   var far_keys = List<Keyed>()
   far_keys.reserve(own_keys.size * usual_far_keys)
-  for own in own_keys {
-    if not is_explained[own.owner] {
-      @bags.add_two_slip_keys(batch.entries[own.owner].skeleton, own, edit far_keys)
-    }
+  for own in unexplained(own_keys, found, suspects.entries.size) {
+    @bags.add_two_slip_keys(suspects.entries[own.owner].skeleton, own, edit far_keys)
   }
 
-  @bags.each_lot(far_keys, lot => @judge(lot, batch, :far, edit is_explained, edit out))
+  @bags.each_lot(far_keys, lot => @judge(lot, suspects, :far, edit found))
+  found
 }
 
-// Reports each name under the closest of its candidates that the round's slips reach, if any.
+// Returns the keys of the names that go on to the second round.
+fn unexplained(take keys: List<Keyed>, found: [Evidence], name_count: Size) -> List<Keyed> {
+  claim result == keys.filter(own => not evidence.is_about(found, own.owner))
+
+  fewest = evidence.fewest_slips(found, name_count)
+  keys.retain(own => fewest[own.owner] == evidence.unexplained)
+  keys
+}
+
+// Adds evidence for each candidate that the round's slips reach.
 fn Searcher.judge(
   self,
   lot: [Candidate],
-  batch: Batch,
+  suspects: Suspects,
   round: Round,
-  edit is_explained: [Bool],
-  edit out: Collector,
+  edit found: List<Evidence>,
 ) {
-  var found = List<Evidence>(), scratch = Scratch {}
+  from self, suspects
+
+  var scratch = Scratch {}
   candidates = @distinct(lot)
   for candidate in candidates { @prefetch_mark(candidate.mark) }
-  for at, candidate in candidates {
-    @add_evidence(candidate, batch, round, edit scratch, edit found)
-    if found.is_empty() or candidates.get(at + 1)?.name == candidate.name { continue }
-
-    evidence.keep_closest(edit found)
-    out.add_name(found)
-    found.clear()
-    is_explained[candidate.name] = true
+  for candidate in candidates {
+    @add_evidence(candidate, suspects, round, edit scratch, edit found)
   }
 }
 
@@ -141,17 +152,17 @@ inline fn Searcher.prefetch_mark(self, mark: u32) {
 inline fn Searcher.add_evidence(
   self,
   candidate: Candidate,
-  batch: Batch,
+  suspects: Suspects,
   round: Round,
   edit scratch: Scratch,
   edit found: List<Evidence>,
 ) {
-  from self, batch
+  from self, suspects
 
   if @mark_labels.group(candidate.mark).size + max_slips <= narrow_width {
-    @shuffle<narrow_width>(candidate, batch, round, edit scratch, edit found)
+    @shuffle<narrow_width>(candidate, suspects, round, edit scratch, edit found)
   } else {
-    @shuffle<max_width>(candidate, batch, round, edit scratch, edit found)
+    @shuffle<max_width>(candidate, suspects, round, edit scratch, edit found)
   }
 }
 
@@ -159,16 +170,16 @@ inline fn Searcher.add_evidence(
 simd fn Searcher.shuffle<width>(
   self,
   candidate: Candidate,
-  batch: Batch,
+  suspects: Suspects,
   round: Round,
   edit scratch: Scratch,
   edit found: List<Evidence>,
 ) {
-  from self, batch
+  from self, suspects
   require width == 32 or width == 64
 
   simd512.enable()
-  entry = batch.entries[candidate.name]
+  entry = suspects.entries[candidate.name]
   mark = Mark { number: candidate.mark, label: @mark_labels.group(candidate.mark) }
   growth = entry.size - mark.label.size
   if growth.abs() > round.max_slips { return }
@@ -177,9 +188,10 @@ simd fn Searcher.shuffle<width>(
   mark_row = rows.cut_to(rows.load<width>(@mark_bytes[start..]), mark.label.size)
   @propose(mark_row, rows.load<width>(entry.row), growth, round, route => {
     disputed = Disputed {
+      number: candidate.name,
       line_number: entry.line_number,
       written: entry.written,
-      label: batch.label(entry),
+      label: entry.label(suspects.letters),
     }
 
     found.push(Evidence.checked(mark, route, disputed, @changes, edit scratch) else return false)
