@@ -1,10 +1,12 @@
 // Writes the evidence out for the panel, grouped by mark.
+part proofs/report
+
 import ./findings { Findings, Match, Tally }
 import ./grouping { Grouped }
 import ./lookalikes { Changes }
 import ./names { Name }
 import ./slips { Change, Slip, max_slips }
-import ./spellings { Letters, Spelling }
+import ./spellings { Letters, Spelling, offset, utf8 }
 
 const usual_entry_bytes = 160
 
@@ -34,13 +36,26 @@ pub fn Report.new(take marks: List<Name>, changes: Changes, take found: List<Fin
   report
 }
 
+spec fn Edit.stands_for(self, change: Change) -> Bool {
+  match change {
+    :swap => self is :swap
+    :drop => self is :drop
+    :double => self is :double
+    :replace(pair) => self is :replace(it)
+      and it.removed == utf8(pair.from).size
+      and it.inserted.utf8() == utf8(pair.to)
+  }
+}
+
 fn edit_for(change: Change) -> Edit {
+  claim result.stands_for(change)
+
   match change {
     :swap => :swap
     :drop => :drop
     :double => :double
     :replace(pair) => {
-      (from, to) = (Text.from_chars(pair.from), Text.from_chars(pair.to))
+      (from, to) = (spellings.encode(pair.from), spellings.encode(pair.to))
       action = "replace {quote(from)} with {quote(to)}"
       :replace(Replacement { removed: from.size, inserted: Letters.of(to), action })
     }
@@ -73,7 +88,7 @@ pub fn Report.chapter(self, number: Size) -> List<u8> {
   for at, mark in marks {
     listed = order.items[order.starts[at * ranks]..order.starts[(at + 1) * ranks]]
     page.text.extend("{mark.written}: {listed.size.with_noun("name", "names")}\n")
-    label = Spelling(Text.from_chars(mark.label))
+    label = Spelling(mark.label)
     for position in listed { page.add_entry(label, matches[position]) }
     page.text.push('\n')
   }
@@ -126,22 +141,51 @@ inline fn add_title(edit out: List<u8>, one: Match, label: Spelling, summary: St
   out.extend(summary)
 }
 
+// A slip, with the words before and after it.
+data Step { change: Change, at: Size, word: List<Char>, slipped: List<Char> }
+
+// True if the step holds, and these are its change, its position and its first word.
+spec fn Step.begins(self, change: Edit, at: Size, word: Spelling) -> Bool {
+  @change.gives(@at, @word, @slipped)
+    and change.stands_for(@change)
+    and at == @at
+    and word.utf8() == utf8(@word)
+}
+
 // Sets `slipped` to the word after the slip, and returns the byte at which the slip starts.
 simd fn make_slip(change: Edit, at: Size, word: Spelling, edit slipped: Spelling) -> Size {
+  claim every step: Step {
+    if step.begins(change, at, word) {
+      slipped.utf8() == utf8(step.slipped) and result == offset(step.word, at)
+    }
+  }
+
   start = word.start_of(at)
+  (removed, inserted) = bytes_changed(change, word, start)
+  slipped.splice(word, start, removed, inserted)
+  start
+}
+
+// Returns how many bytes the change removes from `start` on, and what it puts there.
+inline fn bytes_changed(change: Edit, word: Spelling, start: Size) -> (Size, Letters) {
+  claim every step: Step {
+    if step.begins(change, step.at, word) and start == offset(step.word, step.at) {
+      step.is_splice(result.0, result.1.utf8())
+    }
+  } by {
+    step_in_bytes(step)
+  }
+
   letter = word.letter_from(start)
-  (removed, inserted) = match change {
+  match change {
     :swap => {
       swapped = word.letter_from(start + letter.size).then(letter)
       (Size(swapped.size), swapped)
     }
-    :drop => (Size(letter.size), Letters {})
+    :drop => (Size(letter.size), Letters.empty())
     :double => (Size(0), letter)
     :replace(pair) => (pair.removed, pair.inserted)
   }
-
-  slipped.splice(word, start, removed, inserted)
-  start
 }
 
 simd fn add_step(

@@ -119,6 +119,7 @@ pub inline fn shifted_differences<width>(row: [u8; width], other: [u8; width], s
 // Returns the first bytes as a row.
 pub inline fn load<width>(bytes: [u8]) -> [u8; width] {
   require width <= bytes.size
+  claim result[..] == bytes[..width]
 
   var row = [u8(0); width]
   for lane in 0..width { row[lane] = bytes[lane] }

@@ -6,7 +6,7 @@ fn Spelling.text(self) -> Text {
 
 test "a letter can be replaced anywhere, even in the longest word" {
   letters = each("a", "aя€😀", "😀").repeat(64).char_list().first_items(each(1, 32, 33, 64)).list()
-  (word, inserted) = (Spelling(Text.from_chars(letters)), each("", "b", "😁😁"))
+  (word, inserted) = (Spelling(letters), each("", "b", "😁😁"))
   var slipped = Spelling()
   for at, letter in letters {
     start = word.start_of(at)
