@@ -18,7 +18,7 @@ pub type Evidence {
   // Applying the slips to the mark gives exactly the disputed name, apart from its ending.
   claim leads_to(@mark.label, @route, @disputed.label, @changes.all)
 
-spec fn leads_to(mark: [Char], route: Route, name: [Char], changes: [Change]) -> Bool {
+pub spec fn leads_to(mark: [Char], route: Route, name: [Char], changes: [Change]) -> Bool {
   match route {
     :itself => mark == name
     :one(only) => gives(only, mark, name, changes)
@@ -28,7 +28,7 @@ spec fn leads_to(mark: [Char], route: Route, name: [Char], changes: [Change]) ->
   }
 }
 
-spec fn gives(slip: Slip, word: [Char], slipped: [Char], changes: [Change]) -> Bool {
+pub spec fn gives(slip: Slip, word: [Char], slipped: [Char], changes: [Change]) -> Bool {
   slip.change < changes.size and changes[slip.change].gives(slip.at, word, slipped)
 }
 

@@ -6,6 +6,7 @@ import ./evidence { Closest, Evidence }
 import ./grouping { Grouped }
 import ./rows { max_width }
 import ./slips { Route, Slip, max_slips }
+import ./spellings { utf8 }
 
 // The report is written in chapters, each of which is about a run of marks.
 pub const chapter_count = 256
@@ -24,6 +25,12 @@ pub fn Tally.add(edit self, other: Tally) {
 // `mark` counts from the chapter's first, and `line_number` from the section's. A name that's
 // written as its label and then an ending has just that ending in `written`.
 pub data Match { mark: Size, route: Route, line_number: Int, is_ending: Bool, written: [u8] }
+
+pub spec fn Match.stands_for(self, one: Evidence) -> Bool {
+  @route == one.route
+    and one.disputed.written
+      == if @is_ending { utf8(one.disputed.label) + @written } else { @written }
+}
 
 // Where a match is among the packed bytes.
 data Span { chapter: Size = 0, start: Size = 0, end: Size = 0 }

@@ -1,12 +1,14 @@
 // Writes the evidence out for the panel, grouped by mark.
 part proofs/report
 
+import ./evidence { Evidence }
 import ./findings { Findings, Match, Tally }
 import ./grouping { Grouped }
 import ./lookalikes { Changes }
 import ./names { Name }
 import ./slips { Change, Slip, max_slips }
 import ./spellings { Letters, Spelling, offset, utf8 }
+import ./wording
 
 const usual_entry_bytes = 160
 
@@ -14,7 +16,7 @@ data Section { lines_before: Int, findings: Findings }
 
 // A change as it's made in UTF-8. `action` is what the report calls it.
 type Edit = swap | drop | double | replace(Replacement)
-data Replacement { removed: Size, inserted: Letters, action: Text }
+data Replacement { removed: Size, inserted: Letters, action: List<u8> }
 
 pub type Report {
   marks: List<Name>,
@@ -44,7 +46,12 @@ spec fn Edit.stands_for(self, change: Change) -> Bool {
     :replace(pair) => self is :replace(it)
       and it.removed == utf8(pair.from).size
       and it.inserted.utf8() == utf8(pair.to)
+      and it.action == wording.action(change, 0, [])
   }
+}
+
+spec fn stand_for(edits: [Edit], changes: [Change]) -> Bool {
+  edits.size == changes.size and every at, change in changes { edits[at].stands_for(change) }
 }
 
 fn edit_for(change: Change) -> Edit {
@@ -56,7 +63,9 @@ fn edit_for(change: Change) -> Edit {
     :double => :double
     :replace(pair) => {
       (from, to) = (spellings.encode(pair.from), spellings.encode(pair.to))
-      action = "replace {quote(from)} with {quote(to)}"
+      var action = List<u8>()
+      add_quoted(edit action, "replace ", Letters.of(from))
+      add_quoted(edit action, " with ", Letters.of(to))
       :replace(Replacement { removed: from.size, inserted: Letters.of(to), action })
     }
   }
@@ -115,6 +124,15 @@ type Page {
 }
 
 simd fn Page.add_entry(edit self, mark: Spelling, one: Match) {
+  claim @edits == old @edits
+  claim every found: Evidence {
+    if one.stands_for(found)
+        and mark.utf8() == utf8(found.mark.label)
+        and stand_for(@edits, found.changes.all) {
+      @text == old @text + wording.entry(found, one.line_number)
+    }
+  }
+
   match one.route {
     :itself => add_title(edit @text, one, mark, "): the mark itself\n")
     :one(only) => {
@@ -133,6 +151,14 @@ simd fn Page.add_entry(edit self, mark: Spelling, one: Match) {
 }
 
 inline fn add_title(edit out: List<u8>, one: Match, label: Spelling, summary: Str) {
+  claim out
+    == old out
+      + "  "
+      + (if one.is_ending { label.utf8() + one.written } else { one.written })
+      + " (line "
+      + signed_decimal(one.line_number)
+      + summary
+
   out.extend("  ")
   if one.is_ending { label.add_to(edit out) }
   out.extend(one.written)
@@ -196,11 +222,34 @@ simd fn add_step(
   word: Spelling,
   slipped: Spelling,
 ) {
+  claim every step: Step {
+    if step.begins(change, slip.at, word)
+        and start == offset(step.word, step.at)
+        and slipped.utf8() == utf8(step.slipped) {
+      out == old out + wording.step(step.change, step.at, step.word, step.slipped)
+    }
+  }
+
   out.extend("    ")
   word.add_to(edit out)
   out.extend(" -> ")
   slipped.add_to(edit out)
   out.extend(": ")
+  add_action(edit out, change, word, start)
+  out.extend(" at position ")
+  out.extend_number(slip.at + 1, 10)
+  out.push('\n')
+}
+
+inline fn add_action(edit out: List<u8>, change: Edit, word: Spelling, start: Size) {
+  claim every step: Step {
+    if step.begins(change, step.at, word) and start == offset(step.word, step.at) {
+      out == old out + wording.action(step.change, step.at, step.word)
+    }
+  } by {
+    step_in_bytes(step)
+  }
+
   letter = word.letter_from(start)
   match change {
     :swap => {
@@ -211,20 +260,23 @@ simd fn add_step(
     :double => add_quoted(edit out, "double ", letter)
     :replace(pair) => out.extend(pair.action)
   }
-
-  out.extend(" at position ")
-  out.extend_number(slip.at + 1, 10)
-  out.push('\n')
 }
 
-inline fn add_quoted(edit out: List<u8>, before: Str, letter: Letters) {
+inline fn add_quoted(edit out: List<u8>, before: Str, letters: Letters) {
+  claim out == old out + before + wording.quoted(letters.utf8())
+
   out.extend(before)
-  if letter.size == 1 { return out.extend(['"', u8(letter.bytes), '"']) }
-  out.extend(quote(letter.bytes.le_bytes()[..letter.size].utf8_lossy()))
+  if letters.bytes < 128 and letters.size == 1 { return out.extend(['"', u8(letters.bytes), '"']) }
+  bytes = letters.bytes.le_bytes()
+  add_any_quoted(edit out, bytes[..letters.size])
 }
 
-// A lookalike can't be told from the real letter on paper, so beyond ASCII it gets its code points.
-fn quote(text: Str) -> Text {
-  if text.is_ascii() { return "\"{text}\"" }
-  "\"{text}\" ({text.char_list().map(names.code_point).join(" ")})"
+fn add_any_quoted(edit out: List<u8>, text: [u8]) {
+  require text.size <= 8
+  claim out == old out + wording.quoted(text)
+
+  out.push('"')
+  out.extend(text)
+  out.push('"')
+  if wording.code_points(text) is some(note) { out.extend(note) }
 }

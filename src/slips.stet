@@ -17,6 +17,8 @@ pub const typing_changes: List<Change> = [:swap, :drop, :double]
 // list of changes.
 pub data Slip { at: u8, change: u32 }
 
+pub spec fn Slip.change_in(self, changes: [Change]) -> Change { changes.get(@change) else :swap }
+
 pub const max_slips = 2
 
 // The slips that lead from a mark to a name.
@@ -46,6 +48,22 @@ pub spec fn Change.gives(self, at: Size, word: [Char], slipped: [Char]) -> Bool 
         and word[at..end] == pair.from
         and slipped == word[..at] + pair.to + word[end..]
     }
+  }
+}
+
+// Returns the word that this change gives, if it gives any.
+pub spec fn Change.made(self, at: Size, word: [Char]) -> List<Char> {
+  claim every slipped: List<Char> {
+    if @gives(at, word, slipped) { result == slipped }
+  }
+
+  if at > word.size { return word }
+  (before, rest) = (word[..at], word[at..])
+  before + match self {
+    :swap => rest.first_items(2).reversed() + rest[min(2, rest.size)..]
+    :drop => rest[min(1, rest.size)..]
+    :double => rest.first_items(1) + rest
+    :replace(pair) => pair.to + rest[min(pair.from.size, rest.size)..]
   }
 }
 

@@ -1,0 +1,63 @@
+// What the report says about a piece of evidence. report.stet is proved to write exactly this.
+import ./evidence { Evidence }
+import ./names
+import ./slips { Change, Slip }
+import ./spellings { utf8 }
+
+// The name is given as its line spells it, and the last slip ends at its label.
+pub spec fn entry(one: Evidence, line_number: Int) -> List<u8> {
+  (mark, name, changes) = (one.mark.label, one.disputed.label, one.changes.all)
+  "  " + one.disputed.written + " (line " + signed_decimal(line_number) + match one.route {
+    :itself => "): the mark itself\n".bytes
+    :one(only) => "): 1 slip\n" + step(only.change_in(changes), only.at, mark, name)
+    :two(first, second) => {
+      between = first.change_in(changes).made(first.at, mark)
+      "): 2 slips\n"
+        + step(first.change_in(changes), first.at, mark, between)
+        + step(second.change_in(changes), second.at, between, name)
+    }
+  }
+}
+
+pub spec fn step(change: Change, at: Int, word: [Char], slipped: [Char]) -> List<u8> {
+  opaque
+  "    "
+    + utf8(word)
+    + " -> "
+    + utf8(slipped)
+    + ": "
+    + action(change, at, word)
+    + " at position "
+    + signed_decimal(at + 1)
+    + "\n"
+}
+
+pub spec fn action(change: Change, at: Int, word: [Char]) -> List<u8> {
+  match change {
+    :swap => "swap " + quoted(letter_at(word, at)) + " and " + quoted(letter_at(word, at + 1))
+    :drop => "drop " + quoted(letter_at(word, at))
+    :double => "double " + quoted(letter_at(word, at))
+    :replace(pair) => "replace " + quoted(utf8(pair.from)) + " with " + quoted(utf8(pair.to))
+  }
+}
+
+pub spec fn letter_at(word: [Char], at: Int) -> List<u8> {
+  if word.get(at) is some(letter) { utf8_of(Int(letter)) } else { [] }
+}
+
+pub spec fn quoted(text: [u8]) -> List<u8> {
+  opaque
+  is_ascii = every byte in text { byte < 128 }
+  if not is_ascii and text.size <= 8 and code_points(text) is some(note) {
+    return "\"" + text + "\"" + note
+  }
+
+  "\"" + text + "\""
+}
+
+// A lookalike can't be told from the real letter on paper, so beyond ASCII it gets its code points.
+// This is the one part of the wording that's shared with the code, and so is only tested.
+pub fn code_points(text: [u8]) -> Text? {
+  if text.is_ascii() { return none }
+  " ({text.utf8_lossy().char_list().map(names.code_point).join(" ")})"
+}
