@@ -1,4 +1,5 @@
 // Items in numbered groups, all in one list.
+part proofs/grouping
 
 pub type Grouped<T: Plain> { pub readonly starts: List<u32>, pub readonly items: List<T> }
 
@@ -25,4 +26,91 @@ pub inline fn Grouped.new<T: Plain>(
 
 pub inline fn Grouped.group<T: Plain>(self, number: Int) -> [T] {
   @items[@starts[number]..@starts[number + 1]]
+}
+
+// Groups the positions in a list of group numbers by what they hold.
+pub fn positions(numbers: [Size], group_count: Size) -> Grouped<Int> {
+  claim result.starts.size == group_count + 1
+  claim every number in 0..group_count {
+    result.starts[number] <= result.starts[number + 1] <= result.items.size
+      and result.group(number) == positions_of(numbers, number, numbers.size)
+  }
+
+  var starts = first_places(numbers, group_count), items = List.filled(numbers.size, 0)
+  for at, number in numbers {
+    invariant starts.size == group_count + 1 and starts[0] == 0 and items.size == numbers.size
+    invariant every group in 0..group_count {
+      starts[group + 1] == count_below(numbers, group) + positions_of(numbers, group, at).size
+    }
+
+    invariant every group in 0..group_count {
+      holds_at(items, count_below(numbers, group), positions_of(numbers, group, at))
+    }
+
+    prove every group in 0..group_count {
+      count_below(numbers, group) + positions_of(numbers, group, at + 1).size
+        <= count_below(numbers, group + 1)
+    } by {
+      has_room(numbers, group, at + 1)
+    }
+
+    prove every group in 0..group_count {
+      if group < number {
+        count_below(numbers, group + 1) <= count_below(numbers, number)
+      } else if group > number {
+        count_below(numbers, number + 1) <= count_below(numbers, group)
+      }
+    }
+
+    items[starts[number + 1]] = at
+    starts[number + 1] += 1
+  }
+
+  prove every group in 0..group_count {
+    count_below(numbers, group) + positions_of(numbers, group, numbers.size).size
+      == count_below(numbers, group + 1)
+  } by {
+    has_room(numbers, group, numbers.size)
+  }
+
+  Grouped { starts, items }
+}
+
+// Returns the positions before `end` that hold this number.
+pub spec fn positions_of(numbers: [Size], number: Int, end: Int) -> List<Int> {
+  range_list(0, end).filter(at => numbers.get(at) == number)
+}
+
+// Returns a zero, and then where each group starts.
+fn first_places(numbers: [Size], group_count: Size) -> List<u32> {
+  claim result.size == group_count + 1 and result[0] == 0
+  claim every group in 0..group_count { result[group + 1] == count_below(numbers, group) }
+
+  var starts = List<u32>.filled(group_count + 1, 0), total: u32 = 0
+  for at, number in numbers {
+    invariant starts.size == group_count + 1 and starts[0] == 0
+    invariant every group in 0..group_count {
+      starts[group + 1] == numbers[..at].count(other => other == group)
+    }
+
+    starts[number + 1] += 1
+  }
+
+  for group in 0..group_count {
+    invariant starts.size == group_count + 1
+      and starts[0] == 0
+      and total == count_below(numbers, group)
+    invariant every other in 0..group_count {
+      starts[other + 1]
+        == if other < group {
+          count_below(numbers, other)
+        } else {
+          numbers.count(number => number == other)
+        }
+    }
+
+    total += replace(edit starts[group + 1], total)
+  }
+
+  starts
 }

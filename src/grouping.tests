@@ -4,3 +4,5 @@ test "each group has its own items, in order" (items: List<u8>) {
     expect grouped.group(number) == items.filter(item => item % 5 == number)
   }
 }
+
+expect positions([2, 0, 2, 3], 4).items == [1, 0, 2, 3]
