@@ -7,7 +7,7 @@ import ./slips { Change, Route, Slip }
 pub data Mark { number: u32, label: [Char] }
 
 // A name, and its line in the list of names. `number` is its place among those being judged.
-pub data Disputed { number: u32, line_number: Int, written: [u8], label: [Char] }
+pub data Disputed { number: u32, line_number: Size, written: [u8], label: [Char] }
 
 pub type Evidence {
   pub readonly mark: Mark,

@@ -1,15 +1,19 @@
 // What was found in one section of the list. The report can't begin until the whole list has been
 // read, so its matches wait here, packed into a tenth of the size of their text.
+part proofs/findings
+
 import leb128
 import ./batch { Batch, Unchecked }
 import ./evidence { Closest, Evidence }
-import ./grouping { Grouped }
+import ./grouping
 import ./rows { max_width }
 import ./slips { Route, Slip, max_slips }
 import ./spellings { utf8 }
 
 // The report is written in chapters, each of which is about a run of marks.
 pub const chapter_count = 256
+
+pub type ChapterSize = u32 where it > 0
 
 pub fn marks_per_chapter(mark_count: Size) -> Size { mark_count / chapter_count + 1 }
 
@@ -32,27 +36,53 @@ pub spec fn Match.stands_for(self, one: Evidence) -> Bool {
       == if @is_ending { utf8(one.disputed.label) + @written } else { @written }
 }
 
-// Where a match is among the packed bytes.
-data Span { chapter: Size = 0, start: Size = 0, end: Size = 0 }
-
-// Collects a section's findings, in the order that they're made.
+// Collects a section's findings, in the order that they're made. Each match has its chapter in
+// `chapters`, and is packed from its place in `starts` to the next.
 pub type Collector {
-  chapter_size: u32,
+  pub readonly chapter_size: ChapterSize,
+  pub readonly matches: ProofOnly<List<Evidence>> = proof_only([]),
   packed: List<u8> = [],
-  spans: List<Span> = [],
+  starts: List<Size> = [0],
+  chapters: List<Size> = [],
   unchecked: List<Unchecked> = [],
   pub readonly tally: Tally = Tally {},
 }
+  claim @chapters == @matches.map(one => Int(one.mark.number / @chapter_size))
+  claim @starts.size == @matches.size + 1 and @starts[@matches.size] == @packed.size
+  claim every at, one in @matches {
+    is_between(@packed, @starts[at], @starts[at + 1], packing(one, @chapter_size))
+  }
 
 pub type Findings {
+  pub readonly chapter_size: ChapterSize,
+  pub readonly matches: ProofOnly<List<Evidence>>,
   packed: List<u8>,
   chapter_starts: List<Size>,
   pub unchecked: List<Unchecked>,
   pub readonly tally: Tally,
 }
+  claim @chapter_starts.size == chapter_count + 1
+  claim every chapter in 0..chapter_count {
+    is_between(
+      @packed,
+      @chapter_starts[chapter],
+      @chapter_starts[chapter + 1],
+      packings(in_chapter(@matches, chapter, @chapter_size), @chapter_size),
+    )
+  }
+
+pub spec fn in_chapter(
+  matches: [Evidence],
+  chapter: Int,
+  chapter_size: ChapterSize,
+) -> List<Evidence> {
+  matches.filter(one => one.mark.number / chapter_size == chapter)
+}
 
 pub fn Collector.new(mark_count: Size) -> Collector {
-  Collector { chapter_size: u32(marks_per_chapter(mark_count)) }
+  claim result.matches.is_empty() and result.chapter_size == marks_per_chapter(mark_count)
+
+  Collector { chapter_size: ChapterSize(marks_per_chapter(mark_count)) }
 }
 
 pub fn Collector.add_lines(edit self, batch: Batch) {
@@ -65,47 +95,63 @@ pub fn Collector.add_lines(edit self, batch: Batch) {
 }
 
 pub fn Collector.add_matches(edit self, closest: Closest) {
+  claim @matches == old @matches + closest.kept
+
   @tally.matched += closest.matched
   for one in closest.kept { @add_match(one) }
 }
 
 fn Collector.add_match(edit self, one: Evidence) {
-  (label, written, start) = (one.disputed.label, one.disputed.written, @packed.size)
-  is_ending = begins_with(written, label)
-  pack(
-    Match {
-      mark: one.mark.number % @chapter_size,
-      route: one.route,
-      line_number: one.disputed.line_number,
-      is_ending,
-      written: written[if is_ending { label.size } else { 0 }..],
-    },
-    edit @packed,
-  )
+  claim @matches == old @matches + [one]
 
-  @spans.push(Span { chapter: one.mark.number / @chapter_size, start, end: @packed.size })
-}
-
-fn begins_with(written: [u8], label: [Char]) -> Bool {
-  if written.size < label.size { return false }
-  for at, letter in label {
-    if Int(letter) != written[at] or written[at] >= 128 { return false }
-  }
-
-  true
+  pack(one, @chapter_size, edit @packed)
+  @starts.push(@packed.size)
+  @chapters.push(one.mark.number / @chapter_size)
+  @matches = proof_only(@matches + [one])
 }
 
 pub fn Collector.finish(take self) -> Findings {
+  claim result.matches == @matches and result.chapter_size == @chapter_size
+
   var packed = List<u8>(), chapter_starts: List<Size> = [0]
-  spans =
-    Grouped.new(chapter_count, Span {}, 0, add => for span in @spans { add(span.chapter, span) })
+  order = grouping.positions(@chapters, chapter_count)
   packed.reserve_exact(@packed.size)
   for chapter in 0..chapter_count {
-    for span in spans.group(chapter) { packed.extend(@packed[span.start..span.end]) }
+    invariant chapter_starts.size == chapter + 1 and chapter_starts[chapter] == packed.size
+    invariant every done in 0..chapter {
+      is_between(
+        packed,
+        chapter_starts[done],
+        chapter_starts[done + 1],
+        packings(in_chapter(@matches, done, @chapter_size), @chapter_size),
+      )
+    }
+
+    proof picks_chapter(@matches, @chapters, chapter, @chapter_size, @matches.size)
+    @copy_matches(order.group(chapter), edit packed)
     chapter_starts.push(packed.size)
   }
 
-  Findings { packed, chapter_starts, unchecked: take @unchecked, tally: @tally }
+  Findings {
+    chapter_size: @chapter_size,
+    matches: @matches,
+    packed,
+    chapter_starts,
+    unchecked: take @unchecked,
+    tally: @tally,
+  }
+}
+
+inline fn Collector.copy_matches(self, positions: [Int], edit out: List<u8>) {
+  proved require every at in positions { 0 <= at < @matches.size }
+  claim out == old out + packings(positions.map(at => @matches[at]), @chapter_size)
+
+  for done, at in positions {
+    invariant out
+      == old out + packings(positions[..done].map(earlier => @matches[earlier]), @chapter_size)
+
+    out.extend(@packed[@starts[at]..@starts[at + 1]])
+  }
 }
 
 pub fn Findings.prefetch(self, chapter: Size) {
@@ -115,38 +161,103 @@ pub fn Findings.prefetch(self, chapter: Size) {
 // Adds the chapter's matches to `out`, in the order that they were found.
 pub fn Findings.unpack(self, chapter: Size, lines_before: Int, edit out: List<Match>) {
   from self
+  require chapter < chapter_count
+  spec wanted = in_chapter(@matches, chapter, @chapter_size)
+  claim out.size == (old out).size + wanted.size and out[..(old out).size] == old out
+  claim every at, one in wanted { @gives(out[(old out).size + at], one, lines_before) }
 
-  packed = @packed[@chapter_starts[chapter]..@chapter_starts[chapter + 1]]
-  var at = 0
-  while at < packed.size {
-    heading = read_number(packed, edit at)
-    route: Route = match heading % (max_slips + 1) {
-      0 => :itself
-      1 => :one(read_slip(packed, edit at))
-      else => :two(read_slip(packed, edit at), read_slip(packed, edit at))
+  var at: Int = @chapter_starts[chapter]
+  spec var count = 0
+  while at < @chapter_starts[chapter + 1] {
+    invariant 0 <= count <= wanted.size
+      and out.size == (old out).size + count
+      and out[..(old out).size] == old out
+    invariant is_between(
+      @packed,
+      at,
+      @chapter_starts[chapter + 1],
+      packings(wanted[count..], @chapter_size),
+    )
+    invariant every done in 0..count {
+      @gives(out[(old out).size + done], wanted[done], lines_before)
     }
 
-    line_number = lines_before + read_number(packed, edit at)
-    spelling = read_number(packed, edit at)
-    written = packed[at..at + spelling / 2]
-    at += written.size
-    out.push(Match {
-      mark: heading / (max_slips + 1),
-      route,
-      line_number,
-      is_ending: spelling % 2 == 1,
-      written,
-    })
+    prove count < wanted.size
+    proof first_packing(@packed, at, @chapter_starts[chapter + 1], wanted[count..], @chapter_size)
+    out.push(@read_match(edit at, lines_before))
+    spec count += 1
+  }
+
+  prove count == wanted.size by {
+    if count < wanted.size {
+      first_packing(@packed, at, @chapter_starts[chapter + 1], wanted[count..], @chapter_size)
+    }
   }
 }
 
-inline fn pack(one: Match, edit out: List<u8>) {
-  put_number(edit out, one.mark * (max_slips + 1) + one.route.slip_count())
+// True if the match has all that the report needs of the evidence.
+pub spec fn Findings.gives(self, found: Match, one: Evidence, lines_before: Int) -> Bool {
+  found.stands_for(one)
+    and found.mark == one.mark.number % @chapter_size
+    and found.line_number == lines_before + one.disputed.line_number
+}
+
+inline fn pack(one: Evidence, chapter_size: ChapterSize, edit out: List<u8>) {
+  claim out == old out + packing(one, chapter_size)
+
+  (label, written) = (one.disputed.label, one.disputed.written)
+  is_ending = begins_with(written, label)
+  rest = written[if is_ending { label.size } else { 0 }..]
+  put_number(
+    edit out,
+    Int(one.mark.number % chapter_size) * (max_slips + 1) + one.route.slip_count(),
+  )
   if one.route is :one(first) | :two(first, _) { put_slip(edit out, first) }
   if one.route is :two(_, second) { put_slip(edit out, second) }
-  put_number(edit out, one.line_number)
-  put_number(edit out, one.written.size * 2 + Int(one.is_ending))
-  out.extend(one.written)
+  put_number(edit out, one.disputed.line_number)
+  put_number(edit out, rest.size * 2 + Int(is_ending))
+  out.extend(rest)
+}
+
+inline fn Findings.read_match(self, edit at: Int, lines_before: Int) -> Match {
+  from self
+  claim every one: Evidence {
+    if appears_at(@packed, packing(one, @chapter_size), old at) {
+      @gives(result, one, lines_before) and at == old at + packing(one, @chapter_size).size
+    }
+  } by {
+    packing_in_parts(@packed, old at, one, @chapter_size)
+  }
+
+  heading = read_number(@packed, edit at)
+  route: Route = match heading % (max_slips + 1) {
+    0 => :itself
+    1 => :one(read_slip(@packed, edit at))
+    else => :two(read_slip(@packed, edit at), read_slip(@packed, edit at))
+  }
+
+  line_number = lines_before + read_number(@packed, edit at)
+  spelling = read_number(@packed, edit at)
+  written = @packed[at..at + spelling / 2]
+  at += written.size
+  Match {
+    mark: heading / (max_slips + 1),
+    route,
+    line_number,
+    is_ending: spelling % 2 == 1,
+    written,
+  }
+}
+
+fn begins_with(written: [u8], label: [Char]) -> Bool {
+  claim result == is_label_first(written, label)
+
+  if written.size < label.size { return false }
+  for at, letter in label {
+    if Int(letter) != written[at] or written[at] >= 128 { return false }
+  }
+
+  true
 }
 
 inline fn put_slip(edit out: List<u8>, slip: Slip) {
@@ -154,12 +265,30 @@ inline fn put_slip(edit out: List<u8>, slip: Slip) {
 }
 
 inline fn read_slip(packed: [u8], edit at: Int) -> Slip {
+  claim every slip: Slip {
+    if has_number(packed, old at, slip_number(slip)) {
+      result == slip and at == old at + digits(slip_number(slip)).size
+    }
+  }
+
   number = read_number(packed, edit at)
   Slip { at: u8(number % max_width), change: u32(number / max_width) }
 }
 
-inline fn put_number(edit out: List<u8>, number: Int) { leb128.put(edit out, u64(number)) }
+inline fn put_number(edit out: List<u8>, number: Int) {
+  claim out == old out + digits(number)
+
+  leb128.put(edit out, u64(number))
+}
 
 inline fn read_number(packed: [u8], edit at: Int) -> Size {
+  claim every number: Int {
+    if has_number(packed, old at, number) {
+      result == number and at == old at + digits(number).size
+    }
+  } by {
+    leb128.reads_back(packed[old at..], u64(number))
+  }
+
   Int(leb128.read(packed, edit at) else panic("a match is packed whole"))
 }

@@ -14,8 +14,8 @@ pub type Change = swap | drop | double | replace(Lookalike)
 pub const typing_changes: List<Change> = [:swap, :drop, :double]
 
 // `at` is the first letter that the change touches, counted from 0, and `change` is its number in a
-// list of changes.
-pub data Slip { at: u8, change: u32 }
+// list of changes. A word has 64 letters at most, even between two slips.
+pub data Slip { at: u8 where it < 64, change: u32 }
 
 pub spec fn Slip.change_in(self, changes: [Change]) -> Change { changes.get(@change) else :swap }
 
