@@ -1,6 +1,7 @@
 // Decides what goes in the report. The search may propose any slips: only those that really lead
 // from the mark to the name become Evidence, and only a name's closest marks are kept.
 import ./lookalikes { Changes }
+import ./names { Name }
 import ./slips { Change, Route, Slip }
 
 // `number` is its place among the marks.
@@ -30,6 +31,18 @@ pub spec fn leads_to(mark: [Char], route: Route, name: [Char], changes: [Change]
 
 pub spec fn gives(slip: Slip, word: [Char], slipped: [Char], changes: [Change]) -> Bool {
   slip.change < changes.size and changes[slip.change].gives(slip.at, word, slipped)
+}
+
+// The staff's marks, and the changes that their table allows.
+pub spec data Inquiry { marks: List<Name>, changes: List<Change> }
+
+// True if each piece of evidence starts from the mark that it names, and uses these changes.
+pub spec fn Inquiry.covers(self, found: [Evidence]) -> Bool {
+  every one in found {
+    one.mark.number < @marks.size
+      and one.mark.label == @marks[one.mark.number].label
+      and one.changes.all == @changes
+  }
 }
 
 // Room for the words that a replay makes, so that it needn't allocate.
@@ -75,6 +88,7 @@ fn Scratch.replay(edit self, mark: [Char], route: Route, name: [Char], changes: 
 pub type Closest { pub readonly kept: List<Evidence>, pub readonly matched: Size }
   // A name is never explained with two slips in one place, and with fewer in another.
   claim every one in @kept { not is_beaten(one, @kept) }
+  claim if @matched == 0 { @kept.is_empty() }
 
 // Keeps the evidence that has the fewest slips for its name, whatever order it was found in.
 pub fn Closest.new(take found: List<Evidence>, name_count: Size) -> Closest {

@@ -4,7 +4,7 @@ part proofs/findings
 
 import leb128
 import ./batch { Batch, Unchecked }
-import ./evidence { Closest, Evidence }
+import ./evidence { Closest, Evidence, Inquiry }
 import ./grouping
 import ./rows { max_width }
 import ./slips { Route, Slip, max_slips }
@@ -70,6 +70,14 @@ pub type Findings {
       packings(in_chapter(@matches, chapter, @chapter_size), @chapter_size),
     )
   }
+
+pub spec fn Collector.suits(self, inquiry: Inquiry) -> Bool {
+  inquiry.covers(@matches) and @chapter_size == inquiry.marks.size / chapter_count + 1
+}
+
+pub spec fn Findings.suits(self, inquiry: Inquiry) -> Bool {
+  inquiry.covers(@matches) and @chapter_size == inquiry.marks.size / chapter_count + 1
+}
 
 pub spec fn in_chapter(
   matches: [Evidence],

@@ -28,12 +28,18 @@ pub inline fn Grouped.group<T: Plain>(self, number: Int) -> [T] {
   @items[@starts[number]..@starts[number + 1]]
 }
 
+// The same, for claims. It's empty if there's no such group.
+pub spec fn Grouped.members<T: Plain>(self, number: Int) -> [T] {
+  is_group =
+    0 <= number < @starts.size - 1 and @starts[number] <= @starts[number + 1] <= @items.size
+  if is_group { @items[@starts[number]..@starts[number + 1]] } else { [] }
+}
+
 // Groups the positions in a list of group numbers by what they hold.
 pub fn positions(numbers: [Size], group_count: Size) -> Grouped<Int> {
   claim result.starts.size == group_count + 1
   claim every number in 0..group_count {
-    result.starts[number] <= result.starts[number + 1] <= result.items.size
-      and result.group(number) == positions_of(numbers, number, numbers.size)
+    result.members(number) == positions_of(numbers, number, numbers.size)
   }
 
   var starts = first_places(numbers, group_count), items = List.filled(numbers.size, 0)
@@ -113,4 +119,26 @@ fn first_places(numbers: [Size], group_count: Size) -> List<u32> {
   }
 
   starts
+}
+
+// Makes each list a group. `padding` fillers follow the last.
+pub fn of_lists<T: Plain>(lists: [[T]], filler: T, padding: Size) -> Grouped<T> {
+  claim result.starts.size == lists.size + 1
+  claim every number, list in lists { identical(result.members(number), list) }
+
+  var starts: List<u32> = [0], items = List<T>()
+  items.reserve_exact(lists.sum(list => list.size) + padding)
+  for done, list in lists {
+    invariant starts.size == done + 1 and starts[done] == items.size
+    invariant every number in 0..done {
+      starts[number] <= starts[number + 1] <= items.size
+        and identical(items[starts[number]..starts[number + 1]], lists[number])
+    }
+
+    items.extend(list)
+    starts.push(u32(items.size))
+  }
+
+  items.grow_by(padding, filler)
+  Grouped { starts, items }
 }

@@ -6,3 +6,4 @@ test "each group has its own items, in order" (items: List<u8>) {
 }
 
 expect positions([2, 0, 2, 3], 4).items == [1, 0, 2, 3]
+expect of_lists([[1, 2][..], [], [3]], 0, 1).starts == [0, 2, 2, 3]

@@ -99,6 +99,10 @@ fn Progress.add(edit self, take section: Findings) {
 }
 
 fn search_file(file: io.File, size: Size, searcher: Searcher) -> List<Findings> {
+  claim if succeeds {
+    every section in result { section.suits(searcher.inquiry) }
+  }
+
   progress = cores.fold(
     sections.of_file(size, section_bytes),
     :in_order,
@@ -115,6 +119,10 @@ fn search_file(file: io.File, size: Size, searcher: Searcher) -> List<Findings> 
 }
 
 fn search_stream(take reader: io.Reader, searcher: Searcher) -> List<Findings> {
+  claim if succeeds {
+    every section in result { section.suits(searcher.inquiry) }
+  }
+
   start = Progress { file_name: reader.name }
   (progress, _) = cores.fold_stream(
     reader,
@@ -134,6 +142,10 @@ fn search_stream(take reader: io.Reader, searcher: Searcher) -> List<Findings> {
 
 // With no path, the names come from standard input.
 fn search_names(path: Path?, searcher: Searcher) -> List<Findings> {
+  claim if succeeds {
+    every section in result { section.suits(searcher.inquiry) }
+  }
+
   opened: io.File? = if path is some(given) { io.open(given) } else { io.open_stdin() }
   file = take opened else return search_stream(io.stdin(), searcher)
   stat = file.stat()

@@ -1,7 +1,7 @@
 // Writes the evidence out for the panel, grouped by mark.
 part proofs/report
 
-import ./evidence { Evidence }
+import ./evidence { Evidence, Inquiry }
 import ./findings { Findings, Match, Tally }
 import ./grouping { Grouped }
 import ./lookalikes { Changes }
@@ -23,10 +23,17 @@ pub type Report {
   edits: List<Edit>,
   sections: List<Section> = [],
   pub readonly tally: Tally = Tally {},
+  pub readonly inquiry: ProofOnly<Inquiry>,
 }
+  claim @marks == @inquiry.marks and stand_for(@edits, @inquiry.changes)
+  claim every section in @sections { section.findings.suits(@inquiry) }
 
 pub fn Report.new(take marks: List<Name>, changes: Changes, take found: List<Findings>) -> Report {
-  var report = Report { marks, edits: changes.all.map(edit_for) }
+  // The search and the report have the same marks, and number the same changes.
+  proved require every section in found { section.suits(Inquiry { marks, changes: changes.all }) }
+
+  spec inquiry = Inquiry { marks, changes: changes.all }
+  var report = Report { inquiry: proof_only(inquiry), marks, edits: changes.all.map(edit_for) }
   for section in take found {
     lines_before = report.tally.lines
     report.tally.add(section.tally)

@@ -5,8 +5,8 @@ import parallel
 import cpu/simd512
 import ./bags { BagIndex, Candidate, Keyed }
 import ./batch { Entry }
-import ./evidence { Closest, Disputed, Evidence, Mark, Scratch }
-import ./findings { Collector }
+import ./evidence { Closest, Disputed, Evidence, Inquiry, Mark, Scratch }
+import ./findings { Collector, Findings }
 import ./grouping { Grouped }
 import ./heads { HeadFilter }
 import ./lookalikes { Changes, Table }
@@ -39,9 +39,14 @@ pub type Searcher {
   scanner: Scanner,
   bags: BagIndex,
   moves: Moves,
+  pub readonly inquiry: ProofOnly<Inquiry>,
 }
+  claim @changes.all == @inquiry.changes and @mark_labels.starts.size == @inquiry.marks.size + 1
+  claim every number, mark in @inquiry.marks { @mark_labels.members(number) == mark.label }
 
 pub fn Searcher.new(marks: [Name], similar: Table) -> Searcher {
+  claim result.inquiry == Inquiry { marks, changes: similar.changes().all }
+
   changes = similar.changes()
   alphabet = Alphabet(marks, similar)
   skeletons = parallel.map(marks, mark => alphabet.skeleton(mark.label))
@@ -50,13 +55,9 @@ pub fn Searcher.new(marks: [Name], similar: Table) -> Searcher {
     () => BagIndex(skeletons, alphabet.rules),
   )
 
-  mark_labels = Grouped.new(marks.size, ' ', max_width, add => {
-    for number, mark in marks {
-      for letter in mark.label { add(number, letter) }
-    }
-  })
-
+  mark_labels = grouping.of_lists(marks.map(mark => mark.label[..]), ' ', max_width)
   Searcher {
+    inquiry: proof_only(Inquiry { marks, changes: changes.all }),
     mark_bytes: mark_labels.items.map(rows.byte_for),
     mark_labels,
     bags: index,
@@ -66,10 +67,16 @@ pub fn Searcher.new(marks: [Name], similar: Table) -> Searcher {
   }
 }
 
-pub fn Searcher.collector(self) -> Collector { Collector(@mark_labels.starts.size - 1) }
+pub fn Searcher.collector(self) -> Collector {
+  claim result.suits(@inquiry)
+
+  Collector(@mark_labels.starts.size - 1)
+}
 
 // Searches some whole lines, which follow those that `out` already has.
 pub fn Searcher.search(self, text: [u8], edit out: Collector) {
+  claim if (old out).suits(@inquiry) { out.suits(@inquiry) }
+
   batch = @scanner.scan(text, out.tally.lines)
   out.add_lines(batch)
   for entries in batch.entries.chunks(max_suspects) {
@@ -79,6 +86,8 @@ pub fn Searcher.search(self, text: [u8], edit out: Collector) {
 
 // Returns evidence about each of the suspects, which includes all of its closest marks.
 fn Searcher.gather(self, suspects: Suspects) -> List<Evidence> {
+  claim @inquiry.covers(result)
+
   var own_keys = List<Keyed>(), found = List<Evidence>()
   for number, entry in suspects.entries {
     if not entry.is_ruled_out {
@@ -116,6 +125,7 @@ fn Searcher.judge(
   edit found: List<Evidence>,
 ) {
   from self, suspects
+  claim if @inquiry.covers(old found) { @inquiry.covers(found) }
 
   var scratch = Scratch {}
   candidates = @distinct(lot)
@@ -177,6 +187,7 @@ simd fn Searcher.shuffle<width>(
 ) {
   from self, suspects
   require width == 32 or width == 64
+  claim if @inquiry.covers(old found) { @inquiry.covers(found) }
 
   simd512.enable()
   entry = suspects.entries[candidate.name]
@@ -187,6 +198,8 @@ simd fn Searcher.shuffle<width>(
   start = @mark_labels.starts[candidate.mark]
   mark_row = rows.cut_to(rows.load<width>(@mark_bytes[start..]), mark.label.size)
   @propose(mark_row, rows.load<width>(entry.row), growth, round, route => {
+    invariant if @inquiry.covers(old found) { @inquiry.covers(found) }
+
     disputed = Disputed {
       number: candidate.name,
       line_number: entry.line_number,
