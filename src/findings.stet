@@ -47,6 +47,7 @@ pub type Collector {
   unchecked: List<Unchecked> = [],
   pub readonly tally: Tally = Tally {},
 }
+  claim @tally.matched >= 0 and if @tally.matched == 0 { @matches.is_empty() }
   claim @chapters == @matches.map(one => Int(one.mark.number / @chapter_size))
   claim @starts.size == @matches.size + 1 and @starts[@matches.size] == @packed.size
   claim every at, one in @matches {
@@ -61,6 +62,7 @@ pub type Findings {
   pub unchecked: List<Unchecked>,
   pub readonly tally: Tally,
 }
+  claim if @tally.matched <= 0 { @matches.is_empty() }
   claim @chapter_starts.size == chapter_count + 1
   claim every chapter in 0..chapter_count {
     is_between(
@@ -110,6 +112,7 @@ pub fn Collector.add_matches(edit self, closest: Closest) {
 }
 
 fn Collector.add_match(edit self, one: Evidence) {
+  proved require @tally.matched > 0
   claim @matches == old @matches + [one]
 
   pack(one, @chapter_size, edit @packed)

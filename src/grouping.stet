@@ -37,10 +37,7 @@ pub spec fn Grouped.members<T: Plain>(self, number: Int) -> [T] {
 
 // Groups the positions in a list of group numbers by what they hold.
 pub fn positions(numbers: [Size], group_count: Size) -> Grouped<Int> {
-  claim result.starts.size == group_count + 1
-  claim every number in 0..group_count {
-    result.members(number) == positions_of(numbers, number, numbers.size)
-  }
+  claim result.starts.size == group_count + 1 and sorts(result, numbers)
 
   var starts = first_places(numbers, group_count), items = List.filled(numbers.size, 0)
   for at, number in numbers {
@@ -80,6 +77,13 @@ pub fn positions(numbers: [Size], group_count: Size) -> Grouped<Int> {
   }
 
   Grouped { starts, items }
+}
+
+pub spec fn sorts(order: Grouped<Int>, numbers: [Size]) -> Bool {
+  every number in 0..order.starts.size - 1 {
+    order.starts[number] <= order.starts[number + 1] <= order.items.size
+      and order.members(number) == positions_of(numbers, number, numbers.size)
+  }
 }
 
 // Returns the positions before `end` that hold this number.

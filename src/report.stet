@@ -8,9 +8,10 @@ import ./lookalikes { Changes }
 import ./names { Name }
 import ./slips { Change, Slip, max_slips }
 import ./spellings { Letters, Spelling, offset, utf8 }
-import ./wording
+import ./wording { Listing }
 
 const usual_entry_bytes = 160
+const ranks = max_slips + 1  // A mark has this many runs of matches, by their count of slips.
 
 data Section { lines_before: Int, findings: Findings }
 
@@ -28,13 +29,37 @@ pub type Report {
   claim @marks == @inquiry.marks and stand_for(@edits, @inquiry.changes)
   claim every section in @sections { section.findings.suits(@inquiry) }
 
+// Returns the matches of all the sections, with their lines counted from the first.
+pub spec fn listings_of(found: [Findings]) -> List<Listing> {
+  last = found.last() else return []
+  earlier = found[..found.size - 1]
+  listings_of(earlier) + numbered(last.matches, earlier.sum(section => section.tally.lines))
+}
+
+spec fn numbered(matches: [Evidence], lines_before: Int) -> List<Listing> {
+  matches.map(one => Listing {
+    evidence: one,
+    line_number: lines_before + one.disputed.line_number,
+  })
+}
+
+pub spec fn Report.listings(self) -> List<Listing> { listings_in(@sections) }
+
+spec fn listings_in(sections: [Section]) -> List<Listing> {
+  sections.flat_map(section => numbered(section.findings.matches, section.lines_before))
+}
+
 pub fn Report.new(take marks: List<Name>, changes: Changes, take found: List<Findings>) -> Report {
   // The search and the report have the same marks, and number the same changes.
   proved require every section in found { section.suits(Inquiry { marks, changes: changes.all }) }
+  claim result.inquiry.marks == old marks and result.listings() == listings_of(old found)
 
   spec inquiry = Inquiry { marks, changes: changes.all }
   var report = Report { inquiry: proof_only(inquiry), marks, edits: changes.all.map(edit_for) }
-  for section in take found {
+  for at, section in take found {
+    invariant report.listings() == listings_of((old found)[..at])
+    invariant report.tally.lines == (old found)[..at].sum(earlier => earlier.tally.lines)
+
     lines_before = report.tally.lines
     report.tally.add(section.tally)
     if section.tally.matched > 0 {
@@ -80,36 +105,66 @@ fn edit_for(change: Change) -> Edit {
 
 // The report is each of its chapters in turn, and then its totals.
 pub fn Report.chapter_count(self) -> Size {
+  claim result * @chapter_size() >= @inquiry.marks.size
+
   @marks.size.ceil_div(findings.marks_per_chapter(@marks.size))
 }
 
 pub fn Report.chapter(self, number: Size) -> List<u8> {
-  var matches = List<Match>()
-  for section in @sections { section.findings.prefetch(number) }
-  for section in @sections {
-    section.findings.unpack(number, section.lines_before, edit matches)
-  }
+  spec first = number * @chapter_size()
+  spec end = min(first + @chapter_size(), @inquiry.marks.size)
+  claim result == range_list(first, end)
+    .flat_map(mark => wording.group(@inquiry.marks[mark], mark, @listings()))
 
+  spec listed = of_chapter(@listings(), number, @chapter_size())
+  matches = @unpack(number)
   marks = @marks.chunk_up_to(number, findings.marks_per_chapter(@marks.size))
-  ranks = max_slips + 1
-  order = Grouped.new(
-    marks.size * ranks,
-    0,
-    0,
-    add => for at, one in matches { add(one.mark * ranks + one.route.slip_count(), at) },
-  )
+  runs = matches.map(one => Size(one.mark * ranks + one.route.slip_count()))
+  order = grouping.positions(runs, marks.size * ranks)
 
   var page = Page { edits: @edits }
   page.text.reserve(matches.size * usual_entry_bytes)
   for at, mark in marks {
-    listed = order.items[order.starts[at * ranks]..order.starts[(at + 1) * ranks]]
-    page.text.extend("{mark.written}: {listed.size.with_noun("name", "names")}\n")
-    label = Spelling(mark.label)
-    for position in listed { page.add_entry(label, matches[position]) }
-    page.text.push('\n')
+    invariant page.edits == @edits
+    invariant page.text == range_list(first, first + at)
+      .flat_map(done => wording.group(@inquiry.marks[done], done, @listings()))
+
+    positions = order.items[order.starts[at * ranks]..order.starts[(at + 1) * ranks]]
+    proof picks_mark(@listings(), runs, order, number, @chapter_size(), at)
+    prove mark == @inquiry.marks[first + at]
+    spec before = page.text
+    page.add_group(mark, positions, matches, proof_only(listed))
+    prove page.text == before + wording.group(mark, first + at, @listings())
+    prove range_list(first, first + at + 1) == range_list(first, first + at) + [first + at]
   }
 
   page.text
+}
+
+pub spec fn Report.chapter_size(self) -> Int { @inquiry.marks.size / findings.chapter_count + 1 }
+
+// Returns a chapter's matches, in the order of the sections.
+fn Report.unpack(self, number: Size) -> List<Match> {
+  from self
+  claim give(result, of_chapter(@listings(), number, @chapter_size()), @chapter_size())
+  claim every one in @listings() { @inquiry.covers([one.evidence]) }
+
+  var matches = List<Match>()
+  for section in @sections { section.findings.prefetch(number) }
+  for at, section in @sections {
+    invariant give(
+      matches,
+      of_chapter(listings_in(@sections[..at]), number, @chapter_size()),
+      @chapter_size(),
+    )
+
+    proof numbers_chapter(
+      section.findings.matches, section.lines_before, number, section.findings.chapter_size,
+    )
+    section.findings.unpack(number, section.lines_before, edit matches)
+  }
+
+  matches
 }
 
 pub fn Report.totals(self) -> Text {
@@ -128,6 +183,47 @@ type Page {
   text: List<u8> = [],
   between: Spelling = Spelling(),
   reached: Spelling = Spelling(),
+}
+
+// Adds a mark's heading, and the matches at these positions.
+fn Page.add_group(
+  edit self,
+  mark: Name,
+  positions: [Int],
+  matches: [Match],
+  listed: ProofOnly<List<Listing>>,
+) {
+  proved require every at in positions {
+    0 <= at < listed.size
+      and listed.size == matches.size
+      and @can_write(mark, matches[at], listed[at])
+  }
+
+  claim @edits == old @edits
+  claim @text
+    == old @text
+      + wording.heading(mark, positions.size)
+      + wording.entries(positions.map(at => listed[at]))
+      + "\n"
+
+  @text.extend("{mark.written}: {positions.size.with_noun("name", "names")}\n")
+  spec headed = @text
+  label = Spelling(mark.label)
+  for done, at in positions {
+    invariant @edits == old @edits
+    invariant @text == headed + wording.entries(positions[..done].map(earlier => listed[earlier]))
+
+    @add_entry(label, matches[at])
+  }
+
+  @text.push('\n')
+}
+
+spec fn Page.can_write(self, mark: Name, one: Match, listing: Listing) -> Bool {
+  one.stands_for(listing.evidence)
+    and one.line_number == listing.line_number
+    and listing.evidence.mark.label == mark.label
+    and stand_for(@edits, listing.evidence.changes.all)
 }
 
 simd fn Page.add_entry(edit self, mark: Spelling, one: Match) {

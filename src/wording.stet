@@ -1,11 +1,43 @@
-// What the report says about a piece of evidence. report.stet is proved to write exactly this.
+// What the report says about the evidence. report.stet is proved to write exactly this.
 import ./evidence { Evidence }
-import ./names
+import ./names { Name }
 import ./slips { Change, Slip }
 import ./spellings { utf8 }
 
+// A match, and its line in the whole list of names.
+pub spec data Listing { evidence: Evidence, line_number: Int }
+
+pub spec fn group(mark: Name, number: Int, all: [Listing]) -> List<u8> {
+  opaque
+  listed = under(all, number)
+  heading(mark, listed.size) + entries(listed) + "\n"
+}
+
+// A mark has each of its matches once, with the fewest slips first, and no others.
+pub spec fn under(all: [Listing], mark: Int) -> List<Listing> {
+  with_slips(all, mark, 0) + with_slips(all, mark, 1) + with_slips(all, mark, 2)
+}
+
+pub spec fn heading(mark: Name, count: Int) -> List<u8> {
+  mark.written.bytes
+    + ": "
+    + decimal_with_commas(count)
+    + if count == 1 { " name\n" } else { " names\n" }
+}
+
+pub spec fn with_slips(all: [Listing], mark: Int, slip_count: Int) -> List<Listing> {
+  all.filter(
+    one => one.evidence.mark.number == mark and one.evidence.route.slip_count() == slip_count
+  )
+}
+
+pub spec fn entries(listed: [Listing]) -> List<u8> {
+  listed.flat_map(one => entry(one.evidence, one.line_number))
+}
+
 // The name is given as its line spells it, and the last slip ends at its label.
 pub spec fn entry(one: Evidence, line_number: Int) -> List<u8> {
+  opaque
   (mark, name, changes) = (one.mark.label, one.disputed.label, one.changes.all)
   "  " + one.disputed.written + " (line " + signed_decimal(line_number) + match one.route {
     :itself => "): the mark itself\n".bytes

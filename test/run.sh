@@ -35,6 +35,13 @@ diff expected out
 printf 'not a name\n' | expect_exit 1
 expect_text out INCOMPLETE
 
+if [ -c /dev/full ]; then
+  ln -sf /dev/full out
+  expect_exit 3 names
+  expect_text err 'the report was cut short'
+  rm out
+fi
+
 expect_exit 2 missing
 expect_text err 'no such file or folder'
 

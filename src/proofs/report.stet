@@ -41,3 +41,96 @@ proof fn step_in_bytes(step: Step) {
     :replace(pair) => spellings.splices(word, at, at + pair.from.size, pair.to)
   }
 }
+
+spec fn of_chapter(all: [Listing], chapter: Int, chapter_size: Int) -> List<Listing> {
+  all.filter(one => one.evidence.mark.number / max(chapter_size, 1) == chapter)
+}
+
+// True if the matches are a chapter's listings, one for one.
+spec fn give(matches: [Match], listed: [Listing], chapter_size: Int) -> Bool {
+  matches.size == listed.size and every at, one in listed {
+    matches[at].stands_for(one.evidence)
+      and matches[at].line_number == one.line_number
+      and matches[at].mark == one.evidence.mark.number % max(chapter_size, 1)
+  }
+}
+
+proof fn numbers_chapter(
+  matches: [Evidence],
+  lines_before: Int,
+  chapter: Int,
+  chapter_size: findings.ChapterSize,
+) {
+  claim of_chapter(numbered(matches, lines_before), chapter, chapter_size)
+    == numbered(findings.in_chapter(matches, chapter, chapter_size), lines_before)
+}
+
+// The run of positions for a mark and a count of slips leads to just those listings.
+proof fn picks_run(
+  all: [Listing],
+  runs: [Size],
+  chapter: Int,
+  chapter_size: Int,
+  mark: Int,
+  slip_count: Int,
+) {
+  spec listed = of_chapter(all, chapter, chapter_size)
+
+  require 0 <= mark < chapter_size, 0 <= slip_count < ranks, chapter >= 0, runs.size == listed.size
+  require every at, one in listed {
+    runs[at]
+      == Int(one.evidence.mark.number) % chapter_size * ranks + one.evidence.route.slip_count()
+  }
+
+  claim grouping.positions_of(runs, mark * ranks + slip_count, runs.size).map(at => listed[at])
+    == wording.with_slips(all, chapter * chapter_size + mark, slip_count)
+
+  prove every end in 0..=runs.size {
+    grouping.positions_of(runs, mark * ranks + slip_count, end).map(at => listed[at])
+      == wording.with_slips(listed[..end], chapter * chapter_size + mark, slip_count)
+  }
+
+  prove every end in 0..=all.size {
+    wording.with_slips(
+      of_chapter(all[..end], chapter, chapter_size),
+      chapter * chapter_size + mark,
+      slip_count,
+    ) == wording.with_slips(all[..end], chapter * chapter_size + mark, slip_count)
+  }
+}
+
+// A mark's three runs lie together, and lead to all of its listings.
+proof fn picks_mark(
+  all: [Listing],
+  runs: [Size],
+  order: Grouped<Int>,
+  chapter: Int,
+  chapter_size: Int,
+  mark: Int,
+) {
+  spec listed = of_chapter(all, chapter, chapter_size)
+
+  require 0 <= mark < chapter_size, chapter >= 0, runs.size == listed.size
+  require every at, one in listed {
+    runs[at]
+      == Int(one.evidence.mark.number) % chapter_size * ranks + one.evidence.route.slip_count()
+  }
+
+  require grouping.sorts(order, runs), (mark + 1) * ranks < order.starts.size
+
+  claim order.starts[mark * ranks] <= order.starts[(mark + 1) * ranks] <= order.items.size
+  spec positions = order.items[order.starts[mark * ranks]..order.starts[(mark + 1) * ranks]]
+  claim every at in positions {
+    0 <= at < listed.size and listed[at].evidence.mark.number == chapter * chapter_size + mark
+  }
+
+  claim positions.map(at => listed[at]) == wording.under(all, chapter * chapter_size + mark)
+
+  picks_run(all, runs, chapter, chapter_size, mark, 0)
+  picks_run(all, runs, chapter, chapter_size, mark, 1)
+  picks_run(all, runs, chapter, chapter_size, mark, 2)
+  prove positions
+    == order.members(mark * ranks)
+      + order.members(mark * ranks + 1)
+      + order.members(mark * ranks + 2)
+}
