@@ -31,8 +31,31 @@ pub fn parse(line: [u8]) -> Name? {
   Name { written, label }
 }
 
+// A short line of ASCII letters, digits, hyphens and dots, which may end with a CR.
+pub spec fn is_simple_line(line: [u8]) -> Bool {
+  line.size <= max_letters and every at, byte in line {
+    (byte is 'a'..='z' | 'A'..='Z' | '0'..='9' | '-' | '.')
+      or (byte == '\r' and at == line.size - 1)
+  }
+}
+
+// The scan takes such a line for a name, without parsing it.
+pub spec fn is_plain_name(line: [u8]) -> Bool {
+  is_simple_line(line)
+    and line.size > 0
+    and line[0] is not '.' | '\r'
+    and not begins_with(line, "www.")
+    and not begins_with(line, "xn--")
+}
+
+pub spec fn begins_with(line: [u8], prefix: [u8]) -> Bool {
+  prefix.size <= line.size and every at, byte in prefix { line[at].lower_ascii() == byte }
+}
+
 // The same, but the name as it's written is borrowed from the line.
 pub fn parse_in_place(line: [u8]) -> (Str, Label)? {
+  claim if is_plain_name(line) { succeeds and result is not none }
+
   written = try content(line)
   check_characters(written)
   (first, ending) = written.cut('.')
@@ -49,14 +72,31 @@ pub fn parse_in_place(line: [u8]) -> (Str, Label)? {
 // Returns a line without the space around it, or none for a blank line or a comment. Any line may
 // begin with a byte order mark, since lists get joined together.
 pub fn content(line: [u8]) -> Str? {
+  claim if is_plain_name(line) {
+    succeeds
+      and result is some(kept)
+      and kept.bytes == line[..line.size - Int(line[line.size - 1] == '\r')]
+  }
+
   text = line.utf8() else fail Problem.not_utf8
-  trimmed = unicode.trim(text.trim_prefix("\u{feff}"))
+  trimmed = if text.is_ascii() {
+    text.trim_chars(ascii_spaces)
+  } else {
+    unicode.trim(text.trim_prefix("\u{feff}"))
+  }
+
   if trimmed.is_empty() or trimmed.starts_with("#") { none } else { trimmed }
 }
+
+const ascii_spaces = ascii_set_where(byte => Char(byte).is_space())
 
 // Fails on what would show that this is a URL, a row of a spreadsheet or the like, and on anything
 // that could disguise the report.
 pub fn check_characters(text: Str) {
+  claim if every byte in text.bytes { byte is 'a'..='z' | 'A'..='Z' | '0'..='9' | '-' | '.' } {
+    succeeds
+  }
+
   if text.skip(0, allowed_ascii) == text.size { return }
   for letter in text.chars {
     if not is_allowed(letter) { fail Problem.forbidden(letter) }
