@@ -1,11 +1,14 @@
 // Reads lines of names, and keeps the few that the filter of heads lets through. Most lines are
 // simple: short and plain ASCII, so that only their case needs folding. Those take a few vector
 // instructions each. The rest go to `names.parse`, which defines what every line means.
+part proofs/scanning
+
 import masks
 import cpu/simd
 import cpu/simd512
 import ./batch { Batch, Entry }
 import ./heads { HeadFilter, head_size }
+import ./lines
 import ./names
 import ./punycode
 import ./rows { max_width }
@@ -35,6 +38,18 @@ type Run {
   count: Size = 0,
   starts: [Size; run_capacity] = [0; run_capacity],
   heads: [u64; run_capacity] = [0; run_capacity],
+}
+
+spec fn Run.is_in(self, text: [u8]) -> Bool {
+  @count < run_capacity
+    and (every at in 0..=@count {
+      lines.is_start(text, @starts[at], lines.number_at(text, @starts[0]) + at)
+    })
+    and every at in 0..@count {
+      @heads[at] == 0
+        or names.is_simple_line(lines.line_at(text, @starts[at]))
+          and has_le64(text, @starts[at], @heads[at])
+    }
 }
 
 // Where a run's heads are in the filter. A line has no bits, and so always gets through, if it
@@ -103,40 +118,100 @@ fn Scanner.scan_runs(self, text: [u8], lines_before: Int, edit found: Batch) -> 
 // Finds about `lines_per_run` whole lines. `starts` also gets the start of the line after them.
 // Meanwhile it starts fetching the filter's words for `wanted`, a few with each block.
 simd fn Scanner.find_lines(self, text: [u8], start: Size, wanted: Spots, edit run: Run) {
+  proved require lines.is_start(text, start, lines.number_at(text, start))
+  claim run.count <= lines_per_run + block_size and run.starts[0] == start and run.is_in(text)
+
   simd512.enable()
   var count: Size = 0, base = start, unfinished = 0
   (run.starts[0], run.heads[0]) = (start, text[start..].first_items(head_size).load_le64_padded())
   words = @filter.words[..]
   while count < lines_per_run and base + look_ahead <= text.size {
+    invariant start <= base <= text.size
+      and count <= lines_per_run + block_size
+      and run.starts[0] == start
+    invariant run.has_reached(text, count, base, unfinished)
+
     for ahead in 0..fetches_per_block { words.prefetch(wanted.slots[count + ahead]) }
+    spec before = run
     block = text[base..base + look_ahead]
     row = rows.load<block_size>(block)
     feeds = masks.bitmask_x64(lane => row[lane] == '\n')
-    var odd = ~(feeds | masks.bitmask_x64(lane => is_simple(row[lane]))), left = feeds
-    for ahead in 1..=usual_lines_per_block { run.note_line(count + ahead, block, base, edit left) }
-    for ahead in usual_lines_per_block + 1..=feeds.count_ones() {
-      run.note_line(count + ahead, block, base, edit left)
-    }
+    odd = odd_lanes(block, row, feeds)
+    run.note_lines(count, block, base, feeds)
+    spec noted = run
 
-    // A line isn't simple if it overflows a row, or has an odd byte other than the CR of a CR LF.
+    // A line isn't simple if it overflows a row, or has an odd byte.
     if unfinished + masks.first_set_bit(feeds) >= max_width { run.heads[count] = 0 }
-    if odd != 0 {
-      odd &= ~masks.bitmask_x64(lane => (row[lane] == '\r') & (block[lane + 1] == '\n'))
-      while odd != 0 {
-        run.heads[count + (feeds & (odd ^ (odd - 1))).count_ones()] = 0
-        odd = masks.clear_first_set_bit(odd)
-      }
-    }
-
+    spec measured = run
+    run.note_odd_bytes(count, feeds, odd)
+    proof block_is_read(text, base, count, unfinished, feeds, odd, before, noted, measured, run)
     unfinished = feeds.leading_zeros()
     count += feeds.count_ones()
     base += block_size
   }
 
+  proof lines_are_read(text, run, count, base, unfinished)
   run.count = count
 }
 
+// Returns a bit for each byte that a simple line can't have. It can have the CR of a CR LF.
+inline fn odd_lanes(block: [u8], row: [u8; block_size], feeds: u64) -> u64 {
+  proved require block.size == look_ahead and row[..] == block[..block_size]
+  proved require every lane in 0..block_size { has_bit(feeds, lane) == (block[lane] == '\n') }
+  claim every lane in 0..block_size { has_bit(result, lane) == is_odd(block, lane) }
+
+  odd = ~(feeds | masks.bitmask_x64(lane => is_simple(row[lane])))
+  if odd == 0 { return 0 }
+  odd & ~masks.bitmask_x64(lane => (row[lane] == '\r') & (block[lane + 1] == '\n'))
+}
+
+// Notes the line after each of a block's line feeds. Those lines follow the one numbered `last`.
+inline fn Run.note_lines(edit self, last: Size, block: [u8], base: Size, feeds: u64) {
+  proved require last < lines_per_run and block.size == look_ahead
+  claim @has_noted(old self, last, block, base, feeds, feeds.count_ones())
+
+  var left = feeds
+  for ahead in 1..=usual_lines_per_block {
+    invariant is_left(left, feeds, ahead - 1)
+      and @has_noted(old self, last, block, base, feeds, ahead - 1)
+
+    proof takes_next(left, feeds, ahead - 1)
+    @note_line(last + ahead, block, base, edit left)
+  }
+
+  for ahead in usual_lines_per_block + 1..=feeds.count_ones() {
+    invariant is_left(left, feeds, ahead - 1)
+      and @has_noted(old self, last, block, base, feeds, ahead - 1)
+
+    proof takes_next(left, feeds, ahead - 1)
+    @note_line(last + ahead, block, base, edit left)
+  }
+}
+
+// Clears the head of each line that has an odd byte in this block.
+inline fn Run.note_odd_bytes(edit self, first: Size, feeds: u64, odd: u64) {
+  proved require first < lines_per_run and (feeds & odd) == 0
+  claim @only_clears(old self)
+  claim every lane in 0..block_size {
+    if has_bit(odd, lane) { @heads[first + rank(feeds, lane)] == 0 }
+  }
+
+  var left = odd
+  while left != 0 {
+    invariant @only_clears(old self) and (feeds & left) == 0
+    invariant every lane in 0..block_size {
+      if has_bit(odd, lane) and not has_bit(left, lane) { @heads[first + rank(feeds, lane)] == 0 }
+    }
+
+    prove (feeds & (left ^ (left - 1))) == below(feeds, masks.first_set_bit(left))
+    @heads[first + (feeds & (left ^ (left - 1))).count_ones()] = 0
+    left = masks.clear_first_set_bit(left)
+  }
+}
+
 inline fn is_simple(byte: u8) -> Bool {
+  claim result == (byte is 'a'..='z' | 'A'..='Z' | '0'..='9' | '-' | '.')
+
   ((byte | lower_case_bit) is 'a'..='z') | (byte is '0'..='9') | (byte is '-'..='.')
 }
 
