@@ -36,6 +36,21 @@ pub data Batch {
 
 pub fn Batch.name_count(self) -> Size { @line_count - @blank_count - @unchecked.size }
 
+// True if the line is a name, is blank, or is listed as unchecked. The parser says which, except of
+// a simple xn-- line that the scan decoded by itself.
+pub spec fn Batch.accounts_for(self, line: [u8], line_number: Int) -> Bool {
+  (line.size <= 1 << 48 and names.parse_in_place(line) succeeds)
+    or @unchecked.any(listed => listed.line_number == line_number)
+    or names.begins_with(line, "xn--") and @entries.any(entry => entry.line_number == line_number)
+}
+
+// True if this has all the lines that `earlier` did.
+pub spec fn Batch.extends(self, earlier: Batch) -> Bool {
+  earlier.unchecked.is_prefix_of(@unchecked)
+    and earlier.entries.size <= @entries.size
+    and every at, entry in earlier.entries { @entries[at].line_number == entry.line_number }
+}
+
 // Adds the first letters of a row to `letters`.
 pub inline fn Batch.add_ascii(edit self, row: [u8; max_width], size: Size) {
   end = @letters.size + size
@@ -47,6 +62,8 @@ pub inline fn Batch.add_ascii(edit self, row: [u8; max_width], size: Size) {
 
 // Inserts a letter in the last name.
 pub simd fn Batch.insert_letter(edit self, at: Size, letter: Char, class: Class) {
+  claim @extends(old self) and @entries.size == (old @entries).size
+
   simd512.enable()
   edit entry = @entries[@entries.size - 1]
   entry.row = rows.inserted(entry.row, u8(at), rows.byte_for(letter))
@@ -58,6 +75,7 @@ pub simd fn Batch.insert_letter(edit self, at: Size, letter: Char, class: Class)
 // Reads any line. `names.parse` defines what it means.
 pub fn Batch.add_line(edit self, line: [u8], line_number: Int, alphabet: Alphabet) {
   from line
+  claim @extends(old self) and @accounts_for(line, line_number)
 
   parsed = names.parse_in_place(line) catch problem {
     @unchecked.push(Unchecked { line_number, problem })

@@ -32,6 +32,7 @@ const simple_bytes = "abcdefghijklmnopqrstuvwxyz0123456789-"
 const lower_case_bit: u8 = 0x20
 
 pub type Scanner { alphabet: Alphabet, filter: HeadFilter, classes: [Class; 64] }
+  claim @classes[' '] == no_letter and @classes['.'] == no_letter
 
 // Some lines in a row: where each starts, and its first bytes, or zeros if it isn't simple.
 type Run {
@@ -71,48 +72,152 @@ inline fn class_index(byte: u8) -> u8 {
 }
 
 pub fn Scanner.scan(self, text: [u8], lines_before: Int) -> Batch {
+  // A line that couldn't be checked is never passed over in silence.
+  claim accounts_up_to(result, text, text.size, lines_before)
+  claim result.line_count == lines.count(text)
+
   var found = Batch {}
   found.entries.reserve(usual_entries)
   found.letters.reserve(usual_entries * usual_letters)
   var start = @scan_runs(text, lines_before, edit found)
   while start < text.size {
+    invariant accounts_up_to(found, text, start, lines_before)
+    invariant if start <= text.size {
+      lines.is_start(text, start, found.line_count)
+    } else {
+      found.line_count == lines.count(text)
+    }
+
+    spec before = found
     line = text[start..].cut('\n').0
+    proof lines.numbers_rise(text, start, start + line.size)
     found.line_count += 1
     @add_line(edit found, line, lines_before + found.line_count)
+    proof still_accounts(found, before, text, start, lines_before)
     start += line.size + 1
   }
 
+  spec before = found
   for edit entry in found.entries { entry.is_ruled_out = not @filter.may_have(entry.head()) }
+  proof still_accounts(found, before, text, text.size, lines_before)
   found
+}
+
+// True if the batch accounts for each line that starts before `end`.
+pub spec fn accounts_up_to(found: Batch, text: [u8], end: Int, lines_before: Int) -> Bool {
+  every start in 0..min(end, text.size) {
+    if start == 0 or text[start - 1] == '\n' {
+      found.accounts_for(
+        lines.line_at(text, start),
+        lines_before + lines.number_at(text, start) + 1,
+      )
+    }
+  }
 }
 
 // Reads all but the last few lines, and returns where those begin. It finds each run's lines while
 // the filter's words for the run before are on their way from memory.
 fn Scanner.scan_runs(self, text: [u8], lines_before: Int, edit found: Batch) -> Size {
   from text
+  proved require found.line_count == 0
+  claim lines.is_start(text, result, found.line_count)
+  claim accounts_up_to(found, text, result, lines_before)
 
   var runs = [Run {}, Run {}], spots = Spots {}, turn = 0
   @find_lines(text, 0, spots, edit runs[0])
   while runs[turn].count > 0 {
+    invariant 0 <= turn <= 1
+      and runs[turn].is_in(text)
+      and runs[turn].count <= lines_per_run + block_size
+    invariant lines.is_start(text, runs[turn].starts[0], found.line_count)
+    invariant accounts_up_to(found, text, runs[turn].starts[0], lines_before)
+
+    spec before = found
     @find_spots(runs[turn], edit spots)
     @find_lines(text, runs[turn].starts[runs[turn].count], spots, edit runs[1 - turn])
-    run = runs[turn]
-    @each_suspect(spots, run.count, number => {
-      (start, line_number) = (run.starts[number], lines_before + found.line_count + number + 1)
-      if spots.bits[number] != 0 {
-        return @add_simple_line(edit found, text[start..], line_number)
-      }
-
-      is_encoded = prefix_of(run.heads[number]) == encoded_prefix
-      if is_encoded and @add_encoded_line(edit found, text[start..], line_number) { return }
-      @add_line(edit found, text[start..run.starts[number + 1] - 1], line_number)
-    })
-
-    found.line_count += run.count
+    @add_suspects(edit found, text, runs[turn], spots, lines_before + found.line_count)
+    found.line_count += runs[turn].count
+    proof accounts_for_run(found, before, text, runs[turn], lines_before)
     turn = 1 - turn
   }
 
   runs[turn].starts[0]
+}
+
+// Adds the run's lines that the filter lets through.
+inline fn Scanner.add_suspects(
+  self,
+  edit found: Batch,
+  text: [u8],
+  run: Run,
+  spots: Spots,
+  lines_before: Int,
+) {
+  from text
+  proved require run.is_in(text) and spots.suit(run)
+  claim found.extends(old found)
+  claim every number in 0..run.count { run.is_settled(number, found, text, lines_before) }
+
+  suspects = @find_suspects(spots, run.count)
+  prove every number in 0..run.count {
+    if not is_suspect(suspects, number) { run.is_settled(number, found, text, lines_before) }
+  } by {
+    is_plain(text, run, number)
+  }
+
+  for group in 0..run.count.ceil_div(64) {
+    invariant found.extends(old found)
+    invariant every number in 0..run.count {
+      if number < 64 * group or not is_suspect(suspects, number) {
+        run.is_settled(number, found, text, lines_before)
+      }
+    }
+
+    var left = suspects[group]
+    while left != 0 {
+      invariant found.extends(old found)
+      invariant every number in 0..run.count {
+        is_done = number < 64 * group + 64 and not has_bit(left, number - 64 * group)
+        if is_done or not is_suspect(suspects, number) {
+          run.is_settled(number, found, text, lines_before)
+        }
+      }
+
+      spec before = found
+      number = 64 * group + masks.first_set_bit(left)
+      if number < run.count {
+        @add_suspect(edit found, text, run, spots, number, lines_before)
+      }
+
+      proof stays_settled(run, found, before, text, lines_before)
+      left = masks.clear_first_set_bit(left)
+    }
+  }
+}
+
+inline fn Scanner.add_suspect(
+  self,
+  edit found: Batch,
+  text: [u8],
+  run: Run,
+  spots: Spots,
+  number: Size,
+  lines_before: Int,
+) {
+  from text
+  proved require run.is_in(text) and spots.suit(run) and number < run.count
+  claim found.extends(old found) and run.is_settled(number, found, text, lines_before)
+
+  (start, line_number) = (run.starts[number], lines_before + number + 1)
+  proof lines.line_between(text, start, run.starts[number + 1], lines.number_at(text, start))
+  proof is_plain(text, run, number)
+  if spots.bits[number] != 0 {
+    return @add_simple_line(edit found, text[start..], line_number)
+  }
+
+  is_encoded = prefix_of(run.heads[number]) == encoded_prefix
+  if is_encoded and @add_encoded_line(edit found, text[start..], line_number) { return }
+  @add_line(edit found, text[start..run.starts[number + 1] - 1], line_number)
 }
 
 // Finds about `lines_per_run` whole lines. `starts` also gets the start of the line after them.
@@ -226,23 +331,51 @@ inline fn Run.note_line(edit self, number: Size, block: [u8], base: Size, edit f
 
 simd fn Scanner.find_spots(self, run: Run, edit spots: Spots) {
   require run.count <= lines_per_run + block_size
+  claim spots.suit(run)
 
   simd512.enable()
   simd.enable_gathers()
   for first in 0..run.count by 8 {
-    var bytes = [u8(0); 64], eight = [u64(0); 8]
-    for lane in 0..8 { bytes.store_le64(lane * head_size, run.heads[first + lane]) }
-    skeletons = classes_of(bytes, @classes)
-    for lane in 0..8 { eight[lane] = skeletons.load_le64(lane * head_size) }
+    invariant every number in 0..min(first, run.count) {
+      spots.bits[number] == 0 or is_ordinary(run.heads[number])
+    }
+
+    eight = @skeleton_heads(run, first)
     (slots, bits) = @filter.spots(eight)
     for lane in 0..8 { spots.slots[first + lane] = slots[lane] }
     for lane in 0..8 {
-      prefix = prefix_of(run.heads[first + lane])
-      is_special =
-        (prefix == encoded_prefix) | (prefix == host_prefix) | ((eight[lane] & 0xff) == no_letter)
-      spots.bits[first + lane] = if is_special { 0 } else { bits[lane] }
+      spots.bits[first + lane] = if is_special(run.heads[first + lane], eight[lane]) {
+        0
+      } else {
+        bits[lane]
+      }
     }
   }
+}
+
+// Returns the classes of the first bytes of eight lines.
+inline fn Scanner.skeleton_heads(self, run: Run, first: Size) -> [u64; 8] {
+  claim every lane in 0..8 {
+    u8.wrap(result[lane]) == @classes[class_index(u8.wrap(run.heads.get(first + lane) else 0))]
+  }
+
+  var bytes = [u8(0); 64], eight = [u64(0); 8]
+  for lane in 0..8 {
+    invariant every done in 0..lane {
+      bytes[done * head_size] == u8.wrap(run.heads.get(first + done) else 0)
+    }
+
+    bytes.store_le64(lane * head_size, run.heads[first + lane])
+  }
+
+  skeletons = classes_of(bytes, @classes)
+  for lane in 0..8 { eight[lane] = skeletons.load_le64(lane * head_size) }
+  eight
+}
+
+inline fn is_special(head: u64, skeleton: u64) -> Bool {
+  prefix = prefix_of(head)
+  (prefix == encoded_prefix) | (prefix == host_prefix) | (u8.wrap(skeleton) == no_letter)
 }
 
 // Returns the first four bytes of a simple line, with any letters in lower case.
@@ -252,26 +385,21 @@ const prefix_size = 4
 const encoded_prefix = "xn--".bytes.load_le64_padded()
 const host_prefix = "www.".bytes.load_le64_padded()
 
-// Visits the lines that the filter lets through.
-inline fn Scanner.each_suspect(self, spots: Spots, count: Size, visit: fn(Size)) {
-  for group, suspects in @find_suspects(spots, count)[..count.ceil_div(64)] {
-    var left = suspects
-    while left != 0 {
-      number = 64 * group + masks.first_set_bit(left)
-      if number < count { visit(number) }
-      left = masks.clear_first_set_bit(left)
-    }
-  }
-}
-
 // This has no branch that waits for the filter, so that many of its words are fetched at once.
 simd fn Scanner.find_suspects(self, spots: Spots, count: Size) -> [u64; run_capacity / 64] {
   require count <= lines_per_run + block_size
+  claim every number in 0..count {
+    if spots.bits[number] == 0 { is_suspect(result, number) }
+  }
 
   simd512.enable()
   simd.enable_gathers()
   var suspects = [u64(0); run_capacity / 64]
   for first in 0..count by 16 {
+    invariant every number in 0..min(first, count) {
+      if spots.bits[number] == 0 { is_suspect(suspects, number) }
+    }
+
     var slots = [0; 16], words = [u64(0); 16]
     for lane in 0..16 { slots[lane] = spots.slots[first + lane] }
     for lane in 0..16 { words[lane] = @filter.words[slots[lane]] }
@@ -284,6 +412,7 @@ simd fn Scanner.find_suspects(self, spots: Spots, count: Size) -> [u64; run_capa
 
 fn Scanner.add_line(self, edit found: Batch, line: [u8], line_number: Int) {
   from line
+  claim found.extends(old found) and found.accounts_for(line, line_number)
 
   found.add_line(line, line_number, @alphabet)
   @prefetch_last(found)
@@ -305,6 +434,8 @@ inline fn read_simple_line(text: [u8]) -> SimpleLine {
 }
 
 inline fn classes_of(row: [u8; max_width], classes: [Class; 64]) -> [u8; max_width] {
+  claim every lane in 0..max_width { result[lane] == classes[class_index(row[lane])] }
+
   var skeleton = [u8(0); max_width]
   for lane in 0..max_width { skeleton[lane] = classes[class_index(row[lane])] }
   skeleton
@@ -322,6 +453,7 @@ inline fn Scanner.add_row(self, edit found: Batch, take line: SimpleLine, line_n
 // Adds the simple line that the text begins with.
 simd fn Scanner.add_simple_line(self, edit found: Batch, text: [u8], line_number: Int) {
   from text
+  claim found.extends(old found)
 
   simd512.enable()
   @add_row(edit found, read_simple_line(text), line_number)
@@ -330,6 +462,8 @@ simd fn Scanner.add_simple_line(self, edit found: Batch, text: [u8], line_number
 // The same, for one that begins with xn--. Returns false, and adds nothing, if it isn't a name.
 fn Scanner.add_encoded_line(self, edit found: Batch, text: [u8], line_number: Int) -> Bool {
   from text
+  claim found.extends(old found)
+  claim if result { found.entries.any(entry => entry.line_number == line_number) }
 
   (encoded_size, literal_size) = @add_literal_part(edit found, text, line_number)
   encoded = text[prefix_size..prefix_size + encoded_size]
@@ -357,6 +491,8 @@ simd fn Scanner.add_literal_part(
   line_number: Int,
 ) -> (Size, Size) {
   from text
+  claim found.extends(old found) and found.entries.size == (old found).entries.size + 1
+  claim found.entries[found.entries.size - 1].line_number == line_number
 
   simd512.enable()
   encoded = read_simple_line(text[prefix_size..])

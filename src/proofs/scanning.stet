@@ -212,3 +212,126 @@ proof fn lines_are_read(text: [u8], run: Run, count: Int, base: Int, unfinished:
     }
   }
 }
+
+// True if a simple line with these first bytes has a label, and doesn't begin with xn-- or www.
+spec fn is_ordinary(head: u64) -> Bool {
+  u8.wrap(head) > ' '
+    and u8.wrap(head) != '.'
+    and prefix_of(head) != encoded_prefix
+    and prefix_of(head) != host_prefix
+}
+
+spec fn Spots.suit(self, run: Run) -> Bool {
+  every number in 0..min(run.count, run_capacity) {
+    @bits[number] == 0 or is_ordinary(run.heads[number])
+  }
+}
+
+spec fn is_suspect(suspects: [u64], number: Int) -> Bool {
+  has_bit(suspects.get(number / 64) else 0, number % 64)
+}
+
+spec fn Run.is_settled(self, number: Int, found: Batch, text: [u8], lines_before: Int) -> Bool {
+  0 <= number < run_capacity
+    and found.accounts_for(lines.line_at(text, @starts[number]), lines_before + number + 1)
+}
+
+// A simple line's first bytes say what kind it is.
+proof fn is_plain(text: [u8], run: Run, number: Int) {
+  require run.is_in(text), 0 <= number < run.count
+
+  spec line = lines.line_at(text, run.starts[number])
+  claim if is_ordinary(run.heads[number]) {
+    names.is_plain_name(line) and names.parse_in_place(line) succeeds
+  }
+
+  claim if prefix_of(run.heads[number]) == encoded_prefix { names.begins_with(line, "xn--") }
+
+  (start, next, head) = (run.starts[number], run.starts[number + 1], run.heads[number])
+  lines.line_between(text, start, next, lines.number_at(text, start))
+  prove prefix_of(0) != encoded_prefix
+  if head != 0 { prefix_is_lower(text, start, head) }
+}
+
+proof fn prefix_is_lower(text: [u8], start: Int, head: u64) {
+  require has_le64(text, start, head)
+  claim (prefix_of(head) == encoded_prefix)
+    == (text[start] is 'x' | 'X'
+      and text[start + 1] is 'n' | 'N'
+      and text[start + 2] == '-'
+      and text[start + 3] == '-')
+  claim (prefix_of(head) == host_prefix)
+    == (text[start] is 'w' | 'W'
+      and text[start + 1] is 'w' | 'W'
+      and text[start + 2] is 'w' | 'W'
+      and text[start + 3] == '.')
+}
+
+proof fn keeps_account(found: Batch, earlier: Batch, line: [u8], line_number: Int) {
+  require found.extends(earlier)
+  claim if earlier.accounts_for(line, line_number) { found.accounts_for(line, line_number) }
+}
+
+proof fn stays_settled(run: Run, found: Batch, earlier: Batch, text: [u8], lines_before: Int) {
+  require found.extends(earlier)
+  claim every number in 0..run_capacity {
+    if run.is_settled(number, earlier, text, lines_before) {
+      run.is_settled(number, found, text, lines_before)
+    }
+  } by {
+    keeps_account(
+      found,
+      earlier,
+      lines.line_at(text, run.starts[number]),
+      lines_before + number + 1,
+    )
+  }
+}
+
+proof fn still_accounts(found: Batch, earlier: Batch, text: [u8], end: Int, lines_before: Int) {
+  require found.extends(earlier), accounts_up_to(earlier, text, end, lines_before)
+  claim accounts_up_to(found, text, end, lines_before)
+
+  prove every start in 0..min(end, text.size) {
+    if start == 0 or text[start - 1] == '\n' {
+      found.accounts_for(
+        lines.line_at(text, start),
+        lines_before + lines.number_at(text, start) + 1,
+      )
+    }
+  } by {
+    keeps_account(
+      found,
+      earlier,
+      lines.line_at(text, start),
+      lines_before + lines.number_at(text, start) + 1,
+    )
+  }
+}
+
+proof fn accounts_for_run(found: Batch, earlier: Batch, text: [u8], run: Run, lines_before: Int) {
+  spec first = lines.number_at(text, run.starts[0])
+
+  require run.is_in(text),
+    found.extends(earlier),
+    accounts_up_to(earlier, text, run.starts[0], lines_before)
+  require every number in 0..run.count { run.is_settled(number, found, text, lines_before + first) }
+
+  claim accounts_up_to(found, text, run.starts[run.count], lines_before)
+
+  still_accounts(found, earlier, text, run.starts[0], lines_before)
+  prove every start in run.starts[0]..run.starts[run.count] {
+    if start == 0 or text[start - 1] == '\n' {
+      found.accounts_for(
+        lines.line_at(text, start),
+        lines_before + lines.number_at(text, start) + 1,
+      )
+    }
+  } by {
+    number = lines.number_at(text, start) - first
+    lines.start_is_first(text, run.starts[0], first, start)
+    lines.start_is_first(text, run.starts[run.count], first + run.count, start)
+    lines.one_start(text, start, run.starts[number], first + number)
+    prove run.is_settled(number, found, text, lines_before + first)
+  }
+}
