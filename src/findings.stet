@@ -44,10 +44,11 @@ pub type Collector {
   packed: List<u8> = [],
   starts: List<Size> = [0],
   chapters: List<Size> = [],
-  unchecked: List<Unchecked> = [],
+  pub readonly unchecked: List<Unchecked> = [],
   pub readonly tally: Tally = Tally {},
 }
   claim @tally.matched >= 0 and if @tally.matched == 0 { @matches.is_empty() }
+  claim @tally.unchecked == @unchecked.size
   claim @chapters == @matches.map(one => Int(one.mark.number / @chapter_size))
   claim @starts.size == @matches.size + 1 and @starts[@matches.size] == @packed.size
   claim every at, one in @matches {
@@ -96,6 +97,9 @@ pub fn Collector.new(mark_count: Size) -> Collector {
 }
 
 pub fn Collector.add_lines(edit self, batch: Batch) {
+  claim @unchecked == old @unchecked + batch.unchecked
+  claim @tally.lines == old @tally.lines + batch.line_count
+
   @unchecked.extend(batch.unchecked)
   @tally.add(Tally {
     lines: batch.line_count,
@@ -123,6 +127,7 @@ fn Collector.add_match(edit self, one: Evidence) {
 
 pub fn Collector.finish(take self) -> Findings {
   claim result.matches == @matches and result.chapter_size == @chapter_size
+  claim result.unchecked == @unchecked and result.tally == @tally
 
   var packed = List<u8>(), chapter_starts: List<Size> = [0]
   order = grouping.positions(@chapters, chapter_count)

@@ -90,6 +90,9 @@ fn parse_table(text: [u8], file_name: Str) -> Table {
 data Progress { file_name: Text, line_count: Int = 0, found: List<Findings> = [] }
 
 fn Progress.add(edit self, take section: Findings) {
+  claim complain.calls.size == (old section).unchecked.size
+  claim @found.map(one => one.tally) == (old @found).map(one => one.tally) + [(old section).tally]
+
   for line in section.unchecked.take() {
     complain(about_line(@file_name, @line_count + line.line_number, line.problem.message()))
   }
@@ -178,6 +181,10 @@ fn print_report(finished: Report) {
 fn complain(message: Str) { io.print_error("lookalike: {message}") }
 
 fn run(options: Options) -> Outcome {
+  claim if result is :complete {
+    last investigate returned finished and finished.tally.unchecked <= 0 and print_report returned _
+  }
+
   finished = investigate(options) catch failure {
     match failure {
       BadLine(bad) => complain(bad.message)

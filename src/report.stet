@@ -53,6 +53,7 @@ pub fn Report.new(take marks: List<Name>, changes: Changes, take found: List<Fin
   // The search and the report have the same marks, and number the same changes.
   proved require every section in found { section.suits(Inquiry { marks, changes: changes.all }) }
   claim result.inquiry.marks == old marks and result.listings() == listings_of(old found)
+  claim result.tally.unchecked == (old found).sum(section => section.tally.unchecked)
 
   spec inquiry = Inquiry { marks, changes: changes.all }
   var report = Report { inquiry: proof_only(inquiry), marks, edits: changes.all.map(edit_for) }
@@ -168,6 +169,8 @@ fn Report.unpack(self, number: Size) -> List<Match> {
 }
 
 pub fn Report.totals(self) -> Text {
+  claim if @tally.unchecked > 0 { result.ends_with(" couldn't be checked.\n") }
+
   var text = "Checked {@tally.checked.with_noun("name", "names")}, "
   text.add("and {@tally.matched.with_commas()} matched.\n")
   if @tally.unchecked > 0 {

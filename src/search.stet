@@ -9,6 +9,7 @@ import ./evidence { Closest, Disputed, Evidence, Inquiry, Mark, Scratch }
 import ./findings { Collector, Findings }
 import ./grouping { Grouped }
 import ./heads { HeadFilter }
+import ./lines
 import ./lookalikes { Changes, Table }
 import ./moves { Moves }
 import ./names { Name }
@@ -76,6 +77,18 @@ pub fn Searcher.collector(self) -> Collector {
 // Searches some whole lines, which follow those that `out` already has.
 pub fn Searcher.search(self, text: [u8], edit out: Collector) {
   claim if (old out).suits(@inquiry) { out.suits(@inquiry) }
+  claim out.tally.lines == old out.tally.lines + lines.count(text)
+
+  // A line that isn't a name is listed, though the scan has its own way to decode xn-- names.
+  claim (old out.unchecked).is_prefix_of(out.unchecked)
+  claim every start in 0..text.size {
+    line = lines.line_at(text, start)
+    if (start == 0 or text[start - 1] == '\n') and not names.begins_with(line, "xn--") {
+      line_number = old out.tally.lines + lines.number_at(text, start) + 1
+      names.parse_in_place(line) succeeds
+        or out.unchecked.any(listed => listed.line_number == line_number)
+    }
+  }
 
   batch = @scanner.scan(text, out.tally.lines)
   out.add_lines(batch)
