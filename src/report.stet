@@ -6,7 +6,7 @@ import ./findings { Findings, Match, Tally }
 import ./grouping { Grouped }
 import ./lookalikes { Changes }
 import ./names { Name }
-import ./slips { Change, Slip, max_slips }
+import ./slips { Change, Slip, Step, max_slips }
 import ./spellings { Letters, Spelling, offset, utf8 }
 import ./wording { Listing }
 
@@ -273,21 +273,18 @@ inline fn add_title(edit out: List<u8>, one: Match, label: Spelling, summary: St
   out.extend(summary)
 }
 
-// A slip, with the words before and after it.
-data Step { change: Change, at: Size, word: List<Char>, slipped: List<Char> }
-
-// True if the step holds, and these are its change, its position and its first word.
-spec fn Step.begins(self, change: Edit, at: Size, word: Spelling) -> Bool {
-  @change.gives(@at, @word, @slipped)
-    and change.stands_for(@change)
-    and at == @at
-    and word.utf8() == utf8(@word)
+// True if the step holds, and has this change, this position and this first word.
+spec fn is_step(step: Step, change: Edit, at: Size, word: Spelling) -> Bool {
+  step.holds()
+    and change.stands_for(step.change)
+    and at == step.at
+    and word.utf8() == utf8(step.word)
 }
 
 // Sets `slipped` to the word after the slip, and returns the byte at which the slip starts.
 simd fn make_slip(change: Edit, at: Size, word: Spelling, edit slipped: Spelling) -> Size {
   claim every step: Step {
-    if step.begins(change, at, word) {
+    if is_step(step, change, at, word) {
       slipped.utf8() == utf8(step.slipped) and result == offset(step.word, at)
     }
   }
@@ -301,8 +298,8 @@ simd fn make_slip(change: Edit, at: Size, word: Spelling, edit slipped: Spelling
 // Returns how many bytes the change removes from `start` on, and what it puts there.
 inline fn bytes_changed(change: Edit, word: Spelling, start: Size) -> (Size, Letters) {
   claim every step: Step {
-    if step.begins(change, step.at, word) and start == offset(step.word, step.at) {
-      step.is_splice(result.0, result.1.utf8())
+    if is_step(step, change, step.at, word) and start == offset(step.word, step.at) {
+      is_splice(step, result.0, result.1.utf8())
     }
   } by {
     step_in_bytes(step)
@@ -329,7 +326,7 @@ simd fn add_step(
   slipped: Spelling,
 ) {
   claim every step: Step {
-    if step.begins(change, slip.at, word)
+    if is_step(step, change, slip.at, word)
         and start == offset(step.word, step.at)
         and slipped.utf8() == utf8(step.slipped) {
       out == old out + wording.step(step.change, step.at, step.word, step.slipped)
@@ -349,7 +346,7 @@ simd fn add_step(
 
 inline fn add_action(edit out: List<u8>, change: Edit, word: Spelling, start: Size) {
   claim every step: Step {
-    if step.begins(change, step.at, word) and start == offset(step.word, step.at) {
+    if is_step(step, change, step.at, word) and start == offset(step.word, step.at) {
       out == old out + wording.action(step.change, step.at, step.word)
     }
   } by {

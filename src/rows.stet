@@ -1,6 +1,8 @@
 // Words as rows of bytes that fit in vector registers, and slips as shuffles of those rows.
+part proofs/rows
+
 import masks
-import ./slips { Change }
+import ./slips { Change, Step }
 
 pub const max_width = 64
 
@@ -13,9 +15,18 @@ pub fn byte_for(letter: Char) -> u8 {
   if code < 128 { u8(code) } else { u8(128 + code % 128) }
 }
 
-// Returns the word's bytes, followed by zeros.
+pub spec fn byte_in(word: [Char], lane: Int) -> u8 {
+  if 0 <= lane < word.size { byte_for(word[lane]) } else { 0 }
+}
+
+// True if the row has all of the word's bytes, followed by zeros.
+pub spec fn is_row_of(row: [u8], word: [Char]) -> Bool {
+  word.size <= row.size and every lane, byte in row { byte == byte_in(word, lane) }
+}
+
 pub fn padded<width>(word: [Char]) -> [u8; width] {
   require word.size <= width
+  claim is_row_of(result, word)
 
   var row = [u8(0); width]
   for at, letter in word { row[at] = byte_for(letter) }
@@ -54,7 +65,18 @@ fn make_strip(slip: [u8], rest: u8) -> List<u8> {
 // A slip as a byte pattern: its strip, and the bytes of any letters that it brings in.
 pub type Pattern { strip: u8 where it < 7, inserted: [u8; 2] = [0, 0] }
 
+pub spec fn Pattern.stands_for(self, change: Change) -> Bool {
+  match change {
+    :swap => @strip == 0
+    :drop => @strip == 1
+    :double => @strip == 2
+    :replace(pair) => @strip == 2 * pair.from.size + pair.to.size and is_row_of(@inserted, pair.to)
+  }
+}
+
 pub fn Pattern.new(change: Change) -> Pattern {
+  claim result.stands_for(change)
+
   match change {
     :swap => Pattern { strip: 0 }
     :drop => Pattern { strip: 1 }
@@ -69,8 +91,23 @@ pub fn Pattern.new(change: Change) -> Pattern {
 // Returns the row with this pattern's slip made at `at`.
 pub inline fn Pattern.apply<width>(self, row: [u8; width], at: Lane) -> [u8; width] {
   require width <= max_width
+  claim every step: Step {
+    if step.holds()
+        and @stands_for(step.change)
+        and step.at == at
+        and is_row_of(row, step.word)
+        and step.slipped.size <= width {
+      is_row_of(result, step.slipped)
+    }
+  } by {
+    sources_make(self, step)
+  }
 
   sources = load<width>(strips[Int(@strip) * strip_size + anchor - at..])
+  prove every lane in 0..width { sources[lane] == source_in(@strip, lane - at) } by {
+    strip_has(@strip, lane - at)
+  }
+
   var slipped = shuffled(row, sources)
   (first, second) = (@inserted[0], @inserted[1])
   for lane in 0..width {
@@ -84,6 +121,7 @@ pub inline fn Pattern.apply<width>(self, row: [u8; width], at: Lane) -> [u8; wid
 // A lane whose source is outside the row gets a zero.
 inline fn shuffled<width>(row: [u8; width], sources: [u8; width]) -> [u8; width] {
   require width <= max_width
+  claim every lane in 0..width { result[lane] == (row.get(u8(lane) +% sources[lane]) else 0) }
 
   var picks = [u8(0); width], picked = [u8(0); width]
   for lane in 0..width { picks[lane] = u8(lane) +% sources[lane] }
@@ -97,6 +135,9 @@ inline fn shuffled<width>(row: [u8; width], sources: [u8; width]) -> [u8; width]
 // Each lane gets the byte that's `shift` further along.
 pub inline fn shifted<width>(row: [u8; width], shift: Int) -> [u8; width] {
   require width <= max_width
+  claim if -max_width <= shift <= max_width {
+    every lane in 0..width { result[lane] == (row.get(lane + shift) else 0) }
+  }
 
   shuffled(row, [u8.wrap(shift); width])
 }
@@ -104,6 +145,9 @@ pub inline fn shifted<width>(row: [u8; width], shift: Int) -> [u8; width] {
 // Returns a bit for each lane in which the rows differ.
 pub inline fn differences<width>(row: [u8; width], other: [u8; width]) -> u64 {
   require width == 32 or width == 64
+  claim every lane in 0..64 {
+    has_bit(result, lane) == (lane < width and row[lane] != other[lane])
+  }
 
   if width == 32 { return masks.bitmask_x32(lane => row[lane] != other[lane]) }
   masks.bitmask_x64(lane => row[lane] != other[lane])

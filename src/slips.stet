@@ -51,6 +51,11 @@ pub spec fn Change.gives(self, at: Size, word: [Char], slipped: [Char]) -> Bool 
   }
 }
 
+// A slip, with the words before and after it. Only claims use this.
+pub data Step { change: Change, at: Size, word: List<Char>, slipped: List<Char> }
+
+pub spec fn Step.holds(self) -> Bool { @change.gives(@at, @word, @slipped) }
+
 // Returns the word that this change gives, if it gives any.
 pub spec fn Change.made(self, at: Size, word: [Char]) -> List<Char> {
   claim every slipped: List<Char> {

@@ -2,15 +2,15 @@
 part of report
 
 // True if the step turns this many bytes into those, from its first letter on.
-spec fn Step.is_splice(self, removed: Int, inserted: [u8]) -> Bool {
-  (bytes, start) = (utf8(@word), offset(@word, @at))
+spec fn is_splice(step: Step, removed: Int, inserted: [u8]) -> Bool {
+  (bytes, start) = (utf8(step.word), offset(step.word, step.at))
   0 <= removed
     and start + removed <= bytes.size
-    and utf8(@slipped) == bytes[..start] + inserted + bytes[start + removed..]
+    and utf8(step.slipped) == bytes[..start] + inserted + bytes[start + removed..]
 }
 
 proof fn step_in_bytes(step: Step) {
-  require step.change.gives(step.at, step.word, step.slipped)
+  require step.holds()
 
   spec word = step.word
   spec at = step.at
@@ -20,11 +20,11 @@ proof fn step_in_bytes(step: Step) {
     :swap => {
       next = utf8_of(Int(word[at + 1]))
       appears_at(utf8(word), next, offset(word, at) + letter.size)
-        and step.is_splice(next.size + letter.size, next + letter)
+        and is_splice(step, next.size + letter.size, next + letter)
     }
-    :drop => step.is_splice(letter.size, [])
-    :double => step.is_splice(0, letter)
-    :replace(pair) => step.is_splice(utf8(pair.from).size, utf8(pair.to))
+    :drop => is_splice(step, letter.size, [])
+    :double => is_splice(step, 0, letter)
+    :replace(pair) => is_splice(step, utf8(pair.from).size, utf8(pair.to))
   }
 
   spellings.letter_appears(word, at)
