@@ -45,42 +45,31 @@ pub spec fn Inquiry.covers(self, found: [Evidence]) -> Bool {
   }
 }
 
-// Room for the words that a replay makes, so that it needn't allocate.
-pub data Scratch { between: List<Char> = [], reached: List<Char> = [] }
-
-// Replays the slips on the mark. Returns none unless they give the name.
-pub inline fn Evidence.checked(
+pub inline fn Evidence.new(
   mark: Mark,
   route: Route,
   disputed: Disputed,
   changes: Changes,
-  edit scratch: Scratch,
-) -> Evidence? {
+) -> Evidence {
   from mark, disputed, changes
+  proved require leads_to(mark.label, route, disputed.label, changes.all)
 
-  claim if result is some(found) {
-    found.mark == mark
-      and found.disputed == disputed
-      and found.route == route
-      and found.changes == changes
-  }
-
-  // Sound evidence is never turned away.
-  claim if leads_to(mark.label, route, disputed.label, changes.all) { result is not none }
-
-  if not scratch.replay(mark.label, route, disputed.label, changes.all) { return none }
   Evidence { mark, disputed, route, changes }
 }
 
-fn Scratch.replay(edit self, mark: [Char], route: Route, name: [Char], changes: [Change]) -> Bool {
+// Makes the slips on the mark's real letters, and returns whether they give the name.
+pub fn replay(mark: [Char], route: Route, name: [Char], changes: [Change]) -> Bool {
   claim result == leads_to(mark, route, name, changes)
 
   match route {
     :itself => mark == name
-    :one(only) => changes[only.change].apply(only.at, mark, edit @reached) and @reached == name
-    :two(first, second) => changes[first.change].apply(first.at, mark, edit @between)
-      and changes[second.change].apply(second.at, @between, edit @reached)
-      and @reached == name
+    :one(only) => changes[only.change].turns(only.at, mark, name)
+    :two(first, second) => {
+      var between = List<Char>()
+      between.reserve_exact(mark.size + 1)
+      changes[first.change].apply(first.at, mark, edit between)
+        and changes[second.change].turns(second.at, between, name)
+    }
   }
 }
 

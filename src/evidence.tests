@@ -5,9 +5,9 @@ const changes = table_of("m rn").changes()
 fn slip(at: u8, change: Change) -> Slip { slip_of(changes, at, change) }
 
 fn check(mark: [Char], route: Route, name: [Char], number: u32 = 0) -> Evidence? {
-  var scratch = Scratch {}
+  if not replay(mark, route, name, changes.all) { return none }
   disputed = Disputed { number, line_number: 1, written: "", label: name }
-  Evidence.checked(Mark { number: 0, label: mark }, route, disputed, changes, edit scratch)
+  Evidence(Mark { number: 0, label: mark }, route, disputed, changes)
 }
 
 fn holds(mark: Str, route: Route, name: Str) -> Bool {

@@ -65,30 +65,33 @@ fn Choice.new(number: u32, change: Change) -> Choice {
 
 pub inline fn Choice.suits(self, next: u8) -> Bool { (@next == 0) | (@next == next) }
 
-// Tests the choices for a byte whose clues are wanted, until one passes.
-inline fn Moves.any_choice(
+// Tries the choices for a byte whose clues are wanted, and returns the first thing that one gives.
+inline fn Moves.first_of<T: Plain>(
   self,
   byte: u8,
   clues: [u8],
   is_wanted: fn(u8) -> Bool,
-  passes: fn(Choice) -> Bool,
-) -> Bool {
+  attempt: fn(Choice) -> T?,
+) -> T? {
   end: Int = @choices.starts[Int(byte) + 1]
   for start in @choices.starts[byte]..end by clue_width {
     row = rows.load<clue_width>(clues[start..])
     var wanted = u64(masks.bitmask_x32(lane => is_wanted(row[lane])))
     wanted &= (u64(1) << min(end - start, clue_width)) - 1
     while wanted != 0 {
-      if passes(@choices.items[start + masks.first_set_bit(wanted)]) { return true }
+      if attempt(@choices.items[start + masks.first_set_bit(wanted)]) is some(found) {
+        return found
+      }
+
       wanted = masks.clear_first_set_bit(wanted)
     }
   }
 
-  false
+  none
 }
 
 // Offers each slip, at `start` or later, that turns the word's row into the name's, which is
-// `growth` letters longer. Returns true as soon as one is accepted.
+// `growth` letters longer. Returns the first that's accepted.
 pub inline fn Moves.find_one<width>(
   self,
   word: [u8; width],
@@ -96,27 +99,28 @@ pub inline fn Moves.find_one<width>(
   growth: Int,
   start: Int,
   accept: fn(Slip) -> Bool,
-) -> Bool {
+) -> Slip? {
   require width == 32 or width == 64
 
   last = min(masks.first_set_bit(rows.differences(word, name)), width - 1)
   end_of_damage = rows.shifted_differences(word, name, growth).bit_width()
   for at in max(max(start, end_of_damage - 2), 0)..=last {
     (next, made, typing_clue) = (word.get(at + 1) else 0, name[at], u8(same_size_clue + growth))
-    is_found = @any_choice(
+    found = @first_of<Slip>(
       word[at],
       @last_clues,
       clue => (clue == made) | (clue == typing_clue),
       choice => {
         is_same = rows.differences(choice.pattern.apply(word, at), name) == 0
-        (is_same & choice.suits(next)) and accept(Slip { at: u8(at), change: choice.change })
+        slip = Slip { at: u8(at), change: choice.change }
+        if (is_same & choice.suits(next)) and accept(slip) { slip } else { none }
       },
     )
 
-    if is_found { return true }
+    if found is not none { return found }
   }
 
-  false
+  none
 }
 
 // The same, for each pair of slips, if fewer can't reach the name.
@@ -126,14 +130,14 @@ pub inline fn Moves.find_two<width>(
   name: [u8; width],
   growth: Int,
   accept: fn(Slip, Slip) -> Bool,
-) -> Bool {
+) -> (Slip, Slip)? {
   require width == 32 or width == 64, -2 <= growth <= 2
 
   last = min(masks.first_set_bit(rows.differences(mark, name)) + 1, width - 1)
   for at in earliest_first_slip(mark, name, growth)..=last {
     next = mark.get(at + 1) else 0
     (before, made, after) = (name[max(at - 1, 0)], name[at], name[min(at + 1, width - 1)])
-    is_found = @any_choice(
+    found = @first_of<(Slip, Slip)>(
       mark[at],
       @first_clues,
       clue => (clue == no_clue) | (clue == before) | (clue == made) | (clue == after),
@@ -141,19 +145,19 @@ pub inline fn Moves.find_two<width>(
         (word, rest) = (choice.pattern.apply(mark, at), growth - choice.growth)
         damage = rows.shifted_differences(word, name, rest).bit_width()
           - masks.first_set_bit(rows.differences(word, name))
-        if not ((damage <= 2) & (rest.abs() <= 1) & choice.suits(next)) { return false }
+        if not ((damage <= 2) & (rest.abs() <= 1) & choice.suits(next)) { return none }
 
         // Slips that don't overlap give the same word in either order, so only one order is tried.
         // A slip that begins further left than this can't reach the first.
         first = Slip { at: u8(at), change: choice.change }
-        @find_one(word, name, rest, at - 1, second => accept(first, second))
+        (first, try @find_one(word, name, rest, at - 1, second => accept(first, second)))
       },
     )
 
-    if is_found { return true }
+    if found is not none { return found }
   }
 
-  false
+  none
 }
 
 // The second slip reaches the last letter that differs, counting from the words' ends. Between the

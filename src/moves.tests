@@ -24,7 +24,7 @@ test "no way to reach a word is ruled out, or offered out of turn" (_seed: u16) 
   var ways = Map<List<Char>, List<(Slip, Slip)>>()
   for (first, word) in all_slips(changes.all, mark, 0) {
     (from, to) = (rows.padded<32>(mark), rows.padded<32>(word))
-    expect moves.find_one(from, to, word.size - mark.size, 0, move => move == first)
+    expect moves.find_one(from, to, word.size - mark.size, 0, move => move == first) == first
     for (second, name) in all_slips(changes.all, word, Int(first.at) - 1) {
       ways.get_or_insert(name, []).push((first, second))
     }
@@ -37,6 +37,6 @@ test "no way to reach a word is ruled out, or offered out of turn" (_seed: u16) 
     expect moves.find_two(from, to, name.size - mark.size, (first, second) => {
       if (first, second) == expected[seen] { seen += 1 }
       seen == expected.size
-    })
+    }) == expected.last()
   }
 }

@@ -1,5 +1,5 @@
 import ./batch { Batch, Unchecked }
-import ./evidence { Closest, Disputed, Evidence, Mark, Scratch }
+import ./evidence { Closest, Disputed, Evidence, Mark }
 import ./findings { Collector }
 import ./samples { name_of, replacing, slip_of, table_of }
 import ./slips { Route }
@@ -10,11 +10,11 @@ const changes = table_of("a а").changes()
 fn add(edit section: Collector, numbers: [u32], route: Route, written: Str, line_number: Int) {
   name = name_of(written)
   disputed = Disputed { number: 0, line_number, written, label: name.label }
-  var scratch = Scratch {}, closest = List<Evidence>()
+  var closest = List<Evidence>()
   for number in numbers {
     mark = Mark { number, label: marks[number].label }
-    checked = Evidence.checked(mark, route, disputed, changes, edit scratch)
-    closest.push(checked else panic("the slips hold"))
+    expect evidence.replay(mark.label, route, name.label, changes.all)
+    closest.push(Evidence(mark, route, disputed, changes))
   }
 
   section.add_matches(Closest(closest, name_count: 1))

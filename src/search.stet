@@ -5,7 +5,7 @@ import parallel
 import cpu/simd512
 import ./bags { BagIndex, Candidate, Keyed }
 import ./batch { Entry }
-import ./evidence { Closest, Disputed, Evidence, Inquiry, Mark, Scratch }
+import ./evidence { Closest, Disputed, Evidence, Inquiry, Mark }
 import ./findings { Collector, Findings }
 import ./grouping { Grouped }
 import ./heads { HeadFilter }
@@ -140,12 +140,9 @@ fn Searcher.judge(
   from self, suspects
   claim if @inquiry.covers(old found) { @inquiry.covers(found) }
 
-  var scratch = Scratch {}
   candidates = @distinct(lot)
   for candidate in candidates { @prefetch_mark(candidate.mark) }
-  for candidate in candidates {
-    @add_evidence(candidate, suspects, round, edit scratch, edit found)
-  }
+  for candidate in candidates { @add_evidence(candidate, suspects, round, edit found) }
 }
 
 // Several of a name's keys may lead to the same mark.
@@ -177,15 +174,14 @@ inline fn Searcher.add_evidence(
   candidate: Candidate,
   suspects: Suspects,
   round: Round,
-  edit scratch: Scratch,
   edit found: List<Evidence>,
 ) {
   from self, suspects
 
   if @mark_labels.group(candidate.mark).size + max_slips <= narrow_width {
-    @shuffle<narrow_width>(candidate, suspects, round, edit scratch, edit found)
+    @shuffle<narrow_width>(candidate, suspects, round, edit found)
   } else {
-    @shuffle<max_width>(candidate, suspects, round, edit scratch, edit found)
+    @shuffle<max_width>(candidate, suspects, round, edit found)
   }
 }
 
@@ -195,7 +191,6 @@ simd fn Searcher.shuffle<width>(
   candidate: Candidate,
   suspects: Suspects,
   round: Round,
-  edit scratch: Scratch,
   edit found: List<Evidence>,
 ) {
   from self, suspects
@@ -210,22 +205,22 @@ simd fn Searcher.shuffle<width>(
 
   start = @mark_labels.starts[candidate.mark]
   mark_row = rows.cut_to(rows.load<width>(@mark_bytes[start..]), mark.label.size)
-  @propose(mark_row, rows.load<width>(entry.row), growth, round, route => {
-    invariant if @inquiry.covers(old found) { @inquiry.covers(found) }
+  label = entry.label(suspects.letters)
+  route = @propose(mark_row, rows.load<width>(entry.row), growth, round, route => {
+    evidence.replay(mark.label, route, label, @changes.all)
+  }) else return
 
-    disputed = Disputed {
-      number: candidate.name,
-      line_number: entry.line_number,
-      written: entry.written,
-      label: entry.label(suspects.letters),
-    }
+  disputed = Disputed {
+    number: candidate.name,
+    line_number: entry.line_number,
+    written: entry.written,
+    label,
+  }
 
-    found.push(Evidence.checked(mark, route, disputed, @changes, edit scratch) else return false)
-    true
-  })
+  found.push(Evidence(mark, route, disputed, @changes))
 }
 
-// Offers the round's routes, best first, until one is accepted.
+// Offers the round's routes, best first, and returns the first that's accepted.
 inline fn Searcher.propose<width>(
   self,
   mark: [u8; width],
@@ -233,12 +228,16 @@ inline fn Searcher.propose<width>(
   growth: Int,
   round: Round,
   accept: fn(Route) -> Bool,
-) {
+) -> Route? {
   require width == 32 or width == 64
 
-  _ = match round {
-    :near => (rows.differences(mark, name) == 0 and accept(:itself))
-      or @moves.find_one(mark, name, growth, 0, only => accept(:one(only)))
-    :far => @moves.find_two(mark, name, growth, (first, second) => accept(:two(first, second)))
+  match round {
+    :near if rows.differences(mark, name) == 0 and accept(:itself) => :itself
+    :near => :one(try @moves.find_one(mark, name, growth, 0, only => accept(:one(only))))
+    :far => {
+      (first, second) =
+        try @moves.find_two(mark, name, growth, (first, second) => accept(:two(first, second)))
+      :two(first, second)
+    }
   }
 }

@@ -88,6 +88,34 @@ pub inline fn Change.apply(self, at: Size, word: [Char], edit slipped: List<Char
   true
 }
 
+// Returns whether this change gives `slipped`, without making the word.
+pub inline fn Change.turns(self, at: Size, word: [Char], slipped: [Char]) -> Bool {
+  claim result == @gives(at, word, slipped)
+
+  @fits(at, word) and match self {
+    :swap => is_splice(word, at, 2, [word[at + 1], word[at]], slipped)
+    :drop => is_splice(word, at, 1, [], slipped)
+    :double => is_splice(word, at, 0, [word[at]], slipped)
+    :replace(pair) => is_splice(word, at, pair.from.size, pair.to, slipped)
+  }
+}
+
+inline fn is_splice(
+  word: [Char],
+  at: Size,
+  removed: Size,
+  inserted: [Char],
+  slipped: [Char],
+) -> Bool {
+  require at + removed <= word.size
+  claim result == (slipped == word[..at] + inserted + word[at + removed..])
+
+  slipped.size == word.size - removed + inserted.size
+    and slipped[..at] == word[..at]
+    and slipped[at..at + inserted.size] == inserted
+    and slipped[at + inserted.size..] == word[at + removed..]
+}
+
 fn Change.fits(self, at: Size, word: [Char]) -> Bool {
   match self {
     :swap => at + 1 < word.size
