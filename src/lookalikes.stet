@@ -1,4 +1,6 @@
 // The staff's table of similar-looking characters.
+part proofs/lookalikes
+
 import unicode
 import ./names
 import ./slips { Change, Lookalike, Shape }
@@ -6,6 +8,8 @@ import ./slips { Change, Lookalike, Shape }
 // For each shape, the others that look like it, in the order of the file.
 // `mentions` counts how often the file has each letter.
 pub type Table { pub readonly similar: Map<Shape, Set<Shape>>, mentions: Map<Char, Int> }
+  claim every _, count in @mentions { count > 0 }
+  claim are_mentioned(@similar, @mentions)
 
 // Every change that a slip may make. Only a table can make this list.
 pub type Changes { pub readonly all: List<Change> }
@@ -43,11 +47,23 @@ pub fn Table.add_line(edit self, line: [u8]) {
   }
 
   shapes = parse_group(line)
-  for from in shapes {
-    for letter in from { @mentions.increment(letter) }
-  }
-
+  count_mentions(shapes, edit @mentions)
   link(shapes, edit @similar)
+  proof stay_mentioned(shapes, old @similar, old @mentions, @similar, @mentions)
+}
+
+fn count_mentions(shapes: [Shape], edit mentions: Map<Char, Int>) {
+  proved require every _, count in mentions { count > 0 }
+  claim every _, count in mentions { count > 0 }
+  claim are_counted(shapes, old mentions, mentions)
+
+  for done, shape in shapes {
+    invariant every _, count in mentions { count > 0 }
+    invariant are_counted(shapes[..done], old mentions, mentions)
+
+    mentions.increment(shape[0])
+    if shape is [_, second] { mentions.increment(second) }
+  }
 }
 
 spec fn links(similar: Map<Shape, Set<Shape>>, pair: Lookalike) -> Bool {
@@ -116,6 +132,10 @@ pub fn Table.pairs(self) -> List<Lookalike> {
 // Returns true if this replaces one letter by another that the table mentions just once. To drop or
 // replace that one in turn would do no more than a single slip could.
 pub fn Table.is_dead_end(self, pair: Lookalike) -> Bool {
+  claim if result and @allows(pair) { slips.is_dead_end(pair, @changes().all) } by {
+    is_lone(self, pair, @changes().all)
+  }
+
   pair.from.size == 1 and pair.to is [only] and @mentions.get(only) == 1
 }
 

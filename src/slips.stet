@@ -51,6 +51,18 @@ pub spec fn Change.gives(self, at: Size, word: [Char], slipped: [Char]) -> Bool 
   }
 }
 
+// True if the pair brings in one letter, and whatever can replace that could have replaced the
+// original.
+pub spec fn is_dead_end(pair: Lookalike, changes: [Change]) -> Bool {
+  pair.from.size == 1 and pair.to.size == 1 and every change in changes {
+    if change is :replace(next) and next.from.has(pair.to[0]) {
+      next.from == pair.to
+        and (next.to == pair.from
+          or changes.has(:replace(Lookalike { from: pair.from, to: next.to })))
+    }
+  }
+}
+
 // A slip, with the words before and after it. Only claims use this.
 pub data Step { change: Change, at: Size, word: List<Char>, slipped: List<Char> }
 

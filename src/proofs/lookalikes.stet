@@ -1,0 +1,94 @@
+// Why a letter that the table mentions just once is a dead end.
+part of lookalikes
+
+spec fn count_in(mentions: Map<Char, Int>, letter: Char) -> Int { mentions.get(letter) else 0 }
+
+// True if each letter gained a mention for each of the shapes that has it, up to two.
+spec fn are_counted(shapes: [Shape], before: Map<Char, Int>, after: Map<Char, Int>) -> Bool {
+  every letter: Char {
+    count_in(after, letter)
+      >= min(count_in(before, letter) + shapes.count(shape => shape.has(letter)), 2)
+  }
+}
+
+// Likeness goes both ways, and the pairs of a letter that's mentioned once all come from one line.
+spec fn are_mentioned(similar: Map<Shape, Set<Shape>>, mentions: Map<Char, Int>) -> Bool {
+  every pair: Lookalike {
+    if links(similar, pair) {
+      links(similar, Lookalike { from: pair.to, to: pair.from }) and every letter in pair.from {
+        count_in(mentions, letter) >= 1
+          and (count_in(mentions, letter) > 1 or is_on_one_line(similar, pair, letter))
+      }
+    }
+  }
+}
+
+spec fn is_on_one_line(similar: Map<Shape, Set<Shape>>, pair: Lookalike, letter: Char) -> Bool {
+  every other: Lookalike {
+    if links(similar, other) and other.from.has(letter) {
+      other.from == pair.from
+        and (other.to == pair.to or links(similar, Lookalike { from: pair.to, to: other.to }))
+    }
+  }
+}
+
+proof fn counts_two(shapes: [Shape], one: Shape, other: Shape, letter: Char) {
+  require shapes.has(one), one.has(letter)
+  claim shapes.count(shape => shape.has(letter)) >= 1
+  claim if shapes.has(other) and other.has(letter) and other != one {
+    shapes.count(shape => shape.has(letter)) >= 2
+  }
+}
+
+proof fn stay_mentioned(
+  shapes: [Shape],
+  linked: Map<Shape, Set<Shape>>,
+  counted: Map<Char, Int>,
+  similar: Map<Shape, Set<Shape>>,
+  mentions: Map<Char, Int>,
+) {
+  require are_mentioned(linked, counted), are_counted(shapes, counted, mentions)
+  require every _, count in counted { count > 0 }
+  require every pair: Lookalike {
+    links(similar, pair) == (links(linked, pair) or joins(shapes, shapes, pair))
+  }
+
+  claim are_mentioned(similar, mentions)
+
+  prove every pair: Lookalike {
+    if links(similar, pair) {
+      every letter in pair.from {
+        count_in(mentions, letter) >= 1
+          and (count_in(mentions, letter) > 1 or is_on_one_line(similar, pair, letter))
+      }
+    }
+  } by {
+    prove every letter in pair.from {
+      count_in(mentions, letter) >= 1
+        and (count_in(mentions, letter) > 1 or is_on_one_line(similar, pair, letter))
+    } by {
+      if shapes.has(pair.from) { counts_two(shapes, pair.from, pair.from, letter) }
+      prove every other: Lookalike {
+        if count_in(mentions, letter) <= 1 and links(similar, other) and other.from.has(letter) {
+          other.from == pair.from
+            and (other.to == pair.to or links(similar, Lookalike { from: pair.to, to: other.to }))
+        }
+      } by {
+        if shapes.has(other.from) { counts_two(shapes, other.from, pair.from, letter) }
+      }
+    }
+  }
+}
+
+proof fn is_lone(table: Table, pair: Lookalike, changes: [Change]) {
+  require table.allows(pair),
+    pair.from.size == 1,
+    pair.to.size == 1,
+    table.mentions.get(pair.to[0]) == 1
+  require every other: Lookalike { changes.has(:replace(other)) == table.allows(other) }
+  claim slips.is_dead_end(pair, changes)
+
+  back = Lookalike { from: pair.to, to: pair.from }
+  prove links(table.similar, pair) and links(table.similar, back)
+  prove is_on_one_line(table.similar, back, pair.to[0])
+}
