@@ -59,16 +59,20 @@ pub inline fn Evidence.new(
 
 // Makes the slips on the mark's real letters, and returns whether they give the name.
 pub fn replay(mark: [Char], route: Route, name: [Char], changes: [Change]) -> Bool {
+  require mark.size <= names.max_letters
   claim result == leads_to(mark, route, name, changes)
+  claim never panics
 
   match route {
     :itself => mark == name
-    :one(only) => changes[only.change].turns(only.at, mark, name)
+    :one(only) => changes.get(only.change) is some(change) and change.turns(only.at, mark, name)
     :two(first, second) => {
       var between = List<Char>()
       between.reserve_exact(mark.size + 1)
-      changes[first.change].apply(first.at, mark, edit between)
-        and changes[second.change].turns(second.at, between, name)
+      changes.get(first.change) is some(earlier)
+        and changes.get(second.change) is some(later)
+        and earlier.apply(first.at, mark, edit between)
+        and later.turns(second.at, between, name)
     }
   }
 }

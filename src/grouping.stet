@@ -146,3 +146,29 @@ pub fn of_lists<T: Plain>(lists: [[T]], filler: T, padding: Size) -> Grouped<T> 
   items.grow_by(padding, filler)
   Grouped { starts, items }
 }
+
+// Puts each item in the group that it's paired with.
+pub fn of_pairs<T: Plain>(pairs: [(Size, T)], group_count: Size) -> Grouped<T> {
+  claim result.starts.size == group_count + 1
+  claim every (number, item) in pairs {
+    if number < group_count { result.has(number, item) }
+  }
+
+  claim every item in result.items {
+    any (_, other) in pairs { identical(item, other) }
+  }
+
+  numbers = pairs.map(pair => pair.0)
+  order = positions(numbers, group_count)
+  prove every at, number in numbers {
+    if number < group_count { order.members(number).has(at) }
+  }
+
+  Grouped { starts: order.starts, items: order.items.map(at => pairs[at].1) }
+}
+
+pub spec fn Grouped.has<T: Plain>(self, number: Int, item: T) -> Bool {
+  0 <= number < @starts.size - 1 and any at in @starts[number]..@starts[number + 1] {
+    at < @items.size and identical(@items[at], item)
+  }
+}

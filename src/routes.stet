@@ -34,6 +34,17 @@ pub spec fn is_near(mark: [Char], name: [Char], changes: [Change]) -> Bool {
   mark == name or any slip: Slip { gives(slip, mark, name, changes) }
 }
 
+// Returns the fewest slips that turn the mark into the name, or 3 if two aren't enough.
+pub spec fn distance(mark: [Char], name: [Char], changes: [Change]) -> Int {
+  opaque
+  if is_near(mark, name, changes) { return Int(mark != name) }
+  is_two = any detour: Detour {
+    detour.mark == mark and detour.name == name and detour.holds(changes)
+  }
+
+  if is_two { 2 } else { 3 }
+}
+
 // If a name takes two slips, the search tries a pair that gives it.
 pub proof fn some_pair_is_tried(detour: Detour, changes: [Change]) {
   require detour.holds(changes), detour.mark.size <= names.max_letters

@@ -11,8 +11,10 @@ pub type Lane = Int where 0 <= it < max_width
 // A row has one byte for each letter, so that a shuffle moves whole letters. Letters beyond ASCII
 // have to share the upper 128 values, so equal rows only suggest that two words are equal.
 pub fn byte_for(letter: Char) -> u8 {
+  claim result != 0  // That's for padding.
+
   code = Int(letter)
-  if code < 128 { u8(code) } else { u8(128 + code % 128) }
+  if 0 < code < 128 { u8(code) } else { u8(128 + code % 128) }
 }
 
 pub spec fn byte_in(word: [Char], lane: Int) -> u8 {
@@ -156,6 +158,11 @@ pub inline fn differences<width>(row: [u8; width], other: [u8; width]) -> u64 {
 // The same, but compares each lane with the one that's `shift` further along in `other`.
 pub inline fn shifted_differences<width>(row: [u8; width], other: [u8; width], shift: Int) -> u64 {
   require width == 32 or width == 64
+  claim if -max_width <= shift <= max_width {
+    every lane in 0..64 {
+      has_bit(result, lane) == (lane < width and row[lane] != (other.get(lane + shift) else 0))
+    }
+  }
 
   differences(row, shifted(other, shift))
 }

@@ -1,5 +1,7 @@
 // Finds each name's closest marks. The index of bags narrows the marks down to a few, shuffles find
 // the slips from those, and the slips count once they've been replayed on the real letters.
+part proofs/search
+
 import bitset { BitSet }
 import parallel
 import cpu/simd512
@@ -11,12 +13,13 @@ import ./grouping { Grouped }
 import ./heads { HeadFilter }
 import ./lines
 import ./lookalikes { Changes, Table }
-import ./moves { Moves }
+import ./moves { Move, Moves }
 import ./names { Name }
-import ./rows { max_width }
+import ./routes { Detour, distance }
+import ./rows { is_row_of, max_width }
 import ./scanning { Scanner }
 import ./skeletons { Alphabet }
-import ./slips { Route, max_slips }
+import ./slips { Route, Slip, Step, max_slips }
 
 const narrow_width = 32
 const usual_far_keys = 12
@@ -33,6 +36,10 @@ table Round | max_slips: Int {
   far       | 2
 }
 
+spec fn Round.finds(self, slip_count: Int) -> Bool {
+  if self is :near { slip_count <= 1 } else { slip_count == 2 }
+}
+
 pub type Searcher {
   mark_labels: Grouped<Char>,
   mark_bytes: List<u8>,  // This has a row's byte for each of those letters, and then padding.
@@ -43,6 +50,8 @@ pub type Searcher {
   pub readonly inquiry: ProofOnly<Inquiry>,
 }
   claim @changes.all == @inquiry.changes and @mark_labels.starts.size == @inquiry.marks.size + 1
+  claim @moves.changes == @inquiry.changes and @inquiry.changes.has(:drop)
+  claim @mark_bytes == @mark_labels.items.map(letter => rows.byte_for(letter))
   claim every number, mark in @inquiry.marks { @mark_labels.members(number) == mark.label }
 
 pub fn Searcher.new(marks: [Name], similar: Table) -> Searcher {
@@ -206,10 +215,7 @@ simd fn Searcher.shuffle<width>(
   start = @mark_labels.starts[candidate.mark]
   mark_row = rows.cut_to(rows.load<width>(@mark_bytes[start..]), mark.label.size)
   label = entry.label(suspects.letters)
-  route = @propose(mark_row, rows.load<width>(entry.row), growth, round, route => {
-    evidence.replay(mark.label, route, label, @changes.all)
-  }) else return
-
+  route = @find_route(mark.label, mark_row, label, rows.load<width>(entry.row), round) else return
   disputed = Disputed {
     number: candidate.name,
     line_number: entry.line_number,
@@ -220,24 +226,42 @@ simd fn Searcher.shuffle<width>(
   found.push(Evidence(mark, route, disputed, @changes))
 }
 
-// Offers the round's routes, best first, and returns the first that's accepted.
-inline fn Searcher.propose<width>(
+// Returns the first of the round's routes that holds when it's replayed.
+inline fn Searcher.find_route<width>(
   self,
-  mark: [u8; width],
-  name: [u8; width],
-  growth: Int,
+  mark: [Char],
+  mark_row: [u8; width],
+  name: [Char],
+  name_row: [u8; width],
   round: Round,
-  accept: fn(Route) -> Bool,
 ) -> Route? {
-  require width == 32 or width == 64
+  require width == 32 or width == 64, mark.size <= names.max_letters
+  spec slip_count = distance(mark, name, @changes.all)
+  spec are_rows = is_row_of(mark_row, mark) and is_row_of(name_row, name) and mark.size < width
+  claim if result is some(route) { evidence.leads_to(mark, route, name, @changes.all) }
+  claim if are_rows and round.finds(slip_count) { result?.slip_count() == slip_count }
 
-  match round {
-    :near if rows.differences(mark, name) == 0 and accept(:itself) => :itself
-    :near => :one(try @moves.find_one(mark, name, growth, 0, only => accept(:one(only))))
-    :far => {
-      (first, second) =
-        try @moves.find_two(mark, name, growth, (first, second) => accept(:two(first, second)))
-      :two(first, second)
-    }
+  (growth, changes) = (name.size - mark.size, @changes.all)
+  if round is :far {
+    found = @moves.find_two(
+      mark_row,
+      name_row,
+      growth,
+      (first, second) => evidence.replay(mark, :two(first, second), name, changes),
+    )
+    proof if are_rows and slip_count == 2 { pair_is_due(@moves, mark, mark_row, name, name_row) }
+    (first, second) = try found
+    return :two(first, second)
   }
+
+  if rows.differences(mark_row, name_row) == 0 and mark == name { return :itself }
+  found = @moves.find_one(
+    mark_row,
+    name_row,
+    growth,
+    0,
+    only => evidence.replay(mark, :one(only), name, changes),
+  )
+  proof if are_rows and slip_count == 1 { slip_is_due(mark, mark_row, name, name_row, changes) }
+  :one(try found)
 }
