@@ -36,13 +36,15 @@ pub spec fn gives(slip: Slip, word: [Char], slipped: [Char], changes: [Change]) 
 // The staff's marks, and the changes that their table allows.
 pub spec data Inquiry { marks: List<Name>, changes: List<Change> }
 
-// True if each piece of evidence starts from the mark that it names, and uses these changes.
+// True if the evidence starts from the mark that it names, and uses these changes.
+pub spec fn Inquiry.has(self, one: Evidence) -> Bool {
+  one.mark.number < @marks.size
+    and one.mark.label == @marks[one.mark.number].label
+    and one.changes.all == @changes
+}
+
 pub spec fn Inquiry.covers(self, found: [Evidence]) -> Bool {
-  every one in found {
-    one.mark.number < @marks.size
-      and one.mark.label == @marks[one.mark.number].label
-      and one.changes.all == @changes
-  }
+  every one in found { @has(one) }
 }
 
 pub inline fn Evidence.new(

@@ -148,7 +148,7 @@ pub spec fn Report.chapter_size(self) -> Int { @inquiry.marks.size / findings.ch
 fn Report.unpack(self, number: Size) -> List<Match> {
   from self
   claim give(result, of_chapter(@listings(), number, @chapter_size()), @chapter_size())
-  claim every one in @listings() { @inquiry.covers([one.evidence]) }
+  claim every one in @listings() { @inquiry.has(one.evidence) }
 
   var matches = List<Match>()
   for section in @sections { section.findings.prefetch(number) }

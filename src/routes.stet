@@ -45,6 +45,11 @@ pub spec fn distance(mark: [Char], name: [Char], changes: [Change]) -> Int {
   if is_two { 2 } else { 3 }
 }
 
+pub proof fn sizes_are_close(mark: [Char], name: [Char], changes: [Change]) {
+  claim distance(mark, name, changes) > 2
+    or (name.size - mark.size).abs() <= distance(mark, name, changes)
+}
+
 // If a name takes two slips, the search tries a pair that gives it.
 pub proof fn some_pair_is_tried(detour: Detour, changes: [Change]) {
   require detour.holds(changes), detour.mark.size <= names.max_letters

@@ -195,6 +195,9 @@ pub inline fn inserted<width>(row: [u8; width], at: u8, byte: u8) -> [u8; width]
 // Returns the row with zeros after its first `size` bytes.
 pub inline fn cut_to<width>(row: [u8; width], size: Size) -> [u8; width] {
   require size <= width <= max_width
+  claim every lane in 0..width {
+    result[lane] == if lane < size { row[lane] } else { 0 }
+  }
 
   var kept = row
   end = u8(size)

@@ -30,6 +30,11 @@ data Suspects { entries: [Entry], letters: [Char] }
 
 const max_suspects = 512
 
+spec fn Suspects.label(self, number: Int) -> [Char] {
+  entry = @entries.get(number) else return []
+  @letters.slice(entry.start, entry.start + entry.size) else []
+}
+
 // Two slips take many more lookups, so they're a second round, for names that fewer don't explain.
 table Round | max_slips: Int {
   near      | 1
@@ -147,19 +152,32 @@ fn Searcher.judge(
   edit found: List<Evidence>,
 ) {
   from self, suspects
-  claim if @inquiry.covers(old found) { @inquiry.covers(found) }
+  claim @adds_to(old found, found, suspects, round)
+  claim every candidate in lot { @has_judged(candidate, suspects, round, found) }
 
   candidates = @distinct(lot)
   for candidate in candidates { @prefetch_mark(candidate.mark) }
-  for candidate in candidates { @add_evidence(candidate, suspects, round, edit found) }
+  for at, candidate in candidates {
+    invariant @adds_to(old found, found, suspects, round)
+    invariant every done in 0..at { @has_judged(candidates[done], suspects, round, found) }
+
+    @add_evidence(candidate, suspects, round, edit found)
+  }
 }
 
 // Several of a name's keys may lead to the same mark.
 fn Searcher.distinct(self, lot: [Candidate]) -> List<Candidate> {
+  claim every candidate in lot { result.has(candidate) }
+
   var kept = List<Candidate>(), seen = BitSet(), seen_from: Size = 0
   kept.reserve(lot.size)
-  for candidate in lot {
+  for at, candidate in lot {
+    invariant every done in 0..at { kept.has(lot[done]) }
+    invariant are_seen(seen, kept, seen_from)
+
     while seen_from < kept.size and kept[seen_from].name != candidate.name {
+      invariant are_seen(seen, kept, seen_from)
+
       seen.remove(kept[seen_from].mark)
       seen_from += 1
     }
@@ -186,6 +204,8 @@ inline fn Searcher.add_evidence(
   edit found: List<Evidence>,
 ) {
   from self, suspects
+  claim @adds_to(old found, found, suspects, round)
+    and @has_judged(candidate, suspects, round, found)
 
   if @mark_labels.group(candidate.mark).size + max_slips <= narrow_width {
     @shuffle<narrow_width>(candidate, suspects, round, edit found)
@@ -204,18 +224,25 @@ simd fn Searcher.shuffle<width>(
 ) {
   from self, suspects
   require width == 32 or width == 64
-  claim if @inquiry.covers(old found) { @inquiry.covers(found) }
+  proved require width == max_width
+    or @mark_labels.members(candidate.mark).size + max_slips <= width
+  claim @adds_to(old found, found, suspects, round)
+    and @has_judged(candidate, suspects, round, found)
 
   simd512.enable()
   entry = suspects.entries[candidate.name]
   mark = Mark { number: candidate.mark, label: @mark_labels.group(candidate.mark) }
-  growth = entry.size - mark.label.size
+  label = entry.label(suspects.letters)
+  growth = label.size - mark.label.size
+  proof routes.sizes_are_close(mark.label, label, @changes.all)
   if growth.abs() > round.max_slips { return }
 
   start = @mark_labels.starts[candidate.mark]
   mark_row = rows.cut_to(rows.load<width>(@mark_bytes[start..]), mark.label.size)
-  label = entry.label(suspects.letters)
-  route = @find_route(mark.label, mark_row, label, rows.load<width>(entry.row), round) else return
+  name_row = rows.load<width>(entry.row)
+  prove is_row_of(mark_row, mark.label)
+  prove if is_row_of(entry.row, label) { is_row_of(name_row, label) }
+  route = @find_route(mark.label, mark_row, label, name_row, round) else return
   disputed = Disputed {
     number: candidate.name,
     line_number: entry.line_number,
@@ -238,7 +265,10 @@ inline fn Searcher.find_route<width>(
   require width == 32 or width == 64, mark.size <= names.max_letters
   spec slip_count = distance(mark, name, @changes.all)
   spec are_rows = is_row_of(mark_row, mark) and is_row_of(name_row, name) and mark.size < width
-  claim if result is some(route) { evidence.leads_to(mark, route, name, @changes.all) }
+  claim if result is some(route) {
+    evidence.leads_to(mark, route, name, @changes.all) and round.finds(route.slip_count())
+  }
+
   claim if are_rows and round.finds(slip_count) { result?.slip_count() == slip_count }
 
   (growth, changes) = (name.size - mark.size, @changes.all)

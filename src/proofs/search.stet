@@ -56,3 +56,54 @@ proof fn pair_is_due(moves: Moves, mark: [Char], mark_row: [u8], name: [Char], n
     routes.some_pair_is_tried(detour, moves.changes)
   }
 }
+
+// True if the evidence only grew, by the round's routes from these marks to these suspects.
+spec fn Searcher.adds_to(
+  self,
+  before: [Evidence],
+  after: [Evidence],
+  suspects: Suspects,
+  round: Round,
+) -> Bool {
+  before.size <= after.size
+    and (every at, one in before { after[at] == one })
+    and every at in before.size..after.size {
+      @is_about(after[at], suspects) and round.finds(after[at].route.slip_count())
+    }
+}
+
+spec fn Searcher.is_about(self, one: Evidence, suspects: Suspects) -> Bool {
+  @inquiry.has(one) and one.disputed.label == suspects.label(one.disputed.number)
+}
+
+// True if there's evidence about the candidate, where the round should find some.
+spec fn Searcher.has_judged(
+  self,
+  candidate: Candidate,
+  suspects: Suspects,
+  round: Round,
+  found: [Evidence],
+) -> Bool {
+  entry = suspects.entries.get(candidate.name) else return true
+  mark = @inquiry.marks.get(candidate.mark) else return true
+  label = suspects.label(candidate.name)
+  slip_count = distance(mark.label, label, @inquiry.changes)
+  if is_row_of(entry.row, label) and round.finds(slip_count) {
+    any one in found {
+      one.disputed.number == candidate.name
+        and one.mark.number == candidate.mark
+        and one.route.slip_count() == slip_count
+    }
+  }
+}
+
+// True if the candidates from `first` on have one name, and each mark in `seen` is among them.
+spec fn are_seen(seen: BitSet, kept: [Candidate], first: Int) -> Bool {
+  0 <= first <= kept.size
+    and (every at in first..kept.size { kept[at].name == kept[first].name })
+    and every mark: u32 {
+      if seen.has(mark) {
+        any at in first..kept.size { kept[at].mark == mark }
+      }
+    }
+}
