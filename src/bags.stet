@@ -4,12 +4,14 @@
 // slip adds a constant. The index has each mark's keys after up to one slip, and a second slip is
 // undone on the name's side. A name doesn't show what was dropped from it, so the index also has
 // the keys after a slip and then a drop.
+part proofs/bags
+
 import masks
 import random
 import cpu/simd
 import cpu/simd512
-import ./bloom { Region }
-import ./grouping { Grouped }
+import ./bloom
+import ./grouping { Grouped, Sorter }
 import ./rows { max_width }
 import ./skeletons { Class, ShapeFinder, class_count, no_letter }
 import ./slips { Lookalike }
@@ -84,7 +86,7 @@ fn turning(from: [Char], to: [Char], extra: u32 = 0) -> Effect {
 }
 
 fn Effects.new(effects: [Effect]) -> Effects {
-  var singles = List<Single>(), unlike_pairs = List<List<Char>>(), pairs = List<(Int, u32)>()
+  var singles = List<Single>(), unlike_pairs = List<List<Char>>(), pairs = List<(Size, u32)>()
   for effect in Set.of(effects) {
     first = Int(effect.needs[0])
     if effect.needs is [_, second] {
@@ -95,10 +97,7 @@ fn Effects.new(effects: [Effect]) -> Effects {
     }
   }
 
-  grouped = Grouped.new(class_count * class_count, u32(0), 0, add => {
-    for (group, addend) in pairs { add(group, addend) }
-  })
-
+  grouped = grouping.of_pairs(pairs, class_count * class_count)
   Effects { singles, pairs: grouped, unlike_pairs: ShapeFinder(unlike_pairs) }
 }
 
@@ -154,13 +153,25 @@ inline fn each_key_less_two(skeleton: [u8], key: u32, visit: fn(u32)) {
 }
 
 pub fn BagIndex.new(marks: [List<u8>], rules: [Lookalike]) -> BagIndex {
-  all = MarkKeys(marks, Effects(effects_on_marks(marks, rules)))
-  mark_bits = marks.size.bit_width()
+  index_of(
+    MarkKeys(marks, Effects(effects_on_marks(marks, rules))),
+    Effects(effects_on_names(rules)),
+  )
+}
+
+fn index_of(all: MarkKeys, take undoing: Effects) -> BagIndex {
+  claim every mark: u32 {
+    every key: u32 {
+      if all.has(mark, key) { result.has(key, mark) }
+    }
+  }
+
+  mark_bits = (all.starts.size - 1).bit_width()
   BagIndex {
     filter: make_filter(all.keys),
     entries: make_entries(all, mark_bits),
     mark_bits,
-    undoing: Effects(effects_on_names(rules)),
+    undoing,
   }
 }
 
@@ -195,52 +206,111 @@ fn effects_on_names(rules: [Lookalike]) -> List<Effect> {
     + rules.map(rule => turning(rule.to, rule.from))
 }
 
-// The keys of the marks, end to end, and how many each mark has.
-type MarkKeys { keys: List<u32> = [], counts: List<Size> = [] }
+// The keys of the marks, end to end, and where each mark's start. The last start is the end.
+type MarkKeys { keys: List<u32> = [], starts: List<Size> = [0] }
+  claim @starts.size > 0 and @starts[0] == 0 and @starts[@starts.size - 1] == @keys.size
+  claim every mark in 1..@starts.size { @starts[mark - 1] <= @starts[mark] <= @keys.size }
+
+spec fn MarkKeys.has(self, mark: Int, key: u32) -> Bool {
+  0 <= mark < @starts.size - 1 and any at in @starts[mark]..@starts[mark + 1] { @keys[at] == key }
+}
 
 fn MarkKeys.new(marks: [List<u8>], making: Effects) -> MarkKeys {
-  var all = MarkKeys {}, made = List<Keyed>()
+  claim result.starts.size == marks.size + 1
+
+  var keys = List<u32>(), starts: List<Size> = [0], made = List<Keyed>()
   for skeleton in marks {
     var row = [u8(no_letter); max_width]
     row[..skeleton.size].copy_from(skeleton)
-    (own, start) = (Keyed { key: key_of(row) }, all.keys.size)
+    own = Keyed { key: key_of(row) }
     made.clear()
     made.push(own)
     making.add_keys(row, own, edit made)
-    for one in made { all.keys.push(one.key) }
-    each_key_less_two(skeleton, own.key +% after_second_drop, key => all.keys.push(key))
-    all.counts.push(all.keys.size - start)
+    for one in made { keys.push(one.key) }
+    each_key_less_two(skeleton, own.key +% after_second_drop, key => keys.push(key))
+    starts.push(keys.size)
   }
 
-  all
+  MarkKeys { keys, starts }
 }
 
 fn make_entries(all: MarkKeys, mark_bits: Int) -> Grouped<u32> {
-  bucket_count = all.keys.size / entries_per_bucket + 1
-  Grouped.new(bucket_count, u32(0), scan_width, add => {
-    var start: Size = 0
-    for mark, count in all.counts {
-      for key in all.keys[start..start + count] {
-        add(bucket_of(key, bucket_count), (key <<% mark_bits) | u32(mark))
+  require 0 <= mark_bits < 32
+  claim every mark in 0..all.starts.size - 1 {
+    every at in all.starts[mark]..all.starts[mark + 1] {
+      result.has(
+        bucket(all.keys[at], result.starts.size - 1),
+        entry_for(all.keys[at], u32.wrap(mark), mark_bits),
+      )
+    }
+  }
+
+  bucket_count = Size(u32(all.keys.size / entries_per_bucket + 1))
+  spec buckets = all.keys.map(key => bucket(key, bucket_count))
+  var sorter = Sorter.new(
+    proof_only(buckets),
+    all.keys.size,
+    at => bucket_of(all.keys[at], bucket_count),
+    bucket_count,
+    u32(0),
+    scan_width,
+  )
+  for mark in 0..all.starts.size - 1 {
+    invariant sorter.numbers == buckets and sorter.group_count() == bucket_count
+    invariant sorter.placed.size == all.starts[mark]
+    invariant every done in 0..mark {
+      all.starts[done + 1] <= sorter.placed.size
+        and are_entries(sorter.placed, all, done, all.starts[done + 1], mark_bits)
+    }
+
+    for at in all.starts[mark]..all.starts[mark + 1] {
+      invariant sorter.numbers == buckets and sorter.group_count() == bucket_count
+      invariant sorter.placed.size == at and are_entries(sorter.placed, all, mark, at, mark_bits)
+      invariant every done in 0..mark {
+        all.starts[done + 1] <= sorter.placed.size
+          and are_entries(sorter.placed, all, done, all.starts[done + 1], mark_bits)
       }
 
-      start += count
+      key = all.keys[at]
+      sorter.place(bucket_of(key, bucket_count), entry_for(key, u32(mark), mark_bits))
     }
-  })
+  }
+
+  sorter.finish()
+}
+
+inline fn entry_for(key: u32, mark: u32, mark_bits: Int) -> u32 {
+  require 0 <= mark_bits < 32
+
+  (key <<% mark_bits) | mark
 }
 
 fn make_filter(keys: [u32]) -> List<u64> {
+  claim every key in keys { bloom.has(result, key) }
+
   var words = List.filled(keys.size / entries_per_filter_word + 1, u64(0))
-  region = Region { size: u32(words.size) }
-  for key in keys {
-    spot = region.spot(key)
-    words[spot.slot] |= spot.bits
+  for at, key in keys {
+    invariant every done in 0..at { bloom.has(words, keys[done]) }
+
+    bloom.add(edit words, key)
   }
 
   words
 }
 
-inline fn bucket_of(key: u32, bucket_count: Int) -> Int { (Int(key) * bucket_count) >> 32 }
+inline fn bucket_of(key: u32, bucket_count: Size) -> Size {
+  require bucket_count < 1 << 32
+  claim result == bucket(key, bucket_count)
+
+  Int((u64(key) * u64(bucket_count)) >> 32)
+}
+
+// True if the index leads from the key to the mark.
+pub spec fn BagIndex.has(self, key: u32, mark: u32) -> Bool {
+  mark >> @mark_bits == 0
+    and bloom.has(@filter, key)
+    and @entries.has(bucket(key, @entries.starts.size - 1), entry_for(key, mark, @mark_bits))
+}
 
 // Adds the keys that lead to every mark that's two slips from a name. Its own key leads to all that
 // are closer.
@@ -255,10 +325,13 @@ pub inline fn BagIndex.add_two_slip_keys(
   @undoing.add_keys(skeleton, own, edit out)
 }
 
-// Pairs each key's name with every mark that has the key, and now and then with another. Taking
-// many keys at once lets their waits for memory overlap. The pairs are visited in lots that never
-// split a name, since a name may have thousands if the marks are anagrams of each other.
-pub simd fn BagIndex.each_lot(self, take wanted: List<Keyed>, visit: fn([Candidate])) {
+// Drops most of the keys that no mark has, and starts to fetch the entries for the rest. Taking
+// many keys at once lets their waits for memory overlap.
+pub simd fn BagIndex.sift(self, take wanted: List<Keyed>) -> List<Keyed> {
+  claim every one in old wanted {
+    if any mark: u32 { @has(one.key, mark) } { result.has(one) }
+  }
+
   simd512.enable()
   @drop_absent(edit wanted)
   (starts, entries) = (@entries.starts[..], @entries.items[..])
@@ -268,51 +341,115 @@ pub simd fn BagIndex.each_lot(self, take wanted: List<Keyed>, visit: fn([Candida
     for offset in [0, scan_width, 2 * scan_width - 1] { entries.prefetch(start + offset) }
   }
 
+  wanted
+}
+
+// Pairs the names of the first keys with every mark that has the key, and now and then with
+// another. Returns the pairs, and how many keys were used. That's few, since a name may have
+// thousands if the marks are anagrams of each other, but a name's keys are never split up.
+pub simd fn BagIndex.first_lot(self, wanted: [Keyed]) -> (List<Candidate>, Size) {
+  claim result.1 <= wanted.size
+  claim every at in 0..result.1 { @is_paired(wanted[at], result.0) }
+
+  simd512.enable()
   var found = List<Candidate>()
+  for at, one in wanted {
+    invariant every done in 0..at { @is_paired(wanted[done], found) }
+
+    if found.size >= lot_size and found[found.size - 1].name != one.owner { return (found, at) }
+    @add_marks(one, edit found)
+  }
+
+  (found, wanted.size)
+}
+
+pub spec fn BagIndex.is_paired(self, one: Keyed, lot: [Candidate]) -> Bool {
+  every mark: u32 {
+    if @has(one.key, mark) { lot.has(Candidate { name: one.owner, mark }) }
+  }
+}
+
+inline fn BagIndex.add_marks(self, one: Keyed, edit found: List<Candidate>) {
+  claim (old found).is_prefix_of(found) and @is_paired(one, found)
+
+  (starts, entries) = (@entries.starts[..], @entries.items[..])
+  (number, high_bits) = (bucket_of(one.key, starts.size - 1), one.key <<% @mark_bits)
   mark_mask = (u32(1) << @mark_bits) - 1
-  for one in wanted {
-    if found.size >= lot_size and found[found.size - 1].name != one.owner {
-      visit(found)
-      found.clear()
+  for start in starts[number]..starts[number + 1] by scan_width {
+    invariant (old found).is_prefix_of(found)
+    invariant every at in starts[number]..min(Int(start), starts[number + 1]) {
+      @is_taken(at, one, found)
     }
 
-    (bucket, high_bits) = (bucket_of(one.key, starts.size - 1), one.key <<% @mark_bits)
-    for start in starts[bucket]..starts[bucket + 1] by scan_width {
-      row = entries[start..start + scan_width]
-      var hits = u64(masks.bitmask_x16(lane => (row[lane] & ~mark_mask) == high_bits))
-      while hits != 0 {
-        found.push(Candidate { name: one.owner, mark: row[masks.first_set_bit(hits)] & mark_mask })
-        hits = masks.clear_first_set_bit(hits)
+    row = entries[start..start + scan_width]
+    var hits = u64(masks.bitmask_x16(lane => (row[lane] & ~mark_mask) == high_bits))
+    while hits != 0 {
+      invariant (old found).is_prefix_of(found)
+      invariant every at in starts[number]..Int(start) + scan_width {
+        has_bit(hits, at - start) or @is_taken(at, one, found)
       }
+
+      found.push(Candidate { name: one.owner, mark: row[masks.first_set_bit(hits)] & mark_mask })
+      hits = masks.clear_first_set_bit(hits)
     }
   }
 
-  visit(found)
+  prove every mark: u32 {
+    if mark >> @mark_bits == 0 {
+      (entry_for(one.key, mark, @mark_bits) & mark_mask) == mark
+        and (entry_for(one.key, mark, @mark_bits) & ~mark_mask) == high_bits
+    }
+  }
 }
 
 simd fn BagIndex.drop_absent(self, edit wanted: List<Keyed>) {
+  claim every one in old wanted {
+    if bloom.has(@filter, one.key) { wanted.has(one) }
+  }
+
   simd512.enable()
   simd.enable_gathers()
-  (size, word_count) = (wanted.size, u64(u32(@filter.size)))
+  size = wanted.size
   wanted.grow_by(8, Keyed {})
 
   var missing_bits = List<u64>()
   missing_bits.reserve(wanted.size)
   for start in 0..size by 8 {
-    var hashes = [u64(0); 8], words = [u64(0); 8]
-    eight = wanted[start..start + 8]
-    for lane in 0..8 { hashes[lane] = bloom.hash_of(eight[lane].key) }
-    for lane in 0..8 { words[lane] = bloom.slot_of(hashes[lane], 0, word_count) }
-    for lane in 0..8 { words[lane] = @filter[Int(words[lane])] }
-    for lane in 0..8 { words[lane] = bloom.bits_of(hashes[lane]) & ~words[lane] }
-    missing_bits.extend(words)
+    invariant missing_bits.size == start
+    invariant every at in 0..min(start, size) {
+      if bloom.has(@filter, wanted[at].key) { missing_bits[at] == 0 }
+    }
+
+    missing_bits.extend(@missing_bits(wanted[start..start + 8]))
   }
 
   var count: Size = 0
   for at in 0..size {
+    invariant count <= at and wanted.size == size + 8
+    invariant every later in at..size { wanted[later] == (old wanted)[later] }
+    invariant every done in 0..at {
+      if missing_bits[done] == 0 { wanted[..count].has((old wanted)[done]) }
+    }
+
     wanted[count] = wanted[at]
     count += Int(missing_bits[at] == 0)
   }
 
   wanted.truncate(count)
+}
+
+// Returns the bits of eight keys that the filter lacks.
+inline fn BagIndex.missing_bits(self, eight: [Keyed]) -> [u64; 8] {
+  require eight.size == 8
+  claim every lane in 0..8 {
+    if bloom.has(@filter, eight[lane].key) { result[lane] == 0 }
+  }
+
+  var hashes = [u64(0); 8], words = [u64(0); 8]
+  word_count = u64(u32(@filter.size))
+  for lane in 0..8 { hashes[lane] = bloom.hash_of(eight[lane].key) }
+  for lane in 0..8 { words[lane] = bloom.slot_of(hashes[lane], 0, word_count) }
+  for lane in 0..8 { words[lane] = @filter[Int(words[lane])] }
+  for lane in 0..8 { words[lane] = bloom.bits_of(hashes[lane]) & ~words[lane] }
+  words
 }

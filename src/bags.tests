@@ -2,14 +2,24 @@ import ./model
 import ./samples { name_of, table_of }
 import ./skeletons { Alphabet }
 
+fn BagIndex.lots(self, take keys: List<Keyed>) -> List<List<Candidate>> {
+  var lots = List<List<Candidate>>(), at = 0
+  wanted = @sift(keys)
+  while at < wanted.size {
+    (lot, used) = @first_lot(wanted[at..])
+    lots.push(lot)
+    at += used
+  }
+
+  lots
+}
+
 fn BagIndex.marks_for(self, classes: [u8], slip_count: Int) -> List<u32> {
   skeleton = rows.padded<max_width>(classes.map(class => Char(class)))
   own = Keyed { key: key_of(skeleton) }
   var wanted = List<Keyed>()
   if slip_count == 2 { @add_two_slip_keys(skeleton, own, edit wanted) } else { wanted.push(own) }
-  var found = List<u32>()
-  @each_lot(wanted, lot => found.append(lot.map(candidate => candidate.mark)))
-  found
+  @lots(wanted).flatten().map(candidate => candidate.mark)
 }
 
 test "every word within two slips leads to its mark" (_seed: u16) {
@@ -33,10 +43,6 @@ test "a key may have more marks than one scan covers, and leads to no others" {
 test "a name's candidates all come in one lot" {
   marks = List.filled(lot_size / 2 + 1, List.filled(1, u8(2)))
   key = weigh([Char(u8(2))])
-  var lots = List<List<u32>>()
-  BagIndex(marks, []).each_lot(List.filled_by(6, at => Keyed { owner: u32(at / 3), key }), lot => {
-    lots.push(Set.of(lot.map(candidate => candidate.name)).keys())
-  })
-
-  expect lots == [[0], [1]]
+  lots = BagIndex(marks, []).lots(List.filled_by(6, at => Keyed { owner: u32(at / 3), key }))
+  expect lots.map(lot => Set.of(lot.map(candidate => candidate.name)).keys()) == [[0], [1]]
 }

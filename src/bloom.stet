@@ -16,6 +16,7 @@ pub inline fn hash_of(key: u64) -> u64 { key *% 0x9e37_79b9_7f4a_7c15 }
 
 pub inline fn slot_of(hash: u64, start: u64, size: u64) -> u64 {
   require start < 1 << 32, size < 1 << 32
+  claim result == start + Int(hash >> 32) * size / (1 << 32)
 
   start + (((hash >> 32) * size) >> 32)
 }
@@ -31,3 +32,32 @@ pub inline fn bits_of(hash: u64) -> u64 {
 inline fn bit_at(position: u64) -> u64 { u64(1).rotate_left(Int(position % 64)) }
 
 pub inline fn Spot.is_in(self, words: [u64]) -> Bool { (@bits & ~words[@slot]) == 0 }
+
+// True if a filter of all these words has the key.
+pub spec fn has(words: [u64], key: u64) -> Bool {
+  slot = Int(hash_of(key) >> 32) * words.size / (1 << 32)
+  words.get(slot) is some(word) and covers(word, bits_of(hash_of(key)))
+}
+
+pub spec fn covers(word: u64, bits: u64) -> Bool { (bits & ~word) == 0 }
+
+pub inline fn add(edit words: [u64], key: u64) {
+  require words.size < 1 << 32
+  claim has(words, key)
+  claim every other: u64 {
+    if has(old words, other) { has(words, other) }
+  }
+
+  hash = hash_of(key)
+  (slot, bits) = (Int(slot_of(hash, 0, u64(words.size))), bits_of(hash))
+  word = words[slot]
+  proof only_adds(word, bits)
+  words[slot] = word | bits
+}
+
+proof fn only_adds(word: u64, bits: u64) {
+  claim covers(word | bits, bits)
+  claim every other: u64 {
+    if covers(word, other) { covers(word | bits, other) }
+  }
+}

@@ -1,5 +1,5 @@
 test "each group has its own items, in order" (items: List<u8>) {
-  grouped = Grouped.new(5, u8(0), 3, add => for item in items { add(item % 5, item) })
+  grouped = of_pairs(items.map(item => (Size(item % 5), item)), 5)
   for number in 0..5 {
     expect grouped.group(number) == items.filter(item => item % 5 == number)
   }

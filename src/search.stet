@@ -122,7 +122,7 @@ fn Searcher.gather(self, suspects: Suspects) -> List<Evidence> {
     }
   }
 
-  @bags.each_lot(own_keys, lot => @judge(lot, suspects, :near, edit found))
+  @run_round(:near, own_keys, suspects, edit found)
 
   var far_keys = List<Keyed>()
   far_keys.reserve(own_keys.size * usual_far_keys)
@@ -130,7 +130,7 @@ fn Searcher.gather(self, suspects: Suspects) -> List<Evidence> {
     @bags.add_two_slip_keys(suspects.entries[own.owner].skeleton, own, edit far_keys)
   }
 
-  @bags.each_lot(far_keys, lot => @judge(lot, suspects, :far, edit found))
+  @run_round(:far, far_keys, suspects, edit found)
   found
 }
 
@@ -141,6 +141,30 @@ fn unexplained(take keys: List<Keyed>, found: [Evidence], name_count: Size) -> L
   fewest = evidence.fewest_slips(found, name_count)
   keys.retain(own => fewest[own.owner] == evidence.unexplained)
   keys
+}
+
+// Judges every mark that the index has for any of the keys.
+fn Searcher.run_round(
+  self,
+  round: Round,
+  take keys: List<Keyed>,
+  suspects: Suspects,
+  edit found: List<Evidence>,
+) {
+  from self, suspects
+  claim @adds_to(old found, found, suspects, round)
+  claim every one in old keys { @has_followed(one, suspects, round, found) }
+
+  wanted = @bags.sift(keys)
+  var at: Size = 0
+  while at < wanted.size {
+    invariant at <= wanted.size and @adds_to(old found, found, suspects, round)
+    invariant every done in 0..at { @has_followed(wanted[done], suspects, round, found) }
+
+    (lot, used) = @bags.first_lot(wanted[at..])
+    @judge(lot, suspects, round, edit found)
+    at += used
+  }
 }
 
 // Adds evidence for each candidate that the round's slips reach.

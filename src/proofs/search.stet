@@ -107,3 +107,17 @@ spec fn are_seen(seen: BitSet, kept: [Candidate], first: Int) -> Bool {
       }
     }
 }
+
+spec fn Searcher.has_followed(
+  self,
+  one: Keyed,
+  suspects: Suspects,
+  round: Round,
+  found: [Evidence],
+) -> Bool {
+  every mark: u32 {
+    if @bags.has(one.key, mark) {
+      @has_judged(Candidate { name: one.owner, mark }, suspects, round, found)
+    }
+  }
+}
