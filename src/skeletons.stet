@@ -8,7 +8,7 @@ import masks
 import ./lookalikes { Table }
 import ./names { Name }
 import ./rows
-import ./slips { Lookalike }
+import ./slips { Change, Lookalike, Step }
 
 pub const class_count = 64
 pub type Class = u8 where it < class_count
@@ -25,8 +25,61 @@ pub type Alphabet {
   classes: List<Class>,                 // The index is a code point.
   pub readonly rules: List<Lookalike>,  // Each letter's code here is a class.
 }
+  claim every class in @classes { class != no_letter }
+
+// A skeleton as a word, whose letters' codes are classes. Slips can then be made on it.
+pub spec fn Alphabet.outline(self, word: [Char]) -> List<Char> {
+  claim is_outline(result) and result.size == word.size
+
+  word.map(letter => Char(@class_of(letter)))
+}
+
+pub spec fn is_outline(word: [Char]) -> Bool {
+  every letter in word { 0 < Int(letter) < class_count }
+}
+
+pub spec fn as_word(skeleton: [u8]) -> List<Char> { skeleton.map(class => Char(class)) }
+
+// True if the step is a typing slip, is one of the rules, or changes nothing.
+pub spec fn follows_rules(step: Step, rules: [Lookalike]) -> Bool {
+  step.holds()
+    and is_outline(step.word)
+    and is_outline(step.slipped)
+    and if step.change is :replace(pair) { pair.from == pair.to or rules.has(pair) }
+}
+
+// True if each of the changes' lookalikes leaves a skeleton as it is, or is kept as a rule.
+pub spec fn Alphabet.suits(self, changes: [Change]) -> Bool {
+  every change in changes {
+    if change is :replace(pair) {
+      @outline(pair.from) == @outline(pair.to) or @rules.has(@outline_of_pair(pair))
+    }
+  }
+}
+
+spec fn Alphabet.outline_of_pair(self, pair: Lookalike) -> Lookalike {
+  Lookalike { from: @outline(pair.from), to: @outline(pair.to) }
+}
+
+pub spec fn Alphabet.outline_of_step(self, step: Step) -> Step {
+  change: Change = if step.change is :replace(pair) {
+    :replace(@outline_of_pair(pair))
+  } else {
+    step.change
+  }
+
+  Step { change, at: step.at, word: @outline(step.word), slipped: @outline(step.slipped) }
+}
+
+// A slip in a word is a slip in its skeleton, so words that are near have skeletons that are.
+pub proof fn slips_carry_over(alphabet: Alphabet, step: Step, changes: [Change]) {
+  require alphabet.suits(changes), changes.has(step.change), step.holds()
+  claim follows_rules(alphabet.outline_of_step(step), alphabet.rules) by { cases step.change }
+}
 
 pub fn Alphabet.new(marks: [Name], similar: Table) -> Alphabet {
+  claim result.suits(similar.changes().all)
+
   pairs = similar.pairs()
   counts = Counts(marks, pairs)
   var alphabet = Alphabet { classes: [], rules: [] }, founded = 0
@@ -48,13 +101,25 @@ pub fn Alphabet.new(marks: [Name], similar: Table) -> Alphabet {
     alphabet.classes[Int(letter)] = class
   }
 
-  rules = pairs.map(pair => Lookalike {
-    from: pair.from.map(letter => Char(alphabet.class_of(letter))),
-    to: pair.to.map(letter => Char(alphabet.class_of(letter))),
-  })
-
-  alphabet.rules = Set.of(rules).keys().filter(rule => rule.from != rule.to)
+  alphabet.rules = alphabet.rules_for(pairs)
   alphabet
+}
+
+// Returns the lookalikes that change a skeleton, as classes.
+fn Alphabet.rules_for(self, pairs: [Lookalike]) -> List<Lookalike> {
+  claim every pair in pairs {
+    @outline(pair.from) == @outline(pair.to) or result.has(@outline_of_pair(pair))
+  }
+
+  rules = pairs.map(pair => Lookalike { from: @classes_of(pair.from), to: @classes_of(pair.to) })
+  prove every at, pair in pairs { rules[at] == @outline_of_pair(pair) }
+  Set.of(rules).keys().filter(rule => rule.from != rule.to)
+}
+
+fn Alphabet.classes_of(self, word: [Char]) -> List<Char> {
+  claim result == @outline(word)
+
+  word.map(letter => Char(@class_of(letter)))
 }
 
 // Estimates how many rules the original's class would gain if the letter joined it.
@@ -93,10 +158,14 @@ fn Counts.new(marks: [Name], pairs: [Lookalike]) -> Counts {
 }
 
 pub inline fn Alphabet.class_of(self, letter: Char) -> Class {
+  claim result != no_letter
+
   @classes.get(Int(letter)) else foreign
 }
 
 pub fn Alphabet.skeleton(self, word: [Char]) -> List<u8> {
+  claim as_word(result) == @outline(word)
+
   word.map(letter => u8(@class_of(letter)))
 }
 
@@ -106,8 +175,13 @@ pub type ShapeFinder { openers: [u8; class_count], closers: [u8; class_count] }
 
 // Each shape is one or two letters, whose codes are classes.
 pub fn ShapeFinder.new(shapes: [List<Char>]) -> ShapeFinder {
+  claim every shape in shapes { result.knows(shape) }
+
   var openers = [u8(0); class_count], closers = [u8(1); class_count]
-  for shape in shapes {
+  for at, shape in shapes {
+    invariant every closer in closers { has_bit(closer, 0) }
+    invariant every done in 0..at { is_marked(shapes[done], openers, closers) }
+
     if shape is [first, second] {
       bit = u8(2) << (Int(second) % 7)
       openers[Int(first)] |= bit
@@ -120,9 +194,33 @@ pub fn ShapeFinder.new(shapes: [List<Char>]) -> ShapeFinder {
   ShapeFinder { openers, closers }
 }
 
+spec fn is_marked(shape: [Char], openers: [u8], closers: [u8]) -> Bool {
+  bit = if shape is [_, second] { 1 + Int(second) % 7 } else { 0 }
+  shape.size > 0
+    and openers.get(Int(shape[0])) is some(opener)
+    and has_bit(opener, bit)
+    and if shape is [_, second] {
+      closers.get(Int(second)) is some(closer) and has_bit(closer, bit)
+    }
+}
+
+pub spec fn ShapeFinder.may_begin(self, first: Int, second: Int) -> Bool {
+  (@openers[first.floor_mod(class_count)] & @closers[second.floor_mod(class_count)]) != 0
+}
+
+pub spec fn ShapeFinder.knows(self, shape: [Char]) -> Bool {
+  if shape is [first, second] { return @may_begin(Int(first), Int(second)) }
+  if shape is [only] {
+    every next in 0..class_count { @may_begin(Int(only), next) }
+  }
+}
+
 // Returns a bit for each such lane.
 pub inline fn ShapeFinder.find<width>(self, skeleton: [u8; width]) -> u64 {
   require width == 16 or width == 64
+  claim every lane in 0..width {
+    has_bit(result, lane) == @may_begin(skeleton[lane], skeleton.get(lane + 1) else 0)
+  }
 
   var shared_bits = [u8(0); width]
   (openers, closers, next) = (@openers, @closers, rows.shifted(skeleton, 1))
