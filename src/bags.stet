@@ -7,17 +7,14 @@
 part proofs/bags
 
 import masks
-import random
 import cpu/simd
 import cpu/simd512
 import ./bloom
 import ./grouping { Grouped, Sorter }
+import ./weighing { after_second_drop, weights }
 import ./rows { max_width }
 import ./skeletons { Class, ShapeFinder, class_count, no_letter }
 import ./slips { Lookalike }
-
-const weights = make_weights()
-const after_second_drop: u32 = 0x9e37_79b9  // This is added to keep those keys apart from the rest.
 
 const entries_per_bucket = 12
 const entries_per_filter_word = 8
@@ -45,12 +42,6 @@ type Effects { singles: List<Single>, pairs: Grouped<u32>, unlike_pairs: ShapeFi
 data Single { needs: Class, addend: u32 }
 
 data Effect { needs: List<Char>, addend: u32 }
-
-fn make_weights() -> [u32; class_count] {
-  var made = [u32(0); class_count], rng = random.new(1)
-  for edit weight in made[no_letter + 1..] { weight = u32.wrap(rng.next()) }
-  made
-}
 
 // Here and below, a skeleton is padded to a row.
 pub simd fn key_of(skeleton: [u8; max_width]) -> u32 {
