@@ -11,9 +11,9 @@ import cpu/simd
 import cpu/simd512
 import ./bloom
 import ./grouping { Grouped, Sorter }
-import ./weighing { after_second_drop, weights }
-import ./rows { max_width }
-import ./skeletons { Class, ShapeFinder, class_count, no_letter }
+import ./weighing { after_second_drop, contains, is_for_mark, is_for_name, weights }
+import ./rows { is_row_of, max_width }
+import ./skeletons { Class, ShapeFinder, as_word, class_count, is_outline, no_letter }
 import ./slips { Lookalike }
 
 const entries_per_bucket = 12
@@ -33,7 +33,9 @@ pub type BagIndex {
   entries: Grouped<u32>,
   mark_bits: Int where 0 <= it < 32,
   undoing: Effects,
+  pub readonly rules: ProofOnly<List<Lookalike>>,
 }
+  claim are_for_names(@undoing, @rules)
 
 // What some slips add to a key. Those that need two letters are grouped by both. `unlike_pairs`
 // finds those whose two letters differ.
@@ -45,40 +47,104 @@ data Effect { needs: List<Char>, addend: u32 }
 
 // Here and below, a skeleton is padded to a row.
 pub simd fn key_of(skeleton: [u8; max_width]) -> u32 {
+  claim every word: List<Char> {
+    if is_skeleton_of(skeleton, word) { result == weighing.key(word) }
+  }
+
   simd512.enable()
   simd.enable_gathers()
   var sum: u32 = 0
   for start in 0..max_width by 16 {
+    invariant every word: List<Char> {
+      if is_skeleton_of(skeleton, word) { sum == weighing.key(word[..min(start, word.size)]) }
+    }
+
     if skeleton[start] == no_letter { break }
-    var parts = [u32(0); 16]
-    for lane in 0..16 { parts[lane] = skeleton[start + lane] % class_count }
-    for lane in 0..16 { parts[lane] = weights[parts[lane]] }
-    for lane in 0..16 { sum = sum +% parts[lane] }
+    part = weigh_16(skeleton, start)
+    prove every word: List<Char> {
+      if is_skeleton_of(skeleton, word) {
+        sum +% part == weighing.key(word[..min(start + 16, word.size)])
+      }
+    } by {
+      weighs_lanes(skeleton, word, start, start + 16)
+    }
+
+    sum = sum +% part
   }
 
   sum
 }
 
+inline fn weigh_16(skeleton: [u8; max_width], start: Size) -> u32 {
+  require start + 16 <= max_width
+  claim result == weight_of_lanes(skeleton, start, start + 16)
+
+  var parts = [u32(0); 16], sum: u32 = 0
+  for lane in 0..16 { parts[lane] = skeleton[start + lane] % class_count }
+  for lane in 0..16 { parts[lane] = weights[parts[lane]] }
+  for lane in 0..16 {
+    invariant sum == weight_of_lanes(skeleton, start, start + lane)
+
+    sum = sum +% parts[lane]
+  }
+
+  sum
+}
+
+pub spec fn is_skeleton_of(row: [u8], word: [Char]) -> Bool {
+  is_row_of(row, word) and is_outline(word)
+}
+
 // Returns a bit for each class in the skeleton.
 inline fn classes_in(skeleton: [u8; max_width]) -> u64 {
+  claim every word: List<Char> {
+    if is_skeleton_of(skeleton, word) {
+      every letter in word { has_bit(result, Int(letter)) }
+    }
+  }
+
   var present: u64 = 0
   for start in 0..max_width by 32 {
+    invariant every at in 0..start { has_bit(present, skeleton[at] % class_count) }
+
     if skeleton[start] == no_letter { break }
-    for lane in 0..32 { present |= u64(1) << (skeleton[start + lane] % class_count) }
+    for lane in 0..32 {
+      invariant every at in 0..start + lane { has_bit(present, skeleton[at] % class_count) }
+
+      present |= u64(1) << (skeleton[start + lane] % class_count)
+    }
   }
 
   present
 }
 
-fn weigh(letters: [Char]) -> u32 { key_of(rows.padded<max_width>(letters)) }
+fn weigh(letters: [Char]) -> u32 {
+  claim result == weighing.key(letters)
+
+  var sum: u32 = 0
+  for at, letter in letters {
+    invariant sum == weighing.key(letters[..at])
+
+    sum = sum +% weights[Int(letter) % class_count]
+  }
+
+  sum
+}
 
 fn turning(from: [Char], to: [Char], extra: u32 = 0) -> Effect {
+  claim result.needs == from and result.addend == weighing.key(to) -% weighing.key(from) +% extra
+
   Effect { needs: from, addend: weigh(to) -% weigh(from) +% extra }
 }
 
 fn Effects.new(effects: [Effect]) -> Effects {
+  claim every effect in effects { result.has(effect.needs, effect.addend) }
+
   var singles = List<Single>(), unlike_pairs = List<List<Char>>(), pairs = List<(Size, u32)>()
-  for effect in Set.of(effects) {
+  distinct = Set.of(effects).keys()
+  for at, effect in distinct {
+    invariant every done in 0..at { is_sorted_into(distinct[done], singles, pairs, unlike_pairs) }
+
     first = Int(effect.needs[0])
     if effect.needs is [_, second] {
       if first != Int(second) { unlike_pairs.push(effect.needs) }
@@ -94,24 +160,74 @@ fn Effects.new(effects: [Effect]) -> Effects {
 
 // Adds the keys that the slips lead to from this skeleton.
 simd fn Effects.add_keys(self, skeleton: [u8; max_width], from: Keyed, edit out: List<Keyed>) {
+  claim (old out).is_prefix_of(out)
+  claim every word: List<Char> {
+    if is_skeleton_of(skeleton, word) { @have_added(word, from, out) }
+  }
+
   simd512.enable()
+  @add_pair_keys(skeleton, from, edit out)
+  present = classes_in(skeleton)
+  @add_single_keys(present, from, edit out)
+  prove every word: List<Char> {
+    if is_skeleton_of(skeleton, word) { @have_added(word, from, out) }
+  } by {
+    adds_all(self, skeleton, word, present, from, out)
+  }
+}
+
+inline fn Effects.add_pair_keys(
+  self,
+  skeleton: [u8; max_width],
+  from: Keyed,
+  edit out: List<Keyed>,
+) {
+  claim (old out).is_prefix_of(out)
+  claim every at in 0..max_width {
+    if @is_pair_at(skeleton, at) { @has_added(skeleton, at, from, out) }
+  }
+
   doubled = ~rows.shifted_differences(skeleton, skeleton, 1) & ~lanes_with(skeleton, no_letter)
   var lanes = doubled | @unlike_pairs.find(skeleton)
-  present = classes_in(skeleton)
   while lanes != 0 {
-    at = masks.first_set_bit(lanes)
-    for addend in @pairs.group(Int(skeleton[at]) * class_count + skeleton[at + 1]) {
-      out.push(from.plus(addend))
+    invariant (old out).is_prefix_of(out)
+    invariant every at in 0..max_width {
+      if @is_pair_at(skeleton, at) { has_bit(lanes, at) or @has_added(skeleton, at, from, out) }
     }
+
+    at = masks.first_set_bit(lanes)
+    add_each(@pairs.group(Int(skeleton[at]) * class_count + skeleton[at + 1]), from, edit out)
 
     // The same two letters further on would give the same keys.
     lanes &= ~(lanes_with(skeleton, skeleton[at]) & (lanes_with(skeleton, skeleton[at + 1]) >> 1))
   }
+}
 
-  // Every key is stored and only some are counted, since a branch here would be a coin toss.
+inline fn add_each(addends: [u32], from: Keyed, edit out: List<Keyed>) {
+  claim (old out).is_prefix_of(out) and every addend in addends { out.has(from.plus(addend)) }
+
+  for addend in addends { out.push(from.plus(addend)) }
+}
+
+// Every key is stored and only some are counted, since a branch here would be a coin toss.
+inline fn Effects.add_single_keys(self, present: u64, from: Keyed, edit out: List<Keyed>) {
+  claim (old out).is_prefix_of(out)
+  claim every single in @singles {
+    if has_bit(present, single.needs) { out.has(from.plus(single.addend)) }
+  }
+
   var count = out.size
   out.grow_by(@singles.size, Keyed {})
-  for single in @singles {
+  for at, single in @singles {
+    invariant (old out).size <= count <= (old out).size + at
+      and out.size == (old out).size + @singles.size
+      and (old out).is_prefix_of(out)
+    invariant every done in 0..at {
+      if has_bit(present, @singles[done].needs) {
+        out[..count].has(from.plus(@singles[done].addend))
+      }
+    }
+
     out[count] = from.plus(single.addend)
     count += Int((present >> single.needs) & 1)
   }
@@ -120,22 +236,53 @@ simd fn Effects.add_keys(self, skeleton: [u8; max_width], from: Keyed, edit out:
 }
 
 inline fn lanes_with(skeleton: [u8; max_width], class: u8) -> u64 {
+  claim every lane in 0..max_width { has_bit(result, lane) == (skeleton[lane] == class) }
+
   masks.bitmask_x64(lane => skeleton[lane] == class)
 }
 
 inline fn Keyed.plus(self, addend: u32) -> Keyed { Keyed { owner: @owner, key: @key +% addend } }
 
-// Visits the key after each way to drop two letters.
-inline fn each_key_less_two(skeleton: [u8], key: u32, visit: fn(u32)) {
+// Adds the key after each way to drop two letters.
+inline fn add_keys_less_two(skeleton: [u8], key: u32, edit out: List<u32>) {
+  claim (old out).is_prefix_of(out) and has_less_two(out, skeleton, skeleton.size, key)
+
   var distinct = [u32(0); class_count], count: Size = 0, once: u64 = 0, twice: u64 = 0
-  for class in skeleton {
+  for at, class in skeleton {
+    invariant (old out).is_prefix_of(out)
+      and has_less_two(out, skeleton, at, key)
+      and count <= class_count
+    invariant every other in 0..class_count {
+      has_bit(once, other) == skeleton[..at].has(u8(other))
+        and (not has_bit(once, other) or distinct[..count].has(weights[other]))
+        and (not has_bit(twice, other) or out.has(key -% weights[other] -% weights[other]))
+    }
+
+    invariant every done in 0..at { skeleton[done] < class_count }
+    invariant every one in 0..class_count {
+      every other in 0..class_count {
+        if one != other and has_bit(once, one) and has_bit(once, other) {
+          out.has(key -% weights[one] -% weights[other])
+        }
+      }
+    }
+
     (bit, weight) = (u64(1) << class, weights[class])
+    prove every other in 0..class_count { has_bit(bit, other) == (other == class) }
+    prove ((once & bit) != 0) == has_bit(once, class)
+      and ((twice & bit) != 0) == has_bit(twice, class)
     if (once & bit) == 0 {
-      for other in distinct[..count] { visit(key -% weight -% other) }
+      add_less_each(distinct[..count], key -% weight, edit out)
       distinct[count] = weight
       count += 1
     } else if (twice & bit) == 0 {
-      visit(key -% weight -% weight)
+      out.push(key -% weight -% weight)
+    }
+
+    prove every first in 0..at {
+      out.has(key -% weights[skeleton[first] % class_count] -% weight)
+    } by {
+      prove skeleton[first] < class_count and has_bit(once, skeleton[first])
     }
 
     twice |= once & bit
@@ -143,58 +290,98 @@ inline fn each_key_less_two(skeleton: [u8], key: u32, visit: fn(u32)) {
   }
 }
 
-pub fn BagIndex.new(marks: [List<u8>], rules: [Lookalike]) -> BagIndex {
-  index_of(
-    MarkKeys(marks, Effects(effects_on_marks(marks, rules))),
-    Effects(effects_on_names(rules)),
-  )
+inline fn add_less_each(others: [u32], key: u32, edit out: List<u32>) {
+  claim (old out).is_prefix_of(out) and every other in others { out.has(key -% other) }
+
+  for other in others { out.push(key -% other) }
 }
 
-fn index_of(all: MarkKeys, take undoing: Effects) -> BagIndex {
-  claim every mark: u32 {
-    every key: u32 {
-      if all.has(mark, key) { result.has(key, mark) }
-    }
-  }
+pub fn BagIndex.new(marks: [List<u8>], rules: [Lookalike]) -> BagIndex {
+  claim result.rules == rules
+  claim every number, mark in marks { result.knows(number, as_word(mark)) }
 
-  mark_bits = (all.starts.size - 1).bit_width()
-  BagIndex {
+  all = MarkKeys(marks, effects_on_marks(marks, rules), proof_only(rules))
+  mark_bits = marks.size.bit_width()
+  index = BagIndex {
     filter: make_filter(all.keys),
     entries: make_entries(all, mark_bits),
     mark_bits,
-    undoing,
+    undoing: effects_on_names(rules),
+    rules: proof_only(rules),
+  }
+
+  prove every mark: u32 {
+    every key: u32 {
+      if all.has(mark, key) { index.has(key, mark) }
+    }
+  }
+
+  index
+}
+
+// True if all of the mark's keys lead to it.
+pub spec fn BagIndex.knows(self, number: Int, mark: [Char]) -> Bool {
+  0 <= number < 1 << 32 and every key: u32 {
+    if is_outline(mark) and is_for_mark(key, mark, @rules) { @has(key, u32(number)) }
   }
 }
 
-fn effects_on_marks(marks: [List<u8>], rules: [Lookalike]) -> List<Effect> {
-  var effects = List<Effect>(), is_used = [false; class_count]
-  for skeleton in marks {
-    for class in skeleton { is_used[class] = true }
+fn effects_on_marks(marks: [List<u8>], rules: [Lookalike]) -> Effects {
+  claim every mark in marks { are_for_mark(result, as_word(mark), rules) }
+
+  letters = letters_in(marks)
+
+  // A drop of any letter but the rule's could have come first, and then the name's side undoes it.
+  Effects(
+    letters.map(letter => turning([letter], []))
+      + letters.map(letter => turning([letter], [letter, letter]))
+      + rules.map(rule => turning(rule.from, rule.to))
+      + rules.map(rule => turning(rule.from, rule.to[1..], after_second_drop))
+      + rules.map(rule => turning(rule.from, rule.to[..rule.to.size - 1], after_second_drop))
+  )
+}
+
+fn letters_in(marks: [List<u8>]) -> List<Char> {
+  claim every mark in marks {
+    every class in mark { class == no_letter or result.has(Char(class)) }
+  }
+
+  var used: u64 = 0, letters = List<Char>()
+  for number, mark in marks {
+    invariant every done in 0..number {
+      every class in marks[done] { has_bit(used, class) }
+    }
+
+    for at, class in mark {
+      invariant every done in 0..number {
+        every other in marks[done] { has_bit(used, other) }
+      }
+
+      invariant every done in 0..at { has_bit(used, mark[done]) }
+
+      used |= u64(1) << class
+    }
   }
 
   for class in 1..class_count {
-    letter = Char(u8(class))
-    if is_used[class] {
-      effects += [turning([letter], []), turning([letter], [letter, letter])]
+    invariant every done in 1..class {
+      if has_bit(used, done) { letters.has(Char(u8(done))) }
     }
+
+    if ((used >> class) & 1) == 1 { letters.push(Char(u8(class))) }
   }
 
-  for rule in rules {
-    effects.push(turning(rule.from, rule.to))
-
-    // A drop of any other letter could have come first, and then the name's side undoes the rule.
-    for left in [rule.to[1..], rule.to[..rule.to.size - 1]] {
-      effects.push(turning(rule.from, left, after_second_drop))
-    }
-  }
-
-  effects
+  letters
 }
 
-fn effects_on_names(rules: [Lookalike]) -> List<Effect> {
+fn effects_on_names(rules: [Lookalike]) -> Effects {
+  claim are_for_names(result, rules)
+
   letters = List.filled_by(class_count, class => Char(u8(class)))
-  letters.map(letter => turning([letter, letter], [letter]))
-    + rules.map(rule => turning(rule.to, rule.from))
+  Effects(
+    letters.map(letter => turning([letter, letter], [letter]))
+      + rules.map(rule => turning(rule.to, rule.from))
+  )
 }
 
 // The keys of the marks, end to end, and where each mark's start. The last start is the end.
@@ -206,23 +393,57 @@ spec fn MarkKeys.has(self, mark: Int, key: u32) -> Bool {
   0 <= mark < @starts.size - 1 and any at in @starts[mark]..@starts[mark + 1] { @keys[at] == key }
 }
 
-fn MarkKeys.new(marks: [List<u8>], making: Effects) -> MarkKeys {
+fn MarkKeys.new(marks: [List<u8>], making: Effects, rules: ProofOnly<List<Lookalike>>) -> MarkKeys {
+  proved require every mark in marks { are_for_mark(making, as_word(mark), rules) }
   claim result.starts.size == marks.size + 1
+  claim every number, mark in marks {
+    every key: u32 {
+      if is_outline(as_word(mark)) and is_for_mark(key, as_word(mark), rules) {
+        result.has(number, key)
+      }
+    }
+  }
 
-  var keys = List<u32>(), starts: List<Size> = [0], made = List<Keyed>()
-  for skeleton in marks {
-    var row = [u8(no_letter); max_width]
-    row[..skeleton.size].copy_from(skeleton)
-    own = Keyed { key: key_of(row) }
-    made.clear()
-    made.push(own)
-    making.add_keys(row, own, edit made)
-    for one in made { keys.push(one.key) }
-    each_key_less_two(skeleton, own.key +% after_second_drop, key => keys.push(key))
+  var keys = List<u32>(), starts: List<Size> = [0], made = List<Keyed>(), own_keys = List<u32>()
+  for number, skeleton in marks {
+    invariant starts.size == number + 1 and starts[0] == 0 and starts[number] == keys.size
+    invariant every done in 0..number {
+      starts[done] <= starts[done + 1] <= keys.size
+        and are_keys_of(keys[starts[done]..starts[done + 1]], as_word(marks[done]), rules)
+    }
+
+    making.find_keys(skeleton, rules, edit made, edit own_keys)
+    keys.extend(own_keys)
     starts.push(keys.size)
   }
 
   MarkKeys { keys, starts }
+}
+
+// Sets `keys` to a mark's. `made` is room to work in.
+inline fn Effects.find_keys(
+  self,
+  skeleton: [u8],
+  rules: ProofOnly<List<Lookalike>>,
+  edit made: List<Keyed>,
+  edit keys: List<u32>,
+) {
+  proved require are_for_mark(self, as_word(skeleton), rules)
+  claim are_keys_of(keys, as_word(skeleton), rules)
+
+  var row = [u8(no_letter); max_width]
+  row[..skeleton.size].copy_from(skeleton)
+  spec mark = as_word(skeleton)
+  prove if is_outline(mark) { is_skeleton_of(row, mark) }
+  own = Keyed { key: key_of(row) }
+  made.clear()
+  made.push(own)
+  @add_keys(row, own, edit made)
+  keys.clear()
+  for one in made { keys.push(one.key) }
+  prove every one in made { keys.has(one.key) }
+  add_keys_less_two(skeleton, own.key +% after_second_drop, edit keys)
+  proof if is_outline(mark) { has_mark_keys(self, skeleton, rules, own, made, keys) }
 }
 
 fn make_entries(all: MarkKeys, mark_bits: Int) -> Grouped<u32> {
@@ -311,9 +532,29 @@ pub inline fn BagIndex.add_two_slip_keys(
   own: Keyed,
   edit out: List<Keyed>,
 ) {
+  claim (old out).is_prefix_of(out)
+  claim every name: List<Char> {
+    if is_skeleton_of(skeleton, name) and own.key == weighing.key(name) {
+      @has_keys_for(name, own.owner, out)
+    }
+  }
+
   out.push(own)
   out.push(own.plus(after_second_drop))
   @undoing.add_keys(skeleton, own, edit out)
+  prove every name: List<Char> {
+    if is_skeleton_of(skeleton, name) and own.key == weighing.key(name) {
+      @has_keys_for(name, own.owner, out)
+    }
+  } by {
+    has_name_keys(self, name, own, out)
+  }
+}
+
+pub spec fn BagIndex.has_keys_for(self, name: [Char], owner: u32, keys: [Keyed]) -> Bool {
+  every key: u32 {
+    if is_for_name(key, name, @rules) { keys.has(Keyed { owner, key }) }
+  }
 }
 
 // Drops most of the keys that no mark has, and starts to fetch the entries for the rest. Taking
