@@ -102,7 +102,7 @@ pub fn Closest.new(take found: List<Evidence>, name_count: Size) -> Closest {
   Closest { kept: found, matched: fewest.count(slip_count => slip_count != unexplained) }
 }
 
-spec fn is_beaten(one: Evidence, found: [Evidence]) -> Bool {
+pub spec fn is_beaten(one: Evidence, found: [Evidence]) -> Bool {
   any other in found {
     other.disputed.number == one.disputed.number
       and other.route.slip_count() < one.route.slip_count()

@@ -1,7 +1,7 @@
 // The search skips some pairs of slips. This proves that no name needs one of those.
-import ./evidence { gives }
+import ./evidence { gives, leads_to }
 import ./names
-import ./slips { Change, Lookalike, Slip }
+import ./slips { Change, Lookalike, Route, Slip }
 
 // Two slips, with the words before, between and after them. Only claims use this.
 pub data Detour {
@@ -37,6 +37,9 @@ pub spec fn is_near(mark: [Char], name: [Char], changes: [Change]) -> Bool {
 // Returns the fewest slips that turn the mark into the name, or 3 if two aren't enough.
 pub spec fn distance(mark: [Char], name: [Char], changes: [Change]) -> Int {
   opaque
+
+  claim 0 <= result <= 3
+
   if is_near(mark, name, changes) { return Int(mark != name) }
   is_two = any detour: Detour {
     detour.mark == mark and detour.name == name and detour.holds(changes)
@@ -48,6 +51,21 @@ pub spec fn distance(mark: [Char], name: [Char], changes: [Change]) -> Int {
 pub proof fn sizes_are_close(mark: [Char], name: [Char], changes: [Change]) {
   claim distance(mark, name, changes) > 2
     or (name.size - mark.size).abs() <= distance(mark, name, changes)
+}
+
+pub proof fn is_no_shorter(route: Route, mark: List<Char>, name: List<Char>, changes: [Change]) {
+  require leads_to(mark, route, name, changes)
+  claim distance(mark, name, changes) <= route.slip_count()
+
+  if route is :two(first, second) {
+    prove every between: List<Char> {
+      if gives(first, mark, between, changes) and gives(second, between, name, changes) {
+        distance(mark, name, changes) <= 2
+      }
+    } by {
+      prove Detour { first, second, mark, between, name }.holds(changes)
+    }
+  }
 }
 
 // If a name takes two slips, the search tries a pair that gives it.

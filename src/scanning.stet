@@ -31,7 +31,7 @@ const usual_letters = 16
 const simple_bytes = "abcdefghijklmnopqrstuvwxyz0123456789-"
 const lower_case_bit: u8 = 0x20
 
-pub type Scanner { alphabet: Alphabet, filter: HeadFilter, classes: [Class; 64] }
+pub type Scanner { pub readonly alphabet: Alphabet, filter: HeadFilter, classes: [Class; 64] }
   claim @classes[' '] == no_letter and @classes['.'] == no_letter
 
 // Some lines in a row: where each starts, and its first bytes, or zeros if it isn't simple.
@@ -61,6 +61,8 @@ type Spots {
 }
 
 pub fn Scanner.new(take alphabet: Alphabet, take filter: HeadFilter) -> Scanner {
+  claim identical(result.alphabet, old alphabet)
+
   var classes = [no_letter; 64]
   for byte in simple_bytes.bytes { classes[class_index(byte)] = alphabet.class_of(Char(byte)) }
   Scanner { alphabet, filter, classes }

@@ -19,6 +19,7 @@ import ./routes { Detour, distance }
 import ./rows { is_row_of, max_width }
 import ./scanning { Scanner }
 import ./skeletons { Alphabet }
+import ./weighing
 import ./slips { Route, Slip, Step, max_slips }
 
 const narrow_width = 32
@@ -56,6 +57,10 @@ pub type Searcher {
 }
   claim @changes.all == @inquiry.changes and @mark_labels.starts.size == @inquiry.marks.size + 1
   claim @moves.changes == @inquiry.changes and @inquiry.changes.has(:drop)
+  claim @scanner.alphabet.suits(@inquiry.changes) and @bags.rules == @scanner.alphabet.rules
+  claim every number, mark in @inquiry.marks {
+    @bags.knows(number, @scanner.alphabet.outline(mark.label))
+  }
   claim @mark_bytes == @mark_labels.items.map(letter => rows.byte_for(letter))
   claim every number, mark in @inquiry.marks { @mark_labels.members(number) == mark.label }
 
@@ -107,31 +112,115 @@ pub fn Searcher.search(self, text: [u8], edit out: Collector) {
   batch = @scanner.scan(text, out.tally.lines)
   out.add_lines(batch)
   for entries in batch.entries.chunks(max_suspects) {
-    out.add_matches(Closest(@gather(Suspects { entries, letters: batch.letters }), entries.size))
+    out.add_matches(@closest(Suspects { entries, letters: batch.letters }))
+  }
+}
+
+// Explains each suspect by its closest marks, if any is within two slips.
+fn Searcher.closest(self, suspects: Suspects) -> Closest {
+  claim every one in result.kept { @is_about(one, suspects) }
+
+  // A name reachable in one slip is never explained with two, from the same mark or from another.
+  claim every one in result.kept {
+    if @is_ready(suspects, one.disputed.number) {
+      @is_closest(one.mark.number, one.disputed.label, one.route.slip_count())
+    }
+  }
+
+  // A name within two slips of any mark is listed under all of its closest.
+  claim every number in 0..suspects.entries.size {
+    every mark in 0..@inquiry.marks.size {
+      slip_count = @distance(mark, suspects.label(number))
+      if @is_ready(suspects, number)
+          and slip_count <= max_slips
+          and @is_closest(mark, suspects.label(number), slip_count) {
+        has_evidence(result.kept, number, mark, slip_count)
+      }
+    }
+  }
+
+  found = @gather(suspects)
+  spec gathered = found
+  chosen = Closest(found, suspects.entries.size)
+  proof keeps_closest(self, suspects, gathered, chosen.kept)
+  chosen
+}
+
+// True if the scan let the name through, and made its row and its skeleton from its letters.
+spec fn Searcher.is_ready(self, suspects: Suspects, number: Int) -> Bool {
+  label = suspects.label(number)
+  suspects.entries.get(number) is some(entry)
+    and not entry.is_ruled_out
+    and is_row_of(entry.row, label)
+    and is_row_of(entry.skeleton, @scanner.alphabet.outline(label))
+}
+
+spec fn Searcher.distance(self, mark: Int, name: [Char]) -> Int {
+  if @inquiry.marks.get(mark) is some(found) {
+    distance(found.label, name, @inquiry.changes)
+  } else {
+    3
+  }
+}
+
+// True if the mark is this many slips from the name, and no mark is fewer.
+spec fn Searcher.is_closest(self, mark: Int, name: [Char], slip_count: Int) -> Bool {
+  @distance(mark, name) == slip_count
+    and every other in 0..@inquiry.marks.size { @distance(other, name) >= slip_count }
+}
+
+spec fn has_evidence(found: [Evidence], name: Int, mark: Int, slip_count: Int) -> Bool {
+  any one in found {
+    one.disputed.number == name and one.mark.number == mark and one.route.slip_count() == slip_count
   }
 }
 
 // Returns evidence about each of the suspects, which includes all of its closest marks.
 fn Searcher.gather(self, suspects: Suspects) -> List<Evidence> {
-  claim @inquiry.covers(result)
+  claim @is_gathered(result, suspects)
 
-  var own_keys = List<Keyed>(), found = List<Evidence>()
+  var found = List<Evidence>()
+  own_keys = @own_keys(suspects)
+  spec own = own_keys
+  @run_round(:near, own_keys, suspects, edit found)
+  proof finds_near(self, suspects, own, found)
+
+  spec near = found
+  left = unexplained(own_keys, found, suspects.entries.size)
+  far_keys = @far_keys(left, suspects)
+  spec far = far_keys
+  @run_round(:far, far_keys, suspects, edit found)
+  proof finds_all(self, suspects, own, left, far, near, found)
+  found
+}
+
+fn Searcher.own_keys(self, suspects: Suspects) -> List<Keyed> {
+  claim @are_own_keys(result, suspects, suspects.entries.size)
+
+  var keys = List<Keyed>()
   for number, entry in suspects.entries {
+    invariant @are_own_keys(keys, suspects, number)
+
     if not entry.is_ruled_out {
-      own_keys.push(Keyed { owner: u32(number), key: bags.key_of(entry.skeleton) })
+      keys.push(Keyed { owner: u32(number), key: bags.key_of(entry.skeleton) })
     }
   }
 
-  @run_round(:near, own_keys, suspects, edit found)
+  keys
+}
 
-  var far_keys = List<Keyed>()
-  far_keys.reserve(own_keys.size * usual_far_keys)
-  for own in unexplained(own_keys, found, suspects.entries.size) {
-    @bags.add_two_slip_keys(suspects.entries[own.owner].skeleton, own, edit far_keys)
+fn Searcher.far_keys(self, own_keys: [Keyed], suspects: Suspects) -> List<Keyed> {
+  claim every own in own_keys { @has_far_keys(result, own, suspects) }
+
+  var keys = List<Keyed>()
+  keys.reserve(own_keys.size * usual_far_keys)
+  for at, own in own_keys {
+    invariant every done in 0..at { @has_far_keys(keys, own_keys[done], suspects) }
+
+    @bags.add_two_slip_keys(suspects.entries[own.owner].skeleton, own, edit keys)
   }
 
-  @run_round(:far, far_keys, suspects, edit found)
-  found
+  keys
 }
 
 // Returns the keys of the names that go on to the second round.
