@@ -2,15 +2,17 @@
 //
 // Each mark's skeleton is shuffled by every pattern and every pair of patterns, and the heads of
 // the results go in a Bloom filter. A head is a u64, with its first letter in the lowest byte.
+part proofs/heads
+
 import masks
 import parallel
 import cpu/simd512
 import ./bloom { Region, Spot }
 import ./grouping { Grouped }
 import ./moves { Choice }
-import ./rows { Pattern }
-import ./skeletons { ShapeFinder, class_count, no_letter }
-import ./slips { Lookalike, typing_changes }
+import ./rows { Pattern, begins_like, byte_in }
+import ./skeletons { ShapeFinder, as_word, class_count, follows_rules, is_outline, no_letter }
+import ./slips { Change, Lookalike, Step, typing_changes }
 
 pub const head_size = 8
 
@@ -121,12 +123,21 @@ fn make_typing_picks() -> [u8; 2 * picks_per_head] {
 // `slip_counts` says how many slips suit a class, whatever follows it.
 type Shuffler {
   choices: Grouped<Choice>,
+  replacements: Grouped<Choice>,
   replaced: ShapeFinder,
   replaced_pairs: ShapeFinder,
   slip_counts: [Int; class_count],
+  rules: ProofOnly<List<Lookalike>>,
 }
+  claim moves.are_choices_for(@choices, changes_of(@rules))
+    and moves.are_choices_for(@replacements, replacements_of(@rules))
+  claim every rule in @rules {
+    @replaced.knows(rule.from) and (rule.from.size == 1 or @replaced_pairs.knows(rule.from))
+  }
 
 fn Shuffler.new(rules: [Lookalike]) -> Shuffler {
+  claim result.rules == rules
+
   choices = moves.choices_by_byte(slips.changes_for(rules))
   var slip_counts = [0; class_count]
   for class in 0..class_count {
@@ -135,7 +146,9 @@ fn Shuffler.new(rules: [Lookalike]) -> Shuffler {
 
   shapes = rules.map(rule => rule.from)
   Shuffler {
+    rules: proof_only(rules),
     choices,
+    replacements: moves.choices_by_byte(rules.map(rule => Change.replace(rule))),
     replaced: ShapeFinder(shapes),
     replaced_pairs: ShapeFinder(shapes.filter(shape => shape.size == 2)),
     slip_counts,
@@ -180,18 +193,107 @@ simd fn Shuffler.fill(self, seeds: [Seed], class: u8, edit region: [u64]) {
 // that any begins with. Only a slip at 0 changes the first letter, and that can't follow a slip
 // beyond 1.
 simd fn Shuffler.add_heads(self, seed: Seed, class: u8, edit heads: List<u64>) {
+  spec end = if seed.row[0] == class { head_size + 1 } else { 2 }
+  claim (old heads).is_prefix_of(heads) and heads.has(seed.row.load_le64(0))
+  claim every step: Step {
+    if seed.is_for(step.word) and follows_a_rule(step, @rules) and step.at < end {
+      @has_heads_after(step, class, heads)
+    }
+  }
+
   simd512.enable()
-  row = seed.row
-  heads.push(row.load_le64(0))
+  heads.push(seed.row.load_le64(0))
 
   // A first slip just beyond the head counts too, since a second can bring its letters in.
-  for at in 0..min(seed.size, if row[0] == class { head_size + 1 } else { 2 }) {
-    for choice in @choices.group(row[at]) {
-      if not choice.suits(row[at + 1]) { continue }
-      word = choice.pattern.apply(row, at)
-      heads.push(word.load_le64(0))
-      end = min(seed.size + choice.growth, if word[0] == class { head_size } else { 1 })
-      @add_second_slips(word, at, end, edit heads)
+  for at in 0..min(seed.size, if seed.row[0] == class { head_size + 1 } else { 2 }) {
+    invariant (old heads).is_prefix_of(heads) and heads.has(seed.row.load_le64(0))
+    invariant every step: Step {
+      if seed.is_for(step.word) and follows_a_rule(step, @rules) and step.at < at {
+        @has_heads_after(step, class, heads)
+      }
+    }
+
+    spec before = heads
+    @add_first_slips(seed, at, class, edit heads)
+    proof heads_stay(self, class, before, heads)
+  }
+}
+
+// Adds the heads after each slip at this position, and after the slips that may follow it.
+inline fn Shuffler.add_first_slips(self, seed: Seed, at: Int, class: u8, edit heads: List<u64>) {
+  require 0 <= at <= head_size
+  claim (old heads).is_prefix_of(heads)
+  claim every step: Step {
+    if seed.is_for(step.word) and follows_a_rule(step, @rules) and step.at == at {
+      @has_heads_after(step, class, heads)
+    }
+  } by {
+    if seed.is_for(step.word) and follows_a_rule(step, @rules) and step.at == at {
+      has_choice(@choices, changes_of(@rules), step)
+    }
+  }
+
+  choices = @choices.group(seed.row[at])
+  for number, choice in choices {
+    invariant (old heads).is_prefix_of(heads)
+    invariant every step: Step {
+      if seed.is_for(step.word) and step.at == at and is_among(step, choices[..number]) {
+        @has_heads_after(step, class, heads)
+      }
+    }
+
+    spec before = heads
+    @add_first_slip(seed, at, choice, class, edit heads)
+    proof heads_stay(self, class, before, heads)
+  }
+}
+
+inline fn Shuffler.add_first_slip(
+  self,
+  seed: Seed,
+  at: Int,
+  choice: Choice,
+  class: u8,
+  edit heads: List<u64>,
+) {
+  require 0 <= at <= head_size
+  claim (old heads).is_prefix_of(heads)
+  claim every step: Step {
+    if seed.is_for(step.word)
+        and step.at == at
+        and step.holds()
+        and choice.stands_for(step.change) {
+      @has_heads_after(step, class, heads)
+    }
+  } by {
+    if step.holds() and choice.stands_for(step.change) { moves.choice_suits(choice, step) }
+  }
+
+  if not choice.suits(seed.row[at + 1]) { return }
+  word = choice.pattern.apply(seed.row, at)
+  end = min(seed.size + choice.growth, if word[0] == class { head_size } else { 1 })
+  heads.push(word.load_le64(0))
+  @add_second_slips(word, at, end, edit heads)
+  prove every step: Step {
+    if seed.is_for(step.word)
+        and step.at == at
+        and step.holds()
+        and choice.stands_for(step.change) {
+      @has_heads_after(step, class, heads)
+    }
+  } by {
+    moves.choice_suits(choice, step)
+    prove begins_like(word, step.slipped, row_width - 1)
+    prove is_head_of(word.load_le64(0), step.slipped)
+    prove every second: Step {
+      if second.word == step.slipped
+          and follows_a_rule(second, @rules)
+          and may_follow(second, at)
+          and second.at < second_end(step, class) {
+        has_head(heads, second.slipped)
+      }
+    } by {
+      moves.only_changes_two(second)
     }
   }
 }
@@ -206,28 +308,158 @@ inline fn Shuffler.add_second_slips(
   edit heads: List<u64>,
 ) {
   require 0 <= first_at <= head_size, 0 <= end <= head_size
+  claim (old heads).is_prefix_of(heads)
+  claim every step: Step {
+    if is_second(step, word, first_at, end) and follows_a_rule(step, @rules) {
+      has_head(heads, step.slipped)
+    }
+  }
+
+  add_typing_slips(word, first_at, end, edit heads)
+  @add_replacements(word, first_at, end, edit heads)
+}
+
+inline fn add_typing_slips(word: [u8; row_width], first_at: Int, end: Int, edit heads: List<u64>) {
+  require 0 <= first_at <= head_size, 0 <= end <= head_size
+  claim (old heads).is_prefix_of(heads)
+  claim every step: Step {
+    if is_second(step, word, first_at, end) and step.change is not :replace(_) {
+      has_head(heads, step.slipped)
+    }
+  }
 
   (from, to) = (max(first_at * typing_changes.size - 1, 0), end * typing_changes.size)
+  spec offset = heads.size - from
   kept = heads.size + max(to - from, 0)
   for start in from..to by 8 {
-    picks = rows.load<64>(typing_picks[start * head_size..])
-    var slipped = [u8(0); 64], eight = [u64(0); 8]
-    for lane in 0..64 { slipped[lane] = word[picks[lane] % row_width] }
-    for number in 0..8 { eight[number] = slipped.load_le64(number * head_size) }
-    heads.extend(eight)
+    invariant (old heads).is_prefix_of(heads) and heads.size == offset + start
+    invariant every number in from..start { is_picked(heads[offset + number], word, number) }
+
+    heads.extend(eight_slips(word, start))
   }
 
   heads.truncate(kept)
+  prove every step: Step {
+    if is_second(step, word, first_at, end) and step.change is not :replace(_) {
+      has_head(heads, step.slipped)
+    }
+  } by {
+    prove from <= pick_number(step) < to
+    picks_make(step, word, heads[offset + pick_number(step)])
+  }
+}
+
+// Returns the heads after eight typing slips, from the one with this number on.
+inline fn eight_slips(word: [u8; row_width], start: Int) -> [u64; 8] {
+  require 0 <= start < head_size * typing_changes.size
+  claim every number in start..start + 8 { is_picked(result[number - start], word, number) }
+
+  picks = rows.load<64>(typing_picks[start * head_size..])
+  var slipped = [u8(0); 64], eight = [u64(0); 8]
+  for lane in 0..64 { slipped[lane] = word[picks[lane] % row_width] }
+  for number in 0..8 {
+    invariant every done in 0..number { has_le64(slipped, done * head_size, eight[done]) }
+
+    eight[number] = slipped.load_le64(number * head_size)
+  }
+
+  eight
+}
+
+inline fn Shuffler.add_replacements(
+  self,
+  word: [u8; row_width],
+  first_at: Int,
+  end: Int,
+  edit heads: List<u64>,
+) {
+  require 0 <= first_at <= head_size, 0 <= end <= head_size
+  claim (old heads).is_prefix_of(heads)
+  claim every step: Step {
+    if @is_due(step, word, first_at, end) { has_head(heads, step.slipped) }
+  }
+
   first_lane = u64(1) << first_at
+  (any_shape, pairs) = (@replaced.find(word), @replaced_pairs.find(word))
   var lanes =
-    (@replaced.find(word) & ~(first_lane - 1)) | (@replaced_pairs.find(word) & (first_lane >> 1))
-  lanes &= (u64(1) << end) - 1
+    ((any_shape & ~(first_lane - 1)) | (pairs & (first_lane >> 1))) & ((u64(1) << end) - 1)
+  prove every lane in 0..64 {
+    has_bit(lanes, lane)
+      == (lane < end
+        and (lane >= first_at and has_bit(any_shape, lane)
+          or lane == first_at - 1 and has_bit(pairs, lane)))
+  }
+
+  prove every step: Step {
+    if @is_due(step, word, first_at, end) { has_bit(lanes, step.at) }
+  } by {
+    shape_begins(self, step, word)
+  }
+
   while lanes != 0 {
+    invariant (old heads).is_prefix_of(heads)
+    invariant every step: Step {
+      if @is_due(step, word, first_at, end) {
+        has_bit(lanes, step.at) or has_head(heads, step.slipped)
+      }
+    }
+
     at = masks.first_set_bit(lanes)
-    for choice in @choices.group(word[at])[typing_changes.size..] {
-      if choice.suits(word[at + 1]) { heads.push(choice.pattern.apply(word, at).load_le64(0)) }
+    choices = @replacements.group(word[at])
+    add_choices(choices, word, at, edit heads)
+    prove every step: Step {
+      if @is_due(step, word, first_at, end) and step.at == at { is_among(step, choices) }
+    } by {
+      has_choice(@replacements, replacements_of(@rules), step)
     }
 
     lanes = masks.clear_first_set_bit(lanes)
+  }
+}
+
+inline fn add_choices(choices: [Choice], word: [u8; row_width], at: Int, edit heads: List<u64>) {
+  require 0 <= at < head_size
+  claim (old heads).is_prefix_of(heads)
+  claim every step: Step {
+    if step.at == at and begins_like(word, step.word, row_width - 1) and is_among(step, choices) {
+      has_head(heads, step.slipped)
+    }
+  }
+
+  for number, choice in choices {
+    invariant (old heads).is_prefix_of(heads)
+    invariant every step: Step {
+      if step.at == at
+          and begins_like(word, step.word, row_width - 1)
+          and is_among(step, choices[..number]) {
+        has_head(heads, step.slipped)
+      }
+    }
+
+    prove every step: Step {
+      if step.at == at
+          and begins_like(word, step.word, row_width - 1)
+          and step.holds()
+          and choice.stands_for(step.change) {
+        choice.suits(word[at + 1])
+      }
+    } by {
+      moves.choice_suits(choice, step)
+    }
+
+    if choice.suits(word[at + 1]) {
+      slipped = choice.pattern.apply(word, at)
+      heads.push(slipped.load_le64(0))
+      prove every step: Step {
+        if step.at == at
+            and begins_like(word, step.word, row_width - 1)
+            and step.holds()
+            and choice.stands_for(step.change) {
+          is_head_of(slipped.load_le64(0), step.slipped)
+        }
+      } by {
+        prove begins_like(slipped, step.slipped, row_width - 2)
+      }
+    }
   }
 }

@@ -95,7 +95,7 @@ pub proof fn some_pair_is_tried(detour: Detour, changes: [Change]) {
 }
 
 // Slips that don't overlap give the same word in either order.
-proof fn commute(
+pub proof fn commute(
   right: Change,
   right_at: Size,
   left: Change,
@@ -106,7 +106,7 @@ proof fn commute(
 ) {
   require right.gives(right_at, mark, between),
     left.gives(left_at, between, name),
-    left_at + 2 <= right_at
+    left_at + left.reach() <= right_at
 
   spec other = left.made(left_at, mark)
   claim mark.size - 1 <= other.size <= mark.size + 1 and right_at < mark.size
@@ -132,7 +132,7 @@ proof fn acts_on_tail(change: Change, head: [Char], tail: [Char], slipped: [Char
 }
 
 proof fn acts_on_head(change: Change, at: Size, head: [Char], tail: [Char], slipped: [Char]) {
-  require at + 2 <= head.size
+  require at + change.reach() <= head.size
   claim change.gives(at, head + tail, slipped)
       == (change.gives(at, head, change.made(at, head))
         and slipped == change.made(at, head) + tail) by {

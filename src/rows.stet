@@ -26,6 +26,11 @@ pub spec fn is_row_of(row: [u8], word: [Char]) -> Bool {
   word.size <= row.size and every lane, byte in row { byte == byte_in(word, lane) }
 }
 
+// True if the row's first lanes are the word's, which may be longer than the row.
+pub spec fn begins_like(row: [u8], word: [Char], count: Int) -> Bool {
+  count <= row.size and every lane in 0..count { row[lane] == byte_in(word, lane) }
+}
+
 pub fn padded<width>(word: [Char]) -> [u8; width] {
   require word.size <= width
   claim is_row_of(result, word)
@@ -100,6 +105,16 @@ pub inline fn Pattern.apply<width>(self, row: [u8; width], at: Lane) -> [u8; wid
         and is_row_of(row, step.word)
         and step.slipped.size <= width {
       is_row_of(result, step.slipped)
+    }
+  } by {
+    sources_make(self, step)
+  }
+
+  claim every step: Step {
+    if step.holds() and @stands_for(step.change) and step.at == at {
+      every count in 1..=width {
+        if begins_like(row, step.word, count) { begins_like(result, step.slipped, count - 1) }
+      }
     }
   } by {
     sources_make(self, step)

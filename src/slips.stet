@@ -68,6 +68,15 @@ pub data Step { change: Change, at: Size, word: List<Char>, slipped: List<Char> 
 
 pub spec fn Step.holds(self) -> Bool { @change.gives(@at, @word, @slipped) }
 
+// Returns how many letters the change needs.
+pub spec fn Change.reach(self) -> Int {
+  match self {
+    :swap => 2
+    :drop | :double => 1
+    :replace(pair) => pair.from.size
+  }
+}
+
 // Returns the word that this change gives, if it gives any.
 pub spec fn Change.made(self, at: Size, word: [Char]) -> List<Char> {
   claim every slipped: List<Char> {

@@ -11,7 +11,7 @@ pub spec fn Choice.stands_for(self, change: Change) -> Bool {
   }
 }
 
-spec fn may_begin(change: Change, byte: Int) -> Bool {
+pub spec fn may_begin(change: Change, byte: Int) -> Bool {
   if change is :replace(pair) { byte == rows.byte_in(pair.from, 0) } else { 0 < byte < 256 }
 }
 
@@ -38,7 +38,7 @@ pub spec fn are_choices_for(choices: Grouped<Choice>, changes: [Change]) -> Bool
   }
 }
 
-spec fn is_choice(choices: Grouped<Choice>, at: Int, number: Int, change: Change) -> Bool {
+pub spec fn is_choice(choices: Grouped<Choice>, at: Int, number: Int, change: Change) -> Bool {
   choices.items.get(at) is some(choice) and choice.change == number and choice.stands_for(change)
 }
 
@@ -101,7 +101,7 @@ pub spec fn Move.suits(self, word: [u8], name: [u8], growth: Int, changes: [Chan
 }
 
 // The letters before a slip stay where they are, and those beyond its two only move along.
-proof fn only_changes_two(step: Step) {
+pub proof fn only_changes_two(step: Step) {
   require step.holds()
 
   spec growth = step.slipped.size - step.word.size
@@ -152,7 +152,7 @@ proof fn damage_is_near(
   ends_by(moved, step.at + 2)
 }
 
-proof fn choice_suits(choice: Choice, step: Step) {
+pub proof fn choice_suits(choice: Choice, step: Step) {
   require step.holds(), choice.stands_for(step.change)
   claim choice.growth == step.slipped.size - step.word.size
   claim choice.suits(rows.byte_in(step.word, step.at + 1))
