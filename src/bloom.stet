@@ -49,7 +49,15 @@ pub inline fn add(edit words: [u64], key: u64) {
   }
 
   hash = hash_of(key)
-  (slot, bits) = (Int(slot_of(hash, 0, u64(words.size))), bits_of(hash))
+  set(edit words, Int(slot_of(hash, 0, u64(words.size))), bits_of(hash))
+}
+
+pub inline fn set(edit words: [u64], slot: Int, bits: u64) {
+  claim words.get(slot) is some(word) and covers(word, bits)
+  claim every key: u64 {
+    if has(old words, key) { has(words, key) }
+  }
+
   word = words[slot]
   proof only_adds(word, bits)
   words[slot] = word | bits

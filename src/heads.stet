@@ -10,6 +10,8 @@ import cpu/simd512
 import ./bloom { Region, Spot }
 import ./grouping { Grouped }
 import ./moves { Choice }
+import ./names
+import ./routes
 import ./rows { Pattern, begins_like, byte_in }
 import ./skeletons { ShapeFinder, as_word, class_count, follows_rules, is_outline, no_letter }
 import ./slips { Change, Lookalike, Step, typing_changes }
@@ -30,6 +32,34 @@ const heads_per_flush = 512
 // lock and within its cache. A region's start and size are the halves of a u64, for one gather.
 pub type HeadFilter { pub readonly words: List<u64>, regions: [u64; class_count] }
 
+pub spec fn is_head_of(head: u64, word: [Char]) -> Bool {
+  every lane in 0..head_size { u8.wrap(head >> (8 * lane)) == byte_in(word, lane) }
+}
+
+// True if the word is within two slips of the mark. Both are skeletons.
+pub spec fn is_near(mark: [Char], word: [Char], rules: [Lookalike]) -> Bool {
+  word == mark
+    or (any step: Step {
+      step.word == mark and step.slipped == word and follows_rules(step, rules)
+    })
+    or any first: Step {
+      any second: Step {
+        first.word == mark
+          and second.word == first.slipped
+          and second.slipped == word
+          and follows_rules(first, rules)
+          and follows_rules(second, rules)
+      }
+    }
+}
+
+// True if the head is that of some word near the mark.
+pub spec fn is_near_head(head: u64, mark: [Char], rules: [Lookalike]) -> Bool {
+  any word: List<Char> {
+    is_head_of(head, word) and is_outline(word) and is_near(mark, word, rules)
+  }
+}
+
 // The head ends at its first zero byte, whatever follows that.
 inline fn trimmed(head: u64) -> u64 { head & (((head -% low_bits) & high_bits) -% 1) }
 
@@ -42,6 +72,12 @@ pub inline fn HeadFilter.spot(self, head: u64) -> Spot {
 
 // Returns the slots and the bits of eight heads' spots.
 pub inline fn HeadFilter.spots(self, heads: [u64; 8]) -> ([Int; 8], [u64; 8]) {
+  claim every lane in 0..8 {
+    if @has(heads[lane]) {
+      @words.get(result.0[lane]) is some(word) and bloom.covers(word, result.1[lane])
+    }
+  }
+
   var hashes = [u64(0); 8], regions = [u64(0); 8], slots = [0; 8], bits = [u64(0); 8]
   for lane in 0..8 { regions[lane] = @regions[first_class(heads[lane])] }
   for lane in 0..8 { hashes[lane] = bloom.hash_of(trimmed(heads[lane])) }
@@ -54,29 +90,62 @@ pub inline fn HeadFilter.spots(self, heads: [u64; 8]) -> ([Int; 8], [u64; 8]) {
 }
 
 // Returns true for every name that's within two slips of a mark, and for under 1 in 100 others.
-pub inline fn HeadFilter.may_have(self, head: u64) -> Bool { @spot(head).is_in(@words) }
+pub inline fn HeadFilter.may_have(self, head: u64) -> Bool {
+  claim if @has(head) { result }
+
+  @spot(head).is_in(@words)
+}
+
+pub spec fn HeadFilter.has(self, head: u64) -> Bool {
+  region = @regions[first_class(head)]
+  has_in_part(@words, Int(region >> 32), Int(region >> 32) + u32.wrap(region), head)
+}
 
 pub fn HeadFilter.new(marks: [List<u8>], rules: [Lookalike]) -> HeadFilter {
-  shuffler = Shuffler(rules)
-  seeds = parallel.map(marks, mark => shuffler.seed(mark))
-  var counts = [0; class_count]
-  for seed in seeds { seed.add_estimates(edit counts) }
-
-  heads_in_word = max(heads_per_word, counts.sum().ceil_div(max_words))
-  var regions = [u64(0); class_count], bounds: List<Int> = [0]
-  for class, count in counts {
-    size = count / heads_in_word + 1
-    regions[class] = (u64(bounds[class]) << 32) | u64(size)
-    bounds.push(bounds[class] + size)
+  // No name within two slips of a mark is turned away.
+  claim every mark in marks {
+    every head: u64 {
+      if is_outline(as_word(mark)) and is_near_head(head, as_word(mark), rules) { result.has(head) }
+    }
   }
 
-  var words = List.filled(bounds[class_count], u64(0))
-  parallel.parts(
-    edit words,
-    bounds,
-    (class, edit region) => shuffler.fill(seeds, u8(class), edit region),
-  )
+  shuffler = Shuffler(rules)
+  seeds = parallel.map(marks, mark => shuffler.seed(mark))
+  bounds = region_bounds(seeds)
+  var words = List.filled(bounds[class_count], u64(0)), regions = [u64(0); class_count]
+  parallel.parts(edit words, bounds, (class, edit region) => {
+    invariant words.size == bounds[class_count]
+    invariant every done in 0..class {
+      shuffler.has_filled(seeds, done, words[bounds[done]..bounds[done + 1]])
+    }
+
+    shuffler.fill(seeds, u8(class), edit region)
+  })
+
+  for class in 0..class_count {
+    invariant every done in 0..class {
+      regions[done] >> 32 == bounds[done]
+        and u32.wrap(regions[done]) == bounds[done + 1] - bounds[done]
+    }
+
+    regions[class] = (u64(u32(bounds[class])) << 32) | u64(u32(bounds[class + 1] - bounds[class]))
+  }
+
   HeadFilter { words, regions }
+}
+
+// Returns where each class's region starts, and where the last ends.
+fn region_bounds(seeds: [Seed]) -> List<Int> {
+  claim result.size == class_count + 1
+  claim every later in 0..=class_count {
+    every earlier in 0..=later { 0 <= result[earlier] <= result[later] }
+  }
+
+  var counts = [0; class_count], bounds: List<Int> = [0]
+  for seed in seeds { seed.add_estimates(edit counts) }
+  heads_in_word = max(heads_per_word, counts.sum().ceil_div(max_words))
+  for class, count in counts { bounds.push(bounds[class] + Size(count / heads_in_word + 1)) }
+  bounds
 }
 
 // The start of a mark's skeleton. `firsts` has a bit for each class that a word near it begins
@@ -87,6 +156,7 @@ data Seed {
   firsts: u64 = 0,
   slips_at_start: Int,
   slips_later: Int,
+  mark: ProofOnly<List<Char>>,
 }
 
 // Adds about how many heads the mark gives each class.
@@ -156,50 +226,102 @@ fn Shuffler.new(rules: [Lookalike]) -> Shuffler {
 }
 
 simd fn Shuffler.seed(self, mark: [u8]) -> Seed {
+  require mark.size <= names.max_letters
+  claim result.mark == as_word(mark) and if is_outline(result.mark) { result.is_sound(@rules) }
+
   var row = [u8(0); row_width], slips_later = 0, heads = List<u64>()
   for at, class in mark.first_items(row_width) { row[at] = class }
   for class in row[1..head_size] { slips_later += @slip_counts[class] }
-  seed = Seed { row, size: mark.size, slips_at_start: @slip_counts[row[0]], slips_later }
+  seed = Seed {
+    row,
+    size: mark.size,
+    slips_at_start: @slip_counts[row[0]],
+    slips_later,
+    mark: proof_only(as_word(mark)),
+  }
 
   var firsts: u64 = 0
   heads.reserve(128)
   @add_heads(seed, no_letter, edit heads)
-  for head in heads { firsts |= u64(1) << first_class(head) }
+  for at, head in heads {
+    invariant every done in 0..at { has_bit(firsts, first_class(heads[done])) }
+
+    firsts |= u64(1) << first_class(head)
+  }
+
+  proof if is_outline(seed.mark) { has_near_heads(self, seed, no_letter, heads) }
   Seed { ..seed, firsts }
 }
 
 simd fn Shuffler.fill(self, seeds: [Seed], class: u8, edit region: [u64]) {
   require region.size < 1 << 32
+  claim @has_filled(seeds, class, region)
 
   simd512.enable()
   var heads = List<u64>(), bits = List<u64>()
   for number, seed in seeds {
-    if ((seed.firsts >> class) & 1) != 0 { @add_heads(seed, class, edit heads) }
-    if heads.size < heads_per_flush and number + 1 < seeds.size { continue }
-
-    bits.grow_to(heads.size, 0)
-    for at in 0..heads.size {
-      hash = bloom.hash_of(trimmed(heads[at]))
-      bits[at] = if first_class(heads[at]) == class { bloom.bits_of(hash) } else { 0 }
-      heads[at] = bloom.slot_of(hash, 0, u64(region.size))
+    invariant every done in 0..number {
+      every head: u64 {
+        if @is_wanted(head, seeds[done], class) {
+          heads.has(head) or bloom.has(region, trimmed(head))
+        }
+      }
     }
 
-    for at, slot in heads { region[Int(slot)] |= bits[at] }
-    heads.clear()
+    if ((seed.firsts >> class) & 1) != 0 {
+      @add_heads(seed, class, edit heads)
+      proof if seed.is_sound(@rules) { has_near_heads(self, seed, class, heads) }
+    }
+
+    if heads.size >= heads_per_flush { flush(class, edit heads, edit bits, edit region) }
   }
+
+  flush(class, edit heads, edit bits, edit region)
+}
+
+// Moves the heads that begin with `class` into its region, and drops the rest.
+inline fn flush(class: u8, edit heads: List<u64>, edit bits: List<u64>, edit region: [u64]) {
+  require region.size < 1 << 32
+  claim every head in old heads {
+    if first_class(head) == class { bloom.has(region, trimmed(head)) }
+  }
+
+  claim every key: u64 {
+    if bloom.has(old region, key) { bloom.has(region, key) }
+  }
+
+  bits.grow_to(heads.size, 0)
+  for at in 0..heads.size {
+    invariant every later in at..heads.size { heads[later] == (old heads)[later] }
+    invariant every done in 0..at {
+      is_spot(heads[done], bits[done], (old heads)[done], class, region.size)
+    }
+
+    hash = bloom.hash_of(trimmed(heads[at]))
+    bits[at] = if first_class(heads[at]) == class { bloom.bits_of(hash) } else { 0 }
+    heads[at] = bloom.slot_of(hash, 0, u64(region.size))
+  }
+
+  for at, slot in heads {
+    invariant every key: u64 {
+      if bloom.has(old region, key) { bloom.has(region, key) }
+    }
+
+    invariant every done in 0..at {
+      if first_class((old heads)[done]) == class { bloom.has(region, trimmed((old heads)[done])) }
+    }
+
+    bloom.set(edit region, Int(slot), bits[at])
+  }
+
+  heads.clear()
 }
 
 // Adds all the heads near the mark that begin with `class`, and at least one for each other class
 // that any begins with. Only a slip at 0 changes the first letter, and that can't follow a slip
 // beyond 1.
 simd fn Shuffler.add_heads(self, seed: Seed, class: u8, edit heads: List<u64>) {
-  spec end = if seed.row[0] == class { head_size + 1 } else { 2 }
-  claim (old heads).is_prefix_of(heads) and heads.has(seed.row.load_le64(0))
-  claim every step: Step {
-    if seed.is_for(step.word) and follows_a_rule(step, @rules) and step.at < end {
-      @has_heads_after(step, class, heads)
-    }
-  }
+  claim (old heads).is_prefix_of(heads) and @has_added(seed, class, heads)
 
   simd512.enable()
   heads.push(seed.row.load_le64(0))

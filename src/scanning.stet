@@ -31,7 +31,11 @@ const usual_letters = 16
 const simple_bytes = "abcdefghijklmnopqrstuvwxyz0123456789-"
 const lower_case_bit: u8 = 0x20
 
-pub type Scanner { pub readonly alphabet: Alphabet, filter: HeadFilter, classes: [Class; 64] }
+pub type Scanner {
+  pub readonly alphabet: Alphabet,
+  pub readonly filter: HeadFilter,
+  classes: [Class; 64],
+}
   claim @classes[' '] == no_letter and @classes['.'] == no_letter
 
 // Some lines in a row: where each starts, and its first bytes, or zeros if it isn't simple.
@@ -61,7 +65,7 @@ type Spots {
 }
 
 pub fn Scanner.new(take alphabet: Alphabet, take filter: HeadFilter) -> Scanner {
-  claim identical(result.alphabet, old alphabet)
+  claim identical(result.alphabet, old alphabet) and identical(result.filter, old filter)
 
   var classes = [no_letter; 64]
   for byte in simple_bytes.bytes { classes[class_index(byte)] = alphabet.class_of(Char(byte)) }

@@ -67,6 +67,20 @@ pub type Searcher {
 pub fn Searcher.new(marks: [Name], similar: Table) -> Searcher {
   claim result.inquiry == Inquiry { marks, changes: similar.changes().all }
 
+  // The filter turns away no name that's within two slips of a mark.
+  claim every mark in marks {
+    every name: List<Char> {
+      every head: u64 {
+        is_near = distance(mark.label, name, result.inquiry.changes) <= max_slips
+        if is_near and heads.is_head_of(head, result.scanner.alphabet.outline(name)) {
+          result.scanner.filter.has(head)
+        }
+      }
+    }
+  } by {
+    skeletons_are_near(result.scanner.alphabet, mark.label, name, result.inquiry.changes)
+  }
+
   changes = similar.changes()
   alphabet = Alphabet(marks, similar)
   skeletons = parallel.map(marks, mark => alphabet.skeleton(mark.label))

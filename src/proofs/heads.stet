@@ -1,10 +1,6 @@
 // Why the shuffles make the head of every skeleton within two slips of a mark's.
 part of heads
 
-pub spec fn is_head_of(head: u64, word: [Char]) -> Bool {
-  every lane in 0..head_size { u8.wrap(head >> (8 * lane)) == byte_in(word, lane) }
-}
-
 spec fn has_head(heads: [u64], word: [Char]) -> Bool {
   any head in heads { is_head_of(head, word) }
 }
@@ -16,7 +12,7 @@ spec fn replacements_of(rules: [Lookalike]) -> List<Change> {
 spec fn changes_of(rules: [Lookalike]) -> List<Change> { typing_changes + replacements_of(rules) }
 
 spec fn follows_a_rule(step: Step, rules: [Lookalike]) -> Bool {
-  step.holds() and if step.change is :replace(pair) { rules.has(pair) and is_outline(step.word) }
+  step.holds() and if step.change is :replace(pair) { rules.has(pair) and is_outline(pair.from) }
 }
 
 spec fn Seed.is_for(self, mark: [Char]) -> Bool {
@@ -95,9 +91,7 @@ proof fn shape_begins(shuffler: Shuffler, step: Step, word: [u8]) {
     or shuffler.replaced_pairs.may_begin(word[step.at], word[step.at + 1])
 
   if step.change is :replace(pair) {
-    prove pair.from[0] == step.word[step.at]
-      and word[step.at] == Int(pair.from[0])
-      and word[step.at + 1] < class_count
+    prove pair.from[0] == step.word[step.at] and word[step.at] == Int(pair.from[0])
     prove if pair.from.size == 2 {
       pair.from[1] == step.word[step.at + 1] and word[step.at + 1] == Int(pair.from[1])
     }
@@ -143,6 +137,238 @@ proof fn picks_make(step: Step, word: [u8], head: u64) {
     picks_are(pick_number(step), lane)
     prove byte_in(step.slipped, lane) == byte_in(step.word, pick_for(pick_number(step), lane)) by {
       cases step.change
+    }
+  }
+}
+
+spec fn has_in_part(words: [u64], start: Int, end: Int, head: u64) -> Bool {
+  0 <= start <= end <= words.size and bloom.has(words[start..end], trimmed(head))
+}
+
+spec fn is_spot(slot: u64, bits: u64, head: u64, class: u8, size: Int) -> Bool {
+  hash = bloom.hash_of(trimmed(head))
+  if first_class(head) == class {
+    bits == bloom.bits_of(hash) and slot == Int(hash >> 32) * size / (1 << 32)
+  }
+}
+
+spec fn Seed.is_sound(self, rules: [Lookalike]) -> Bool {
+  @mark.size <= names.max_letters and @is_for(@mark) and every head: u64 {
+    if is_near_head(head, @mark, rules) { has_bit(@firsts, first_class(head)) }
+  }
+}
+
+spec fn Shuffler.is_wanted(self, head: u64, seed: Seed, class: Int) -> Bool {
+  seed.is_sound(@rules) and is_near_head(head, seed.mark, @rules) and first_class(head) == class
+}
+
+spec fn Shuffler.has_filled(self, seeds: [Seed], class: Int, region: [u64]) -> Bool {
+  every seed in seeds {
+    every head: u64 {
+      if @is_wanted(head, seed, class) { bloom.has(region, trimmed(head)) }
+    }
+  }
+}
+
+// True if the heads include those after the first slips that could lead to `class`.
+spec fn Shuffler.has_added(self, seed: Seed, class: u8, heads: [u64]) -> Bool {
+  end = if seed.row[0] == class { head_size + 1 } else { 2 }
+  heads.has(seed.row.load_le64(0)) and every step: Step {
+    if seed.is_for(step.word) and follows_a_rule(step, @rules) and step.at < end {
+      @has_heads_after(step, class, heads)
+    }
+  }
+}
+
+// True if the heads have the word's first letter, and its whole head if that letter is `class`.
+spec fn shows(heads: [u64], word: [Char], class: u8) -> Bool {
+  (any head in heads { u8.wrap(head) == byte_in(word, 0) })
+    and (byte_in(word, 0) != class or has_head(heads, word))
+}
+
+proof fn head_shows(heads: [u64], word: [Char], class: u8) {
+  require has_head(heads, word)
+  claim shows(heads, word, class)
+
+  prove every head in heads {
+    if is_head_of(head, word) { u8.wrap(head) == byte_in(word, 0) }
+  } by {
+    prove if is_head_of(head, word) { u8.wrap(head >> (8 * 0)) == byte_in(word, 0) }
+  }
+}
+
+// A slip beyond the first letter leaves that alone, and one beyond the head leaves the head.
+proof fn still_shows(heads: [u64], step: Step, class: u8) {
+  require step.holds(), shows(heads, step.word, class), step.at > 0
+  require step.at >= head_size or byte_in(step.word, 0) != class
+  claim shows(heads, step.slipped, class)
+
+  moves.only_changes_two(step)
+}
+
+proof fn mark_shows(shuffler: Shuffler, seed: Seed, class: u8, heads: [u64]) {
+  require seed.is_for(seed.mark), shuffler.has_added(seed, class, heads)
+  claim shows(heads, seed.mark, class)
+
+  prove is_head_of(seed.row.load_le64(0), seed.mark)
+
+  head_shows(heads, seed.mark, class)
+}
+
+proof fn one_slip_shows(shuffler: Shuffler, seed: Seed, class: u8, heads: [u64], step: Step) {
+  require seed.is_for(seed.mark), shuffler.has_added(seed, class, heads)
+  require step.word == seed.mark, follows_a_rule(step, shuffler.rules)
+  claim shows(heads, step.slipped, class)
+
+  if step.at < if seed.row[0] == class { head_size + 1 } else { 2 } {
+    head_shows(heads, step.slipped, class)
+  } else {
+    mark_shows(shuffler, seed, class, heads)
+    still_shows(heads, step, class)
+  }
+}
+
+proof fn ordered_slips_show(
+  shuffler: Shuffler,
+  seed: Seed,
+  class: u8,
+  heads: [u64],
+  first: Step,
+  second: Step,
+) {
+  require seed.is_for(seed.mark), shuffler.has_added(seed, class, heads)
+  require first.word == seed.mark, second.word == first.slipped, may_follow(second, first.at)
+  require follows_a_rule(first, shuffler.rules), follows_a_rule(second, shuffler.rules)
+  claim shows(heads, second.slipped, class)
+
+  if second.at < second_end(first, class) {
+    moves.only_changes_two(first)
+    prove shuffler.has_heads_after(first, class, heads)
+    head_shows(heads, second.slipped, class)
+  } else {
+    one_slip_shows(shuffler, seed, class, heads, first)
+    still_shows(heads, second, class)
+  }
+}
+
+proof fn is_a_rule(step: Step, rules: [Lookalike]) {
+  require follows_rules(step, rules)
+  claim step.slipped == step.word or follows_a_rule(step, rules)
+
+  if step.change is :replace(pair) {
+    prove every at, letter in pair.from { letter == step.word[step.at + at] }
+  }
+}
+
+proof fn two_slips_show(
+  shuffler: Shuffler,
+  seed: Seed,
+  class: u8,
+  heads: [u64],
+  first: Step,
+  second: Step,
+) {
+  require seed.is_for(seed.mark),
+    seed.mark.size <= names.max_letters,
+    shuffler.has_added(seed, class, heads)
+  require first.word == seed.mark, second.word == first.slipped
+  require follows_rules(first, shuffler.rules), follows_rules(second, shuffler.rules)
+  claim shows(heads, second.slipped, class)
+
+  is_a_rule(first, shuffler.rules)
+  is_a_rule(second, shuffler.rules)
+  if second.slipped == first.word {
+    mark_shows(shuffler, seed, class, heads)
+  } else if first.slipped == first.word {
+    one_slip_shows(shuffler, seed, class, heads, second)
+  } else if second.slipped == second.word {
+    one_slip_shows(shuffler, seed, class, heads, first)
+  } else if may_follow(second, first.at) {
+    ordered_slips_show(shuffler, seed, class, heads, first, second)
+  } else {
+    routes.commute(
+      first.change, first.at, second.change, second.at, first.word, second.word, second.slipped,
+    )
+    between = second.change.made(second.at, first.word)
+    ordered_slips_show(
+      shuffler,
+      seed,
+      class,
+      heads,
+      Step { ..second, word: first.word, slipped: between },
+      Step {
+        change: first.change,
+        at: first.at + between.size - first.word.size,
+        word: between,
+        slipped: second.slipped,
+      },
+    )
+  }
+}
+
+proof fn near_word_shows(shuffler: Shuffler, seed: Seed, class: u8, heads: [u64], word: [Char]) {
+  require seed.is_for(seed.mark),
+    seed.mark.size <= names.max_letters,
+    shuffler.has_added(seed, class, heads)
+  require is_near(seed.mark, word, shuffler.rules)
+  claim shows(heads, word, class)
+
+  mark_shows(shuffler, seed, class, heads)
+  prove every step: Step {
+    if step.word == seed.mark and follows_rules(step, shuffler.rules) {
+      shows(heads, step.slipped, class)
+    }
+  } by {
+    is_a_rule(step, shuffler.rules)
+    if step.slipped != step.word { one_slip_shows(shuffler, seed, class, heads, step) }
+  }
+
+  prove every first: Step {
+    every second: Step {
+      if first.word == seed.mark
+          and second.word == first.slipped
+          and follows_rules(first, shuffler.rules)
+          and follows_rules(second, shuffler.rules) {
+        shows(heads, second.slipped, class)
+      }
+    }
+  } by {
+    two_slips_show(shuffler, seed, class, heads, first, second)
+  }
+}
+
+proof fn has_one_head(head: u64, other: u64, word: [Char]) {
+  require is_head_of(head, word), is_head_of(other, word)
+  claim head == other
+
+  prove every lane in 0..head_size { u8.wrap(head >> (8 * lane)) == u8.wrap(other >> (8 * lane)) }
+}
+
+proof fn has_near_heads(shuffler: Shuffler, seed: Seed, class: u8, heads: [u64]) {
+  require seed.is_for(seed.mark),
+    seed.mark.size <= names.max_letters,
+    shuffler.has_added(seed, class, heads)
+  claim every head: u64 {
+    if is_near_head(head, seed.mark, shuffler.rules) {
+      (any other in heads { first_class(other) == first_class(head) })
+        and (first_class(head) != class or heads.has(head))
+    }
+  }
+
+  prove every head: u64 {
+    every word: List<Char> {
+      if is_head_of(head, word) and is_outline(word) and is_near(seed.mark, word, shuffler.rules) {
+        (any other in heads { first_class(other) == first_class(head) })
+          and (first_class(head) != class or heads.has(head))
+      }
+    }
+  } by {
+    near_word_shows(shuffler, seed, class, heads, word)
+    prove u8.wrap(head >> (8 * 0)) == byte_in(word, 0) < class_count
+    prove every other in heads {
+      if is_head_of(other, word) { other == head }
+    } by {
+      has_one_head(head, other, word)
     }
   }
 }

@@ -361,3 +361,36 @@ proof fn keeps_closest(
     }
   }
 }
+
+proof fn skeletons_are_near(
+  alphabet: Alphabet,
+  mark: List<Char>,
+  name: List<Char>,
+  changes: [slips.Change],
+) {
+  require alphabet.suits(changes)
+
+  spec is_near = heads.is_near(alphabet.outline(mark), alphabet.outline(name), alphabet.rules)
+  claim if distance(mark, name, changes) <= max_slips { is_near }
+
+  prove every slip: Slip {
+    if evidence.gives(slip, mark, name, changes) { is_near }
+  } by {
+    skeletons.slips_carry_over(alphabet, step_of(slip, mark, name, changes), changes)
+  }
+
+  prove every detour: Detour {
+    if detour.mark == mark and detour.name == name and detour.holds(changes) { is_near }
+  } by {
+    skeletons.slips_carry_over(
+      alphabet,
+      step_of(detour.first, mark, detour.between, changes),
+      changes,
+    )
+    skeletons.slips_carry_over(
+      alphabet,
+      step_of(detour.second, detour.between, name, changes),
+      changes,
+    )
+  }
+}
