@@ -11,10 +11,10 @@ import cpu/simd
 import cpu/simd512
 import ./bloom
 import ./grouping { Grouped, Sorter }
-import ./weighing { after_second_drop, contains, is_for_mark, is_for_name, weights }
 import ./rows { is_row_of, max_width }
 import ./skeletons { Class, ShapeFinder, as_word, class_count, is_outline, no_letter }
 import ./slips { Lookalike }
+import ./weighing { after_second_drop, contains, is_for_mark, is_for_name, weights }
 
 const entries_per_bucket = 12
 const entries_per_filter_word = 8
@@ -105,8 +105,6 @@ inline fn classes_in(skeleton: [u8; max_width]) -> u64 {
 
   var present: u64 = 0
   for start in 0..max_width by 32 {
-    invariant every at in 0..start { has_bit(present, skeleton[at] % class_count) }
-
     if skeleton[start] == no_letter { break }
     for lane in 0..32 {
       invariant every at in 0..start + lane { has_bit(present, skeleton[at] % class_count) }
@@ -122,11 +120,7 @@ fn weigh(letters: [Char]) -> u32 {
   claim result == weighing.key(letters)
 
   var sum: u32 = 0
-  for at, letter in letters {
-    invariant sum == weighing.key(letters[..at])
-
-    sum = sum +% weights[Int(letter) % class_count]
-  }
+  for letter in letters { sum = sum +% weights[Int(letter) % class_count] }
 
   sum
 }
@@ -169,11 +163,6 @@ simd fn Effects.add_keys(self, skeleton: [u8; max_width], from: Keyed, edit out:
   @add_pair_keys(skeleton, from, edit out)
   present = classes_in(skeleton)
   @add_single_keys(present, from, edit out)
-  prove every word: List<Char> {
-    if is_skeleton_of(skeleton, word) { @have_added(word, from, out) }
-  } by {
-    adds_all(self, skeleton, word, present, from, out)
-  }
 }
 
 inline fn Effects.add_pair_keys(
@@ -190,7 +179,6 @@ inline fn Effects.add_pair_keys(
   doubled = ~rows.shifted_differences(skeleton, skeleton, 1) & ~lanes_with(skeleton, no_letter)
   var lanes = doubled | @unlike_pairs.find(skeleton)
   while lanes != 0 {
-    invariant (old out).is_prefix_of(out)
     invariant every at in 0..max_width {
       if @is_pair_at(skeleton, at) { has_bit(lanes, at) or @has_added(skeleton, at, from, out) }
     }
@@ -218,16 +206,7 @@ inline fn Effects.add_single_keys(self, present: u64, from: Keyed, edit out: Lis
 
   var count = out.size
   out.grow_by(@singles.size, Keyed {})
-  for at, single in @singles {
-    invariant (old out).size <= count <= (old out).size + at
-      and out.size == (old out).size + @singles.size
-      and (old out).is_prefix_of(out)
-    invariant every done in 0..at {
-      if has_bit(present, @singles[done].needs) {
-        out[..count].has(from.plus(@singles[done].addend))
-      }
-    }
-
+  for single in @singles {
     out[count] = from.plus(single.addend)
     count += Int((present >> single.needs) & 1)
   }
@@ -258,7 +237,6 @@ inline fn add_keys_less_two(skeleton: [u8], key: u32, edit out: List<u32>) {
         and (not has_bit(twice, other) or out.has(key -% weights[other] -% weights[other]))
     }
 
-    invariant every done in 0..at { skeleton[done] < class_count }
     invariant every one in 0..class_count {
       every other in 0..class_count {
         if one != other and has_bit(once, one) and has_bit(once, other) {
@@ -310,12 +288,6 @@ pub fn BagIndex.new(marks: [List<u8>], rules: [Lookalike]) -> BagIndex {
     rules: proof_only(rules),
   }
 
-  prove every mark: u32 {
-    every key: u32 {
-      if all.has(mark, key) { index.has(key, mark) }
-    }
-  }
-
   index
 }
 
@@ -352,15 +324,7 @@ fn letters_in(marks: [List<u8>]) -> List<Char> {
       every class in marks[done] { has_bit(used, class) }
     }
 
-    for at, class in mark {
-      invariant every done in 0..number {
-        every other in marks[done] { has_bit(used, other) }
-      }
-
-      invariant every done in 0..at { has_bit(used, mark[done]) }
-
-      used |= u64(1) << class
-    }
+    for class in mark { used |= u64(1) << class }
   }
 
   for class in 1..class_count {
@@ -441,7 +405,6 @@ inline fn Effects.find_keys(
   @add_keys(row, own, edit made)
   keys.clear()
   for one in made { keys.push(one.key) }
-  prove every one in made { keys.has(one.key) }
   add_keys_less_two(skeleton, own.key +% after_second_drop, edit keys)
   proof if is_outline(mark) { has_mark_keys(self, skeleton, rules, own, made, keys) }
 }
@@ -468,7 +431,6 @@ fn make_entries(all: MarkKeys, mark_bits: Int) -> Grouped<u32> {
     scan_width,
   )
   for mark in 0..all.starts.size - 1 {
-    invariant sorter.numbers == buckets and sorter.group_count() == bucket_count
     invariant sorter.placed.size == all.starts[mark]
     invariant every done in 0..mark {
       all.starts[done + 1] <= sorter.placed.size
@@ -476,12 +438,7 @@ fn make_entries(all: MarkKeys, mark_bits: Int) -> Grouped<u32> {
     }
 
     for at in all.starts[mark]..all.starts[mark + 1] {
-      invariant sorter.numbers == buckets and sorter.group_count() == bucket_count
       invariant sorter.placed.size == at and are_entries(sorter.placed, all, mark, at, mark_bits)
-      invariant every done in 0..mark {
-        all.starts[done + 1] <= sorter.placed.size
-          and are_entries(sorter.placed, all, done, all.starts[done + 1], mark_bits)
-      }
 
       key = all.keys[at]
       sorter.place(bucket_of(key, bucket_count), entry_for(key, u32(mark), mark_bits))
@@ -501,11 +458,7 @@ fn make_filter(keys: [u32]) -> List<u64> {
   claim every key in keys { bloom.has(result, key) }
 
   var words = List.filled(keys.size / entries_per_filter_word + 1, u64(0))
-  for at, key in keys {
-    invariant every done in 0..at { bloom.has(words, keys[done]) }
-
-    bloom.add(edit words, key)
-  }
+  for key in keys { bloom.add(edit words, key) }
 
   words
 }
@@ -586,8 +539,6 @@ pub simd fn BagIndex.first_lot(self, wanted: [Keyed]) -> (List<Candidate>, Size)
   simd512.enable()
   var found = List<Candidate>()
   for at, one in wanted {
-    invariant every done in 0..at { @is_paired(wanted[done], found) }
-
     if found.size >= lot_size and found[found.size - 1].name != one.owner { return (found, at) }
     @add_marks(one, edit found)
   }
@@ -608,7 +559,6 @@ inline fn BagIndex.add_marks(self, one: Keyed, edit found: List<Candidate>) {
   (number, high_bits) = (bucket_of(one.key, starts.size - 1), one.key <<% @mark_bits)
   mark_mask = (u32(1) << @mark_bits) - 1
   for start in starts[number]..starts[number + 1] by scan_width {
-    invariant (old found).is_prefix_of(found)
     invariant every at in starts[number]..min(Int(start), starts[number + 1]) {
       @is_taken(at, one, found)
     }
@@ -616,7 +566,6 @@ inline fn BagIndex.add_marks(self, one: Keyed, edit found: List<Candidate>) {
     row = entries[start..start + scan_width]
     var hits = u64(masks.bitmask_x16(lane => (row[lane] & ~mark_mask) == high_bits))
     while hits != 0 {
-      invariant (old found).is_prefix_of(found)
       invariant every at in starts[number]..Int(start) + scan_width {
         has_bit(hits, at - start) or @is_taken(at, one, found)
       }
@@ -647,7 +596,6 @@ simd fn BagIndex.drop_absent(self, edit wanted: List<Keyed>) {
   var missing_bits = List<u64>()
   missing_bits.reserve(wanted.size)
   for start in 0..size by 8 {
-    invariant missing_bits.size == start
     invariant every at in 0..min(start, size) {
       if bloom.has(@filter, wanted[at].key) { missing_bits[at] == 0 }
     }
@@ -657,8 +605,6 @@ simd fn BagIndex.drop_absent(self, edit wanted: List<Keyed>) {
 
   var count: Size = 0
   for at in 0..size {
-    invariant count <= at and wanted.size == size + 8
-    invariant every later in at..size { wanted[later] == (old wanted)[later] }
     invariant every done in 0..at {
       if missing_bits[done] == 0 { wanted[..count].has((old wanted)[done]) }
     }

@@ -64,6 +64,7 @@ pub fn replay(mark: [Char], route: Route, name: [Char], changes: [Change]) -> Bo
   require mark.size <= names.max_letters
   claim result == leads_to(mark, route, name, changes)
   claim never panics
+  claim terminates
 
   match route {
     :itself => mark == name
@@ -120,9 +121,7 @@ pub fn fewest_slips(found: [Evidence], name_count: Size) -> List<Int> {
   claim result.size == name_count and are_fewest(result, found)
 
   var fewest = List.filled(name_count, unexplained)
-  for at, one in found {
-    invariant fewest.size == name_count and are_fewest(fewest, found[..at])
-
+  for one in found {
     fewest[one.disputed.number] = min(fewest[one.disputed.number], one.route.slip_count())
   }
 

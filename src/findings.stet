@@ -188,26 +188,13 @@ pub fn Findings.unpack(self, chapter: Size, lines_before: Int, edit out: List<Ma
     invariant 0 <= count <= wanted.size
       and out.size == (old out).size + count
       and out[..(old out).size] == old out
-    invariant is_between(
-      @packed,
-      at,
-      @chapter_starts[chapter + 1],
-      packings(wanted[count..], @chapter_size),
-    )
     invariant every done in 0..count {
       @gives(out[(old out).size + done], wanted[done], lines_before)
     }
 
-    prove count < wanted.size
     proof first_packing(@packed, at, @chapter_starts[chapter + 1], wanted[count..], @chapter_size)
     out.push(@read_match(edit at, lines_before))
     spec count += 1
-  }
-
-  prove count == wanted.size by {
-    if count < wanted.size {
-      first_packing(@packed, at, @chapter_starts[chapter + 1], wanted[count..], @chapter_size)
-    }
   }
 }
 
@@ -302,8 +289,6 @@ inline fn read_number(packed: [u8], edit at: Int) -> Size {
     if has_number(packed, old at, number) {
       result == number and at == old at + digits(number).size
     }
-  } by {
-    leb128.reads_back(packed[old at..], u64(number))
   }
 
   Int(leb128.read(packed, edit at) else panic("a match is packed whole"))

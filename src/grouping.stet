@@ -54,8 +54,6 @@ pub inline fn Sorter.new<T: Plain>(
 
   var counts = List<u32>.filled(group_count + 1, 0)
   for at in 0..count {
-    invariant counts.size == group_count + 1 and counts[0] == 0
-    invariant every done in 0..at { 0 <= numbers[done] < group_count }
     invariant every group in 0..group_count {
       counts[group + 1] == numbers[..at].count(number => number == group)
     }
@@ -82,17 +80,7 @@ fn first_places(take counts: List<u32>, numbers: ProofOnly<List<Int>>) -> List<u
   claim every group in 0..result.size - 1 { result[group + 1] == count_below(numbers, group) }
 
   var total: u32 = 0
-  for group in 0..counts.size - 1 {
-    invariant counts.size == (old counts).size
-      and counts[0] == 0
-      and total == count_below(numbers, group)
-    invariant every other in 0..counts.size - 1 {
-      counts[other + 1]
-        == if other < group { count_below(numbers, other) } else { Int((old counts)[other + 1]) }
-    }
-
-    total += replace(edit counts[group + 1], total)
-  }
+  for group in 0..counts.size - 1 { total += replace(edit counts[group + 1], total) }
 
   counts
 }
@@ -208,9 +196,6 @@ pub fn of_pairs<T: Plain>(pairs: [(Size, T)], group_count: Size) -> Grouped<T> {
 
   numbers = pairs.map(pair => pair.0)
   order = positions(numbers, group_count)
-  prove every at, number in numbers {
-    if number < group_count { order.members(number).has(at) }
-  }
 
   Grouped { starts: order.starts, items: order.items.map(at => pairs[at].1) }
 }

@@ -292,7 +292,6 @@ inline fn flush(class: u8, edit heads: List<u64>, edit bits: List<u64>, edit reg
 
   bits.grow_to(heads.size, 0)
   for at in 0..heads.size {
-    invariant every later in at..heads.size { heads[later] == (old heads)[later] }
     invariant every done in 0..at {
       is_spot(heads[done], bits[done], (old heads)[done], class, region.size)
     }
@@ -303,10 +302,6 @@ inline fn flush(class: u8, edit heads: List<u64>, edit bits: List<u64>, edit reg
   }
 
   for at, slot in heads {
-    invariant every key: u64 {
-      if bloom.has(old region, key) { bloom.has(region, key) }
-    }
-
     invariant every done in 0..at {
       if first_class((old heads)[done]) == class { bloom.has(region, trimmed((old heads)[done])) }
     }
@@ -328,16 +323,13 @@ simd fn Shuffler.add_heads(self, seed: Seed, class: u8, edit heads: List<u64>) {
 
   // A first slip just beyond the head counts too, since a second can bring its letters in.
   for at in 0..min(seed.size, if seed.row[0] == class { head_size + 1 } else { 2 }) {
-    invariant (old heads).is_prefix_of(heads) and heads.has(seed.row.load_le64(0))
     invariant every step: Step {
       if seed.is_for(step.word) and follows_a_rule(step, @rules) and step.at < at {
         @has_heads_after(step, class, heads)
       }
     }
 
-    spec before = heads
     @add_first_slips(seed, at, class, edit heads)
-    proof heads_stay(self, class, before, heads)
   }
 }
 
@@ -357,16 +349,13 @@ inline fn Shuffler.add_first_slips(self, seed: Seed, at: Int, class: u8, edit he
 
   choices = @choices.group(seed.row[at])
   for number, choice in choices {
-    invariant (old heads).is_prefix_of(heads)
     invariant every step: Step {
       if seed.is_for(step.word) and step.at == at and is_among(step, choices[..number]) {
         @has_heads_after(step, class, heads)
       }
     }
 
-    spec before = heads
     @add_first_slip(seed, at, choice, class, edit heads)
-    proof heads_stay(self, class, before, heads)
   }
 }
 
@@ -387,8 +376,6 @@ inline fn Shuffler.add_first_slip(
         and choice.stands_for(step.change) {
       @has_heads_after(step, class, heads)
     }
-  } by {
-    if step.holds() and choice.stands_for(step.change) { moves.choice_suits(choice, step) }
   }
 
   if not choice.suits(seed.row[at + 1]) { return }
@@ -404,8 +391,6 @@ inline fn Shuffler.add_first_slip(
       @has_heads_after(step, class, heads)
     }
   } by {
-    moves.choice_suits(choice, step)
-    prove begins_like(word, step.slipped, row_width - 1)
     prove is_head_of(word.load_le64(0), step.slipped)
     prove every second: Step {
       if second.word == step.slipped
@@ -414,8 +399,6 @@ inline fn Shuffler.add_first_slip(
           and second.at < second_end(step, class) {
         has_head(heads, second.slipped)
       }
-    } by {
-      moves.only_changes_two(second)
     }
   }
 }
@@ -466,7 +449,6 @@ inline fn add_typing_slips(word: [u8; row_width], first_at: Int, end: Int, edit 
       has_head(heads, step.slipped)
     }
   } by {
-    prove from <= pick_number(step) < to
     picks_make(step, word, heads[offset + pick_number(step)])
   }
 }
@@ -548,27 +530,7 @@ inline fn add_choices(choices: [Choice], word: [u8; row_width], at: Int, edit he
     }
   }
 
-  for number, choice in choices {
-    invariant (old heads).is_prefix_of(heads)
-    invariant every step: Step {
-      if step.at == at
-          and begins_like(word, step.word, row_width - 1)
-          and is_among(step, choices[..number]) {
-        has_head(heads, step.slipped)
-      }
-    }
-
-    prove every step: Step {
-      if step.at == at
-          and begins_like(word, step.word, row_width - 1)
-          and step.holds()
-          and choice.stands_for(step.change) {
-        choice.suits(word[at + 1])
-      }
-    } by {
-      moves.choice_suits(choice, step)
-    }
-
+  for choice in choices {
     if choice.suits(word[at + 1]) {
       slipped = choice.pattern.apply(word, at)
       heads.push(slipped.load_le64(0))
@@ -579,8 +541,6 @@ inline fn add_choices(choices: [Choice], word: [u8; row_width], at: Int, edit he
             and choice.stands_for(step.change) {
           is_head_of(slipped.load_le64(0), step.slipped)
         }
-      } by {
-        prove begins_like(slipped, step.slipped, row_width - 2)
       }
     }
   }

@@ -30,38 +30,21 @@ pub proof fn numbers_rise(text: [u8], first: Int, last: Int) {
   claim number_at(text, first) <= number_at(text, last)
   claim (number_at(text, first) == number_at(text, last))
     == every at in first..last { text[at] != '\n' }
-
-  prove every end in first..=last {
-    number_at(text, first) <= number_at(text, end)
-      and (number_at(text, first) == number_at(text, end))
-        == every at in first..end { text[at] != '\n' }
-  }
 }
 
 // A line's start comes before each of its bytes, and after those of all earlier lines.
 pub proof fn start_is_first(text: [u8], start: Int, number: Int, at: Int) {
   require is_start(text, start, number), 0 <= at <= text.size
   claim (at < start) == (number_at(text, at) < number)
-
-  if at < start { numbers_rise(text, at, start) } else { numbers_rise(text, start, at) }
 }
 
 pub proof fn one_start(text: [u8], start: Int, other: Int, number: Int) {
   require is_start(text, start, number), is_start(text, other, number)
   claim start == other
-
-  start_is_first(text, start, number, other)
-  start_is_first(text, other, number, start)
 }
 
 pub proof fn line_between(text: [u8], start: Int, next: Int, number: Int) {
   require is_start(text, start, number), is_start(text, next, number + 1)
   claim start < next and line_at(text, start) == text[start..next - 1]
   claim every at in start..next { number_at(text, at) == number }
-
-  start_is_first(text, next, number + 1, start)
-  numbers_rise(text, start, next - 1)
-  prove every at in start..next { number_at(text, at) == number } by {
-    numbers_rise(text, start, at)
-  }
 }

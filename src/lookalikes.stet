@@ -49,7 +49,6 @@ pub fn Table.add_line(edit self, line: [u8]) {
   shapes = parse_group(line)
   count_mentions(shapes, edit @mentions)
   link(shapes, edit @similar)
-  proof stay_mentioned(shapes, old @similar, old @mentions, @similar, @mentions)
 }
 
 fn count_mentions(shapes: [Shape], edit mentions: Map<Char, Int>) {

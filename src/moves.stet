@@ -45,12 +45,6 @@ pub fn Moves.new(changes: [Change], is_dead_end: fn(Lookalike) -> Bool) -> Moves
   var first_clues = List.filled(choices.items.size + clue_width, no_clue)
   var last_clues = copy first_clues
   for number, choice in choices.items {
-    invariant every at in 0..number {
-      are_clues(first_clues.get(at), last_clues.get(at), choices.items[at], changes)
-    }
-
-    invariant every at in number..first_clues.size { first_clues[at] == no_clue }
-
     last_clues[number] = u8(Int(same_size_clue) + choice.growth)
     :replace(pair) = changes[choice.change] else continue
     last_clues[number] = rows.byte_for(pair.to[0])
@@ -223,15 +217,6 @@ inline fn Choice.as_last_slip<width>(
 
   slipped = @pattern.apply(word, at)
   is_hopeful = (rows.differences(slipped, name) == 0) & @suits(word.get(at + 1) else 0)
-  prove every step: Step {
-    if step.at == at and @stands_for(step.change) and is_between(step, word, name, @growth) {
-      is_hopeful
-    }
-  } by {
-    choice_suits(self, step)
-    prove is_row_of(slipped, step.slipped)
-    prove slipped == name
-  }
 
   slip = Slip { at: u8(at), change: @change }
   if is_hopeful and accept(slip) { slip } else { none }
@@ -382,7 +367,6 @@ inline fn first_slip_range<width>(
   shrunk = rows.shifted_differences(mark, name, -1) & before_second
   grown = rows.shifted_differences(mark, name, 1) & before_second
   least = min(min(shrunk, grown), differing & before_second)
-  prove every lane in 0..64 { has_bit(before_second, lane) == (lane < second_at) }
   prove every detour: Detour {
     if detour.is_tried(changes) and has_rows(detour, mark, name, growth) {
       least.bit_width() - 2 <= detour.first.at <= masks.first_set_bit(differing) + 1

@@ -58,7 +58,6 @@ pub fn Report.new(take marks: List<Name>, changes: Changes, take found: List<Fin
   spec inquiry = Inquiry { marks, changes: changes.all }
   var report = Report { inquiry: proof_only(inquiry), marks, edits: changes.all.map(edit_for) }
   for at, section in take found {
-    invariant report.listings() == listings_of((old found)[..at])
     invariant report.tally.lines == (old found)[..at].sum(earlier => earlier.tally.lines)
 
     lines_before = report.tally.lines
@@ -126,7 +125,6 @@ pub fn Report.chapter(self, number: Size) -> List<u8> {
   var page = Page { edits: @edits }
   page.text.reserve(matches.size * usual_entry_bytes)
   for at, mark in marks {
-    invariant page.edits == @edits
     invariant page.text == range_list(first, first + at)
       .flat_map(done => wording.group(@inquiry.marks[done], done, @listings()))
 
@@ -136,7 +134,6 @@ pub fn Report.chapter(self, number: Size) -> List<u8> {
     spec before = page.text
     page.add_group(mark, positions, matches, proof_only(listed))
     prove page.text == before + wording.group(mark, first + at, @listings())
-    prove range_list(first, first + at + 1) == range_list(first, first + at) + [first + at]
   }
 
   page.text

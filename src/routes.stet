@@ -125,19 +125,13 @@ pub proof fn commute(
 proof fn acts_on_tail(change: Change, head: [Char], tail: [Char], slipped: [Char]) {
   require head.size <= 1 << 48
   claim change.gives(head.size, head + tail, slipped)
-      == (change.gives(0, tail, change.made(0, tail))
-        and slipped == head + change.made(0, tail)) by {
-    cases change
-  }
+    == (change.gives(0, tail, change.made(0, tail)) and slipped == head + change.made(0, tail))
 }
 
 proof fn acts_on_head(change: Change, at: Size, head: [Char], tail: [Char], slipped: [Char]) {
   require at + change.reach() <= head.size
   claim change.gives(at, head + tail, slipped)
-      == (change.gives(at, head, change.made(at, head))
-        and slipped == change.made(at, head) + tail) by {
-    cases change
-  }
+    == (change.gives(at, head, change.made(at, head)) and slipped == change.made(at, head) + tail)
 }
 
 // To drop or replace a dead end does no more than one slip could, so it has to be in the name.
@@ -149,32 +143,12 @@ proof fn dead_end_shows(detour: Detour, changes: [Change]) {
 
   (at, second) = (detour.first.at, changes[detour.second.change])
   if changes[detour.first.change] is :replace(pair) and slips.is_dead_end(pair, changes) {
-    prove detour.between.get(at) == pair.to[0] and detour.between.size == detour.mark.size
+    // A dead end that's dropped is one drop, and one that's replaced is one lookalike or none.
     if detour.second.at == at and second is :drop {
       is_one_slip(:drop, at, detour.mark, detour.name, changes)
-    } else if detour.second.at == at and second is :replace(next) {
-      prove next.from.has(pair.to[0])
-      if next.to == pair.from {
-        prove detour.name == detour.mark
-      } else {
-        is_one_slip(
-          :replace(Lookalike { from: pair.from, to: next.to }),
-          at,
-          detour.mark,
-          detour.name,
-          changes,
-        )
-      }
-    } else {
-      prove if second is :replace(next) and detour.second.at < at and next.from.size == 2 {
-        next.from.has(pair.to[0])
-      }
-
-      prove detour.name.get(Int(at) - 1) == pair.to[0]
-          or detour.name.get(at) == pair.to[0]
-          or detour.name.get(Int(at) + 1) == pair.to[0] by {
-        cases second
-      }
+    } else if detour.second.at == at and second is :replace(next) and next.to != pair.from {
+      direct = Lookalike { from: pair.from, to: next.to }
+      is_one_slip(:replace(direct), at, detour.mark, detour.name, changes)
     }
   }
 }

@@ -116,8 +116,6 @@ pub inline fn Pattern.apply<width>(self, row: [u8; width], at: Lane) -> [u8; wid
         if begins_like(row, step.word, count) { begins_like(result, step.slipped, count - 1) }
       }
     }
-  } by {
-    sources_make(self, step)
   }
 
   sources = load<width>(strips[Int(@strip) * strip_size + anchor - at..])

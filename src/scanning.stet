@@ -94,18 +94,14 @@ pub fn Scanner.scan(self, text: [u8], lines_before: Int) -> Batch {
       found.line_count == lines.count(text)
     }
 
-    spec before = found
     line = text[start..].cut('\n').0
     proof lines.numbers_rise(text, start, start + line.size)
     found.line_count += 1
     @add_line(edit found, line, lines_before + found.line_count)
-    proof still_accounts(found, before, text, start, lines_before)
     start += line.size + 1
   }
 
-  spec before = found
   for edit entry in found.entries { entry.is_ruled_out = not @filter.may_have(entry.head()) }
-  proof still_accounts(found, before, text, text.size, lines_before)
   found
 }
 
@@ -172,7 +168,6 @@ inline fn Scanner.add_suspects(
   }
 
   for group in 0..run.count.ceil_div(64) {
-    invariant found.extends(old found)
     invariant every number in 0..run.count {
       if number < 64 * group or not is_suspect(suspects, number) {
         run.is_settled(number, found, text, lines_before)
@@ -181,7 +176,6 @@ inline fn Scanner.add_suspects(
 
     var left = suspects[group]
     while left != 0 {
-      invariant found.extends(old found)
       invariant every number in 0..run.count {
         is_done = number < 64 * group + 64 and not has_bit(left, number - 64 * group)
         if is_done or not is_suspect(suspects, number) {
@@ -342,10 +336,6 @@ simd fn Scanner.find_spots(self, run: Run, edit spots: Spots) {
   simd512.enable()
   simd.enable_gathers()
   for first in 0..run.count by 8 {
-    invariant every number in 0..min(first, run.count) {
-      spots.bits[number] == 0 or is_ordinary(run.heads[number])
-    }
-
     eight = @skeleton_heads(run, first)
     (slots, bits) = @filter.spots(eight)
     for lane in 0..8 { spots.slots[first + lane] = slots[lane] }

@@ -19,8 +19,8 @@ import ./routes { Detour, distance }
 import ./rows { is_row_of, max_width }
 import ./scanning { Scanner }
 import ./skeletons { Alphabet }
-import ./weighing
 import ./slips { Route, Slip, Step, max_slips }
+import ./weighing
 
 const narrow_width = 32
 const usual_far_keys = 12
@@ -213,8 +213,6 @@ fn Searcher.own_keys(self, suspects: Suspects) -> List<Keyed> {
 
   var keys = List<Keyed>()
   for number, entry in suspects.entries {
-    invariant @are_own_keys(keys, suspects, number)
-
     if not entry.is_ruled_out {
       keys.push(Keyed { owner: u32(number), key: bags.key_of(entry.skeleton) })
     }
@@ -261,7 +259,6 @@ fn Searcher.run_round(
   wanted = @bags.sift(keys)
   var at: Size = 0
   while at < wanted.size {
-    invariant at <= wanted.size and @adds_to(old found, found, suspects, round)
     invariant every done in 0..at { @has_followed(wanted[done], suspects, round, found) }
 
     (lot, used) = @bags.first_lot(wanted[at..])
@@ -285,7 +282,6 @@ fn Searcher.judge(
   candidates = @distinct(lot)
   for candidate in candidates { @prefetch_mark(candidate.mark) }
   for at, candidate in candidates {
-    invariant @adds_to(old found, found, suspects, round)
     invariant every done in 0..at { @has_judged(candidates[done], suspects, round, found) }
 
     @add_evidence(candidate, suspects, round, edit found)
@@ -298,10 +294,7 @@ fn Searcher.distinct(self, lot: [Candidate]) -> List<Candidate> {
 
   var kept = List<Candidate>(), seen = BitSet(), seen_from: Size = 0
   kept.reserve(lot.size)
-  for at, candidate in lot {
-    invariant every done in 0..at { kept.has(lot[done]) }
-    invariant are_seen(seen, kept, seen_from)
-
+  for candidate in lot {
     while seen_from < kept.size and kept[seen_from].name != candidate.name {
       invariant are_seen(seen, kept, seen_from)
 
@@ -361,14 +354,11 @@ simd fn Searcher.shuffle<width>(
   mark = Mark { number: candidate.mark, label: @mark_labels.group(candidate.mark) }
   label = entry.label(suspects.letters)
   growth = label.size - mark.label.size
-  proof routes.sizes_are_close(mark.label, label, @changes.all)
   if growth.abs() > round.max_slips { return }
 
   start = @mark_labels.starts[candidate.mark]
   mark_row = rows.cut_to(rows.load<width>(@mark_bytes[start..]), mark.label.size)
   name_row = rows.load<width>(entry.row)
-  prove is_row_of(mark_row, mark.label)
-  prove if is_row_of(entry.row, label) { is_row_of(name_row, label) }
   route = @find_route(mark.label, mark_row, label, name_row, round) else return
   disputed = Disputed {
     number: candidate.name,

@@ -74,7 +74,7 @@ pub spec fn Alphabet.outline_of_step(self, step: Step) -> Step {
 // A slip in a word is a slip in its skeleton, so words that are near have skeletons that are.
 pub proof fn slips_carry_over(alphabet: Alphabet, step: Step, changes: [Change]) {
   require alphabet.suits(changes), changes.has(step.change), step.holds()
-  claim follows_rules(alphabet.outline_of_step(step), alphabet.rules) by { cases step.change }
+  claim follows_rules(alphabet.outline_of_step(step), alphabet.rules)
 }
 
 pub fn Alphabet.new(marks: [Name], similar: Table) -> Alphabet {

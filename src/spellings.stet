@@ -46,8 +46,6 @@ pub inline fn Letters.then(self, next: Letters) -> Letters {
   prove every at in 0..8 {
     byte_of(bytes, at)
       == if at < @size { byte_of(@bytes, at) } else { byte_of(next.bytes, at - @size) }
-  } by {
-    cases @size
   }
 
   Letters { bytes, size: @size + next.size }

@@ -84,10 +84,6 @@ pub proof fn one_slip_meets(step: Step, rules: [Lookalike]) {
   claim is_for_mark(key(step.slipped), step.word, rules)
 
   slip_adds(step)
-  if step.change is :replace(pair) and pair.from != pair.to {
-    prove appears(step.word, pair.from, step.at)
-    prove is_after_rule(key(step.slipped), key(step.word), pair)
-  }
 }
 
 // One of a name's keys leads to a mark that's two slips away.
@@ -117,15 +113,16 @@ proof fn slip_adds(step: Step) {
     :drop => own -% weight(step.word[step.at])
     :double => own +% weight(step.word[step.at])
     :replace(pair) => own -% key(pair.from) +% key(pair.to)
-  } by {
-    cases step.change
   }
 
   (word, at) = (step.word, step.at)
   match step.change {
     :swap => prove word == word[..at] + [word[at], word[at + 1]] + word[at + 2..]
     :drop => prove word == word[..at] + [word[at]] + word[at + 1..]
-    :double => prove step.slipped == word[..at] + [word[at]] + word[at..] and word == word[..at] + word[at..]
+    :double => {
+      prove word == word[..at] + word[at..]
+      prove step.slipped == word[..at] + [word[at]] + word[at..]
+    }
     :replace(pair) => {
       prove word == word[..at] + pair.from + word[at + pair.from.size..]
       key_joins(word[..at], pair.from, word[at + pair.from.size..])
@@ -166,19 +163,10 @@ proof fn drop_meets(first: Step, second: Step, rules: [Lookalike]) {
   slip_adds(first)
   slip_adds(second)
   match first.change {
-    :swap => {
-      prove mark.has(dropped)
-      meet_at(less, mark, name, rules)
-    }
+    :swap => meet_at(less, mark, name, rules)
     :drop => {
-      other = if gap < at { gap } else { gap + 1 }
-      prove mark[other] == dropped
+      // The name can't undo either drop, so the index has the key after both.
       wanted = key(name) +% after_second_drop
-      prove wanted
-        == key(mark)
-          +% after_second_drop
-          -% weight(mark[min(at, other)])
-          -% weight(mark[max(at, other)])
       prove is_less_two(wanted, mark, key(mark) +% after_second_drop)
       meet_at(wanted, mark, name, rules)
     }

@@ -149,11 +149,6 @@ proof fn turns_into(
     owner: own.owner,
     key: own.key -% weighing.key(from) +% weighing.key(to) +% extra,
   })
-
-  prove effects.applies(
-    Effect { needs: from, addend: weighing.key(to) -% weighing.key(from) +% extra },
-    word,
-  )
 }
 
 proof fn has_mark_keys(
@@ -178,8 +173,6 @@ proof fn has_mark_keys(
     keys.has(own.key -% weighing.weight(letter)) and keys.has(own.key +% weighing.weight(letter))
   } by {
     prove weighing.appears(mark, [letter], at)
-    turns_into(effects, mark, own, made, [letter], [], 0)
-    turns_into(effects, mark, own, made, [letter], [letter, letter], 0)
   }
 
   prove every rule in rules {
@@ -193,14 +186,6 @@ proof fn has_mark_keys(
     turns_into(effects, mark, own, made, rule.from, rule.to[1..], after_second_drop)
     turns_into(effects, mark, own, made, rule.from, rule.to[..rule.to.size - 1], after_second_drop)
   }
-
-  prove every at, letter in mark {
-    weighing.weight(letter) == weights[skeleton[at] % class_count]
-  }
-
-  prove every key: u32 {
-    if weighing.is_less_two(key, mark, own.key +% after_second_drop) { keys.has(key) }
-  }
 }
 
 proof fn has_name_keys(index: BagIndex, name: [Char], own: Keyed, out: [Keyed]) {
@@ -213,52 +198,6 @@ proof fn has_name_keys(index: BagIndex, name: [Char], own: Keyed, out: [Keyed]) 
       out.has(Keyed { owner: own.owner, key: own.key -% weighing.weight(letter) })
     }
   } by {
-    prove letter == Char(u8(Int(letter)))
     turns_into(index.undoing, name, own, out, [letter, letter], [letter], 0)
-  }
-
-  prove every rule in index.rules {
-    if contains(name, rule.to) {
-      out.has(Keyed {
-        owner: own.owner,
-        key: own.key -% weighing.key(rule.to) +% weighing.key(rule.from),
-      })
-    }
-  } by {
-    turns_into(index.undoing, name, own, out, rule.to, rule.from, 0)
-  }
-}
-
-proof fn adds_all(
-  effects: Effects,
-  row: [u8],
-  word: [Char],
-  present: u64,
-  from: Keyed,
-  out: [Keyed],
-) {
-  require is_skeleton_of(row, word), every letter in word { has_bit(present, Int(letter)) }
-  require every at in 0..row.size {
-    if effects.is_pair_at(row, at) { effects.has_added(row, at, from, out) }
-  }
-
-  require every single in effects.singles {
-    if has_bit(present, single.needs) { out.has(from.plus(single.addend)) }
-  }
-
-  claim effects.have_added(word, from, out)
-
-  prove every effect: Effect {
-    if effects.applies(effect, word) { out.has(from.plus(effect.addend)) }
-  } by {
-    prove every at in 0..word.size {
-      if weighing.appears(word, effect.needs, at) { out.has(from.plus(effect.addend)) }
-    } by {
-      prove effect.needs[0] == word[at] and row[at] == Int(word[at])
-      if effect.needs.size == 2 {
-        prove effect.needs[1] == word[at + 1] and row[at + 1] == Int(word[at + 1])
-        prove effects.is_pair_at(row, at) and effects.has_added(row, at, from, out)
-      }
-    }
   }
 }

@@ -59,14 +59,6 @@ spec fn is_between(packed: [u8], start: Int, end: Int, part: [u8]) -> Bool {
   appears_at(packed, part, start) and end == start + part.size
 }
 
-proof fn appears_in_parts(packed: [u8], at: Int, first: [u8], second: [u8]) {
-  require appears_at(packed, first + second, at)
-  claim appears_at(packed, first, at) and appears_at(packed, second, at + first.size)
-
-  prove every k in 0..first.size { (first + second)[k] == first[k] }
-  prove every k in 0..second.size { (first + second)[first.size + k] == second[k] }
-}
-
 proof fn first_packing(
   packed: [u8],
   start: Int,
@@ -81,7 +73,6 @@ proof fn first_packing(
   claim is_between(packed, start + first.size, end, packings(matches[1..], chapter_size))
 
   prove packings(matches, chapter_size) == first + packings(matches[1..], chapter_size)
-  appears_in_parts(packed, start, first, packings(matches[1..], chapter_size))
 }
 
 proof fn packing_in_parts(packed: [u8], start: Int, one: Evidence, chapter_size: ChapterSize) {
@@ -110,25 +101,6 @@ proof fn packing_in_parts(packed: [u8], start: Int, one: Evidence, chapter_size:
   claim if is_label_first(one.disputed.written, one.disputed.label) {
     one.disputed.written == utf8(one.disputed.label) + rest_of(one)
   }
-
-  appears_in_parts(packed, start, heading + route + line + spelling, rest_of(one))
-  appears_in_parts(packed, start, heading + route + line, spelling)
-  appears_in_parts(packed, start, heading + route, line)
-  appears_in_parts(packed, start, heading, route)
-  if one.route is :two(first, second) {
-    appears_in_parts(packed, at_route, digits(slip_number(first)), digits(slip_number(second)))
-  }
-
-  if is_label_first(one.disputed.written, one.disputed.label) {
-    label_is_first(one.disputed.written, one.disputed.label)
-  }
-}
-
-proof fn label_is_first(written: [u8], label: [Char]) {
-  require is_label_first(written, label)
-  claim utf8(label) == written[..label.size]
-
-  prove every end in 0..=label.size { utf8(label[..end]) == written[..end] }
 }
 
 proof fn picks_chapter(

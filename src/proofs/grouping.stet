@@ -9,8 +9,4 @@ proof fn has_room(numbers: [Int], group: Int, end: Int) {
       + positions_of(numbers, group, end).size
       + numbers[end..].count(number => number == group)
     == count_below(numbers, group + 1)
-
-  prove every at in 0..=end {
-    positions_of(numbers, group, at).size == numbers[..at].count(number => number == group)
-  }
 }

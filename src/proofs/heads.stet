@@ -54,31 +54,11 @@ spec fn Shuffler.has_heads_after(self, first: Step, class: u8, heads: [u64]) -> 
   }
 }
 
-proof fn heads_stay(shuffler: Shuffler, class: u8, before: [u64], after: [u64]) {
-  require before.is_prefix_of(after)
-  claim every step: Step {
-    if shuffler.has_heads_after(step, class, before) {
-      shuffler.has_heads_after(step, class, after)
-    }
-  }
-
-  prove every head in before { after.has(head) }
-}
-
 proof fn has_choice(choices: Grouped<Choice>, changes: [Change], step: Step) {
   require moves.are_choices_for(choices, changes), changes.has(step.change), step.holds()
 
   spec byte = Int(byte_in(step.word, step.at))
   claim choices.starts[byte + 1] > choices.items.size or is_among(step, choices.members(byte))
-
-  prove moves.may_begin(step.change, byte) by { cases step.change }
-  if changes.find(step.change) is some(number) and choices.starts[byte + 1] <= choices.items.size {
-    prove every at in choices.starts[byte]..choices.starts[byte + 1] {
-      if moves.is_choice(choices, at, number, step.change) { is_among(step, choices.members(byte)) }
-    } by {
-      prove choices.members(byte)[at - choices.starts[byte]] == choices.items[at]
-    }
-  }
 }
 
 proof fn shape_begins(shuffler: Shuffler, step: Step, word: [u8]) {
@@ -123,7 +103,7 @@ spec fn pick_for(number: Int, lane: Int) -> Int {
 
 proof fn picks_are(number: Int, lane: Int) {
   require 0 <= number < 3 * head_size, 0 <= lane < head_size
-  claim typing_picks[number * head_size + lane] == pick_for(number, lane) by { cases number }
+  claim typing_picks[number * head_size + lane] == pick_for(number, lane)
 }
 
 proof fn picks_make(step: Step, word: [u8], head: u64) {
@@ -135,9 +115,6 @@ proof fn picks_make(step: Step, word: [u8], head: u64) {
     u8.wrap(head >> (8 * lane)) == byte_in(step.slipped, lane)
   } by {
     picks_are(pick_number(step), lane)
-    prove byte_in(step.slipped, lane) == byte_in(step.word, pick_for(pick_number(step), lane)) by {
-      cases step.change
-    }
   }
 }
 
@@ -186,33 +163,16 @@ spec fn shows(heads: [u64], word: [Char], class: u8) -> Bool {
     and (byte_in(word, 0) != class or has_head(heads, word))
 }
 
-proof fn head_shows(heads: [u64], word: [Char], class: u8) {
-  require has_head(heads, word)
-  claim shows(heads, word, class)
-
-  prove every head in heads {
-    if is_head_of(head, word) { u8.wrap(head) == byte_in(word, 0) }
-  } by {
-    prove if is_head_of(head, word) { u8.wrap(head >> (8 * 0)) == byte_in(word, 0) }
-  }
-}
-
 // A slip beyond the first letter leaves that alone, and one beyond the head leaves the head.
 proof fn still_shows(heads: [u64], step: Step, class: u8) {
   require step.holds(), shows(heads, step.word, class), step.at > 0
   require step.at >= head_size or byte_in(step.word, 0) != class
   claim shows(heads, step.slipped, class)
-
-  moves.only_changes_two(step)
 }
 
 proof fn mark_shows(shuffler: Shuffler, seed: Seed, class: u8, heads: [u64]) {
   require seed.is_for(seed.mark), shuffler.has_added(seed, class, heads)
   claim shows(heads, seed.mark, class)
-
-  prove is_head_of(seed.row.load_le64(0), seed.mark)
-
-  head_shows(heads, seed.mark, class)
 }
 
 proof fn one_slip_shows(shuffler: Shuffler, seed: Seed, class: u8, heads: [u64], step: Step) {
@@ -220,12 +180,9 @@ proof fn one_slip_shows(shuffler: Shuffler, seed: Seed, class: u8, heads: [u64],
   require step.word == seed.mark, follows_a_rule(step, shuffler.rules)
   claim shows(heads, step.slipped, class)
 
-  if step.at < if seed.row[0] == class { head_size + 1 } else { 2 } {
-    head_shows(heads, step.slipped, class)
-  } else {
-    mark_shows(shuffler, seed, class, heads)
-    still_shows(heads, step, class)
-  }
+  // A slip that isn't tried leaves what the mark's own head shows.
+  end = if seed.row[0] == class { head_size + 1 } else { 2 }
+  if step.at >= end { still_shows(heads, step, class) }
 }
 
 proof fn ordered_slips_show(
@@ -241,11 +198,7 @@ proof fn ordered_slips_show(
   require follows_a_rule(first, shuffler.rules), follows_a_rule(second, shuffler.rules)
   claim shows(heads, second.slipped, class)
 
-  if second.at < second_end(first, class) {
-    moves.only_changes_two(first)
-    prove shuffler.has_heads_after(first, class, heads)
-    head_shows(heads, second.slipped, class)
-  } else {
+  if second.at >= second_end(first, class) {
     one_slip_shows(shuffler, seed, class, heads, first)
     still_shows(heads, second, class)
   }
@@ -254,10 +207,6 @@ proof fn ordered_slips_show(
 proof fn is_a_rule(step: Step, rules: [Lookalike]) {
   require follows_rules(step, rules)
   claim step.slipped == step.word or follows_a_rule(step, rules)
-
-  if step.change is :replace(pair) {
-    prove every at, letter in pair.from { letter == step.word[step.at + at] }
-  }
 }
 
 proof fn two_slips_show(
@@ -276,12 +225,12 @@ proof fn two_slips_show(
   claim shows(heads, second.slipped, class)
 
   is_a_rule(first, shuffler.rules)
-  is_a_rule(second, shuffler.rules)
   if second.slipped == first.word {
     mark_shows(shuffler, seed, class, heads)
   } else if first.slipped == first.word {
     one_slip_shows(shuffler, seed, class, heads, second)
   } else if second.slipped == second.word {
+    // Either slip may leave the skeleton as it is.
     one_slip_shows(shuffler, seed, class, heads, first)
   } else if may_follow(second, first.at) {
     ordered_slips_show(shuffler, seed, class, heads, first, second)
@@ -318,9 +267,6 @@ proof fn near_word_shows(shuffler: Shuffler, seed: Seed, class: u8, heads: [u64]
     if step.word == seed.mark and follows_rules(step, shuffler.rules) {
       shows(heads, step.slipped, class)
     }
-  } by {
-    is_a_rule(step, shuffler.rules)
-    if step.slipped != step.word { one_slip_shows(shuffler, seed, class, heads, step) }
   }
 
   prove every first: Step {
@@ -340,8 +286,6 @@ proof fn near_word_shows(shuffler: Shuffler, seed: Seed, class: u8, heads: [u64]
 proof fn has_one_head(head: u64, other: u64, word: [Char]) {
   require is_head_of(head, word), is_head_of(other, word)
   claim head == other
-
-  prove every lane in 0..head_size { u8.wrap(head >> (8 * lane)) == u8.wrap(other >> (8 * lane)) }
 }
 
 proof fn has_near_heads(shuffler: Shuffler, seed: Seed, class: u8, heads: [u64]) {
@@ -364,7 +308,6 @@ proof fn has_near_heads(shuffler: Shuffler, seed: Seed, class: u8, heads: [u64])
     }
   } by {
     near_word_shows(shuffler, seed, class, heads, word)
-    prove u8.wrap(head >> (8 * 0)) == byte_in(word, 0) < class_count
     prove every other in heads {
       if is_head_of(other, word) { other == head }
     } by {

@@ -32,54 +32,6 @@ spec fn is_on_one_line(similar: Map<Shape, Set<Shape>>, pair: Lookalike, letter:
   }
 }
 
-proof fn counts_two(shapes: [Shape], one: Shape, other: Shape, letter: Char) {
-  require shapes.has(one), one.has(letter)
-  claim shapes.count(shape => shape.has(letter)) >= 1
-  claim if shapes.has(other) and other.has(letter) and other != one {
-    shapes.count(shape => shape.has(letter)) >= 2
-  }
-}
-
-proof fn stay_mentioned(
-  shapes: [Shape],
-  linked: Map<Shape, Set<Shape>>,
-  counted: Map<Char, Int>,
-  similar: Map<Shape, Set<Shape>>,
-  mentions: Map<Char, Int>,
-) {
-  require are_mentioned(linked, counted), are_counted(shapes, counted, mentions)
-  require every _, count in counted { count > 0 }
-  require every pair: Lookalike {
-    links(similar, pair) == (links(linked, pair) or joins(shapes, shapes, pair))
-  }
-
-  claim are_mentioned(similar, mentions)
-
-  prove every pair: Lookalike {
-    if links(similar, pair) {
-      every letter in pair.from {
-        count_in(mentions, letter) >= 1
-          and (count_in(mentions, letter) > 1 or is_on_one_line(similar, pair, letter))
-      }
-    }
-  } by {
-    prove every letter in pair.from {
-      count_in(mentions, letter) >= 1
-        and (count_in(mentions, letter) > 1 or is_on_one_line(similar, pair, letter))
-    } by {
-      if shapes.has(pair.from) { counts_two(shapes, pair.from, pair.from, letter) }
-      prove every other: Lookalike {
-        if count_in(mentions, letter) <= 1 and links(similar, other) and other.from.has(letter) {
-          other.from == pair.from
-            and (other.to == pair.to or links(similar, Lookalike { from: pair.to, to: other.to }))
-        }
-      } by {
-        if shapes.has(other.from) { counts_two(shapes, other.from, pair.from, letter) }
-      }
-    }
-  }
-}
-
 proof fn is_lone(table: Table, pair: Lookalike, changes: [Change]) {
   require table.allows(pair),
     pair.from.size == 1,
@@ -90,5 +42,4 @@ proof fn is_lone(table: Table, pair: Lookalike, changes: [Change]) {
 
   back = Lookalike { from: pair.to, to: pair.from }
   prove links(table.similar, pair) and links(table.similar, back)
-  prove is_on_one_line(table.similar, back, pair.to[0])
 }

@@ -108,14 +108,10 @@ pub proof fn only_changes_two(step: Step) {
   claim step.at < step.word.size and -1 <= growth <= 1
   claim every lane in 0..step.at {
     rows.byte_in(step.word, lane) == rows.byte_in(step.slipped, lane)
-  } by {
-    cases step.change
   }
 
   claim every lane in step.at + 2..128 {
     rows.byte_in(step.word, lane) == rows.byte_in(step.slipped, lane + growth)
-  } by {
-    cases step.change
   }
 }
 
@@ -148,7 +144,6 @@ proof fn damage_is_near(
   claim -1 <= growth <= 1 and step.at < word.size
   claim moved.bit_width() - 2 <= step.at <= masks.first_set_bit(differing)
 
-  only_changes_two(step)
   ends_by(moved, step.at + 2)
 }
 
@@ -174,19 +169,6 @@ spec fn Moves.last_place(self, move: Move, end: Int) -> Int {
   @last_place(move, end - 1)
 }
 
-proof fn is_placed(moves: Moves, move: Move) {
-  require move.step.holds(), moves.changes.get(move.slip.change) == move.step.change
-
-  spec byte = Int(rows.byte_in(move.step.word, move.step.at))
-  claim moves.choices.starts[byte] <= moves.place_of(move) < moves.choices.starts[byte + 1]
-  claim is_choice(moves.choices, moves.place_of(move), move.slip.change, move.step.change)
-
-  prove may_begin(move.step.change, byte) by { cases move.step.change }
-  prove any at in moves.choices.starts[byte]..moves.choices.starts[byte + 1] {
-    is_choice(moves.choices, at, move.slip.change, move.step.change)
-  }
-}
-
 spec fn Moves.is_in_group(self, place: Int, byte: u8) -> Bool {
   @choices.starts.size == 257
     and @choices.starts[byte] <= place < @choices.starts[Int(byte) + 1]
@@ -207,11 +189,6 @@ spec fn Moves.is_last_place(self, move: Move, word: [u8], name: [u8], growth: In
 proof fn has_place(moves: Moves, move: Move, word: [u8], name: [u8], growth: Int) {
   require move.suits(word, name, growth, moves.changes), word.size == name.size
   claim moves.is_last_place(move, word, name, growth)
-
-  place = moves.place_of(move)
-  only_changes_two(move.step)
-  is_placed(moves, move)
-  choice_suits(moves.choices.items[place], move.step)
 }
 
 // True if these are the rows of the mark and the name, and the word between would fit in one.
@@ -262,9 +239,6 @@ spec fn Moves.is_first_place(self, detour: Detour, mark: [u8], name: [u8]) -> Bo
 proof fn has_first_place(moves: Moves, detour: Detour, mark: [u8], name: [u8], growth: Int) {
   require moves.must_offer(detour, mark, name, growth), mark.size == name.size
   claim moves.is_first_place(detour, mark, name)
-
-  only_changes_two(first_move(detour, moves.changes).step)
-  is_placed(moves, first_move(detour, moves.changes))
 }
 
 // The same as only_changes_two, for the letters before, between and beyond two slips.
@@ -287,7 +261,4 @@ proof fn only_changes_four(detour: Detour, changes: [Change]) {
   claim every lane in max(first + 2, second + 2 - shift)..64 {
     rows.byte_in(detour.mark, lane) == rows.byte_in(detour.name, lane + growth)
   }
-
-  only_changes_two(first_move(detour, changes).step)
-  only_changes_two(second_move(detour, changes).step)
 }

@@ -34,10 +34,7 @@ proof fn step_in_bytes(step: Step) {
       spellings.splices(word, at, at + 2, [word[at + 1], word[at]])
     }
     :drop => spellings.splices(word, at, at + 1, [])
-    :double => {
-      prove step.slipped == word[..at] + [word[at]] + word[at..]
-      spellings.splices(word, at, at, [word[at]])
-    }
+    :double => spellings.splices(word, at, at, [word[at]])  // Nothing is removed.
     :replace(pair) => spellings.splices(word, at, at + pair.from.size, pair.to)
   }
 }
@@ -129,8 +126,4 @@ proof fn picks_mark(
   picks_run(all, runs, chapter, chapter_size, mark, 0)
   picks_run(all, runs, chapter, chapter_size, mark, 1)
   picks_run(all, runs, chapter, chapter_size, mark, 2)
-  prove positions
-    == order.members(mark * ranks)
-      + order.members(mark * ranks + 1)
-      + order.members(mark * ranks + 2)
 }

@@ -18,7 +18,7 @@ spec fn source_in(strip: Int, offset: Int) -> u8 {
 
 proof fn strip_has(strip: Int, offset: Int) {
   require 0 <= strip < 7, -anchor <= offset < anchor
-  claim strips[strip * strip_size + anchor + offset] == source_in(strip, offset) by { cases strip }
+  claim strips[strip * strip_size + anchor + offset] == source_in(strip, offset)
 }
 
 proof fn sources_make(pattern: Pattern, step: Step) {
@@ -31,7 +31,5 @@ proof fn sources_make(pattern: Pattern, step: Step) {
       rows.from_previous => byte_in(step.word, lane - 1)
       else => byte_in(step.word, lane)
     }
-  } by {
-    cases step.change
   }
 }

@@ -17,7 +17,7 @@ spec fn rank(mask: u64, lane: Int) -> Int {
 
 proof fn rank_steps(mask: u64, lane: Int) {
   require 0 <= lane < 64
-  claim rank(mask, lane + 1) == rank(mask, lane) + Int(has_bit(mask, lane)) by { cases lane }
+  claim rank(mask, lane + 1) == rank(mask, lane) + Int(has_bit(mask, lane))
 }
 
 // True if `left` is the mask without this many of its first bits.
@@ -37,7 +37,7 @@ proof fn takes_next(left: u64, mask: u64, taken: Int) {
     if lane > 0 { rank_steps(mask, lane - 1) }
   }
 
-  prove every lane in first + 1..=64 { rank(mask, lane) > taken } by { rank_steps(mask, lane - 1) }
+  prove every lane in first + 1..=64 { rank(mask, lane) > taken }
 }
 
 // True if the mask has a bit in this lane, and this many before it.
@@ -107,16 +107,7 @@ proof fn ranks_number_lines(text: [u8], base: Int, feeds: u64) {
   prove every lane in 0..=block_size {
     lines.number_at(text, base + lane) == lines.number_at(text, base) + rank(feeds, lane)
   } by {
-    if lane > 0 {
-      rank_steps(feeds, lane - 1)
-      lines.number_steps(text, base + lane - 1)
-    }
-  }
-
-  prove every at in base..=base + block_size {
-    lines.number_at(text, at) == lines.number_at(text, base) + rank(feeds, at - base)
-  } by {
-    prove at == base + (at - base)
+    if lane > 0 { rank_steps(feeds, lane - 1) }
   }
 }
 
@@ -178,20 +169,10 @@ proof fn block_is_read(
     lines.start_is_first(text, before.starts[last], first + last, base)
   }
 
-  prove every at in 0..end {
-    after.heads[at] == 0 or after.starts[at + 1] - after.starts[at] <= max_width
-  }
-
   prove every at in before.starts[0]..base {
     if is_odd(text, at) { after.heads.get(lines.number_at(text, at) - first) == 0 }
   } by {
     lines.numbers_rise(text, at, base)
-  }
-
-  prove every at in base..base + block_size {
-    if is_odd(text, at) { after.heads.get(lines.number_at(text, at) - first) == 0 }
-  } by {
-    prove is_odd(block, at - base)
   }
 }
 
@@ -205,7 +186,6 @@ proof fn lines_are_read(text: [u8], run: Run, count: Int, base: Int, unfinished:
     first = lines.number_at(text, run.starts[0])
     (start, next) = (run.starts[at], run.starts[at + 1])
     lines.line_between(text, start, next, first + at)
-    lines.start_is_first(text, next, first + at + 1, base)
     lines.start_is_first(text, run.starts[0], first, start)
     prove if run.heads[at] != 0 {
       every byte in start..next - 1 { not is_odd(text, byte) and text[byte] != '\n' }
@@ -248,8 +228,6 @@ proof fn is_plain(text: [u8], run: Run, number: Int) {
   claim if prefix_of(run.heads[number]) == encoded_prefix { names.begins_with(line, "xn--") }
 
   (start, next, head) = (run.starts[number], run.starts[number + 1], run.heads[number])
-  lines.line_between(text, start, next, lines.number_at(text, start))
-  prove prefix_of(0) != encoded_prefix
   if head != 0 { prefix_is_lower(text, start, head) }
 }
 
@@ -267,46 +245,18 @@ proof fn prefix_is_lower(text: [u8], start: Int, head: u64) {
       and text[start + 3] == '.')
 }
 
-proof fn keeps_account(found: Batch, earlier: Batch, line: [u8], line_number: Int) {
-  require found.extends(earlier)
-  claim if earlier.accounts_for(line, line_number) { found.accounts_for(line, line_number) }
-}
-
 proof fn stays_settled(run: Run, found: Batch, earlier: Batch, text: [u8], lines_before: Int) {
   require found.extends(earlier)
   claim every number in 0..run_capacity {
     if run.is_settled(number, earlier, text, lines_before) {
       run.is_settled(number, found, text, lines_before)
     }
-  } by {
-    keeps_account(
-      found,
-      earlier,
-      lines.line_at(text, run.starts[number]),
-      lines_before + number + 1,
-    )
   }
 }
 
 proof fn still_accounts(found: Batch, earlier: Batch, text: [u8], end: Int, lines_before: Int) {
   require found.extends(earlier), accounts_up_to(earlier, text, end, lines_before)
   claim accounts_up_to(found, text, end, lines_before)
-
-  prove every start in 0..min(end, text.size) {
-    if start == 0 or text[start - 1] == '\n' {
-      found.accounts_for(
-        lines.line_at(text, start),
-        lines_before + lines.number_at(text, start) + 1,
-      )
-    }
-  } by {
-    keeps_account(
-      found,
-      earlier,
-      lines.line_at(text, start),
-      lines_before + lines.number_at(text, start) + 1,
-    )
-  }
 }
 
 proof fn accounts_for_run(found: Batch, earlier: Batch, text: [u8], run: Run, lines_before: Int) {

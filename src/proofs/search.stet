@@ -246,10 +246,6 @@ proof fn finds_near(searcher: Searcher, suspects: Suspects, own_keys: [Keyed], f
       suspects.label(own.owner),
       searcher.inquiry.changes,
     )
-    prove if searcher.is_own_key(own, suspects)
-        and searcher.distance(mark, suspects.label(own.owner)) <= 1 {
-      searcher.bags.has(own.key, u32(mark))
-    }
   }
 }
 
@@ -269,14 +265,6 @@ proof fn finds_far(
 
   (alphabet, label) = (searcher.scanner.alphabet, searcher.inquiry.marks[mark].label)
   keys_meet(alphabet, label, suspects.label(own.owner), searcher.inquiry.changes)
-  prove every key: u32 {
-    if weighing.is_for_mark(key, alphabet.outline(label), alphabet.rules)
-        and weighing.is_for_name(key, searcher.outline(suspects, own.owner), alphabet.rules) {
-      has_evidence(found, own.owner, mark, 2)
-    }
-  } by {
-    prove searcher.bags.has(key, u32(mark)) and far_keys.has(Keyed { owner: own.owner, key })
-  }
 }
 
 proof fn finds_all(
@@ -296,7 +284,6 @@ proof fn finds_all(
   require every one in far_keys { searcher.has_followed(one, suspects, :far, found) }
   claim searcher.is_gathered(found, suspects)
 
-  prove every one in near { found.has(one) and one.route.slip_count() <= 1 }
   prove every own in own_keys {
     if searcher.is_own_key(own, suspects) {
       every mark in 0..searcher.inquiry.marks.size {

@@ -6,8 +6,6 @@ pub proof fn letter_appears(word: [Char], at: Int) {
   claim appears_at(utf8(word), utf8_of(Int(word[at])), offset(word, at))
   claim utf8([word[at]]) == utf8_of(Int(word[at]))
   claim offset(word, at + 1) == offset(word, at) + utf8([word[at]]).size
-
-  prove word == word[..at] + [word[at]] + word[at + 1..]
 }
 
 // To splice a word's bytes is to splice its letters.
@@ -17,6 +15,4 @@ pub proof fn splices(word: [Char], at: Int, end: Int, inserted: [Char]) {
   claim offset(word, end) <= utf8(word).size
   claim utf8(word[..at] + inserted + word[end..])
     == utf8(word)[..offset(word, at)] + utf8(inserted) + utf8(word)[offset(word, end)..]
-
-  prove utf8(word) == utf8(word[..at]) + utf8(word[at..end]) + utf8(word[end..])
 }
