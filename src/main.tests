@@ -110,3 +110,41 @@ test "the report is the plain version's when a chapter has several marks" with s
   marks = List.filled_by(300, number => number.to_radix(36))
   with_tool(() => check_report(marks.join("\n"), "m rn", "8b.com\n88b.net\nRN.org\n1rn\n0\nb8\n"))
 }
+
+// Each of these is a match, is a name that's out of reach, is blank or can't be checked.
+table Line | text: Str           | is_name: Bool | is_bad: Bool {
+  near     | "AcRNe.com\r"       | true          | false
+  encoded  | "xn--acm-dma.co.uk" | true          | false
+  accented | " acmé.fr"          | true          | false
+  far      | "zzzzzzzz.org"      | true          | false
+  blank    | "\r"                | false         | false
+  comment  | "# acme.com"        | false         | false
+  spaced   | "zzzzzzzz.com 2020" | false         | true
+  host     | "www.zzzzzzzz.com"  | false         | true
+  damaged  | "xn--zzzzzzzz-.com" | false         | true
+  no_label | ".zzzzzzzz"         | false         | true
+}
+
+test "each line is counted as checked, listed as unchecked or blank" (kinds: List<Line>)
+    with scenarios {
+  // The repeats fill several of the scan's runs, with each line at many places in a block.
+  lines = (kinds + [:far]).repeat(600 / (kinds.size + 1) + 1)
+  text = lines.map(line => line.text).join("\n")
+  bad_numbers = List.filled_by(lines.size, at => at + 1).filter(number => lines[number - 1].is_bad)
+  with_tool(() => {
+    write_file("table", "m rn\ne é\n")
+    write_file("names", text)
+    run = if Sim.below(2) == 0 {
+      run_command("{command} names")
+    } else {
+      run_command(command, input: text)
+    }
+
+    expect run.stdout == plain.report([name_of("Acme")], table_of("m rn\ne é"), text)
+    expect run.stdout.contains("Checked {lines.count(line => line.is_name).with_commas()} name")
+    expect run.exit_code == Int(not bad_numbers.is_empty())
+    listed =
+      run.stderr.lines().map(line => (line.cut_text(", line ").1 else "").cut(':').0.to_int())
+    expect listed == bad_numbers.map(number => some(number))
+  })
+}
