@@ -109,3 +109,10 @@ test "agrees on international names, and on any one byte of damage to them" {
     }
   }
 }
+
+// These hide a direction mark, an East Asian dot and two kinds of space.
+test "an international name can't hide a letter that's forbidden" {
+  line = each("xn--acme-yd7a", "xn--acmecom-9o3f", "xn--acm-dma7831d", "xn--acme-uea15b") + ".com\n"
+  expect make_scanner().scan(line + "#".repeat(look_ahead), 0).unchecked.size == 1
+  check_scan(line)
+}
