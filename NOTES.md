@@ -31,4 +31,6 @@
   compared as it is, and has to hold a letter beyond ASCII.
 - A name has 1 to 63 letters before its ending. It can't hold spaces, control or direction
   characters, East Asian dots, or ASCII punctuation other than `-`, `_` and `.`.
+- Lines end with LF or CR LF. A comment with a bare CR inside it is refused, like a bad line, since
+  it may be hiding the rest of its file.
 - A name such as `www.acme.com` is reported as unchecked, and isn't read as `www`.

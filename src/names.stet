@@ -85,7 +85,11 @@ pub fn content(line: [u8]) -> Str? {
     unicode.trim(text.trim_prefix("\u{feff}"))
   }
 
-  if trimmed.is_empty() or trimmed.starts_with("#") { none } else { trimmed }
+  if not trimmed.is_empty() and not trimmed.starts_with("#") { return trimmed }
+
+  // If a file's lines end with a bare CR, a comment at its top would hide all the rest.
+  if trimmed.has('\r') { fail Problem.forbidden('\r') }
+  none
 }
 
 const ascii_spaces = ascii_set_where(byte => Char(byte).is_space())

@@ -20,6 +20,11 @@ test "an international name has one label, however it's written" {
 
 test "blank lines and comments hold no name" { expect parse(each("", " \r", "# a, b")) is none }
 
+test "a comment can't hide the lines that follow a bare CR" {
+  expect parse("# names\racme.com\r") fails :forbidden('\r')
+  expect parse("# names\r") is none
+}
+
 test "any kind of space around a name is ignored" {
   space = each("\t", "\u{b}", "\u{c}", "\u{85}", "\u{a0}", "\u{3000}")
   expect label_of("{space}acme.com{space}") == "acme"
