@@ -73,7 +73,7 @@ cores of a Xeon with AVX-512, with the list in the page cache, and vary by a qua
 
 | Load | Time | Memory |
 |-|-|-|
-| That one | 0.27 s | 43 MB |
+| That one | 0.27 s | 45 MB |
 | The same, without AVX-512 | 0.35 s | |
 | The same, through a pipe | 0.7 s | 47 MB |
 | Just its first 100 names | 0.05 s | 36 MB |
@@ -85,15 +85,40 @@ of marks are anagrams of each other: 100,000 names and 20,000 marks, each 20 ran
 30 s.
 
 ## What's proved and what's tested
-- **Checked on every match:** its slips turn the mark into exactly the name, apart from its ending.
-  That check is proved to accept all such slips and no others, and a match can't be made whose slips
-  don't give its name.
-- **Proved:** each lookalike that a slip can use is one that the table allows.
-- **Proved:** of the matches that a round of the search finds for a name, all of those with the
-  fewest slips are kept, and no others. One round tries up to one slip, and the next tries two. That
-  a name which the first round explains is left out of the second is only tested.
-- **Only tested:** that the search finds every name within two slips of each mark, by the fewest
-  slips, and with all of the table's lookalikes. It's compared with a plain model, as the shuffles,
-  the vector scan and the whole report are with plain versions. Reading the files, Punycode, storing
-  the matches and the report's text are only tested too. One test makes every slip in the printed
-  report for two million names.
+The rules are numbered as in NOTES.md. Each proof covers the runs that finish, so none rules out a
+crash. The longer ones keep their lemmas in src/proofs/.
+
+**The slips give the name (rule 1).** Every match is checked as the program runs, by replaying its
+slips, and that check is proved to accept all true slips and no others. It's proved that matches are
+stored and read back unchanged, and that each mark's group has exactly its stored matches, in the
+words of src/wording.stet. So an entry's slips lead from that mark to the letters that were read
+from that name. The code points after a letter, as in `(U+0430)`, are only tested.
+
+**A name gets its closest marks (rules 2, 3 and 4).** If the scan lets a name through, and it's
+within two slips of any mark, the search is proved to find every closest mark, by the fewest slips,
+and no other. That covers both rounds, the skeletons, the index, the shuffles and the slips that
+they skip. It's also proved that the filter has the first letters of every name within two slips of
+a mark. These steps around them are only tested:
+- that the scan turns each line into the right letters, row and skeleton, and asks the filter about
+  those
+- that each name's matches are passed on to be stored, each just once
+- which slips are given, if several are equally short
+
+**Only the table's lookalikes are used (rule 5).** It's proved that a slip can use every pair of
+different entries that share a line of the table, and no other. Splitting a line into its entries,
+and folding their case, are only tested.
+
+**No line is passed over (rule 6).** It's proved that the scan counts every line that it's given,
+and lists each one that the parser would refuse. The exception is a line that begins with `xn--`,
+which the scan may decode by itself, and that's only tested. It's also proved that each listed line
+gets a message, and that a report which counts any says that it's incomplete and doesn't exit with
+0. The totals of checked and matched names are only tested.
+
+**Also only tested:** what the parser takes for a name, Punycode, reading the marks, cutting the
+list into sections, collecting every section's findings, and writing the groups out in order.
+
+The tests compare the search with a plain model, and the scan and the whole report with plain
+versions. Their drawn inputs have marks of up to 63 letters, more letters than classes, and tables
+whose lines overlap. test/large.py makes every slip in the printed report for two million names, and
+test/vectors.sh repeats that on optimized builds, with and without AVX-512. No test runs the code
+for processors that lack AVX2 too.
