@@ -47,6 +47,17 @@ test "a bad name is reported, and the others are still checked" with scenarios {
   })
 }
 
+test "a name with a character that can't be seen isn't passed as checked" with scenarios {
+  with_tool(() => {
+    write_file("names", "acrne.com\n\u{200b}acrne.net\nb.com\n")
+    expect run_command("{command} names") == CommandResult {
+      exit_code: 1,
+      stdout: "{acme_report}INCOMPLETE: 1 line couldn't be checked.\n",
+      stderr: "lookalike: names, line 2: a domain name can't contain U+200B\n",
+    }
+  })
+}
+
 fn refusal(message: Str) -> CommandResult {
   CommandResult { exit_code: 2, stderr: "lookalike: {message}\n" }
 }
