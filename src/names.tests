@@ -52,3 +52,20 @@ test "what isn't a registered name is refused" {
   expect parse(each("xn--bcher-kv.de", "xn--acme-.com", "xn--.com")) fails :bad_punycode
   expect parse("xn--a.com") fails :forbidden('\u{80}')
 }
+
+fn is_refused_or_read_as(line: Str, plain: Str) -> Bool {
+  name = parse(line) catch _ { return true }
+  name == parse(plain)
+}
+
+test "a Latin name is refused, or read as it looks, whatever invisible character it holds" {
+  every_letter = List.filled_by(0x11_0000, code => Char.of(u32(code))).filter_map(letter => letter)
+  invisible = every_letter.filter(unicode.is_default_ignorable)
+  expect invisible.size > 4000
+  plain = "acme.com"
+  for letter in invisible {
+    for at in 0..=plain.size {
+      expect is_refused_or_read_as("{plain[..at]}{letter}{plain[at..]}", plain)
+    }
+  }
+}
