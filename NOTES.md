@@ -29,8 +29,10 @@
 - The table ignores case too, so `l I` means that `l` looks like `i`.
 - An accent that's typed separately is joined to its letter (NFC). What an `xn--` name decodes to is
   compared as it is, and has to hold a letter beyond ASCII.
-- A name has 1 to 63 letters before its ending. It can't hold spaces, control or direction
-  characters, East Asian dots, or ASCII punctuation other than `-`, `_` and `.`.
+- A name has 1 to 63 letters before its ending. It can't hold spaces, control or invisible
+  characters, East Asian dots, or ASCII punctuation other than `-`, `_` and `.`. Nor can a mark or
+  an entry of the table. A joiner (U+200C or U+200D) is allowed after a letter beyond ASCII, and
+  counts as a letter.
 - Lines end with LF or CR LF. A comment with a bare CR inside it is refused, like a bad line, since
   it may be hiding the rest of its file.
 - A name such as `www.acme.com` is reported as unchecked, and isn't read as `www`.

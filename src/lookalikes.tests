@@ -23,5 +23,6 @@ test "a mistaken line is refused" {
   expect table_of("o0") fails Problem.lone_entry
   expect table_of("m iii") fails Problem.bad_entry("iii")
   expect table_of("- .") fails Problem.bad_entry(".")
+  expect table_of("o 0\u{200b}") fails names.Problem.forbidden('\u{200b}')
   expect table_of("o, 0") fails names.Problem.forbidden(',')
 }

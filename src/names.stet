@@ -95,25 +95,35 @@ pub fn content(line: [u8]) -> Str? {
 const ascii_spaces = ascii_set_where(byte => Char(byte).is_space())
 
 // Fails on what would show that this is a URL, a row of a spreadsheet or the like, and on anything
-// that could disguise the report.
+// that could disguise a name or the report.
 pub fn check_characters(text: Str) {
   claim if every byte in text.bytes { byte is 'a'..='z' | 'A'..='Z' | '0'..='9' | '-' | '.' } {
     succeeds
   }
 
   if text.skip(0, allowed_ascii) == text.size { return }
+  var may_join = false
   for letter in text.chars {
-    if not is_allowed(letter) { fail Problem.forbidden(letter) }
+    is_spelling = may_join and is_joiner(letter)
+    if not is_allowed(letter) and not is_spelling { fail Problem.forbidden(letter) }
+    may_join = Int(letter) >= 128 and not is_joiner(letter)
   }
 }
 
+// These can't be seen, but registered Persian and Indic names are spelled with them.
+fn is_joiner(letter: Char) -> Bool { letter is '\u{200c}' | '\u{200d}' }
+
 const allowed_ascii = ascii_set_where(byte => is_allowed(Char(byte)))
 
+// True if a name may have this letter anywhere.
 pub fn is_allowed(letter: Char) -> Bool {
   match letter {
     'a'..='z' | 'A'..='Z' | '0'..='9' | '-' | '_' | '.' => true
     '\u{3002}' | '\u{ff0e}' | '\u{ff61}' => false  // These East Asian dots would hide the ending.
-    else => Int(letter) >= 128 and not letter.is_space() and not letter.is_unsafe_to_print()
+    else => Int(letter) >= 128
+      and not letter.is_space()
+      and not letter.is_unsafe_to_print()
+      and not unicode.is_default_ignorable(letter)
   }
 }
 

@@ -69,3 +69,9 @@ test "a Latin name is refused, or read as it looks, whatever invisible character
     }
   }
 }
+
+test "a joiner is a letter of the names that are spelled with one" {
+  persian = "نامه\u{200c}ای"
+  expect label_of(each("{persian}.ir", "xn--mgba3gch31f060k.ir")) == persian
+  expect label_of("ශ්\u{200d}රී.lk") == "ශ්\u{200d}රී"
+}

@@ -455,7 +455,8 @@ simd fn Scanner.add_simple_line(self, edit found: Batch, text: [u8], line_number
   @add_row(edit found, read_simple_line(text), line_number)
 }
 
-// The same, for one that begins with xn--. Returns false, and adds nothing, if it isn't a name.
+// The same, for one that begins with xn--. Returns false, and adds nothing, if the parser has to
+// decide whether it's a name.
 fn Scanner.add_encoded_line(self, edit found: Batch, text: [u8], line_number: Int) -> Bool {
   from text
   claim found.extends(old found)

@@ -110,9 +110,21 @@ test "agrees on international names, and on any one byte of damage to them" {
   }
 }
 
-// These hide a direction mark, an East Asian dot and two kinds of space.
 test "an international name can't hide a letter that's forbidden" {
-  line = each("xn--acme-yd7a", "xn--acmecom-9o3f", "xn--acm-dma7831d", "xn--acme-uea15b") + ".com\n"
+  line = each(
+    "xn--acme-yd7a",     // a direction mark
+    "xn--acmecom-9o3f",  // an East Asian dot
+    "xn--acm-dma7831d",  // two kinds of space
+    "xn--acme-uea15b",
+    "xn--acme-rga",   // a soft hyphen
+    "xn--acme-676a",  // a joiner
+  ) + ".com\n"
   expect make_scanner().scan(line + "#".repeat(look_ahead), 0).unchecked.size == 1
+  check_scan(line)
+}
+
+test "a joiner that's part of the spelling is kept" {
+  line = "xn--mgba3gch31f060k.ir\n"
+  expect make_scanner().scan(line + "#".repeat(look_ahead), 0).entries.size == 1
   check_scan(line)
 }
