@@ -25,6 +25,10 @@ test "a comment can't hide the lines that follow a bare CR" {
   expect parse("# names\r") is none
 }
 
+test "a comment can't hide the first name of a list that's joined to it" {
+  expect parse("# the end\u{feff}acme.com") fails :forbidden('\u{feff}')
+}
+
 test "any kind of space around a name is ignored" {
   space = each("\t", "\u{b}", "\u{c}", "\u{85}", "\u{a0}", "\u{3000}")
   expect label_of("{space}acme.com{space}") == "acme"
