@@ -3,6 +3,11 @@ fn label_of(line: Str) -> Text {
   Text.from_chars(name.label)
 }
 
+fn is_refused_or_read_as(line: Str, plain: Str) -> Bool {
+  name = parse(line) catch _ { return true }
+  name == parse(plain)
+}
+
 test "the ending begins at the first dot" {
   expect label_of(each("acme", "acme.com", "acme.co.uk", "acme.com.")) == "acme"
   expect label_of(each("www.com", "www.com.")) == "www"
@@ -27,6 +32,12 @@ test "a comment can't hide the lines that follow a bare CR" {
 
 test "a comment can't hide the first name of a list that's joined to it" {
   expect parse("# the end\u{feff}acme.com") fails :forbidden('\u{feff}')
+}
+
+test "a name that begins a line in some editor, or began a file, is read or refused" {
+  before = each("", " ", "#", "# a note", "\u{feff}# é", "other", "other.com")
+  boundary = each("\r", "\u{b}", "\u{c}", "\u{85}", "\u{2028}", "\u{2029}", "\u{feff}")
+  expect is_refused_or_read_as("{before}{boundary}acme.com", "acme.com")
 }
 
 test "any kind of space around a name is ignored" {
@@ -55,11 +66,6 @@ test "what isn't a registered name is refused" {
   expect parse("www.acme.com") fails :host_name
   expect parse(each("xn--bcher-kv.de", "xn--acme-.com", "xn--.com")) fails :bad_punycode
   expect parse("xn--a.com") fails :forbidden('\u{80}')
-}
-
-fn is_refused_or_read_as(line: Str, plain: Str) -> Bool {
-  name = parse(line) catch _ { return true }
-  name == parse(plain)
 }
 
 test "a Latin name is refused, or read as it looks, whatever invisible character it holds" {
