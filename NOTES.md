@@ -33,6 +33,6 @@
   characters, East Asian dots, or ASCII punctuation other than `-`, `_` and `.`. Nor can a mark or
   an entry of the table. A joiner (U+200C or U+200D) is allowed after a letter beyond ASCII, and
   counts as a letter.
-- Lines end with LF or CR LF. A comment with a bare CR inside it is refused, like a bad line, since
-  it may be hiding the rest of its file.
+- Lines end with LF or CR LF. A comment with any other line break or a byte order mark inside it is
+  refused, like a bad line, since it may be hiding names.
 - A name such as `www.acme.com` is reported as unchecked, and isn't read as `www`.

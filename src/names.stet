@@ -87,9 +87,17 @@ pub fn content(line: [u8]) -> Str? {
 
   if not trimmed.is_empty() and not trimmed.starts_with("#") { return trimmed }
 
-  // If a file's lines end with a bare CR, a comment at its top would hide all the rest.
-  if trimmed.has('\r') { fail Problem.forbidden('\r') }
+  // If a file's lines end in some other way, a comment at its top would hide all the rest.
+  for letter in trimmed.chars {
+    if may_begin_line(letter) { fail Problem.forbidden(letter) }
+  }
+
   none
+}
+
+// True of Unicode's other line breaks, and of the byte order mark of a file that's been joined on.
+fn may_begin_line(letter: Char) -> Bool {
+  letter is '\r' | '\u{b}' | '\u{c}' | '\u{85}' | '\u{2028}' | '\u{2029}' | '\u{feff}'
 }
 
 const ascii_spaces = ascii_set_where(byte => Char(byte).is_space())
