@@ -23,6 +23,10 @@ test "an international name has one label, however it's written" {
     == "bücher"
 }
 
+test "a dotted capital I is read as it's registered, however it's typed" {
+  expect label_of(each("İpek.com", "I\u{307}pek.com", "xn--ipek-qwc.com")) == "i\u{307}pek"
+}
+
 test "blank lines and comments hold no name" { expect parse(each("", " \r", "# a, b")) is none }
 
 test "a comment can't hide the lines that follow a bare CR" {
