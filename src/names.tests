@@ -27,6 +27,20 @@ test "a dotted capital I is read as it's registered, however it's typed" {
   expect label_of(each("İpek.com", "I\u{307}pek.com", "xn--ipek-qwc.com")) == "i\u{307}pek"
 }
 
+fn every_letter() -> List<Char> {
+  List.filled_by(0x11_0000, code => Char.of(u32(code))).filter_map(letter => letter)
+}
+
+test "every letter is read the same in lower case, and with its accents typed separately" {
+  set_time_limit(120s)
+  for letter in every_letter().filter(unicode.is_letter) {
+    typed = "{letter}"
+    for other in [unicode.lower(typed), unicode.nfd(typed)] {
+      if other != typed { expect fold(other) == fold(typed) }
+    }
+  }
+}
+
 test "blank lines and comments hold no name" { expect parse(each("", " \r", "# a, b")) is none }
 
 test "a comment can't hide the lines that follow a bare CR" {
@@ -73,8 +87,7 @@ test "what isn't a registered name is refused" {
 }
 
 test "a Latin name is refused, or read as it looks, whatever invisible character it holds" {
-  every_letter = List.filled_by(0x11_0000, code => Char.of(u32(code))).filter_map(letter => letter)
-  invisible = every_letter.filter(unicode.is_default_ignorable)
+  invisible = every_letter().filter(unicode.is_default_ignorable)
   expect invisible.size > 4000
   plain = "acme.com"
   for letter in invisible {
