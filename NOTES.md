@@ -27,6 +27,7 @@
 - A mark is read like a name, so `Booking.com` is compared as `booking`.
 - Likeness doesn't carry between lines of the table: with `1 l` and `l i`, `1` to `i` is two slips.
 - The table ignores case too, so `l I` means that `l` looks like `i`.
+- `İ` is read as it's registered: as `i` and then a combining dot, which is a letter of its own.
 - An accent that's typed separately is joined to its letter (NFC). What an `xn--` name decodes to is
   compared as it is, and has to hold a letter beyond ASCII.
 - A name has 1 to 63 letters before its ending. It can't hold spaces, control or invisible

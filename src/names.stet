@@ -139,9 +139,11 @@ pub fn is_allowed(letter: Char) -> Bool {
 pub fn fold(text: Str) -> List<Char> {
   if text.is_ascii() { return text.bytes.map(byte => Char(byte.lower_ascii())) }
 
+  // Accents come off first, since a letter such as İ has no lower case while its dot is attached.
   // Registries tell a final sigma from an ordinary one, though case folding doesn't.
-  folded =
-    text.char_list().map(letter => if letter == 'ς' { letter } else { unicode.fold_char(letter) })
+  folded = unicode.nfd(text)
+    .char_list()
+    .map(letter => if letter == 'ς' { letter } else { unicode.fold_char(letter) })
   unicode.nfc(Text.from_chars(folded)).char_list()
 }
 

@@ -32,7 +32,6 @@ fn every_letter() -> List<Char> {
 }
 
 test "every letter is read the same in lower case, and with its accents typed separately" {
-  set_time_limit(120s)
   for letter in every_letter().filter(unicode.is_letter) {
     typed = "{letter}"
     for other in [unicode.lower(typed), unicode.nfd(typed)] {
