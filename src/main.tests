@@ -81,6 +81,19 @@ test "a reader that goes away ends the tool with 141" with scenarios {
   })
 }
 
+test "a list that's exported again during the run doesn't lose its matches" with scenarios {
+  with_tool(() => {
+    (run, _) = sim.pause_at_file_operation(
+      each(1..=20),
+      1m,
+      () => run_command("{command} names"),
+      _ => write_file("names", "somewhere-else.com\nacrne.com\n"),
+    )
+
+    expect run.exit_code == 2 or run.stdout.starts_with("Acme: 1 name\n")
+  })
+}
+
 fn check_report(marks: Str, similar: Str, disputed: Str) {
   for (path, text) in [("marks", marks), ("table", similar), ("names", disputed)] {
     write_file(path, text)
