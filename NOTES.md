@@ -37,3 +37,5 @@
 - Lines end with LF or CR LF. A comment with any other line break or a byte order mark inside it is
   refused, like a bad line, since it may be hiding names.
 - A name such as `www.acme.com` is reported as unchecked, and isn't read as `www`.
+- If the file of names changes while it's read, even by growing, there's no report and the exit code
+  is 2. That's judged by its size and time, so it can't be seen through a pipe.

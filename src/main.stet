@@ -101,13 +101,13 @@ fn Progress.add(edit self, take section: Findings) {
   @found.push(section)
 }
 
-fn search_file(file: io.File, size: Size, searcher: Searcher) -> List<Findings> {
+fn search_file(file: io.File, at_start: io.Stat, searcher: Searcher) -> List<Findings> {
   claim if succeeds {
     every section in result { section.suits(searcher.inquiry) }
   }
 
   progress = cores.fold(
-    sections.of_file(size, section_bytes),
+    sections.of_file(at_start.size, section_bytes),
     :in_order,
     Progress { file_name: file.name },
     section => {
@@ -118,6 +118,8 @@ fn search_file(file: io.File, size: Size, searcher: Searcher) -> List<Findings> 
     Progress.add,
   )
 
+  // Otherwise the sections could be from two versions of the list, or stop short of its end.
+  if file.stat() != at_start { fail file.error(:changed) }
   progress.found
 }
 
@@ -152,7 +154,7 @@ fn search_names(path: Path?, searcher: Searcher) -> List<Findings> {
   opened: io.File? = if path is some(given) { io.open(given) } else { io.open_stdin() }
   file = take opened else return search_stream(io.stdin(), searcher)
   stat = file.stat()
-  if stat.kind is :file and stat.size > 0 { return search_file(file, stat.size, searcher) }
+  if stat.kind is :file and stat.size > 0 { return search_file(file, stat, searcher) }
   search_stream(file.into_reader(), searcher)
 }
 

@@ -53,7 +53,7 @@ fn Section.whole_lines(self, text: [u8], at: Size) -> [u8]? {
 
 // Fails if the file has become shorter.
 fn read_exactly(file: io.File, at: Size, edit into: [u8]) {
-  if file.read_at(at, edit into) < into.size { fail file.error(:busy) }
+  if file.read_at(at, edit into) < into.size { fail file.error(:changed) }
 }
 
 // Returns about `size` bytes of whole lines from a stream, or none at its end.

@@ -31,5 +31,5 @@ test "a line may be far longer than a section" {
 test "a file that has become shorter isn't taken for complete" {
   io.save("names", "a\nb\n")
   section = Section { start: 0, end: 6, file_size: 6 }
-  expect section.each_piece(io.open("names"), 2, _ => {}) fails io.Error { reason: :busy, .. }
+  expect section.each_piece(io.open("names"), 2, _ => {}) fails io.Error { reason: :changed, .. }
 }
