@@ -1,3 +1,5 @@
+import random
+import ./loads
 import ./model
 import ./samples { name_of, table_of }
 import ./skeletons { Alphabet }
@@ -45,4 +47,27 @@ test "a name's candidates all come in one lot" {
   key = weigh([Char(u8(2))])
   lots = BagIndex(marks, []).lots(List.filled_by(6, at => Keyed { owner: u32(at / 3), key }))
   expect lots.map(lot => Set.of(lot.map(candidate => candidate.name)).keys()) == [[0], [1]]
+}
+
+// Each family of lookalikes is on one line of the table, or is a chain of lines.
+fn in_families(letters: [Text], family_size: Size, is_chained: Bool) -> model.Groups {
+  families = letters.chunks(family_size).map(family => copy family)
+  if not is_chained { return families }
+  families.flat_map(family => List.filled_by(family.size - 1, at => copy family[at..at + 2]))
+}
+
+test "a name is tried against few marks, however many letters have lookalikes" (seed: u16) {
+  set_time_limit(120s)
+  var rng = random.new(Int(seed))
+  letters = loads.letters_from(0x4e00, each(120, 600, 3000))
+  groups = in_families(letters, each(2, 3, 6), each(false, true))
+  words = List.filled_by(1050, _ => {
+    List.filled_by(3, _ => letters[rng.below(letters.size)]).join("")
+  })
+
+  (marks, unrelated) = (words[..1000].map(mark => name_of(mark)), words[1000..])
+  alphabet = Alphabet(marks, table_of(model.table_text(groups)))
+  index = BagIndex(marks.map(mark => alphabet.skeleton(mark.label)), alphabet.rules)
+  tried = unrelated.map(word => Set.of(index.marks_for(alphabet.skeleton(word.char_list()), 2)))
+  expect tried.sum(found => found.size) < unrelated.size * marks.size / 50
 }

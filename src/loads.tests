@@ -11,7 +11,7 @@ const latin = "abcdefghijklmnopqrstuvwxyz0123456789-".char_list().map(letter => 
 // These take two, three and four bytes of UTF-8, and have no case. Several share a byte in a row.
 pub const exotic = letters_from(0x5d0, 20) + letters_from(0x4e00, 160) + letters_from(0x2_0000, 20)
 
-fn letters_from(first: Int, count: Size) -> List<Text> {
+pub fn letters_from(first: Int, count: Size) -> List<Text> {
   List.filled_by(count, at => "{Char.of(u32(first + at)) else panic("it's a letter")}")
 }
 
