@@ -79,10 +79,13 @@ cores of a Xeon with AVX-512, with the list in the page cache, and vary by a qua
 | Just its first 100 names | 0.05 s | 36 MB |
 | A million names and 300,000 marks | 1.6 s | 410 MB |
 | 500,000 names that all match | 0.13 s | 44 MB |
+| 10,000 Chinese names, 20,000 marks and a table of 2,000 lines | 0.1 s | 19 MB |
 
 A name is tried against every mark that has nearly its letters. So the search is slow if thousands
 of marks are anagrams of each other: 100,000 names and 20,000 marks, each 20 random a's and b's, take
-30 s.
+30 s. It's also slow if the table's lines overlap so much that they link thousands of the marks'
+letters into one chain. With 2,400 lines of three letters drawn at random from 6,000, those Chinese
+names take 35 s.
 
 ## What's proved and what's tested
 The rules are numbered as in NOTES.md. Each proof covers the runs that finish, so none rules out a

@@ -4,6 +4,7 @@
 //
 // Any choice of classes gives the same report, since each lookalike that does change a skeleton is
 // kept as a rule. The choice only affects speed.
+import graph { UnionFind }
 import masks
 import ./lookalikes { Table }
 import ./names { Name }
@@ -82,13 +83,16 @@ pub fn Alphabet.new(marks: [Name], similar: Table) -> Alphabet {
 
   pairs = similar.pairs()
   counts = Counts(marks, pairs)
+  letters = counts.by_letter.keys().sorted_by(letter => -counts.of(letter))
+  leaders = family_leaders(letters, pairs, counts)
   var alphabet = Alphabet { classes: [], rules: [] }, founded = 0
-  for letter in counts.by_letter.keys().sorted_by(letter => -counts.of(letter)) {
+  for at, letter in letters {
     original = similar.letters_like(letter)
       .filter(other => alphabet.class_of(other) != foreign)
       .filter(other => counts.of(other) >= rarity_to_share * counts.of(letter))
       .max_by(other => counts.of(other))
     class: Class = match original {
+      _ if leaders[at] < at => alphabet.class_of(letters[leaders[at]])
       some(other) if rules_brought(letter, other, similar, counts) <= 1 => alphabet.class_of(other)
       some(_) => ambiguous
       none => {
@@ -103,6 +107,25 @@ pub fn Alphabet.new(marks: [Name], similar: Table) -> Alphabet {
 
   alphabet.rules = alphabet.rules_for(pairs)
   alphabet
+}
+
+// Joins lookalikes into families, each of which the marks use no more than an average class, and
+// returns the position of the first letter in each letter's family. A family shares a class.
+// Otherwise a script with thousands of letters would bring a rule for nearly every two classes.
+fn family_leaders(letters: [Char], pairs: [Lookalike], counts: Counts) -> List<Size> {
+  var families = UnionFind(), uses = letters.map(letter => counts.of(letter))
+  var positions = Map<Char, Size>()
+  for at, letter in letters { positions[letter] = at }
+  max_uses = uses.sum() / class_count
+  for pair in pairs {
+    if pair.from.size > 1 or pair.to.size > 1 { continue }
+    one = families.find(positions[pair.from[0]])
+    other = families.find(positions[pair.to[0]])
+    joint_uses = uses[one] + uses[other]
+    if joint_uses <= max_uses and families.union(one, other) { uses[min(one, other)] = joint_uses }
+  }
+
+  List.filled_by(letters.size, at => families.find(at))
 }
 
 // Returns the lookalikes that change a skeleton, as classes.
