@@ -6,8 +6,18 @@
   adding a mark can move a name out of another mark's group. To see all that is near one mark, run
   the command with that mark alone.
 - **Where does a name's ending begin?** We take the first dot, so `.co.uk` needs no list of
-  suffixes. That assumes registered names and not host names: `login.paypa1.com` is read as `login`.
+  suffixes. That assumes registered names and not host names: `login.paypa1.com` is read as `login`
+  and missed, and `paypal.evil.com` is listed as the mark itself. Likewise the mark `J.P.Morgan` is
+  read as `j`. None of those gets a warning. With a list of real endings we could refuse them.
 - **Is the mark itself, under any ending, a match?** We list it, with no slips.
+- **Is the Greek final `ς` the same letter as `σ`?** We keep them apart, as registries do, and read
+  `Σ` as `σ`, as browsers do. So the mark `ΟΔΟΣ` doesn't match `οδος.gr`, unless the table has the
+  line `σ ς`. Treating them as one would find it, but the slips would no longer spell it exactly.
+- **Should punctuation, symbols and wide letters beyond ASCII be refused?** We take them for letters,
+  so that the table can list any of them. So `“paypa1.com”` in curly quotes and `ｐａｙｐａ１.com`
+  count as checked and don't match, `a.com，paypa1.com` is one name, and the `®` of the mark `PayPal®`
+  uses up a slip. We could instead refuse those that the table doesn't list.
+- **Is a file with no marks a mistake?** We accept it, and report that no name matched.
 
 ## Rules that must always hold
 1. Applying the reported slips to the mark gives exactly the disputed name, apart from its ending.

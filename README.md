@@ -34,11 +34,13 @@ Each name is listed under its closest mark, or under all of them if there's a ti
 letters from 1, in the word to the left of the arrow.
 
 ## Input
-All three files are UTF-8. Blank lines, and lines that begin with `#`, are ignored, and so is case.
+All three files are UTF-8. Blank lines, and lines that begin with `#`, are ignored. So is case,
+except that the Greek final `ς` is a different letter from `σ` and `Σ`.
 
 - **Names:** one registered name on each line, in Unicode or in its `xn--` form. Its ending begins
   at the first dot. With no file, or `-`, the names come from standard input.
-- **Marks:** one on each line, as it would appear in a domain name, so with no spaces.
+- **Marks:** one on each line, as it would appear in a domain name, so with no spaces or `®`. A dot
+  begins its ending, so write `JPMorgan` and not `J.P.Morgan`.
 - **Table:** on each line, a group that all look alike, such as `l 1 i`. An entry is one character,
   or two that are read as one, as in `m rn`.
 
@@ -46,7 +48,7 @@ All three files are UTF-8. Blank lines, and lines that begin with `#`, are ignor
 |-|-|
 | 0 | Every name was checked, whether or not any matched. |
 | 1 | Some lines weren't domain names. Standard error lists them, and the report says it's incomplete. |
-| 2 | An option, a mark or the table is wrong, or a file can't be read. There's no report. |
+| 2 | An option, a mark or the table is wrong, or a file can't be read or changes meanwhile. There's no report. |
 | 3 | The report couldn't be written. |
 
 ## How it works
@@ -104,6 +106,7 @@ they skip. It's also proved that the filter has the first letters of every name 
 a mark. These steps around them are only tested:
 - that the scan turns each line into the right letters, row and skeleton, and asks the filter about
   those
+- that a match has its own line's number and spelling
 - that each name's matches are passed on to be stored, each just once
 - which slips are given, if several are equally short
 
@@ -118,7 +121,8 @@ gets a message, and that a report which counts any says that it's incomplete and
 0. The totals of checked and matched names are only tested.
 
 **Also only tested:** what the parser takes for a name, Punycode, reading the marks, cutting the
-list into sections, collecting every section's findings, and writing the groups out in order.
+list into sections, noticing that it has changed, collecting every section's findings, and writing
+the groups out in order.
 
 The tests compare the search with a plain model, and the scan and the whole report with plain
 versions. Their drawn inputs have marks of up to 63 letters, more letters than classes, and tables
