@@ -1,18 +1,10 @@
 # Notes
 
 ## Open questions
-- **Is a name that is one slip from one mark and two from another listed under both?** We list it
-  only under the closest, since "a name reachable in one slip is never explained with two". So
-  adding a mark can move a name out of another mark's group. To see all that is near one mark, run
-  the command with that mark alone.
 - **Where does a name's ending begin?** We take the first dot, so `.co.uk` needs no list of
   suffixes. That assumes registered names and not host names: `login.paypa1.com` is read as `login`
   and missed, and `paypal.evil.com` is listed as the mark itself. Likewise the mark `J.P.Morgan` is
   read as `j`. None of those gets a warning. With a list of real endings we could refuse them.
-- **Is the mark itself, under any ending, a match?** We list it, with no slips.
-- **Is the Greek final `ς` the same letter as `σ`?** We keep them apart, as registries do, and read
-  `Σ` as `σ`, as browsers do. So the mark `ΟΔΟΣ` doesn't match `οδος.gr`, unless the table has the
-  line `σ ς`. Treating them as one would find it, but the slips would no longer spell it exactly.
 - **Should punctuation, symbols and wide letters beyond ASCII be refused?** We take them for letters,
   so that the table can list any of them. So `“paypa1.com”` in curly quotes and `ｐａｙｐａ１.com`
   count as checked and don't match, `a.com，paypa1.com` is one name, and the `®` of the mark `PayPal®`
@@ -28,6 +20,11 @@
 6. A line that couldn't be checked is never passed over in silence.
 
 ## Other rules
+- A name is listed only under its closest marks, so adding a mark can move a name out of another
+  mark's group. To see all that is near one mark, run the command with that mark alone.
+- The mark itself, under any ending, is a match with no slips.
+- The Greek final `ς` is a different letter from `σ`, and `Σ` is read as `σ`. So the mark `ΟΔΟΣ`
+  doesn't match `οδος.gr`, unless the table has the line `σ ς`.
 - A swap is of two neighbors. Adding any other letter isn't a slip, so `paypals` isn't a match.
 - The second slip may change what the first one made, so `m` can become `rn` and then `n`.
 - Where several explanations are equally short, the report gives one whose first slip is leftmost.
