@@ -74,6 +74,71 @@ test "a missing file, a bad table or a bad mark gives no report" with scenarios 
   })
 }
 
+// Checks the names against these marks, with digits that look like letters.
+fn run_on(marks: Str, disputed: Str, similar: Str = "l 1\no 0\n") -> CommandResult {
+  for (path, text) in [("marks", marks), ("table", similar), ("names", disputed)] {
+    write_file(path, text)
+  }
+
+  run_command("{command} names")
+}
+
+const one_for_l = "    paypal -> paypa1: replace \"l\" with \"1\" at position 6\n"
+
+test "a host name isn't passed as checked, or taken for the mark itself" with scenarios {
+  disputed = """
+    login.paypa1.com
+    paypal.evil.com
+    paypal..com
+    paypa1.com
+    mail.weather.co.uk
+    weather.gouv.fr
+    paypa1.uk.com
+    paypa1.com..
+    xn--pypal-4ve.evil.com
+    paypa1.c0.uk
+
+    """
+  message = "give the registered name, with an ending like .com or .co.uk"
+  complaints = [1, 2, 3, 5, 6, 7, 8, 9, 10].map(at => "lookalike: names, line {at}: {message}\n")
+  with_tool(() => {
+    expect run_on("PayPal\n", disputed) == CommandResult {
+      exit_code: 1,
+      stdout: "PayPal: 1 name\n  paypa1.com (line 4): 1 slip\n{one_for_l}\n"
+        + "Checked 1 name, and 1 matched.\nINCOMPLETE: 9 lines couldn't be checked.\n",
+      stderr: complaints.join(""),
+    }
+  })
+}
+
+test "a mark isn't cut short at a dot that can't begin an ending" with scenarios {
+  with_tool(() => {
+    expect run_on("PayPal\nJ.P.Morgan\n", "jpmorgan.com\njj.com\n")
+      == refusal("marks, line 2: write the mark without dots, except in an ending like .co.uk")
+  })
+}
+
+test "an ending may have two short parts, and a dot after it" with scenarios {
+  disputed = "paypal\npaypal.\npaypal.com.\npaypal.COM.AU\npaypal.xn--p1ai\npaypa1.co.uk.\r\n"
+    + "login.ibm.de\n"
+  stdout = """
+    PayPal.co.uk: 6 names
+      paypal (line 1): the mark itself
+      paypal. (line 2): the mark itself
+      paypal.com. (line 3): the mark itself
+      paypal.COM.AU (line 4): the mark itself
+      paypal.xn--p1ai (line 5): the mark itself
+      paypa1.co.uk. (line 6): 1 slip
+    {one_for_l}
+    Checked 7 names, and 6 matched.
+
+    """
+  with_tool(() => {
+    expect run_on("PayPal.co.uk\n", disputed) == CommandResult { stdout }
+    expect run_command(command, input: disputed) == CommandResult { stdout }
+  })
+}
+
 test "a reader that goes away ends the tool with 141" with scenarios {
   with_tool(() => {
     process = start_command("{command} names")
@@ -134,11 +199,7 @@ test "whenever a file changes, the report is about one version of it, or there's
 }
 
 fn check_report(marks: Str, similar: Str, disputed: Str) {
-  for (path, text) in [("marks", marks), ("table", similar), ("names", disputed)] {
-    write_file(path, text)
-  }
-
-  expect run_command("{command} names").stdout
+  expect run_on(marks, disputed, similar).stdout
     == plain.report(marks.lines().map(name_of), table_of(similar), disputed)
 }
 
