@@ -247,6 +247,12 @@ table Line | text: Str           | is_name: Bool | is_bad: Bool {
   host     | "www.zzzzzzzz.com"  | false         | true
   damaged  | "xn--zzzzzzzz-.com" | false         | true
   no_label | ".zzzzzzzz"         | false         | true
+  sub_host | "zzzzzzzz.acme.com" | false         | true
+  gap      | "acme..com"         | false         | true
+}
+
+fn listed_lines(run: CommandResult) -> List<Int?> {
+  run.stderr.lines().map(line => (line.cut_text(", line ").1 else "").cut(':').0.to_int())
 }
 
 test "each line is counted as checked, listed as unchecked or blank" (kinds: List<Line>)
@@ -267,8 +273,68 @@ test "each line is counted as checked, listed as unchecked or blank" (kinds: Lis
     expect run.stdout == plain.report([name_of("Acme")], table_of("m rn\ne é"), text)
     expect run.stdout.contains("Checked {lines.count(line => line.is_name).with_commas()} name")
     expect run.exit_code == Int(not bad_numbers.is_empty())
-    listed =
-      run.stderr.lines().map(line => (line.cut_text(", line ").1 else "").cut(':').0.to_int())
-    expect listed == bad_numbers.map(number => some(number))
+    expect listed_lines(run) == bad_numbers.map(number => some(number))
+  })
+}
+
+// What may follow a dot, and whether it can be the first or the second part of an ending of two.
+table Part | text: Str  | can_lead: Bool | can_follow: Bool {
+  empty    | ""         | false          | false
+  one      | "a"        | false          | false
+  two      | "Uk"       | true           | true
+  three    | "coM"      | true           | false
+  four     | "gouv"     | false          | false
+  digit    | "c0"       | false          | false
+  hyphen   | "a-b"      | false          | false
+  encoded  | "xn--p1ai" | false          | false
+  accented | "é"        | false          | false
+}
+
+fn is_allowed(parts: [Part]) -> Bool {
+  match parts[..parts.size - Int(parts.last() == :empty)] {
+    [] => true
+    [only] => only != :empty
+    [first, second] => first.can_lead and second.can_follow
+    else => false
+  }
+}
+
+fn endings_of_up_to(count: Size) -> List<List<Part>> {
+  if count == 0 { return [[]] }
+  [List<Part>()] + endings_of_up_to(count - 1).flat_map(rest => Part.all.map(part => [part] + rest))
+}
+
+fn spell(label: Str, parts: [Part]) -> Text {
+  "{label}{parts.map(part => ".{part.text}").join("")}"
+}
+
+test "a name is checked just if its ending is allowed, however near it is to a mark"
+    with scenarios {
+  set_time_limit(120s)
+  (label, line_end) = (each("acme", "zzzzzzzz", "xn--acm-dma", "acmé"), each("\n", "\r\n"))
+  endings = endings_of_up_to(3)
+  text = endings.map(parts => spell(label, parts) + line_end).join("")
+  refused = List.filled_by(endings.size, at => at + 1).filter(at => not is_allowed(endings[at - 1]))
+  checked = endings.size - refused.size
+  matched = if label == "zzzzzzzz" { 0 } else { checked }
+  with_tool(() => {
+    for run in [run_on("Acme", text, "e é"), run_command(command, input: text)] {
+      expect run.exit_code == 1 and listed_lines(run) == refused.map(number => some(number))
+      expect run.stdout.contains("\nChecked {checked} names, and {matched} matched.\n")
+    }
+  })
+}
+
+test "a mark is accepted just if its ending is allowed" with scenarios {
+  set_time_limit(120s)
+  with_tool(() => {
+    for parts in endings_of_up_to(2) {
+      run = run_on("Other\n{spell("Acme", parts)}", "acme.com")
+      if is_allowed(parts) {
+        expect run.exit_code == 0 and run.stdout.ends_with("and 1 matched.\n")
+      } else {
+        expect run.exit_code == 2 and run.stdout.is_empty() and listed_lines(run) == [2]
+      }
+    }
   })
 }

@@ -48,6 +48,18 @@ pub spec fn is_plain_name(line: [u8]) -> Bool {
     and not begins_with(line, "xn--")
 }
 
+// True if what follows the label, apart from a last dot, is nothing, or like .com, or like .co.uk.
+pub spec fn has_allowed_ending(name: [u8]) -> Bool {
+  dot = name.find_or_end('.')
+  end = name.size - Int(name.last() == '.')
+  is_one_part = end - dot > 1 and every at in dot + 1..end { name[at] != '.' }
+  is_two_parts = (end - dot is 6 | 7) and every at in dot + 1..end {
+    if at == end - 3 { name[at] == '.' } else { name[at].is_letter() }
+  }
+
+  dot == end or is_one_part or is_two_parts
+}
+
 pub spec fn begins_with(line: [u8], prefix: [u8]) -> Bool {
   prefix.size <= line.size and every at, byte in prefix { line[at].lower_ascii() == byte }
 }
@@ -55,6 +67,7 @@ pub spec fn begins_with(line: [u8], prefix: [u8]) -> Bool {
 // The same, but the name as it's written is borrowed from the line.
 pub fn parse_in_place(line: [u8]) -> (Str, Label)? {
   claim if is_plain_name(line) { succeeds and result is not none }
+  claim if succeeds and result is some((name, _)) { has_allowed_ending(name) }
 
   written = try content(line)
   check_characters(written)

@@ -13,6 +13,12 @@ test "the ending begins at the first dot" {
   expect label_of(each("www.com", "www.com.")) == "www"
 }
 
+test "no host name hides a registered label of four letters or more" {
+  host = each("a", "login", "xn--bcher-kva", "é", "a.b", "a.co.uk")
+  label = each("visa", "paypa1", "xn--pypal-4ve", "яндекс")
+  expect parse("{host}.{label}{each(".de", ".com", ".com.", ".co.uk")}") fails _
+}
+
 test "a name keeps its spelling, but is compared without case" {
   expect parse("\u{feff} AcMe.COM\r") == Name { written: "AcMe.COM", label: "acme".char_list() }
   expect label_of("ΟΔΟς.gr") == "οδος"

@@ -9,6 +9,7 @@ import subprocess
 NAME_COUNT = 2_000_000
 GROUPS = [["m", "rn"], ["l", "1", "i"], ["o", "0", "о"], ["a", "а"], ["e", "é"]]
 PAIRS = [(a, b) for group in GROUPS for a in group for b in group if a != b]
+BAD_ENDINGS = [" not a name", ".evil.com", ".uk.com", ".a.co.uk", ".c0.uk", "..com", ".com..", ".."]
 
 
 def after_one_slip(word):
@@ -68,7 +69,7 @@ def read_report(groups):
 def as_registered(label):
     if not label.isascii():
         label = "xn--" + label.encode("punycode").decode()
-    return label + random.choice([".com", ".co.uk"])
+    return label + random.choice([".com", ".co.uk", ".com.", ".COM.AU."])
 
 
 def save(path, lines):
@@ -104,11 +105,13 @@ assert sorted(read_report(groups)) == sorted(expected)
 assert totals == f"Checked {NAME_COUNT:,} names, and {matched:,} matched.\n", totals
 
 # A pipe is cut into sections in another way. Bad lines are listed in order, whichever core met them.
-bad_lines = range(10, NAME_COUNT, 40_000)
+bad_lines = range(10, NAME_COUNT, 400)
 for number in bad_lines:
-    names[number - 1] = "not a name"
+    label = random.choice([labels[number - 1], random.choice(marks), "xn--bcher-kva"])
+    names[number - 1] = label + random.choice(BAD_ENDINGS)
 save("names", names)
 for path, piped in [("names", None), ("-", "\n".join(names))]:
     run = subprocess.run(command[:-1] + [path], input=piped, capture_output=True, encoding="utf-8")
     assert run.returncode == 1 and run.stdout.split("\n\n")[:-1] == groups, path
     assert re.findall(r"line (\d+):", run.stderr) == [str(number) for number in bad_lines], path
+    assert f"\nChecked {NAME_COUNT - len(bad_lines):,} names," in run.stdout, path
