@@ -1,10 +1,6 @@
 # Notes
 
 ## Open questions
-- **Where does a name's ending begin?** We take the first dot, so `.co.uk` needs no list of
-  suffixes. That assumes registered names and not host names: `login.paypa1.com` is read as `login`
-  and missed, and `paypal.evil.com` is listed as the mark itself. Likewise the mark `J.P.Morgan` is
-  read as `j`. None of those gets a warning. With a list of real endings we could refuse them.
 - **Should punctuation, symbols and wide letters beyond ASCII be refused?** We take them for letters,
   so that the table can list any of them. So `“paypa1.com”` in curly quotes and `ｐａｙｐａ１.com`
   count as checked and don't match, `a.com，paypa1.com` is one name, and the `®` of the mark `PayPal®`
@@ -17,7 +13,7 @@
 3. A name equally close to several marks is listed under all of them.
 4. No name within two slips of a mark is left out.
 5. A letter is only ever replaced by something that the staff's table says looks like it.
-6. A line that couldn't be checked is never passed over in silence.
+6. A line that couldn't be checked is never passed over in silence, or counted as checked.
 
 ## Other rules
 - A name is listed only under its closest marks, so adding a mark can move a name out of another
@@ -43,6 +39,6 @@
   counts as a letter.
 - Lines end with LF or CR LF. A comment with any other line break or a byte order mark inside it is
   refused, like a bad line, since it may be hiding names.
-- A name such as `www.acme.com` is reported as unchecked, and isn't read as `www`.
+- A name such as `www.co.uk` is refused, though its ending is allowed, and isn't read as `www`.
 - If the file of names changes while it's read, even by growing, there's no report and the exit code
   is 2. That's judged by its size and time, so it can't be seen through a pipe.

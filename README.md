@@ -37,17 +37,30 @@ letters from 1, in the word to the left of the arrow.
 All three files are UTF-8. Blank lines, and lines that begin with `#`, are ignored. So is case,
 except that the Greek final `ς` is a different letter from `σ` and `Σ`.
 
-- **Names:** one registered name on each line, in Unicode or in its `xn--` form. Its ending begins
-  at the first dot. With no file, or `-`, the names come from standard input.
+- **Names:** one registered name on each line, in Unicode or in its `xn--` form. With no file, or
+  `-`, the names come from standard input.
 - **Marks:** one on each line, as it would appear in a domain name, so with no spaces or `®`. A dot
   begins its ending, so write `JPMorgan` and not `J.P.Morgan`.
 - **Table:** on each line, a group that all look alike, such as `l 1 i`. An entry is one character,
   or two that are read as one, as in `m rn`.
 
+The ending of a name or a mark begins at its first dot. Apart from one dot at the very end, it has
+to be one of these:
+- nothing
+- one part that isn't empty, such as `.com` or `.xn--p1ai`
+- two parts, of two or three ASCII letters and then of exactly two, such as `.co.uk` or `.COM.AU`
+
+Anything else is refused, such as the host name `login.paypa1.com`, and so is `www.` before a name.
+A refused name is listed as unchecked, and a refused mark stops the run.
+
+No line can show for sure where its ending begins, so that rule has limits. `login.ibm.de` is still
+read as `login`, and the mark `Dr.Pepper` as `dr`, with no warning. A real name such as
+`acme.gouv.fr` is refused. To check it, shorten its ending, as in `acme.fr`.
+
 | Exit code | Meaning |
 |-|-|
 | 0 | Every name was checked, whether or not any matched. |
-| 1 | Some lines weren't domain names. Standard error lists them, and the report says it's incomplete. |
+| 1 | Some lines were refused. Standard error lists them, and the report says it's incomplete. |
 | 2 | An option, a mark or the table is wrong, or a file can't be read or changes meanwhile. There's no report. |
 | 3 | The report couldn't be written. |
 
@@ -115,13 +128,14 @@ different entries that share a line of the table, and no other. Splitting a line
 and folding their case, are only tested.
 
 **No line is passed over (rule 6).** It's proved that the scan counts every line that it's given,
-and lists each one that the parser would refuse. The exception is a line that begins with `xn--`,
-which the scan may decode by itself, and that's only tested. It's also proved that each listed line
-gets a message, and that a report which counts any says that it's incomplete and doesn't exit with
-0. The totals of checked and matched names are only tested.
+and lists each one that the parser would refuse. The exception is a short ASCII line that begins
+with `xn--` and has an ending that's allowed. The scan may decode that by itself, which is only
+tested. It's proved that the parser accepts no name or mark whose ending isn't allowed. It's also
+proved that each listed line gets a message, and that a report which counts any says that it's
+incomplete and doesn't exit with 0. The totals of checked and matched names are only tested.
 
-**Also only tested:** what the parser takes for a name, Punycode, reading the marks, cutting the
-list into sections, noticing that it has changed, collecting every section's findings, and writing
+**Also only tested:** what else the parser takes for a name, Punycode, reading the marks, cutting
+the list into sections, noticing that it has changed, collecting every section's findings, and writing
 the groups out in order.
 
 The tests compare the search with a plain model, and the scan and the whole report with plain

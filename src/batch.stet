@@ -41,7 +41,7 @@ pub fn Batch.name_count(self) -> Size { @line_count - @blank_count - @unchecked.
 pub spec fn Batch.accounts_for(self, line: [u8], line_number: Int) -> Bool {
   (line.size <= 1 << 48 and names.parse_in_place(line) succeeds)
     or @unchecked.any(listed => listed.line_number == line_number)
-    or names.begins_with(line, "xn--") and @entries.any(entry => entry.line_number == line_number)
+    or names.is_encoded_line(line) and @entries.any(entry => entry.line_number == line_number)
 }
 
 // True if this has all the lines that `earlier` did.

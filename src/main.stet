@@ -47,7 +47,7 @@ fn read_marks(file: cli.File) -> List<Name> {
   text = io.read(file.path())
   (lines, file_name) = (text.split('\n').list(), file.text())
   parsed = parallel.filled_by(lines.size, at => names.parse(lines[at]) catch problem {
-    fail BadLine { message: about_line(file_name, at + 1, problem.message()) }
+    fail BadLine { message: about_line(file_name, at + 1, problem.message_for_mark()) }
   })
 
   var spellings = Set<Str>(), is_first = List<Bool>(), marks = List<Name>()

@@ -10,7 +10,14 @@ pub type Label = List<Char> where 1 <= it.size <= max_letters
 // A mark or a disputed name. `written` is how its file spells it.
 pub data Name { written: Text, label: Label }
 
-pub type Problem = not_utf8 | forbidden(Char) | no_label | too_long | bad_punycode | host_name
+pub type Problem =
+  | not_utf8
+  | forbidden(Char)
+  | no_label
+  | too_long
+  | bad_punycode
+  | host_name
+  | bad_ending
 
 pub fn Problem.message(self) -> Text {
   match self {
@@ -22,7 +29,13 @@ pub fn Problem.message(self) -> Text {
     :too_long => "there are more than {max_letters} letters before the ending"
     :bad_punycode => "what follows xn-- isn't a valid international name"
     :host_name => "give the registered name, without www."
+    :bad_ending => "give the registered name, with an ending like .com or .co.uk"
   }
+}
+
+pub fn Problem.message_for_mark(self) -> Text {
+  if self is not :bad_ending { return @message() }
+  "write the mark without dots, except in an ending like .co.uk"
 }
 
 // Reads a line that holds one name. Returns none for a blank line or a comment.
@@ -31,13 +44,15 @@ pub fn parse(line: [u8]) -> Name? {
   Name { written, label }
 }
 
-// A short line of ASCII letters, digits, hyphens and dots, which may end with a CR.
+// A short line of ASCII letters, digits, hyphens and dots, with an ending that's allowed. It may
+// end with a CR.
 pub spec fn is_simple_line(line: [u8]) -> Bool {
-  line.size <= max_letters and every at, byte in line {
-    (byte is 'a'..='z' | 'A'..='Z' | '0'..='9' | '-' | '.')
-      or (byte == '\r' and at == line.size - 1)
-  }
+  line.size <= max_letters
+    and (every byte in without_cr(line) { byte is 'a'..='z' | 'A'..='Z' | '0'..='9' | '-' | '.' })
+    and has_allowed_ending(without_cr(line))
 }
+
+pub spec fn without_cr(line: [u8]) -> [u8] { line[..line.size - Int(line.last() == '\r')] }
 
 // The scan takes such a line for a name, without parsing it.
 pub spec fn is_plain_name(line: [u8]) -> Bool {
@@ -46,6 +61,11 @@ pub spec fn is_plain_name(line: [u8]) -> Bool {
     and line[0] is not '.' | '\r'
     and not begins_with(line, "www.")
     and not begins_with(line, "xn--")
+}
+
+// The scan may decode such a line by itself.
+pub spec fn is_encoded_line(line: [u8]) -> Bool {
+  is_simple_line(line) and begins_with(line, "xn--")
 }
 
 // True if what follows the label, apart from a last dot, is nothing, or like .com, or like .co.uk.
@@ -60,7 +80,7 @@ pub spec fn has_allowed_ending(name: [u8]) -> Bool {
   dot == end or is_one_part or is_two_parts
 }
 
-pub spec fn begins_with(line: [u8], prefix: [u8]) -> Bool {
+spec fn begins_with(line: [u8], prefix: [u8]) -> Bool {
   prefix.size <= line.size and every at, byte in prefix { line[at].lower_ascii() == byte }
 }
 
@@ -77,18 +97,24 @@ pub fn parse_in_place(line: [u8]) -> (Str, Label)? {
   }
 
   if first.is_empty() { fail Problem.no_label }
+  if ending is some(rest) and not is_ending(rest) { fail Problem.bad_ending }
   is_punycode = first.first_bytes(4).equals_no_case_ascii("xn--")
   letters = if is_punycode { decode_label(first[4..]) } else { fold(first) }
   (written, Label.of(letters) else fail Problem.too_long)
+}
+
+// True if this may follow a name's first dot. More than this could be the rest of a host name.
+fn is_ending(rest: [u8]) -> Bool {
+  (first, second) = (rest.strip_suffix(".") else rest).cut('.')
+  last = second else return rest.is_empty() or not first.is_empty()
+  2 <= first.size <= 3 and last.size == 2 and first.all(u8.is_letter) and last.all(u8.is_letter)
 }
 
 // Returns a line without the space around it, or none for a blank line or a comment. Any line may
 // begin with a byte order mark, since lists get joined together.
 pub fn content(line: [u8]) -> Str? {
   claim if is_plain_name(line) {
-    succeeds
-      and result is some(kept)
-      and kept.bytes == line[..line.size - Int(line[line.size - 1] == '\r')]
+    succeeds and result is some(kept) and kept.bytes == without_cr(line)
   }
 
   text = line.utf8() else fail Problem.not_utf8

@@ -1,6 +1,7 @@
 // Reads lines of names, and keeps the few that the filter of heads lets through. Most lines are
-// simple: short and plain ASCII, so that only their case needs folding. Those take a few vector
-// instructions each. The rest go to `names.parse`, which defines what every line means.
+// simple: short and plain ASCII, with an ending that's allowed, so that only their case needs
+// folding. Those take a few vector instructions each. The rest go to `names.parse`, which defines
+// what every line means.
 part proofs/scanning
 
 import masks
@@ -16,6 +17,7 @@ import ./skeletons { Alphabet, Class, no_letter }
 
 const block_size = 64
 const look_ahead = 2 * block_size + head_size  // The lines in a block are read this far from it.
+const ending_reach = 8  // From its first dot, ".com.au." reaches this far to the end of its line.
 
 // A block's first few line feeds are handled whether or not it has them, which beats a branch.
 const usual_lines_per_block = 5
@@ -227,7 +229,7 @@ simd fn Scanner.find_lines(self, text: [u8], start: Size, wanted: Spots, edit ru
   claim run.count <= lines_per_run + block_size and run.starts[0] == start and run.is_in(text)
 
   simd512.enable()
-  var count: Size = 0, base = start, unfinished = 0
+  var count: Size = 0, base = start, unfinished = 0, is_after_dot = false
   (run.starts[0], run.heads[0]) = (start, text[start..].first_items(head_size).load_le64_padded())
   words = @filter.words[..]
   while count < lines_per_run and base + look_ahead <= text.size {
@@ -235,17 +237,18 @@ simd fn Scanner.find_lines(self, text: [u8], start: Size, wanted: Spots, edit ru
       and count <= lines_per_run + block_size
       and run.starts[0] == start
     invariant run.has_reached(text, count, base, unfinished)
+    invariant is_after_dot == follows_dot(text, base)
 
     for ahead in 0..fetches_per_block { words.prefetch(wanted.slots[count + ahead]) }
     spec before = run
     block = text[base..base + look_ahead]
     row = rows.load<block_size>(block)
     feeds = masks.bitmask_x64(lane => row[lane] == '\n')
-    odd = odd_lanes(block, row, feeds)
+    odd = odd_lanes(block, row, feeds) | extra_dots(text, base, feeds, edit is_after_dot)
     run.note_lines(count, block, base, feeds)
     spec noted = run
 
-    // A line isn't simple if it overflows a row, or has an odd byte.
+    // A line isn't simple if it overflows a row, or has an odd byte or an extra dot.
     if unfinished + masks.first_set_bit(feeds) >= max_width { run.heads[count] = 0 }
     spec measured = run
     run.note_odd_bytes(count, feeds, odd)
@@ -268,6 +271,56 @@ inline fn odd_lanes(block: [u8], row: [u8; block_size], feeds: u64) -> u64 {
   odd = ~(feeds | masks.bitmask_x64(lane => is_simple(row[lane])))
   if odd == 0 { return 0 }
   odd & ~masks.bitmask_x64(lane => (row[lane] == '\r') & (block[lane + 1] == '\n'))
+}
+
+// Returns a bit for each of a block's dots that's before another, or that counts and isn't its
+// line's first to do so. A line with no such dot has an ending that's allowed.
+inline fn extra_dots(text: [u8], base: Size, feeds: u64, edit is_after_dot: Bool) -> u64 {
+  proved require base + look_ahead <= text.size and is_after_dot == follows_dot(text, base)
+  proved require every lane in 0..block_size { has_bit(feeds, lane) == (text[base + lane] == '\n') }
+  claim every lane in 0..block_size { has_bit(result, lane) == is_extra_dot(text, base + lane) }
+  claim is_after_dot == follows_dot(text, base + block_size) and (result & feeds) == 0
+
+  doubled = masks.bitmask_x64(lane => (text[base + lane] == '.') & (text[base + lane + 1] == '.'))
+  (early, late) = (counted_dots(text, base), counted_dots(text, base + ending_reach))
+  counted = (early & ((1 << ending_reach) - 1)) | (late <<% ending_reach)
+  prove every lane in 0..block_size { has_bit(counted, lane) == dot_counts(text, base + lane) }
+  after_dots = spread_to_feeds(counted, feeds, edit is_after_dot)
+  proof spread_follows_dots(text, base, counted, feeds, after_dots)
+  doubled | (counted & after_dots)
+}
+
+// Returns a bit for each dot that counts, which is any that doesn't end its line or begin an ending
+// like .co.uk. That depends on the bytes after it, so the last few lanes can't be trusted.
+inline fn counted_dots(text: [u8], base: Size) -> u64 {
+  proved require base + block_size <= text.size
+  claim every lane in 0..block_size - ending_reach {
+    has_bit(result, lane) == dot_counts(text, base + lane)
+  }
+
+  row = rows.load<block_size>(text[base..])
+  dots = masks.bitmask_x64(lane => row[lane] == '.')
+  letters = masks.bitmask_x64(lane => (row[lane] | lower_case_bit) is 'a'..='z')
+  line_ends = masks.bitmask_x64(lane => row[lane] <= '\r')
+
+  name_ends = line_ends | (dots & (line_ends >> 1))
+  before_letters = dots & (letters >> 1) & (letters >> 2)
+  countries = before_letters & (name_ends >> 3)
+  two_parts = before_letters & ((countries >> 3) | ((letters >> 3) & (countries >> 4)))
+  dots & ~(name_ends | two_parts)
+}
+
+// Returns a bit for each lane that comes after one of these dots, up to its line's feed. `carry`
+// passes that on from one block to the next.
+inline fn spread_to_feeds(dots: u64, feeds: u64, edit carry: Bool) -> u64 {
+  proved require (dots & feeds) == 0
+  claim result == (((result | dots) & ~feeds) <<% 1) | u64(old carry)
+  claim carry == has_bit((result | dots) & ~feeds, block_size - 1)
+
+  // In this sum, a dot starts a carry that only a line feed can stop.
+  spread = (~feeds +% dots +% u64(carry)) ^ ~feeds ^ dots
+  carry = ((spread | dots) & ~feeds) >> (block_size - 1) == 1
+  spread
 }
 
 // Notes the line after each of a block's line feeds. Those lines follow the one numbered `last`.

@@ -50,6 +50,7 @@ table Fragment    | text: Str {
   long            | "abcdefghijklmnopqrstuvwxyz-0123"
   dot             | "."
   ending          | ".com\n"
+  country         | ".uK"
   line_feed       | "\n"
   carriage_return | "\r"
   space           | " "
@@ -91,13 +92,34 @@ test "agrees wherever a line falls in a block, and at the end of a run" {
   }
 }
 
-test "ordinary lines take the quick path" {
-  text = "{each("AcMe.co.uk", "acme.com\r")}\n".pad_end(look_ahead)
-  var run = Run {}, spots = Spots {}
+test "agrees on every ending of a few dots, letters and digits" {
+  var endings: List<Text> = ["."], lines = List<Text>()
+  for _ in 0..8 {
+    endings = endings.flat_map(ending => ["{ending}.", "{ending}a", "{ending}1"])
+    lines += endings.map(ending => "acme{ending}")
+  }
+
+  check_scan(lines.join(each("\n", "\r\n")))
+}
+
+test "agrees wherever a line's dots fall, in one block or in two" {
+  ending = each(".com.au.", ".com.au.x", ".co.uk.co.uk", ".a.co.uk", "..", ".{"b".repeat(50)}.de")
+  (label, scanner) = (each("acme", "xn--acm-dma"), make_scanner())
+  for size in 0..=block_size {
+    check_scan("{"\n".repeat(size)}{label}{ending}\nacme.com", scanner)
+  }
+}
+
+test "ordinary lines take the quick path, wherever they fall in a block" {
+  line = each("AcMe.co.uk", "acme.com\r", "acme.", "acme.com.", "acme.COM.AU.\r", "acme.xn--p1ai")
   scanner = make_scanner()
-  scanner.find_lines(text, 0, spots, edit run)
-  scanner.find_spots(run, edit spots)
-  expect run.count == 1 and spots.bits[0] != 0
+  for size in 1..block_size {
+    text = "{"a".repeat(size)}\n{line}\n{line}\n{"#".repeat(look_ahead)}"
+    var run = Run {}, spots = Spots {}
+    scanner.find_lines(text, 0, spots, edit run)
+    scanner.find_spots(run, edit spots)
+    expect run.count == 3 and spots.bits[..3].all(bits => bits != 0)
+  }
 }
 
 test "agrees on international names, and on any one byte of damage to them" {

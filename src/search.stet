@@ -112,11 +112,11 @@ pub fn Searcher.search(self, text: [u8], edit out: Collector) {
   claim if (old out).suits(@inquiry) { out.suits(@inquiry) }
   claim out.tally.lines == old out.tally.lines + lines.count(text)
 
-  // A line that isn't a name is listed, though the scan has its own way to decode xn-- names.
+  // A line that isn't a name is listed, though the scan has its own way to decode simple xn-- ones.
   claim (old out.unchecked).is_prefix_of(out.unchecked)
   claim every start in 0..text.size {
     line = lines.line_at(text, start)
-    if (start == 0 or text[start - 1] == '\n') and not names.begins_with(line, "xn--") {
+    if (start == 0 or text[start - 1] == '\n') and not names.is_encoded_line(line) {
       line_number = old out.tally.lines + lines.number_at(text, start) + 1
       names.parse_in_place(line) succeeds
         or out.unchecked.any(listed => listed.line_number == line_number)

@@ -51,6 +51,71 @@ spec fn is_odd(text: [u8], at: Int) -> Bool {
     and not (byte == '\r' and text.get(at + 1) == '\n')
 }
 
+spec fn is_flaw(text: [u8], at: Int) -> Bool { is_odd(text, at) or is_extra_dot(text, at) }
+
+spec fn is_extra_dot(text: [u8], at: Int) -> Bool {
+  (is_dot(text, at) and is_dot(text, at + 1)) or (dot_counts(text, at) and follows_dot(text, at))
+}
+
+// True if the line has a dot that counts before this byte.
+spec fn follows_dot(text: [u8], at: Int) -> Bool {
+  0 < at <= text.size
+    and text[at - 1] != '\n'
+    and (dot_counts(text, at - 1) or follows_dot(text, at - 1))
+}
+
+spec fn dot_counts(text: [u8], at: Int) -> Bool {
+  has_two_parts = is_before_letters(text, at)
+    and (is_country(text, at + 3) or (is_letter(text, at + 3) and is_country(text, at + 4)))
+  is_dot(text, at) and not ends_name(text, at) and not has_two_parts
+}
+
+spec fn is_country(text: [u8], at: Int) -> Bool {
+  is_before_letters(text, at) and ends_name(text, at + 3)
+}
+
+spec fn is_before_letters(text: [u8], at: Int) -> Bool {
+  is_dot(text, at) and is_letter(text, at + 1) and is_letter(text, at + 2)
+}
+
+spec fn ends_name(text: [u8], at: Int) -> Bool {
+  ends_line(text, at) or (is_dot(text, at) and ends_line(text, at + 1))
+}
+
+spec fn is_dot(text: [u8], at: Int) -> Bool { 0 <= at < text.size and text[at] == '.' }
+spec fn is_letter(text: [u8], at: Int) -> Bool { 0 <= at < text.size and text[at].is_letter() }
+spec fn ends_line(text: [u8], at: Int) -> Bool { 0 <= at < text.size and text[at] <= '\r' }
+
+proof fn spread_follows_dots(text: [u8], base: Int, dots: u64, feeds: u64, spread: u64) {
+  require 0 <= base, base + block_size <= text.size
+  require every lane in 0..block_size {
+    has_bit(dots, lane) == dot_counts(text, base + lane)
+      and has_bit(feeds, lane) == (text[base + lane] == '\n')
+  }
+
+  require spread == (((spread | dots) & ~feeds) <<% 1) | u64(follows_dot(text, base))
+  claim every lane in 0..block_size { has_bit(spread, lane) == follows_dot(text, base + lane) }
+}
+
+// The bytes from `start` to `end` are a line, without its CR or its line feed.
+proof fn ending_is_allowed(text: [u8], start: Int, end: Int) {
+  require 0 <= start <= end < text.size, ends_line(text, end)
+  require every at in start..end { not ends_line(text, at) and not is_extra_dot(text, at) }
+  claim names.has_allowed_ending(text[start..end])
+
+  dot = start + text[start..end].find_or_end('.')
+  if dot < end and dot_counts(text, dot) {
+    prove every at in dot + 1..=end { follows_dot(text, at) }
+
+    // Any later dot that isn't the last byte would count, or else would lead to one that does.
+    prove every at in dot + 1..end - 1 { not is_dot(text, at) } by {
+      prove not dot_counts(text, at)
+      prove if at + 3 < end { not dot_counts(text, at + 3) }
+      prove if at + 4 < end { not dot_counts(text, at + 4) }
+    }
+  }
+}
+
 // True if the lines up to `last` are as they were, and so many of a block's follow them.
 spec fn Run.has_noted(
   self,
@@ -93,7 +158,7 @@ spec fn Run.has_reached(self, text: [u8], last: Int, base: Int, unfinished: Int)
     and (@heads[last] == 0 or unfinished == base - @starts[last])
     and (last == 0 or base + head_size <= text.size)
     and every at in @starts[0]..base {
-      if is_odd(text, at) { @heads.get(lines.number_at(text, at) - first) == 0 }
+      if is_flaw(text, at) { @heads.get(lines.number_at(text, at) - first) == 0 }
     }
 }
 
@@ -129,7 +194,8 @@ proof fn block_is_read(
   spec block = text[base..base + look_ahead]
 
   require every lane in 0..block_size {
-    has_bit(feeds, lane) == (block[lane] == '\n') and has_bit(odd, lane) == is_odd(block, lane)
+    has_bit(feeds, lane) == (block[lane] == '\n')
+      and has_bit(odd, lane) == (is_odd(block, lane) or is_extra_dot(text, base + lane))
   }
 
   require noted.has_noted(before, last, block, base, feeds, feeds.count_ones())
@@ -170,7 +236,7 @@ proof fn block_is_read(
   }
 
   prove every at in before.starts[0]..base {
-    if is_odd(text, at) { after.heads.get(lines.number_at(text, at) - first) == 0 }
+    if is_flaw(text, at) { after.heads.get(lines.number_at(text, at) - first) == 0 }
   } by {
     lines.numbers_rise(text, at, base)
   }
@@ -188,7 +254,13 @@ proof fn lines_are_read(text: [u8], run: Run, count: Int, base: Int, unfinished:
     lines.line_between(text, start, next, first + at)
     lines.start_is_first(text, run.starts[0], first, start)
     prove if run.heads[at] != 0 {
-      every byte in start..next - 1 { not is_odd(text, byte) and text[byte] != '\n' }
+      every byte in start..next - 1 { not is_flaw(text, byte) and text[byte] != '\n' }
+    }
+
+    if run.heads[at] != 0 {
+      end = start + names.without_cr(text[start..next - 1]).size
+      ending_is_allowed(text, start, end)
+      prove names.without_cr(lines.line_at(text, start)) == text[start..end]
     }
   }
 }
@@ -225,7 +297,7 @@ proof fn is_plain(text: [u8], run: Run, number: Int) {
     names.is_plain_name(line) and names.parse_in_place(line) succeeds
   }
 
-  claim if prefix_of(run.heads[number]) == encoded_prefix { names.begins_with(line, "xn--") }
+  claim if prefix_of(run.heads[number]) == encoded_prefix { names.is_encoded_line(line) }
 
   (start, next, head) = (run.starts[number], run.starts[number + 1], run.heads[number])
   if head != 0 { prefix_is_lower(text, start, head) }
