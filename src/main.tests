@@ -139,6 +139,59 @@ test "an ending may have two short parts, and a dot after it" with scenarios {
   })
 }
 
+test "a sign in a mark doesn't use up a slip" with scenarios {
+  with_tool(() => {
+    expect run_on("PayPal®\n", "paypal.com\npapya1.com\n")
+      == refusal("marks, line 1: a domain name can't contain U+00AE")
+    expect run_on("Coca\u{2011}Cola\n", "coca-cola.com\n")
+      == refusal("marks, line 1: a domain name can't contain U+2011")
+  })
+}
+
+test "a name with a sign from pasted text isn't passed as checked" with scenarios {
+  disputed = """
+    “paypa1.com”
+    ｐａｙｐａ１.com
+    a.com，paypa1.com
+    paypa1.com™
+    pay\u{2011}pal.com
+    pay·pal.cat
+    paypa1.com
+
+    """
+  complaints = [(1, "201C"), (2, "FF50"), (3, "FF0C"), (4, "2122"), (5, "2011")].map(
+    ((at, code)) => {
+      "lookalike: names, line {at}: a domain name can't contain U+{code}\n"
+    }
+  )
+
+  with_tool(() => {
+    expect run_on("# PayPal® — “the mark”\nPayPal\n", disputed) == CommandResult {
+      exit_code: 1,
+      stdout: "PayPal: 1 name\n  paypa1.com (line 7): 1 slip\n{one_for_l}\n"
+        + "Checked 2 names, and 1 matched.\nINCOMPLETE: 5 lines couldn't be checked.\n",
+      stderr: complaints.join(""),
+    }
+  })
+}
+
+test "a sign is still compared if the table lists it and an xn-- name holds it" with scenarios {
+  stdout = """
+    Coca-Cola: 1 name
+      xn--cocacola-vn3d.com (line 1): 1 slip
+        coca-cola -> coca–cola: replace "-" with "–" (U+2013) at position 5
+
+    Checked 1 name, and 1 matched.
+    INCOMPLETE: 1 line couldn't be checked.
+
+    """
+  stderr = "lookalike: names, line 2: a domain name can't contain U+2013\n"
+  with_tool(() => {
+    expect run_on("Coca-Cola\n", "xn--cocacola-vn3d.com\ncoca–cola.com\n", "- –\n")
+      == CommandResult { exit_code: 1, stdout, stderr }
+  })
+}
+
 test "a reader that goes away ends the tool with 141" with scenarios {
   with_tool(() => {
     process = start_command("{command} names")
