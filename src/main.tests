@@ -301,6 +301,8 @@ table Line | text: Str           | is_name: Bool | is_bad: Bool {
   damaged  | "xn--zzzzzzzz-.com" | false         | true
   no_label | ".zzzzzzzz"         | false         | true
   sub_host | "zzzzzzzz.acme.com" | false         | true
+  quoted   | "«zzzzzzzz.com»"    | false         | true
+  signed   | "xn--acm-dma.com™"  | false         | true
   gap      | "acme..com"         | false         | true
 }
 

@@ -64,7 +64,7 @@ test "a name that begins a line in some editor, or began a file, is read or refu
 }
 
 test "any kind of space around a name is ignored" {
-  space = each("\t", "\u{b}", "\u{c}", "\u{85}", "\u{a0}", "\u{3000}")
+  space = each("\t", "\u{b}", "\u{c}", "\u{85}", "\u{a0}", "\u{2028}", "\u{202f}", "\u{3000}")
   expect label_of("{space}acme.com{space}") == "acme"
 }
 
@@ -100,6 +100,42 @@ test "a Latin name is refused, or read as it looks, whatever invisible character
       expect is_refused_or_read_as("{plain[..at]}{letter}{plain[at..]}", plain)
     }
   }
+}
+
+fn is_pasted(letter: Char) -> Bool {
+  "©®℠™«»".contains("{letter}")
+    or 0x2010 <= Int(letter) <= 0x205e
+    or 0xff01 <= Int(letter) <= 0xff5e
+}
+
+fn problem_with(line: Str) -> Problem? {
+  _ = parse(line) catch problem { return problem }
+  none
+}
+
+test "every sign from pasted text is refused by its code point, wherever it is in a name" {
+  signs = every_letter().filter(is_pasted)
+  expect signs.size == 6 + 79 + 94
+  plain = each("acme", "acme.co.uk", "xn--bcher-kva.de", "www.a.b c")
+  for sign in signs {
+    for at in 0..=plain.size {
+      if sign.is_space() and (at == 0 or at == plain.size) { continue }
+      expect problem_with("{plain[..at]}{sign}{plain[at..]}") == :forbidden(sign)
+    }
+  }
+}
+
+test "any other character that can be seen is still a letter" {
+  set_time_limit(120s)
+  expect "·・😀".char_list().all(is_allowed)
+  for letter in every_letter().filter(letter => is_allowed(letter) and not is_pasted(letter)) {
+    expect parse("a{letter}") succeeds
+  }
+}
+
+test "a sign may be in a comment, or in what an xn-- name decodes to" {
+  expect parse("# “Acme®” – ｃｏｍ") is none
+  expect label_of("xn--cocacola-vn3d.com") == "coca–cola"
 }
 
 test "a joiner is a letter of the names that are spelled with one" {

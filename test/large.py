@@ -10,6 +10,7 @@ NAME_COUNT = 2_000_000
 GROUPS = [["m", "rn"], ["l", "1", "i"], ["o", "0", "о"], ["a", "а"], ["e", "é"]]
 PAIRS = [(a, b) for group in GROUPS for a in group for b in group if a != b]
 BAD_ENDINGS = [" not a name", ".evil.com", ".uk.com", ".a.co.uk", ".c0.uk", "..com", ".com..", ".."]
+BAD_ENDINGS += ["®.com", ".com”", ".ｃｏｍ"]
 
 
 def after_one_slip(word):
