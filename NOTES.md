@@ -1,10 +1,6 @@
 # Notes
 
 ## Open questions
-- **Should punctuation, symbols and wide letters beyond ASCII be refused?** We take them for letters,
-  so that the table can list any of them. So `“paypa1.com”` in curly quotes and `ｐａｙｐａ１.com`
-  count as checked and don't match, `a.com，paypa1.com` is one name, and the `®` of the mark `PayPal®`
-  uses up a slip. We could instead refuse those that the table doesn't list.
 - **Is a file with no marks a mistake?** We accept it, and report that no name matched.
 
 ## Rules that must always hold

@@ -57,6 +57,14 @@ No line can show for sure where its ending begins, so that rule has limits. `log
 read as `login`, and the mark `Dr.Pepper` as `dr`, with no warning. A real name such as
 `acme.gouv.fr` is refused. To check it, shorten its ending, as in `acme.fr`.
 
+A name or a mark is also refused if it's written with a sign from pasted text:
+- `©`, `®`, `℠`, `™`, `«` or `»`
+- U+2010 to U+205E, the printers' dashes, quotes and the like
+- U+FF01 to U+FF5E, the wide forms of ASCII
+
+A comment or the table may have those, and so may what an `xn--` name decodes to. Other signs, such
+as `·`, `・` and emoji, count as letters.
+
 | Exit code | Meaning |
 |-|-|
 | 0 | Every name was checked, whether or not any matched. |

@@ -90,6 +90,7 @@ pub fn parse_in_place(line: [u8]) -> (Str, Label)? {
   claim if succeeds and result is some((name, _)) { has_allowed_ending(name) }
 
   written = try content(line)
+  check_signs(written)
   check_characters(written)
   (first, ending) = written.cut('.')
   if first.equals_no_case_ascii("www") and ending is some(rest) and rest.trim_suffix(".").has('.') {
@@ -141,6 +142,19 @@ fn may_begin_line(letter: Char) -> Bool {
 
 const ascii_spaces = ascii_set_where(byte => Char(byte).is_space())
 
+// Fails on the signs that come with pasted text: those of trademarks, printers' quotes and dashes,
+// and wide ASCII. The table may still list one, since an xn-- name may have been registered with
+// it.
+fn check_signs(written: Str) {
+  if written.is_ascii() { return }
+  for letter in written.chars {
+    is_wide = letter is '\u{ff01}'..='\u{ff5e}'
+    if is_wide or letter is '©' | '®' | '℠' | '™' | '«' | '»' | '\u{2010}'..='\u{205e}' {
+      fail Problem.forbidden(letter)
+    }
+  }
+}
+
 // Fails on what would show that this is a URL, a row of a spreadsheet or the like, and on anything
 // that could disguise a name or the report.
 pub fn check_characters(text: Str) {
@@ -162,7 +176,7 @@ fn is_joiner(letter: Char) -> Bool { letter is '\u{200c}' | '\u{200d}' }
 
 const allowed_ascii = ascii_set_where(byte => is_allowed(Char(byte)))
 
-// True if a name may have this letter anywhere.
+// True if a decoded name, or the table, may have this letter anywhere.
 pub fn is_allowed(letter: Char) -> Bool {
   match letter {
     'a'..='z' | 'A'..='Z' | '0'..='9' | '-' | '_' | '.' => true
