@@ -192,6 +192,20 @@ test "a sign is still compared if the table lists it and an xn-- name holds it" 
   })
 }
 
+test "a file with no marks doesn't clear a name" with scenarios {
+  with_tool(() => {
+    expect run_on("# to be filled in\n\n", "paypa1.com\n")
+      == refusal("marks: the file has no marks")
+  })
+}
+
+test "the table and the list of names may be empty" with scenarios {
+  with_tool(() => {
+    expect run_on("PayPal\n", "", "")
+      == CommandResult { stdout: "PayPal: 0 names\n\nChecked 0 names, and 0 matched.\n" }
+  })
+}
+
 test "a reader that goes away ends the tool with 141" with scenarios {
   with_tool(() => {
     process = start_command("{command} names")
