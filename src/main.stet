@@ -167,6 +167,9 @@ fn investigate(options: Options) -> Report {
 
 // Chapters are made on all cores, while the earlier ones are written.
 fn print_report(finished: Report) {
+  // With no marks, a report would clear every name.
+  proved require finished.inquiry.marks.size > 0
+
   io.with_stdout(add => {
     chapters = List.filled_by(finished.chapter_count(), number => number)
     _ = cores.fold(
