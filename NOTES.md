@@ -1,7 +1,7 @@
 # Notes
 
 ## Open questions
-- **Is a file with no marks a mistake?** We accept it, and report that no name matched.
+None.
 
 ## Rules that must always hold
 1. Applying the reported slips to the mark gives exactly the disputed name, apart from its ending.
@@ -10,6 +10,7 @@
 4. No name within two slips of a mark is left out.
 5. A letter is only ever replaced by something that the staff's table says looks like it.
 6. A line that couldn't be checked is never passed over in silence, or counted as checked.
+7. No report is given without at least one mark.
 
 ## Other rules
 - A name is listed only under its closest marks, so adding a mark can move a name out of another

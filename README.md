@@ -40,7 +40,7 @@ except that the Greek final `ς` is a different letter from `σ` and `Σ`.
 - **Names:** one registered name on each line, in Unicode or in its `xn--` form. With no file, or
   `-`, the names come from standard input.
 - **Marks:** one on each line, as it would appear in a domain name, so with no spaces or `®`. A dot
-  begins its ending, so write `JPMorgan` and not `J.P.Morgan`.
+  begins its ending, so write `JPMorgan` and not `J.P.Morgan`. There has to be at least one mark.
 - **Table:** on each line, a group that all look alike, such as `l 1 i`. An entry is one character,
   or two that are read as one, as in `m rn`.
 
@@ -69,7 +69,7 @@ as `·`, `・` and emoji, count as letters.
 |-|-|
 | 0 | Every name was checked, whether or not any matched. |
 | 1 | Some lines were refused. Standard error lists them, and the report says it's incomplete. |
-| 2 | An option, a mark or the table is wrong, or a file can't be read or changes meanwhile. There's no report. |
+| 2 | An option, a mark or the table is wrong, there are no marks, or a file can't be read or changes meanwhile. There's no report. |
 | 3 | The report couldn't be written. |
 
 ## How it works
@@ -141,6 +141,9 @@ with `xn--` and has an ending that's allowed. The scan may decode that by itself
 tested. It's proved that the parser accepts no name or mark whose ending isn't allowed. It's also
 proved that each listed line gets a message, and that a report which counts any says that it's
 incomplete and doesn't exit with 0. The totals of checked and matched names are only tested.
+
+**A report has a mark (rule 7).** That's checked as the marks are read, and it's proved that no report
+is printed without one.
 
 **Also only tested:** what else the parser takes for a name, Punycode, reading the marks, cutting
 the list into sections, noticing that it has changed, collecting every section's findings, and writing

@@ -37,7 +37,7 @@ table Outcome     | exit_code: u8 {
 }
 
 // A mistake in the marks or the table. It stops the run, since it could affect any name.
-type BadLine { message: Text }
+type BadFile { message: Text }
 
 fn about_line(file_name: Str, line_number: Int, message: Str) -> Text {
   "{file_name}, line {line_number}: {message}"
@@ -47,7 +47,7 @@ fn read_marks(file: cli.File) -> List<Name> {
   text = io.read(file.path())
   (lines, file_name) = (text.split('\n').list(), file.text())
   parsed = parallel.filled_by(lines.size, at => names.parse(lines[at]) catch problem {
-    fail BadLine { message: about_line(file_name, at + 1, problem.message_for_mark()) }
+    fail BadFile { message: about_line(file_name, at + 1, problem.message_for_mark()) }
   })
 
   var spellings = Set<Str>(), is_first = List<Bool>(), marks = List<Name>()
@@ -57,6 +57,10 @@ fn read_marks(file: cli.File) -> List<Name> {
 
   for at, name in take parsed {
     if is_first[at] { marks.push(take name else continue) }
+  }
+
+  if marks.is_empty() {
+    fail BadFile { message: "{file_name}: the file has no marks" }
   }
 
   marks
@@ -79,7 +83,7 @@ fn parse_table(text: [u8], file_name: Str) -> Table {
         lookalikes.Problem(problem) => problem.message()
       }
 
-      fail BadLine { message: about_line(file_name, line_number, message) }
+      fail BadFile { message: about_line(file_name, line_number, message) }
     }
   }
 
@@ -192,7 +196,7 @@ fn run(options: Options) -> Outcome {
 
   finished = investigate(options) catch failure {
     match failure {
-      BadLine(bad) => complain(bad.message)
+      BadFile(bad) => complain(bad.message)
       io.Error(error) => complain("{error}")
     }
 
