@@ -108,11 +108,7 @@ proof fn ending_is_allowed(text: [u8], start: Int, end: Int) {
     prove every at in dot + 1..=end { follows_dot(text, at) }
 
     // Any later dot that isn't the last byte would count, or else would lead to one that does.
-    prove every at in dot + 1..end - 1 { not is_dot(text, at) } by {
-      prove not dot_counts(text, at)
-      prove if at + 3 < end { not dot_counts(text, at + 3) }
-      prove if at + 4 < end { not dot_counts(text, at + 4) }
-    }
+    prove every at in dot + 1..end - 1 { not is_dot(text, at) }
   }
 }
 
@@ -260,7 +256,6 @@ proof fn lines_are_read(text: [u8], run: Run, count: Int, base: Int, unfinished:
     if run.heads[at] != 0 {
       end = start + names.without_cr(text[start..next - 1]).size
       ending_is_allowed(text, start, end)
-      prove names.without_cr(lines.line_at(text, start)) == text[start..end]
     }
   }
 }
