@@ -99,6 +99,7 @@ cores of a Xeon with AVX-512, with the list in the page cache, and vary by a qua
 | That one | 0.27 s | 45 MB |
 | The same, without AVX-512 | 0.35 s | |
 | The same, through a pipe | 0.7 s | 47 MB |
+| The same, with nearly every line refused and listed | 17 s | 78 MB |
 | Just its first 100 names | 0.05 s | 36 MB |
 | A million names and 300,000 marks | 1.6 s | 410 MB |
 | 500,000 names that all match | 0.13 s | 44 MB |
@@ -145,9 +146,9 @@ incomplete and doesn't exit with 0. The totals of checked and matched names are 
 **A report has a mark (rule 7).** That's checked as the marks are read, and it's proved that no report
 is printed without one.
 
-**Also only tested:** what else the parser takes for a name, Punycode, reading the marks, cutting
-the list into sections, noticing that it has changed, collecting every section's findings, and writing
-the groups out in order.
+**Also only tested:** what else the parser takes for a name, including which signs it refuses,
+Punycode, reading the marks, cutting the list into sections, noticing that it has changed,
+collecting every section's findings, and writing the groups out in order.
 
 The tests compare the search with a plain model, and the scan and the whole report with plain
 versions. Their drawn inputs have marks of up to 63 letters, more letters than classes, and tables

@@ -143,8 +143,7 @@ fn may_begin_line(letter: Char) -> Bool {
 const ascii_spaces = ascii_set_where(byte => Char(byte).is_space())
 
 // Fails on the signs that come with pasted text: those of trademarks, printers' quotes and dashes,
-// and wide ASCII. The table may still list one, since an xn-- name may have been registered with
-// it.
+// and wide ASCII. The table may still list one, since an xn-- name can decode to it.
 fn check_signs(written: Str) {
   if written.is_ascii() { return }
   for letter in written.chars {
