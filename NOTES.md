@@ -15,7 +15,7 @@ None.
 ## Other rules
 - A name is listed only under its closest marks, so adding a mark can move a name out of another
   mark's group. To see all that is near one mark, run the command with that mark alone.
-- The mark itself, under any ending, is a match with no slips.
+- The mark itself, under any ending that's allowed, is a match with no slips.
 - The Greek final `ς` is a different letter from `σ`, and `Σ` is read as `σ`. So the mark `ΟΔΟΣ`
   doesn't match `οδος.gr`, unless the table has the line `σ ς`.
 - A swap is of two neighbors. Adding any other letter isn't a slip, so `paypals` isn't a match.

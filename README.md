@@ -143,8 +143,8 @@ tested. It's proved that the parser accepts no name or mark whose ending isn't a
 proved that each listed line gets a message, and that a report which counts any says that it's
 incomplete and doesn't exit with 0. The totals of checked and matched names are only tested.
 
-**A report has a mark (rule 7).** That's checked as the marks are read, and it's proved that no report
-is printed without one.
+**A report has a mark (rule 7).** That's checked as the marks are read, and it's proved that no
+report is printed without one.
 
 **Also only tested:** what else the parser takes for a name, including which signs it refuses,
 Punycode, reading the marks, cutting the list into sections, noticing that it has changed,
