@@ -2,6 +2,7 @@
 // from the mark to the name become Evidence, and only a name's closest marks are kept.
 import ./lookalikes { Changes }
 import ./names { Name }
+import ./pieces { Piece }
 import ./slips { Change, Route, Slip }
 
 // `number` is its place among the marks.
@@ -10,14 +11,23 @@ pub data Mark { number: u32, label: [Char] }
 // A name, and its line in the list of names. `number` is its place among those being judged.
 pub data Disputed { number: u32, line_number: Size, written: [u8], label: [Char] }
 
+// The slips lead to a piece of the name. For a whole match, that's all of it.
 pub type Evidence {
   pub readonly mark: Mark,
   pub readonly disputed: Disputed,
+  pub readonly piece: Piece,
   pub readonly route: Route,
   pub readonly changes: read Changes,
 }
-  // Applying the slips to the mark gives exactly the disputed name, apart from its ending.
-  claim leads_to(@mark.label, @route, @disputed.label, @changes.all)
+  // Applying the slips to the mark gives exactly that piece of the disputed name.
+  claim @piece.end <= @disputed.label.size
+    and leads_to(@mark.label, @route, @piece.letters(@disputed.label), @changes.all)
+
+pub inline fn Evidence.is_inside(self) -> Bool { @piece.size() < @disputed.label.size }
+
+// These are the rest of the name's letters, which are added to the piece.
+pub inline fn Evidence.before(self) -> [Char] { @disputed.label[..@piece.start] }
+pub inline fn Evidence.after(self) -> [Char] { @disputed.label[@piece.end..] }
 
 pub spec fn leads_to(mark: [Char], route: Route, name: [Char], changes: [Change]) -> Bool {
   match route {
@@ -56,7 +66,16 @@ pub inline fn Evidence.new(
   from mark, disputed, changes
   proved require leads_to(mark.label, route, disputed.label, changes.all)
 
-  Evidence { mark, disputed, route, changes }
+  Evidence { mark, disputed, piece: Piece { start: 0, end: disputed.label.size }, route, changes }
+}
+
+// Turns a whole match for some letters into an inside match for a name that has them as a piece.
+pub fn Evidence.within(self, disputed: Disputed, piece: Piece) -> Evidence {
+  from self, disputed
+  proved require piece.end <= disputed.label.size
+    and piece.letters(disputed.label) == @piece.letters(@disputed.label)
+
+  Evidence { ..self, disputed, piece }
 }
 
 // Makes the slips on the mark's real letters, and returns whether they give the name.

@@ -28,10 +28,23 @@ pub fn Tally.add(edit self, other: Tally) {
 
 // `mark` counts from the chapter's first, and `line_number` from the section's. A name that's
 // written as its label and then an ending has just that ending in `written`.
-pub data Match { mark: Size, route: Route, line_number: Int, is_ending: Bool, written: [u8] }
+// `before` and `after` are the label's letters around the piece, in UTF-8.
+pub data Match {
+  mark: Size,
+  route: Route,
+  line_number: Int,
+  is_ending: Bool,
+  written: [u8],
+  before: [u8],
+  after: [u8],
+}
+
+pub inline fn Match.is_inside(self) -> Bool { @before.size + @after.size > 0 }
 
 pub spec fn Match.stands_for(self, one: Evidence) -> Bool {
   @route == one.route
+    and @before == utf8(one.before())
+    and @after == utf8(one.after())
     and one.disputed.written
       == if @is_ending { utf8(one.disputed.label) + @written } else { @written }
 }
@@ -113,6 +126,14 @@ pub fn Collector.add_matches(edit self, closest: Closest) {
 
   @tally.matched += closest.matched
   for one in closest.kept { @add_match(one) }
+}
+
+// Adds the marks that are inside one name.
+pub fn Collector.add_inside(edit self, found: [Evidence]) {
+  claim @matches == old @matches + found
+
+  @tally.matched += Int(not found.is_empty())
+  for one in found { @add_match(one) }
 }
 
 fn Collector.add_match(edit self, one: Evidence) {
@@ -220,6 +241,8 @@ inline fn pack(one: Evidence, chapter_size: ChapterSize, edit out: List<u8>) {
   put_number(edit out, one.disputed.line_number)
   put_number(edit out, rest.size * 2 + Int(is_ending))
   out.extend(rest)
+  put_letters(edit out, one.before())
+  put_letters(edit out, one.after())
 }
 
 inline fn Findings.read_match(self, edit at: Int, lines_before: Int) -> Match {
@@ -243,12 +266,16 @@ inline fn Findings.read_match(self, edit at: Int, lines_before: Int) -> Match {
   spelling = read_number(@packed, edit at)
   written = @packed[at..at + spelling / 2]
   at += written.size
+  before = read_letters(@packed, edit at)
+  after = read_letters(@packed, edit at)
   Match {
     mark: heading / (max_slips + 1),
     route,
     line_number,
     is_ending: spelling % 2 == 1,
     written,
+    before,
+    after,
   }
 }
 
@@ -276,6 +303,28 @@ inline fn read_slip(packed: [u8], edit at: Int) -> Slip {
 
   number = read_number(packed, edit at)
   Slip { at: u8(number % max_width), change: u32(number / max_width) }
+}
+
+inline fn put_letters(edit out: List<u8>, letters: [Char]) {
+  claim out == old out + with_size(utf8(letters))
+
+  if letters.is_empty() { return put_number(edit out, 0) }
+  text = spellings.encode(letters)
+  put_number(edit out, text.size)
+  out.extend(text)
+}
+
+inline fn read_letters(packed: [u8], edit at: Int) -> [u8] {
+  from packed
+  claim every text: List<u8> {
+    if appears_at(packed, with_size(text), old at) {
+      result == text and at == old at + with_size(text).size
+    }
+  }
+
+  size = read_number(packed, edit at)
+  at += size
+  packed[at - size..at]
 }
 
 inline fn put_number(edit out: List<u8>, number: Int) {

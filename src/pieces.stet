@@ -8,6 +8,8 @@ pub data Piece { start: Place, end: Place } where start <= end
 
 pub fn Piece.size(self) -> Place { @end - @start }
 
+pub spec fn Piece.letters(self, name: [Char]) -> [Char] { name.slice(@start, @end) else [] }
+
 // True if each side has a hyphen next to it, or an end of the name.
 fn Piece.is_set_off(self, name: [Char]) -> Bool {
   (@start == 0 or name.get(@start - 1) == '-') and (@end == name.size or name.get(@end) == '-')

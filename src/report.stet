@@ -11,7 +11,13 @@ import ./spellings { Letters, Spelling, offset, utf8 }
 import ./wording { Listing }
 
 const usual_entry_bytes = 160
-const ranks = max_slips + 1  // A mark has this many runs of matches, by their count of slips.
+
+// A mark has a run of whole matches for each count of slips, and then the same of inside matches.
+const ranks = 2 * (max_slips + 1)
+
+inline fn rank(is_inside: Bool, slip_count: Size) -> Size {
+  if is_inside { max_slips + 1 + slip_count } else { slip_count }
+}
 
 data Section { lines_before: Int, findings: Findings }
 
@@ -119,7 +125,7 @@ pub fn Report.chapter(self, number: Size) -> List<u8> {
   spec listed = of_chapter(@listings(), number, @chapter_size())
   matches = @unpack(number)
   marks = @marks.chunk_up_to(number, findings.marks_per_chapter(@marks.size))
-  runs = matches.map(one => Size(one.mark * ranks + one.route.slip_count()))
+  runs = matches.map(one => Size(one.mark * ranks + rank(one.is_inside(), one.route.slip_count())))
   order = grouping.positions(runs, marks.size * ranks)
 
   var page = Page { edits: @edits }
@@ -237,37 +243,83 @@ simd fn Page.add_entry(edit self, mark: Spelling, one: Match) {
   }
 
   match one.route {
-    :itself => add_title(edit @text, one, mark, "): the mark itself\n")
+    :itself => {
+      add_title(edit @text, one, mark)
+      add_addition(edit @text, one, mark)
+    }
     :one(only) => {
       start = make_slip(@edits[only.change], only.at, mark, edit @reached)
-      add_title(edit @text, one, @reached, "): 1 slip\n")
+      add_title(edit @text, one, @reached)
       add_step(edit @text, @edits[only.change], only, start, mark, @reached)
+      add_addition(edit @text, one, @reached)
     }
     :two(first, second) => {
       first_start = make_slip(@edits[first.change], first.at, mark, edit @between)
       second_start = make_slip(@edits[second.change], second.at, @between, edit @reached)
-      add_title(edit @text, one, @reached, "): 2 slips\n")
+      add_title(edit @text, one, @reached)
       add_step(edit @text, @edits[first.change], first, first_start, mark, @between)
       add_step(edit @text, @edits[second.change], second, second_start, @between, @reached)
+      add_addition(edit @text, one, @reached)
     }
   }
 }
 
-inline fn add_title(edit out: List<u8>, one: Match, label: Spelling, summary: Str) {
-  claim out
-    == old out
-      + "  "
-      + (if one.is_ending { label.utf8() + one.written } else { one.written })
-      + " (line "
-      + signed_decimal(one.line_number)
-      + summary
+inline fn add_title(edit out: List<u8>, one: Match, piece: Spelling) {
+  claim every found: Evidence {
+    if is_for(found, one, piece) { out == old out + wording.title(found, one.line_number) }
+  }
 
   out.extend("  ")
-  if one.is_ending { label.add_to(edit out) }
+  if one.is_ending { add_label(edit out, one, piece) }
   out.extend(one.written)
   out.extend(" (line ")
   out.extend_number(one.line_number, 10)
-  out.extend(summary)
+  out.extend("): ")
+  if one.is_inside() { out.extend("contains ") }
+  if one.route is :itself { return out.extend("the mark itself\n") }
+  if one.is_inside() { out.extend("the mark with ") }
+  if one.route is :one(_) { out.extend("1 slip\n") } else { out.extend("2 slips\n") }
+}
+
+// Adds the step from an inside match's piece to its name. A whole match has none.
+inline fn add_addition(edit out: List<u8>, one: Match, piece: Spelling) {
+  claim every found: Evidence {
+    if is_for(found, one, piece) {
+      out == old out + if found.is_inside() { wording.addition(found) } else { [] }
+    }
+  }
+
+  if not one.is_inside() { return }
+  out.extend("    ")
+  piece.add_to(edit out)
+  out.extend(" -> ")
+  add_label(edit out, one, piece)
+  add_added(edit out, one.before, one.after)
+}
+
+fn add_added(edit out: List<u8>, before: [u8], after: [u8]) {
+  claim out == old out + wording.added(before, after)
+
+  out.extend(": add \"")
+  out.extend(before)
+  if after.is_empty() { return out.extend("\" before\n") }
+  if not before.is_empty() { out.extend("\" before and \"") }
+  out.extend(after)
+  out.extend("\" after\n")
+}
+
+inline fn add_label(edit out: List<u8>, one: Match, piece: Spelling) {
+  claim out == old out + one.before + piece.utf8() + one.after
+
+  if not one.is_inside() { return piece.add_to(edit out) }
+  out.extend(one.before)
+  piece.add_to(edit out)
+  out.extend(one.after)
+}
+
+// True if the match and the spelling of its piece stand for this evidence.
+spec fn is_for(found: Evidence, one: Match, piece: Spelling) -> Bool {
+  one.stands_for(found) and piece.utf8() == utf8(found.piece.letters(found.disputed.label))
 }
 
 // True if the step holds, and has this change, this position and this first word.

@@ -1,6 +1,7 @@
 import ./batch { Batch, Unchecked }
 import ./evidence { Closest, Disputed, Evidence, Mark }
 import ./findings { Collector }
+import ./pieces { Piece }
 import ./samples { name_of, replacing, slip_of, table_of }
 import ./slips { Route }
 
@@ -59,6 +60,49 @@ test "groups by mark, then by slips, then by line, across sections" {
 
     Checked 5 names, and 4 matched.
     INCOMPLETE: 1 line couldn't be checked.
+
+    """
+}
+
+// Adds a name that has the first mark at this piece.
+fn add_inside(edit section: Collector, route: Route, written: Str, piece: Piece, line_number: Int) {
+  (name, mark) = (name_of(written), Mark { number: 0, label: marks[0].label })
+  disputed = Disputed { number: 0, line_number, written, label: name.label }
+  letters = name.label[piece.start..piece.end]
+  expect evidence.replay(mark.label, route, letters, changes.all)
+  whole = Evidence(mark, route, Disputed { ..disputed, label: letters }, changes)
+  section.add_inside([whole.within(disputed, piece)])
+}
+
+test "inside matches follow the whole ones, and end by adding the rest of the name" {
+  var section = Collector(marks.size)
+  (cyrillic, double) = (slip_of(changes, 1, replacing("a", "а")), slip_of(changes, 2, :double))
+  add_inside(edit section, :two(cyrillic, double), "é-cаrrt-ü.de", Piece { start: 2, end: 7 }, 1)
+  add_inside(edit section, :one(double), "mycarrt.com", Piece { start: 2, end: 7 }, 2)
+  add_inside(edit section, :itself, "CARTS.com", Piece { start: 0, end: 4 }, 3)
+  add(edit section, [0], :one(double), "carrt.com", 4)
+  section.add_inside([])
+  section.add_lines(Batch { line_count: 5 })
+
+  expect Report(marks.list(), changes, [section.finish()]).text() == """
+    Cart: 4 names
+      carrt.com (line 4): 1 slip
+        cart -> carrt: double "r" at position 3
+      CARTS.com (line 3): contains the mark itself
+        cart -> carts: add "s" after
+      mycarrt.com (line 2): contains the mark with 1 slip
+        cart -> carrt: double "r" at position 3
+        carrt -> mycarrt: add "my" before
+      é-cаrrt-ü.de (line 1): contains the mark with 2 slips
+        cart -> cаrt: replace "a" with "а" (U+0430) at position 2
+        cаrt -> cаrrt: double "r" at position 3
+        cаrrt -> é-cаrrt-ü: add "é-" before and "-ü" after
+
+    none: 0 names
+
+    card: 0 names
+
+    Checked 5 names, and 4 matched.
 
     """
 }

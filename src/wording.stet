@@ -13,9 +13,15 @@ pub spec fn group(mark: Name, number: Int, all: [Listing]) -> List<u8> {
   heading(mark, listed.size) + entries(listed) + "\n"
 }
 
-// A mark has each of its matches once, with the fewest slips first, and no others.
+// A mark has each of its matches once, and no others. Its whole matches come first.
 pub spec fn under(all: [Listing], mark: Int) -> List<Listing> {
-  with_slips(all, mark, 0) + with_slips(all, mark, 1) + with_slips(all, mark, 2)
+  of_kind(all, mark, is_inside: false) + of_kind(all, mark, is_inside: true)
+}
+
+pub spec fn of_kind(all: [Listing], mark: Int, is_inside: Bool) -> List<Listing> {
+  with_slips(all, mark, is_inside, 0)
+    + with_slips(all, mark, is_inside, 1)
+    + with_slips(all, mark, is_inside, 2)
 }
 
 pub spec fn heading(mark: Name, count: Int) -> List<u8> {
@@ -25,30 +31,67 @@ pub spec fn heading(mark: Name, count: Int) -> List<u8> {
     + if count == 1 { " name\n" } else { " names\n" }
 }
 
-pub spec fn with_slips(all: [Listing], mark: Int, slip_count: Int) -> List<Listing> {
-  all.filter(
-    one => one.evidence.mark.number == mark and one.evidence.route.slip_count() == slip_count
-  )
+pub spec fn with_slips(
+  all: [Listing],
+  mark: Int,
+  is_inside: Bool,
+  slip_count: Int,
+) -> List<Listing> {
+  all.filter(one => {
+    one.evidence.mark.number == mark
+      and one.evidence.is_inside() == is_inside
+      and one.evidence.route.slip_count() == slip_count
+  })
 }
 
 pub spec fn entries(listed: [Listing]) -> List<u8> {
   listed.flat_map(one => entry(one.evidence, one.line_number))
 }
 
-// The name is given as its line spells it, and the last slip ends at its label.
+// The name is given as its line spells it, and the last step ends at its label.
 pub spec fn entry(one: Evidence, line_number: Int) -> List<u8> {
   opaque
-  (mark, name, changes) = (one.mark.label, one.disputed.label, one.changes.all)
-  "  " + one.disputed.written + " (line " + signed_decimal(line_number) + match one.route {
-    :itself => "): the mark itself\n".bytes
-    :one(only) => "): 1 slip\n" + step(only.change_in(changes), only.at, mark, name)
+  title(one, line_number) + slip_steps(one) + if one.is_inside() { addition(one) } else { [] }
+}
+
+pub spec fn title(one: Evidence, line_number: Int) -> List<u8> {
+  summary = match (one.is_inside(), one.route) {
+    (false, :itself) => "): the mark itself\n"
+    (false, :one(_)) => "): 1 slip\n"
+    (false, :two(_, _)) => "): 2 slips\n"
+    (true, :itself) => "): contains the mark itself\n"
+    (true, :one(_)) => "): contains the mark with 1 slip\n"
+    (true, :two(_, _)) => "): contains the mark with 2 slips\n"
+  }
+
+  "  " + one.disputed.written + " (line " + signed_decimal(line_number) + summary.bytes
+}
+
+pub spec fn slip_steps(one: Evidence) -> List<u8> {
+  (mark, piece, changes) = (one.mark.label, one.piece.letters(one.disputed.label), one.changes.all)
+  match one.route {
+    :itself => []
+    :one(only) => step(only.change_in(changes), only.at, mark, piece)
     :two(first, second) => {
       between = first.change_in(changes).made(first.at, mark)
-      "): 2 slips\n"
-        + step(first.change_in(changes), first.at, mark, between)
-        + step(second.change_in(changes), second.at, between, name)
+      step(first.change_in(changes), first.at, mark, between)
+        + step(second.change_in(changes), second.at, between, piece)
     }
   }
+}
+
+pub spec fn addition(one: Evidence) -> List<u8> {
+  "    "
+    + utf8(one.piece.letters(one.disputed.label))
+    + " -> "
+    + utf8(one.disputed.label)
+    + added(utf8(one.before()), utf8(one.after()))
+}
+
+pub spec fn added(before: [u8], after: [u8]) -> List<u8> {
+  if after.is_empty() { return ": add \"" + before + "\" before\n" }
+  if before.is_empty() { return ": add \"" + after + "\" after\n" }
+  ": add \"" + before + "\" before and \"" + after + "\" after\n"
 }
 
 pub spec fn step(change: Change, at: Int, word: [Char], slipped: [Char]) -> List<u8> {

@@ -39,6 +39,8 @@ spec fn spelling_of(one: Evidence) -> Int {
   rest_of(one).size * 2 + Int(is_label_first(one.disputed.written, one.disputed.label))
 }
 
+spec fn with_size(text: [u8]) -> List<u8> { digits(text.size) + text }
+
 spec fn packing(one: Evidence, chapter_size: ChapterSize) -> List<u8> {
   opaque
 
@@ -49,6 +51,8 @@ spec fn packing(one: Evidence, chapter_size: ChapterSize) -> List<u8> {
     + digits(one.disputed.line_number)
     + digits(spelling_of(one))
     + rest_of(one)
+    + with_size(utf8(one.before()))
+    + with_size(utf8(one.after()))
 }
 
 spec fn packings(matches: [Evidence], chapter_size: ChapterSize) -> List<u8> {
@@ -85,6 +89,9 @@ proof fn packing_in_parts(packed: [u8], start: Int, one: Evidence, chapter_size:
   spec at_route = start + heading.size
   spec at_line = at_route + route.size
   spec at_rest = at_line + line.size + spelling.size
+  spec before = with_size(utf8(one.before()))
+  spec after = with_size(utf8(one.after()))
+  spec at_before = at_rest + rest_of(one).size
   claim has_number(packed, start, heading_of(one, chapter_size))
   claim if one.route is :one(first) | :two(first, _) {
     has_number(packed, at_route, slip_number(first))
@@ -97,7 +104,8 @@ proof fn packing_in_parts(packed: [u8], start: Int, one: Evidence, chapter_size:
   claim has_number(packed, at_line, one.disputed.line_number)
   claim has_number(packed, at_line + line.size, spelling_of(one))
   claim appears_at(packed, rest_of(one), at_rest)
-  claim start + packing(one, chapter_size).size == at_rest + rest_of(one).size
+  claim appears_at(packed, before, at_before) and appears_at(packed, after, at_before + before.size)
+  claim start + packing(one, chapter_size).size == at_before + before.size + after.size
   claim if is_label_first(one.disputed.written, one.disputed.label) {
     one.disputed.written == utf8(one.disputed.label) + rest_of(one)
   }

@@ -62,41 +62,46 @@ proof fn numbers_chapter(
     == numbered(findings.in_chapter(matches, chapter, chapter_size), lines_before)
 }
 
-// The run of positions for a mark and a count of slips leads to just those listings.
+// The run of positions for a mark and a rank leads to just those listings.
 proof fn picks_run(
   all: [Listing],
   runs: [Size],
   chapter: Int,
   chapter_size: Int,
   mark: Int,
-  slip_count: Int,
+  is_inside: Bool,
+  slip_count: Size,
 ) {
   spec listed = of_chapter(all, chapter, chapter_size)
 
-  require 0 <= mark < chapter_size, 0 <= slip_count < ranks, chapter >= 0, runs.size == listed.size
+  require 0 <= mark < chapter_size, slip_count <= max_slips, chapter >= 0, runs.size == listed.size
   require every at, one in listed {
     runs[at]
-      == Int(one.evidence.mark.number) % chapter_size * ranks + one.evidence.route.slip_count()
+      == Int(one.evidence.mark.number) % chapter_size * ranks
+        + rank(one.evidence.is_inside(), one.evidence.route.slip_count())
   }
 
-  claim grouping.positions_of(runs, mark * ranks + slip_count, runs.size).map(at => listed[at])
-    == wording.with_slips(all, chapter * chapter_size + mark, slip_count)
+  claim grouping.positions_of(runs, mark * ranks + rank(is_inside, slip_count), runs.size)
+      .map(at => listed[at])
+    == wording.with_slips(all, chapter * chapter_size + mark, is_inside, slip_count)
 
   prove every end in 0..=runs.size {
-    grouping.positions_of(runs, mark * ranks + slip_count, end).map(at => listed[at])
-      == wording.with_slips(listed[..end], chapter * chapter_size + mark, slip_count)
+    grouping.positions_of(runs, mark * ranks + rank(is_inside, slip_count), end)
+        .map(at => listed[at])
+      == wording.with_slips(listed[..end], chapter * chapter_size + mark, is_inside, slip_count)
   }
 
   prove every end in 0..=all.size {
     wording.with_slips(
       of_chapter(all[..end], chapter, chapter_size),
       chapter * chapter_size + mark,
+      is_inside,
       slip_count,
-    ) == wording.with_slips(all[..end], chapter * chapter_size + mark, slip_count)
+    ) == wording.with_slips(all[..end], chapter * chapter_size + mark, is_inside, slip_count)
   }
 }
 
-// A mark's three runs lie together, and lead to all of its listings.
+// A mark's six runs lie together, and lead to all of its listings.
 proof fn picks_mark(
   all: [Listing],
   runs: [Size],
@@ -110,7 +115,8 @@ proof fn picks_mark(
   require 0 <= mark < chapter_size, chapter >= 0, runs.size == listed.size
   require every at, one in listed {
     runs[at]
-      == Int(one.evidence.mark.number) % chapter_size * ranks + one.evidence.route.slip_count()
+      == Int(one.evidence.mark.number) % chapter_size * ranks
+        + rank(one.evidence.is_inside(), one.evidence.route.slip_count())
   }
 
   require grouping.sorts(order, runs), (mark + 1) * ranks < order.starts.size
@@ -123,7 +129,10 @@ proof fn picks_mark(
 
   claim positions.map(at => listed[at]) == wording.under(all, chapter * chapter_size + mark)
 
-  picks_run(all, runs, chapter, chapter_size, mark, 0)
-  picks_run(all, runs, chapter, chapter_size, mark, 1)
-  picks_run(all, runs, chapter, chapter_size, mark, 2)
+  picks_run(all, runs, chapter, chapter_size, mark, false, 0)
+  picks_run(all, runs, chapter, chapter_size, mark, false, 1)
+  picks_run(all, runs, chapter, chapter_size, mark, false, 2)
+  picks_run(all, runs, chapter, chapter_size, mark, true, 0)
+  picks_run(all, runs, chapter, chapter_size, mark, true, 1)
+  picks_run(all, runs, chapter, chapter_size, mark, true, 2)
 }
