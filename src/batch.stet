@@ -1,6 +1,7 @@
 // The names in a run of whole lines, in the forms that the search needs.
 import cpu/simd512
 import ./names
+import ./pieces { Piece }
 import ./rows { max_width }
 import ./skeletons { Alphabet, Class, no_letter }
 
@@ -22,6 +23,21 @@ pub inline fn Entry.label(self, letters: [Char]) -> [Char] {
   from letters
 
   letters[@start..@start + @size]
+}
+
+// Returns a piece of the name, as if it were a name of its own.
+pub simd fn Entry.part(self, piece: Piece) -> Entry {
+  from self
+
+  simd512.enable()
+  Entry {
+    row: rows.cut_to(rows.shifted(@row, piece.start), piece.size()),
+    skeleton: rows.cut_to(rows.shifted(@skeleton, piece.start), piece.size()),
+    size: piece.size(),
+    start: @start + piece.start,
+    line_number: @line_number,
+    written: @written,
+  }
 }
 
 pub data Unchecked { line_number: Int, problem: names.Problem }

@@ -69,13 +69,18 @@ pub inline fn Evidence.new(
   Evidence { mark, disputed, piece: Piece { start: 0, end: disputed.label.size }, route, changes }
 }
 
-// Turns a whole match for some letters into an inside match for a name that has them as a piece.
-pub fn Evidence.within(self, disputed: Disputed, piece: Piece) -> Evidence {
-  from self, disputed
+pub fn Evidence.of_piece(
+  mark: Mark,
+  route: Route,
+  disputed: Disputed,
+  piece: Piece,
+  changes: Changes,
+) -> Evidence {
+  from mark, disputed, changes
   proved require piece.end <= disputed.label.size
-    and piece.letters(disputed.label) == @piece.letters(@disputed.label)
+    and leads_to(mark.label, route, piece.letters(disputed.label), changes.all)
 
-  Evidence { ..self, disputed, piece }
+  Evidence { mark, disputed, piece, route, changes }
 }
 
 // Makes the slips on the mark's real letters, and returns whether they give the name.

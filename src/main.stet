@@ -1,4 +1,4 @@
-// lookalike --marks FILE --table FILE [NAMES]
+// lookalike --marks FILE --table FILE [--inside] [NAMES]
 //
 // Reads the staff's files, searches the names on all cores, and prints the report.
 import cli
@@ -24,6 +24,7 @@ const stream_section_bytes = 512 << 10
 data Options {
   marks: cli.File,            // the protected names, one on each line
   similar: cli.File,          // characters that look alike, one group on each line
+  inside: Bool,               // also find the marks inside longer names, as in paypal-login.com
   disputed: cli.FileOrDash?,  // the disputed names, one on each line (default: standard input)
 }
 
@@ -165,7 +166,7 @@ fn search_names(path: Path?, searcher: Searcher) -> List<Findings> {
 fn investigate(options: Options) -> Report {
   marks = read_marks(options.marks)
   similar = parse_table(io.read(options.similar.path()), options.similar.text())
-  found = search_names(options.disputed?.path(), Searcher(marks, similar))
+  found = search_names(options.disputed?.path(), Searcher(marks, similar, options.inside))
   Report(marks, similar.changes(), found)
 }
 

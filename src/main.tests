@@ -76,11 +76,14 @@ test "a missing file, a bad table or a bad mark gives no report" with scenarios 
 
 // Checks the names against these marks, with digits that look like letters.
 fn run_on(marks: Str, disputed: Str, similar: Str = "l 1\no 0\n") -> CommandResult {
+  write_files(marks, disputed, similar)
+  run_command("{command} names")
+}
+
+fn write_files(marks: Str, disputed: Str, similar: Str) {
   for (path, text) in [("marks", marks), ("table", similar), ("names", disputed)] {
     write_file(path, text)
   }
-
-  run_command("{command} names")
 }
 
 const one_for_l = "    paypal -> paypa1: replace \"l\" with \"1\" at position 6\n"
@@ -405,5 +408,241 @@ test "a mark is accepted just if its ending is allowed" with scenarios {
         expect run.exit_code == 2 and run.stdout.is_empty() and listed_lines(run) == [2]
       }
     }
+  })
+}
+
+fn run_inside(
+  marks: Str,
+  disputed: Str,
+  similar: Str = "l 1 i\no 0\nm rn\na а\n",
+) -> CommandResult {
+  write_files(marks, disputed, similar)
+  run_command("{command} --inside names")
+}
+
+test "inside matches follow a mark's whole matches, and only come with --inside" with scenarios {
+  disputed = "securepaypa1.com\npaypal-login.com\nmy-papya1-id.com\npapya1.net\nexample.com\n"
+  stdout = """
+    PayPal: 4 names
+      papya1.net (line 4): 2 slips
+        paypal -> papyal: swap "y" and "p" at position 3
+        papyal -> papya1: replace "l" with "1" at position 6
+      paypal-login.com (line 2): contains the mark itself
+        paypal -> paypal-login: add "-login" after
+      securepaypa1.com (line 1): contains the mark with 1 slip
+        paypal -> paypa1: replace "l" with "1" at position 6
+        paypa1 -> securepaypa1: add "secure" before
+      my-papya1-id.com (line 3): contains the mark with 2 slips
+        paypal -> papyal: swap "y" and "p" at position 3
+        papyal -> papya1: replace "l" with "1" at position 6
+        papya1 -> my-papya1-id: add "my-" before and "-id" after
+
+    Checked 5 names, and 4 matched.
+
+    """
+  without = """
+    PayPal: 1 name
+      papya1.net (line 4): 2 slips
+        paypal -> papyal: swap "y" and "p" at position 3
+        papyal -> papya1: replace "l" with "1" at position 6
+
+    Checked 5 names, and 1 matched.
+
+    """
+  with_tool(() => {
+    expect run_inside("PayPal\n", disputed) == CommandResult { stdout }
+    expect run_command("{command} names") == CommandResult { stdout: without }
+  })
+}
+
+test "short pieces get fewer slips, and so do those that aren't set off" with scenarios {
+  disputed = """
+    ibm-jobs.com
+    ibmjobs.com
+    ibm24.com
+    1bm-jobs.com
+    ibrn-jobs.com
+    v1sa-card.com
+    myvisa.com
+    myv1sa.com
+    isa-rates.com
+    miracle.com
+    0rac1e-db.com
+    0rac1edb.com
+    0racledb.com
+    race-day.com
+
+    """
+  stdout = """
+    IBM: 2 names
+      ibm-jobs.com (line 1): contains the mark itself
+        ibm -> ibm-jobs: add "-jobs" after
+      ibrn-jobs.com (line 5): contains the mark with 1 slip
+        ibm -> ibrn: replace "m" with "rn" at position 3
+        ibrn -> ibrn-jobs: add "-jobs" after
+
+    Visa: 2 names
+      myvisa.com (line 7): contains the mark itself
+        visa -> myvisa: add "my" before
+      v1sa-card.com (line 6): contains the mark with 1 slip
+        visa -> v1sa: replace "i" with "1" at position 2
+        v1sa -> v1sa-card: add "-card" after
+
+    Oracle: 2 names
+      0racledb.com (line 13): contains the mark with 1 slip
+        oracle -> 0racle: replace "o" with "0" at position 1
+        0racle -> 0racledb: add "db" after
+      0rac1e-db.com (line 11): contains the mark with 2 slips
+        oracle -> 0racle: replace "o" with "0" at position 1
+        0racle -> 0rac1e: replace "l" with "1" at position 5
+        0rac1e -> 0rac1e-db: add "-db" after
+
+    Checked 14 names, and 6 matched.
+
+    """
+  with_tool(() => {
+    expect run_inside("IBM\nVisa\nOracle\n", disputed) == CommandResult { stdout }
+  })
+}
+
+test "a name goes under every mark that's inside it, unless it matches as a whole" with scenarios {
+  disputed = "micros0ft-visa.com\nmicrosft.com\nvisaa.com\n"
+  stdout = """
+    Microsoft: 2 names
+      microsft.com (line 2): 1 slip
+        microsoft -> microsft: drop "o" at position 7
+      micros0ft-visa.com (line 1): contains the mark with 1 slip
+        microsoft -> micros0ft: replace "o" with "0" at position 7
+        micros0ft -> micros0ft-visa: add "-visa" after
+
+    Micro: 1 name
+      micros0ft-visa.com (line 1): contains the mark itself
+        micro -> micros0ft-visa: add "s0ft-visa" after
+
+    Visa: 2 names
+      visaa.com (line 3): 1 slip
+        visa -> visaa: double "a" at position 4
+      micros0ft-visa.com (line 1): contains the mark itself
+        visa -> micros0ft-visa: add "micros0ft-" before
+
+    Checked 3 names, and 3 matched.
+
+    """
+  with_tool(() => {
+    expect run_inside("Microsoft\nMicro\nVisa\n", disputed) == CommandResult { stdout }
+  })
+}
+
+test "the piece has the fewest slips, and then is the longest, and then the leftmost"
+    with scenarios {
+  disputed = """
+    netf1ix-netflix.com
+    netflix-netflix.com
+    netflx-netf1ix.com
+    mynetflxi.com
+    netflixx-tv.com
+
+    """
+  stdout = """
+    Netflix: 5 names
+      netf1ix-netflix.com (line 1): contains the mark itself
+        netflix -> netf1ix-netflix: add "netf1ix-" before
+      netflix-netflix.com (line 2): contains the mark itself
+        netflix -> netflix-netflix: add "-netflix" after
+      netflixx-tv.com (line 5): contains the mark itself
+        netflix -> netflixx-tv: add "x-tv" after
+      netflx-netf1ix.com (line 3): contains the mark with 1 slip
+        netflix -> netf1ix: replace "l" with "1" at position 5
+        netf1ix -> netflx-netf1ix: add "netflx-" before
+      mynetflxi.com (line 4): contains the mark with 1 slip
+        netflix -> netflxi: swap "i" and "x" at position 6
+        netflxi -> mynetflxi: add "my" before
+
+    Checked 5 names, and 5 matched.
+
+    """
+  with_tool(() => {
+    expect run_inside("Netflix\n", disputed) == CommandResult { stdout }
+  })
+}
+
+test "a piece is a run of the decoded letters, with case ignored" with scenarios {
+  disputed = "xn--pypal--3nfvs3hqd.com\nxn--ibm-dma.com\nxn--ibm--epa.com\nBÜRO-IBM.CO.UK\n"
+  stdout = """
+    PayPal: 1 name
+      xn--pypal--3nfvs3hqd.com (line 1): contains the mark with 1 slip
+        paypal -> pаypal: replace "a" with "а" (U+0430) at position 2
+        pаypal -> pаypal-вход: add "-вход" after
+
+    IBM: 2 names
+      xn--ibm--epa.com (line 3): contains the mark itself
+        ibm -> ibm-é: add "-é" after
+      BÜRO-IBM.CO.UK (line 4): contains the mark itself
+        ibm -> büro-ibm: add "büro-" before
+
+    Checked 4 names, and 3 matched.
+
+    """
+  with_tool(() => {
+    expect run_inside("PayPal\nIBM\n", disputed) == CommandResult { stdout }
+  })
+}
+
+test "names from a pipe are searched for pieces, and a host name is still refused" with scenarios {
+  disputed = """
+    # from the registry
+    win-c0cacola-prize.shop
+    hotels.booking
+    login.booking-id.com
+
+    WWWBooking.com.
+    drinkcoca-cola.com
+
+    """
+  stdout = """
+    Coca-Cola: 2 names
+      drinkcoca-cola.com (line 7): contains the mark itself
+        coca-cola -> drinkcoca-cola: add "drink" before
+      win-c0cacola-prize.shop (line 2): contains the mark with 2 slips
+        coca-cola -> c0ca-cola: replace "o" with "0" at position 2
+        c0ca-cola -> c0cacola: drop "-" at position 5
+        c0cacola -> win-c0cacola-prize: add "win-" before and "-prize" after
+
+    Booking.com: 1 name
+      WWWBooking.com. (line 6): contains the mark itself
+        booking -> wwwbooking: add "www" before
+
+    Checked 4 names, and 3 matched.
+    INCOMPLETE: 1 line couldn't be checked.
+
+    """
+  message = "give the registered name, with an ending like .com or .co.uk"
+  with_tool(() => {
+    expect run_inside("Coca-Cola\nBooking.com\n", disputed).stdout == stdout
+    expect run_command("{command} --inside", input: disputed) == CommandResult {
+      exit_code: 1,
+      stdout,
+      stderr: "lookalike: standard input, line 4: {message}\n",
+    }
+  })
+}
+
+test "a piece may end at the last letter that a name can have" with scenarios {
+  added = "{"a".repeat(28)}-{"x".repeat(27)}-"
+  disputed = "{added}paypa1.com\nx{added}paypa1.com\npaypal.com\n"
+  stdout = """
+    PayPal: 2 names
+      paypal.com (line 3): the mark itself
+      {added}paypa1.com (line 1): contains the mark with 1 slip
+        paypal -> paypa1: replace "l" with "1" at position 6
+        paypa1 -> {added}paypa1: add "{added}" before
+
+    Checked 2 names, and 2 matched.
+    INCOMPLETE: 1 line couldn't be checked.
+
+    """
+  stderr = "lookalike: names, line 2: there are more than 63 letters before the ending\n"
+  with_tool(() => {
+    expect run_inside("PayPal\n", disputed) == CommandResult { exit_code: 1, stdout, stderr }
   })
 }

@@ -70,8 +70,7 @@ fn add_inside(edit section: Collector, route: Route, written: Str, piece: Piece,
   disputed = Disputed { number: 0, line_number, written, label: name.label }
   letters = name.label[piece.start..piece.end]
   expect evidence.replay(mark.label, route, letters, changes.all)
-  whole = Evidence(mark, route, Disputed { ..disputed, label: letters }, changes)
-  section.add_inside([whole.within(disputed, piece)])
+  section.add_inside([Evidence.of_piece(mark, route, disputed, piece, changes)])
 }
 
 test "inside matches follow the whole ones, and end by adding the rest of the name" {

@@ -33,10 +33,12 @@ const usual_letters = 16
 const simple_bytes = "abcdefghijklmnopqrstuvwxyz0123456789-"
 const lower_case_bit: u8 = 0x20
 
+// With `keeps_all`, a name that the filter turns away is still kept, and is marked as ruled out.
 pub type Scanner {
   pub readonly alphabet: Alphabet,
   pub readonly filter: HeadFilter,
   classes: [Class; 64],
+  keeps_all: Bool,
 }
   claim @classes[' '] == no_letter and @classes['.'] == no_letter
 
@@ -66,12 +68,12 @@ type Spots {
   bits: [u64; run_capacity] = [0; run_capacity],
 }
 
-pub fn Scanner.new(take alphabet: Alphabet, take filter: HeadFilter) -> Scanner {
+pub fn Scanner.new(take alphabet: Alphabet, take filter: HeadFilter, keeps_all: Bool) -> Scanner {
   claim identical(result.alphabet, old alphabet) and identical(result.filter, old filter)
 
   var classes = [no_letter; 64]
   for byte in simple_bytes.bytes { classes[class_index(byte)] = alphabet.class_of(Char(byte)) }
-  Scanner { alphabet, filter, classes }
+  Scanner { alphabet, filter, classes, keeps_all }
 }
 
 // Folds the bytes of simple lines into six bits, so that one shuffle finds their classes.
@@ -443,6 +445,7 @@ simd fn Scanner.find_suspects(self, spots: Spots, count: Size) -> [u64; run_capa
 
   simd512.enable()
   simd.enable_gathers()
+  if @keeps_all { return [~u64(0); run_capacity / 64] }
   var suspects = [u64(0); run_capacity / 64]
   for first in 0..count by 16 {
     invariant every number in 0..min(first, count) {

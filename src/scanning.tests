@@ -1,17 +1,18 @@
 import ./batch { Unchecked }
 import ./samples { name_of, table_of }
 
-fn make_scanner() -> Scanner {
+fn make_scanner(keeps_all: Bool = false) -> Scanner {
   marks = ["acme", "az9", "bücher", "аррӏе", "3年b組金八先生", "a".repeat(60), "abcdefghijklm"].map(
     mark => name_of(mark)
   )
   alphabet = Alphabet(marks, table_of("e é"))
-  Scanner(alphabet, HeadFilter(marks.map(mark => alphabet.skeleton(mark.label)), alphabet.rules))
+  filter = HeadFilter(marks.map(mark => alphabet.skeleton(mark.label)), alphabet.rules)
+  Scanner(alphabet, filter, keeps_all)
 }
 
 fn Scanner.expect_plain_scan(self, text: [u8]) {
   scanned = @scan(text, lines_before: 10)
-  kept = scanned.entries.filter(entry => not entry.is_ruled_out)
+  kept = scanned.entries.filter(entry => @keeps_all or not entry.is_ruled_out)
   var unchecked = List<Unchecked>(), name_count = 0, kept_count = 0, lines = text.split('\n').list()
   if lines[lines.size - 1].is_empty() { lines.pop() }
   for number, line in lines {
@@ -24,10 +25,12 @@ fn Scanner.expect_plain_scan(self, text: [u8]) {
     name = parsed else continue
     name_count += 1
     head = @alphabet.skeleton(name.label.first_items(head_size))
-    if not @filter.may_have(head.load_le64_padded()) { continue }
+    is_ruled_out = not @filter.may_have(head.load_le64_padded())
+    if is_ruled_out and not @keeps_all { continue }
 
     entry = kept[kept_count]
     kept_count += 1
+    expect entry.is_ruled_out == is_ruled_out
     expect entry.line_number == line_number and entry.written == name.written.bytes
     expect entry.label(scanned.letters) == name.label
       and entry.row == rows.padded<max_width>(name.label)
@@ -62,6 +65,11 @@ table Fragment    | text: Str {
 
 test "agrees with parsing each line" (fragments: List<Fragment>) {
   check_scan(fragments.map(fragment => fragment.text).join(""))
+}
+
+test "agrees when it keeps every name" (fragments: List<Fragment>) {
+  text = fragments.map(fragment => fragment.text).join("") + "\nzzzzzzzz.org\n"
+  check_scan(text.repeat(lines_per_run / (fragments.size + 1) + 1), make_scanner(keeps_all: true))
 }
 
 test "agrees on any bytes" (text: List<u8>) { check_scan(text) }

@@ -1,6 +1,6 @@
 // Finds each name's closest marks. The index of bags narrows the marks down to a few, shuffles find
 // the slips from those, and the slips count once they've been replayed on the real letters.
-part proofs/search
+part inside, proofs/search
 
 import bitset { BitSet }
 import parallel
@@ -15,6 +15,7 @@ import ./lines
 import ./lookalikes { Changes, Table }
 import ./moves { Move, Moves }
 import ./names { Name }
+import ./pieces { Piece }
 import ./routes { Detour, distance }
 import ./rows { is_row_of, max_width }
 import ./scanning { Scanner }
@@ -30,6 +31,18 @@ const usual_far_keys = 12
 data Suspects { entries: [Entry], letters: [Char] }
 
 const max_suspects = 512
+
+inline fn Suspects.disputed(self, number: u32) -> Disputed {
+  from self
+
+  entry = @entries[number]
+  Disputed {
+    number,
+    line_number: entry.line_number,
+    written: entry.written,
+    label: entry.label(@letters),
+  }
+}
 
 spec fn Suspects.label(self, number: Int) -> [Char] {
   entry = @entries.get(number) else return []
@@ -53,6 +66,7 @@ pub type Searcher {
   scanner: Scanner,
   bags: BagIndex,
   moves: Moves,
+  looks_inside: Bool,
   pub readonly inquiry: ProofOnly<Inquiry>,
 }
   claim @changes.all == @inquiry.changes and @mark_labels.starts.size == @inquiry.marks.size + 1
@@ -64,7 +78,7 @@ pub type Searcher {
   claim @mark_bytes == @mark_labels.items.map(letter => rows.byte_for(letter))
   claim every number, mark in @inquiry.marks { @mark_labels.members(number) == mark.label }
 
-pub fn Searcher.new(marks: [Name], similar: Table) -> Searcher {
+pub fn Searcher.new(marks: [Name], similar: Table, looks_inside: Bool = false) -> Searcher {
   claim result.inquiry == Inquiry { marks, changes: similar.changes().all }
 
   // The filter turns away no name that's within two slips of a mark.
@@ -97,7 +111,8 @@ pub fn Searcher.new(marks: [Name], similar: Table) -> Searcher {
     bags: index,
     moves: Moves(changes.all, pair => similar.is_dead_end(pair)),
     changes,
-    scanner: Scanner(alphabet, filter),
+    scanner: Scanner(alphabet, filter, keeps_all: looks_inside),
+    looks_inside,
   }
 }
 
@@ -126,7 +141,10 @@ pub fn Searcher.search(self, text: [u8], edit out: Collector) {
   batch = @scanner.scan(text, out.tally.lines)
   out.add_lines(batch)
   for entries in batch.entries.chunks(max_suspects) {
-    out.add_matches(@closest(Suspects { entries, letters: batch.letters }))
+    suspects = Suspects { entries, letters: batch.letters }
+    whole = @closest(suspects)
+    out.add_matches(whole)
+    if @looks_inside { @search_inside(suspects, whole, edit out) }
   }
 }
 
@@ -360,14 +378,7 @@ simd fn Searcher.shuffle<width>(
   mark_row = rows.cut_to(rows.load<width>(@mark_bytes[start..]), mark.label.size)
   name_row = rows.load<width>(entry.row)
   route = @find_route(mark.label, mark_row, label, name_row, round) else return
-  disputed = Disputed {
-    number: candidate.name,
-    line_number: entry.line_number,
-    written: entry.written,
-    label,
-  }
-
-  found.push(Evidence(mark, route, disputed, @changes))
+  found.push(Evidence(mark, route, suspects.disputed(candidate.name), @changes))
 }
 
 // Returns the first of the round's routes that holds when it's replayed.
