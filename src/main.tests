@@ -646,3 +646,70 @@ test "a piece may end at the last letter that a name can have" with scenarios {
     expect run_inside("PayPal\n", disputed) == CommandResult { exit_code: 1, stdout, stderr }
   })
 }
+
+// Returns each entry of a report, after the mark that it's under.
+fn entries_of(printed: Str) -> List<Text> {
+  var entries = List<Text>(), mark = ""
+  for line in printed.lines() {
+    if line.starts_with("    ") {
+      entries[entries.size - 1].add("\n{line}")
+    } else if line.starts_with("  ") {
+      entries.push("{mark}:{line}")
+    } else {
+      mark = line.cut(':').0
+    }
+  }
+
+  entries
+}
+
+// Compares the report with the plain version's, and with the report that has no option.
+fn check_inside(marks: [Text], groups: model.Groups, labels: [Text]) {
+  (similar, disputed) = (model.table_text(groups), labels.join(sim.one_of([".com\n", "\r\n"])))
+  with_tool(() => {
+    run = run_inside(marks.join("\n"), disputed, similar)
+    parsed = marks.map(mark => name_of(mark))
+    expect run.stdout == plain.report(parsed, table_of(similar), disputed, looks_inside: true)
+
+    without = run_command("{command} names")
+    expect (run.exit_code, run.stderr) == (without.exit_code, without.stderr)
+    expect entries_of(run.stdout).filter(entry => not entry.contains("): contains the mark"))
+      == entries_of(without.stdout)
+  })
+}
+
+test "with --inside, any report is the plain version's, and only gains entries" (_seed: u16)
+    with scenarios {
+  set_time_limit(120s)
+  (marks, groups) = (model.any_marks(), model.any_groups())
+  marks_and_longer = Set.of(marks + marks.map(mark => mark + model.any_word(4))).keys()
+  labels = List.filled_by(60, _ => model.any_longer_label(marks_and_longer, groups))
+    + List.filled_by(10, _ => model.any_label(marks_and_longer, groups))
+  trace((marks_and_longer, groups))
+  check_inside(marks_and_longer, groups, labels)
+}
+
+test "so it is with long marks inside, and letters of every width" (_seed: u16) with scenarios {
+  set_time_limit(120s)
+  load = loads.any_load()
+  labels = List.filled_by(30, _ => model.any_longer_label(load.marks.first_items(3), load.groups))
+  trace((load.marks, load.groups))
+  check_inside(load.marks, load.groups, labels)
+}
+
+test "every word near a mark is found as a piece just if it may take those slips" with scenarios {
+  set_time_limit(120s)
+  mark: Text = "mail-boxes".first_bytes(each(1..=10))
+  groups: model.Groups = [["m", "rn"], ["l", "1"]]
+  sides = [("", "-q"), ("q-", ""), ("q-", "-q"), ("", "q"), ("q", "-q"), ("q".repeat(51), "")]
+  labels = model.distances(mark, groups)
+    .keys()
+    .flat_map(word => sides.map(((before, after)) => "{before}{word}{after}"))
+  check_inside([mark], groups, labels)
+}
+
+test "marks inside names are in order when a chapter has several marks" with scenarios {
+  set_time_limit(120s)
+  marks = List.filled_by(300, number => number.to_radix(36))
+  check_inside(marks, [["m", "rn"]], ["8b-8a-0-x", "8b", "88bb-8a-xxx", "xx-8a-8b-xx", "1rnn-xxx"])
+}

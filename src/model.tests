@@ -82,3 +82,13 @@ pub fn any_label(marks: [Text], groups: Groups) -> Text {
 
   label
 }
+
+// Returns a few such labels and other words, joined with or without hyphens, in up to 63 letters.
+pub fn any_longer_label(marks: [Text], groups: Groups) -> Text {
+  parts = List.filled_by(2 + Sim.below(3), _ => {
+    word = if Sim.below(3) == 0 { any_word(3) } else { any_label(marks, groups) }
+    word + sim.one_of(["", "", "", "-", "-", "-", "--", "_"])
+  })
+
+  Text.from_chars(parts.join("").trim_suffix("-").char_list().last_items(63))
+}

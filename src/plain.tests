@@ -52,7 +52,34 @@ fn explanations(mark: Name, similar: Table) -> Map<List<Char>, List<Text>> {
   lines
 }
 
-pub fn report(marks: [Name], similar: Table, text: [u8]) -> Text {
+// Returns the count of slips and the entry, if a piece of the name is among a mark's words. Pieces
+// are tried with the one that the report prefers first.
+fn inside_entry(words: Map<List<Char>, List<Text>>, name: Name, line_number: Int) -> (Int, Text)? {
+  label = name.label
+  var best: (Int, Text)? = none
+  for size in reverse 1..=label.size {
+    for start in 0..=label.size - size {
+      lines = words.get(label[start..start + size]) else continue
+      before = Text.from_chars(label[..start])
+      after = Text.from_chars(label[start + size..])
+      is_set_off = "-{before}".ends_with("-") and "{after}-".starts_with("-")
+      allowed = Int(size >= 4) + Int(size >= 6) - Int(not is_set_off)
+      if lines.size > allowed or best is some((fewest, _)) and fewest <= lines.size { continue }
+
+      summary = ["itself", "with 1 slip", "with 2 slips"][lines.size]
+      added = [(before, "before"), (after, "after")]
+        .filter(((letters, _)) => not letters.is_empty())
+        .map(((letters, side)) => "\"{letters}\" {side}")
+      step = "{Text.from_chars(label[start..start + size])} -> {Text.from_chars(label)}"
+      title = "  {name.written} (line {line_number}): contains the mark {summary}\n"
+      best = (lines.size, "{title}{lines.join("")}    {step}: add {added.join(" and ")}\n")
+    }
+  }
+
+  best
+}
+
+pub fn report(marks: [Name], similar: Table, text: [u8], looks_inside: Bool = false) -> Text {
   var disputed = List<(Int, Name)>(), unchecked_count = 0
   for number, line in text.split('\n').list() {
     parsed = names.parse(line) catch _ {
@@ -65,7 +92,7 @@ pub fn report(marks: [Name], similar: Table, text: [u8]) -> Text {
 
   reach = marks.map(mark => explanations(mark, similar))
   fewest = disputed.map(((_, name)) => reach.filter_map(words => words.get(name.label)?.size).min())
-  var out = ""
+  var out = "", is_matched = fewest.map(slip_count => slip_count is not none)
   for number, mark in marks {
     var entries = List<Text>()
     for slip_count, summary in ["the mark itself", "1 slip", "2 slips"] {
@@ -76,10 +103,18 @@ pub fn report(marks: [Name], similar: Table, text: [u8]) -> Text {
       }
     }
 
+    var inside = List<(Int, Text)>()
+    for at, (line_number, name) in disputed {
+      if not looks_inside or fewest[at] is not none { continue }
+      inside.push(inside_entry(reach[number], name, line_number) else continue)
+      is_matched[at] = true
+    }
+
+    entries += inside.sorted_by(entry => entry.0).map(entry => entry.1)
     out.add("{mark.written}: {entries.size.with_noun("name", "names")}\n{entries.join("")}\n")
   }
 
-  matched = fewest.count(slip_count => slip_count is not none)
+  matched = is_matched.count(has_entry => has_entry)
   out.add(
     "Checked {disputed.size.with_noun("name", "names")}, and {matched.with_commas()} matched.\n"
   )
