@@ -2,9 +2,6 @@
 // names, and each mark keeps the best piece that it reaches in as few slips as that piece may take.
 part of search
 
-// A piece that may match, and the most slips that it may take.
-data Prospect { piece: Piece, max_slips: Int }
-
 // A piece, and the slips that lead to it from some mark.
 data Hit { piece: Piece, route: Route }
 
@@ -29,7 +26,7 @@ fn Searcher.inside(self, suspects: Suspects, number: u32) -> List<Evidence> {
 
   entry = suspects.entries[number]
   disputed = suspects.disputed(number)
-  prospects = prospects_in(disputed.label)
+  prospects = @sieve.prospects(disputed.label, entry.skeleton, @scanner.filter)
   parts = prospects.map(prospect => entry.part(prospect.piece))
   found = @gather_pieces(Suspects { entries: parts, letters: suspects.letters }, prospects)
 
@@ -55,18 +52,6 @@ fn best_hits(found: [Evidence], prospects: [Prospect]) -> Map<u32, Hit> {
   }
 
   best
-}
-
-fn prospects_in(name: [Char]) -> List<Prospect> {
-  var prospects = List<Prospect>()
-  for start in 0..name.size {
-    for end in start + 1..=name.size {
-      piece = Piece { start, end }
-      if piece.max_slips(name) is some(most) { prospects.push(Prospect { piece, max_slips: most }) }
-    }
-  }
-
-  prospects
 }
 
 // Unlike a name, a piece that's near one mark still goes on to the second round, for the others.

@@ -19,6 +19,7 @@ import ./pieces { Piece }
 import ./routes { Detour, distance }
 import ./rows { is_row_of, max_width }
 import ./scanning { Scanner }
+import ./sieve { Prospect, Sieve }
 import ./skeletons { Alphabet }
 import ./slips { Route, Slip, Step, max_slips }
 import ./weighing
@@ -67,6 +68,7 @@ pub type Searcher {
   bags: BagIndex,
   moves: Moves,
   looks_inside: Bool,
+  sieve: Sieve,  // This is empty unless the search looks inside names.
   pub readonly inquiry: ProofOnly<Inquiry>,
 }
   claim @changes.all == @inquiry.changes and @mark_labels.starts.size == @inquiry.marks.size + 1
@@ -113,6 +115,7 @@ pub fn Searcher.new(marks: [Name], similar: Table, looks_inside: Bool = false) -
     changes,
     scanner: Scanner(alphabet, filter, keeps_all: looks_inside),
     looks_inside,
+    sieve: Sieve(if looks_inside { skeletons[..] } else { [] }),
   }
 }
 

@@ -1,0 +1,53 @@
+// Rules out most of a name's pieces by their heads, as the scan does for whole names.
+import ./bloom
+import ./heads { HeadFilter, head_size }
+import ./pieces { Piece }
+import ./rows { max_width }
+
+// A piece that may match, and the most slips that it may take.
+pub data Prospect { piece: Piece, max_slips: Int }
+
+// Nearly any four letters are within two slips of some mark. So a piece that may take no slips is
+// looked up here, in a Bloom filter of the marks' own heads.
+pub type Sieve { own_heads: List<u64> }
+
+pub fn Sieve.new(marks: [List<u8>]) -> Sieve {
+  var own_heads = List.filled(marks.size + 1, u64(0))
+  for mark in marks { bloom.add(edit own_heads, mark.load_le64_padded()) }
+  Sieve { own_heads }
+}
+
+// Returns the pieces of a name that could be near enough to a mark. `near` has the marks' heads
+// after up to two slips.
+pub fn Sieve.prospects(
+  self,
+  name: [Char],
+  skeleton: [u8; max_width],
+  near: HeadFilter,
+) -> List<Prospect> {
+  var prospects = List<Prospect>()
+  for start in 0..name.size {
+    letters = skeleton[start..].load_le64_padded()
+    for end in start + 1..=name.size {
+      piece = Piece { start, end }
+      max_slips = piece.max_slips(name) else continue
+      head = first_bytes(letters, piece.size())
+      may_match = if max_slips == 0 { @has(head) } else { near.may_have(head) }
+      if may_match {
+        prospects.push(Prospect { piece, max_slips })
+      } else if piece.size() >= head_size {
+        break  // The longer pieces have the same head.
+      }
+    }
+  }
+
+  prospects
+}
+
+inline fn Sieve.has(self, head: u64) -> Bool {
+  bloom.Region { size: u32(@own_heads.size) }.spot(head).is_in(@own_heads)
+}
+
+inline fn first_bytes(bytes: u64, count: Size) -> u64 {
+  if count < head_size { bytes & ((u64(1) << (8 * count)) - 1) } else { bytes }
+}
