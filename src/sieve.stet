@@ -3,18 +3,25 @@ import ./bloom
 import ./heads { HeadFilter, head_size }
 import ./pieces { Piece }
 import ./rows { max_width }
+import ./slips
+
+const long_size = 6
 
 // A piece that may match, and the most slips that it may take.
 pub data Prospect { piece: Piece, max_slips: Int }
 
 // Nearly any four letters are within two slips of some mark. So a piece that may take no slips is
 // looked up here, in a Bloom filter of the marks' own heads.
-pub type Sieve { own_heads: List<u64> }
+pub type Sieve { own_heads: List<u64>, longest_mark: Size }
 
 pub fn Sieve.new(marks: [List<u8>]) -> Sieve {
-  var own_heads = List.filled(marks.size + 1, u64(0))
-  for mark in marks { bloom.add(edit own_heads, mark.load_le64_padded()) }
-  Sieve { own_heads }
+  var own_heads = List.filled(marks.size + 1, u64(0)), longest_mark: Size = 0
+  for mark in marks {
+    bloom.add(edit own_heads, mark.load_le64_padded())
+    longest_mark = max(longest_mark, mark.size)
+  }
+
+  Sieve { own_heads, longest_mark }
 }
 
 // Returns the pieces of a name that could be near enough to a mark. `near` has the marks' heads
@@ -25,10 +32,11 @@ pub fn Sieve.prospects(
   skeleton: [u8; max_width],
   near: HeadFilter,
 ) -> List<Prospect> {
+  prefetch_heads(skeleton, name.size, near)
   var prospects = List<Prospect>()
   for start in 0..name.size {
     letters = skeleton[start..].load_le64_padded()
-    for end in start + 1..=name.size {
+    for end in start + 1..=min(start + @longest_mark + slips.max_slips, name.size) {
       piece = Piece { start, end }
       max_slips = piece.max_slips(name) else continue
       head = first_bytes(letters, piece.size())
@@ -42,6 +50,17 @@ pub fn Sieve.prospects(
   }
 
   prospects
+}
+
+// Starts to fetch the filter's words for the pieces that may take a slip wherever they are, so that
+// their waits for memory overlap.
+inline fn prefetch_heads(skeleton: [u8; max_width], name_size: Size, near: HeadFilter) {
+  for start in 0..=name_size - long_size {
+    letters = skeleton[start..].load_le64_padded()
+    for size in long_size..=head_size {
+      near.words.prefetch(near.spot(first_bytes(letters, size)).slot)
+    }
+  }
 }
 
 inline fn Sieve.has(self, head: u64) -> Bool {

@@ -27,3 +27,8 @@ test "a piece gets through at the very end of the longest name" {
 test "few of an unrelated name's 2,016 pieces get through" {
   expect sifted("weather-".repeat(8).first_bytes(63)).size < 20
 }
+
+test "a piece may be two letters longer than the longest mark, and no more" {
+  expect sifted("mmicrosoftt-x").has(("mmicrosoftt", 2))
+  expect sifted("microsoft-support").all(((piece, _)) => piece.size <= 11)
+}
