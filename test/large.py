@@ -11,6 +11,8 @@ GROUPS = [["m", "rn"], ["l", "1", "i"], ["o", "0", "о"], ["a", "а"], ["e", "é
 PAIRS = [(a, b) for group in GROUPS for a in group for b in group if a != b]
 BAD_ENDINGS = [" not a name", ".evil.com", ".uk.com", ".a.co.uk", ".c0.uk", "..com", ".com..", ".."]
 BAD_ENDINGS += ["®.com", ".com”", ".ｃｏｍ"]
+WHOLE = ["the mark itself", "1 slip", "2 slips"]
+INSIDE = [f"contains the mark {how}" for how in ["itself", "with 1 slip", "with 2 slips"]]
 
 
 def after_one_slip(word):
@@ -24,18 +26,38 @@ def after_one_slip(word):
                 yield before + new + word[at + len(old):]
 
 
-def closest_marks(marks):
-    """Maps each word within two slips of a mark to its distance and its closest marks."""
-    closest = {}
+def marks_near(marks):
+    """Maps each word within two slips of a mark to its distance from each such mark."""
+    distances = {}
     reached = {(mark, mark) for mark in marks}
     for count in range(3):
         if count > 0:
             reached = {(mark, new) for mark, word in reached for new in after_one_slip(word)}
         for mark, word in reached:
-            fewest, found = closest.setdefault(word, (count, []))
-            if fewest == count:
-                found.append(mark)
+            distances.setdefault(word, {}).setdefault(mark, count)
+    return distances
+
+
+def closest_marks(distances):
+    """Maps each word within two slips of a mark to its distance and its closest marks."""
+    closest = {}
+    for word, counts in distances.items():
+        fewest = min(counts.values())
+        closest[word] = (fewest, [mark for mark, count in counts.items() if count == fewest])
     return closest
+
+
+def marks_inside(label, distances):
+    """Maps each mark that's inside the label to its slips, and its piece's start and end."""
+    best = {}
+    for size in range(len(label), 0, -1):
+        for start in range(len(label) - size + 1):
+            is_set_off = f"-{label}"[start] == f"{label}-"[start + size] == "-"
+            allowed = (size >= 4) + (size >= 6) - (not is_set_off)
+            for mark, count in distances.get(label[start:start + size], {}).items():
+                if count <= allowed and (mark not in best or count < best[mark][0]):
+                    best[mark] = (count, start, start + size)
+    return best
 
 
 def make_slip(word, line):
@@ -51,8 +73,19 @@ def make_slip(word, line):
     return slipped
 
 
+def add_text(word, line):
+    """Adds the text that an inside match's last line describes, and says where the piece is."""
+    added = r'add(?: "(\S+)" before)?( and)?(?: "(\S+)" after)?'
+    parts = re.fullmatch(rf"    (\S+) -> (\S+): {added}", line)
+    before, after = parts[3] or "", parts[5] or ""
+    assert (parts[1], parts[2]) == (word, before + word + after), line
+    assert bool(parts[4]) == bool(before and after), line
+    return parts[2], len(before), len(before + word)
+
+
 def read_report(groups):
-    """Yields each entry's mark, line, name and count of slips, and the word that they give."""
+    """Yields each entry's mark, line, name and count of slips, and the word that they give. An
+    inside match also has its piece's start and end."""
     for group in groups:
         heading, *entries = re.split(r"\n  (?=\S)", group)
         mark, total = re.fullmatch(r"(\S+): ([\d,]+) names?", heading).groups()
@@ -60,11 +93,13 @@ def read_report(groups):
         for entry in entries:
             title, *slips = entry.split("\n")
             name, number, summary = re.fullmatch(r"(\S+) \(line (\d+)\): (.*)", title).groups()
-            assert summary == ["the mark itself", "1 slip", "2 slips"][len(slips)], title
+            addition = slips.pop() if summary.startswith("contains") else None
+            assert summary == (INSIDE if addition else WHOLE)[len(slips)], title
             word = mark
             for slip in slips:
                 word = make_slip(word, slip)
-            yield mark, int(number), name, len(slips), word
+            reached = add_text(word, addition) if addition else [word]
+            yield mark, int(number), name, len(slips), *reached
 
 
 def as_registered(label):
@@ -81,7 +116,8 @@ def save(path, lines):
 random.seed(1)
 sizes = [random.randint(3, 9) for _ in range(200)] + [15, 31, 63]
 marks = sorted({"".join(random.choices("mrnlioaes", k=size)) for size in sizes})
-closest = closest_marks(marks)
+distances = marks_near(marks)
+closest = closest_marks(distances)
 near = sorted(word for word in closest if 1 <= len(word) <= 63)
 labels = [f"unrelated-{number}" for number in range(NAME_COUNT)]
 for at in range(0, NAME_COUNT, 40):
@@ -116,3 +152,29 @@ for path, piped in [("names", None), ("-", "\n".join(names))]:
     assert run.returncode == 1 and run.stdout.split("\n\n")[:-1] == groups, path
     assert re.findall(r"line (\d+):", run.stderr) == [str(number) for number in bad_lines], path
     assert f"\nChecked {NAME_COUNT - len(bad_lines):,} names," in run.stdout, path
+
+# With --inside, each entry is where the plain search puts it, and the whole ones are as they were.
+words = random.sample(near, 3000) + marks + ["my", "login", "24", "é", "-"] * 300
+pool = [random.choice(["", "-"]).join(random.choices(words, k=random.randint(1, 3)))[-63:]
+        for _ in range(5000)]
+inside = {label: marks_inside(label, distances) for label in pool if label not in closest}
+labels = [random.choice(pool) if at % 10 == 0 else "xyz-query-2020" for at in range(400_000)]
+names = [as_registered(label) for label in labels]
+expected = []
+for at, label in enumerate(labels):
+    fewest, found = closest.get(label, (0, []))
+    expected += [(mark, at + 1, names[at], fewest, label) for mark in found]
+    for mark, (count, start, end) in inside.get(label, {}).items():
+        expected.append((mark, at + 1, names[at], count, label, start, end))
+expected.sort(key=lambda entry: (entry[0], len(entry), entry[3], entry[1]))
+matched = len({entry[1] for entry in expected})
+
+save("names", names)
+*without, _ = subprocess.check_output(command, encoding="utf-8").split("\n\n")
+for path, piped in [("names", None), ("-", "\n".join(names))]:
+    run = subprocess.check_output(command[:-1] + ["--inside", path], input=piped, encoding="utf-8")
+    *groups, totals = run.split("\n\n")
+    assert list(read_report(groups)) == expected, path
+    assert totals == f"Checked {len(names):,} names, and {matched:,} matched.\n", totals
+    for old, new in zip(without, groups, strict=True):
+        assert new.partition("\n")[2].startswith(old.partition("\n")[2]), old
