@@ -13,6 +13,7 @@ fn Hit.is_better_than(self, other: Hit) -> Bool {
 // Searches each suspect that has no whole match.
 fn Searcher.search_inside(self, suspects: Suspects, whole: Closest, edit out: Collector) {
   from self, suspects
+  claim if (old out).suits(@inquiry) { out.suits(@inquiry) }
 
   fewest = evidence.fewest_slips(whole.kept, suspects.entries.size)
   for number, slip_count in fewest {
@@ -20,18 +21,33 @@ fn Searcher.search_inside(self, suspects: Suspects, whole: Closest, edit out: Co
   }
 }
 
+// True if the evidence is about this suspect, and its piece may take its slips.
+spec fn Searcher.is_inside_match(self, one: Evidence, suspects: Suspects, number: Int) -> Bool {
+  @inquiry.has(one)
+    and one.disputed.number == number
+    and one.disputed.label == suspects.label(number)
+    and one.piece.may_take(one.disputed.label, one.route.slip_count())
+}
+
 // Explains each mark that's inside a suspect.
 fn Searcher.inside(self, suspects: Suspects, number: u32) -> List<Evidence> {
   from self, suspects
+  claim every one in result { @is_inside_match(one, suspects, number) }
 
   entry = suspects.entries[number]
   disputed = suspects.disputed(number)
   prospects = @sieve.prospects(disputed.label, entry.skeleton, @scanner.filter)
   parts = prospects.map(prospect => entry.part(prospect.piece))
-  found = @gather_pieces(Suspects { entries: parts, letters: suspects.letters }, prospects)
+  pieces = Suspects { entries: parts, letters: suspects.letters }
+  prove are_pieces(pieces, prospects, disputed.label)
+  found = @gather_pieces(pieces, prospects)
+  best = best_hits(found, prospects)
+  prove every at, hit in best { @is_true(hit, at, disputed.label) }
 
   var explained = List<Evidence>()
-  for at, hit in best_hits(found, prospects) {
+  for at, hit in best {
+    invariant every one in explained { @is_inside_match(one, suspects, number) }
+
     mark = Mark { number: at, label: @mark_labels.group(at) }
     explained.push(Evidence.of_piece(mark, hit.route, disputed, hit.piece, @changes))
   }
@@ -41,6 +57,10 @@ fn Searcher.inside(self, suspects: Suspects, number: u32) -> List<Evidence> {
 
 // Returns each mark's best hit, whatever order the evidence about the prospects was found in.
 fn best_hits(found: [Evidence], prospects: [Prospect]) -> Map<u32, Hit> {
+  claim every mark, hit in result {
+    any one in found { one.mark.number == mark and is_hit(one, prospects, hit) }
+  }
+
   var best = Map<u32, Hit>()
   for one in found {
     prospect = prospects[one.disputed.number]
@@ -57,6 +77,7 @@ fn best_hits(found: [Evidence], prospects: [Prospect]) -> Map<u32, Hit> {
 // Unlike a name, a piece that's near one mark still goes on to the second round, for the others.
 fn Searcher.gather_pieces(self, parts: Suspects, prospects: [Prospect]) -> List<Evidence> {
   from self, parts
+  claim every one in result { @is_about(one, parts) }
 
   var found = List<Evidence>()
   own_keys = @own_keys(parts)

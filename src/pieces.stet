@@ -10,6 +10,21 @@ pub fn Piece.size(self) -> Place { @end - @start }
 
 pub spec fn Piece.letters(self, name: [Char]) -> [Char] { name.slice(@start, @end) else [] }
 
+// True if a mark is inside the name when this many slips turn it into the piece.
+pub spec fn Piece.may_take(self, name: [Char], slip_count: Int) -> Bool {
+  size = @end - @start
+  @start < @end <= name.size and {
+    is_set_off =
+      (@start == 0 or name[@start - 1] == '-') and (@end == name.size or name[@end] == '-')
+    match slip_count {
+      0 => size >= 4 or is_set_off
+      1 => size >= 6 or size >= 4 and is_set_off
+      2 => size >= 6 and is_set_off
+      else => false
+    }
+  }
+}
+
 // True if each side has a hyphen next to it, or an end of the name.
 fn Piece.is_set_off(self, name: [Char]) -> Bool {
   (@start == 0 or name.get(@start - 1) == '-') and (@end == name.size or name.get(@end) == '-')
@@ -27,7 +42,14 @@ table slips_for(size: Place, is_set_off: Bool) -> Int? {
 }
 
 // Returns the most slips that may turn a mark into this piece, or none if it never matches.
-pub fn Piece.max_slips(self, name: [Char]) -> Int? { slips_for(@size(), @is_set_off(name)) }
+pub fn Piece.max_slips(self, name: [Char]) -> Int? {
+  claim every slip_count: Int {
+    @may_take(name, slip_count)
+      == (@end <= name.size and result is some(most) and 0 <= slip_count <= most)
+  }
+
+  slips_for(@size(), @is_set_off(name))
+}
 
 // Of two pieces that take as many slips, the report gives the longer, and then the leftmost.
 pub fn Piece.is_preferred_to(self, other: Piece) -> Bool {

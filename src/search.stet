@@ -1,6 +1,6 @@
 // Finds each name's closest marks. The index of bags narrows the marks down to a few, shuffles find
 // the slips from those, and the slips count once they've been replayed on the real letters.
-part inside, proofs/search
+part inside, proofs/inside, proofs/search
 
 import bitset { BitSet }
 import parallel

@@ -10,6 +10,12 @@ const long_size = 6
 // A piece that may match, and the most slips that it may take.
 pub data Prospect { piece: Piece, max_slips: Int }
 
+pub spec fn Prospect.is_in(self, name: [Char]) -> Bool {
+  @piece.end <= name.size and every slip_count in 0..=3 {
+    @piece.may_take(name, slip_count) == (slip_count <= @max_slips)
+  }
+}
+
 // Nearly any four letters are within two slips of some mark. So a piece that may take no slips is
 // looked up here, in a Bloom filter of the marks' own heads.
 pub type Sieve { own_heads: List<u64>, longest_mark: Size }
@@ -32,6 +38,8 @@ pub fn Sieve.prospects(
   skeleton: [u8; max_width],
   near: HeadFilter,
 ) -> List<Prospect> {
+  claim every one in result { one.is_in(name) }
+
   prefetch_heads(skeleton, name.size, near)
   var prospects = List<Prospect>()
   for start in 0..name.size {

@@ -73,7 +73,9 @@ spec fn Searcher.adds_to(
 }
 
 spec fn Searcher.is_about(self, one: Evidence, suspects: Suspects) -> Bool {
-  @inquiry.has(one) and one.disputed.label == suspects.label(one.disputed.number)
+  @inquiry.has(one)
+    and one.disputed.label == suspects.label(one.disputed.number)
+    and not one.is_inside()
 }
 
 // True if there's evidence about the candidate, where the round should find some.
