@@ -2,7 +2,7 @@
 import cpu/simd512
 import ./names
 import ./pieces { Piece }
-import ./rows { max_width }
+import ./rows { is_row_of, max_width }
 import ./skeletons { Alphabet, Class, no_letter }
 
 // A name. Its letters begin at `start` among the batch's. One that has to be decoded or parsed is
@@ -28,6 +28,15 @@ pub inline fn Entry.label(self, letters: [Char]) -> [Char] {
 // Returns a piece of the name, as if it were a name of its own.
 pub simd fn Entry.part(self, piece: Piece) -> Entry {
   from self
+  claim result.start == @start + piece.start
+    and result.size == piece.size()
+    and not result.is_ruled_out
+  claim every word: List<Char> {
+    if piece.end <= word.size {
+      (if is_row_of(@row, word) { is_row_of(result.row, piece.letters(word)) })
+        and if is_row_of(@skeleton, word) { is_row_of(result.skeleton, piece.letters(word)) }
+    }
+  }
 
   simd512.enable()
   Entry {

@@ -23,6 +23,9 @@ pub type Evidence {
   claim @piece.end <= @disputed.label.size
     and leads_to(@mark.label, @route, @piece.letters(@disputed.label), @changes.all)
 
+  // The added text then gives exactly the name, apart from its ending.
+  claim @before() + @piece.letters(@disputed.label) + @after() == @disputed.label
+
 pub inline fn Evidence.is_inside(self) -> Bool { @piece.size() < @disputed.label.size }
 
 // These are the rest of the name's letters, which are added to the piece.

@@ -13,11 +13,37 @@ fn Hit.is_better_than(self, other: Hit) -> Bool {
 // Searches each suspect that has no whole match.
 fn Searcher.search_inside(self, suspects: Suspects, whole: Closest, edit out: Collector) {
   from self, suspects
+  proved require @looks_inside
   claim if (old out).suits(@inquiry) { out.suits(@inquiry) }
 
+  // It only adds matches, and those are for names that have no whole match.
+  claim (old out.matches).is_prefix_of(out.matches)
+  claim every one in out.matches[(old out.matches).size..] {
+    not evidence.is_about(whole.kept, one.disputed.number)
+  }
+
+  claim every number in 0..suspects.entries.size {
+    if not evidence.is_about(whole.kept, number) {
+      @has_all_inside(out.matches[(old out.matches).size..], suspects, number)
+    }
+  }
+
   fewest = evidence.fewest_slips(whole.kept, suspects.entries.size)
+  spec var added = List<Evidence>()
   for number, slip_count in fewest {
-    if slip_count == evidence.unexplained { out.add_inside(@inside(suspects, u32(number))) }
+    invariant out.matches == old out.matches + added
+    invariant every one in added {
+      @inquiry.has(one) and not evidence.is_about(whole.kept, one.disputed.number)
+    }
+
+    invariant every done in 0..number {
+      if not evidence.is_about(whole.kept, done) { @has_all_inside(added, suspects, done) }
+    }
+
+    if slip_count != evidence.unexplained { continue }
+    found = @inside(suspects, u32(number))
+    out.add_inside(found)
+    spec added += found
   }
 }
 
@@ -29,10 +55,42 @@ spec fn Searcher.is_inside_match(self, one: Evidence, suspects: Suspects, number
     and one.piece.may_take(one.disputed.label, one.route.slip_count())
 }
 
+// No mark that's inside the name is left out, and none has a better piece than the one that's
+// given.
+spec fn Searcher.has_all_inside(self, found: [Evidence], suspects: Suspects, number: Int) -> Bool {
+  name = suspects.label(number)
+  every mark in 0..@inquiry.marks.size {
+    every piece: Piece {
+      slip_count = @distance(mark, piece.letters(name))
+      if @has_rows(suspects, number) and piece.may_take(name, slip_count) {
+        any one in found {
+          one.disputed.number == number
+            and one.mark.number == mark
+            and is_as_good(one.route.slip_count(), one.piece, slip_count, piece)
+        }
+      }
+    }
+  }
+}
+
+// The best piece has the fewest slips, and then is the longest, and then the leftmost.
+spec fn is_as_good(slip_count: Int, piece: Piece, other_count: Int, other: Piece) -> Bool {
+  (size, other_size) = (piece.end - piece.start, other.end - other.start)
+  if slip_count != other_count { return slip_count < other_count }
+  if size != other_size { size > other_size } else { piece.start <= other.start }
+}
+
 // Explains each mark that's inside a suspect.
 fn Searcher.inside(self, suspects: Suspects, number: u32) -> List<Evidence> {
   from self, suspects
+  proved require @looks_inside
   claim every one in result { @is_inside_match(one, suspects, number) }
+  claim @has_all_inside(result, suspects, number)
+
+  // A line is listed once under each of its marks.
+  claim every later in 0..result.size {
+    every earlier in 0..later { result[earlier].mark.number != result[later].mark.number }
+  }
 
   entry = suspects.entries[number]
   disputed = suspects.disputed(number)
@@ -40,13 +98,43 @@ fn Searcher.inside(self, suspects: Suspects, number: u32) -> List<Evidence> {
   parts = prospects.map(prospect => entry.part(prospect.piece))
   pieces = Suspects { entries: parts, letters: suspects.letters }
   prove are_pieces(pieces, prospects, disputed.label)
+  prove every at in 0..prospects.size {
+    if @has_rows(suspects, number) { @is_ready(pieces, at) }
+  } by {
+    outline_of_piece(@scanner.alphabet, disputed.label, prospects[at].piece)
+  }
+
   found = @gather_pieces(pieces, prospects)
   best = best_hits(found, prospects)
   prove every at, hit in best { @is_true(hit, at, disputed.label) }
+  prove every mark in 0..@inquiry.marks.size {
+    every piece: Piece {
+      slip_count = @distance(mark, piece.letters(disputed.label))
+      if @has_rows(suspects, number) and piece.may_take(disputed.label, slip_count) {
+        has_hit(best, u32.wrap(mark), slip_count, piece)
+      }
+    }
+  } by {
+    is_found(self, disputed.label, entry.skeleton, prospects, pieces, found, best, mark, piece)
+  }
 
   var explained = List<Evidence>()
   for at, hit in best {
-    invariant every one in explained { @is_inside_match(one, suspects, number) }
+    invariant every one in explained {
+      @is_inside_match(one, suspects, number) and not _rest.has(one.mark.number)
+    }
+
+    invariant every later in 0..explained.size {
+      every earlier in 0..later {
+        explained[earlier].mark.number != explained[later].mark.number
+      }
+    }
+
+    invariant every done, its in best {
+      _rest.has(done) or any one in explained {
+        one.mark.number == done and one.piece == its.piece and one.route == its.route
+      }
+    }
 
     mark = Mark { number: at, label: @mark_labels.group(at) }
     explained.push(Evidence.of_piece(mark, hit.route, disputed, hit.piece, @changes))
@@ -61,8 +149,12 @@ fn best_hits(found: [Evidence], prospects: [Prospect]) -> Map<u32, Hit> {
     any one in found { one.mark.number == mark and is_hit(one, prospects, hit) }
   }
 
+  claim every one in found { is_weighed(one, prospects, result) }
+
   var best = Map<u32, Hit>()
-  for one in found {
+  for at, one in found {
+    invariant every done in 0..at { is_weighed(found[done], prospects, best) }
+
     prospect = prospects[one.disputed.number]
     hit = Hit { piece: prospect.piece, route: one.route }
     is_beaten = best.get(one.mark.number) is some(other) and other.is_better_than(hit)
@@ -78,11 +170,19 @@ fn best_hits(found: [Evidence], prospects: [Prospect]) -> Map<u32, Hit> {
 fn Searcher.gather_pieces(self, parts: Suspects, prospects: [Prospect]) -> List<Evidence> {
   from self, parts
   claim every one in result { @is_about(one, parts) }
+  claim @has_prospects(result, parts, prospects)
 
   var found = List<Evidence>()
   own_keys = @own_keys(parts)
   left = own_keys.filter(own => prospects[own.owner].max_slips == max_slips)
+  spec own = own_keys
   @run_round(:near, own_keys, parts, edit found)
-  @run_round(:far, @far_keys(left, parts), parts, edit found)
+  proof finds_near(self, parts, own, found)
+
+  spec near = found
+  far_keys = @far_keys(left, parts)
+  spec far = far_keys
+  @run_round(:far, far_keys, parts, edit found)
+  proof finds_prospects(self, parts, prospects, own, far, near, found)
   found
 }

@@ -79,6 +79,12 @@ pub type Searcher {
   }
   claim @mark_bytes == @mark_labels.items.map(letter => rows.byte_for(letter))
   claim every number, mark in @inquiry.marks { @mark_labels.members(number) == mark.label }
+  claim every mark in @inquiry.marks {
+    has_near_heads(@scanner.filter, @scanner.alphabet, mark.label, @inquiry.changes)
+  }
+  claim every mark in @inquiry.marks {
+    if @looks_inside { @sieve.knows(@scanner.alphabet.outline(mark.label)) }
+  }
 
 pub fn Searcher.new(marks: [Name], similar: Table, looks_inside: Bool = false) -> Searcher {
   claim result.inquiry == Inquiry { marks, changes: similar.changes().all }
@@ -104,6 +110,10 @@ pub fn Searcher.new(marks: [Name], similar: Table, looks_inside: Bool = false) -
     () => HeadFilter(skeletons, alphabet.rules),
     () => BagIndex(skeletons, alphabet.rules),
   )
+
+  prove every mark in marks { has_near_heads(filter, alphabet, mark.label, changes.all) } by {
+    heads_are_near(filter, alphabet, mark.label, changes.all)
+  }
 
   mark_labels = grouping.of_lists(marks.map(mark => mark.label[..]), ' ', max_width)
   Searcher {
@@ -181,11 +191,17 @@ fn Searcher.closest(self, suspects: Suspects) -> Closest {
   chosen
 }
 
-// True if the scan let the name through, and made its row and its skeleton from its letters.
+// True if the scan let the name through, and made its rows.
 spec fn Searcher.is_ready(self, suspects: Suspects, number: Int) -> Bool {
-  label = suspects.label(number)
   suspects.entries.get(number) is some(entry)
     and not entry.is_ruled_out
+    and @has_rows(suspects, number)
+}
+
+// True if the name's row and its skeleton were made from its letters.
+spec fn Searcher.has_rows(self, suspects: Suspects, number: Int) -> Bool {
+  label = suspects.label(number)
+  suspects.entries.get(number) is some(entry)
     and is_row_of(entry.row, label)
     and is_row_of(entry.skeleton, @scanner.alphabet.outline(label))
 }

@@ -21,3 +21,178 @@ spec fn Searcher.is_true(self, hit: Hit, mark: Int, name: [Char]) -> Bool {
     and evidence.leads_to(found.label, hit.route, hit.piece.letters(name), @inquiry.changes)
     and hit.piece.may_take(name, hit.route.slip_count())
 }
+
+spec fn has_hit(best: Map<u32, Hit>, mark: u32, slip_count: Int, piece: Piece) -> Bool {
+  best.get(mark) is some(hit) and is_as_good(hit.route.slip_count(), hit.piece, slip_count, piece)
+}
+
+// True if the mark has a hit that's as good, unless the evidence takes too many slips.
+spec fn is_weighed(one: Evidence, prospects: [Prospect], best: Map<u32, Hit>) -> Bool {
+  if prospects.get(one.disputed.number) is some(prospect)
+      and one.route.slip_count() <= prospect.max_slips {
+    has_hit(best, one.mark.number, one.route.slip_count(), prospect.piece)
+  }
+}
+
+// True if there's evidence from each mark that reaches a prospect in the slips that it may take.
+spec fn Searcher.has_prospects(
+  self,
+  found: [Evidence],
+  parts: Suspects,
+  prospects: [Prospect],
+) -> Bool {
+  every number, prospect in prospects {
+    every mark in 0..@inquiry.marks.size {
+      slip_count = @distance(mark, parts.label(number))
+      if @is_ready(parts, number) and slip_count <= prospect.max_slips <= max_slips {
+        has_evidence(found, number, mark, slip_count)
+      }
+    }
+  }
+}
+
+proof fn finds_prospects(
+  searcher: Searcher,
+  parts: Suspects,
+  prospects: [Prospect],
+  own_keys: [Keyed],
+  far_keys: [Keyed],
+  near: [Evidence],
+  found: [Evidence],
+) {
+  require searcher.are_own_keys(own_keys, parts, parts.entries.size), searcher.has_near(near, parts)
+  require searcher.adds_to(near, found, parts, :far)
+  require every own in own_keys {
+    if prospects.get(own.owner)?.max_slips == max_slips {
+      searcher.has_far_keys(far_keys, own, parts)
+    }
+  }
+
+  require every one in far_keys { searcher.has_followed(one, parts, :far, found) }
+  claim searcher.has_prospects(found, parts, prospects)
+
+  prove searcher.has_near(found, parts)
+  prove every own in own_keys {
+    every mark in 0..searcher.inquiry.marks.size {
+      if searcher.is_own_key(own, parts)
+          and prospects.get(own.owner)?.max_slips == max_slips
+          and searcher.distance(mark, parts.label(own.owner)) == 2 {
+        has_evidence(found, own.owner, mark, 2)
+      }
+    }
+  } by {
+    finds_far(searcher, parts, own, far_keys, found, mark)
+  }
+}
+
+// True if the filter has the head of every word within two slips of the mark.
+spec fn has_near_heads(
+  filter: HeadFilter,
+  alphabet: Alphabet,
+  mark: [Char],
+  changes: [slips.Change],
+) -> Bool {
+  opaque
+  every name: List<Char> {
+    every head: u64 {
+      if distance(mark, name, changes) <= max_slips
+          and heads.is_head_of(head, alphabet.outline(name)) {
+        filter.has(head)
+      }
+    }
+  }
+}
+
+proof fn heads_are_near(
+  filter: HeadFilter,
+  alphabet: Alphabet,
+  mark: List<Char>,
+  changes: [slips.Change],
+) {
+  require alphabet.suits(changes)
+  require every head: u64 {
+    if heads.is_near_head(head, alphabet.outline(mark), alphabet.rules) { filter.has(head) }
+  }
+
+  claim has_near_heads(filter, alphabet, mark, changes)
+
+  prove every name: List<Char> {
+    every head: u64 {
+      if distance(mark, name, changes) <= max_slips
+          and heads.is_head_of(head, alphabet.outline(name)) {
+        filter.has(head)
+      }
+    }
+  } by {
+    skeletons_are_near(alphabet, mark, name, changes)
+  }
+}
+
+proof fn outline_of_piece(alphabet: Alphabet, name: [Char], piece: Piece) {
+  claim alphabet.outline(piece.letters(name)) == piece.letters(alphabet.outline(name))
+}
+
+// A piece that a mark reaches in the slips that it may take gets through the sieve.
+proof fn is_prospect(
+  searcher: Searcher,
+  name: List<Char>,
+  skeleton: [u8],
+  mark: Int,
+  one: Prospect,
+) {
+  spec alphabet = searcher.scanner.alphabet
+
+  require searcher.looks_inside, 0 <= mark < searcher.inquiry.marks.size
+  require is_row_of(skeleton, alphabet.outline(name)), one.is_in(name)
+  require searcher.distance(mark, one.piece.letters(name)) <= one.max_slips
+
+  claim searcher.sieve.passes(one, skeleton, searcher.scanner.filter)
+
+  (label, filter) = (searcher.inquiry.marks[mark].label, searcher.scanner.filter)
+  prove has_near_heads(filter, alphabet, label, searcher.inquiry.changes)
+  outline_of_piece(alphabet, name, one.piece)
+  routes.sizes_are_close(label, one.piece.letters(name), searcher.inquiry.changes)
+  sieve.gets_through(
+    searcher.sieve,
+    one,
+    skeleton,
+    alphabet.outline(name),
+    alphabet.outline(label),
+    filter,
+  )
+}
+
+proof fn is_found(
+  searcher: Searcher,
+  name: List<Char>,
+  skeleton: [u8],
+  prospects: [Prospect],
+  parts: Suspects,
+  found: [Evidence],
+  best: Map<u32, Hit>,
+  mark: Int,
+  piece: Piece,
+) {
+  spec slip_count = searcher.distance(mark, piece.letters(name))
+
+  require searcher.looks_inside, 0 <= mark < searcher.inquiry.marks.size
+  require is_row_of(skeleton, searcher.scanner.alphabet.outline(name)),
+    piece.may_take(name, slip_count)
+  require every one: Prospect {
+    if searcher.sieve.is_due(one, name, skeleton, searcher.scanner.filter) { prospects.has(one) }
+  }
+
+  require are_pieces(parts, prospects, name), searcher.has_prospects(found, parts, prospects)
+  require every number in 0..prospects.size { searcher.is_ready(parts, number) }
+  require every one in found { is_weighed(one, prospects, best) }
+
+  claim has_hit(best, u32.wrap(mark), slip_count, piece)
+
+  most = if piece.may_take(name, 2) { 2 } else if piece.may_take(name, 1) { 1 } else { 0 }
+  prospect = Prospect { piece, max_slips: most }
+  is_prospect(searcher, name, skeleton, mark, prospect)
+  prove prospects.has(prospect)
+  if prospects.find(prospect) is some(number) {
+    prove has_evidence(found, number, mark, slip_count)
+  }
+}
