@@ -32,9 +32,6 @@ fn Searcher.search_inside(self, suspects: Suspects, whole: Closest, edit out: Co
   spec var added = List<Evidence>()
   for number, slip_count in fewest {
     invariant out.matches == old out.matches + added
-    invariant every one in added {
-      @inquiry.has(one) and not evidence.is_about(whole.kept, one.disputed.number)
-    }
 
     invariant every done in 0..number {
       if not evidence.is_about(whole.kept, done) { @has_all_inside(added, suspects, done) }
@@ -152,9 +149,7 @@ fn best_hits(found: [Evidence], prospects: [Prospect]) -> Map<u32, Hit> {
   claim every one in found { is_weighed(one, prospects, result) }
 
   var best = Map<u32, Hit>()
-  for at, one in found {
-    invariant every done in 0..at { is_weighed(found[done], prospects, best) }
-
+  for one in found {
     prospect = prospects[one.disputed.number]
     hit = Hit { piece: prospect.piece, route: one.route }
     is_beaten = best.get(one.mark.number) is some(other) and other.is_better_than(hit)

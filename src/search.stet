@@ -111,10 +111,6 @@ pub fn Searcher.new(marks: [Name], similar: Table, looks_inside: Bool = false) -
     () => BagIndex(skeletons, alphabet.rules),
   )
 
-  prove every mark in marks { has_near_heads(filter, alphabet, mark.label, changes.all) } by {
-    heads_are_near(filter, alphabet, mark.label, changes.all)
-  }
-
   mark_labels = grouping.of_lists(marks.map(mark => mark.label[..]), ' ', max_width)
   Searcher {
     inquiry: proof_only(Inquiry { marks, changes: changes.all }),

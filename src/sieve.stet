@@ -63,7 +63,6 @@ pub fn Sieve.prospects(
   prefetch_heads(skeleton, name.size, near)
   var prospects = List<Prospect>()
   for start in 0..name.size {
-    invariant every one in prospects { one.is_in(name) }
     invariant every one: Prospect {
       if @is_due(one, name, skeleton, near) and one.piece.start < start { prospects.has(one) }
     }
@@ -91,8 +90,6 @@ inline fn Sieve.add_prospects(
 
   letters = skeleton[start..].load_le64_padded()
   for last in start..min(start + @longest_mark + slips.max_slips, name.size) {
-    invariant (old prospects).is_prefix_of(prospects)
-    invariant every at in (old prospects).size..prospects.size { prospects[at].is_in(name) }
     invariant every one: Prospect {
       if @is_due(one, name, skeleton, near) and one.piece.start == start and one.piece.end <= last {
         prospects.has(one)

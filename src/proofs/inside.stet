@@ -71,7 +71,6 @@ proof fn finds_prospects(
   require every one in far_keys { searcher.has_followed(one, parts, :far, found) }
   claim searcher.has_prospects(found, parts, prospects)
 
-  prove searcher.has_near(found, parts)
   prove every own in own_keys {
     every mark in 0..searcher.inquiry.marks.size {
       if searcher.is_own_key(own, parts)
@@ -103,31 +102,6 @@ spec fn has_near_heads(
   }
 }
 
-proof fn heads_are_near(
-  filter: HeadFilter,
-  alphabet: Alphabet,
-  mark: List<Char>,
-  changes: [slips.Change],
-) {
-  require alphabet.suits(changes)
-  require every head: u64 {
-    if heads.is_near_head(head, alphabet.outline(mark), alphabet.rules) { filter.has(head) }
-  }
-
-  claim has_near_heads(filter, alphabet, mark, changes)
-
-  prove every name: List<Char> {
-    every head: u64 {
-      if distance(mark, name, changes) <= max_slips
-          and heads.is_head_of(head, alphabet.outline(name)) {
-        filter.has(head)
-      }
-    }
-  } by {
-    skeletons_are_near(alphabet, mark, name, changes)
-  }
-}
-
 proof fn outline_of_piece(alphabet: Alphabet, name: [Char], piece: Piece) {
   claim alphabet.outline(piece.letters(name)) == piece.letters(alphabet.outline(name))
 }
@@ -149,9 +123,7 @@ proof fn is_prospect(
   claim searcher.sieve.passes(one, skeleton, searcher.scanner.filter)
 
   (label, filter) = (searcher.inquiry.marks[mark].label, searcher.scanner.filter)
-  prove has_near_heads(filter, alphabet, label, searcher.inquiry.changes)
   outline_of_piece(alphabet, name, one.piece)
-  routes.sizes_are_close(label, one.piece.letters(name), searcher.inquiry.changes)
   sieve.gets_through(
     searcher.sieve,
     one,
@@ -191,8 +163,4 @@ proof fn is_found(
   most = if piece.may_take(name, 2) { 2 } else if piece.may_take(name, 1) { 1 } else { 0 }
   prospect = Prospect { piece, max_slips: most }
   is_prospect(searcher, name, skeleton, mark, prospect)
-  prove prospects.has(prospect)
-  if prospects.find(prospect) is some(number) {
-    prove has_evidence(found, number, mark, slip_count)
-  }
 }

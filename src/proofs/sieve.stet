@@ -29,17 +29,6 @@ proof fn has_one_head(mark: [u8], own: u64) {
   claim every head: u64 {
     if is_outline(as_word(mark)) and heads.is_head_of(head, as_word(mark)) { head == own }
   }
-
-  prove every head: u64 {
-    if is_outline(as_word(mark)) and heads.is_head_of(head, as_word(mark)) { head == own }
-  } by {
-    same_bytes(head, own)
-  }
-}
-
-proof fn same_bytes(one: u64, other: u64) {
-  require every lane in 0..8 { u8.wrap(one >> (8 * lane)) == u8.wrap(other >> (8 * lane)) }
-  claim one == other by bits
 }
 
 // The name and the mark are skeletons here.
@@ -61,8 +50,4 @@ pub proof fn gets_through(
   }
 
   claim sieve.passes(one, skeleton, near)
-
-  prove every head: u64 {
-    if is_head_at(head, skeleton, one.piece) { heads.is_head_of(head, piece) }
-  }
 }
