@@ -1,5 +1,5 @@
 // Finds the marks that are inside a name. Its pieces go through the search's rounds as if they were
-// names, and each mark keeps the best piece that it reaches in as few slips as that piece may take.
+// names, and each mark keeps the best of those that it reaches in no more slips than they may take.
 part of search
 
 // A piece, and the slips that lead to it from some mark.
@@ -32,7 +32,6 @@ fn Searcher.search_inside(self, suspects: Suspects, whole: Closest, edit out: Co
   spec var added = List<Evidence>()
   for number, slip_count in fewest {
     invariant out.matches == old out.matches + added
-
     invariant every done in 0..number {
       if not evidence.is_about(whole.kept, done) { @has_all_inside(added, suspects, done) }
     }
@@ -77,17 +76,20 @@ spec fn is_as_good(slip_count: Int, piece: Piece, other_count: Int, other: Piece
   if size != other_size { size > other_size } else { piece.start <= other.start }
 }
 
+// A line is listed once under each of its marks.
+spec fn have_different_marks(found: [Evidence]) -> Bool {
+  every later in 0..found.size {
+    every earlier in 0..later { found[earlier].mark.number != found[later].mark.number }
+  }
+}
+
 // Explains each mark that's inside a suspect.
 fn Searcher.inside(self, suspects: Suspects, number: u32) -> List<Evidence> {
   from self, suspects
   proved require @looks_inside
   claim every one in result { @is_inside_match(one, suspects, number) }
   claim @has_all_inside(result, suspects, number)
-
-  // A line is listed once under each of its marks.
-  claim every later in 0..result.size {
-    every earlier in 0..later { result[earlier].mark.number != result[later].mark.number }
-  }
+  claim have_different_marks(result)
 
   entry = suspects.entries[number]
   disputed = suspects.disputed(number)
@@ -104,33 +106,29 @@ fn Searcher.inside(self, suspects: Suspects, number: u32) -> List<Evidence> {
   found = @gather_pieces(pieces, prospects)
   best = best_hits(found, prospects)
   prove every at, hit in best { @is_true(hit, at, disputed.label) }
-  prove every mark in 0..@inquiry.marks.size {
-    every piece: Piece {
-      slip_count = @distance(mark, piece.letters(disputed.label))
-      if @has_rows(suspects, number) and piece.may_take(disputed.label, slip_count) {
-        has_hit(best, u32.wrap(mark), slip_count, piece)
-      }
-    }
-  } by {
-    is_found(self, disputed.label, entry.skeleton, prospects, pieces, found, best, mark, piece)
+  prove if @has_rows(suspects, number) { @has_hits(best, disputed.label) } by {
+    finds_hits(self, disputed.label, entry.skeleton, prospects, pieces, found, best)
   }
+
+  @explain(best, disputed)
+}
+
+fn Searcher.explain(self, best: Map<u32, Hit>, disputed: Disputed) -> List<Evidence> {
+  from self, disputed
+  proved require every at, hit in best { @is_true(hit, at, disputed.label) }
+  claim every one in result { @is_from(one, best, disputed) }
+  claim have_different_marks(result)
+  claim every at, _ in best { result.any(one => one.mark.number == at) }
 
   var explained = List<Evidence>()
   for at, hit in best {
     invariant every one in explained {
-      @is_inside_match(one, suspects, number) and not _rest.has(one.mark.number)
+      @is_from(one, best, disputed) and not _rest.has(one.mark.number)
     }
 
-    invariant every later in 0..explained.size {
-      every earlier in 0..later {
-        explained[earlier].mark.number != explained[later].mark.number
-      }
-    }
-
-    invariant every done, its in best {
-      _rest.has(done) or any one in explained {
-        one.mark.number == done and one.piece == its.piece and one.route == its.route
-      }
+    invariant have_different_marks(explained)
+    invariant every done, _ in best {
+      _rest.has(done) or explained.any(one => one.mark.number == done)
     }
 
     mark = Mark { number: at, label: @mark_labels.group(at) }

@@ -117,7 +117,12 @@ fn search_file(file: io.File, at_start: io.Stat, searcher: Searcher) -> List<Fin
     Progress { file_name: file.name },
     section => {
       var collector = searcher.collector()
-      section.each_piece(file, batch_bytes, text => searcher.search(text, edit collector))
+      section.each_piece(file, batch_bytes, text => {
+        invariant collector.suits(searcher.inquiry)
+
+        searcher.search(text, edit collector)
+      })
+
       collector.finish()
     },
     Progress.add,

@@ -8,7 +8,7 @@ import ./rows { is_row_of, max_width }
 import ./skeletons { as_word, is_outline }
 import ./slips
 
-const long_size = 6
+const long_size = 6  // A piece of this many letters may take a slip wherever it is.
 
 // A piece that may match, and the most slips that it may take.
 pub data Prospect { piece: Piece, max_slips: Int }
@@ -115,8 +115,7 @@ inline fn Sieve.add_prospects(
   }
 }
 
-// Starts to fetch the filter's words for the pieces that may take a slip wherever they are, so that
-// their waits for memory overlap.
+// Starts to fetch the filter's words for the long pieces, so that their waits for memory overlap.
 inline fn prefetch_heads(skeleton: [u8; max_width], name_size: Size, near: HeadFilter) {
   for start in 0..=name_size - long_size {
     letters = skeleton[start..].load_le64_padded()

@@ -1,4 +1,4 @@
-// Why the evidence about a name's pieces is evidence about the name.
+// Why the search of a name's pieces finds every mark that's inside it, and no other.
 part of search
 
 // True if each of the parts has the letters of its prospect.
@@ -134,7 +134,24 @@ proof fn is_prospect(
   )
 }
 
-proof fn is_found(
+// True if each mark has a hit that's as good as any piece of the name that it matches.
+spec fn Searcher.has_hits(self, best: Map<u32, Hit>, name: [Char]) -> Bool {
+  every mark in 0..@inquiry.marks.size {
+    every piece: Piece {
+      slip_count = @distance(mark, piece.letters(name))
+      if piece.may_take(name, slip_count) { has_hit(best, u32.wrap(mark), slip_count, piece) }
+    }
+  }
+}
+
+// True if the evidence is its mark's best hit.
+spec fn Searcher.is_from(self, one: Evidence, best: Map<u32, Hit>, disputed: Disputed) -> Bool {
+  @inquiry.has(one)
+    and one.disputed == disputed
+    and best.get(one.mark.number) == Hit { piece: one.piece, route: one.route }
+}
+
+proof fn finds_hits(
   searcher: Searcher,
   name: List<Char>,
   skeleton: [u8],
@@ -142,14 +159,8 @@ proof fn is_found(
   parts: Suspects,
   found: [Evidence],
   best: Map<u32, Hit>,
-  mark: Int,
-  piece: Piece,
 ) {
-  spec slip_count = searcher.distance(mark, piece.letters(name))
-
-  require searcher.looks_inside, 0 <= mark < searcher.inquiry.marks.size
-  require is_row_of(skeleton, searcher.scanner.alphabet.outline(name)),
-    piece.may_take(name, slip_count)
+  require searcher.looks_inside, is_row_of(skeleton, searcher.scanner.alphabet.outline(name))
   require every one: Prospect {
     if searcher.sieve.is_due(one, name, skeleton, searcher.scanner.filter) { prospects.has(one) }
   }
@@ -157,10 +168,17 @@ proof fn is_found(
   require are_pieces(parts, prospects, name), searcher.has_prospects(found, parts, prospects)
   require every number in 0..prospects.size { searcher.is_ready(parts, number) }
   require every one in found { is_weighed(one, prospects, best) }
+  claim searcher.has_hits(best, name)
 
-  claim has_hit(best, u32.wrap(mark), slip_count, piece)
-
-  most = if piece.may_take(name, 2) { 2 } else if piece.may_take(name, 1) { 1 } else { 0 }
-  prospect = Prospect { piece, max_slips: most }
-  is_prospect(searcher, name, skeleton, mark, prospect)
+  prove every mark in 0..searcher.inquiry.marks.size {
+    every piece: Piece {
+      slip_count = searcher.distance(mark, piece.letters(name))
+      if piece.may_take(name, slip_count) { has_hit(best, u32.wrap(mark), slip_count, piece) }
+    }
+  } by {
+    most = if piece.may_take(name, 2) { 2 } else if piece.may_take(name, 1) { 1 } else { 0 }
+    if piece.may_take(name, searcher.distance(mark, piece.letters(name))) {
+      is_prospect(searcher, name, skeleton, mark, Prospect { piece, max_slips: most })
+    }
+  }
 }
