@@ -30,8 +30,53 @@ prints
 
     Checked 7 names, and 6 matched.
 
-Each name is listed under its closest mark, or under all of them if there's a tie. A position counts
-letters from 1, in the word to the left of the arrow.
+Each of these is listed under its closest mark, or under all of them if there's a tie. A position
+counts letters from 1, in the word to the left of the arrow.
+
+## Marks inside longer names
+With `--inside`, each name that matches no mark as a whole is also searched for pieces.
+
+    printf 'securepaypa1.com\nmicros0ft-visa.com\n' |
+      tmp/lookalike --marks example/marks.txt --table example/table.txt --inside
+
+prints
+
+    PayPal: 1 name
+      securepaypa1.com (line 1): contains the mark with 1 slip
+        paypal -> paypa1: replace "l" with "1" at position 6
+        paypa1 -> securepaypa1: add "secure" before
+
+    Microsoft: 1 name
+      micros0ft-visa.com (line 2): contains the mark with 1 slip
+        microsoft -> micros0ft: replace "o" with "0" at position 7
+        micros0ft -> micros0ft-visa: add "-visa" after
+
+    Visa: 1 name
+      micros0ft-visa.com (line 2): contains the mark itself
+        visa -> micros0ft-visa: add "micros0ft-" before
+
+    Vista: 1 name
+      micros0ft-visa.com (line 2): contains the mark with 1 slip
+        vista -> visa: drop "t" at position 4
+        visa -> micros0ft-visa: add "micros0ft-" before
+
+    Checked 2 names, and 2 matched.
+
+A piece is any run of the letters before the ending, where digits and hyphens count as letters. It's
+*set off* if each side has a `-` next to it, or an end of those letters. A mark is inside a name if
+it turns into a piece in no more than this many slips:
+
+| Letters in the piece | Set off | Not set off |
+|-|-|-|
+| 1 to 3 | 0 | never matches |
+| 4 or 5 | 1 | 0 |
+| 6 or more | 2 | 1 |
+
+Such a name is listed under every mark that's inside it, after that mark's whole matches. The piece
+that's shown has the fewest slips, and then is the longest, and then the leftmost.
+
+That rule has limits. It knows nothing of words, so `pineapple` holds Apple. And a mark of up to
+three letters is missed when it's run into other letters or digits, as in `ibm24`.
 
 ## Input
 All three files are UTF-8. Blank lines, and lines that begin with `#`, are ignored. So is case,
@@ -86,8 +131,12 @@ row (src/rows.stet). The list is read on all cores, and each name goes through t
 4. **Is that right?** The slips only count once they've been replayed on the real letters
    (src/evidence.stet).
 
-Matches wait in about 20 bytes each until the list ends (src/findings.stet), and the report is then
-made as it's written.
+With `--inside`, the scan keeps every name. If one has no match, most of its pieces are ruled out by
+their first eight letters (src/sieve.stet), and the rest go through steps 2 to 4 as if they were
+names (src/inside.stet).
+
+Matches wait in about 20 bytes each, plus any added text, until the list ends (src/findings.stet).
+The report is then made as it's written.
 
 ## Speed
 bench/make_load.py writes 30 million names (570 MB), 20,000 marks and a table with five lookalikes
@@ -104,12 +153,16 @@ cores of a Xeon with AVX-512, with the list in the page cache, and vary by a qua
 | A million names and 300,000 marks | 1.6 s | 410 MB |
 | 500,000 names that all match | 0.13 s | 44 MB |
 | 10,000 Chinese names, 20,000 marks and a table of 2,000 lines | 0.1 s | 19 MB |
+| `--inside`, on the first load's first million names, from a file or a pipe | 0.5 s | 53 MB |
+| `--inside`, on 30 million such names | 11 s | 340 MB |
+| `--inside`, on a million names of 63 letters | 2.2 s | 160 MB |
+| The same, with each name made of about five marks, for a report of 1.7 GB | 7 s | 560 MB |
 
 A name is tried against every mark that has nearly its letters. So the search is slow if thousands
-of marks are anagrams of each other: 100,000 names and 20,000 marks, each 20 random a's and b's, take
-30 s. It's also slow if the table's lines overlap so much that they link thousands of the marks'
-letters into one chain. With 2,400 lines of three letters drawn at random from 6,000, those Chinese
-names take 35 s.
+of marks are anagrams of each other: 100,000 names and 20,000 marks, each 20 random a's and b's,
+take 30 s. It's also slow if the table's lines overlap so much that they link thousands of the
+marks' letters into one chain. With 2,400 lines of three letters drawn at random from 6,000, those
+Chinese names take 35 s.
 
 ## What's proved and what's tested
 The rules are numbered as in NOTES.md. Each proof covers the runs that finish, so none rules out a
@@ -119,7 +172,8 @@ crash. The longer ones keep their lemmas in src/proofs/.
 slips, and that check is proved to accept all true slips and no others. It's proved that matches are
 stored and read back unchanged, and that each mark's group has exactly its stored matches, in the
 words of src/wording.stet. So an entry's slips lead from that mark to the letters that were read
-from that name. The code points after a letter, as in `(U+0430)`, are only tested.
+from that name, or to a piece that its added text turns into those letters. The code points after a
+letter, as in `(U+0430)`, are only tested.
 
 **A name gets its closest marks (rules 2, 3 and 4).** If the scan lets a name through, and it's
 within two slips of any mark, the search is proved to find every closest mark, by the fewest slips,
@@ -146,6 +200,16 @@ incomplete and doesn't exit with 0. The totals of checked and matched names are 
 **A report has a mark (rule 7).** That's checked as the marks are read, and it's proved that no
 report is printed without one.
 
+**`--inside` only adds entries (rule 8).** It's proved that the search for pieces leaves the stored
+matches alone, and adds none for a name that has a whole match. That the whole matches are the same
+with the option as without it is only tested, by comparing the two reports.
+
+**No mark inside a name is left out (rule 9).** For each name that the scan passes on and that has
+no whole match, it's proved that every mark inside it is stored, once, with its best piece, and that
+no piece takes more slips than the table above allows. It's only tested that the option turns this
+on, and that the scan then passes on every name. So are the steps that are listed under rules 2 to
+4.
+
 **Also only tested:** what else the parser takes for a name, including which signs it refuses,
 Punycode, reading the marks, cutting the list into sections, noticing that it has changed,
 collecting every section's findings, and writing the groups out in order.
@@ -153,5 +217,6 @@ collecting every section's findings, and writing the groups out in order.
 The tests compare the search with a plain model, and the scan and the whole report with plain
 versions. Their drawn inputs have marks of up to 63 letters, more letters than classes, and tables
 whose lines overlap. test/large.py makes every slip in the printed report for two million names, and
-test/vectors.sh repeats that on optimized builds, with and without AVX-512. No test runs the code
-for processors that lack AVX2 too.
+every step for 400,000 with `--inside`. test/vectors.sh repeats that on optimized builds, with and
+without AVX-512. test/million.py runs `--inside` on a million names and 20,000 marks. No test runs
+the code for processors that lack AVX2 too.

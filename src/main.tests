@@ -647,6 +647,22 @@ test "a piece may end at the last letter that a name can have" with scenarios {
   })
 }
 
+test "the limits that the README gives are real" with scenarios {
+  stdout = """
+    Apple: 1 name
+      pineapple.com (line 1): contains the mark itself
+        apple -> pineapple: add "pine" before
+
+    IBM: 0 names
+
+    Checked 2 names, and 1 matched.
+
+    """
+  with_tool(() => {
+    expect run_inside("Apple\nIBM\n", "pineapple.com\nibm24.com\n") == CommandResult { stdout }
+  })
+}
+
 // Returns each entry of a report, after the mark that it's under.
 fn entries_of(printed: Str) -> List<Text> {
   var entries = List<Text>(), mark = ""
