@@ -29,8 +29,8 @@ None.
 - The mark itself, under any ending that's allowed, is a match with no slips.
 - The Greek final `ς` is a different letter from `σ`, and `Σ` is read as `σ`. So the mark `ΟΔΟΣ`
   doesn't match `οδος.gr`, unless the table has the line `σ ς`.
-- A swap is of two neighbors. Adding any other letter isn't a slip, so `paypals` is only a match with
-  `--inside`.
+- A swap is of two neighbors. Adding any other letter isn't a slip, so `paypals` is only a match
+  with `--inside`.
 - The second slip may change what the first one made, so `m` can become `rn` and then `n`.
 - Where several explanations are equally short, the report gives one whose first slip is leftmost.
 - Marks are reported in the order of their file, even with no names. A mark's whole matches come
