@@ -1,7 +1,9 @@
 # Notes
 
 ## Open questions
-None.
+- Should a tripled letter be one step, in other words, such as `double "a" twice at position 2`? For
+  now it stays two steps, as any two slips that overlap do. `at positions 2 and 2` names just one
+  letter of the mark, and doubling that letter doesn't give the name.
 
 ## Rules that must always hold
 1. Applying the reported slips to the mark, and then adding an inside match's text, gives exactly
@@ -32,6 +34,11 @@ None.
 - A swap is of two neighbors. Adding any other letter isn't a slip, so `paypals` is only a match
   with `--inside`.
 - The second slip may change what the first one made, so `m` can become `rn` and then `n`.
+- Two slips that are worded the same, apart from their positions, are given as one step. Both of its
+  positions count in the mark, and the smaller comes first. The entry still counts two slips.
+- But they stay two steps if the second works on a letter that the first moved, doubled or put in,
+  as in `ooggle` or `goooogle` for `google`. Then the second has no place of its own in the mark, so
+  one step would break rule 1.
 - Where several explanations are equally short, the report gives one whose first slip is leftmost.
 - Marks are reported in the order of their file, even with no names. A mark's whole matches come
   before its inside matches, and each kind is in order of its slips, and then of its lines.
