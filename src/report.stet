@@ -23,7 +23,19 @@ data Section { lines_before: Int, findings: Findings }
 
 // A change as it's made in UTF-8. `action` is what the report calls it.
 type Edit = swap | drop | double | replace(Replacement)
-data Replacement { removed: Size, inserted: Letters, action: List<u8> }
+data Replacement { removed: Size, inserted: Letters, action: List<u8>, span: Span }
+
+// How many letters a change needs, and how many longer it makes the word.
+data Span { reach: Int, growth: Int }
+
+inline fn Edit.span(self) -> Span {
+  match self {
+    :swap => Span { reach: 2, growth: 0 }
+    :drop => Span { reach: 1, growth: -1 }
+    :double => Span { reach: 1, growth: 1 }
+    :replace(pair) => pair.span
+  }
+}
 
 pub type Report {
   marks: List<Name>,
@@ -85,6 +97,8 @@ spec fn Edit.stands_for(self, change: Change) -> Bool {
       and it.removed == utf8(pair.from).size
       and it.inserted.utf8() == utf8(pair.to)
       and it.action == wording.action(change, 0, [])
+      and it.span.reach == change.reach()
+      and it.span.growth == change.growth()
   }
 }
 
@@ -104,7 +118,8 @@ fn edit_for(change: Change) -> Edit {
       var action = List<u8>()
       add_quoted(edit action, "replace ", Letters.of(from))
       add_quoted(edit action, " with ", Letters.of(to))
-      :replace(Replacement { removed: from.size, inserted: Letters.of(to), action })
+      span = Span { reach: pair.from.size, growth: pair.to.size - pair.from.size }
+      :replace(Replacement { removed: from.size, inserted: Letters.of(to), action, span })
     }
   }
 }
@@ -257,11 +272,34 @@ simd fn Page.add_entry(edit self, mark: Spelling, one: Match) {
       first_start = make_slip(@edits[first.change], first.at, mark, edit @between)
       second_start = make_slip(@edits[second.change], second.at, @between, edit @reached)
       add_title(edit @text, one, @reached)
-      add_step(edit @text, @edits[first.change], first, first_start, mark, @between)
-      add_step(edit @text, @edits[second.change], second, second_start, @between, @reached)
+      change = @edits[first.change]
+      again_at = second.at - change.span().growth
+      if first.change == second.change
+          and again_at >= first.at + change.span().reach
+          and has_same_letters(change, mark, first_start, @between, second_start) {
+        add_repeated_step(edit @text, change, first, again_at, first_start, mark, @reached)
+      } else {
+        add_step(edit @text, change, first, first_start, mark, @between)
+        add_step(edit @text, @edits[second.change], second, second_start, @between, @reached)
+      }
+
       add_addition(edit @text, one, @reached)
     }
   }
+}
+
+// Returns whether a change that's made in both words, at these bytes, meets the same letters.
+inline fn has_same_letters(
+  change: Edit,
+  word: Spelling,
+  start: Size,
+  other: Spelling,
+  other_start: Size,
+) -> Bool {
+  letter = word.letter_from(start)
+  if letter != other.letter_from(other_start) { return false }
+  change is not :swap
+    or word.letter_from(start + letter.size) == other.letter_from(other_start + letter.size)
 }
 
 inline fn add_title(edit out: List<u8>, one: Match, piece: Spelling) {
@@ -382,15 +420,50 @@ simd fn add_step(
     }
   }
 
+  add_arrow(edit out, word, slipped)
+  add_action(edit out, change, word, start)
+  out.extend(" at position ")
+  out.extend_number(slip.at + 1, 10)
+  out.push('\n')
+}
+
+// Adds one step for a slip and its repeat, which together turn `word` into `slipped`.
+simd fn add_repeated_step(
+  edit out: List<u8>,
+  change: Edit,
+  slip: Slip,
+  again_at: Int,
+  start: Size,
+  word: Spelling,
+  slipped: Spelling,
+) {
+  claim every step: Step {
+    if is_step(step, change, slip.at, word) and start == offset(step.word, step.at) {
+      every reached: List<Char> {
+        if slipped.utf8() == utf8(reached) {
+          out == old out + wording.repeated_step(step.change, step.at, again_at, step.word, reached)
+        }
+      }
+    }
+  }
+
+  add_arrow(edit out, word, slipped)
+  add_action(edit out, change, word, start)
+  out.extend(" at positions ")
+  out.extend_number(slip.at + 1, 10)
+  out.extend(" and ")
+  out.extend_number(again_at + 1, 10)
+  out.push('\n')
+}
+
+inline fn add_arrow(edit out: List<u8>, word: Spelling, slipped: Spelling) {
+  claim out == old out + wording.arrow(word.utf8(), slipped.utf8())
+
   out.extend("    ")
   word.add_to(edit out)
   out.extend(" -> ")
   slipped.add_to(edit out)
   out.extend(": ")
-  add_action(edit out, change, word, start)
-  out.extend(" at position ")
-  out.extend_number(slip.at + 1, 10)
-  out.push('\n')
 }
 
 inline fn add_action(edit out: List<u8>, change: Edit, word: Spelling, start: Size) {

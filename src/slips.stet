@@ -77,6 +77,16 @@ pub spec fn Change.reach(self) -> Int {
   }
 }
 
+// Returns how many letters longer the change makes a word.
+pub spec fn Change.growth(self) -> Int {
+  match self {
+    :swap => 0
+    :drop => -1
+    :double => 1
+    :replace(pair) => pair.to.size - pair.from.size
+  }
+}
+
 // Returns the word that this change gives, if it gives any.
 pub spec fn Change.made(self, at: Size, word: [Char]) -> List<Char> {
   claim every slipped: List<Char> {

@@ -73,11 +73,33 @@ pub spec fn slip_steps(one: Evidence) -> List<u8> {
     :itself => []
     :one(only) => step(only.change_in(changes), only.at, mark, piece)
     :two(first, second) => {
-      between = first.change_in(changes).made(first.at, mark)
-      step(first.change_in(changes), first.at, mark, between)
-        + step(second.change_in(changes), second.at, between, piece)
+      change = first.change_in(changes)
+      between = change.made(first.at, mark)
+      if is_repeat(change, first, second, mark, between) {
+        repeated_step(change, first.at, second.at - change.growth(), mark, piece)
+      } else {
+        step(change, first.at, mark, between)
+          + step(second.change_in(changes), second.at, between, piece)
+      }
     }
   }
+}
+
+// True if the second slip makes the first's change again, to the same letters further on in the
+// mark. One that works on what the first made has no position in the mark, so it isn't a repeat.
+pub spec fn is_repeat(
+  change: Change,
+  first: Slip,
+  second: Slip,
+  mark: [Char],
+  between: [Char],
+) -> Bool {
+  first.change == second.change
+    and second.at - change.growth() >= first.at + change.reach()
+    and letter_at(mark, first.at) == letter_at(between, second.at)
+    and if change is :swap {
+      letter_at(mark, first.at + 1) == letter_at(between, second.at + 1)
+    }
 }
 
 pub spec fn addition(one: Evidence) -> List<u8> {
@@ -96,16 +118,31 @@ pub spec fn added(before: [u8], after: [u8]) -> List<u8> {
 
 pub spec fn step(change: Change, at: Int, word: [Char], slipped: [Char]) -> List<u8> {
   opaque
-  "    "
-    + utf8(word)
-    + " -> "
-    + utf8(slipped)
-    + ": "
+  arrow(utf8(word), utf8(slipped))
     + action(change, at, word)
     + " at position "
     + signed_decimal(at + 1)
     + "\n"
 }
+
+pub spec fn repeated_step(
+  change: Change,
+  at: Int,
+  again_at: Int,
+  word: [Char],
+  slipped: [Char],
+) -> List<u8> {
+  opaque
+  arrow(utf8(word), utf8(slipped))
+    + action(change, at, word)
+    + " at positions "
+    + signed_decimal(at + 1)
+    + " and "
+    + signed_decimal(again_at + 1)
+    + "\n"
+}
+
+pub spec fn arrow(word: [u8], slipped: [u8]) -> List<u8> { "    " + word + " -> " + slipped + ": " }
 
 pub spec fn action(change: Change, at: Int, word: [Char]) -> List<u8> {
   match change {

@@ -60,17 +60,23 @@ def marks_inside(label, distances):
     return best
 
 
-def make_slip(word, line):
-    """Makes the slip that a line of the report describes."""
-    parts = re.fullmatch(r"    (\S*) -> (\S*): (\w+) (.*) at position (\d+)", line)
-    verb, quoted, at = parts[3], re.findall(r'"(.+?)"', parts[4]), int(parts[5]) - 1
+def make_step(word, line):
+    """Makes the slips that a line of the report describes, all in the word to the arrow's left.
+    Returns the word that they give, and how many they are."""
+    where = r"at (?:position (\d+)|positions (\d+) and (\d+))"
+    parts = re.fullmatch(rf"    (\S*) -> (\S*): (\w+) (.*) {where}", line)
+    verb, quoted = parts[3], re.findall(r'"(.+?)"', parts[4])
+    places = [int(position) - 1 for position in parts.groups()[4:] if position]
     old = "".join(quoted) if verb == "swap" else quoted[0]
     new = {"swap": old[::-1], "drop": "", "double": old * 2, "replace": quoted[-1]}[verb]
-    assert word.startswith(old, at), line
     assert (old, new) in PAIRS if verb == "replace" else all(len(q) == 1 for q in quoted), line
-    slipped = word[:at] + new + word[at + len(old):]
+    slipped, done = "", 0
+    for at in places:
+        assert at >= done and word.startswith(old, at), line
+        slipped, done = slipped + word[done:at] + new, at + len(old)
+    slipped += word[done:]
     assert (parts[1], parts[2]) == (word, slipped), line
-    return slipped
+    return slipped, len(places)
 
 
 def add_text(word, line):
@@ -91,15 +97,16 @@ def read_report(groups):
         mark, total = re.fullmatch(r"(\S+): ([\d,]+) names?", heading).groups()
         assert total == f"{len(entries):,}", heading
         for entry in entries:
-            title, *slips = entry.split("\n")
+            title, *steps = entry.split("\n")
             name, number, summary = re.fullmatch(r"(\S+) \(line (\d+)\): (.*)", title).groups()
-            addition = slips.pop() if summary.startswith("contains") else None
-            assert summary == (INSIDE if addition else WHOLE)[len(slips)], title
-            word = mark
-            for slip in slips:
-                word = make_slip(word, slip)
+            addition = steps.pop() if summary.startswith("contains") else None
+            word, slip_count = mark, 0
+            for step in steps:
+                word, count = make_step(word, step)
+                slip_count += count
+            assert summary == (INSIDE if addition else WHOLE)[slip_count], title
             reached = add_text(word, addition) if addition else [word]
-            yield mark, int(number), name, len(slips), *reached
+            yield mark, int(number), name, slip_count, *reached
 
 
 def as_registered(label):
@@ -138,6 +145,7 @@ expected = [
 ]
 matched = sum(label in closest for label in labels)
 assert len(expected) > matched, "some names should be equally close to several marks"
+assert any(" at positions " in group for group in groups), "some names should repeat a slip"
 assert sorted(read_report(groups)) == sorted(expected)
 assert totals == f"Checked {NAME_COUNT:,} names, and {matched:,} matched.\n", totals
 
