@@ -274,9 +274,25 @@ simd fn Page.add_entry(edit self, mark: Spelling, one: Match) {
       add_title(edit @text, one, @reached)
       change = @edits[first.change]
       again_at = second.at - change.span().growth
-      if first.change == second.change
-          and again_at >= first.at + change.span().reach
-          and has_same_letters(change, mark, first_start, @between, second_start) {
+      is_repeat = first.change == second.change
+        and again_at >= first.at + change.span().reach
+        and has_same_letters(change, mark, first_start, @between, second_start)
+      prove every found: Evidence {
+        if one.stands_for(found)
+            and mark.utf8() == utf8(found.mark.label)
+            and stand_for(@edits, found.changes.all) {
+          (made, label) = (first.change_in(found.changes.all), found.mark.label)
+          is_repeat == wording.is_repeat(made, first, second, label, made.made(first.at, label))
+        }
+      } by {
+        (earlier, later) = steps_of(found, first, second)
+        prove is_step(earlier, change, first.at, mark)
+        prove first_start == offset(earlier.word, first.at)
+        prove is_step(later, @edits[second.change], second.at, @between)
+        prove second_start == offset(later.word, second.at)
+      }
+
+      if is_repeat {
         add_repeated_step(edit @text, change, first, again_at, first_start, mark, @reached)
       } else {
         add_step(edit @text, change, first, first_start, mark, @between)
@@ -296,10 +312,22 @@ inline fn has_same_letters(
   other: Spelling,
   other_start: Size,
 ) -> Bool {
+  claim every one: Step, two: Step {
+    if is_step(one, change, one.at, word)
+        and start == offset(one.word, one.at)
+        and is_step(two, change, two.at, other)
+        and other_start == offset(two.word, two.at) {
+      result == wording.meets_same_letters(one.change, one.at, one.word, two.at, two.word)
+    }
+  } by {
+    step_in_bytes(one)
+    step_in_bytes(two)
+  }
+
   letter = word.letter_from(start)
-  if letter != other.letter_from(other_start) { return false }
+  if not letter.equals(other.letter_from(other_start)) { return false }
   change is not :swap
-    or word.letter_from(start + letter.size) == other.letter_from(other_start + letter.size)
+    or word.letter_from(start + letter.size).equals(other.letter_from(other_start + letter.size))
 }
 
 inline fn add_title(edit out: List<u8>, one: Match, piece: Spelling) {

@@ -51,6 +51,13 @@ pub inline fn Letters.then(self, next: Letters) -> Letters {
   Letters { bytes, size: @size + next.size }
 }
 
+pub inline fn Letters.equals(self, other: Letters) -> Bool {
+  claim result == (@utf8() == other.utf8())
+
+  proof if @utf8() == other.utf8() { bytes_are_equal(self, other) }
+  self == other
+}
+
 pub fn Spelling.new(word: [Char] = []) -> Spelling {
   claim result.utf8() == utf8(word)
 

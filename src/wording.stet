@@ -96,10 +96,40 @@ pub spec fn is_repeat(
 ) -> Bool {
   first.change == second.change
     and second.at - change.growth() >= first.at + change.reach()
-    and letter_at(mark, first.at) == letter_at(between, second.at)
-    and if change is :swap {
-      letter_at(mark, first.at + 1) == letter_at(between, second.at + 1)
-    }
+    and meets_same_letters(change, first.at, mark, second.at, between)
+}
+
+pub spec fn meets_same_letters(
+  change: Change,
+  at: Int,
+  word: [Char],
+  other_at: Int,
+  other: [Char],
+) -> Bool {
+  letter_at(word, at) == letter_at(other, other_at)
+    and if change is :swap { letter_at(word, at + 1) == letter_at(other, other_at + 1) }
+}
+
+// A reader who has only the one step can follow it. The mark has the quoted letters at both of its
+// positions, they don't overlap, and to change both gives the piece.
+pub proof fn repeat_is_true(
+  change: Change,
+  first: Slip,
+  second: Slip,
+  mark: List<Char>,
+  between: List<Char>,
+  piece: List<Char>,
+) {
+  require change.gives(first.at, mark, between), change.gives(second.at, between, piece)
+  require is_repeat(change, first, second, mark, between)
+
+  spec again_at = second.at - change.growth()
+  claim first.at + change.reach() <= again_at and again_at + change.reach() <= mark.size
+  claim action(change, first.at, mark) == action(change, again_at, mark)
+
+  // The slip on the right is made first, so that it doesn't move the other's position.
+  claim change.gives(again_at, mark, change.made(again_at, mark))
+    and change.gives(first.at, change.made(again_at, mark), piece)
 }
 
 pub spec fn addition(one: Evidence) -> List<u8> {

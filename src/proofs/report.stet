@@ -39,6 +39,17 @@ proof fn step_in_bytes(step: Step) {
   }
 }
 
+// Returns a match's two slips, each with the words before and after it.
+spec fn steps_of(found: Evidence, first: Slip, second: Slip) -> (Step, Step) {
+  (earlier, later) = (first.change_in(found.changes.all), second.change_in(found.changes.all))
+  (mark, piece) = (found.mark.label, found.piece.letters(found.disputed.label))
+  between = earlier.made(first.at, mark)
+  (
+    Step { change: earlier, at: first.at, word: mark, slipped: between },
+    Step { change: later, at: second.at, word: between, slipped: piece },
+  )
+}
+
 spec fn of_chapter(all: [Listing], chapter: Int, chapter_size: Int) -> List<Listing> {
   all.filter(one => one.evidence.mark.number / max(chapter_size, 1) == chapter)
 }

@@ -16,3 +16,19 @@ pub proof fn splices(word: [Char], at: Int, end: Int, inserted: [Char]) {
   claim utf8(word[..at] + inserted + word[end..])
     == utf8(word)[..offset(word, at)] + utf8(inserted) + utf8(word)[offset(word, end)..]
 }
+
+proof fn bytes_are_equal(one: Letters, other: Letters) {
+  require one.utf8() == other.utf8()
+  claim one.size == other.size and one.bytes == other.bytes
+
+  prove one.size == other.size
+  prove every at in 0..one.size { one.utf8()[at] == other.utf8()[at] }
+  prove every at in 0..8 { byte_of(one.bytes, at) == byte_of(other.bytes, at) }
+
+  same_bytes(one.bytes, other.bytes)
+}
+
+proof fn same_bytes(one: u64, other: u64) {
+  require every at in 0..8 { byte_of(one, at) == byte_of(other, at) }
+  claim one == other
+}
