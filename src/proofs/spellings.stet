@@ -21,14 +21,5 @@ proof fn bytes_are_equal(one: Letters, other: Letters) {
   require one.utf8() == other.utf8()
   claim one.size == other.size and one.bytes == other.bytes
 
-  prove one.size == other.size
-  prove every at in 0..one.size { one.utf8()[at] == other.utf8()[at] }
   prove every at in 0..8 { byte_of(one.bytes, at) == byte_of(other.bytes, at) }
-
-  same_bytes(one.bytes, other.bytes)
-}
-
-proof fn same_bytes(one: u64, other: u64) {
-  require every at in 0..8 { byte_of(one, at) == byte_of(other, at) }
-  claim one == other
 }
