@@ -33,6 +33,19 @@ prints
 Each of these is listed under its closest mark, or under all of them if there's a tie. A position
 counts letters from 1, in the word to the left of the arrow.
 
+Two slips that are worded the same, apart from their positions, are given as one step. Both
+positions then count in the mark. So the name `micr0s0ft.com` gets
+
+      micr0s0ft.com (line 1): 2 slips
+        microsoft -> micr0s0ft: replace "o" with "0" at positions 5 and 7
+
+They stay two steps if the second works on a letter that the first moved, doubled or put in, since
+it then has no place of its own in the mark:
+
+      visssa.com (line 1): 2 slips
+        visa -> vissa: double "s" at position 3
+        vissa -> visssa: double "s" at position 3
+
 ## Marks inside longer names
 With `--inside`, each name that matches no mark as a whole is also searched for pieces.
 
@@ -174,6 +187,11 @@ stored and read back unchanged, and that each mark's group has exactly its store
 words of src/wording.stet. So an entry's slips lead from that mark to the letters that were read
 from that name, or to a piece that its added text turns into those letters. The code points after a
 letter, as in `(U+0430)`, are only tested.
+
+Where two slips are given as one step, it's proved that the mark has the quoted letters at both
+positions, that the smaller comes first and they don't overlap, and that changing both gives the
+word to the right of the arrow. It's only tested that all slips which are worded the same, and don't
+overlap, become one step.
 
 **A name gets its closest marks (rules 2, 3 and 4).** If the scan lets a name through, and it's
 within two slips of any mark, the search is proved to find every closest mark, by the fewest slips,
