@@ -179,62 +179,55 @@ Chinese names take 35 s.
 
 ## What's proved and what's tested
 The rules are numbered as in NOTES.md. Each proof covers the runs that finish, so none rules out a
-crash. The longer ones keep their lemmas in src/proofs/.
+crash. The proofs are about a name's letters once they've been read. Reading them, and the other
+jobs in the list at the end, are only tested.
 
-**The slips give the name (rule 1).** Every match is checked as the program runs, by replaying its
-slips, and that check is proved to accept all true slips and no others. It's proved that matches are
-stored and read back unchanged, and that each mark's group has exactly its stored matches, in the
-words of src/wording.stet. So an entry's slips lead from that mark to the letters that were read
-from that name, or to a piece that its added text turns into those letters. The code points after a
-letter, as in `(U+0430)`, are only tested.
+**The slips give the name (rule 1).** Each match is checked as the program runs, by replaying its
+slips. That check is proved to accept all true slips and no others. It's also proved that each
+mark's group has exactly the matches that were stored for it, in the words of src/wording.stet. So
+an entry's steps lead from its mark to its name.
 
 Where two slips are given as one step, it's proved that the mark has the quoted letters at both
 positions, that the smaller comes first and they don't overlap, and that changing both gives the
-word to the right of the arrow. It's only tested that all slips which are worded the same, and don't
-overlap, become one step.
+word to the right of the arrow. That every such pair becomes one step is only tested.
 
-**A name gets its closest marks (rules 2, 3 and 4).** If the scan lets a name through, and it's
-within two slips of any mark, the search is proved to find every closest mark, by the fewest slips,
-and no other. That covers both rounds, the skeletons, the index, the shuffles and the slips that
-they skip. It's also proved that the filter has the first letters of every name within two slips of
-a mark. These steps around them are only tested:
-- that the scan turns each line into the right letters, row and skeleton, and asks the filter about
-  those
-- that a match has its own line's number and spelling
-- that each name's matches are passed on to be stored, each just once
-- which slips are given, if several are equally short
+**A name gets its closest marks (rules 2, 3 and 4).** For a name within two slips of any mark, the
+search is proved to find every closest mark, by the fewest slips, and no other. A quick filter drops
+most names before the search, and it's proved to allow every name that's within two slips.
 
-**Only the table's lookalikes are used (rule 5).** It's proved that a slip can use every pair of
-different entries that share a line of the table, and no other. Splitting a line into its entries,
-and folding their case, are only tested.
+**Only the table's lookalikes are used (rule 5).** It's proved that a slip can replace any entry of
+the table with another on the same line, and can make no other replacement.
 
-**No line is passed over (rule 6).** It's proved that the scan counts every line that it's given,
-and lists each one that the parser would refuse. The exception is a short ASCII line that begins
-with `xn--` and has an ending that's allowed. The scan may decode that by itself, which is only
-tested. It's proved that the parser accepts no name or mark whose ending isn't allowed. It's also
-proved that each listed line gets a message, and that a report which counts any says that it's
-incomplete and doesn't exit with 0. The totals of checked and matched names are only tested.
+**No line is passed over (rule 6).** It's proved that each line that's read is counted, and that
+each one which should be refused is recorded as unchecked. For short ASCII lines that begin with
+`xn--`, the refusal is only tested. It's proved that no name or mark is accepted with an ending that
+isn't allowed, and that a run which counts any unchecked lines is never judged complete. Telling you
+so is only tested: the message for each line, printing `INCOMPLETE`, and the exit code.
 
 **A report has a mark (rule 7).** That's checked as the marks are read, and it's proved that no
 report is printed without one.
 
 **`--inside` only adds entries (rule 8).** It's proved that the search for pieces leaves the stored
 matches alone, and adds none for a name that has a whole match. That the whole matches are the same
-with the option as without it is only tested, by comparing the two reports.
+with the option as without it is only tested.
 
-**No mark inside a name is left out (rule 9).** For each name that the scan passes on and that has
-no whole match, it's proved that every mark inside it is stored, once, with its best piece, and that
-no piece takes more slips than the table above allows. It's only tested that the option turns this
-on, and that the scan then passes on every name. So are the steps that are listed under rules 2 to
-4.
+**No mark inside a name is left out (rule 9).** This is about names that match no mark as a whole.
+The search of such a name is proved to find every mark inside it, once, with its best piece, and to
+allow no piece more slips than the table above does. That `--inside` sends every such name to that
+search is only tested.
 
-**Also only tested:** what else the parser takes for a name, including which signs it refuses,
-Punycode, reading the marks, cutting the list into sections, noticing that it has changed,
-collecting every section's findings, and writing the groups out in order.
+**Only tested, for all of these rules:**
+- Reading the list: that each line is read just once, and that a change to the file is noticed.
+- Turning a line of any of the three files into letters: comments, case, accents, `xn--` forms,
+  which signs are refused, and splitting a line of the table into entries.
+- Handing each name's letters to the filter and the search, and storing each match just once, with
+  its own line's number and spelling.
+- Which slips are given, if several are equally short.
+- Printing every group, in order, the code points such as `(U+0430)`, and the totals of checked and
+  matched names.
 
-The tests compare the search with a plain model, and the scan and the whole report with plain
-versions. Their drawn inputs have marks of up to 63 letters, more letters than classes, and tables
-whose lines overlap. test/large.py makes every slip in the printed report for two million names, and
-every step for 400,000 with `--inside`. test/vectors.sh repeats that on optimized builds, with and
-without AVX-512. test/million.py runs `--inside` on a million names and 20,000 marks. No test runs
-the code for processors that lack AVX2 too.
+The tests compare the search and the whole report with simple, slow versions, on random marks of up
+to 63 letters and tables whose lines overlap. test/large.py replays every printed step for two
+million names, and for 400,000 with `--inside`. test/vectors.sh repeats that on optimized builds,
+with and without AVX-512. test/million.py runs `--inside` on a million names and 20,000 marks. No
+test covers processors without AVX2. The longer proofs keep their lemmas in src/proofs/.
