@@ -195,6 +195,40 @@ test "a sign is still compared if the table lists it and an xn-- name holds it" 
   })
 }
 
+test "a table saved with CR alone isn't read as one group" with scenarios {
+  message = "U+000D is a line break between two entries, but lines have to end with LF or CR LF"
+  with_tool(() => {
+    expect run_on("PayPal\n", "paypao.com\npaypa1.com\n", "l 1\ro 0\r")
+      == refusal("table, line 1: {message}")
+    expect run_on("PayPal\n", "paypao.com\n", "m rn\nl 1 \u{2028} o 0\ns 5\n")
+      == refusal("table, line 2: {message.replace("000D", "2028")}")
+  })
+}
+
+test "other spaces separate entries, and any may be at the ends of a line" with scenarios {
+  similar = "l\tI\r\n好\u{3000}女子\r\n\u{c}\nσ ς\u{c}\no 0\r"
+  stdout = """
+    PayPal: 1 name
+      paypai.com (line 1): 1 slip
+        paypal -> paypai: replace "l" with "i" at position 6
+
+    好味: 1 name
+      女子味.cn (line 3): 1 slip
+        好味 -> 女子味: replace "好" (U+597D) with "女子" (U+5973 U+5B50) at position 1
+
+    ΟΔΟΣ: 1 name
+      οδος.gr (line 4): 1 slip
+        οδοσ -> οδος: replace "σ" (U+03C3) with "ς" (U+03C2) at position 4
+
+    Checked 4 names, and 3 matched.
+
+    """
+  with_tool(() => {
+    expect run_on("PayPal\n好味\nΟΔΟΣ\n", "paypai.com\npaypao.com\n女子味.cn\nοδος.gr\n", similar)
+      == CommandResult { stdout }
+  })
+}
+
 test "a file with no marks doesn't clear a name" with scenarios {
   with_tool(() => {
     expect run_on("# to be filled in\n\n", "paypa1.com\n")
