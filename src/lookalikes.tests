@@ -1,3 +1,5 @@
+import sim
+import ./loads
 import ./samples { table_of }
 
 fn allows(text: Str, from: Str, to: Str) -> Bool {
@@ -25,4 +27,41 @@ test "a mistaken line is refused" {
   expect table_of("- .") fails Problem.bad_entry(".")
   expect table_of("o 0\u{200b}") fails names.Problem.forbidden('\u{200b}')
   expect table_of("o, 0") fails names.Problem.forbidden(',')
+}
+
+const line_breaks = "\n\r\u{b}\u{c}\u{85}\u{2028}\u{2029}".char_list()
+
+// Unicode's other white space.
+const spaces = "\t \u{a0}\u{1680}\u{202f}\u{205f}\u{3000}".char_list()
+  + loads.letters_from(0x2000, 11).join("").char_list()
+
+fn any_gap() -> Text {
+  kinds = [line_breaks, spaces]
+  Text.from_chars(List.filled_by(1 + Sim.below(2), _ => sim.one_of(sim.one_of(kinds))))
+}
+
+test "entries are alike just if an editor shows them on one line" (_seed: u16) {
+  var text = any_gap(), lines: List<Text> = [""], has_odd_break = false
+  for at, (first, second) in [("a", "b"), ("c", "d"), ("e", "f")] {
+    gap = any_gap()
+    text.add("{first}{sim.one_of(spaces)}{second}{gap}")
+    lines[lines.size - 1].add(first + second)
+    if at < 2 and gap.char_list().any(letter => line_breaks.has(letter)) {
+      lines.push("")
+      has_odd_break = has_odd_break or not gap.has('\n')
+    }
+  }
+
+  trace(text)
+  if has_odd_break {
+    expect table_of(text) fails _
+    return
+  }
+
+  for from in "a b c d e f".words() {
+    for to in "a b c d e f".words() {
+      expect allows(text, from, to)
+        == (from != to and lines.any(line => line.contains(from) and line.contains(to)))
+    }
+  }
 }
