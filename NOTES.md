@@ -11,7 +11,8 @@
 2. A name reachable in one slip is never explained with two.
 3. A name equally close to several marks is listed under all of them.
 4. No name within two slips of a mark is left out.
-5. A letter is only ever replaced by something that the staff's table says looks like it.
+5. A letter is only ever replaced by something on the same line of the table, as the staff wrote it,
+   apart from capitals.
 6. A line that couldn't be checked is never passed over in silence, or counted as checked.
 7. No report is given without at least one mark.
 8. `--inside` only adds entries. Each entry of the report without it is still there, under the same

@@ -123,6 +123,10 @@ A name or a mark is also refused if it's written with a sign from pasted text:
 A comment or the table may have those, and so may what an `xn--` name decodes to. Other signs, such
 as `·`, `・` and emoji, count as letters.
 
+The table is refused if it has a CR, VT, FF, U+0085, U+2028 or U+2029 between two entries of a line,
+as when it's saved with CR alone. Other spaces, such as a tab or U+3000, separate entries, and any
+at either end of a line are ignored.
+
 | Exit code | Meaning |
 |-|-|
 | 0 | Every name was checked, whether or not any matched. |

@@ -14,12 +14,14 @@ pub type Table { pub readonly similar: Map<Shape, Set<Shape>>, mentions: Map<Cha
 // Every change that a slip may make. Only a table can make this list.
 pub type Changes { pub readonly all: List<Change> }
 
-pub type Problem = lone_entry | bad_entry(Text)
+pub type Problem = lone_entry | bad_entry(Text) | line_break(Char)
 
 pub fn Problem.message(self) -> Text {
   match self {
     :lone_entry => "expected two or more lookalikes, with spaces between them"
     :bad_entry(entry) => "expected one or two characters other than a dot, but found \"{entry}\""
+    :line_break(letter) => "{names.code_point(letter)} is a line break between two entries, "
+      + "but lines have to end with LF or CR LF"
   }
 }
 
@@ -28,6 +30,12 @@ pub fn Table.new() -> Table { Table { similar: Map(), mentions: Map() } }
 // Returns the entries of a line such as "l 1 i". A blank line or a comment has none.
 pub fn parse_group(line: [u8]) -> List<Shape> {
   text = names.content(line) else return []
+
+  // These count as spaces below, so what the staff see as two lines would become one group.
+  for letter in text.chars {
+    if names.is_line_break(letter) { fail Problem.line_break(letter) }
+  }
+
   shapes = unicode.words(text).map(parse_shape)
   if shapes.size < 2 { fail Problem.lone_entry }
   shapes

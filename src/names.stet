@@ -127,17 +127,18 @@ pub fn content(line: [u8]) -> Str? {
 
   if not trimmed.is_empty() and not trimmed.starts_with("#") { return trimmed }
 
-  // If a file's lines end in some other way, a comment at its top would hide all the rest.
+  // If a file's lines end in some other way, or another file has been joined on, a comment would
+  // hide what follows it.
   for letter in trimmed.chars {
-    if may_begin_line(letter) { fail Problem.forbidden(letter) }
+    if is_line_break(letter) or letter == '\u{feff}' { fail Problem.forbidden(letter) }
   }
 
   none
 }
 
-// True of Unicode's other line breaks, and of the byte order mark of a file that's been joined on.
-fn may_begin_line(letter: Char) -> Bool {
-  letter is '\r' | '\u{b}' | '\u{c}' | '\u{85}' | '\u{2028}' | '\u{2029}' | '\u{feff}'
+// True of Unicode's line breaks other than LF, which don't end a line here.
+pub fn is_line_break(letter: Char) -> Bool {
+  letter is '\r' | '\u{b}' | '\u{c}' | '\u{85}' | '\u{2028}' | '\u{2029}'
 }
 
 const ascii_spaces = ascii_set_where(byte => Char(byte).is_space())
