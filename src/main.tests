@@ -74,6 +74,31 @@ test "a missing file, a bad table or a bad mark gives no report" with scenarios 
   })
 }
 
+test "a second file of marks or table is refused, so that neither is dropped" with scenarios {
+  (option, other) = each(("marks", "table"), ("table", "marks"))
+  first = "--{option}{each(" ", "=")}{option}"
+  second = "--{option}{each(" ", "=")}{each("more", option)}"
+  with_tool(() => {
+    write_file("more", if option == "marks" { "Visa\n" } else { "o 0\n" })
+    for options in ["{first} {second} --{other} {other}", "{first} --{other} {other} {second}"] {
+      run = run_command("{options} names")
+      expect run.exit_code == 2 and run.stdout.is_empty()
+      expect run.stderr.contains("--{option} was given twice")
+    }
+  })
+}
+
+test "so is a second list of names, but a second --inside is harmless" with scenarios {
+  with_tool(() => {
+    run = run_command("{command} names names")
+    expect run.exit_code == 2 and run.stdout.is_empty()
+
+    once = run_command("{command} --inside", input: "my-acme.com")
+    expect once.exit_code == 0 and once.stdout.starts_with("Acme: 1 name\n")
+    expect run_command("--inside {command} --inside", input: "my-acme.com") == once
+  })
+}
+
 // Checks the names against these marks, with digits that look like letters.
 fn run_on(marks: Str, disputed: Str, similar: Str = "l 1\no 0\n") -> CommandResult {
   write_files(marks, disputed, similar)
