@@ -18,6 +18,7 @@
 8. `--inside` only adds entries. Each entry of the report without it is still there, under the same
    mark and in the same words.
 9. With `--inside`, no mark that's inside a searched name is left out.
+10. Every file that's named is used, or the run is refused.
 
 ## Other rules
 - A name that matches as a whole is listed only under its closest marks, and isn't searched for

@@ -127,6 +127,8 @@ The table is refused if it has a CR, VT, FF, U+0085, U+2028 or U+2029 between tw
 as when it's saved with CR alone. Other spaces, such as a tab or U+3000, separate entries, and any
 at either end of a line are ignored.
 
+A second `--marks` or `--table` is refused, even for the same file. To use several files, join them.
+
 | Exit code | Meaning |
 |-|-|
 | 0 | Every name was checked, whether or not any matched. |

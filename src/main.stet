@@ -218,6 +218,6 @@ fn run(options: Options) -> Outcome {
 }
 
 fn main() -> u8 {
-  options = cli.read<Options>("lookalike") catch e { return cli.report(e) }
+  options = cli.read<Options>("lookalike", reject_repeats: true) catch e { return cli.report(e) }
   run(options).exit_code
 }
