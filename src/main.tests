@@ -220,6 +220,54 @@ test "a sign is still compared if the table lists it and an xn-- name holds it" 
   })
 }
 
+fn about_form(code: Str) -> Text {
+  "U+{code} is a compatibility form, so write plain letters or the xn-- form"
+}
+
+test "a mark that's pasted with a ligature doesn't miss its own name" with scenarios {
+  with_tool(() => {
+    expect run_on("Visa\nPﬁzer\n", "pfizer.com\n") == refusal("marks, line 2: {about_form("FB01")}")
+    expect run_on("ｿﾆｰ\n", "ソニー.jp\n") == refusal("marks, line 1: {about_form("FF7F")}")
+  })
+}
+
+test "a name that's written with a compatibility form isn't passed as checked" with scenarios {
+  disputed = """
+    pﬁzer.com
+    ｿﾆｰ.jp
+    𝐩fizer.com
+    pfizzer.ﬁ
+    xn--pzer-l05x.com
+    μtorrent.com
+    ソニー.jp
+
+    """
+  stdout = """
+    Pfizer: 2 names
+      pfizzer.ﬁ (line 4): 1 slip
+        pfizer -> pfizzer: double "z" at position 4
+      xn--pzer-l05x.com (line 5): 1 slip
+        pfizer -> pﬁzer: replace "fi" with "ﬁ" (U+FB01) at position 2
+
+    \u{b5}Torrent: 1 name
+      μtorrent.com (line 6): the mark itself
+
+    ソニー: 1 name
+      ソニー.jp (line 7): the mark itself
+
+    Checked 4 names, and 4 matched.
+    INCOMPLETE: 3 lines couldn't be checked.
+
+    """
+  stderr = [(1, "FB01"), (2, "FF7F"), (3, "1D429")]
+    .map(((at, code)) => "lookalike: names, line {at}: {about_form(code)}\n")
+    .join("")
+  with_tool(() => {
+    expect run_on("# from the ﬁling\nPfizer\n\u{b5}Torrent\nソニー\n", disputed, "fi ﬁ\n")
+      == CommandResult { exit_code: 1, stdout, stderr }
+  })
+}
+
 test "a table saved with CR alone isn't read as one group" with scenarios {
   message = "U+000D is a line break between two entries, but lines have to end with LF or CR LF"
   with_tool(() => {
