@@ -125,6 +125,29 @@ test "every sign from pasted text is refused by its code point, wherever it is i
   }
 }
 
+// Returns each character that's a special form of some others, with those others.
+fn compatibility_forms() -> List<(Char, Text)> {
+  every_letter()
+    .map(letter => (letter, unicode.nfkd("{letter}")))
+    .filter(((letter, plain)) => plain != unicode.nfd("{letter}"))
+}
+
+test "any special form of a letter is refused by its code point, or read as its plain spelling" {
+  set_time_limit(120s)
+  forms = compatibility_forms()
+  expect forms.size > 3800
+  for (form, plain) in forms.filter(((form, _)) => not form.is_space()) {
+    for (before, after) in [("", ""), ("A", "b.com"), ("é", "\u{301}.co.uk")] {
+      line = "{before}{form}{after}"
+      if problem_with(line) is some(problem) {
+        expect problem.message().contains(code_point(form))
+      } else {
+        expect label_of(line) == label_of("{before}{plain}{after}")
+      }
+    }
+  }
+}
+
 test "any other character that can be seen is still a letter" {
   set_time_limit(120s)
   expect "·・😀".char_list().all(is_allowed)
