@@ -120,8 +120,13 @@ A name or a mark is also refused if it's written with a sign from pasted text:
 - U+2010 to U+205E, the printers' dashes, quotes and the like
 - U+FF01 to U+FF5E, the wide forms of ASCII
 
-A comment or the table may have those, and so may what an `xn--` name decodes to. Other signs, such
-as `·`, `・` and emoji, count as letters.
+So is one that's written with a compatibility form before its ending. That's any character whose
+NFKD differs from its NFD, such as `ﬁ`, `ｿ`, `²` or `𝐩`, unless ignoring case makes it plain, as with
+`µ`. A refused mark can be written in plain letters, as in `Pfizer` for `Pﬁzer`, or in its `xn--`
+form.
+
+A comment or the table may have those signs and forms, and so may what an `xn--` name decodes to.
+Other signs, such as `·`, `・` and emoji, count as letters.
 
 The table is refused if it has a CR, VT, FF, U+0085, U+2028 or U+2029 between two entries of a line,
 as when it's saved with CR alone. Other spaces, such as a tab or U+3000, separate entries, and any
@@ -225,7 +230,7 @@ search is only tested.
 **Only tested, for all of these rules:**
 - Reading the list: that each line is read just once, and that a change to the file is noticed.
 - Turning a line of any of the three files into letters: comments, case, accents, `xn--` forms,
-  which signs are refused, and splitting a line of the table into entries.
+  which signs and forms are refused, and splitting a line of the table into entries.
 - Handing each name's letters to the filter and the search, and storing each match just once, with
   its own line's number and spelling.
 - Which slips are given, if several are equally short.

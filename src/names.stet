@@ -13,6 +13,7 @@ pub data Name { written: Text, label: Label }
 pub type Problem =
   | not_utf8
   | forbidden(Char)
+  | compatibility_form(Char)
   | no_label
   | too_long
   | bad_punycode
@@ -25,6 +26,8 @@ pub fn Problem.message(self) -> Text {
     :forbidden(' ') => "a domain name can't contain a space"
     :forbidden(letter) if letter is '!'..='~' => "a domain name can't contain '{letter}'"
     :forbidden(letter) => "a domain name can't contain {code_point(letter)}"
+    :compatibility_form(letter) =>
+      "{code_point(letter)} is a compatibility form, so write plain letters or the xn-- form"
     :no_label => "there's nothing before the ending"
     :too_long => "there are more than {max_letters} letters before the ending"
     :bad_punycode => "what follows xn-- isn't a valid international name"
@@ -99,6 +102,7 @@ pub fn parse_in_place(line: [u8]) -> (Str, Label)? {
 
   if first.is_empty() { fail Problem.no_label }
   if ending is some(rest) and not is_ending(rest) { fail Problem.bad_ending }
+  check_forms(first)
   is_punycode = first.first_bytes(4).equals_no_case_ascii("xn--")
   letters = if is_punycode { decode_label(first[4..]) } else { fold(first) }
   (written, Label.of(letters) else fail Problem.too_long)
@@ -155,6 +159,17 @@ fn check_signs(written: Str) {
   }
 }
 
+// Fails on a ligature, a half-width letter or the like, which wouldn't match the plain letters that
+// it stands for. One that loses its form along with its case, as the micro sign does, is harmless.
+fn check_forms(label: Str) {
+  // Nearly every label passes this test, which is much quicker than the loop.
+  if label.is_ascii() or unicode.nfkc(label) == label { return }
+  for letter in label.chars {
+    folded = Text.from_chars(fold("{letter}"))
+    if unicode.nfkd(folded) != unicode.nfd(folded) { fail Problem.compatibility_form(letter) }
+  }
+}
+
 // Fails on what would show that this is a URL, a row of a spreadsheet or the like, and on anything
 // that could disguise a name or the report.
 pub fn check_characters(text: Str) {
@@ -194,10 +209,13 @@ pub fn fold(text: Str) -> List<Char> {
 
   // Accents come off first, since a letter such as İ has no lower case while its dot is attached.
   // Registries tell a final sigma from an ordinary one, though case folding doesn't.
-  folded = unicode.nfd(text)
-    .char_list()
-    .map(letter => if letter == 'ς' { letter } else { unicode.fold_char(letter) })
-  unicode.nfc(Text.from_chars(folded)).char_list()
+  var folded = ""
+  folded.reserve(text.size)
+  for letter in unicode.nfd(text).chars {
+    folded.push_char(if letter == 'ς' { letter } else { unicode.fold_char(letter) })
+  }
+
+  unicode.nfc(folded).char_list()
 }
 
 // The decoded letters are exactly what was registered, so they aren't folded.

@@ -151,9 +151,23 @@ test "any special form of a letter is refused by its code point, or read as its 
 test "any other character that can be seen is still a letter" {
   set_time_limit(120s)
   expect "·・😀".char_list().all(is_allowed)
+  forms = Set.of(compatibility_forms().map(((form, _)) => form))
   for letter in every_letter().filter(letter => is_allowed(letter) and not is_pasted(letter)) {
-    expect parse("a{letter}") succeeds
+    expect parse(if forms.has(letter) { "a.{letter}" } else { "a{letter}" }) succeeds
   }
+}
+
+test "just the forms that are plain without their case may come before the ending" {
+  set_time_limit(120s)
+  accepted = compatibility_forms()
+    .map(((form, _)) => form)
+    .filter(form => problem_with("a{form}b.com") is none)
+  expect Text.from_chars(accepted) == "\u{b5}ſϐϑϕϖϰϱϴϵẛ"
+}
+
+test "a form is given as it's written, and isn't hidden by one that's accepted" {
+  expect parse("\u{b5}Ⅷ.com") fails :compatibility_form('Ⅷ')
+  expect parse("xn--pﬁzer.com") fails :compatibility_form('ﬁ')
 }
 
 test "a sign may be in a comment, or in what an xn-- name decodes to" {
