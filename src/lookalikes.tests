@@ -1,6 +1,6 @@
 import sim
 import ./loads
-import ./samples { table_of }
+import ./samples { every_letter, table_of }
 
 fn allows(text: Str, from: Str, to: Str) -> Bool {
   table_of(text).allows(Lookalike { from: from.char_list(), to: to.char_list() })
@@ -63,5 +63,31 @@ test "entries are alike just if an editor shows them on one line" (_seed: u16) {
       expect allows(text, from, to)
         == (from != to and lines.any(line => line.contains(from) and line.contains(to)))
     }
+  }
+}
+
+// Returns the letters in lower case, with their accents typed separately.
+fn without_capitals(text: Str) -> Text { unicode.lower_simple(unicode.nfd(text)) }
+
+fn is_capital(letter: Char) -> Bool { unicode.lower_char(letter) != letter }
+
+test "an entry with no capital is read as it's written, or is refused by its code point" {
+  set_time_limit(120s)
+  letters = every_letter().filter(letter => {
+    names.is_allowed(letter) and letter != '.' and unicode.is_printable(letter)
+  })
+
+  for letter in letters.filter(letter => not is_capital(letter)) {
+    shapes = parse_group("- {letter}") catch failure {
+      match failure {
+        Problem(:bad_entry(_)) => expect unicode.nfc("{letter}").char_count() > 2
+        Problem(problem) => expect problem.message().contains(names.code_point(letter))
+        names.Problem(_) => panic("the letter is allowed")
+      }
+
+      continue
+    }
+
+    expect without_capitals(Text.from_chars(shapes[1])) == unicode.nfd("{letter}")
   }
 }

@@ -1,3 +1,5 @@
+import ./samples { every_letter }
+
 fn label_of(line: Str) -> Text {
   name = parse(line) else panic("the line holds a name")
   Text.from_chars(name.label)
@@ -31,10 +33,6 @@ test "an international name has one label, however it's written" {
 
 test "a dotted capital I is read as it's registered, however it's typed" {
   expect label_of(each("İpek.com", "I\u{307}pek.com", "xn--ipek-qwc.com")) == "i\u{307}pek"
-}
-
-fn every_letter() -> List<Char> {
-  List.filled_by(0x11_0000, code => Char.of(u32(code))).filter_map(letter => letter)
 }
 
 test "every letter is read the same in lower case, and with its accents typed separately" {

@@ -11,6 +11,10 @@ pub fn table_of(text: Str) -> Table {
 
 pub fn name_of(text: Str) -> Name { names.parse(text) else panic("the text is a name") }
 
+pub fn every_letter() -> List<Char> {
+  List.filled_by(0x11_0000, code => Char.of(u32(code))).filter_map(letter => letter)
+}
+
 pub fn replacing(from: Str, to: Str) -> Change {
   :replace(Lookalike { from: from.char_list(), to: to.char_list() })
 }
