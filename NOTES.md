@@ -1,9 +1,9 @@
 # Notes
 
 ## Open questions
-- Should a tripled letter be one step, in other words, such as `double "a" twice at position 2`? For
-  now it stays two steps, as any two slips that overlap do. `at positions 2 and 2` names just one
-  letter of the mark, and doubling that letter doesn't give the name.
+- Is a small Cherokee letter in the table "read as a different one"? Ignoring case turns it into its
+  own capital, which is what the report then quotes. For now it's accepted, as the same letter. So
+  is one that NFC only respells, such as U+1F71 for `ά`, or U+1FBE for `ι`.
 
 ## Rules that must always hold
 1. Applying the reported slips to the mark, and then adding an inside match's text, gives exactly
@@ -48,7 +48,8 @@
 - A name on several lines is listed once for each. A mark that's repeated exactly gets one group.
 - A mark is read like a name, so `Booking.com` is compared as `booking`.
 - Likeness doesn't carry between lines of the table: with `1 l` and `l i`, `1` to `i` is two slips.
-- The table ignores case too, so `l I` means that `l` looks like `i`.
+- A small Greek letter with an iota below it, such as `ᾳ`, is read as two letters, `αι`. So it's
+  refused in the table.
 - `İ` is read as it's registered: as `i` and then a combining dot, which is a letter of its own.
 - An accent that's typed separately is joined to its letter (NFC). What an `xn--` name decodes to is
   compared as it is, and has to hold a letter beyond ASCII.

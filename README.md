@@ -132,6 +132,10 @@ The table is refused if it has a CR, VT, FF, U+0085, U+2028 or U+2029 between tw
 as when it's saved with CR alone. Other spaces, such as a tab or U+3000, separate entries, and any
 at either end of a line are ignored.
 
+It's also refused if an entry holds a small letter that would be read as a different one, such as
+`ſ`, `µ` or `ϖ`. Capitals are fine, so `l I` pairs `l` with `i`. For a sign, a form, a line break or
+such a letter, the message gives the line and the character's code point.
+
 A second `--marks` or `--table` is refused, even for the same file. To use several files, join them.
 
 | Exit code | Meaning |

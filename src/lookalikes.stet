@@ -14,7 +14,7 @@ pub type Table { pub readonly similar: Map<Shape, Set<Shape>>, mentions: Map<Cha
 // Every change that a slip may make. Only a table can make this list.
 pub type Changes { pub readonly all: List<Change> }
 
-pub type Problem = lone_entry | bad_entry(Text) | line_break(Char)
+pub type Problem = lone_entry | bad_entry(Text) | line_break(Char) | misread(Char)
 
 pub fn Problem.message(self) -> Text {
   match self {
@@ -22,6 +22,8 @@ pub fn Problem.message(self) -> Text {
     :bad_entry(entry) => "expected one or two characters other than a dot, but found \"{entry}\""
     :line_break(letter) => "{names.code_point(letter)} is a line break between two entries, "
       + "but lines have to end with LF or CR LF"
+    :misread(letter) => "{names.code_point(letter)} can't be in an entry, "
+      + "since it would be read as \"{as_read(letter)}\""
   }
 }
 
@@ -155,5 +157,19 @@ pub fn Table.letters_like(self, letter: Char) -> List<Char> {
 fn parse_shape(entry: Str) -> Shape {
   names.check_characters(entry)
   if entry.has('.') { fail Problem.bad_entry(entry) }
+  for letter in entry.chars {
+    if is_misread(letter) { fail Problem.misread(letter) }
+  }
+
   Shape.of(names.fold(entry)) else fail Problem.bad_entry(entry)
+}
+
+// True of a small letter that ignoring case turns into another, as it does the long s into "s".
+fn is_misread(letter: Char) -> Bool {
+  unicode.is_lower(letter) and as_read(letter) != unicode.nfc("{letter}")
+}
+
+// This is in lower case, since Cherokee's small letters are folded to their own capitals.
+fn as_read(letter: Char) -> Text {
+  unicode.lower_simple(Text.from_chars(names.fold("{letter}")))
 }

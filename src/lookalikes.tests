@@ -91,3 +91,21 @@ test "an entry with no capital is read as it's written, or is refused by its cod
     expect without_capitals(Text.from_chars(shapes[1])) == unicode.nfd("{letter}")
   }
 }
+
+test "a small letter that would be misread is refused, wherever it is" {
+  letter = each('ſ', '\u{b5}', 'ϖ', 'ẛ', 'ᾳ', '\u{345}', 'ᲂ', 'ﬅ')
+  expect table_of(
+    each("x {letter}", "{letter} x", "x y{letter}", "x y {letter}Z")
+  ) fails Problem.misread(letter)
+}
+
+test "capitals, other forms and accents that are typed another way are still entries" {
+  for letter in every_letter().filter(is_capital) {
+    expect parse_group("- {letter}")[1] == names.fold("{letter}")
+  }
+
+  expect allows("σ ς", "σ", "ς") and allows("fi ﬁ", "fi", "ﬁ") and allows("b ß", "b", "ß")
+  expect allows(each("a \u{1f71}", "a α\u{301}"), "a", "\u{3ac}")
+  expect allows("a \u{ab7a}", "a", "\u{13aa}")  // These are a Cherokee letter and its capital.
+  expect table_of("# f ſ").pairs().is_empty()
+}

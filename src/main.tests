@@ -305,7 +305,7 @@ test "other spaces separate entries, and any may be at the ends of a line" with 
 test "a table that pairs f with the long s doesn't accuse a name with a plain s" with scenarios {
   with_tool(() => {
     expect run_on("Facebook\n", "sacebook.com\nfaceb0ok.com\n", "o 0\nf ſ\n")
-      == refusal("table, line 2: U+017F can't be an entry, since it would be read as \"s\"")
+      == refusal("table, line 2: U+017F can't be in an entry, since it would be read as \"s\"")
   })
 }
 
