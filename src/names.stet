@@ -102,7 +102,7 @@ pub fn parse_in_place(line: [u8]) -> (Str, Label)? {
 
   if first.is_empty() { fail Problem.no_label }
   if ending is some(rest) and not is_ending(rest) { fail Problem.bad_ending }
-  check_forms(first)
+  if not written.is_ascii() { check_forms(first) }
   is_punycode = first.first_bytes(4).equals_no_case_ascii("xn--")
   letters = if is_punycode { decode_label(first[4..]) } else { fold(first) }
   (written, Label.of(letters) else fail Problem.too_long)
@@ -163,7 +163,7 @@ fn check_signs(written: Str) {
 // it stands for. One that loses its form along with its case, as the micro sign does, is harmless.
 fn check_forms(label: Str) {
   // Nearly every label passes this test, which is much quicker than the loop.
-  if label.is_ascii() or unicode.nfkc(label) == label { return }
+  if unicode.nfkc(label) == label { return }
   for letter in label.chars {
     folded = Text.from_chars(fold("{letter}"))
     if unicode.nfkd(folded) != unicode.nfd(folded) { fail Problem.compatibility_form(letter) }
