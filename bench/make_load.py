@@ -6,7 +6,7 @@ import random
 import string
 import sys
 
-TABLE = """a á à ä а 4,b 6 ь ḃ ƅ lo,c с ç ć č ċ,d cl ԁ ď đ ḍ,e е é è ë 3,f ƒ ḟ ғ ſ ph,g 9 q ğ ġ ǵ,\
+TABLE = """a á à ä а 4,b 6 ь ḃ ƅ lo,c с ç ć č ċ,d cl ԁ ď đ ḍ,e е é è ë 3,f ƒ ḟ ғ ẝ ph,g 9 q ğ ġ ǵ,\
 h һ ĥ ħ ḥ ln,i 1 l í ì і,j ј ĵ ǰ ɉ ʝ,k к ķ ḳ ƙ lc,l 1 ł ĺ ļ ӏ,m rn nn м ṃ ṁ,n п ñ ń ņ ri,\
 o 0 о ó ö ο,p р ρ ṗ ṕ þ,q ԛ 9 ɋ ʠ գ,r г ŕ ř ŗ ṛ,s 5 ѕ ś š ş,t 7 т ť ţ ṭ,u v ú ù ü υ,v ν ѵ ṿ ṽ ʋ,\
 w vv ԝ ŵ ẁ ш,x х ẋ ẍ χ ҳ,y у ý ÿ ŷ γ,z 2 ź ż ž ʐ"""
