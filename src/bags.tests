@@ -56,11 +56,8 @@ fn in_families(letters: [Text], family_size: Size, is_chained: Bool) -> model.Gr
   families.flat_map(family => List.filled_by(family.size - 1, at => copy family[at..at + 2]))
 }
 
-test "a name is tried against few marks, however many letters have lookalikes" (seed: u16) {
-  set_time_limit(120s)
-  var rng = random.new(Int(seed))
-  letters = loads.letters_from(0x4e00, each(120, 600, 3000))
-  groups = in_families(letters, each(2, 3, 6), each(false, true))
+// Returns the share of 1,000 random marks that a random name is tried against.
+fn share_tried(letters: [Text], groups: model.Groups, edit rng: random.Rng) -> F64 {
   words = List.filled_by(1050, _ => {
     List.filled_by(3, _ => letters[rng.below(letters.size)]).join("")
   })
@@ -69,5 +66,27 @@ test "a name is tried against few marks, however many letters have lookalikes" (
   alphabet = Alphabet(marks, table_of(model.table_text(groups)))
   index = BagIndex(marks.map(mark => alphabet.skeleton(mark.label)), alphabet.rules)
   tried = unrelated.map(word => Set.of(index.marks_for(alphabet.skeleton(word.char_list()), 2)))
-  expect tried.sum(found => found.size) < unrelated.size * marks.size / 50
+  F64(tried.sum(found => found.size)) / F64(unrelated.size * marks.size)
+}
+
+test "a name is tried against few marks, however many letters have lookalikes" (seed: u16) {
+  set_time_limit(120s)
+  var rng = random.new(Int(seed))
+  letters = loads.letters_from(0x4e00, each(120, 600, 3000))
+  groups = in_families(letters, each(2, 3, 6), each(false, true))
+  expect share_tried(letters, groups, edit rng) < 0.02
+}
+
+// No choice of classes makes a letter the same as two others, so each of these lines is a rule.
+test "so it is when thousands of letters each look like two others" (seed: u16) {
+  set_time_limit(120s)
+  var rng = random.new(Int(seed))
+  letters = loads.letters_from(0x4e00, each(2000, 6000))
+  halves = letters[..each(100, letters.size)]
+  groups = in_families(letters, 2, false).first_items(each(0, 1000)) + List.filled_by(2000, _ => {
+    pair = halves[rng.below(halves.size)] + halves[rng.below(halves.size)]
+    [letters[rng.below(letters.size)], pair]
+  })
+
+  expect share_tried(letters, groups, edit rng) < 0.002
 }
