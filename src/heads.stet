@@ -28,8 +28,8 @@ const max_words = 1 << 24
 
 const heads_per_flush = 512
 
-// The heads that begin with each class have a region of their own. So one core can fill it, with no
-// lock and within its cache. A region's start and size are the halves of a u64, for one gather.
+// The heads with each initial have a region of their own. So one core can fill it, with no lock and
+// within its cache. A region's start and size are the halves of a u64, for one gather.
 pub type HeadFilter { pub readonly words: List<u64>, regions: [u64; class_count] }
 
 pub spec fn is_head_of(head: u64, word: [Char]) -> Bool {
@@ -63,10 +63,10 @@ pub spec fn is_near_head(head: u64, mark: [Char], rules: [Lookalike]) -> Bool {
 // The head ends at its first zero byte, whatever follows that.
 inline fn trimmed(head: u64) -> u64 { head & (((head -% low_bits) & high_bits) -% 1) }
 
-inline fn first_class(head: u64) -> Int { Int(head % class_count) }
+inline fn initial_of(head: u64) -> Int { Int(head % class_count) }
 
 pub inline fn HeadFilter.spot(self, head: u64) -> Spot {
-  region = @regions[first_class(head)]
+  region = @regions[initial_of(head)]
   Region { start: u32(region >> 32), size: u32.wrap(region) }.spot(trimmed(head))
 }
 
@@ -79,7 +79,7 @@ pub inline fn HeadFilter.spots(self, heads: [u64; 8]) -> ([Int; 8], [u64; 8]) {
   }
 
   var hashes = [u64(0); 8], regions = [u64(0); 8], slots = [0; 8], bits = [u64(0); 8]
-  for lane in 0..8 { regions[lane] = @regions[first_class(heads[lane])] }
+  for lane in 0..8 { regions[lane] = @regions[initial_of(heads[lane])] }
   for lane in 0..8 { hashes[lane] = bloom.hash_of(trimmed(heads[lane])) }
   for lane in 0..8 {
     slots[lane] = Int(bloom.slot_of(hashes[lane], regions[lane] >> 32, regions[lane] & 0xffff_ffff))
@@ -97,7 +97,7 @@ pub inline fn HeadFilter.may_have(self, head: u64) -> Bool {
 }
 
 pub spec fn HeadFilter.has(self, head: u64) -> Bool {
-  region = @regions[first_class(head)]
+  region = @regions[initial_of(head)]
   has_in_part(@words, Int(region >> 32), Int(region >> 32) + u32.wrap(region), head)
 }
 
@@ -113,28 +113,29 @@ pub fn HeadFilter.new(marks: [List<u8>], rules: [Lookalike]) -> HeadFilter {
   seeds = parallel.map(marks, mark => shuffler.seed(mark))
   bounds = region_bounds(seeds)
   var words = List.filled(bounds[class_count], u64(0)), regions = [u64(0); class_count]
-  parallel.parts(edit words, bounds, (class, edit region) => {
+  parallel.parts(edit words, bounds, (initial, edit region) => {
     invariant words.size == bounds[class_count]
-    invariant every done in 0..class {
+    invariant every done in 0..initial {
       shuffler.has_filled(seeds, done, words[bounds[done]..bounds[done + 1]])
     }
 
-    shuffler.fill(seeds, u8(class), edit region)
+    shuffler.fill(seeds, u8(initial), edit region)
   })
 
-  for class in 0..class_count {
-    invariant every done in 0..class {
+  for initial in 0..class_count {
+    invariant every done in 0..initial {
       regions[done] >> 32 == bounds[done]
         and u32.wrap(regions[done]) == bounds[done + 1] - bounds[done]
     }
 
-    regions[class] = (u64(u32(bounds[class])) << 32) | u64(u32(bounds[class + 1] - bounds[class]))
+    regions[initial] =
+      (u64(u32(bounds[initial])) << 32) | u64(u32(bounds[initial + 1] - bounds[initial]))
   }
 
   HeadFilter { words, regions }
 }
 
-// Returns where each class's region starts, and where the last ends.
+// Returns where each initial's region starts, and where the last ends.
 fn region_bounds(seeds: [Seed]) -> List<Int> {
   claim result.size == class_count + 1
   claim every later in 0..=class_count {
@@ -144,12 +145,14 @@ fn region_bounds(seeds: [Seed]) -> List<Int> {
   var counts = [0; class_count], bounds: List<Int> = [0]
   for seed in seeds { seed.add_estimates(edit counts) }
   heads_in_word = max(heads_per_word, counts.sum().ceil_div(max_words))
-  for class, count in counts { bounds.push(bounds[class] + Size(count / heads_in_word + 1)) }
+  for initial, count in counts {
+    bounds.push(bounds[initial] + Size(count / heads_in_word + 1))
+  }
+
   bounds
 }
 
-// The start of a mark's skeleton. `firsts` has a bit for each class that a word near it begins
-// with.
+// The start of a mark's skeleton. `firsts` has a bit for each initial that a word near it has.
 data Seed {
   row: [u8; row_width],
   size: Size,
@@ -159,7 +162,7 @@ data Seed {
   mark: ProofOnly<List<Char>>,
 }
 
-// Adds about how many heads the mark gives each class.
+// Adds about how many heads the mark gives each initial.
 fn Seed.add_estimates(self, edit counts: [Int; class_count]) {
   counts[@row[0]] += @slips_later * @slips_later / 2
   counts[@row[1]] += 2 * @slips_later  // A swap or a drop brings the second letter to the front.
@@ -244,46 +247,46 @@ simd fn Shuffler.seed(self, mark: [u8]) -> Seed {
   heads.reserve(128)
   @add_heads(seed, no_letter, edit heads)
   for at, head in heads {
-    invariant every done in 0..at { has_bit(firsts, first_class(heads[done])) }
+    invariant every done in 0..at { has_bit(firsts, initial_of(heads[done])) }
 
-    firsts |= u64(1) << first_class(head)
+    firsts |= u64(1) << initial_of(head)
   }
 
   proof if is_outline(seed.mark) { has_near_heads(self, seed, no_letter, heads) }
   Seed { ..seed, firsts }
 }
 
-simd fn Shuffler.fill(self, seeds: [Seed], class: u8, edit region: [u64]) {
+simd fn Shuffler.fill(self, seeds: [Seed], initial: u8, edit region: [u64]) {
   require region.size < 1 << 32
-  claim @has_filled(seeds, class, region)
+  claim @has_filled(seeds, initial, region)
 
   simd512.enable()
   var heads = List<u64>(), bits = List<u64>()
   for number, seed in seeds {
     invariant every done in 0..number {
       every head: u64 {
-        if @is_wanted(head, seeds[done], class) {
+        if @is_wanted(head, seeds[done], initial) {
           heads.has(head) or bloom.has(region, trimmed(head))
         }
       }
     }
 
-    if ((seed.firsts >> class) & 1) != 0 {
-      @add_heads(seed, class, edit heads)
-      proof if seed.is_sound(@rules) { has_near_heads(self, seed, class, heads) }
+    if ((seed.firsts >> initial) & 1) != 0 {
+      @add_heads(seed, initial, edit heads)
+      proof if seed.is_sound(@rules) { has_near_heads(self, seed, initial, heads) }
     }
 
-    if heads.size >= heads_per_flush { flush(class, edit heads, edit bits, edit region) }
+    if heads.size >= heads_per_flush { flush(initial, edit heads, edit bits, edit region) }
   }
 
-  flush(class, edit heads, edit bits, edit region)
+  flush(initial, edit heads, edit bits, edit region)
 }
 
-// Moves the heads that begin with `class` into its region, and drops the rest.
-inline fn flush(class: u8, edit heads: List<u64>, edit bits: List<u64>, edit region: [u64]) {
+// Moves the heads with this initial into its region, and drops the rest.
+inline fn flush(initial: u8, edit heads: List<u64>, edit bits: List<u64>, edit region: [u64]) {
   require region.size < 1 << 32
   claim every head in old heads {
-    if first_class(head) == class { bloom.has(region, trimmed(head)) }
+    if initial_of(head) == initial { bloom.has(region, trimmed(head)) }
   }
 
   claim every key: u64 {
@@ -293,17 +296,17 @@ inline fn flush(class: u8, edit heads: List<u64>, edit bits: List<u64>, edit reg
   bits.grow_to(heads.size, 0)
   for at in 0..heads.size {
     invariant every done in 0..at {
-      is_spot(heads[done], bits[done], (old heads)[done], class, region.size)
+      is_spot(heads[done], bits[done], (old heads)[done], initial, region.size)
     }
 
     hash = bloom.hash_of(trimmed(heads[at]))
-    bits[at] = if first_class(heads[at]) == class { bloom.bits_of(hash) } else { 0 }
+    bits[at] = if initial_of(heads[at]) == initial { bloom.bits_of(hash) } else { 0 }
     heads[at] = bloom.slot_of(hash, 0, u64(region.size))
   }
 
   for at, slot in heads {
     invariant every done in 0..at {
-      if first_class((old heads)[done]) == class { bloom.has(region, trimmed((old heads)[done])) }
+      if initial_of((old heads)[done]) == initial { bloom.has(region, trimmed((old heads)[done])) }
     }
 
     bloom.set(edit region, Int(slot), bits[at])
@@ -312,34 +315,33 @@ inline fn flush(class: u8, edit heads: List<u64>, edit bits: List<u64>, edit reg
   heads.clear()
 }
 
-// Adds all the heads near the mark that begin with `class`, and at least one for each other class
-// that any begins with. Only a slip at 0 changes the first letter, and that can't follow a slip
-// beyond 1.
-simd fn Shuffler.add_heads(self, seed: Seed, class: u8, edit heads: List<u64>) {
-  claim (old heads).is_prefix_of(heads) and @has_added(seed, class, heads)
+// Adds all the heads near the mark with this initial, and at least one for each other initial that
+// any has. Only a slip at 0 changes the first letter, and that can't follow a slip beyond 1.
+simd fn Shuffler.add_heads(self, seed: Seed, initial: u8, edit heads: List<u64>) {
+  claim (old heads).is_prefix_of(heads) and @has_added(seed, initial, heads)
 
   simd512.enable()
   heads.push(seed.row.load_le64(0))
 
   // A first slip just beyond the head counts too, since a second can bring its letters in.
-  for at in 0..min(seed.size, if seed.row[0] == class { head_size + 1 } else { 2 }) {
+  for at in 0..min(seed.size, if seed.row[0] == initial { head_size + 1 } else { 2 }) {
     invariant every step: Step {
       if seed.is_for(step.word) and follows_a_rule(step, @rules) and step.at < at {
-        @has_heads_after(step, class, heads)
+        @has_heads_after(step, initial, heads)
       }
     }
 
-    @add_first_slips(seed, at, class, edit heads)
+    @add_first_slips(seed, at, initial, edit heads)
   }
 }
 
 // Adds the heads after each slip at this position, and after the slips that may follow it.
-inline fn Shuffler.add_first_slips(self, seed: Seed, at: Int, class: u8, edit heads: List<u64>) {
+inline fn Shuffler.add_first_slips(self, seed: Seed, at: Int, initial: u8, edit heads: List<u64>) {
   require 0 <= at <= head_size
   claim (old heads).is_prefix_of(heads)
   claim every step: Step {
     if seed.is_for(step.word) and follows_a_rule(step, @rules) and step.at == at {
-      @has_heads_after(step, class, heads)
+      @has_heads_after(step, initial, heads)
     }
   } by {
     if seed.is_for(step.word) and follows_a_rule(step, @rules) and step.at == at {
@@ -351,11 +353,11 @@ inline fn Shuffler.add_first_slips(self, seed: Seed, at: Int, class: u8, edit he
   for number, choice in choices {
     invariant every step: Step {
       if seed.is_for(step.word) and step.at == at and is_among(step, choices[..number]) {
-        @has_heads_after(step, class, heads)
+        @has_heads_after(step, initial, heads)
       }
     }
 
-    @add_first_slip(seed, at, choice, class, edit heads)
+    @add_first_slip(seed, at, choice, initial, edit heads)
   }
 }
 
@@ -364,7 +366,7 @@ inline fn Shuffler.add_first_slip(
   seed: Seed,
   at: Int,
   choice: Choice,
-  class: u8,
+  initial: u8,
   edit heads: List<u64>,
 ) {
   require 0 <= at <= head_size
@@ -374,13 +376,13 @@ inline fn Shuffler.add_first_slip(
         and step.at == at
         and step.holds()
         and choice.stands_for(step.change) {
-      @has_heads_after(step, class, heads)
+      @has_heads_after(step, initial, heads)
     }
   }
 
   if not choice.suits(seed.row[at + 1]) { return }
   word = choice.pattern.apply(seed.row, at)
-  end = min(seed.size + choice.growth, if word[0] == class { head_size } else { 1 })
+  end = min(seed.size + choice.growth, if word[0] == initial { head_size } else { 1 })
   heads.push(word.load_le64(0))
   @add_second_slips(word, at, end, edit heads)
   prove every step: Step {
@@ -388,7 +390,7 @@ inline fn Shuffler.add_first_slip(
         and step.at == at
         and step.holds()
         and choice.stands_for(step.change) {
-      @has_heads_after(step, class, heads)
+      @has_heads_after(step, initial, heads)
     }
   } by {
     prove is_head_of(word.load_le64(0), step.slipped)
@@ -396,7 +398,7 @@ inline fn Shuffler.add_first_slip(
       if second.word == step.slipped
           and follows_a_rule(second, @rules)
           and may_follow(second, at)
-          and second.at < second_end(step, class) {
+          and second.at < second_end(step, initial) {
         has_head(heads, second.slipped)
       }
     }

@@ -26,10 +26,10 @@ test "the shuffles make the head of every word within two slips" (_seed: u16) {
   shuffler = Shuffler(alphabet.rules)
   seed = shuffler.seed(alphabet.skeleton(load.marks[0].char_list()))
   var made = Set<u64>()
-  for class in 0..class_count {
+  for initial in 0..class_count {
     var heads = List<u64>()
-    if ((seed.firsts >> class) & 1) != 0 { shuffler.add_heads(seed, u8(class), edit heads) }
-    made.extend(heads.filter(head => first_class(head) == class).map(head => trimmed(head)))
+    if ((seed.firsts >> initial) & 1) != 0 { shuffler.add_heads(seed, u8(initial), edit heads) }
+    made.extend(heads.filter(head => initial_of(head) == initial).map(head => trimmed(head)))
   }
 
   for word, _ in model.distances(load.marks[0], load.groups) {

@@ -39,16 +39,16 @@ spec fn Shuffler.is_due(self, step: Step, word: [u8], first_at: Int, end: Int) -
     and is_second(step, word, first_at, end)
 }
 
-spec fn second_end(first: Step, class: u8) -> Int {
-  if byte_in(first.slipped, 0) == class { head_size } else { 1 }
+spec fn second_end(first: Step, initial: u8) -> Int {
+  if byte_in(first.slipped, 0) == initial { head_size } else { 1 }
 }
 
-spec fn Shuffler.has_heads_after(self, first: Step, class: u8, heads: [u64]) -> Bool {
+spec fn Shuffler.has_heads_after(self, first: Step, initial: u8, heads: [u64]) -> Bool {
   has_head(heads, first.slipped) and every second: Step {
     if second.word == first.slipped
         and follows_a_rule(second, @rules)
         and may_follow(second, first.at)
-        and second.at < second_end(first, class) {
+        and second.at < second_end(first, initial) {
       has_head(heads, second.slipped)
     }
   }
@@ -122,85 +122,85 @@ spec fn has_in_part(words: [u64], start: Int, end: Int, head: u64) -> Bool {
   0 <= start <= end <= words.size and bloom.has(words[start..end], trimmed(head))
 }
 
-spec fn is_spot(slot: u64, bits: u64, head: u64, class: u8, size: Int) -> Bool {
+spec fn is_spot(slot: u64, bits: u64, head: u64, initial: u8, size: Int) -> Bool {
   hash = bloom.hash_of(trimmed(head))
-  if first_class(head) == class {
+  if initial_of(head) == initial {
     bits == bloom.bits_of(hash) and slot == Int(hash >> 32) * size / (1 << 32)
   }
 }
 
 spec fn Seed.is_sound(self, rules: [Lookalike]) -> Bool {
   @mark.size <= names.max_letters and @is_for(@mark) and every head: u64 {
-    if is_near_head(head, @mark, rules) { has_bit(@firsts, first_class(head)) }
+    if is_near_head(head, @mark, rules) { has_bit(@firsts, initial_of(head)) }
   }
 }
 
-spec fn Shuffler.is_wanted(self, head: u64, seed: Seed, class: Int) -> Bool {
-  seed.is_sound(@rules) and is_near_head(head, seed.mark, @rules) and first_class(head) == class
+spec fn Shuffler.is_wanted(self, head: u64, seed: Seed, initial: Int) -> Bool {
+  seed.is_sound(@rules) and is_near_head(head, seed.mark, @rules) and initial_of(head) == initial
 }
 
-spec fn Shuffler.has_filled(self, seeds: [Seed], class: Int, region: [u64]) -> Bool {
+spec fn Shuffler.has_filled(self, seeds: [Seed], initial: Int, region: [u64]) -> Bool {
   every seed in seeds {
     every head: u64 {
-      if @is_wanted(head, seed, class) { bloom.has(region, trimmed(head)) }
+      if @is_wanted(head, seed, initial) { bloom.has(region, trimmed(head)) }
     }
   }
 }
 
-// True if the heads include those after the first slips that could lead to `class`.
-spec fn Shuffler.has_added(self, seed: Seed, class: u8, heads: [u64]) -> Bool {
-  end = if seed.row[0] == class { head_size + 1 } else { 2 }
+// True if the heads include those after the first slips that could lead to `initial`.
+spec fn Shuffler.has_added(self, seed: Seed, initial: u8, heads: [u64]) -> Bool {
+  end = if seed.row[0] == initial { head_size + 1 } else { 2 }
   heads.has(seed.row.load_le64(0)) and every step: Step {
     if seed.is_for(step.word) and follows_a_rule(step, @rules) and step.at < end {
-      @has_heads_after(step, class, heads)
+      @has_heads_after(step, initial, heads)
     }
   }
 }
 
-// True if the heads have the word's first letter, and its whole head if that letter is `class`.
-spec fn shows(heads: [u64], word: [Char], class: u8) -> Bool {
+// True if the heads have the word's first letter, and its whole head if it has this initial.
+spec fn shows(heads: [u64], word: [Char], initial: u8) -> Bool {
   (any head in heads { u8.wrap(head) == byte_in(word, 0) })
-    and (byte_in(word, 0) != class or has_head(heads, word))
+    and (byte_in(word, 0) != initial or has_head(heads, word))
 }
 
 // A slip beyond the first letter leaves that alone, and one beyond the head leaves the head.
-proof fn still_shows(heads: [u64], step: Step, class: u8) {
-  require step.holds(), shows(heads, step.word, class), step.at > 0
-  require step.at >= head_size or byte_in(step.word, 0) != class
-  claim shows(heads, step.slipped, class)
+proof fn still_shows(heads: [u64], step: Step, initial: u8) {
+  require step.holds(), shows(heads, step.word, initial), step.at > 0
+  require step.at >= head_size or byte_in(step.word, 0) != initial
+  claim shows(heads, step.slipped, initial)
 }
 
-proof fn mark_shows(shuffler: Shuffler, seed: Seed, class: u8, heads: [u64]) {
-  require seed.is_for(seed.mark), shuffler.has_added(seed, class, heads)
-  claim shows(heads, seed.mark, class)
+proof fn mark_shows(shuffler: Shuffler, seed: Seed, initial: u8, heads: [u64]) {
+  require seed.is_for(seed.mark), shuffler.has_added(seed, initial, heads)
+  claim shows(heads, seed.mark, initial)
 }
 
-proof fn one_slip_shows(shuffler: Shuffler, seed: Seed, class: u8, heads: [u64], step: Step) {
-  require seed.is_for(seed.mark), shuffler.has_added(seed, class, heads)
+proof fn one_slip_shows(shuffler: Shuffler, seed: Seed, initial: u8, heads: [u64], step: Step) {
+  require seed.is_for(seed.mark), shuffler.has_added(seed, initial, heads)
   require step.word == seed.mark, follows_a_rule(step, shuffler.rules)
-  claim shows(heads, step.slipped, class)
+  claim shows(heads, step.slipped, initial)
 
   // A slip that isn't tried leaves what the mark's own head shows.
-  end = if seed.row[0] == class { head_size + 1 } else { 2 }
-  if step.at >= end { still_shows(heads, step, class) }
+  end = if seed.row[0] == initial { head_size + 1 } else { 2 }
+  if step.at >= end { still_shows(heads, step, initial) }
 }
 
 proof fn ordered_slips_show(
   shuffler: Shuffler,
   seed: Seed,
-  class: u8,
+  initial: u8,
   heads: [u64],
   first: Step,
   second: Step,
 ) {
-  require seed.is_for(seed.mark), shuffler.has_added(seed, class, heads)
+  require seed.is_for(seed.mark), shuffler.has_added(seed, initial, heads)
   require first.word == seed.mark, second.word == first.slipped, may_follow(second, first.at)
   require follows_a_rule(first, shuffler.rules), follows_a_rule(second, shuffler.rules)
-  claim shows(heads, second.slipped, class)
+  claim shows(heads, second.slipped, initial)
 
-  if second.at >= second_end(first, class) {
-    one_slip_shows(shuffler, seed, class, heads, first)
-    still_shows(heads, second, class)
+  if second.at >= second_end(first, initial) {
+    one_slip_shows(shuffler, seed, initial, heads, first)
+    still_shows(heads, second, initial)
   }
 }
 
@@ -212,28 +212,28 @@ proof fn is_a_rule(step: Step, rules: [Lookalike]) {
 proof fn two_slips_show(
   shuffler: Shuffler,
   seed: Seed,
-  class: u8,
+  initial: u8,
   heads: [u64],
   first: Step,
   second: Step,
 ) {
   require seed.is_for(seed.mark),
     seed.mark.size <= names.max_letters,
-    shuffler.has_added(seed, class, heads)
+    shuffler.has_added(seed, initial, heads)
   require first.word == seed.mark, second.word == first.slipped
   require follows_rules(first, shuffler.rules), follows_rules(second, shuffler.rules)
-  claim shows(heads, second.slipped, class)
+  claim shows(heads, second.slipped, initial)
 
   is_a_rule(first, shuffler.rules)
   if second.slipped == first.word {
-    mark_shows(shuffler, seed, class, heads)
+    mark_shows(shuffler, seed, initial, heads)
   } else if first.slipped == first.word {
-    one_slip_shows(shuffler, seed, class, heads, second)
+    one_slip_shows(shuffler, seed, initial, heads, second)
   } else if second.slipped == second.word {
     // Either slip may leave the skeleton as it is.
-    one_slip_shows(shuffler, seed, class, heads, first)
+    one_slip_shows(shuffler, seed, initial, heads, first)
   } else if may_follow(second, first.at) {
-    ordered_slips_show(shuffler, seed, class, heads, first, second)
+    ordered_slips_show(shuffler, seed, initial, heads, first, second)
   } else {
     routes.commute(
       first.change, first.at, second.change, second.at, first.word, second.word, second.slipped,
@@ -242,7 +242,7 @@ proof fn two_slips_show(
     ordered_slips_show(
       shuffler,
       seed,
-      class,
+      initial,
       heads,
       Step { ..second, word: first.word, slipped: between },
       Step {
@@ -255,17 +255,17 @@ proof fn two_slips_show(
   }
 }
 
-proof fn near_word_shows(shuffler: Shuffler, seed: Seed, class: u8, heads: [u64], word: [Char]) {
+proof fn near_word_shows(shuffler: Shuffler, seed: Seed, initial: u8, heads: [u64], word: [Char]) {
   require seed.is_for(seed.mark),
     seed.mark.size <= names.max_letters,
-    shuffler.has_added(seed, class, heads)
+    shuffler.has_added(seed, initial, heads)
   require is_near(seed.mark, word, shuffler.rules)
-  claim shows(heads, word, class)
+  claim shows(heads, word, initial)
 
-  mark_shows(shuffler, seed, class, heads)
+  mark_shows(shuffler, seed, initial, heads)
   prove every step: Step {
     if step.word == seed.mark and follows_rules(step, shuffler.rules) {
-      shows(heads, step.slipped, class)
+      shows(heads, step.slipped, initial)
     }
   }
 
@@ -275,11 +275,11 @@ proof fn near_word_shows(shuffler: Shuffler, seed: Seed, class: u8, heads: [u64]
           and second.word == first.slipped
           and follows_rules(first, shuffler.rules)
           and follows_rules(second, shuffler.rules) {
-        shows(heads, second.slipped, class)
+        shows(heads, second.slipped, initial)
       }
     }
   } by {
-    two_slips_show(shuffler, seed, class, heads, first, second)
+    two_slips_show(shuffler, seed, initial, heads, first, second)
   }
 }
 
@@ -288,26 +288,26 @@ proof fn has_one_head(head: u64, other: u64, word: [Char]) {
   claim head == other
 }
 
-proof fn has_near_heads(shuffler: Shuffler, seed: Seed, class: u8, heads: [u64]) {
+proof fn has_near_heads(shuffler: Shuffler, seed: Seed, initial: u8, heads: [u64]) {
   require seed.is_for(seed.mark),
     seed.mark.size <= names.max_letters,
-    shuffler.has_added(seed, class, heads)
+    shuffler.has_added(seed, initial, heads)
   claim every head: u64 {
     if is_near_head(head, seed.mark, shuffler.rules) {
-      (any other in heads { first_class(other) == first_class(head) })
-        and (first_class(head) != class or heads.has(head))
+      (any other in heads { initial_of(other) == initial_of(head) })
+        and (initial_of(head) != initial or heads.has(head))
     }
   }
 
   prove every head: u64 {
     every word: List<Char> {
       if is_head_of(head, word) and is_outline(word) and is_near(seed.mark, word, shuffler.rules) {
-        (any other in heads { first_class(other) == first_class(head) })
-          and (first_class(head) != class or heads.has(head))
+        (any other in heads { initial_of(other) == initial_of(head) })
+          and (initial_of(head) != initial or heads.has(head))
       }
     }
   } by {
-    near_word_shows(shuffler, seed, class, heads, word)
+    near_word_shows(shuffler, seed, initial, heads, word)
     prove every other in heads {
       if is_head_of(other, word) { other == head }
     } by {
