@@ -181,6 +181,7 @@ cores of a Xeon with AVX-512, with the list in the page cache, and vary by a qua
 | A million names and 300,000 marks | 1.6 s | 410 MB |
 | 500,000 names that all match | 0.13 s | 44 MB |
 | 10,000 Chinese names, 20,000 marks and a table of 2,000 lines | 0.1 s | 19 MB |
+| A million Chinese names, with 2,000 more lines like `好 女子` (test/halves.py) | 1.6 s | 85 MB |
 | `--inside`, on the first load's first million names, from a file or a pipe | 0.5 s | 53 MB |
 | `--inside`, on 30 million such names | 11 s | 340 MB |
 | `--inside`, on a million names of 63 letters | 2.2 s | 160 MB |
@@ -190,7 +191,8 @@ A name is tried against every mark that has nearly its letters. So the search is
 of marks are anagrams of each other: 100,000 names and 20,000 marks, each 20 random a's and b's,
 take 30 s. It's also slow if the table's lines overlap so much that they link thousands of the
 marks' letters into one chain. With 2,400 lines of three letters drawn at random from 6,000, those
-Chinese names take 35 s.
+10,000 Chinese names take 3 s. And the work for two-letter entries grows with the square of their
+number, so with 6,000 lines like `好 女子` the million names take 11 s.
 
 ## What's proved and what's tested
 The rules are numbered as in NOTES.md. Each proof covers the runs that finish, so none rules out a
@@ -211,7 +213,8 @@ search is proved to find every closest mark, by the fewest slips, and no other. 
 most names before the search, and it's proved to allow every name that's within two slips.
 
 **Only the table's lookalikes are used (rule 5).** It's proved that a slip can replace any entry of
-the table with another on the same line, and can make no other replacement.
+the table with another on the same line, and can make no other replacement. That those lines and
+entries are the ones that the staff wrote is only tested.
 
 **No line is passed over (rule 6).** It's proved that each line that's read is counted, and that
 each one which should be refused is recorded as unchecked. For short ASCII lines that begin with
@@ -231,10 +234,13 @@ The search of such a name is proved to find every mark inside it, once, with its
 allow no piece more slips than the table above does. That `--inside` sends every such name to that
 search is only tested.
 
+**Every named file is used (rule 10).** That's only tested.
+
 **Only tested, for all of these rules:**
 - Reading the list: that each line is read just once, and that a change to the file is noticed.
 - Turning a line of any of the three files into letters: comments, case, accents, `xn--` forms,
-  which signs and forms are refused, and splitting a line of the table into entries.
+  which signs and forms are refused, splitting a line of the table into entries, and which tables
+  are refused.
 - Handing each name's letters to the filter and the search, and storing each match just once, with
   its own line's number and spelling.
 - Which slips are given, if several are equally short.

@@ -80,7 +80,7 @@ inline fn weigh_16(skeleton: [u8; max_width], start: Size) -> u32 {
   claim result == weight_of_lanes(skeleton, start, start + 16)
 
   var parts = [u32(0); 16], sum: u32 = 0
-  for lane in 0..16 { parts[lane] = skeleton[start + lane] % class_count }
+  for lane in 0..16 { parts[lane] = skeleton[start + lane] }
   for lane in 0..16 { parts[lane] = weights[parts[lane]] }
   for lane in 0..16 {
     invariant sum == weight_of_lanes(skeleton, start, start + lane)
@@ -95,21 +95,21 @@ pub spec fn is_skeleton_of(row: [u8], word: [Char]) -> Bool {
   is_row_of(row, word) and is_outline(word)
 }
 
-// Returns a bit for each class in the skeleton.
-inline fn classes_in(skeleton: [u8; max_width]) -> u64 {
+// Returns whether each class is in the skeleton.
+inline fn classes_in(skeleton: [u8; max_width]) -> [Bool; class_count] {
   claim every word: List<Char> {
     if is_skeleton_of(skeleton, word) {
-      every letter in word { has_bit(result, Int(letter)) }
+      every letter in word { result[Int(letter)] }
     }
   }
 
-  var present: u64 = 0
-  for start in 0..max_width by 32 {
+  var present = [false; class_count]
+  for start in 0..max_width by 16 {
     if skeleton[start] == no_letter { break }
-    for lane in 0..32 {
-      invariant every at in 0..start + lane { has_bit(present, skeleton[at] % class_count) }
+    for lane in 0..16 {
+      invariant every at in 0..start + lane { present[skeleton[at]] }
 
-      present |= u64(1) << (skeleton[start + lane] % class_count)
+      present[skeleton[start + lane]] = true
     }
   }
 
@@ -176,8 +176,8 @@ inline fn Effects.add_pair_keys(
     if @is_pair_at(skeleton, at) { @has_added(skeleton, at, from, out) }
   }
 
-  doubled = ~rows.shifted_differences(skeleton, skeleton, 1) & ~lanes_with(skeleton, no_letter)
-  var lanes = doubled | @unlike_pairs.find(skeleton)
+  doubled = ~rows.shifted_differences(skeleton, skeleton, 1)
+  var lanes = (doubled | @unlike_pairs.find(skeleton)) & ~lanes_with(skeleton, no_letter)
   while lanes != 0 {
     invariant every at in 0..max_width {
       if @is_pair_at(skeleton, at) { has_bit(lanes, at) or @has_added(skeleton, at, from, out) }
@@ -198,17 +198,22 @@ inline fn add_each(addends: [u32], from: Keyed, edit out: List<Keyed>) {
 }
 
 // Every key is stored and only some are counted, since a branch here would be a coin toss.
-inline fn Effects.add_single_keys(self, present: u64, from: Keyed, edit out: List<Keyed>) {
+inline fn Effects.add_single_keys(
+  self,
+  present: [Bool; class_count],
+  from: Keyed,
+  edit out: List<Keyed>,
+) {
   claim (old out).is_prefix_of(out)
   claim every single in @singles {
-    if has_bit(present, single.needs) { out.has(from.plus(single.addend)) }
+    if present[single.needs] { out.has(from.plus(single.addend)) }
   }
 
   var count = out.size
   out.grow_by(@singles.size, Keyed {})
   for single in @singles {
     out[count] = from.plus(single.addend)
-    count += Int((present >> single.needs) & 1)
+    count += Int(present[single.needs])
   }
 
   out.truncate(count)
@@ -226,45 +231,41 @@ inline fn Keyed.plus(self, addend: u32) -> Keyed { Keyed { owner: @owner, key: @
 inline fn add_keys_less_two(skeleton: [u8], key: u32, edit out: List<u32>) {
   claim (old out).is_prefix_of(out) and has_less_two(out, skeleton, skeleton.size, key)
 
-  var distinct = [u32(0); class_count], count: Size = 0, once: u64 = 0, twice: u64 = 0
+  var distinct = [u32(0); class_count], count: Size = 0
+  var once = [false; class_count], twice = [false; class_count]
   for at, class in skeleton {
     invariant (old out).is_prefix_of(out)
       and has_less_two(out, skeleton, at, key)
       and count <= class_count
     invariant every other in 0..class_count {
-      has_bit(once, other) == skeleton[..at].has(u8(other))
-        and (not has_bit(once, other) or distinct[..count].has(weights[other]))
-        and (not has_bit(twice, other) or out.has(key -% weights[other] -% weights[other]))
+      once[other] == skeleton[..at].has(u8(other))
+        and (not once[other] or distinct[..count].has(weights[other]))
+        and (not twice[other] or out.has(key -% weights[other] -% weights[other]))
     }
 
     invariant every one in 0..class_count {
       every other in 0..class_count {
-        if one != other and has_bit(once, one) and has_bit(once, other) {
+        if one != other and once[one] and once[other] {
           out.has(key -% weights[one] -% weights[other])
         }
       }
     }
 
-    (bit, weight) = (u64(1) << class, weights[class])
-    prove every other in 0..class_count { has_bit(bit, other) == (other == class) }
-    prove ((once & bit) != 0) == has_bit(once, class)
-      and ((twice & bit) != 0) == has_bit(twice, class)
-    if (once & bit) == 0 {
+    weight = weights[class]
+    if not once[class] {
       add_less_each(distinct[..count], key -% weight, edit out)
       distinct[count] = weight
       count += 1
-    } else if (twice & bit) == 0 {
+    } else if not twice[class] {
       out.push(key -% weight -% weight)
     }
 
-    prove every first in 0..at {
-      out.has(key -% weights[skeleton[first] % class_count] -% weight)
-    } by {
-      prove skeleton[first] < class_count and has_bit(once, skeleton[first])
+    prove every first in 0..at { out.has(key -% weights[skeleton[first]] -% weight) } by {
+      prove once[skeleton[first]]
     }
 
-    twice |= once & bit
-    once |= bit
+    twice[class] = once[class]
+    once[class] = true
   }
 }
 
@@ -318,21 +319,21 @@ fn letters_in(marks: [List<u8>]) -> List<Char> {
     every class in mark { class == no_letter or result.has(Char(class)) }
   }
 
-  var used: u64 = 0, letters = List<Char>()
+  var used = [false; class_count], letters = List<Char>()
   for number, mark in marks {
     invariant every done in 0..number {
-      every class in marks[done] { has_bit(used, class) }
+      every class in marks[done] { used[class] }
     }
 
-    for class in mark { used |= u64(1) << class }
+    for class in mark { used[class] = true }
   }
 
   for class in 1..class_count {
     invariant every done in 1..class {
-      if has_bit(used, done) { letters.has(Char(u8(done))) }
+      if used[done] { letters.has(Char(u8(done))) }
     }
 
-    if ((used >> class) & 1) == 1 { letters.push(Char(u8(class))) }
+    if used[class] { letters.push(Char(u8(class))) }
   }
 
   letters

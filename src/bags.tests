@@ -42,6 +42,17 @@ test "a key may have more marks than one scan covers, and leads to no others" {
     == Set.of(List.filled_by(100, half => u32(2 * half)))
 }
 
+test "a rule for two letters works in every class, and isn't applied to a row's padding" {
+  class = u8(each(1..class_count))
+  pair = Lookalike { from: [Char(class), Char(u8(7))], to: [Char(u8(9))] }
+  index = BagIndex([[class, 7, class], [9, 8]], [pair, Lookalike { from: pair.to, to: pair.from }])
+  expect index.marks_for([9, class], 1).has(0) and index.marks_for([class, 7, 8, 8], 2).has(1)
+
+  // This class shares its lane of a ShapeFinder with the padding.
+  sharing = Lookalike { from: [Char(class), Char(u8(64))], to: pair.to }
+  expect BagIndex([[class, 64]], [sharing]).marks_for([9], 1).has(0)
+}
+
 test "a name's candidates all come in one lot" {
   marks = List.filled(lot_size / 2 + 1, List.filled(1, u8(2)))
   key = weigh([Char(u8(2))])

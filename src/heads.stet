@@ -28,9 +28,12 @@ const max_words = 1 << 24
 
 const heads_per_flush = 512
 
+// A word's initial is its first class, modulo this. So a set of initials fits in a u64.
+const initial_count = 64
+
 // The heads with each initial have a region of their own. So one core can fill it, with no lock and
 // within its cache. A region's start and size are the halves of a u64, for one gather.
-pub type HeadFilter { pub readonly words: List<u64>, regions: [u64; class_count] }
+pub type HeadFilter { pub readonly words: List<u64>, regions: [u64; initial_count] }
 
 pub spec fn is_head_of(head: u64, word: [Char]) -> Bool {
   every lane in 0..head_size { u8.wrap(head >> (8 * lane)) == byte_in(word, lane) }
@@ -61,9 +64,9 @@ pub spec fn is_near_head(head: u64, mark: [Char], rules: [Lookalike]) -> Bool {
 }
 
 // The head ends at its first zero byte, whatever follows that.
-inline fn trimmed(head: u64) -> u64 { head & (((head -% low_bits) & high_bits) -% 1) }
+inline fn trimmed(head: u64) -> u64 { head & (((head -% low_bits) & ~head & high_bits) -% 1) }
 
-inline fn initial_of(head: u64) -> Int { Int(head % class_count) }
+inline fn initial_of(head: u64) -> Int { Int(head % initial_count) }
 
 pub inline fn HeadFilter.spot(self, head: u64) -> Spot {
   region = @regions[initial_of(head)]
@@ -112,9 +115,9 @@ pub fn HeadFilter.new(marks: [List<u8>], rules: [Lookalike]) -> HeadFilter {
   shuffler = Shuffler(rules)
   seeds = parallel.map(marks, mark => shuffler.seed(mark))
   bounds = region_bounds(seeds)
-  var words = List.filled(bounds[class_count], u64(0)), regions = [u64(0); class_count]
+  var words = List.filled(bounds[initial_count], u64(0)), regions = [u64(0); initial_count]
   parallel.parts(edit words, bounds, (initial, edit region) => {
-    invariant words.size == bounds[class_count]
+    invariant words.size == bounds[initial_count]
     invariant every done in 0..initial {
       shuffler.has_filled(seeds, done, words[bounds[done]..bounds[done + 1]])
     }
@@ -122,7 +125,7 @@ pub fn HeadFilter.new(marks: [List<u8>], rules: [Lookalike]) -> HeadFilter {
     shuffler.fill(seeds, u8(initial), edit region)
   })
 
-  for initial in 0..class_count {
+  for initial in 0..initial_count {
     invariant every done in 0..initial {
       regions[done] >> 32 == bounds[done]
         and u32.wrap(regions[done]) == bounds[done + 1] - bounds[done]
@@ -137,12 +140,12 @@ pub fn HeadFilter.new(marks: [List<u8>], rules: [Lookalike]) -> HeadFilter {
 
 // Returns where each initial's region starts, and where the last ends.
 fn region_bounds(seeds: [Seed]) -> List<Int> {
-  claim result.size == class_count + 1
-  claim every later in 0..=class_count {
+  claim result.size == initial_count + 1
+  claim every later in 0..=initial_count {
     every earlier in 0..=later { 0 <= result[earlier] <= result[later] }
   }
 
-  var counts = [0; class_count], bounds: List<Int> = [0]
+  var counts = [0; initial_count], bounds: List<Int> = [0]
   for seed in seeds { seed.add_estimates(edit counts) }
   heads_in_word = max(heads_per_word, counts.sum().ceil_div(max_words))
   for initial, count in counts {
@@ -163,9 +166,11 @@ data Seed {
 }
 
 // Adds about how many heads the mark gives each initial.
-fn Seed.add_estimates(self, edit counts: [Int; class_count]) {
-  counts[@row[0]] += @slips_later * @slips_later / 2
-  counts[@row[1]] += 2 * @slips_later  // A swap or a drop brings the second letter to the front.
+fn Seed.add_estimates(self, edit counts: [Int; initial_count]) {
+  counts[@row[0] % initial_count] += @slips_later * @slips_later / 2
+
+  // A swap or a drop brings the second letter to the front.
+  counts[@row[1] % initial_count] += 2 * @slips_later
   share = (@slips_at_start - 2) * (@slips_at_start + @slips_later) / @firsts.count_ones()
   var left = @firsts
   while left != 0 {
@@ -324,7 +329,8 @@ simd fn Shuffler.add_heads(self, seed: Seed, initial: u8, edit heads: List<u64>)
   heads.push(seed.row.load_le64(0))
 
   // A first slip just beyond the head counts too, since a second can bring its letters in.
-  for at in 0..min(seed.size, if seed.row[0] == initial { head_size + 1 } else { 2 }) {
+  reach = if seed.row[0] % initial_count == initial { head_size + 1 } else { 2 }
+  for at in 0..min(seed.size, reach) {
     invariant every step: Step {
       if seed.is_for(step.word) and follows_a_rule(step, @rules) and step.at < at {
         @has_heads_after(step, initial, heads)
@@ -382,7 +388,8 @@ inline fn Shuffler.add_first_slip(
 
   if not choice.suits(seed.row[at + 1]) { return }
   word = choice.pattern.apply(seed.row, at)
-  end = min(seed.size + choice.growth, if word[0] == initial { head_size } else { 1 })
+  reach = if word[0] % initial_count == initial { head_size } else { 1 }
+  end = min(seed.size + choice.growth, reach)
   heads.push(word.load_le64(0))
   @add_second_slips(word, at, end, edit heads)
   prove every step: Step {

@@ -26,7 +26,7 @@ test "the shuffles make the head of every word within two slips" (_seed: u16) {
   shuffler = Shuffler(alphabet.rules)
   seed = shuffler.seed(alphabet.skeleton(load.marks[0].char_list()))
   var made = Set<u64>()
-  for initial in 0..class_count {
+  for initial in 0..initial_count {
     var heads = List<u64>()
     if ((seed.firsts >> initial) & 1) != 0 { shuffler.add_heads(seed, u8(initial), edit heads) }
     made.extend(heads.filter(head => initial_of(head) == initial).map(head => trimmed(head)))
@@ -47,3 +47,4 @@ test "a filter of many marks has them all, and turns away nearly all other words
 }
 
 expect trimmed(0x0500_0302) == 0x0302
+expect trimmed(0x8500_03ff_8180) == 0x03ff_8180

@@ -1,5 +1,5 @@
 // Draws marks and tables that reach what the model's six letters can't: marks longer than a head or
-// a narrow row, more letters than classes, and the ways in which lookalikes come to share a class.
+// a narrow row, scores of classes, and the ways in which lookalikes come to share a class.
 import sim
 import ./model { Groups }
 
@@ -53,7 +53,7 @@ pub fn any_load() -> Load {
     groups.push(any_group(mark, groups, common, rare))
   }
 
-  // Marks that are near each other make ties, and the others use up the classes.
+  // Marks that are near each other make ties, and the others bring more classes.
   var marks = [mark] + List.filled_by(Sim.below(3), _ => model.any_label([mark], groups))
   if Sim.below(3) == 0 { marks += exotic[..120].chunks(3).map(part => part.join("")) }
   Load { marks: Set.of(marks.filter(is_label)).keys(), groups, letters: common + rare }

@@ -1,3 +1,4 @@
+import sim
 import ./loads
 import ./model { Groups, Match }
 import ./samples { name_of, table_of }
@@ -75,6 +76,27 @@ test "agrees with the model on long marks, many letters and a large table" (_see
   trace((load.marks, load.groups))
   labels = load.labels()
   expect search(load.marks, labels, load.groups) == model.matches(load.marks, labels, load.groups)
+}
+
+// These marks are near none of the names, but their letters are common, so get the first classes.
+fn other_marks(count: Size, size: Size) -> List<Text> {
+  loads.letters_from(0x6000, count).map(letter => letter.repeat(size))
+}
+
+test "a name in ASCII is found whichever classes its letters get" {
+  labels = model.distances("mail", usual).keys()
+  expect search(["mail"] + other_marks(each(58, 122, 186, 200, 250), 4), labels, usual)
+    == model.matches(["mail"], labels, usual)
+}
+
+test "agrees with the model whichever classes the letters get" (_seed: u16) {
+  set_time_limit(120s)
+  load = loads.any_load()
+  (count, size) = (sim.one_of([50, 115, 180, 240, 300]) + Sim.below(15), sim.one_of([4, 63]))
+  trace((load.marks, load.groups, count, size))
+  labels = load.labels()
+  expect search(load.marks + other_marks(count, size), labels, load.groups)
+    == model.matches(load.marks, labels, load.groups)
 }
 
 test "a letter may have more lookalikes than a row has clues" {

@@ -8,11 +8,13 @@ import graph { UnionFind }
 import masks
 import ./lookalikes { Table }
 import ./names { Name }
-import ./rows
+import ./rows { max_width }
 import ./slips { Change, Lookalike, Step }
 
-pub const class_count = 64
-pub type Class = u8 where it < class_count
+// The rules are shared out among the classes, so with fewer classes each mark would get more of
+// them, and many more marks would be near any one name.
+pub const class_count = 256
+pub type Class = u8
 
 pub const no_letter: Class = 0
 const foreign: Class = 1    // This is for the letters that are in neither the marks nor the table.
@@ -193,24 +195,25 @@ pub fn Alphabet.skeleton(self, word: [Char]) -> List<u8> {
 }
 
 // Finds where any of some shapes may begin in a skeleton, with two shuffles. One can only begin at
-// a letter whose `openers` share a bit with the next letter's `closers`.
-pub type ShapeFinder { openers: [u8; class_count], closers: [u8; class_count] }
+// a letter whose `openers` share a bit with the next letter's `closers`. A shuffle picks from one
+// row, so classes share its lanes, and a few more places are found than have a shape.
+pub type ShapeFinder { openers: [u8; max_width], closers: [u8; max_width] }
 
 // Each shape is one or two letters, whose codes are classes.
 pub fn ShapeFinder.new(shapes: [List<Char>]) -> ShapeFinder {
   claim every shape in shapes { result.knows(shape) }
 
-  var openers = [u8(0); class_count], closers = [u8(1); class_count]
+  var openers = [u8(0); max_width], closers = [u8(1); max_width]
   for at, shape in shapes {
     invariant every closer in closers { has_bit(closer, 0) }
     invariant every done in 0..at { is_marked(shapes[done], openers, closers) }
 
     if shape is [first, second] {
       bit = u8(2) << (Int(second) % 7)
-      openers[Int(first)] |= bit
-      closers[Int(second)] |= bit
+      openers[Int(first) % max_width] |= bit
+      closers[Int(second) % max_width] |= bit
     } else {
-      openers[Int(shape[0])] |= 1
+      openers[Int(shape[0]) % max_width] |= 1
     }
   }
 
@@ -220,15 +223,15 @@ pub fn ShapeFinder.new(shapes: [List<Char>]) -> ShapeFinder {
 spec fn is_marked(shape: [Char], openers: [u8], closers: [u8]) -> Bool {
   bit = if shape is [_, second] { 1 + Int(second) % 7 } else { 0 }
   shape.size > 0
-    and openers.get(Int(shape[0])) is some(opener)
+    and openers.get(Int(shape[0]) % max_width) is some(opener)
     and has_bit(opener, bit)
     and if shape is [_, second] {
-      closers.get(Int(second)) is some(closer) and has_bit(closer, bit)
+      closers.get(Int(second) % max_width) is some(closer) and has_bit(closer, bit)
     }
 }
 
 pub spec fn ShapeFinder.may_begin(self, first: Int, second: Int) -> Bool {
-  (@openers[first.floor_mod(class_count)] & @closers[second.floor_mod(class_count)]) != 0
+  (@openers[first.floor_mod(max_width)] & @closers[second.floor_mod(max_width)]) != 0
 }
 
 pub spec fn ShapeFinder.knows(self, shape: [Char]) -> Bool {
@@ -248,7 +251,7 @@ pub inline fn ShapeFinder.find<width>(self, skeleton: [u8; width]) -> u64 {
   var shared_bits = [u8(0); width]
   (openers, closers, next) = (@openers, @closers, rows.shifted(skeleton, 1))
   for lane in 0..width {
-    shared_bits[lane] = openers[skeleton[lane] % class_count] & closers[next[lane] % class_count]
+    shared_bits[lane] = openers[skeleton[lane] % max_width] & closers[next[lane] % max_width]
   }
 
   if width == 16 { return masks.bitmask_x16(lane => shared_bits[lane] != 0) }

@@ -22,7 +22,7 @@ test "any other lookalike is kept as a rule, in both directions" {
 }
 
 test "there may be more letters than classes" {
-  letters = List.filled_by(200, at => Char.of(u32(0x4e00 + at)) else panic("it's a letter"))
+  letters = List.filled_by(600, at => Char.of(u32(0x4e00 + at)) else panic("it's a letter"))
   alphabet = alphabet_of(letters.map(letter => "{letter}").join(" "), "")
   expect not alphabet.skeleton(letters).has(each(no_letter, foreign))
 }

@@ -25,7 +25,7 @@ spec fn weight_of_lanes(row: [u8], start: Int, end: Int) -> u32 {
   decreases end - start
 
   if end <= start { return 0 }
-  weight_of_lanes(row, start, end - 1) +% weights[(row.get(end - 1) else 0) % class_count]
+  weight_of_lanes(row, start, end - 1) +% weights[row.get(end - 1) else 0]
 }
 
 proof fn weighs_lanes(row: [u8], word: [Char], start: Int, end: Int) {
@@ -89,9 +89,7 @@ spec fn Effects.has_added(self, row: [u8], at: Int, from: Keyed, out: [Keyed]) -
 spec fn has_less_two(keys: [u32], skeleton: [u8], end: Int, key: u32) -> Bool {
   every second in 0..min(end, skeleton.size) {
     every first in 0..second {
-      keys.has(
-        key -% weights[skeleton[first] % class_count] -% weights[skeleton[second] % class_count]
-      )
+      keys.has(key -% weights[skeleton[first]] -% weights[skeleton[second]])
     }
   }
 }

@@ -40,7 +40,7 @@ spec fn Shuffler.is_due(self, step: Step, word: [u8], first_at: Int, end: Int) -
 }
 
 spec fn second_end(first: Step, initial: u8) -> Int {
-  if byte_in(first.slipped, 0) == initial { head_size } else { 1 }
+  if byte_in(first.slipped, 0) % initial_count == initial { head_size } else { 1 }
 }
 
 spec fn Shuffler.has_heads_after(self, first: Step, initial: u8, heads: [u64]) -> Bool {
@@ -149,7 +149,7 @@ spec fn Shuffler.has_filled(self, seeds: [Seed], initial: Int, region: [u64]) ->
 
 // True if the heads include those after the first slips that could lead to `initial`.
 spec fn Shuffler.has_added(self, seed: Seed, initial: u8, heads: [u64]) -> Bool {
-  end = if seed.row[0] == initial { head_size + 1 } else { 2 }
+  end = if seed.row[0] % initial_count == initial { head_size + 1 } else { 2 }
   heads.has(seed.row.load_le64(0)) and every step: Step {
     if seed.is_for(step.word) and follows_a_rule(step, @rules) and step.at < end {
       @has_heads_after(step, initial, heads)
@@ -160,13 +160,13 @@ spec fn Shuffler.has_added(self, seed: Seed, initial: u8, heads: [u64]) -> Bool 
 // True if the heads have the word's first letter, and its whole head if it has this initial.
 spec fn shows(heads: [u64], word: [Char], initial: u8) -> Bool {
   (any head in heads { u8.wrap(head) == byte_in(word, 0) })
-    and (byte_in(word, 0) != initial or has_head(heads, word))
+    and (byte_in(word, 0) % initial_count != initial or has_head(heads, word))
 }
 
 // A slip beyond the first letter leaves that alone, and one beyond the head leaves the head.
 proof fn still_shows(heads: [u64], step: Step, initial: u8) {
   require step.holds(), shows(heads, step.word, initial), step.at > 0
-  require step.at >= head_size or byte_in(step.word, 0) != initial
+  require step.at >= head_size or byte_in(step.word, 0) % initial_count != initial
   claim shows(heads, step.slipped, initial)
 }
 
@@ -181,7 +181,7 @@ proof fn one_slip_shows(shuffler: Shuffler, seed: Seed, initial: u8, heads: [u64
   claim shows(heads, step.slipped, initial)
 
   // A slip that isn't tried leaves what the mark's own head shows.
-  end = if seed.row[0] == initial { head_size + 1 } else { 2 }
+  end = if seed.row[0] % initial_count == initial { head_size + 1 } else { 2 }
   if step.at >= end { still_shows(heads, step, initial) }
 }
 
