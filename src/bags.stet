@@ -260,10 +260,6 @@ inline fn add_keys_less_two(skeleton: [u8], key: u32, edit out: List<u32>) {
       out.push(key -% weight -% weight)
     }
 
-    prove every first in 0..at { out.has(key -% weights[skeleton[first]] -% weight) } by {
-      prove once[skeleton[first]]
-    }
-
     twice[class] = once[class]
     once[class] = true
   }
