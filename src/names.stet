@@ -162,13 +162,14 @@ fn check_signs(written: Str) {
 // Fails on a ligature, a half-width letter or the like, which wouldn't match the plain letters that
 // it stands for. One that loses its form along with its case, as the micro sign does, is harmless.
 fn check_forms(label: Str) {
-  // Nearly every label passes this test, which is much quicker than the loop.
-  if unicode.nfkc(label) == label { return }
+  // The first test is the quickest, and only fails on a form or on an accent that's typed apart.
+  if unicode.nfkc(label) == label or is_plain(label) { return }
   for letter in label.chars {
-    folded = Text.from_chars(fold("{letter}"))
-    if unicode.nfkd(folded) != unicode.nfd(folded) { fail Problem.compatibility_form(letter) }
+    if not is_plain(Text.from_chars(fold("{letter}"))) { fail Problem.compatibility_form(letter) }
   }
 }
+
+fn is_plain(text: Str) -> Bool { unicode.nfkd(text) == unicode.nfd(text) }
 
 // Fails on what would show that this is a URL, a row of a spreadsheet or the like, and on anything
 // that could disguise a name or the report.
