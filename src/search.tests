@@ -9,10 +9,12 @@ fn search(marks: [Text], labels: [Text], groups: Groups) -> List<Match> {
   var collector = Collector(marks.size), found = List<Match>()
   searcher.search(text, edit collector)
   section = collector.finish()
-  for chapter, mark in marks {
+  chapter_size = findings.marks_per_chapter(marks.size)
+  for number, mark in marks {
     var matches = List<findings.Match>()
-    section.unpack(chapter, lines_before: 0, edit matches)
+    section.unpack(number / chapter_size, lines_before: 0, edit matches)
     found += matches
+      .filter(one => one.mark == number % chapter_size)
       .map(one => Match { mark, slip_count: one.route.slip_count(), line_number: one.line_number })
       .sorted_by(one => one.slip_count)
   }
@@ -85,7 +87,7 @@ fn other_marks(count: Size, size: Size) -> List<Text> {
 
 test "a name in ASCII is found whichever classes its letters get" {
   labels = model.distances("mail", usual).keys()
-  expect search(["mail"] + other_marks(each(58, 122, 186, 200, 250), 4), labels, usual)
+  expect search(["mail"] + other_marks(each(58, 122, 186, 200, 250, 300), 4), labels, usual)
     == model.matches(["mail"], labels, usual)
 }
 
