@@ -6,7 +6,7 @@ import ./findings { Findings, Match, Tally }
 import ./grouping { Grouped }
 import ./lookalikes { Changes }
 import ./names { Name }
-import ./slips { Change, Slip, Step, max_slips }
+import ./slips { Change, Route, Slip, Step, max_slips }
 import ./spellings { Letters, Spelling, offset, utf8 }
 import ./wording { Listing }
 
@@ -199,12 +199,7 @@ pub fn Report.totals(self) -> Text {
 }
 
 // A chapter's text so far, and room for the words that an entry's slips make.
-type Page {
-  edits: [Edit],
-  text: List<u8> = [],
-  between: Spelling = Spelling(),
-  reached: Spelling = Spelling(),
-}
+type Page { edits: [Edit], text: List<u8> = [], words: Words = Words {} }
 
 // Adds a mark's heading, and the matches at these positions.
 fn Page.add_group(
@@ -257,51 +252,80 @@ simd fn Page.add_entry(edit self, mark: Spelling, one: Match) {
     }
   }
 
-  match one.route {
-    :itself => {
-      add_title(edit @text, one, mark)
-      add_addition(edit @text, one, mark)
-    }
-    :one(only) => {
-      start = make_slip(@edits[only.change], only.at, mark, edit @reached)
-      add_title(edit @text, one, @reached)
-      add_step(edit @text, @edits[only.change], only, start, mark, @reached)
-      add_addition(edit @text, one, @reached)
-    }
+  @words.make_slips(mark, one.route, @edits)
+  piece = if one.route is :itself { mark } else { @words.reached }
+  add_title(edit @text, one, piece)
+  add_steps(edit @text, mark, one.route, @edits, @words)
+  add_addition(edit @text, one, piece)
+}
+
+// The words that a route's slips make, and the byte at which each slip starts. Only a route of two
+// has a word between, and one with no slips makes no word at all.
+type Words {
+  between: Spelling = Spelling(),
+  reached: Spelling = Spelling(),
+  first_start: Size = 0,
+  second_start: Size = 0,
+}
+
+inline fn Words.make_slips(edit self, mark: Spelling, route: Route, edits: [Edit]) {
+  claim every found: Evidence {
+    if is_route_of(found, mark, route, edits) { @are_for(found) }
+  }
+
+  match route {
+    :itself => {}
+    :one(only) => @first_start = make_slip(edits[only.change], only.at, mark, edit @reached)
     :two(first, second) => {
-      first_start = make_slip(@edits[first.change], first.at, mark, edit @between)
-      second_start = make_slip(@edits[second.change], second.at, @between, edit @reached)
-      add_title(edit @text, one, @reached)
-      change = @edits[first.change]
-      again_at = second.at - change.span().growth
-      is_repeat = first.change == second.change
-        and again_at >= first.at + change.span().reach
-        and has_same_letters(change, mark, first_start, @between, second_start)
-      prove every found: Evidence {
-        if one.stands_for(found)
-            and mark.utf8() == utf8(found.mark.label)
-            and stand_for(@edits, found.changes.all) {
-          (made, label) = (first.change_in(found.changes.all), found.mark.label)
-          is_repeat == wording.is_repeat(made, first, second, label, made.made(first.at, label))
-        }
-      } by {
-        (earlier, later) = steps_of(found, first, second)
-        prove is_step(earlier, change, first.at, mark)
-        prove first_start == offset(earlier.word, first.at)
-        prove is_step(later, @edits[second.change], second.at, @between)
-        prove second_start == offset(later.word, second.at)
-      }
-
-      if is_repeat {
-        add_repeated_step(edit @text, change, first, again_at, first_start, mark, @reached)
-      } else {
-        add_step(edit @text, change, first, first_start, mark, @between)
-        add_step(edit @text, @edits[second.change], second, second_start, @between, @reached)
-      }
-
-      add_addition(edit @text, one, @reached)
+      @first_start = make_slip(edits[first.change], first.at, mark, edit @between)
+      @second_start = make_slip(edits[second.change], second.at, @between, edit @reached)
     }
   }
+}
+
+inline fn add_steps(edit out: List<u8>, mark: Spelling, route: Route, edits: [Edit], words: Words) {
+  claim every found: Evidence {
+    if is_route_of(found, mark, route, edits) and words.are_for(found) {
+      out == old out + wording.slip_steps(found)
+    }
+  }
+
+  (start, between, reached) = (words.first_start, words.between, words.reached)
+  match route {
+    :itself => {}
+    :one(only) => add_step(edit out, edits[only.change], only, start, mark, reached)
+    :two(first, second) if words.repeat_at(mark, first, second, edits) is some(again_at) =>
+      add_step(edit out, edits[first.change], first, start, mark, reached, again_at)
+    :two(first, second) => {
+      add_step(edit out, edits[first.change], first, start, mark, between)
+      add_step(edit out, edits[second.change], second, words.second_start, between, reached)
+    }
+  }
+}
+
+// If the second slip repeats the first, returns its position in the mark.
+inline fn Words.repeat_at(self, mark: Spelling, first: Slip, second: Slip, edits: [Edit]) -> Int? {
+  claim every found: Evidence {
+    if is_route_of(found, mark, :two(first, second), edits) and @are_for(found) {
+      (made, label) = (first.change_in(found.changes.all), found.mark.label)
+      if wording.is_repeat(made, first, second, label, made.made(first.at, label)) {
+        result is some(at) and at == second.at - made.growth()
+      } else {
+        result is none
+      }
+    }
+  } by {
+    (earlier, later) = steps_of(found, first, second)
+    prove is_step(earlier, edits[first.change], first.at, mark)
+    prove is_step(later, edits[second.change], second.at, @between)
+  }
+
+  change = edits[first.change]
+  again_at = second.at - change.span().growth
+  is_repeat = first.change == second.change
+    and again_at >= first.at + change.span().reach
+    and has_same_letters(change, mark, @first_start, @between, @second_start)
+  if is_repeat { again_at } else { none }
 }
 
 // Returns whether a change that's made in both words, at these bytes, meets the same letters.
@@ -432,55 +456,39 @@ inline fn bytes_changed(change: Edit, word: Spelling, start: Size) -> (Size, Let
   }
 }
 
-simd fn add_step(
+// Adds the step from `word` to `slipped`. With `again_at`, it's for the slip and its repeat.
+inline fn add_step(
   edit out: List<u8>,
   change: Edit,
   slip: Slip,
   start: Size,
   word: Spelling,
   slipped: Spelling,
+  again_at: Int? = none,
 ) {
-  claim every step: Step {
+  claim every step: Step, reached: List<Char> {
     if is_step(step, change, slip.at, word)
         and start == offset(step.word, step.at)
-        and slipped.utf8() == utf8(step.slipped) {
-      out == old out + wording.step(step.change, step.at, step.word, step.slipped)
+        and slipped.utf8() == utf8(reached) {
+      out
+        == old out
+          + if again_at is some(again) {
+            wording.repeated_step(step.change, step.at, again, step.word, reached)
+          } else {
+            wording.step(step.change, step.at, step.word, reached)
+          }
     }
   }
 
   add_arrow(edit out, word, slipped)
   add_action(edit out, change, word, start)
-  out.extend(" at position ")
+  if again_at is none { out.extend(" at position ") } else { out.extend(" at positions ") }
   out.extend_number(slip.at + 1, 10)
-  out.push('\n')
-}
-
-// Adds one step for a slip and its repeat, which together turn `word` into `slipped`.
-simd fn add_repeated_step(
-  edit out: List<u8>,
-  change: Edit,
-  slip: Slip,
-  again_at: Int,
-  start: Size,
-  word: Spelling,
-  slipped: Spelling,
-) {
-  claim every step: Step {
-    if is_step(step, change, slip.at, word) and start == offset(step.word, step.at) {
-      every reached: List<Char> {
-        if slipped.utf8() == utf8(reached) {
-          out == old out + wording.repeated_step(step.change, step.at, again_at, step.word, reached)
-        }
-      }
-    }
+  if again_at is some(again) {
+    out.extend(" and ")
+    out.extend_number(again + 1, 10)
   }
 
-  add_arrow(edit out, word, slipped)
-  add_action(edit out, change, word, start)
-  out.extend(" at positions ")
-  out.extend_number(slip.at + 1, 10)
-  out.extend(" and ")
-  out.extend_number(again_at + 1, 10)
   out.push('\n')
 }
 

@@ -50,6 +50,29 @@ spec fn steps_of(found: Evidence, first: Slip, second: Slip) -> (Step, Step) {
   )
 }
 
+// True if the evidence has this mark and this route, and the edits stand for its changes.
+spec fn is_route_of(found: Evidence, mark: Spelling, route: Route, edits: [Edit]) -> Bool {
+  route == found.route
+    and mark.utf8() == utf8(found.mark.label)
+    and stand_for(edits, found.changes.all)
+}
+
+// True if these are the words that the evidence's slips make, and the bytes where those start.
+spec fn Words.are_for(self, found: Evidence) -> Bool {
+  is_reached = @reached.utf8() == utf8(found.piece.letters(found.disputed.label))
+  match found.route {
+    :itself => true
+    :one(only) => is_reached and @first_start == offset(found.mark.label, only.at)
+    :two(first, second) => {
+      (earlier, later) = steps_of(found, first, second)
+      is_reached
+        and @between.utf8() == utf8(later.word)
+        and @first_start == offset(earlier.word, first.at)
+        and @second_start == offset(later.word, second.at)
+    }
+  }
+}
+
 spec fn of_chapter(all: [Listing], chapter: Int, chapter_size: Int) -> List<Listing> {
   all.filter(one => one.evidence.mark.number / max(chapter_size, 1) == chapter)
 }
