@@ -155,7 +155,7 @@ pub fn Table.letters_like(self, letter: Char) -> List<Char> {
 }
 
 fn parse_shape(entry: Str) -> Shape {
-  names.check_characters(entry)
+  names.check_any_text(entry)
   if entry.has('.') { fail Problem.bad_entry(entry) }
   for letter in entry.chars {
     if is_misread(letter) { fail Problem.misread(letter) }

@@ -1,4 +1,8 @@
 // Reads a domain name, or a mark, and finds the letters that are compared.
+//
+// The `check_written_` functions are only for a name or a mark as its line spells it. An xn-- name
+// can decode to what they refuse, so the table may list that too. `check_any_text` is for all
+// three: a written name, a decoded name and an entry of the table.
 import unicode
 import ./punycode
 
@@ -47,28 +51,29 @@ pub fn parse(line: [u8]) -> Name? {
   Name { written, label }
 }
 
-// A short line of ASCII letters, digits, hyphens and dots, with an ending that's allowed. It may
-// end with a CR.
-pub spec fn is_simple_line(line: [u8]) -> Bool {
-  line.size <= max_letters
-    and (every byte in without_cr(line) { byte is 'a'..='z' | 'A'..='Z' | '0'..='9' | '-' | '.' })
-    and has_allowed_ending(without_cr(line))
-}
+// Reads a line as `parse` does, but borrows the written name from it.
+pub fn parse_in_place(line: [u8]) -> (Str, Label)? {
+  claim if needs_no_parsing(line) { succeeds and result is not none }
+  claim if succeeds and result is some((name, _)) { has_allowed_ending(name) }
 
-pub spec fn without_cr(line: [u8]) -> [u8] { line[..line.size - Int(line.last() == '\r')] }
+  written = try content(line)
 
-// The scan takes such a line for a name, without parsing it.
-pub spec fn is_plain_name(line: [u8]) -> Bool {
-  is_simple_line(line)
-    and line.size > 0
-    and line[0] is not '.' | '\r'
-    and not begins_with(line, "www.")
-    and not begins_with(line, "xn--")
-}
+  // ASCII has no signs or forms. It's skipped here, and not inside those checks, so that the scan's
+  // proofs can see that its lines never reach the Unicode functions that look for forms.
+  is_ascii = written.is_ascii()
+  if not is_ascii { check_written_signs(written) }
+  check_any_text(written)
+  (first, ending) = written.cut('.')
+  if first.equals_no_case_ascii("www") and ending is some(rest) and rest.trim_suffix(".").has('.') {
+    fail Problem.host_name
+  }
 
-// The scan may decode such a line by itself.
-pub spec fn is_encoded_line(line: [u8]) -> Bool {
-  is_simple_line(line) and begins_with(line, "xn--")
+  if first.is_empty() { fail Problem.no_label }
+  if ending is some(rest) and not is_ending(rest) { fail Problem.bad_ending }
+  if not is_ascii { check_written_forms(first) }
+  is_punycode = first.first_bytes(4).equals_no_case_ascii("xn--")
+  letters = if is_punycode { decode_label(first[4..]) } else { fold(first) }
+  (written, Label.of(letters) else fail Problem.too_long)
 }
 
 // True if what follows the label, apart from a last dot, is nothing, or like .com, or like .co.uk.
@@ -83,31 +88,6 @@ pub spec fn has_allowed_ending(name: [u8]) -> Bool {
   dot == end or is_one_part or is_two_parts
 }
 
-spec fn begins_with(line: [u8], prefix: [u8]) -> Bool {
-  prefix.size <= line.size and every at, byte in prefix { line[at].lower_ascii() == byte }
-}
-
-// The same, but the name as it's written is borrowed from the line.
-pub fn parse_in_place(line: [u8]) -> (Str, Label)? {
-  claim if is_plain_name(line) { succeeds and result is not none }
-  claim if succeeds and result is some((name, _)) { has_allowed_ending(name) }
-
-  written = try content(line)
-  check_signs(written)
-  check_characters(written)
-  (first, ending) = written.cut('.')
-  if first.equals_no_case_ascii("www") and ending is some(rest) and rest.trim_suffix(".").has('.') {
-    fail Problem.host_name
-  }
-
-  if first.is_empty() { fail Problem.no_label }
-  if ending is some(rest) and not is_ending(rest) { fail Problem.bad_ending }
-  if not written.is_ascii() { check_forms(first) }
-  is_punycode = first.first_bytes(4).equals_no_case_ascii("xn--")
-  letters = if is_punycode { decode_label(first[4..]) } else { fold(first) }
-  (written, Label.of(letters) else fail Problem.too_long)
-}
-
 // True if this may follow a name's first dot. More than this could be the rest of a host name.
 fn is_ending(rest: [u8]) -> Bool {
   (first, second) = (rest.strip_suffix(".") else rest).cut('.')
@@ -118,7 +98,7 @@ fn is_ending(rest: [u8]) -> Bool {
 // Returns a line without the space around it, or none for a blank line or a comment. Any line may
 // begin with a byte order mark, since lists get joined together.
 pub fn content(line: [u8]) -> Str? {
-  claim if is_plain_name(line) {
+  claim if needs_no_parsing(line) {
     succeeds and result is some(kept) and kept.bytes == without_cr(line)
   }
 
@@ -148,9 +128,8 @@ pub fn is_line_break(letter: Char) -> Bool {
 const ascii_spaces = ascii_set_where(byte => Char(byte).is_space())
 
 // Fails on the signs that come with pasted text: those of trademarks, printers' quotes and dashes,
-// and wide ASCII. The table may still list one, since an xn-- name can decode to it.
-fn check_signs(written: Str) {
-  if written.is_ascii() { return }
+// and wide ASCII.
+fn check_written_signs(written: Str) {
   for letter in written.chars {
     is_wide = letter is '\u{ff01}'..='\u{ff5e}'
     if is_wide or letter is '©' | '®' | '℠' | '™' | '«' | '»' | '\u{2010}'..='\u{205e}' {
@@ -161,19 +140,22 @@ fn check_signs(written: Str) {
 
 // Fails on a ligature, a half-width letter or the like, which wouldn't match the plain letters that
 // it stands for. One that loses its form along with its case, as the micro sign does, is harmless.
-fn check_forms(label: Str) {
+fn check_written_forms(label: Str) {
   // The first test is the quickest, and only fails on a form or on an accent that's typed apart.
-  if unicode.nfkc(label) == label or is_plain(label) { return }
+  if unicode.nfkc(label) == label or has_no_forms(label) { return }
   for letter in label.chars {
-    if not is_plain(Text.from_chars(fold("{letter}"))) { fail Problem.compatibility_form(letter) }
+    if not has_no_forms(Text.from_chars(fold("{letter}"))) {
+      fail Problem.compatibility_form(letter)
+    }
   }
 }
 
-fn is_plain(text: Str) -> Bool { unicode.nfkd(text) == unicode.nfd(text) }
+// True if none of the characters is a compatibility form.
+fn has_no_forms(text: Str) -> Bool { unicode.nfkd(text) == unicode.nfd(text) }
 
 // Fails on what would show that this is a URL, a row of a spreadsheet or the like, and on anything
 // that could disguise a name or the report.
-pub fn check_characters(text: Str) {
+pub fn check_any_text(text: Str) {
   claim if every byte in text.bytes { byte is 'a'..='z' | 'A'..='Z' | '0'..='9' | '-' | '.' } {
     succeeds
   }
@@ -227,8 +209,38 @@ fn decode_label(encoded: Str) -> List<Char> {
 
   // Otherwise xn--acme- would be taken for acme.
   if letters.all(letter => Int(letter) < 128) { fail Problem.bad_punycode }
-  check_characters(Text.from_chars(letters))
+  check_any_text(Text.from_chars(letters))
   letters
 }
 
 pub fn code_point(letter: Char) -> Text { "U+{Int(letter).hex(4).upper_ascii()}" }
+
+// The rest says which lines the scan may read by itself, without `parse`.
+
+// A short line of ASCII letters, digits, hyphens and dots, with an ending that's allowed. It may
+// end with a CR.
+pub spec fn is_simple_line(line: [u8]) -> Bool {
+  line.size <= max_letters
+    and (every byte in without_cr(line) { byte is 'a'..='z' | 'A'..='Z' | '0'..='9' | '-' | '.' })
+    and has_allowed_ending(without_cr(line))
+}
+
+pub spec fn without_cr(line: [u8]) -> [u8] { line[..line.size - Int(line.last() == '\r')] }
+
+// The scan takes such a line for a name, without parsing it.
+pub spec fn needs_no_parsing(line: [u8]) -> Bool {
+  is_simple_line(line)
+    and line.size > 0
+    and line[0] is not '.' | '\r'
+    and not begins_with(line, "www.")
+    and not begins_with(line, "xn--")
+}
+
+// The scan may decode such a line by itself.
+pub spec fn is_encoded_line(line: [u8]) -> Bool {
+  is_simple_line(line) and begins_with(line, "xn--")
+}
+
+spec fn begins_with(line: [u8], prefix: [u8]) -> Bool {
+  prefix.size <= line.size and every at, byte in prefix { line[at].lower_ascii() == byte }
+}

@@ -168,7 +168,7 @@ inline fn Scanner.add_suspects(
   prove every number in 0..run.count {
     if not is_suspect(suspects, number) { run.is_settled(number, found, text, lines_before) }
   } by {
-    is_plain(text, run, number)
+    head_shows_kind(text, run, number)
   }
 
   for group in 0..run.count.ceil_div(64) {
@@ -214,7 +214,7 @@ inline fn Scanner.add_suspect(
 
   (start, line_number) = (run.starts[number], lines_before + number + 1)
   proof lines.line_between(text, start, run.starts[number + 1], lines.number_at(text, start))
-  proof is_plain(text, run, number)
+  proof head_shows_kind(text, run, number)
   if spots.bits[number] != 0 {
     return @add_simple_line(edit found, text[start..], line_number)
   }

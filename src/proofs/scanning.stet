@@ -284,12 +284,12 @@ spec fn Run.is_settled(self, number: Int, found: Batch, text: [u8], lines_before
 }
 
 // A simple line's first bytes say what kind it is.
-proof fn is_plain(text: [u8], run: Run, number: Int) {
+proof fn head_shows_kind(text: [u8], run: Run, number: Int) {
   require run.is_in(text), 0 <= number < run.count
 
   spec line = lines.line_at(text, run.starts[number])
   claim if is_ordinary(run.heads[number]) {
-    names.is_plain_name(line) and names.parse_in_place(line) succeeds
+    names.needs_no_parsing(line) and names.parse_in_place(line) succeeds
   }
 
   claim if prefix_of(run.heads[number]) == encoded_prefix { names.is_encoded_line(line) }
