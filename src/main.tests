@@ -18,6 +18,7 @@ fn with_tool(scene: fn()) {
   )
 }
 
+// This is the report on the files that `with_tool` starts with.
 const acme_report = """
   Acme: 1 name
     acrne.com (line 1): 1 slip
@@ -26,6 +27,58 @@ const acme_report = """
   Checked 2 names, and 1 matched.
 
   """
+
+const usual_table = "l 1 i\no 0 о\nm rn\na а\n"
+
+// Saves the three files, and runs the tool on them.
+fn run_on(
+  marks: Str,
+  disputed: Str,
+  similar: Str = usual_table,
+  inside: Bool = false,
+) -> CommandResult {
+  write_files(marks, disputed, similar)
+  run_command(if inside { "{command} --inside names" } else { "{command} names" })
+}
+
+fn write_files(marks: Str, disputed: Str, similar: Str = usual_table) {
+  for (path, text) in [("marks", marks), ("table", similar), ("names", disputed)] {
+    write_file(path, text)
+  }
+}
+
+// Compares the report with the plain version's.
+fn check_report(marks: Str, similar: Str, disputed: Str) {
+  expect run_on(marks, disputed, similar).stdout
+    == plain.report(marks.lines().map(name_of), table_of(similar), disputed)
+}
+
+// Returns the result of a run that's stopped before it has a report.
+fn refusal(message: Str) -> CommandResult {
+  CommandResult { exit_code: 2, stderr: "lookalike: {message}\n" }
+}
+
+// Returns the result of a run that lists these lines as unchecked, each with its message.
+fn incomplete(stdout: Str, unchecked: [(Int, Text)], file_name: Str = "names") -> CommandResult {
+  lines = unchecked.map(((number, message)) => "lookalike: {file_name}, line {number}: {message}\n")
+  CommandResult { exit_code: 1, stdout, stderr: lines.join("") }
+}
+
+// Returns the line that each of the run's messages is about.
+fn listed_lines(run: CommandResult) -> List<Int?> {
+  run.stderr.lines().map(line => (line.cut_text(", line ").1 else "").cut(':').0.to_int())
+}
+
+const about_ending: Text = "give the registered name, with an ending like .com or .co.uk"
+const about_www = "give the registered name, without www."
+
+fn about_character(shown: Str) -> Text { "a domain name can't contain {shown}" }
+
+fn about_form(code: Str) -> Text {
+  "U+{code} is a compatibility form, so write plain letters or the xn-- form"
+}
+
+const one_for_l = "    paypal -> paypa1: replace \"l\" with \"1\" at position 6\n"
 
 test "the names come from a file or from standard input" with scenarios {
   with_tool(() => {
@@ -40,27 +93,21 @@ test "the names come from a file or from standard input" with scenarios {
 test "a bad name is reported, and the others are still checked" with scenarios {
   with_tool(() => {
     write_file("names", "acrne.com\nhttp://acme.com\nb.com\n")
-    expect run_command("{command} names") == CommandResult {
-      exit_code: 1,
-      stdout: "{acme_report}INCOMPLETE: 1 line couldn't be checked.\n",
-      stderr: "lookalike: names, line 2: a domain name can't contain ':'\n",
-    }
+    expect run_command("{command} names")
+      == incomplete("{acme_report}INCOMPLETE: 1 line couldn't be checked.\n", [
+        (2, about_character("':'")),
+      ])
   })
 }
 
 test "a name with a character that can't be seen isn't passed as checked" with scenarios {
   with_tool(() => {
     write_file("names", "acrne.com\n\u{200b}acrne.net\nb.com\n")
-    expect run_command("{command} names") == CommandResult {
-      exit_code: 1,
-      stdout: "{acme_report}INCOMPLETE: 1 line couldn't be checked.\n",
-      stderr: "lookalike: names, line 2: a domain name can't contain U+200B\n",
-    }
+    expect run_command("{command} names")
+      == incomplete("{acme_report}INCOMPLETE: 1 line couldn't be checked.\n", [
+        (2, about_character("U+200B")),
+      ])
   })
-}
-
-fn refusal(message: Str) -> CommandResult {
-  CommandResult { exit_code: 2, stderr: "lookalike: {message}\n" }
 }
 
 test "a missing file, a bad table or a bad mark gives no report" with scenarios {
@@ -70,7 +117,7 @@ test "a missing file, a bad table or a bad mark gives no report" with scenarios 
     expect run_command(command)
       == refusal("table, line 2: expected two or more lookalikes, with spaces between them")
     write_file("marks", "\nAcme Corp\n")
-    expect run_command(command) == refusal("marks, line 2: a domain name can't contain a space")
+    expect run_command(command) == refusal("marks, line 2: {about_character("a space")}")
   })
 }
 
@@ -99,20 +146,6 @@ test "so is a second list of names, but a second --inside is harmless" with scen
   })
 }
 
-// Checks the names against these marks, with digits that look like letters.
-fn run_on(marks: Str, disputed: Str, similar: Str = "l 1\no 0\n") -> CommandResult {
-  write_files(marks, disputed, similar)
-  run_command("{command} names")
-}
-
-fn write_files(marks: Str, disputed: Str, similar: Str) {
-  for (path, text) in [("marks", marks), ("table", similar), ("names", disputed)] {
-    write_file(path, text)
-  }
-}
-
-const one_for_l = "    paypal -> paypa1: replace \"l\" with \"1\" at position 6\n"
-
 test "a host name isn't passed as checked, or taken for the mark itself" with scenarios {
   disputed = """
     login.paypa1.com
@@ -127,15 +160,11 @@ test "a host name isn't passed as checked, or taken for the mark itself" with sc
     paypa1.c0.uk
 
     """
-  message = "give the registered name, with an ending like .com or .co.uk"
-  complaints = [1, 2, 3, 5, 6, 7, 8, 9, 10].map(at => "lookalike: names, line {at}: {message}\n")
+  stdout = "PayPal: 1 name\n  paypa1.com (line 4): 1 slip\n{one_for_l}\n"
+    + "Checked 1 name, and 1 matched.\nINCOMPLETE: 9 lines couldn't be checked.\n"
+  unchecked = [1, 2, 3, 5, 6, 7, 8, 9, 10].map(number => (number, about_ending))
   with_tool(() => {
-    expect run_on("PayPal\n", disputed) == CommandResult {
-      exit_code: 1,
-      stdout: "PayPal: 1 name\n  paypa1.com (line 4): 1 slip\n{one_for_l}\n"
-        + "Checked 1 name, and 1 matched.\nINCOMPLETE: 9 lines couldn't be checked.\n",
-      stderr: complaints.join(""),
-    }
+    expect run_on("PayPal\n", disputed) == incomplete(stdout, unchecked)
   })
 }
 
@@ -170,9 +199,9 @@ test "an ending may have two short parts, and a dot after it" with scenarios {
 test "a sign in a mark doesn't use up a slip" with scenarios {
   with_tool(() => {
     expect run_on("PayPal®\n", "paypal.com\npapya1.com\n")
-      == refusal("marks, line 1: a domain name can't contain U+00AE")
+      == refusal("marks, line 1: {about_character("U+00AE")}")
     expect run_on("Coca\u{2011}Cola\n", "coca-cola.com\n")
-      == refusal("marks, line 1: a domain name can't contain U+2011")
+      == refusal("marks, line 1: {about_character("U+2011")}")
   })
 }
 
@@ -187,19 +216,13 @@ test "a name with a sign from pasted text isn't passed as checked" with scenario
     paypa1.com
 
     """
-  complaints = [(1, "201C"), (2, "FF50"), (3, "FF0C"), (4, "2122"), (5, "2011")].map(
-    ((at, code)) => {
-      "lookalike: names, line {at}: a domain name can't contain U+{code}\n"
-    }
+  stdout = "PayPal: 1 name\n  paypa1.com (line 7): 1 slip\n{one_for_l}\n"
+    + "Checked 2 names, and 1 matched.\nINCOMPLETE: 5 lines couldn't be checked.\n"
+  unchecked = [(1, "201C"), (2, "FF50"), (3, "FF0C"), (4, "2122"), (5, "2011")].map(
+    ((number, code)) => (number, about_character("U+{code}"))
   )
-
   with_tool(() => {
-    expect run_on("# PayPal® — “the mark”\nPayPal\n", disputed) == CommandResult {
-      exit_code: 1,
-      stdout: "PayPal: 1 name\n  paypa1.com (line 7): 1 slip\n{one_for_l}\n"
-        + "Checked 2 names, and 1 matched.\nINCOMPLETE: 5 lines couldn't be checked.\n",
-      stderr: complaints.join(""),
-    }
+    expect run_on("# PayPal® — “the mark”\nPayPal\n", disputed) == incomplete(stdout, unchecked)
   })
 }
 
@@ -213,15 +236,10 @@ test "a sign is still compared if the table lists it and an xn-- name holds it" 
     INCOMPLETE: 1 line couldn't be checked.
 
     """
-  stderr = "lookalike: names, line 2: a domain name can't contain U+2013\n"
   with_tool(() => {
     expect run_on("Coca-Cola\n", "xn--cocacola-vn3d.com\ncoca–cola.com\n", "- –\n")
-      == CommandResult { exit_code: 1, stdout, stderr }
+      == incomplete(stdout, [(2, about_character("U+2013"))])
   })
-}
-
-fn about_form(code: Str) -> Text {
-  "U+{code} is a compatibility form, so write plain letters or the xn-- form"
 }
 
 test "a mark that's pasted with a ligature doesn't miss its own name" with scenarios {
@@ -259,12 +277,10 @@ test "a name that's written with a compatibility form isn't passed as checked" w
     INCOMPLETE: 3 lines couldn't be checked.
 
     """
-  stderr = [(1, "FB01"), (2, "FF7F"), (3, "1D429")]
-    .map(((at, code)) => "lookalike: names, line {at}: {about_form(code)}\n")
-    .join("")
+  unchecked = [(1, about_form("FB01")), (2, about_form("FF7F")), (3, about_form("1D429"))]
   with_tool(() => {
     expect run_on("# from the ﬁling\nPfizer\n\u{b5}Torrent\nソニー\n", disputed, "fi ﬁ\n")
-      == CommandResult { exit_code: 1, stdout, stderr }
+      == incomplete(stdout, unchecked)
   })
 }
 
@@ -382,11 +398,6 @@ test "whenever a file changes, the report is about one version of it, or there's
   })
 }
 
-fn check_report(marks: Str, similar: Str, disputed: Str) {
-  expect run_on(marks, disputed, similar).stdout
-    == plain.report(marks.lines().map(name_of), table_of(similar), disputed)
-}
-
 const example_marks: Str = embed "../example/marks.txt"
 const example_table: Str = embed "../example/table.txt"
 const example_names: Str = embed "../example/names.txt"
@@ -435,10 +446,6 @@ table Line | text: Str           | is_name: Bool | is_bad: Bool {
   quoted   | "«zzzzzzzz.com»"    | false         | true
   signed   | "xn--acm-dma.com™"  | false         | true
   gap      | "acme..com"         | false         | true
-}
-
-fn listed_lines(run: CommandResult) -> List<Int?> {
-  run.stderr.lines().map(line => (line.cut_text(", line ").1 else "").cut(':').0.to_int())
 }
 
 test "each line is counted as checked, listed as unchecked or blank" (kinds: List<Line>)
@@ -525,15 +532,6 @@ test "a mark is accepted just if its ending is allowed" with scenarios {
   })
 }
 
-fn run_inside(
-  marks: Str,
-  disputed: Str,
-  similar: Str = "l 1 i\no 0\nm rn\na а\n",
-) -> CommandResult {
-  write_files(marks, disputed, similar)
-  run_command("{command} --inside names")
-}
-
 test "inside matches follow a mark's whole matches, and only come with --inside" with scenarios {
   disputed = "securepaypa1.com\npaypal-login.com\nmy-papya1-id.com\npapya1.net\nexample.com\n"
   stdout = """
@@ -564,7 +562,7 @@ test "inside matches follow a mark's whole matches, and only come with --inside"
 
     """
   with_tool(() => {
-    expect run_inside("PayPal\n", disputed) == CommandResult { stdout }
+    expect run_on("PayPal\n", disputed, inside: true) == CommandResult { stdout }
     expect run_command("{command} names") == CommandResult { stdout: without }
   })
 }
@@ -615,7 +613,7 @@ test "short pieces get fewer slips, and so do those that aren't set off" with sc
 
     """
   with_tool(() => {
-    expect run_inside("IBM\nVisa\nOracle\n", disputed) == CommandResult { stdout }
+    expect run_on("IBM\nVisa\nOracle\n", disputed, inside: true) == CommandResult { stdout }
   })
 }
 
@@ -643,7 +641,7 @@ test "a name goes under every mark that's inside it, unless it matches as a whol
 
     """
   with_tool(() => {
-    expect run_inside("Microsoft\nMicro\nVisa\n", disputed) == CommandResult { stdout }
+    expect run_on("Microsoft\nMicro\nVisa\n", disputed, inside: true) == CommandResult { stdout }
   })
 }
 
@@ -676,7 +674,7 @@ test "the piece has the fewest slips, and then is the longest, and then the left
 
     """
   with_tool(() => {
-    expect run_inside("Netflix\n", disputed) == CommandResult { stdout }
+    expect run_on("Netflix\n", disputed, inside: true) == CommandResult { stdout }
   })
 }
 
@@ -698,7 +696,7 @@ test "a piece is a run of the decoded letters, with case ignored" with scenarios
 
     """
   with_tool(() => {
-    expect run_inside("PayPal\nIBM\n", disputed) == CommandResult { stdout }
+    expect run_on("PayPal\nIBM\n", disputed, inside: true) == CommandResult { stdout }
   })
 }
 
@@ -730,14 +728,10 @@ test "names from a pipe are searched for pieces, and a host name is still refuse
     INCOMPLETE: 1 line couldn't be checked.
 
     """
-  message = "give the registered name, with an ending like .com or .co.uk"
   with_tool(() => {
-    expect run_inside("Coca-Cola\nBooking.com\n", disputed).stdout == stdout
-    expect run_command("{command} --inside", input: disputed) == CommandResult {
-      exit_code: 1,
-      stdout,
-      stderr: "lookalike: standard input, line 4: {message}\n",
-    }
+    expect run_on("Coca-Cola\nBooking.com\n", disputed, inside: true).stdout == stdout
+    expect run_command("{command} --inside", input: disputed)
+      == incomplete(stdout, [(4, about_ending)], file_name: "standard input")
   })
 }
 
@@ -755,9 +749,9 @@ test "a piece may end at the last letter that a name can have" with scenarios {
     INCOMPLETE: 1 line couldn't be checked.
 
     """
-  stderr = "lookalike: names, line 2: there are more than 63 letters before the ending\n"
+  message = "there are more than 63 letters before the ending"
   with_tool(() => {
-    expect run_inside("PayPal\n", disputed) == CommandResult { exit_code: 1, stdout, stderr }
+    expect run_on("PayPal\n", disputed, inside: true) == incomplete(stdout, [(2, message)])
   })
 }
 
@@ -773,7 +767,8 @@ test "the limits that the README gives are real" with scenarios {
 
     """
   with_tool(() => {
-    expect run_inside("Apple\nIBM\n", "pineapple.com\nibm24.com\n") == CommandResult { stdout }
+    expect run_on("Apple\nIBM\n", "pineapple.com\nibm24.com\n", inside: true)
+      == CommandResult { stdout }
   })
 }
 
@@ -797,7 +792,7 @@ fn entries_of(printed: Str) -> List<Text> {
 fn check_inside(marks: [Text], groups: model.Groups, labels: [Text]) {
   (similar, disputed) = (model.table_text(groups), labels.join(sim.one_of([".com\n", "\r\n"])))
   with_tool(() => {
-    run = run_inside(marks.join("\n"), disputed, similar)
+    run = run_on(marks.join("\n"), disputed, similar, inside: true)
     parsed = marks.map(mark => name_of(mark))
     expect run.stdout == plain.report(parsed, table_of(similar), disputed, looks_inside: true)
 
@@ -844,8 +839,6 @@ test "marks inside names are in order when a chapter has several marks" with sce
   check_inside(marks, [["m", "rn"]], ["8b-8a-0-x", "8b", "88bb-8a-xxx", "xx-8a-8b-xx", "1rnn-xxx"])
 }
 
-const usual_table = "o 0 о\nl 1 i\nm rn\n"
-
 test "a slip that's made twice is one step" with scenarios {
   disputed = "g00gle.com\ng0ogle.com\nFACEB00K.co.uk\ngoogle.net\n"
   stdout = """
@@ -864,7 +857,7 @@ test "a slip that's made twice is one step" with scenarios {
 
     """
   with_tool(() => {
-    expect run_on("Google\nFacebook\n", disputed, usual_table) == CommandResult { stdout }
+    expect run_on("Google\nFacebook\n", disputed) == CommandResult { stdout }
   })
 }
 
@@ -887,7 +880,7 @@ test "so is a repeated swap, drop or double" with scenarios {
 
     """
   with_tool(() => {
-    write_files("PayPal\nGoogle\n", "", usual_table)
+    write_files("PayPal\nGoogle\n", "")
     expect run_command(command, input: disputed) == CommandResult { stdout }
   })
 }
@@ -907,7 +900,7 @@ test "both positions count letters in the mark" with scenarios {
 
     """
   with_tool(() => {
-    expect run_on("Mambo\nCornerBarn\n", disputed, usual_table) == CommandResult { stdout }
+    expect run_on("Mambo\nCornerBarn\n", disputed) == CommandResult { stdout }
   })
 }
 
@@ -926,7 +919,7 @@ test "a repeated letter beyond ASCII gets its code points once" with scenarios {
 
     """
   with_tool(() => {
-    expect run_on("Google\nCafé-Bébé\n", disputed, usual_table) == CommandResult { stdout }
+    expect run_on("Google\nCafé-Bébé\n", disputed) == CommandResult { stdout }
   })
 }
 
@@ -952,7 +945,7 @@ test "slips that differ in their kind or in a letter stay two steps" with scenar
 
     """
   with_tool(() => {
-    expect run_on("Lidl\nMercedes\n", disputed, usual_table) == CommandResult { stdout }
+    expect run_on("Lidl\nMercedes\n", disputed) == CommandResult { stdout }
   })
 }
 
@@ -975,10 +968,8 @@ test "with --inside, a repeated slip leads to the piece" with scenarios {
     INCOMPLETE: 1 line couldn't be checked.
 
     """
-  stderr = "lookalike: names, line 4: give the registered name, without www.\n"
   with_tool(() => {
-    expect run_inside("Google\nMambo\n", disputed, usual_table)
-      == CommandResult { exit_code: 1, stdout, stderr }
+    expect run_on("Google\nMambo\n", disputed, inside: true) == incomplete(stdout, [(4, about_www)])
   })
 }
 
