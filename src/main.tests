@@ -7,9 +7,9 @@ import ./model
 import ./plain
 import ./samples { name_of, table_of }
 
-const command = "--marks marks --table table"
+pub const command = "--marks marks --table table"
 
-fn with_tool(scene: fn()) {
+pub fn with_tool(scene: fn()) {
   scenarios.run(
     main,
     autostart: false,
@@ -19,7 +19,7 @@ fn with_tool(scene: fn()) {
 }
 
 // This is the report on the files that `with_tool` starts with.
-const acme_report = """
+pub const acme_report = """
   Acme: 1 name
     acrne.com (line 1): 1 slip
       acme -> acrne: replace "m" with "rn" at position 3
@@ -31,7 +31,7 @@ const acme_report = """
 const usual_table = "l 1 i\no 0 о\nm rn\na а\n"
 
 // Saves the three files, and runs the tool on them.
-fn run_on(
+pub fn run_on(
   marks: Str,
   disputed: Str,
   similar: Str = usual_table,
@@ -54,31 +54,35 @@ fn check_report(marks: Str, similar: Str, disputed: Str) {
 }
 
 // Returns the result of a run that's stopped before it has a report.
-fn refusal(message: Str) -> CommandResult {
+pub fn refusal(message: Str) -> CommandResult {
   CommandResult { exit_code: 2, stderr: "lookalike: {message}\n" }
 }
 
 // Returns the result of a run that lists these lines as unchecked, each with its message.
-fn incomplete(stdout: Str, unchecked: [(Int, Text)], file_name: Str = "names") -> CommandResult {
+pub fn incomplete(
+  stdout: Str,
+  unchecked: [(Int, Text)],
+  file_name: Str = "names",
+) -> CommandResult {
   lines = unchecked.map(((number, message)) => "lookalike: {file_name}, line {number}: {message}\n")
   CommandResult { exit_code: 1, stdout, stderr: lines.join("") }
 }
 
 // Returns the line that each of the run's messages is about.
-fn listed_lines(run: CommandResult) -> List<Int?> {
+pub fn listed_lines(run: CommandResult) -> List<Int?> {
   run.stderr.lines().map(line => (line.cut_text(", line ").1 else "").cut(':').0.to_int())
 }
 
-const about_ending: Text = "give the registered name, with an ending like .com or .co.uk"
+pub const about_ending: Text = "give the registered name, with an ending like .com or .co.uk"
 const about_www = "give the registered name, without www."
 
-fn about_character(shown: Str) -> Text { "a domain name can't contain {shown}" }
+pub fn about_character(shown: Str) -> Text { "a domain name can't contain {shown}" }
 
-fn about_form(code: Str) -> Text {
+pub fn about_form(code: Str) -> Text {
   "U+{code} is a compatibility form, so write plain letters or the xn-- form"
 }
 
-const one_for_l = "    paypal -> paypa1: replace \"l\" with \"1\" at position 6\n"
+pub const one_for_l = "    paypal -> paypa1: replace \"l\" with \"1\" at position 6\n"
 
 test "the names come from a file or from standard input" with scenarios {
   with_tool(() => {
@@ -87,37 +91,6 @@ test "the names come from a file or from standard input" with scenarios {
     expect run_command(command, input: "acrne.com\r\nb.com\r\n") == expected
     expect run_command("{command} -", input: "acrne.com\nb.com\n") == expected
     expect run_command(command).stdout == "Acme: 0 names\n\nChecked 0 names, and 0 matched.\n"
-  })
-}
-
-test "a bad name is reported, and the others are still checked" with scenarios {
-  with_tool(() => {
-    write_file("names", "acrne.com\nhttp://acme.com\nb.com\n")
-    expect run_command("{command} names")
-      == incomplete("{acme_report}INCOMPLETE: 1 line couldn't be checked.\n", [
-        (2, about_character("':'")),
-      ])
-  })
-}
-
-test "a name with a character that can't be seen isn't passed as checked" with scenarios {
-  with_tool(() => {
-    write_file("names", "acrne.com\n\u{200b}acrne.net\nb.com\n")
-    expect run_command("{command} names")
-      == incomplete("{acme_report}INCOMPLETE: 1 line couldn't be checked.\n", [
-        (2, about_character("U+200B")),
-      ])
-  })
-}
-
-test "a missing file, a bad table or a bad mark gives no report" with scenarios {
-  with_tool(() => {
-    expect run_command("{command} x") == refusal("\"x\": no such file or folder")
-    write_file("table", "m rn\no0\n")
-    expect run_command(command)
-      == refusal("table, line 2: expected two or more lookalikes, with spaces between them")
-    write_file("marks", "\nAcme Corp\n")
-    expect run_command(command) == refusal("marks, line 2: {about_character("a space")}")
   })
 }
 
@@ -143,192 +116,6 @@ test "so is a second list of names, but a second --inside is harmless" with scen
     once = run_command("{command} --inside", input: "my-acme.com")
     expect once.exit_code == 0 and once.stdout.starts_with("Acme: 1 name\n")
     expect run_command("--inside {command} --inside", input: "my-acme.com") == once
-  })
-}
-
-test "a host name isn't passed as checked, or taken for the mark itself" with scenarios {
-  disputed = """
-    login.paypa1.com
-    paypal.evil.com
-    paypal..com
-    paypa1.com
-    mail.weather.co.uk
-    weather.gouv.fr
-    paypa1.uk.com
-    paypa1.com..
-    xn--pypal-4ve.evil.com
-    paypa1.c0.uk
-
-    """
-  stdout = "PayPal: 1 name\n  paypa1.com (line 4): 1 slip\n{one_for_l}\n"
-    + "Checked 1 name, and 1 matched.\nINCOMPLETE: 9 lines couldn't be checked.\n"
-  unchecked = [1, 2, 3, 5, 6, 7, 8, 9, 10].map(number => (number, about_ending))
-  with_tool(() => {
-    expect run_on("PayPal\n", disputed) == incomplete(stdout, unchecked)
-  })
-}
-
-test "a mark isn't cut short at a dot that can't begin an ending" with scenarios {
-  with_tool(() => {
-    expect run_on("PayPal\nJ.P.Morgan\n", "jpmorgan.com\njj.com\n")
-      == refusal("marks, line 2: write the mark without dots, except in an ending like .co.uk")
-  })
-}
-
-test "an ending may have two short parts, and a dot after it" with scenarios {
-  disputed = "paypal\npaypal.\npaypal.com.\npaypal.COM.AU\npaypal.xn--p1ai\npaypa1.co.uk.\r\n"
-    + "login.ibm.de\n"
-  stdout = """
-    PayPal.co.uk: 6 names
-      paypal (line 1): the mark itself
-      paypal. (line 2): the mark itself
-      paypal.com. (line 3): the mark itself
-      paypal.COM.AU (line 4): the mark itself
-      paypal.xn--p1ai (line 5): the mark itself
-      paypa1.co.uk. (line 6): 1 slip
-    {one_for_l}
-    Checked 7 names, and 6 matched.
-
-    """
-  with_tool(() => {
-    expect run_on("PayPal.co.uk\n", disputed) == CommandResult { stdout }
-    expect run_command(command, input: disputed) == CommandResult { stdout }
-  })
-}
-
-test "a sign in a mark doesn't use up a slip" with scenarios {
-  with_tool(() => {
-    expect run_on("PayPal®\n", "paypal.com\npapya1.com\n")
-      == refusal("marks, line 1: {about_character("U+00AE")}")
-    expect run_on("Coca\u{2011}Cola\n", "coca-cola.com\n")
-      == refusal("marks, line 1: {about_character("U+2011")}")
-  })
-}
-
-test "a name with a sign from pasted text isn't passed as checked" with scenarios {
-  disputed = """
-    “paypa1.com”
-    ｐａｙｐａ１.com
-    a.com，paypa1.com
-    paypa1.com™
-    pay\u{2011}pal.com
-    pay·pal.cat
-    paypa1.com
-
-    """
-  stdout = "PayPal: 1 name\n  paypa1.com (line 7): 1 slip\n{one_for_l}\n"
-    + "Checked 2 names, and 1 matched.\nINCOMPLETE: 5 lines couldn't be checked.\n"
-  unchecked = [(1, "201C"), (2, "FF50"), (3, "FF0C"), (4, "2122"), (5, "2011")].map(
-    ((number, code)) => (number, about_character("U+{code}"))
-  )
-  with_tool(() => {
-    expect run_on("# PayPal® — “the mark”\nPayPal\n", disputed) == incomplete(stdout, unchecked)
-  })
-}
-
-test "a sign is still compared if the table lists it and an xn-- name holds it" with scenarios {
-  stdout = """
-    Coca-Cola: 1 name
-      xn--cocacola-vn3d.com (line 1): 1 slip
-        coca-cola -> coca–cola: replace "-" with "–" (U+2013) at position 5
-
-    Checked 1 name, and 1 matched.
-    INCOMPLETE: 1 line couldn't be checked.
-
-    """
-  with_tool(() => {
-    expect run_on("Coca-Cola\n", "xn--cocacola-vn3d.com\ncoca–cola.com\n", "- –\n")
-      == incomplete(stdout, [(2, about_character("U+2013"))])
-  })
-}
-
-test "a mark that's pasted with a ligature doesn't miss its own name" with scenarios {
-  with_tool(() => {
-    expect run_on("Visa\nPﬁzer\n", "pfizer.com\n") == refusal("marks, line 2: {about_form("FB01")}")
-    expect run_on("ｿﾆｰ\n", "ソニー.jp\n") == refusal("marks, line 1: {about_form("FF7F")}")
-  })
-}
-
-test "a name that's written with a compatibility form isn't passed as checked" with scenarios {
-  disputed = """
-    pﬁzer.com
-    ｿﾆｰ.jp
-    𝐩fizer.com
-    pfizzer.ﬁ
-    xn--pzer-l05x.com
-    μtorrent.com
-    ソニー.jp
-
-    """
-  stdout = """
-    Pfizer: 2 names
-      pfizzer.ﬁ (line 4): 1 slip
-        pfizer -> pfizzer: double "z" at position 4
-      xn--pzer-l05x.com (line 5): 1 slip
-        pfizer -> pﬁzer: replace "fi" with "ﬁ" (U+FB01) at position 2
-
-    \u{b5}Torrent: 1 name
-      μtorrent.com (line 6): the mark itself
-
-    ソニー: 1 name
-      ソニー.jp (line 7): the mark itself
-
-    Checked 4 names, and 4 matched.
-    INCOMPLETE: 3 lines couldn't be checked.
-
-    """
-  unchecked = [(1, about_form("FB01")), (2, about_form("FF7F")), (3, about_form("1D429"))]
-  with_tool(() => {
-    expect run_on("# from the ﬁling\nPfizer\n\u{b5}Torrent\nソニー\n", disputed, "fi ﬁ\n")
-      == incomplete(stdout, unchecked)
-  })
-}
-
-test "a table saved with CR alone isn't read as one group" with scenarios {
-  message = "U+000D is a line break between two entries, but lines have to end with LF or CR LF"
-  with_tool(() => {
-    expect run_on("PayPal\n", "paypao.com\npaypa1.com\n", "l 1\ro 0\r")
-      == refusal("table, line 1: {message}")
-    expect run_on("PayPal\n", "paypao.com\n", "m rn\nl 1 \u{2028} o 0\ns 5\n")
-      == refusal("table, line 2: {message.replace("000D", "2028")}")
-  })
-}
-
-test "other spaces separate entries, and any may be at the ends of a line" with scenarios {
-  similar = "l\tI\r\n好\u{3000}女子\r\n\u{c}\nσ ς\u{c}\no 0\r"
-  stdout = """
-    PayPal: 1 name
-      paypai.com (line 1): 1 slip
-        paypal -> paypai: replace "l" with "i" at position 6
-
-    好味: 1 name
-      女子味.cn (line 3): 1 slip
-        好味 -> 女子味: replace "好" (U+597D) with "女子" (U+5973 U+5B50) at position 1
-
-    ΟΔΟΣ: 1 name
-      οδος.gr (line 4): 1 slip
-        οδοσ -> οδος: replace "σ" (U+03C3) with "ς" (U+03C2) at position 4
-
-    Checked 4 names, and 3 matched.
-
-    """
-  with_tool(() => {
-    expect run_on("PayPal\n好味\nΟΔΟΣ\n", "paypai.com\npaypao.com\n女子味.cn\nοδος.gr\n", similar)
-      == CommandResult { stdout }
-  })
-}
-
-test "a table that pairs f with the long s doesn't accuse a name with a plain s" with scenarios {
-  with_tool(() => {
-    expect run_on("Facebook\n", "sacebook.com\nfaceb0ok.com\n", "o 0\nf ſ\n")
-      == refusal("table, line 2: U+017F can't be in an entry, since it would be read as \"s\"")
-  })
-}
-
-test "a file with no marks doesn't clear a name" with scenarios {
-  with_tool(() => {
-    expect run_on("# to be filled in\n\n", "paypa1.com\n")
-      == refusal("marks: the file has no marks")
   })
 }
 
@@ -428,108 +215,6 @@ test "the report is the plain version's when a chapter has several marks" with s
   set_time_limit(120s)
   marks = List.filled_by(300, number => number.to_radix(36))
   with_tool(() => check_report(marks.join("\n"), "m rn", "8b.com\n88b.net\nRN.org\n1rn\n0\nb8\n"))
-}
-
-// Each of these is a match, is a name that's out of reach, is blank or can't be checked.
-table Line | text: Str           | is_name: Bool | is_bad: Bool {
-  near     | "AcRNe.com\r"       | true          | false
-  encoded  | "xn--acm-dma.co.uk" | true          | false
-  accented | " acmé.fr"          | true          | false
-  far      | "zzzzzzzz.org"      | true          | false
-  blank    | "\r"                | false         | false
-  comment  | "# acme.com"        | false         | false
-  spaced   | "zzzzzzzz.com 2020" | false         | true
-  host     | "www.zzzzzzzz.com"  | false         | true
-  damaged  | "xn--zzzzzzzz-.com" | false         | true
-  no_label | ".zzzzzzzz"         | false         | true
-  sub_host | "zzzzzzzz.acme.com" | false         | true
-  quoted   | "«zzzzzzzz.com»"    | false         | true
-  signed   | "xn--acm-dma.com™"  | false         | true
-  gap      | "acme..com"         | false         | true
-}
-
-test "each line is counted as checked, listed as unchecked or blank" (kinds: List<Line>)
-    with scenarios {
-  // The repeats fill several of the scan's runs, with each line at many places in a block.
-  lines = (kinds + [:far]).repeat(600 / (kinds.size + 1) + 1)
-  text = lines.map(line => line.text).join("\n")
-  bad_numbers = List.filled_by(lines.size, at => at + 1).filter(number => lines[number - 1].is_bad)
-  with_tool(() => {
-    write_file("table", "m rn\ne é\n")
-    write_file("names", text)
-    run = if Sim.below(2) == 0 {
-      run_command("{command} names")
-    } else {
-      run_command(command, input: text)
-    }
-
-    expect run.stdout == plain.report([name_of("Acme")], table_of("m rn\ne é"), text)
-    expect run.stdout.contains("Checked {lines.count(line => line.is_name).with_commas()} name")
-    expect run.exit_code == Int(not bad_numbers.is_empty())
-    expect listed_lines(run) == bad_numbers.map(number => some(number))
-  })
-}
-
-// What may follow a dot, and whether it can be the first or the second part of an ending of two.
-table Part | text: Str  | can_lead: Bool | can_follow: Bool {
-  empty    | ""         | false          | false
-  one      | "a"        | false          | false
-  two      | "Uk"       | true           | true
-  three    | "coM"      | true           | false
-  four     | "gouv"     | false          | false
-  digit    | "c0"       | false          | false
-  hyphen   | "a-b"      | false          | false
-  encoded  | "xn--p1ai" | false          | false
-  accented | "é"        | false          | false
-}
-
-fn is_allowed(parts: [Part]) -> Bool {
-  match parts[..parts.size - Int(parts.last() == :empty)] {
-    [] => true
-    [only] => only != :empty
-    [first, second] => first.can_lead and second.can_follow
-    else => false
-  }
-}
-
-fn endings_of_up_to(count: Size) -> List<List<Part>> {
-  if count == 0 { return [[]] }
-  [List<Part>()] + endings_of_up_to(count - 1).flat_map(rest => Part.all.map(part => [part] + rest))
-}
-
-fn spell(label: Str, parts: [Part]) -> Text {
-  "{label}{parts.map(part => ".{part.text}").join("")}"
-}
-
-test "a name is checked just if its ending is allowed, however near it is to a mark"
-    with scenarios {
-  set_time_limit(120s)
-  (label, line_end) = (each("acme", "zzzzzzzz", "xn--acm-dma", "acmé"), each("\n", "\r\n"))
-  endings = endings_of_up_to(3)
-  text = endings.map(parts => spell(label, parts) + line_end).join("")
-  refused = List.filled_by(endings.size, at => at + 1).filter(at => not is_allowed(endings[at - 1]))
-  checked = endings.size - refused.size
-  matched = if label == "zzzzzzzz" { 0 } else { checked }
-  with_tool(() => {
-    for run in [run_on("Acme", text, "e é"), run_command(command, input: text)] {
-      expect run.exit_code == 1 and listed_lines(run) == refused.map(number => some(number))
-      expect run.stdout.contains("\nChecked {checked} names, and {matched} matched.\n")
-    }
-  })
-}
-
-test "a mark is accepted just if its ending is allowed" with scenarios {
-  set_time_limit(120s)
-  with_tool(() => {
-    for parts in endings_of_up_to(2) {
-      run = run_on("Other\n{spell("Acme", parts)}", "acme.com")
-      if is_allowed(parts) {
-        expect run.exit_code == 0 and run.stdout.ends_with("and 1 matched.\n")
-      } else {
-        expect run.exit_code == 2 and run.stdout.is_empty() and listed_lines(run) == [2]
-      }
-    }
-  })
 }
 
 test "inside matches follow a mark's whole matches, and only come with --inside" with scenarios {
