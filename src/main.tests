@@ -1,13 +1,11 @@
-// These tests run the real main on a simulated machine.
-import sim
-import tasks
+// Runs the real main on a simulated machine. This file has the helpers for that, and the tests of
+// the command line and the standard streams. Those of every other subject are in end_to_end/.
 import server/scenarios { CommandResult, run_command, start_command, write_file }
-import ./loads
-import ./model
 import ./plain
 import ./samples { name_of, table_of }
 
 pub const command = "--marks marks --table table"
+pub const bytes_per_read = batch_bytes
 
 pub fn with_tool(scene: fn()) {
   scenarios.run(
@@ -132,87 +130,4 @@ test "a reader that goes away ends the tool with 141" with scenarios {
     process.close_output()
     expect process.wait_for_exit(1m) == 141
   })
-}
-
-test "a list that's exported again during the run doesn't lose its matches" with scenarios {
-  with_tool(() => {
-    (run, _) = sim.pause_at_file_operation(
-      each(1..=20),
-      1m,
-      () => run_command("{command} names"),
-      _ => write_file("names", "somewhere-else.com\nacrne.com\n"),
-    )
-
-    expect run.exit_code == 2 or run.stdout.starts_with("Acme: 1 name\n")
-  })
-}
-
-// A name, and then enough comments that the list takes several reads.
-fn long_list(first: Str, last: Str) -> Text {
-  "{first}\n{"#{"-".repeat(1000)}\n".repeat(batch_bytes / 500)}{last}"
-}
-
-test "whenever a file changes, the report is about one version of it, or there's none"
-    with scenarios {
-  set_time_limit(120s)
-  list = long_list("acrne.com", "acm")
-  (path, changed) = each(
-    ("names", long_list("other.com", "cme")),
-    ("names", long_list("somewhere-else.com", "acrne.com")),
-    ("names", list + "e.com\n"),
-    ("names", "amce.com\n"),
-    ("marks", "Other\nAcrne\nAcm\nAcme\n"),
-    ("table", "o 0\nc e\n"),
-  )
-
-  with_tool(() => {
-    write_file("names", list)
-    before = run_command("{command} names")
-    operation = each(1..=20)
-    (run, change) = sim.pause_at_file_operation(
-      operation,
-      1m,
-      () => run_command("{command} names"),
-      _ => {
-        _ = tasks.sleep(1s)  // The disk's clock moves on.
-        write_file(path, changed)
-      },
-    )
-
-    if operation == 20 { expect change is none }  // So no operation was left out.
-    is_refused = change is not none and run.exit_code == 2 and run.stdout.is_empty()
-    expect is_refused or run == before or run == run_command("{command} names")
-  })
-}
-
-const example_marks: Str = embed "../example/marks.txt"
-const example_table: Str = embed "../example/table.txt"
-const example_names: Str = embed "../example/names.txt"
-
-test "the example's report is the plain version's" with scenarios {
-  with_tool(() => check_report(example_marks, example_table, example_names.repeat(20)))
-}
-
-test "any report is the plain version's, down to the choice of slips" (_seed: u16) with scenarios {
-  (marks, groups) = (model.any_marks(), model.any_groups())
-  labels = model.distances(marks[0], groups).keys()
-    + List.filled_by(20, _ => model.any_label(marks, groups))
-  trace((marks, groups))
-  similar = model.table_text(groups)
-  with_tool(() => check_report(marks.join("\n"), similar, labels.join(".com\n")))
-}
-
-test "so is one with long marks, and letters of every width" (_seed: u16) with scenarios {
-  set_time_limit(120s)
-  load = loads.any_load()
-  trace((load.marks, load.groups))
-  labels = List.filled_by(200, _ => model.any_label(load.marks.first_items(3), load.groups))
-  (marks, similar) = (load.marks.join("\n"), model.table_text(load.groups))
-  with_tool(() => check_report(marks, similar, labels.join(sim.one_of([".com\n", "\r\n"]))))
-}
-
-test "the report is the plain version's when a chapter has several marks" with scenarios {
-  set_time_limit(120s)
-  marks = List.filled_by(300, number => number.to_radix(36))
-  with_tool(() => check_report(marks.join("\n"), "m rn", "8b.com\n88b.net\nRN.org\n1rn\n0\nb8\n"))
 }
