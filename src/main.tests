@@ -72,7 +72,7 @@ pub fn listed_lines(run: CommandResult) -> List<Int?> {
 }
 
 pub const about_ending: Text = "give the registered name, with an ending like .com or .co.uk"
-pub const about_www = "give the registered name, without www."
+pub const about_www: Text = "give the registered name, without www."
 
 pub fn about_character(shown: Str) -> Text { "a domain name can't contain {shown}" }
 

@@ -120,6 +120,30 @@ test "a name goes under every mark that's inside it, unless it matches as a whol
   })
 }
 
+test "a whole match isn't searched for pieces, and an underscore sets none off" with scenarios {
+  disputed = "ibm_jobs.com\nsnapples.com\nsnaapple.com\n"
+  stdout = """
+    IBM: 0 names
+
+    Apple: 1 name
+      snapples.com (line 2): contains the mark itself
+        apple -> snapples: add "sn" before and "s" after
+
+    Snapple: 2 names
+      snaapple.com (line 3): 1 slip
+        snapple -> snaapple: double "a" at position 3
+      snapples.com (line 2): contains the mark itself
+        snapple -> snapples: add "s" after
+
+    Checked 3 names, and 2 matched.
+
+    """
+  with_tool(() => {
+    expect run_on("IBM\nApple\nSnapple\n", disputed, "l 1\n", inside: true)
+      == CommandResult { stdout }
+  })
+}
+
 test "the piece has the fewest slips, and then is the longest, and then the leftmost"
     with scenarios {
   disputed = """

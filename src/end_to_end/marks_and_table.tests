@@ -36,6 +36,13 @@ test "a mark that's pasted with a ligature doesn't miss its own name" with scena
   })
 }
 
+test "a line of the table needs two entries" with scenarios {
+  with_tool(() => {
+    expect run_on("PayPal\n", "paypa1.com\n", "l 1\no0\n")
+      == refusal("table, line 2: expected two or more lookalikes, with spaces between them")
+  })
+}
+
 test "a table saved with CR alone isn't read as one group" with scenarios {
   message = "U+000D is a line break between two entries, but lines have to end with LF or CR LF"
   with_tool(() => {

@@ -164,6 +164,24 @@ test "a slip that works on what the first one made keeps its own step" with scen
   })
 }
 
+test "goooogle stays two steps, though one would be true of it" with scenarios {
+  stdout = """
+    Google: 2 names
+      goooogle.com (line 1): 2 slips
+        google -> gooogle: double "o" at position 2
+        gooogle -> goooogle: double "o" at position 2
+      ooggle.com (line 2): 2 slips
+        google -> ogogle: swap "g" and "o" at position 1
+        ogogle -> ooggle: swap "g" and "o" at position 2
+
+    Checked 2 names, and 2 matched.
+
+    """
+  with_tool(() => {
+    expect run_on("Google\n", "goooogle.com\nooggle.com\n", "o 0\n") == CommandResult { stdout }
+  })
+}
+
 // Here slips that are alike come side by side, overlap, or share just one of their letters.
 test "every word near a repetitive mark is told as the plain version tells it" with scenarios {
   set_time_limit(120s)

@@ -2,8 +2,8 @@
 import sim
 import server/scenarios { run_command, write_file }
 import ../main {
-  about_character, about_form, acme_report, command, incomplete, listed_lines, one_for_l, run_on,
-  with_tool,
+  about_character, about_form, about_www, acme_report, command, incomplete, listed_lines, one_for_l,
+  run_on, with_tool,
 }
 import ../plain
 import ../samples { name_of, table_of }
@@ -94,6 +94,47 @@ test "a name that's written with a compatibility form isn't passed as checked" w
   unchecked = [(1, about_form("FB01")), (2, about_form("FF7F")), (3, about_form("1D429"))]
   with_tool(() => {
     expect run_on("# from the ﬁling\nPfizer\n\u{b5}Torrent\nソニー\n", disputed, "fi ﬁ\n")
+      == incomplete(stdout, unchecked)
+  })
+}
+
+test "Thai sara am needs another spelling, but a small Cherokee letter doesn't" with scenarios {
+  (mark, typed) = ("น้\u{e4d}\u{e32}ดื่ม", "น้\u{e33}ดื่ม")
+  disputed = "xn--l3cjz0e0a6hd6a.com\n{typed}.com\np\u{ab7a}ypal.com\n"
+  stdout = """
+    {mark}: 1 name
+      xn--l3cjz0e0a6hd6a.com (line 1): the mark itself
+
+    PayPal: 1 name
+      p\u{ab7a}ypal.com (line 3): 1 slip
+        paypal -> p\u{13aa}ypal: replace "a" with "\u{13aa}" (U+13AA) at position 2
+
+    Checked 2 names, and 2 matched.
+    INCOMPLETE: 1 line couldn't be checked.
+
+    """
+  with_tool(() => {
+    expect run_on("{mark}\nPayPal\n", disputed, "a \u{ab7a}\n")
+      == incomplete(stdout, [(2, about_form("0E33"))])
+  })
+}
+
+test "www.co.uk and an xn-- name in plain ASCII are refused, but www.com isn't" with scenarios {
+  stdout = """
+    Acme: 1 name
+      acrne.com (line 4): 1 slip
+        acme -> acrne: replace "m" with "rn" at position 3
+
+    WWW: 1 name
+      www.com (line 3): the mark itself
+
+    Checked 2 names, and 2 matched.
+    INCOMPLETE: 2 lines couldn't be checked.
+
+    """
+  unchecked = [(1, about_www), (2, "what follows xn-- isn't a valid international name")]
+  with_tool(() => {
+    expect run_on("Acme\nWWW\n", "www.co.uk\nxn--acme-.com\nwww.com\nacrne.com", "m rn\n")
       == incomplete(stdout, unchecked)
   })
 }
