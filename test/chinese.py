@@ -1,8 +1,8 @@
 #!/usr/bin/env python3
 """Runs the built program on marks and a table that use thousands of letters. It takes a second."""
-import os
 import random
-import subprocess
+
+from harness import report_of, save
 
 random.seed(1)
 letters = [chr(0x4E00 + number) for number in range(6000)]
@@ -19,12 +19,8 @@ marks = [any_word(random.randint(2, 5)) for _ in range(20_000)]
 near = [mark[:-1] + random.choice(groups[letters.index(mark[-1]) // 3]) for mark in marks[:100]]
 others = [any_word(random.randint(2, 4)) for _ in range(50_000)]
 
-for path, lines in [("marks", marks), ("table", map(" ".join, groups)), ("names", near + others)]:
-    with open(path, "w", encoding="utf-8") as file:
-        file.write("\n".join(lines))
-
-command = [os.environ["PROGRAM"], "--marks", "marks", "--table", "table", "names"]
-report = subprocess.check_output(command, encoding="utf-8", timeout=30)
+save(marks=marks, table=map(" ".join, groups), names=near + others)
+report = report_of("names", timeout=30)
 assert "\nChecked 50,100 names" in report, report[-100:]
 for at, name in enumerate(near):
     assert f"  {name} (line {at + 1}): " in report, name

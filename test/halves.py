@@ -8,6 +8,8 @@ import random
 import resource
 import subprocess
 
+from harness import report_of, save
+
 random.seed(1)
 letters = [chr(0x4E00 + number) for number in range(6000)]
 odds = list(itertools.accumulate(1 / (number + 10) for number in range(6000)))
@@ -27,10 +29,7 @@ names = [any_word() + ".cn" for _ in range(1_000_000)]
 table = [" ".join(letters[at::2000]) for at in range(2000)]
 halves = random.sample([left + right for left in letters[:400] for right in letters[:400]], 2000)
 table += [f"{whole} {pair}" for whole, pair in zip(random.sample(letters, 2000), halves)]
-
-for path, lines in [("marks", marks), ("table", table), ("names", names)]:
-    with open(path, "w", encoding="utf-8") as file:
-        file.write("\n".join(lines))
+save(marks=marks, table=table, names=names)
 
 program = os.path.abspath("optimized")
 source = os.path.join(os.path.dirname(__file__), "../src/main.stet")
@@ -38,9 +37,9 @@ subprocess.check_call(["stet", "build", source, "-o", program])
 
 # Unlike the time on the clock, this doesn't depend on the cores, or on what else is running.
 before = processor_seconds()
-report = subprocess.check_output([program, "--marks", "marks", "--table", "table", "names"])
+report = report_of("names", program=program)
 seconds = processor_seconds() - before
 
-assert report.endswith(b"\nChecked 1,000,000 names, and 34,980 matched.\n"), report[-100:]
-assert hashlib.sha256(report).hexdigest().startswith("755b1e969a980b9469beaf94f52ec3b5")
+assert report.endswith("\nChecked 1,000,000 names, and 34,980 matched.\n"), report[-100:]
+assert hashlib.sha256(report.encode()).hexdigest().startswith("755b1e969a980b9469beaf94f52ec3b5")
 assert seconds < 4 * 10, f"it took {seconds:.0f} s of processor time"

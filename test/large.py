@@ -1,10 +1,10 @@
 #!/usr/bin/env python3
 """Runs the built program on a list that takes several sections, and checks its report as a reader
 would: by making each slip that it describes. A plain search says which matches there should be."""
-import os
 import random
 import re
-import subprocess
+
+from harness import report_of, run, save
 
 NAME_COUNT = 2_000_000
 GROUPS = [["m", "rn"], ["l", "1", "i"], ["o", "0", "о"], ["a", "а"], ["e", "é"]]
@@ -115,11 +115,6 @@ def as_registered(label):
     return label + random.choice([".com", ".co.uk", ".com.", ".COM.AU."])
 
 
-def save(path, lines):
-    with open(path, "w", encoding="utf-8") as file:
-        file.write("\n".join(lines))
-
-
 random.seed(1)
 sizes = [random.randint(3, 9) for _ in range(200)] + [15, 31, 63]
 marks = sorted({"".join(random.choices("mrnlioaes", k=size)) for size in sizes})
@@ -132,11 +127,8 @@ for at in range(0, NAME_COUNT, 40):
     labels[at + 1] = labels[at][:-1] + "s"  # This is usually just out of reach.
 names = [as_registered(label) for label in labels]
 
-save("marks", marks)
-save("table", (" ".join(group) for group in GROUPS))
-save("names", names)
-command = [os.environ["PROGRAM"], "--marks", "marks", "--table", "table", "names"]
-*groups, totals = subprocess.check_output(command, encoding="utf-8").split("\n\n")
+save(marks=marks, table=map(" ".join, GROUPS), names=names)
+*groups, totals = report_of("names").split("\n\n")
 
 expected = [
     (mark, at + 1, names[at], closest[label][0], label)
@@ -154,12 +146,12 @@ bad_lines = range(10, NAME_COUNT, 400)
 for number in bad_lines:
     label = random.choice([labels[number - 1], random.choice(marks), "xn--bcher-kva"])
     names[number - 1] = label + random.choice(BAD_ENDINGS)
-save("names", names)
+save(names=names)
 for path, piped in [("names", None), ("-", "\n".join(names))]:
-    run = subprocess.run(command[:-1] + [path], input=piped, capture_output=True, encoding="utf-8")
-    assert run.returncode == 1 and run.stdout.split("\n\n")[:-1] == groups, path
-    assert re.findall(r"line (\d+):", run.stderr) == [str(number) for number in bad_lines], path
-    assert f"\nChecked {NAME_COUNT - len(bad_lines):,} names," in run.stdout, path
+    done = run(path, piped=piped)
+    assert done.returncode == 1 and done.stdout.split("\n\n")[:-1] == groups, path
+    assert re.findall(r"line (\d+):", done.stderr) == [str(number) for number in bad_lines], path
+    assert f"\nChecked {NAME_COUNT - len(bad_lines):,} names," in done.stdout, path
 
 # With --inside, each entry is where the plain search puts it, and the whole ones are as they were.
 words = random.sample(near, 3000) + marks + ["my", "login", "24", "é", "-"] * 300
@@ -177,11 +169,10 @@ for at, label in enumerate(labels):
 expected.sort(key=lambda entry: (entry[0], len(entry), entry[3], entry[1]))
 matched = len({entry[1] for entry in expected})
 
-save("names", names)
-*without, _ = subprocess.check_output(command, encoding="utf-8").split("\n\n")
+save(names=names)
+*without, _ = report_of("names").split("\n\n")
 for path, piped in [("names", None), ("-", "\n".join(names))]:
-    run = subprocess.check_output(command[:-1] + ["--inside", path], input=piped, encoding="utf-8")
-    *groups, totals = run.split("\n\n")
+    *groups, totals = report_of("--inside", path, piped=piped).split("\n\n")
     assert list(read_report(groups)) == expected, path
     assert totals == f"Checked {len(names):,} names, and {matched:,} matched.\n", totals
     for old, new in zip(without, groups, strict=True):

@@ -1,9 +1,9 @@
 #!/usr/bin/env python3
 """Runs the built program with --inside on a million names of up to 63 letters and 20,000 marks."""
-import os
 import random
 import string
-import subprocess
+
+from harness import report_of, save
 
 random.seed(1)
 letters = "".join(random.choices(string.ascii_lowercase + "-", k=1_000_000))
@@ -20,12 +20,8 @@ hidden = {50 * at + 1: mark for at, mark in enumerate(marks)}
 for number, mark in hidden.items():
     labels[number - 1] = any_word(3, 20) + mark[1] + mark[0] + mark[2:] + any_word(3, 20)
 
-for path, lines in [("marks", marks), ("table", ["l 1 i", "o 0", "m rn"]), ("names", labels)]:
-    with open(path, "w", encoding="utf-8") as file:
-        file.write("\n".join(lines))
-
-command = [os.environ["PROGRAM"], "--marks", "marks", "--table", "table", "--inside", "names"]
-*groups, totals = subprocess.check_output(command, encoding="utf-8", timeout=45).split("\n\n")
+save(marks=marks, table=["l 1 i", "o 0", "m rn"], names=labels)
+*groups, totals = report_of("--inside", "names", timeout=45).split("\n\n")
 assert totals.startswith("Checked 1,000,000 names"), totals
 by_mark = {group.partition(":")[0]: group for group in groups}
 for number, mark in hidden.items():
