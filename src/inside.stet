@@ -103,7 +103,7 @@ fn Searcher.inside(self, suspects: Suspects, number: u32) -> List<Evidence> {
     outline_of_piece(@scanner.alphabet, disputed.label, prospects[at].piece)
   }
 
-  found = @gather_pieces(pieces, prospects)
+  found = @gather(pieces, :every_mark(prospects))
   best = best_hits(found, prospects)
   prove every at, hit in best { @is_true(hit, at, disputed.label) }
   prove if @has_rows(suspects, number) { @has_hits(best, disputed.label) } by {
@@ -157,25 +157,4 @@ fn best_hits(found: [Evidence], prospects: [Prospect]) -> Map<u32, Hit> {
   }
 
   best
-}
-
-// Unlike a name, a piece that's near one mark still goes on to the second round, for the others.
-fn Searcher.gather_pieces(self, parts: Suspects, prospects: [Prospect]) -> List<Evidence> {
-  from self, parts
-  claim every one in result { @is_about(one, parts) }
-  claim @has_prospects(result, parts, prospects)
-
-  var found = List<Evidence>()
-  own_keys = @own_keys(parts)
-  left = own_keys.filter(own => prospects[own.owner].max_slips == max_slips)
-  spec own = own_keys
-  @run_round(:near, own_keys, parts, edit found)
-  proof finds_near(self, parts, own, found)
-
-  spec near = found
-  far_keys = @far_keys(left, parts)
-  spec far = far_keys
-  @run_round(:far, far_keys, parts, edit found)
-  proof finds_prospects(self, parts, prospects, own, far, near, found)
-  found
 }

@@ -50,7 +50,7 @@ spec fn Suspects.label(self, number: Int) -> [Char] {
   @letters.slice(entry.start, entry.start + entry.size) else []
 }
 
-// Two slips take many more lookups, so they're a second round, for names that fewer don't explain.
+// Two slips take many more lookups, so they're a second round, for just the suspects that need it.
 table Round | max_slips: Int {
   near      | 1
   far       | 2
@@ -180,7 +180,7 @@ fn Searcher.closest(self, suspects: Suspects) -> Closest {
     }
   }
 
-  found = @gather(suspects)
+  found = @gather(suspects, :closest_marks)
   spec gathered = found
   chosen = Closest(found, suspects.entries.size)
   proof keeps_closest(self, suspects, gathered, chosen.kept)
@@ -222,9 +222,42 @@ spec fn has_evidence(found: [Evidence], name: Int, mark: Int, slip_count: Int) -
   }
 }
 
-// Returns evidence about each of the suspects, which includes all of its closest marks.
-fn Searcher.gather(self, suspects: Suspects) -> List<Evidence> {
-  claim @is_gathered(result, suspects)
+// A whole name only needs its closest marks. A piece needs every mark that reaches it in the slips
+// that its prospect may take.
+type Goal = closest_marks | every_mark(prospects: [Prospect])
+
+// Returns the keys that go on to the second round, given what the first one found.
+fn Goal.left_for_far_round(
+  self,
+  take keys: List<Keyed>,
+  found: [Evidence],
+  suspect_count: Size,
+) -> List<Keyed> {
+  claim result == match self {
+    :closest_marks => keys.filter(own => not evidence.is_about(found, own.owner))
+    :every_mark(prospects) => keys.filter(own => prospects.get(own.owner)?.max_slips == max_slips)
+  }
+
+  match self {
+    :closest_marks => {
+      fewest = evidence.fewest_slips(found, suspect_count)
+      keys.retain(own => fewest[own.owner] == evidence.unexplained)
+    }
+    // Unlike a name, a piece that's near one mark still goes on, for the others.
+    :every_mark(prospects) => keys.retain(own => prospects[own.owner].max_slips == max_slips)
+  }
+
+  keys
+}
+
+// Returns evidence about each of the suspects, which includes all that the goal asks for.
+fn Searcher.gather(self, suspects: Suspects, goal: Goal) -> List<Evidence> {
+  from self, suspects
+  claim every one in result { @is_about(one, suspects) }
+  claim match goal {
+    :closest_marks => @is_gathered(result, suspects)
+    :every_mark(prospects) => @has_prospects(result, suspects, prospects)
+  }
 
   var found = List<Evidence>()
   own_keys = @own_keys(suspects)
@@ -233,11 +266,16 @@ fn Searcher.gather(self, suspects: Suspects) -> List<Evidence> {
   proof finds_near(self, suspects, own, found)
 
   spec near = found
-  left = unexplained(own_keys, found, suspects.entries.size)
+  left = goal.left_for_far_round(own_keys, found, suspects.entries.size)
   far_keys = @far_keys(left, suspects)
   spec far = far_keys
   @run_round(:far, far_keys, suspects, edit found)
-  proof finds_all(self, suspects, own, left, far, near, found)
+  proof if goal is :every_mark(prospects) {
+    finds_prospects(self, suspects, prospects, own, far, near, found)
+  } else {
+    finds_all(self, suspects, own, left, far, near, found)
+  }
+
   found
 }
 
@@ -265,15 +303,6 @@ fn Searcher.far_keys(self, own_keys: [Keyed], suspects: Suspects) -> List<Keyed>
     @bags.add_two_slip_keys(suspects.entries[own.owner].skeleton, own, edit keys)
   }
 
-  keys
-}
-
-// Returns the keys of the names that go on to the second round.
-fn unexplained(take keys: List<Keyed>, found: [Evidence], name_count: Size) -> List<Keyed> {
-  claim result == keys.filter(own => not evidence.is_about(found, own.owner))
-
-  fewest = evidence.fewest_slips(found, name_count)
-  keys.retain(own => fewest[own.owner] == evidence.unexplained)
   keys
 }
 
