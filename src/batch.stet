@@ -26,7 +26,7 @@ pub inline fn Entry.label(self, letters: [Char]) -> [Char] {
 }
 
 // Returns a piece of the name, as if it were a name of its own.
-pub simd fn Entry.part(self, piece: Piece) -> Entry {
+pub simd fn Entry.for_piece(self, piece: Piece) -> Entry {
   from self
   claim result.start == @start + piece.start
     and result.size == piece.size()

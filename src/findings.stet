@@ -10,12 +10,12 @@ import ./rows { max_width }
 import ./slips { Route, Slip, max_slips }
 import ./spellings { utf8 }
 
-// The report is written in chapters, each of which is about a run of marks.
-pub const chapter_count = 256
+// The report is written in up to this many chapters, each of which is about a run of marks.
+pub const max_chapters = 256
 
 pub type ChapterSize = u32 where it > 0
 
-pub fn marks_per_chapter(mark_count: Size) -> Size { mark_count / chapter_count + 1 }
+pub fn marks_per_chapter(mark_count: Size) -> Size { mark_count / max_chapters + 1 }
 
 pub data Tally { lines: Int = 0, checked: Int = 0, matched: Int = 0, unchecked: Int = 0 }
 
@@ -77,8 +77,8 @@ pub type Findings {
   pub readonly tally: Tally,
 }
   claim if @tally.matched <= 0 { @matches.is_empty() }
-  claim @chapter_starts.size == chapter_count + 1
-  claim every chapter in 0..chapter_count {
+  claim @chapter_starts.size == max_chapters + 1
+  claim every chapter in 0..max_chapters {
     is_between(
       @packed,
       @chapter_starts[chapter],
@@ -88,11 +88,11 @@ pub type Findings {
   }
 
 pub spec fn Collector.suits(self, inquiry: Inquiry) -> Bool {
-  inquiry.covers(@matches) and @chapter_size == inquiry.marks.size / chapter_count + 1
+  inquiry.covers(@matches) and @chapter_size == inquiry.marks.size / max_chapters + 1
 }
 
 pub spec fn Findings.suits(self, inquiry: Inquiry) -> Bool {
-  inquiry.covers(@matches) and @chapter_size == inquiry.marks.size / chapter_count + 1
+  inquiry.covers(@matches) and @chapter_size == inquiry.marks.size / max_chapters + 1
 }
 
 pub spec fn in_chapter(
@@ -151,9 +151,9 @@ pub fn Collector.finish(take self) -> Findings {
   claim result.unchecked == @unchecked and result.tally == @tally
 
   var packed = List<u8>(), chapter_starts: List<Size> = [0]
-  order = grouping.positions(@chapters, chapter_count)
+  order = grouping.positions(@chapters, max_chapters)
   packed.reserve_exact(@packed.size)
-  for chapter in 0..chapter_count {
+  for chapter in 0..max_chapters {
     invariant chapter_starts.size == chapter + 1 and chapter_starts[chapter] == packed.size
     invariant every done in 0..chapter {
       is_between(
@@ -198,7 +198,7 @@ pub fn Findings.prefetch(self, chapter: Size) {
 // Adds the chapter's matches to `out`, in the order that they were found.
 pub fn Findings.unpack(self, chapter: Size, lines_before: Int, edit out: List<Match>) {
   from self
-  require chapter < chapter_count
+  require chapter < max_chapters
   spec wanted = in_chapter(@matches, chapter, @chapter_size)
   claim out.size == (old out).size + wanted.size and out[..(old out).size] == old out
   claim every at, one in wanted { @gives(out[(old out).size + at], one, lines_before) }

@@ -94,8 +94,8 @@ fn Searcher.inside(self, suspects: Suspects, number: u32) -> List<Evidence> {
   entry = suspects.entries[number]
   disputed = suspects.disputed(number)
   prospects = @sieve.prospects(disputed.label, entry.skeleton, @scanner.filter)
-  parts = prospects.map(prospect => entry.part(prospect.piece))
-  pieces = Suspects { entries: parts, letters: suspects.letters }
+  entries = prospects.map(prospect => entry.for_piece(prospect.piece))
+  pieces = Suspects { entries, letters: suspects.letters }
   prove are_pieces(pieces, prospects, disputed.label)
   prove every at in 0..prospects.size {
     if @has_rows(suspects, number) { @is_ready(pieces, at) }

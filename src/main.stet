@@ -117,7 +117,7 @@ fn search_file(file: io.File, at_start: io.Stat, searcher: Searcher) -> List<Fin
     Progress { file_name: file.name },
     section => {
       var collector = searcher.collector()
-      section.each_piece(file, batch_bytes, text => {
+      section.each_batch(file, batch_bytes, text => {
         invariant collector.suits(searcher.inquiry)
 
         searcher.search(text, edit collector)

@@ -19,7 +19,8 @@ inline fn rank(is_inside: Bool, slip_count: Size) -> Size {
   if is_inside { max_slips + 1 + slip_count } else { slip_count }
 }
 
-data Section { lines_before: Int, findings: Findings }
+// What was found in one section, and how many lines of the list come before that.
+data SectionFindings { lines_before: Int, findings: Findings }
 
 // A change as it's made in UTF-8. `action` is what the report calls it.
 type Edit = swap | drop | double | replace(Replacement)
@@ -40,7 +41,7 @@ inline fn Edit.span(self) -> Span {
 pub type Report {
   marks: List<Name>,
   edits: List<Edit>,
-  sections: List<Section> = [],
+  sections: List<SectionFindings> = [],
   pub readonly tally: Tally = Tally {},
   pub readonly inquiry: ProofOnly<Inquiry>,
 }
@@ -63,7 +64,7 @@ spec fn numbered(matches: [Evidence], lines_before: Int) -> List<Listing> {
 
 pub spec fn Report.listings(self) -> List<Listing> { listings_in(@sections) }
 
-spec fn listings_in(sections: [Section]) -> List<Listing> {
+spec fn listings_in(sections: [SectionFindings]) -> List<Listing> {
   sections.flat_map(section => numbered(section.findings.matches, section.lines_before))
 }
 
@@ -81,7 +82,7 @@ pub fn Report.new(take marks: List<Name>, changes: Changes, take found: List<Fin
     lines_before = report.tally.lines
     report.tally.add(section.tally)
     if section.tally.matched > 0 {
-      report.sections.push(Section { lines_before, findings: section })
+      report.sections.push(SectionFindings { lines_before, findings: section })
     }
   }
 
@@ -160,7 +161,7 @@ pub fn Report.chapter(self, number: Size) -> List<u8> {
   page.text
 }
 
-pub spec fn Report.chapter_size(self) -> Int { @inquiry.marks.size / findings.chapter_count + 1 }
+pub spec fn Report.chapter_size(self) -> Int { @inquiry.marks.size / findings.max_chapters + 1 }
 
 // Returns a chapter's matches, in the order of the sections.
 fn Report.unpack(self, number: Size) -> List<Match> {

@@ -14,15 +14,15 @@ pub fn of_file(file_size: Size, section_bytes: Size) -> List<Section> {
   })
 }
 
-// Passes on the section in pieces of about `piece_bytes`, each of which ends where a line does.
-pub fn Section.each_piece(self, file: io.File, piece_bytes: Size, visit: fn([u8])) {
-  var buffer = List.filled(piece_bytes, u8(0)), at = @first_line(file), reach = overhang
+// Passes on the section in batches of about `batch_bytes`, each of which ends where a line does.
+pub fn Section.each_batch(self, file: io.File, batch_bytes: Size, visit: fn([u8])) {
+  var buffer = List.filled(batch_bytes, u8(0)), at = @first_line(file), reach = overhang
   while at < @end {
     size = min(min(@end + reach, @file_size) - at, buffer.size)
     read_exactly(file, at, edit buffer[..size])
-    if @whole_lines(buffer[..size], at) is some(piece) {
-      visit(piece)
-      at += piece.size
+    if @whole_lines(buffer[..size], at) is some(batch) {
+      visit(batch)
+      at += batch.size
     } else {
       buffer.grow_to(2 * size, 0)
       reach = buffer.size

@@ -1,10 +1,10 @@
 // Why the search of a name's pieces finds every mark that's inside it, and no other.
 part of search
 
-// True if each of the parts has the letters of its prospect.
-spec fn are_pieces(parts: Suspects, prospects: [Prospect], name: [Char]) -> Bool {
-  parts.entries.size == prospects.size and every number, prospect in prospects {
-    prospect.is_in(name) and parts.label(number) == prospect.piece.letters(name)
+// True if each of the pieces has the letters of its prospect.
+spec fn are_pieces(pieces: Suspects, prospects: [Prospect], name: [Char]) -> Bool {
+  pieces.entries.size == prospects.size and every number, prospect in prospects {
+    prospect.is_in(name) and pieces.label(number) == prospect.piece.letters(name)
   }
 }
 
@@ -38,13 +38,13 @@ spec fn is_weighed(one: Evidence, prospects: [Prospect], best: Map<u32, Hit>) ->
 spec fn Searcher.has_prospects(
   self,
   found: [Evidence],
-  parts: Suspects,
+  pieces: Suspects,
   prospects: [Prospect],
 ) -> Bool {
   every number, prospect in prospects {
     every mark in 0..@inquiry.marks.size {
-      slip_count = @distance(mark, parts.label(number))
-      if @is_ready(parts, number) and slip_count <= prospect.max_slips <= max_slips {
+      slip_count = @distance(mark, pieces.label(number))
+      if @is_ready(pieces, number) and slip_count <= prospect.max_slips <= max_slips {
         has_evidence(found, number, mark, slip_count)
       }
     }
@@ -53,34 +53,35 @@ spec fn Searcher.has_prospects(
 
 proof fn finds_prospects(
   searcher: Searcher,
-  parts: Suspects,
+  pieces: Suspects,
   prospects: [Prospect],
   own_keys: [Keyed],
   far_keys: [Keyed],
   near: [Evidence],
   found: [Evidence],
 ) {
-  require searcher.are_own_keys(own_keys, parts, parts.entries.size), searcher.has_near(near, parts)
-  require searcher.adds_to(near, found, parts, :far)
+  require searcher.are_own_keys(own_keys, pieces, pieces.entries.size),
+    searcher.has_near(near, pieces)
+  require searcher.adds_to(near, found, pieces, :far)
   require every own in own_keys {
     if prospects.get(own.owner)?.max_slips == max_slips {
-      searcher.has_far_keys(far_keys, own, parts)
+      searcher.has_far_keys(far_keys, own, pieces)
     }
   }
 
-  require every one in far_keys { searcher.has_followed(one, parts, :far, found) }
-  claim searcher.has_prospects(found, parts, prospects)
+  require every one in far_keys { searcher.has_followed(one, pieces, :far, found) }
+  claim searcher.has_prospects(found, pieces, prospects)
 
   prove every own in own_keys {
     every mark in 0..searcher.inquiry.marks.size {
-      if searcher.is_own_key(own, parts)
+      if searcher.is_own_key(own, pieces)
           and prospects.get(own.owner)?.max_slips == max_slips
-          and searcher.distance(mark, parts.label(own.owner)) == 2 {
+          and searcher.distance(mark, pieces.label(own.owner)) == 2 {
         has_evidence(found, own.owner, mark, 2)
       }
     }
   } by {
-    finds_far(searcher, parts, own, far_keys, found, mark)
+    finds_far(searcher, pieces, own, far_keys, found, mark)
   }
 }
 
@@ -156,7 +157,7 @@ proof fn finds_hits(
   name: List<Char>,
   skeleton: [u8],
   prospects: [Prospect],
-  parts: Suspects,
+  pieces: Suspects,
   found: [Evidence],
   best: Map<u32, Hit>,
 ) {
@@ -165,8 +166,8 @@ proof fn finds_hits(
     if searcher.sieve.is_due(one, name, skeleton, searcher.scanner.filter) { prospects.has(one) }
   }
 
-  require are_pieces(parts, prospects, name), searcher.has_prospects(found, parts, prospects)
-  require every number in 0..prospects.size { searcher.is_ready(parts, number) }
+  require are_pieces(pieces, prospects, name), searcher.has_prospects(found, pieces, prospects)
+  require every number in 0..prospects.size { searcher.is_ready(pieces, number) }
   require every one in found { is_weighed(one, prospects, best) }
   claim searcher.has_hits(best, name)
 
