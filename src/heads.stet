@@ -66,6 +66,7 @@ pub spec fn is_near_head(head: u64, mark: [Char], rules: [Lookalike]) -> Bool {
 // The head ends at its first zero byte, whatever follows that.
 inline fn trimmed(head: u64) -> u64 { head & (((head -% low_bits) & ~head & high_bits) -% 1) }
 
+// A word's first class is the lowest byte of its head, so that class alone gives the same answer.
 inline fn initial_of(head: u64) -> Int { Int(head % initial_count) }
 
 pub inline fn HeadFilter.spot(self, head: u64) -> Spot {
@@ -155,11 +156,11 @@ fn region_bounds(seeds: [Seed]) -> List<Int> {
   bounds
 }
 
-// The start of a mark's skeleton. `firsts` has a bit for each initial that a word near it has.
+// The start of a mark's skeleton. `initials` has a bit for each initial that a word near it has.
 data Seed {
   row: [u8; row_width],
   size: Size,
-  firsts: u64 = 0,
+  initials: u64 = 0,
   slips_at_start: Int,
   slips_later: Int,
   mark: ProofOnly<List<Char>>,
@@ -167,12 +168,12 @@ data Seed {
 
 // Adds about how many heads the mark gives each initial.
 fn Seed.add_estimates(self, edit counts: [Int; initial_count]) {
-  counts[@row[0] % initial_count] += @slips_later * @slips_later / 2
+  counts[initial_of(@row[0])] += @slips_later * @slips_later / 2
 
   // A swap or a drop brings the second letter to the front.
-  counts[@row[1] % initial_count] += 2 * @slips_later
-  share = (@slips_at_start - 2) * (@slips_at_start + @slips_later) / @firsts.count_ones()
-  var left = @firsts
+  counts[initial_of(@row[1])] += 2 * @slips_later
+  share = (@slips_at_start - 2) * (@slips_at_start + @slips_later) / @initials.count_ones()
+  var left = @initials
   while left != 0 {
     counts[masks.first_set_bit(left)] += share
     left = masks.clear_first_set_bit(left)
@@ -248,17 +249,17 @@ simd fn Shuffler.seed(self, mark: [u8]) -> Seed {
     mark: proof_only(as_word(mark)),
   }
 
-  var firsts: u64 = 0
+  var initials: u64 = 0
   heads.reserve(128)
   @add_heads(seed, no_letter, edit heads)
   for at, head in heads {
-    invariant every done in 0..at { has_bit(firsts, initial_of(heads[done])) }
+    invariant every done in 0..at { has_bit(initials, initial_of(heads[done])) }
 
-    firsts |= u64(1) << initial_of(head)
+    initials |= u64(1) << initial_of(head)
   }
 
   proof if is_outline(seed.mark) { has_near_heads(self, seed, no_letter, heads) }
-  Seed { ..seed, firsts }
+  Seed { ..seed, initials }
 }
 
 simd fn Shuffler.fill(self, seeds: [Seed], initial: u8, edit region: [u64]) {
@@ -276,7 +277,7 @@ simd fn Shuffler.fill(self, seeds: [Seed], initial: u8, edit region: [u64]) {
       }
     }
 
-    if ((seed.firsts >> initial) & 1) != 0 {
+    if ((seed.initials >> initial) & 1) != 0 {
       @add_heads(seed, initial, edit heads)
       proof if seed.is_sound(@rules) { has_near_heads(self, seed, initial, heads) }
     }
@@ -329,7 +330,7 @@ simd fn Shuffler.add_heads(self, seed: Seed, initial: u8, edit heads: List<u64>)
   heads.push(seed.row.load_le64(0))
 
   // A first slip just beyond the head counts too, since a second can bring its letters in.
-  reach = if seed.row[0] % initial_count == initial { head_size + 1 } else { 2 }
+  reach = if initial_of(seed.row[0]) == initial { head_size + 1 } else { 2 }
   for at in 0..min(seed.size, reach) {
     invariant every step: Step {
       if seed.is_for(step.word) and follows_a_rule(step, @rules) and step.at < at {
@@ -388,7 +389,7 @@ inline fn Shuffler.add_first_slip(
 
   if not choice.suits(seed.row[at + 1]) { return }
   word = choice.pattern.apply(seed.row, at)
-  reach = if word[0] % initial_count == initial { head_size } else { 1 }
+  reach = if initial_of(word[0]) == initial { head_size } else { 1 }
   end = min(seed.size + choice.growth, reach)
   heads.push(word.load_le64(0))
   @add_second_slips(word, at, end, edit heads)

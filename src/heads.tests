@@ -28,7 +28,7 @@ test "the shuffles make the head of every word within two slips" (_seed: u16) {
   var made = Set<u64>()
   for initial in 0..initial_count {
     var heads = List<u64>()
-    if ((seed.firsts >> initial) & 1) != 0 { shuffler.add_heads(seed, u8(initial), edit heads) }
+    if ((seed.initials >> initial) & 1) != 0 { shuffler.add_heads(seed, u8(initial), edit heads) }
     made.extend(heads.filter(head => initial_of(head) == initial).map(head => trimmed(head)))
   }
 

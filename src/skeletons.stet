@@ -199,21 +199,28 @@ pub fn Alphabet.skeleton(self, word: [Char]) -> List<u8> {
 // row, so classes share its lanes, and a few more places are found than have a shape.
 pub type ShapeFinder { openers: [u8; max_width], closers: [u8; max_width] }
 
+// Bit 0 is for the shapes of one letter. Any letter may follow those, so every closer has it.
+const single_bit: u8 = 1
+
+// Shapes of two letters share out a byte's other seven bits, by their second class. Seven has no
+// factor in common with a row's width, so the classes that share a lane get different bits.
+const pair_bit_count = 7
+
 // Each shape is one or two letters, whose codes are classes.
 pub fn ShapeFinder.new(shapes: [List<Char>]) -> ShapeFinder {
   claim every shape in shapes { result.knows(shape) }
 
-  var openers = [u8(0); max_width], closers = [u8(1); max_width]
+  var openers = [u8(0); max_width], closers = [single_bit; max_width]
   for at, shape in shapes {
     invariant every closer in closers { has_bit(closer, 0) }
     invariant every done in 0..at { is_marked(shapes[done], openers, closers) }
 
     if shape is [first, second] {
-      bit = u8(2) << (Int(second) % 7)
+      bit = u8(2) << (Int(second) % pair_bit_count)
       openers[Int(first) % max_width] |= bit
       closers[Int(second) % max_width] |= bit
     } else {
-      openers[Int(shape[0]) % max_width] |= 1
+      openers[Int(shape[0]) % max_width] |= single_bit
     }
   }
 
@@ -221,7 +228,7 @@ pub fn ShapeFinder.new(shapes: [List<Char>]) -> ShapeFinder {
 }
 
 spec fn is_marked(shape: [Char], openers: [u8], closers: [u8]) -> Bool {
-  bit = if shape is [_, second] { 1 + Int(second) % 7 } else { 0 }
+  bit = if shape is [_, second] { 1 + Int(second) % pair_bit_count } else { 0 }
   shape.size > 0
     and openers.get(Int(shape[0]) % max_width) is some(opener)
     and has_bit(opener, bit)

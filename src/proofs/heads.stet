@@ -131,7 +131,7 @@ spec fn is_spot(slot: u64, bits: u64, head: u64, initial: u8, size: Int) -> Bool
 
 spec fn Seed.is_sound(self, rules: [Lookalike]) -> Bool {
   @mark.size <= names.max_letters and @is_for(@mark) and every head: u64 {
-    if is_near_head(head, @mark, rules) { has_bit(@firsts, initial_of(head)) }
+    if is_near_head(head, @mark, rules) { has_bit(@initials, initial_of(head)) }
   }
 }
 
