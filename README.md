@@ -1,12 +1,21 @@
 # Lookalike Name Evidence
 
-A command that explains which disputed domain names are a protected name with letters swapped,
-dropped, doubled or replaced by lookalikes, up to two slips deep.
+This command is for the staff of a domain disputes panel. A panel receives long lists of registered
+domain names, and needs to know which of them imitate a trademark, and how. The command finds each
+name that's a mark with up to two typing slips, and spells out those slips, so that anyone can check
+the evidence by hand.
+
+A *slip* swaps two neighboring letters, drops a letter, doubles one, or replaces one with a
+lookalike, such as `1` for `l` or `rn` for `m`. The staff supply three files: the marks, the
+disputed names, and a table of the characters that look alike.
+
+## Running it
+From the top of the project, these commands build the program and run it on the files in example/.
 
     stet build -o tmp/lookalike
     tmp/lookalike --marks example/marks.txt --table example/table.txt example/names.txt
 
-prints
+The report goes to standard output, and groups the names by mark.
 
     PayPal: 3 names
       paypal.shop (line 1): the mark itself
@@ -30,21 +39,33 @@ prints
 
     Checked 7 names, and 6 matched.
 
-Each of these is listed under its closest mark, or under all of them if there's a tie. A position
-counts letters from 1, in the word to the left of the arrow.
+A name that matches is listed under its closest mark, or under all of them if there's a tie. The
+mark itself, under any ending that's allowed, is a match with no slips. A position counts letters
+from 1, in the word to the left of the arrow.
 
 Two slips that are worded the same, apart from their positions, are given as one step. Both
-positions then count in the mark. So the name `micr0s0ft.com` gets
+positions then count in the mark. For example, the name `micr0s0ft.com` gets this entry.
 
       micr0s0ft.com (line 1): 2 slips
         microsoft -> micr0s0ft: replace "o" with "0" at positions 5 and 7
 
-They stay two steps if the second works on a letter that the first moved, doubled or put in, since
-it then has no place of its own in the mark:
+They stay two steps if the second works on a letter that the first moved, doubled or put in, as in
+this entry.
 
       visssa.com (line 1): 2 slips
         visa -> vissa: double "s" at position 3
         vissa -> visssa: double "s" at position 3
+
+`--marks` and `--table` each have to be given exactly once, so to use several files, join them. If
+the file of names is left out, or is `-`, the names come from standard input. The exit code says how
+the run went.
+
+| Exit code | Meaning |
+|-|-|
+| 0 | Every name was checked, whether or not any matched. |
+| 1 | Some lines were refused. Standard error lists them, and the report says it's incomplete. |
+| 2 | An option, a mark or the table is wrong, there are no marks, or a file can't be read or changes meanwhile. There's no report. |
+| 3 | The report couldn't be written. |
 
 ## Marks inside longer names
 With `--inside`, each name that matches no mark as a whole is also searched for pieces.
@@ -52,7 +73,7 @@ With `--inside`, each name that matches no mark as a whole is also searched for 
     printf 'securepaypa1.com\nmicros0ft-visa.com\n' |
       tmp/lookalike --marks example/marks.txt --table example/table.txt --inside
 
-prints
+In the report, the entry for a piece ends with a step that adds the rest of the name.
 
     PayPal: 1 name
       securepaypa1.com (line 1): contains the mark with 1 slip
@@ -88,62 +109,72 @@ it turns into a piece in no more than this many slips:
 Such a name is listed under every mark that's inside it, after that mark's whole matches. The piece
 that's shown has the fewest slips, and then is the longest, and then the leftmost.
 
-That rule has limits. It knows nothing of words, so `pineapple` holds Apple. And a mark of up to
-three letters is missed when it's run into other letters or digits, as in `ibm24`.
+## The three files
+Each file is UTF-8, and its lines end with LF or CR LF. Blank lines, comments that begin with `#`,
+spaces at either end of a line and a byte order mark at its start are ignored. A comment with any
+other line break or a byte order mark inside it is refused like a bad line, since it may be hiding
+other lines.
 
-## Input
-All three files are UTF-8. Blank lines, and lines that begin with `#`, are ignored. So is case,
-except that the Greek final `ς` is a different letter from `σ` and `Σ`.
+Case is ignored, and an accent that's typed separately is joined to its letter (NFC).
 
-- **Names:** one registered name on each line, in Unicode or in its `xn--` form. With no file, or
-  `-`, the names come from standard input.
-- **Marks:** one on each line, as it would appear in a domain name, so with no spaces or `®`. A dot
-  begins its ending, so write `JPMorgan` and not `J.P.Morgan`. There has to be at least one mark.
-- **Table:** on each line, a group that all look alike, such as `l 1 i`. An entry is one character,
-  or two that are read as one, as in `m rn`.
+### The names
+Each line has one registered name, in Unicode or in its `xn--` form. Its *ending* begins at its
+first dot, and only the letters before that are compared. Digits, hyphens, underscores and signs
+such as `·`, `・` and emoji all count as letters.
 
-The ending of a name or a mark begins at its first dot. Apart from one dot at the very end, it has
-to be one of these:
-- nothing
-- one part that isn't empty, such as `.com` or `.xn--p1ai`
-- two parts, of two or three ASCII letters and then of exactly two, such as `.co.uk` or `.COM.AU`
+A line that breaks one of these rules is listed as unchecked, and the other names are still
+searched.
 
-Anything else is refused, such as the host name `login.paypa1.com`, and so is `www.` before a name.
-A refused name is listed as unchecked, and a refused mark stops the run.
-
-No line can show for sure where its ending begins, so that rule has limits. `login.ibm.de` is still
-read as `login`, and the mark `Dr.Pepper` as `dr`, with no warning. A real name such as
-`acme.gouv.fr` is refused. To check it, shorten its ending, as in `acme.fr`.
-
-A name or a mark is also refused if it's written with a sign from pasted text:
-- `©`, `®`, `℠`, `™`, `«` or `»`
-- U+2010 to U+205E, the printers' dashes, quotes and the like
-- U+FF01 to U+FF5E, the wide forms of ASCII
-
-So is one that's written with a compatibility form before its ending. That's any character whose
-NFKD differs from its NFD, such as `ﬁ`, `ｿ`, `²` or `𝐩`, unless ignoring case makes it plain, as with
-`µ`. A refused mark can be written in plain letters, as in `Pfizer` for `Pﬁzer`, or in its `xn--`
-form.
-
-A comment or the table may have those signs and forms, and so may what an `xn--` name decodes to.
-Other signs, such as `·`, `・` and emoji, count as letters.
-
-The table is refused if it has a CR, VT, FF, U+0085, U+2028 or U+2029 between two entries of a line,
-as when it's saved with CR alone. Other spaces, such as a tab or U+3000, separate entries, and any
-at either end of a line are ignored.
-
-It's also refused if an entry holds a small letter that would be read as a different one, such as
-`ſ`, `µ` or `ϖ`. Capitals are fine, so `l I` pairs `l` with `i`. For a sign, a form, a line break or
-such a letter, the message gives the line and the character's code point.
-
-A second `--marks` or `--table` is refused, even for the same file. To use several files, join them.
-
-| Exit code | Meaning |
+| Subject | Rule |
 |-|-|
-| 0 | Every name was checked, whether or not any matched. |
-| 1 | Some lines were refused. Standard error lists them, and the report says it's incomplete. |
-| 2 | An option, a mark or the table is wrong, there are no marks, or a file can't be read or changes meanwhile. There's no report. |
-| 3 | The report couldn't be written. |
+| Length | A name has 1 to 63 letters before its ending. |
+| Ending | Apart from one dot at the very end, the ending is one of three things. It's nothing, or one part that isn't empty, such as `.com` or `.xn--p1ai`, or two or three ASCII letters and then exactly two, such as `.co.uk`. So the host name `login.paypa1.com` is refused. |
+| `www.` | A name can't have `www.` before it. Even `www.co.uk` is refused, though its ending is allowed. With one dot, as in `www.com`, the name is `www` itself. |
+| Characters | A name can't hold spaces, control or invisible characters, East Asian dots, or ASCII punctuation other than `-`, `_` and `.`. A joiner (U+200C or U+200D) is allowed after a letter beyond ASCII, and counts as a letter. |
+| Pasted signs | A name can't be written with `©`, `®`, `℠`, `™`, `«` or `»`, with the printers' dashes, quotes and the like (U+2010 to U+205E), or with wide ASCII (U+FF01 to U+FF5E). |
+| Compatibility forms | A name can't be written with a form such as `ﬁ`, `ｿ`, `²` or `𝐩` before its ending. A form is any character whose NFKD differs from its NFD, unless ignoring case makes it plain, as with `µ`. |
+| `xn--` names | Such a name has to decode to at least one letter beyond ASCII, and is compared just as it decodes. It may decode to pasted signs and compatibility forms, but not to the other characters that are refused. |
+
+### The marks
+Each line has one mark, as it would appear in a domain name, and there has to be at least one. A
+mark is read just as a name is, under every rule in the table above, but a bad mark stops the run.
+
+- Leave out spaces and signs such as `®`.
+- A dot begins the ending, so `Booking.com` is compared as `booking`. Write `JPMorgan`, and not
+  `J.P.Morgan`.
+- If a mark has a compatibility form, write it in plain letters, as in `Pfizer` for `Pﬁzer`, or in
+  its `xn--` form.
+- A mark that's repeated exactly gets one group in the report.
+
+### The table
+Each line is a group of entries that all look alike, such as `l 1 i`. Likeness doesn't carry between
+lines, so with `1 l` and `l i`, it takes two slips to turn `1` into `i`. The table may be empty, but
+a line that breaks one of these rules stops the run.
+
+| Subject | Rule |
+|-|-|
+| Lines | A line has two or more entries. Any kind of space separates them, such as a tab or U+3000. |
+| Line breaks | There can't be a CR, VT, FF, U+0085, U+2028 or U+2029 between two entries, as there is when the file is saved with CR alone. |
+| Entries | An entry is one character, or two that are read as one, as in `m rn`. |
+| Characters | An entry can't hold control or invisible characters, East Asian dots, or ASCII punctuation other than `-` and `_`. It may hold a joiner after a letter beyond ASCII. It may hold pasted signs and compatibility forms too, since an `xn--` name can decode to them. |
+| Capitals | A capital is read as its small letter, so `l I` pairs `l` with `i`. |
+| Small letters | An entry can't hold a small letter that would be read as a different one, such as `ſ`, `µ`, `ϖ` or `ᾳ`. A small Cherokee letter is accepted as the same letter as its capital, which the report quotes. A letter that NFC only respells, such as U+1F71 for `ά`, is accepted too. |
+
+The message for a sign, a form, a line break or such a small letter gives the line and the
+character's code point, whichever file it's in.
+
+## Limits
+- **An accented letter isn't its plain letter.** `nestle.com` only matches the mark `Nestlé` if the
+  table pairs `e` with `é`. Likewise, `Σ` is read as `σ`, which differs from the final `ς`, so
+  `οδος.gr` only matches `ΟΔΟΣ` if the table pairs those two.
+- **Thai `ำ` (U+0E33) is a compatibility form,** though it's common in ordinary Thai. In a name or a
+  mark it has to be written as U+0E4D U+0E32, or the name has to be given in its `xn--` form.
+- **No line can show for sure where its ending begins.** `login.ibm.de` is read as `login`, and the
+  mark `Dr.Pepper` as `dr`, with no warning. A real name such as `acme.gouv.fr` is refused. To check
+  it, shorten its ending, as in `acme.fr`.
+- **A mark that begins with `#` is taken for a comment,** so write `MeToo` and not `#MeToo`.
+- **`--inside` knows nothing of words,** so `pineapple` holds Apple. It also misses a mark of up to
+  three letters that's run into other letters or digits, as in `ibm24`.
 
 ## How it works
 A word is padded to a row of 16, 32 or 64 bytes, and each slip is a byte pattern that shuffles that
@@ -168,8 +199,8 @@ The report is then made as it's written.
 
 ## Speed
 bench/make_load.py writes 30 million names (570 MB), 20,000 marks and a table with five lookalikes
-for each letter. About 1 name in 100 matches, for a report of 48 MB. These times are from four shared
-cores of a Xeon with AVX-512, with the list in the page cache, and vary by a quarter.
+for each letter. About 1 name in 100 matches, for a report of 48 MB. These times are from four
+shared cores of a Xeon with AVX-512, with the list in the page cache, and vary by a quarter.
 
 | Load | Time | Memory |
 |-|-|-|
@@ -195,9 +226,10 @@ marks' letters into one chain. With 2,400 lines of three letters drawn at random
 number, so with 6,000 lines like `好 女子` the million names take 11 s.
 
 ## What's proved and what's tested
-The rules are numbered as in NOTES.md. Each proof covers the runs that finish, so none rules out a
-crash. The proofs are about a name's letters once they've been read. Reading them, and the other
-jobs in the list at the end, are only tested.
+In short, the search and the wording of its evidence are proved, while reading the files and telling
+you about refused lines are mostly only tested. The rules below are numbered as in NOTES.md. Each
+proof covers the runs that finish, so none rules out a crash. The proofs are about a name's letters
+once they've been read.
 
 **The slips give the name (rule 1).** Each match is checked as the program runs, by replaying its
 slips. That check is proved to accept all true slips and no others. It's also proved that each
@@ -236,7 +268,7 @@ search is only tested.
 
 **Every named file is used (rule 10).** That's only tested.
 
-**Only tested, for all of these rules:**
+**These jobs are only tested, for all of the rules:**
 - Reading the list: that each line is read just once, and that a change to the file is noticed.
 - Turning a line of any of the three files into letters: comments, case, accents, `xn--` forms,
   which signs and forms are refused, splitting a line of the table into entries, and which tables
@@ -251,4 +283,8 @@ The tests compare the search and the whole report with simple, slow versions, on
 to 63 letters and tables whose lines overlap. test/large.py replays every printed step for two
 million names, and for 400,000 with `--inside`. test/vectors.sh repeats that on optimized builds,
 with and without AVX-512. test/million.py runs `--inside` on a million names and 20,000 marks. No
-test covers processors without AVX2. The longer proofs keep their lemmas in src/proofs/.
+test covers processors without AVX2.
+
+To check all of this, run `stet prove --thorough` and then `stet test --thorough --scripts`. The
+longer proofs keep their lemmas in src/proofs/. Each module's tests are beside it, and those that
+run the whole command are in src/main.tests and src/end_to_end/.
