@@ -234,6 +234,7 @@ inline fn add_keys_less_two(skeleton: [u8], key: u32, edit out: List<u32>) {
   var distinct = [u32(0); class_count], count: Size = 0
   var once = [false; class_count], twice = [false; class_count]
   for at, class in skeleton {
+    // Each two of the letters so far have been taken from the key.
     invariant (old out).is_prefix_of(out)
       and has_less_two(out, skeleton, at, key)
       and count <= class_count
@@ -243,6 +244,7 @@ inline fn add_keys_less_two(skeleton: [u8], key: u32, edit out: List<u32>) {
         and (not twice[other] or out.has(key -% weights[other] -% weights[other]))
     }
 
+    // That's why a class that has been seen needs no more keys with the others.
     invariant every one in 0..class_count {
       every other in 0..class_count {
         if one != other and once[one] and once[other] {

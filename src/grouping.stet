@@ -54,6 +54,7 @@ pub inline fn Sorter.new<T: Plain>(
 
   var counts = List<u32>.filled(group_count + 1, 0)
   for at in 0..count {
+    // Each group's count is kept one place to its right.
     invariant every group in 0..group_count {
       counts[group + 1] == numbers[..at].count(number => number == group)
     }

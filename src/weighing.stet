@@ -120,8 +120,8 @@ proof fn slip_adds(step: Step) {
     :swap => prove word == word[..at] + [word[at], word[at + 1]] + word[at + 2..]
     :drop => prove word == word[..at] + [word[at]] + word[at + 1..]
     :double => {
-      prove word == word[..at] + word[at..]
-      prove step.slipped == word[..at] + [word[at]] + word[at..]
+      prove word == word[..at] + word[at..]                       // Nothing is removed.
+      prove step.slipped == word[..at] + [word[at]] + word[at..]  // One letter is put in.
     }
     :replace(pair) => {
       prove word == word[..at] + pair.from + word[at + pair.from.size..]
@@ -168,7 +168,7 @@ proof fn drop_meets(first: Step, second: Step, rules: [Lookalike]) {
       // The name can't undo either drop, so the index has the key after both.
       wanted = key(name) +% after_second_drop
       prove is_less_two(wanted, mark, key(mark) +% after_second_drop)
-      meet_at(wanted, mark, name, rules)
+      meet_at(wanted, mark, name, rules)  // The two meet at that key.
     }
     :double => if at <= gap <= at + 1 {
       meet_at(key(mark), mark, name, rules)

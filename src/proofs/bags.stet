@@ -33,11 +33,7 @@ proof fn weighs_lanes(row: [u8], word: [Char], start: Int, end: Int) {
   claim weighing.key(word[..min(end, word.size)])
     == weighing.key(word[..min(start, word.size)]) +% weight_of_lanes(row, start, end)
 
-  if start < end {
-    weighs_lanes(row, word, start, end - 1)
-    prove weights[0] == 0
-    if end <= word.size { prove word[..end] == word[..end - 1] + [word[end - 1]] }
-  }
+  if start < end { weighs_lanes(row, word, start, end - 1) }
 }
 
 // True if the effect is among these, or could never apply.

@@ -69,13 +69,6 @@ proof fn shape_begins(shuffler: Shuffler, step: Step, word: [u8]) {
   claim shuffler.replaced.may_begin(word[step.at], word[step.at + 1])
   claim step.change.reach() == 1
     or shuffler.replaced_pairs.may_begin(word[step.at], word[step.at + 1])
-
-  if step.change is :replace(pair) {
-    prove pair.from[0] == step.word[step.at] and word[step.at] == Int(pair.from[0])
-    prove if pair.from.size == 2 {
-      pair.from[1] == step.word[step.at + 1] and word[step.at + 1] == Int(pair.from[1])
-    }
-  }
 }
 
 // Returns where a typing slip's pattern is among the picks.
@@ -204,11 +197,6 @@ proof fn ordered_slips_show(
   }
 }
 
-proof fn is_a_rule(step: Step, rules: [Lookalike]) {
-  require follows_rules(step, rules)
-  claim step.slipped == step.word or follows_a_rule(step, rules)
-}
-
 proof fn two_slips_show(
   shuffler: Shuffler,
   seed: Seed,
@@ -224,13 +212,13 @@ proof fn two_slips_show(
   require follows_rules(first, shuffler.rules), follows_rules(second, shuffler.rules)
   claim shows(heads, second.slipped, initial)
 
-  is_a_rule(first, shuffler.rules)
   if second.slipped == first.word {
     mark_shows(shuffler, seed, initial, heads)
   } else if first.slipped == first.word {
+    // The first slip may leave the skeleton as it is.
     one_slip_shows(shuffler, seed, initial, heads, second)
   } else if second.slipped == second.word {
-    // Either slip may leave the skeleton as it is.
+    // So may the second.
     one_slip_shows(shuffler, seed, initial, heads, first)
   } else if may_follow(second, first.at) {
     ordered_slips_show(shuffler, seed, initial, heads, first, second)
@@ -263,6 +251,8 @@ proof fn near_word_shows(shuffler: Shuffler, seed: Seed, initial: u8, heads: [u6
   claim shows(heads, word, initial)
 
   mark_shows(shuffler, seed, initial, heads)
+
+  // The word may be one slip away, as well as none or two.
   prove every step: Step {
     if step.word == seed.mark and follows_rules(step, shuffler.rules) {
       shows(heads, step.slipped, initial)

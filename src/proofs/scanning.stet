@@ -217,7 +217,6 @@ proof fn block_is_read(
 
   if feeds != 0 {
     prove is_bit(feeds, feeds.trailing_zeros(), 0)
-    prove end > last
     lines.one_start(
       text,
       after.starts[last + 1],
